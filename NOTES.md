@@ -1,0 +1,48 @@
+# Notes
+
+## Open questions
+The brief leaves these open. Each says what the app does today.
+
+- **What does "exactly" mean for 10 ÷ 3?** There's no tolerance. A student writes 10/3, and 3.33 is wrong. Any equal fraction counts, so 84/12 is as good as 7. An examiner may ask for a part to be rounded. The rounded number is then that part's value, and later parts go on from it.
+- **Which value does a reveal show after an earlier slip?** The true one. It then counts as her own answer for the parts that follow.
+- **May a student go back?** No. Otherwise she could reveal one part and work backwards to mend the one before it.
+- **What if her slip leaves nothing to follow,** because she'd have to divide by her own 0, or write more than 18 digits? Then only the true value earns that part's marks, so the slip can cost her twice. She can reveal the part and carry on.
+- **Should an absurd slip still be followed,** such as a 0 that makes every later product 0? It is, since the brief makes no exception.
+- **Who may sit an exam?** Every student with an account, and anyone with an email address can make one. So a student could rehearse on a second account. To stop that, turn off joining in share/joining.stet, and invite the class.
+
+## Rules that always hold
+Who may see and do what:
+- A **visitor** can only join, sign in or reset a password.
+- A **student** sees the open exams and her own papers, and sits each exam once.
+- An **examiner** writes, opens and closes their own exams, and sees those exams' papers. They can invite and disable students, and can't start a paper.
+- An **admin** is an examiner who also gives out roles. That doesn't show them anyone else's exams or papers.
+
+Marks:
+1. An answer earns all of its part's marks if it's the true value, or follows exactly from the student's own earlier answers. Anything else earns none.
+2. So one slip costs marks only once.
+3. A revealed part never earns marks, even from a second open screen.
+
+Papers:
+
+4. Students never see one another's papers.
+5. Only its student writes on a paper, and only while the exam is open.
+6. Parts are done in order. An answer or a reveal is never changed or taken back, and nor is a finished paper.
+7. Every student gets personal starting numbers, which never change, and with which every part can be worked out.
+8. Until her paper is finished, a student learns nothing about a value that she hasn't revealed, not even whether an answer was right.
+
+Exams:
+
+9. Only its examiner changes an exam, or sees it while it's a draft.
+10. Once an exam has been opened, its question never changes, and it's never deleted.
+11. A closed exam never opens again, since its students have seen the answers.
+
+## Other rules that a user would notice
+- A question has up to 12 starting numbers and 26 parts. A part is worth 1 to 20 marks.
+- Numbers are written as 12, -0.75 or 22/7. A comma or a mixed number is refused, since it could be read two ways.
+- Rounding takes a half away from zero. An answer with more decimal places than the part asks for is handed back unmarked, to be rounded.
+- An exam can't be opened until its ranges give 30 different sets of starting numbers that work. Two students only share a set once every set that was found has been dealt.
+- The examiner chooses whether students see each part's formula while they work. They always see it afterward.
+- A paper is finished when its last part is done, when its student hands it in early, or when the exam closes. Parts that weren't reached earn nothing.
+- Until a paper is finished, its examiner sees only how far the student has got.
+- An exam may have a closing time, which can be moved until it has passed.
+- An examiner who is made a student loses sight of their exams and those papers until they get the role back, and can't sit those exams. The exams stay as they were.
