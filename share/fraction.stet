@@ -1,0 +1,130 @@
+// Exact numbers. Marks depend on two values being equal, so nothing here uses a float.
+
+// A numerator or a denominator has at most 18 digits, so a product of two fits in an i128.
+pub const largest = 999_999_999_999_999_999
+
+pub type Numerator = Int where -largest <= it <= largest
+pub type Denominator = Int where 1 <= it <= largest
+
+pub type Fraction { pub readonly numerator: Numerator, pub readonly denominator: Denominator }
+
+pub type Operation = add | subtract | multiply | divide
+
+pub fn whole(number: Numerator) -> Fraction { Fraction { numerator: number, denominator: 1 } }
+
+// Returns top / bottom in its lowest terms, or none if that has no value or too many digits.
+pub fn ratio(top: i128, bottom: i128) -> Fraction? {
+  require top > i128.min_value() and bottom > i128.min_value()
+  claim if result is some(value) { bottom != 0 and value.is_ratio(top, bottom) }
+  claim if bottom != 0 and -largest <= top <= largest and -largest <= bottom <= largest {
+    result is not none
+  }
+
+  if bottom == 0 { return none }
+  (above, below) = lowest_terms(top.abs(), bottom.abs())
+  Fraction {
+    numerator: try Numerator.of(if (top < 0) == (bottom < 0) { above } else { -above }),
+    denominator: try Denominator.of(below),
+  }
+}
+
+// This is Euclid's algorithm, which builds the reduced fraction on its way back.
+fn lowest_terms(top: i128, bottom: i128) -> (i128, i128) {
+  require top >= 0 and bottom > 0
+  claim result.0 * bottom == top * result.1
+  claim 0 <= result.0 <= top and 0 < result.1 <= bottom
+
+  (units, rest) = (top / bottom, top % bottom)
+  if rest == 0 { return (units, 1) }
+  (below, above) = lowest_terms(bottom, rest)
+  (units * below + above, below)
+}
+
+pub spec fn Fraction.is_ratio(self, top: Int, bottom: Int) -> Bool {
+  @numerator * bottom == top * @denominator
+}
+
+pub fn Fraction.equals(self, other: Fraction) -> Bool {
+  claim result == @is_ratio(other.numerator, other.denominator)
+
+  i128(@numerator) * other.denominator == i128(other.numerator) * @denominator
+}
+
+spec fn Fraction.is_sum(self, a: Fraction, b: Fraction) -> Bool {
+  @is_ratio(
+    a.numerator * b.denominator + b.numerator * a.denominator,
+    a.denominator * b.denominator,
+  )
+}
+
+spec fn Fraction.is_product(self, a: Fraction, b: Fraction) -> Bool {
+  @is_ratio(a.numerator * b.numerator, a.denominator * b.denominator)
+}
+
+// Returns none for a division by zero, or a result with too many digits.
+pub fn Operation.apply(self, left: Fraction, right: Fraction) -> Fraction? {
+  // Subtracting is claimed to undo adding, and dividing to undo multiplying.
+  claim if result is some(value) {
+    match self {
+      :add => value.is_sum(left, right)
+      :subtract => left.is_sum(value, right)
+      :multiply => value.is_product(left, right)
+      :divide => right.numerator != 0 and left.is_product(value, right)
+    }
+  }
+
+  (a, b) = (i128(left.numerator), i128(left.denominator))
+  (c, d) = (i128(right.numerator), i128(right.denominator))
+  match self {
+    :add => ratio(a * d + c * b, b * d)
+    :subtract => ratio(a * d - c * b, b * d)
+    :multiply => ratio(a * c, b * d)
+    :divide => ratio(a * d, b * c)
+  }
+}
+
+// Returns the nearest multiple of 1 / scale. A half goes away from zero, as it does at school.
+pub fn Fraction.rounded(self, scale: Denominator) -> Fraction? {
+  ratio(try (i128(@numerator) * scale).div_round(@denominator, :half_up), scale)
+}
+
+// ## As text
+
+const max_places = 17
+
+// Returns none if no decimal of up to 18 digits is exactly this number.
+pub fn Fraction.decimal(self) -> Text? {
+  if @denominator == 1 { return "{@numerator}" }
+  for places in 1..=max_places {
+    scale = Int(10).pow(places)
+    if scale % @denominator != 0 { continue }
+    digits = try Numerator.of(i128(@numerator.abs()) * (scale / @denominator))
+    sign = if @numerator < 0 { "-" } else { "" }
+    return "{sign}{digits / scale}.{(digits % scale).zero_pad(places)}"
+  }
+
+  none
+}
+
+pub Fraction is Shown, FromText {
+  misfit = "Write a number such as 1250, -0.75 or 22/7, with no commas and up to 18 digits."
+
+  fn text(self) -> Text { @decimal() else "{@numerator}/{@denominator}" }
+
+  fn read(text: Str) -> Fraction? {
+    (above, below) = text.cut('/')
+    top = try read_decimal(above.trim())
+    bottom = below else return top
+    Operation.divide.apply(top, try read_decimal(bottom.trim()))
+  }
+}
+
+fn read_decimal(text: Str) -> Fraction? {
+  // The second of these is the minus sign that a calculator app copies.
+  unsigned = text.strip_prefix("-") else (text.strip_prefix("−") else text)
+  (units, after_point) = unsigned.cut('.')
+  decimals = after_point else ""
+  if decimals.size > max_places { return none }
+  digits = i128(try "{units}{decimals}".parse_digits(10))
+  ratio(if unsigned.size < text.size { -digits } else { digits }, Int(10).pow(decimals.size))
+}
