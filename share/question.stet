@@ -1,0 +1,110 @@
+// A question in linked parts, and how each part is worked out.
+import ./fraction { Denominator, Fraction, Operation }
+
+pub const max_givens = 12
+pub const max_parts = 26  // There's one for each letter.
+
+// A form shows the message that follows each `where`.
+pub type Title = Text
+  where not it.is_blank() and it.char_count() <= 100, "Enter a title of up to 100 characters."
+
+pub type Setting = Text where it.char_count() <= 2_000, "Keep this to 2,000 characters."
+
+pub type Name = Text
+  where not it.is_blank() and it.char_count() <= 40, "Enter a name of up to 40 characters."
+
+pub type Prompt = Text
+  where not it.is_blank() and it.char_count() <= 300, "Say what to find, in up to 300 characters."
+
+pub type Unit = Text where it.char_count() <= 12, "Keep the unit to 12 characters."
+pub type Marks = Int where 1 <= it <= 20, "Give from 1 to 20 marks."
+
+// A starting number. Each student gets one of lowest, lowest + step and so on, up to highest.
+pub data Given {
+  key id: Int,
+  name: Name,
+  unit: Unit = "",
+  lowest: Fraction,
+  highest: Fraction,
+  step: Fraction,
+}
+
+pub table Rounding | scale: Denominator? | words: Str {
+  exact            | none                | "an exact value"
+  units            | 1                   | "the nearest whole number"
+  tenths           | 10                  | "1 decimal place"
+  hundredths       | 100                 | "2 decimal places"
+  thousandths      | 1_000               | "3 decimal places"
+}
+
+// `left` and `right` are each the id of a starting number or of an earlier part.
+pub data Part {
+  key id: Int,
+  prompt: Prompt,
+  unit: Unit = "",
+  left: Int,
+  operation: Operation,
+  right: Int,
+  rounding: Rounding = :exact,
+  marks: Marks = 1,
+}
+
+pub data Question {
+  title: Title,
+  setting: Setting = "",
+  shows_formulas: Bool = false,
+  givens: List<Given> = [],
+  parts: List<Part> = [],
+} where givens.size <= max_givens and parts.size <= max_parts
+
+// Where one of a part's two numbers comes from, by its position in the question.
+pub type Source = given(Size) | part(Size)
+
+pub fn Question.source_of(self, id: Int) -> Source? {
+  if @givens.find_where(given => given.id == id) is some(at) { return :given(at) }
+  :part(try @parts.find_where(part => part.id == id))
+}
+
+pub fn Question.total_marks(self) -> Int { @parts.sum(part => part.marks) }
+
+// `numbers` has one student's starting numbers, and `earlier` a value for each part so far.
+pub fn Question.value_of(self, id: Int, numbers: [Fraction], earlier: [Fraction]) -> Fraction? {
+  claim if result is some(value) {
+    (any at, given in @givens { given.id == id and numbers.get(at) == value })
+      or (any at, part in @parts { part.id == id and earlier.get(at) == value })
+  }
+
+  match try @source_of(id) {
+    :given(at) => numbers.get(at)
+    :part(at) => earlier.get(at)
+  }
+}
+
+// Given the true values as `earlier`, this is the part's true value. Given a student's own answers,
+// it's what follows from them.
+pub fn Question.work_out(self, part: Part, numbers: [Fraction], earlier: [Fraction]) -> Fraction? {
+  left = try @value_of(part.left, numbers, earlier)
+  right = try @value_of(part.right, numbers, earlier)
+  part.rounding.apply(try part.operation.apply(left, right))
+}
+
+// Returns every part's true value, or none if one of them can't be worked out.
+pub fn Question.solve(self, numbers: [Fraction]) -> List<Fraction>? {
+  claim if result is some(values) { @is_solution(numbers, values) }
+
+  var values = List<Fraction>()
+  for part in @parts { values.push(try @work_out(part, numbers, values)) }
+  values
+}
+
+pub fn Question.is_solution(self, numbers: [Fraction], values: [Fraction]) -> Bool {
+  values.size == @parts.size
+    and every at in 0..values.size { @work_out(@parts[at], numbers, values[..at]) == values[at] }
+}
+
+pub fn Rounding.apply(self, value: Fraction) -> Fraction? {
+  if @scale is some(scale) { value.rounded(scale) } else { value }
+}
+
+// The first part is "a".
+pub fn letter(position: Int) -> Text { "{Char(u8(position + Int('a')))}" }
