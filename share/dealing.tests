@@ -1,0 +1,36 @@
+import ./example { school_trip }
+import ./fraction { number }
+
+// The school trip with tickets at 8, a coach at 300 and a grant of 150, and this many pupils.
+pub fn trip_for(fewest: Str, most: Str, step: Str = "1") -> Question {
+  var trip = copy school_trip
+  trip.givens[0] = Given {
+    ..trip.givens[0],
+    lowest: number(fewest),
+    highest: number(most),
+    step: number(step),
+  }
+
+  trip.givens[1] = Given { ..trip.givens[1], lowest: number("8"), highest: number("8") }
+  trip.givens[2].highest = number("300")
+  trip
+}
+
+fn pupils_by_seat(trip: Question, seed: Int, seats: Size) -> List<Text> {
+  List.filled_by(seats, seat => "{(deal_for_seat(trip, seed, seat) else never).numbers[0]}")
+}
+
+test "no two students get the same numbers while there are others to give" (seed: Int) {
+  expect pupils_by_seat(trip_for("40", "59"), seed, 20).sorted()
+    == List.filled_by(20, at => "{40 + at}")
+}
+
+test "numbers go up by their step, and never past the highest" {
+  expect pupils_by_seat(trip_for("1", "2.9", "0.5"), 7, 4).sorted() == ["1", "1.5", "2", "2.5"]
+  expect deals(trip_for("1", "2.9", "0.5"), 7, 100).size == 4
+}
+
+test "nobody has to divide by zero, and a late student still gets numbers" {
+  pupils = pupils_by_seat(trip_for("-1", "1"), each(0..5), 4)
+  expect pupils[..2].sorted() == ["-1", "1"] and pupils[2..] == pupils[..2]
+}

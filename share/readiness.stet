@@ -1,0 +1,51 @@
+// What has to be put right before students can sit a question. The editor lists these as the
+// examiner types, and the server won't open an exam that has one.
+import ./dealing
+import ./question { letter, Question }
+
+// This is enough for a class to have different numbers.
+const fewest_deals = 30
+
+pub fn problems(question: Question, seed: Int) -> List<Text> {
+  found = range_problems(question) + link_problems(question)
+  if not found.is_empty() { return found }
+
+  count = dealing.deals(question, seed, fewest_deals).size
+  if count == 0 {
+    ["With these starting numbers, a part divides by zero or needs more than 18 digits."]
+  } else if count < fewest_deals {
+    sets = count.with_noun("set", "sets")
+    [
+      "Students would share just {sets} of numbers. Widen the ranges to give at least {fewest_deals}.",
+    ]
+  } else {
+    []
+  }
+}
+
+fn range_problems(question: Question) -> List<Text> {
+  if question.givens.is_empty() { return ["Add a starting number."] }
+  question.givens
+    .filter(given => dealing.choice_count(given) is none)
+    .map(given => "“{given.name}” has to go from low to high, in steps of more than zero.")
+}
+
+fn link_problems(question: Question) -> List<Text> {
+  if question.parts.is_empty() { return ["Add a part."] }
+  var found = List<Text>()
+  for at, part in question.parts {
+    if not (is_known_by(question, part.left, at) and is_known_by(question, part.right, at)) {
+      found.push("Part ({letter(at)}) can only use starting numbers and the parts above it.")
+    }
+  }
+
+  found
+}
+
+fn is_known_by(question: Question, id: Int, position: Int) -> Bool {
+  match question.source_of(id) {
+    some(:given(_)) => true
+    some(:part(at)) => at < position
+    none => false
+  }
+}

@@ -1,0 +1,23 @@
+import ./dealing { trip_for }
+import ./example { school_trip }
+
+expect problems(school_trip, 1).is_empty()
+expect problems(Question { title: "Empty" }, 1) == ["Add a starting number.", "Add a part."]
+
+test "a range has to go upward" {
+  trip = each(trip_for("60", "40"), trip_for("40", "90", "0"), trip_for("90", "40", "-1"))
+  expect problems(trip, 1) == ["“Pupils” has to go from low to high, in steps of more than zero."]
+}
+
+test "a part can't use itself, a later part or one that has gone" {
+  var trip = copy school_trip
+  id = each(12, 13, 99)
+  if each(true, false) { trip.parts[1].left = id } else { trip.parts[1].right = id }
+  expect problems(trip, 1) == ["Part (b) can only use starting numbers and the parts above it."]
+}
+
+test "only the sets of numbers that work count toward the 30" {
+  expect problems(trip_for("0", "30"), 1).is_empty()
+  expect problems(trip_for("0", "29"), 1)[0].contains("just 29 sets")
+  expect problems(trip_for("0", "0"), 1)[0].contains("divides by zero")
+}
