@@ -7,5 +7,5 @@ pub data ListedExam { key id: Text, title: Text }
 
 // Gives the newest first.
 export query mine(staff: Staff, db: State) -> List<ListedExam> {
-  access.own_exams(db, staff).map(((id, exam)) => ListedExam { id, title: exam.title })
+  access.own_exams(db, staff).map(((id, exam)) => ListedExam { id, title: exam.question.title })
 }

@@ -3,13 +3,16 @@
 import server/members
 import server/saved_state
 import server/store
+import ../share/question { Question }
 import ./roles { Role }
 
 // A form shows the message that follows each `where`.
 pub type UserName = Text
   where not it.is_blank() and it.char_count() <= 100, "Enter a name of up to 100 characters."
 
-pub data Exam { examiner_id: Text, title: Text }
+pub type Stage = draft | open | closed
+
+pub data Exam { examiner_id: Text, question: Question, stage: Stage = :draft }
 
 pub data ExamIndexes { examiner: store.Index<Text> }
 
@@ -54,8 +57,13 @@ pub State is saved_state.Stored {
       only_own_name or tx.role >= Role.examiner.rank(),
     )
 
-    only_own_exams = exams.all_old_rows(before.exams, exam => exam.examiner_id == tx.user_id)
-      and exams.all_new_values(before.exams, exam => exam.examiner_id, id => id == tx.user_id)
-    tx.guard_rule("only its examiner changes an exam", only_own_exams)
+    only_own_exams = exams.all_changes(before.exams, (_, old_exam, new_exam) => {
+      tx.role >= Role.examiner.rank()
+        and (old_exam?.examiner_id else tx.user_id) == tx.user_id
+        and (new_exam?.examiner_id else tx.user_id) == tx.user_id
+    })
+
+    kept_own_exams = tx.keeps_rule("only its examiner changes an exam", only_own_exams)
+    proved require kept_own_exams
   }
 }
