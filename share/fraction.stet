@@ -8,7 +8,12 @@ pub type Denominator = Int where 1 <= it <= largest
 
 pub type Fraction { pub readonly numerator: Numerator, pub readonly denominator: Denominator }
 
-pub type Operation = add | subtract | multiply | divide
+pub table Operation | sign: Str {
+  add               | "+"
+  subtract          | "−"
+  multiply          | "×"
+  divide            | "÷"
+}
 
 pub fn whole(number: Numerator) -> Fraction { Fraction { numerator: number, denominator: 1 } }
 

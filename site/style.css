@@ -14,3 +14,23 @@
 .sign-in-again > .row { order: -1 }
 .sign-in-again::backdrop { background: var(--background) }
 fieldset[name=code] { display: contents }
+
+/* A main column, and a narrower one that stays in view beside it. */
+.with-aside { display: grid; gap: 2rem; align-items: start; grid-template-columns: minmax(0, 1fr) }
+@media (min-width: 60rem) {
+  .with-aside { grid-template-columns: minmax(0, 1fr) 21rem }
+  .with-aside > aside { position: sticky; top: 5rem }
+}
+
+/* A part's letter, in a ring. */
+.letter {
+  display: grid;
+  place-content: center;
+  flex: none;
+  width: 2rem;
+  height: 2rem;
+  border: 1.5px solid currentColor;
+  border-radius: 50%;
+  color: var(--tone, var(--muted-foreground));
+  font: italic 600 1.05rem var(--font-heading);
+}

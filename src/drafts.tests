@@ -1,5 +1,7 @@
+import test_tabs { BrowserTab }
 import server/scenarios { TestClient }
 import ../share/example { school_trip }
+import ../share/question { numbers_in }
 import ./account { joined }
 import ./main { play }
 import ./people { invited }
@@ -34,5 +36,60 @@ test "nobody else can see or change a draft, even an admin" with scenarios {
     expect other.send(Server.drafts.delete(id, Seen.of(school_trip))) fails e
       and e.kind is :not_found
     expect joined("ann").send(Server.drafts.create(school_trip)) fails e and e.kind is :forbidden
+  })
+}
+
+// ## Through the page
+
+fn add_given(tab: BrowserTab, number: Int, name: Str, lowest: Str, highest: Str) {
+  tab.click("Add a starting number")
+  tab.type("Name of number {number}", name)
+  tab.type("From, of number {number}", lowest)
+  tab.type("To, of number {number}", highest)
+}
+
+fn only_draft(owner: TestClient) -> Question {
+  owner.send(Server.drafts.get(owner.send(Server.exams.mine())[0].id))
+}
+
+test "an examiner writes a question in linked parts" with scenarios, test_tabs {
+  play(() => {
+    eve = examiner()
+    tab = eve.open_tab("/")
+    tab.click("New exam")
+    tab.type("Title", "The lawn")
+    add_given(tab, 1, "Length", "5", "1,000")
+    add_given(tab, 2, "Width", "2", "9")
+    tab.click("Add a part")
+    tab.type("What to find in (a)", "Find the area.")
+    tab.type("First number in (a)", "Length")
+    tab.type("Operation in (a)", "×")
+    tab.type("Second number in (a)", "Width")
+    tab.click("Add a part")
+    tab.type("What to find in (b)", "Take off a strip.")
+    tab.type("Operation in (b)", "−")
+    tab.type("Second number in (b)", "Width")
+    tab.type("Marks for (b)", "3")
+    tab.click("Save draft")
+    expect tab.screen().contains("with no commas")
+
+    tab.type("To, of number 1", "20")
+    tab.click("Save draft")
+    expect only_draft(eve).solve(numbers_in("7 3")) == numbers_in("21 18")
+    expect only_draft(eve).total_marks() == 4
+  })
+}
+
+test "a link stays with its part when parts are moved or removed" with scenarios, test_tabs {
+  play(() => {
+    eve = examiner()
+    tab = eve.open_tab("/exams/{eve.send(Server.drafts.create(school_trip))}/edit")
+    tab.click("Remove part (d)")
+    tab.press_in("Move part (c)", "space")
+    tab.press("up")
+    tab.press("space")
+    expect tab.value("What to find in (b)") == "How much is left to pay after the grant?"
+    tab.click("Save draft")
+    expect only_draft(eve).parts.map(part => (part.id, part.left)) == [(11, 1), (13, 12), (12, 11)]
   })
 }

@@ -13,7 +13,8 @@ view HomeScreen() at "/" in Shell {
 view ExamList() {
   live listed = Server.exams.mine()
 
+  <a class="button primary" href="/new">"New exam"</a>
   <ul class="list">
-    for exam in @listed else [] { <li>{exam.title}</li> }
+    for exam in @listed else [] { <li><a href="/exams/{exam.id}/edit">{exam.title}</a></li> }
   </ul>
 }

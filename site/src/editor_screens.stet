@@ -1,0 +1,48 @@
+// Where an examiner writes a new question, or changes a draft.
+import editing { Draft }
+import router
+import ../../share/example { school_trip }
+import ../../share/question { Question }
+import ../../src/drafts
+import ./layout { Shell }
+import ./question_fields { QuestionFields }
+
+view NewExamScreen() at "/new" in Shell {
+  var draft = Draft<Question>.blank()
+
+  <title>"New exam"</title>
+  <header>
+    <h1>"New exam"</h1>
+    if @draft.givens.is_empty() and @draft.parts.is_empty() and @draft.setting.text().is_empty() {
+      <button on.click={@draft.set(school_trip)}>"Start from an example"</button>
+    }
+  </header>
+  <form
+    edits={edit @draft}
+    key={1}
+    on.submit={
+      id = await Server.drafts.create(form)
+      router.push("/exams/{id}/edit")
+    }
+  >
+    <QuestionFields question={edit @draft} on.cancel={router.push("/")}/>
+  </form>
+}
+
+view EditExamScreen(id: Text) at "/exams/{id}/edit" in Shell {
+  live saved = await Server.drafts.get(id)
+  var draft = Draft.of(@saved)
+
+  <title>"Edit {@saved.title}"</title>
+  <h1>"Edit exam"</h1>
+  <form
+    edits={edit @draft}
+    key={id}
+    on.submit={
+      await Server.drafts.update(id, form)
+      router.push("/")
+    }
+  >
+    <QuestionFields question={edit @draft} on.cancel={router.push("/")}/>
+  </form>
+}
