@@ -16,11 +16,13 @@
 fieldset[name=code] { display: contents }
 
 /* A main column, and a narrower one that stays in view beside it. */
-.with-aside { display: grid; gap: 2rem; align-items: start; grid-template-columns: minmax(0, 1fr) }
+.with-aside { max-width: none; display: grid; gap: 2rem; align-items: start; grid-template-columns: minmax(0, 1fr) }
 @media (min-width: 60rem) {
   .with-aside { grid-template-columns: minmax(0, 1fr) 21rem }
-  .with-aside > aside { position: sticky; top: 5rem }
+  .with-aside > aside { position: sticky; top: 5rem; max-height: calc(100dvh - 6rem); overflow-y: auto }
 }
+
+.tinted { background: color-mix(in oklab, var(--primary) 4%, var(--card)) }
 
 /* A part's letter, in a ring. */
 .letter {

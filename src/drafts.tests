@@ -1,5 +1,6 @@
-import test_tabs { BrowserTab }
+import test_tabs { BrowserTab, css }
 import server/scenarios { TestClient }
+import ../share/dealing { trip_for }
 import ../share/example { school_trip }
 import ../share/question { numbers_in }
 import ./account { joined }
@@ -89,7 +90,35 @@ test "a link stays with its part when parts are moved or removed" with scenarios
     tab.press("up")
     tab.press("space")
     expect tab.value("What to find in (b)") == "How much is left to pay after the grant?"
+    expect tab.is_visible("Part (b) can only use starting numbers and the parts above it.")
     tab.click("Save draft")
     expect only_draft(eve).parts.map(part => (part.id, part.left)) == [(11, 1), (13, 12), (12, 11)]
+  })
+}
+
+// The first starting number on the screen.
+pub fn pupils_shown(tab: BrowserTab) -> Int {
+  tab.texts(css(".starting-numbers dd"))[0].to_int() else panic("that isn't a whole number")
+}
+
+test "the worked example follows what the examiner types" with scenarios, test_tabs {
+  play(() => {
+    eve = examiner()
+    tab = eve.open_tab("/exams/{eve.send(Server.drafts.create(trip_for("40", "90")))}/edit")
+    tab.type("Operation in (c)", "+")
+    tab.click("Remove part (d)")
+    first = pupils_shown(tab)
+    tab.click("Deal again")
+    pupils = pupils_shown(tab)
+    tickets = pupils * 8
+    expect pupils != first and tab.is_visible("6 marks in all")
+    expect tab.texts(css(".solution p")) == [
+      "{pupils} × 8 = {tickets}",
+      "{tickets} + 300 = {tickets + 300}",
+      "{tickets + 300} + 150 = {tickets + 450}",
+    ]
+
+    tab.type("To, of number 1", "44")
+    expect tab.has_text(css("aside"), "just 5 sets") and tab.count(css(".solution")) == 0
   })
 }

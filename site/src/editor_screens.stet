@@ -6,6 +6,7 @@ import ../../share/question { Question }
 import ../../src/drafts
 import ./layout { Shell }
 import ./question_fields { QuestionFields }
+import ./worked_example { WorkedExample }
 
 view NewExamScreen() at "/new" in Shell {
   var draft = Draft<Question>.blank()
@@ -18,6 +19,7 @@ view NewExamScreen() at "/new" in Shell {
     }
   </header>
   <form
+    class="with-aside"
     edits={edit @draft}
     key={1}
     on.submit={
@@ -26,6 +28,7 @@ view NewExamScreen() at "/new" in Shell {
     }
   >
     <QuestionFields question={edit @draft} on.cancel={router.push("/")}/>
+    <WorkedExample question={@draft.value()}/>
   </form>
 }
 
@@ -36,6 +39,7 @@ view EditExamScreen(id: Text) at "/exams/{id}/edit" in Shell {
   <title>"Edit {@saved.title}"</title>
   <h1>"Edit exam"</h1>
   <form
+    class="with-aside"
     edits={edit @draft}
     key={id}
     on.submit={
@@ -44,5 +48,6 @@ view EditExamScreen(id: Text) at "/exams/{id}/edit" in Shell {
     }
   >
     <QuestionFields question={edit @draft} on.cancel={router.push("/")}/>
+    <WorkedExample question={@draft.value()}/>
   </form>
 }

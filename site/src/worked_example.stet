@@ -1,0 +1,45 @@
+// Shows an examiner how a question comes out for one student, or else what's wrong with it.
+import icons { Icon }
+import ../../share/dealing
+import ../../share/dealing { Deal }
+import ../../share/question { letter, Question }
+import ../../share/readiness
+import ../../share/working
+import ./numbers { marks_text, StartingNumbers }
+
+// `question` is none while a field in the editor is blank or doesn't fit.
+pub view WorkedExample(question: Question?) {
+  var seed = 0
+  live problems = question.map(it => readiness.problems(it, 0)) else []
+
+  <aside class="card stack tinted" aria-label="Worked example">
+    <h2>"Worked example"</h2>
+    if question is none {
+      <p class="muted">"Fill in each field to see the question worked out for one student."</p>
+    }
+    for at, problem in @problems key at { <p class="alert warning">{problem}</p> }
+    if question is some(whole)
+        and @problems.is_empty()
+        and dealing.deal_for_seat(whole, @seed, 0) is some(deal) {
+      <Solution question={whole} deal={deal}/>
+      <div class="row">
+        <span class="muted">"{marks_text(whole.total_marks())} in all"</span>
+        <button type="button" class="small end" on.click={@seed += 1}>
+          <Icon name={icons.dices}/>"Deal again"
+        </button>
+      </div>
+    }
+  </aside>
+}
+
+view Solution(question: Question, deal: Deal) {
+  <StartingNumbers numbers={working.starting_numbers(question, deal.numbers)}/>
+  <ol class="solution">
+    for at, part in question.parts key at {
+      <li>
+        <span class="letter">{letter(at)}</span>
+        <p>{working.equation(working.of(question, part, deal.numbers, deal.true_values))}</p>
+      </li>
+    }
+  </ol>
+}
