@@ -36,3 +36,22 @@ fieldset[name=code] { display: contents }
   color: var(--tone, var(--muted-foreground));
   font: italic 600 1.05rem var(--font-heading);
 }
+
+.setting { font: 1.2rem/1.5 var(--font-heading); white-space: pre-line }
+.setting:empty { display: none }
+
+/* Parts are set out as on a printed paper, with the letter in the margin and the marks at the end. */
+.parts { display: grid; gap: 0.75rem; padding: 0; outline: none }
+.parts > li {
+  display: grid;
+  grid-template-columns: auto minmax(0, 1fr) auto;
+  gap: 0.5rem 0.875rem;
+  align-items: baseline;
+  margin: 0;
+  padding: 1rem;
+  border: 1px solid var(--border);
+  border-radius: var(--radius);
+}
+.parts > li > :nth-child(n + 4) { grid-column: 2 / -1 }
+.parts h3 { font: 1.15rem/1.4 var(--font-heading); letter-spacing: 0 }
+.marks { color: var(--muted-foreground); white-space: nowrap }

@@ -1,11 +1,58 @@
-// What an examiner does with their own exams.
-import server/backend { Staff }
+// An examiner's own exams, which they open to students and later close.
+import calls { Seen }
+import fields
+import server/backend { After, Staff, Tx }
+import ../share/question { Question }
+import ../share/readiness
 import ./access
-import ./state { State }
+import ./drafts
+import ./state { Exam, State }
 
-pub data ListedExam { key id: Text, title: Text }
+pub type Stage = state.Stage
+
+pub data ListedExam { key id: Text, title: Text, stage: Stage, parts: Int, marks: Int }
+
+pub ListedExam is fields.Fields
 
 // Gives the newest first.
 export query mine(staff: Staff, db: State) -> List<ListedExam> {
-  access.own_exams(db, staff).map(((id, exam)) => ListedExam { id, title: exam.question.title })
+  access.own_exams(db, staff).map(((id, exam)) => ListedExam {
+    id,
+    title: exam.question.title,
+    stage: exam.stage,
+    parts: exam.question.parts.size,
+    marks: exam.question.total_marks(),
+  })
+}
+
+pub data OwnExam { id: Text, question: Question, stage: Stage }
+
+export query get(staff: Staff, db: State, id: Text) -> OwnExam {
+  exam = access.own_exam(db, staff, id)
+  OwnExam { id, question: exam.question, stage: exam.stage }
+}
+
+// Opening fixes the question for good, so it has to be the one that the examiner was looking at.
+export mutation open(_: Staff, id: Text, seen: Seen<Question>) -> After<Opening, ()> {
+  After(Opening { id, seen, seed: Random.below(1 << 50) })
+}
+
+data Opening { id: Text, seen: Seen<Question>, seed: Int }
+
+Opening is backend.Change {
+  fn save(self, staff: Staff, edit db: State, edit _tx: Tx) {
+    exam = drafts.own_draft(db, staff, @id)
+    @seen.check_unchanged(exam.question)
+    if readiness.problems(exam.question, @seed).first() is some(problem) {
+      fail calls.invalid("This exam isn't ready. {problem}")
+    }
+
+    db.exams.put(@id, Exam { ..exam, stage: :open, seed: @seed })
+  }
+}
+
+export mutation close(staff: Staff, edit db: State, id: Text) {
+  exam = access.own_exam(db, staff, id)
+  if exam.stage is :draft { fail calls.invalid("This exam hasn't been opened yet.") }
+  db.exams.put(id, Exam { ..exam, stage: :closed })
 }

@@ -1,10 +1,102 @@
-import server/scenarios
-import ./account { joined, signed_in }
+import calls { Edit }
+import test_tabs { css }
+import server/scenarios { TestClient }
+import ../share/dealing { trip_for }
+import ../share/example { school_trip }
+import ./account { joined }
+import ./drafts { examiner }
 import ./main { play }
+
+// Opens a school trip in which only the number of pupils varies, and returns its id. With n pupils,
+// the true values are 8n, 8n + 300, 8n + 150 and 8 + 150/n, for 2, 1, 3 and 4 marks.
+pub fn open_trip(owner: TestClient, trip: Question = trip_for("40", "90")) -> Text {
+  id = owner.send(Server.drafts.create(trip))
+  owner.send(Server.exams.open(id, Seen.of(trip)))
+  id
+}
 
 test "a new examiner has no exams, and a student can't ask" with scenarios {
   play(() => {
-    expect signed_in("admin").send(Server.exams.mine()).is_empty()
+    expect examiner().send(Server.exams.mine()).is_empty()
     expect joined("ann").send(Server.exams.mine()) fails e and e.kind is :forbidden
+  })
+}
+
+test "an exam isn't opened if it isn't ready, or has changed since it was seen" with scenarios {
+  play(() => {
+    (eve, narrow) = (examiner(), trip_for("40", "41"))
+    id = eve.send(Server.drafts.create(narrow))
+    expect eve.send(Server.exams.open(id, Seen.of(narrow))) fails e
+      and e.message.contains("just 2 sets")
+    _ = eve.send(Server.drafts.update(id, Edit.of(narrow, school_trip)))
+    expect eve.send(Server.exams.open(id, Seen.of(narrow))) fails e
+      and e.code == "changed_elsewhere"
+    expect eve.send(Server.exams.close(id)) fails e and e.message.contains("hasn't been opened")
+  })
+}
+
+test "an opened exam can't be edited, deleted or opened again" with scenarios {
+  play(() => {
+    eve = examiner()
+    id = open_trip(eve, school_trip)
+    if each(true, false) { eve.send(Server.exams.close(id)) }
+    refusal = "no longer a draft"
+    expect eve.post_call(Server.drafts.update(id, Edit.of(school_trip, trip_for("1", "99"))))
+      .contains(refusal)
+    expect eve.post_call(Server.drafts.delete(id, Seen.of(school_trip))).contains(refusal)
+    expect eve.post_call(Server.exams.open(id, Seen.of(school_trip))).contains(refusal)
+  })
+}
+
+test "another examiner can't see, open or close an exam" with scenarios {
+  play(() => {
+    (eve, fay) = (examiner(), examiner("fay"))
+    (draft, opened) = (eve.send(Server.drafts.create(school_trip)), open_trip(eve))
+    expect fay.send(Server.exams.open(draft, Seen.of(school_trip))) fails e and e.kind is :not_found
+    expect fay.send(Server.exams.get(opened)) fails e and e.kind is :not_found
+    expect fay.send(Server.exams.close(opened)) fails e and e.kind is :not_found
+  })
+}
+
+// ## Through the page
+
+test "an examiner checks a draft, opens it and closes it" with scenarios, test_tabs {
+  play(() => {
+    tab = examiner().open_tab("/new")
+    tab.click("Start from an example")
+    tab.click("Save draft")
+    expect tab.texts(css(".ranges span")) == [
+      "40 to 60 in steps of 1",
+      "6.5 to 12.5 euros in steps of 0.5",
+      "300 to 480 euros in steps of 20",
+      "150 euros",
+    ]
+    expect tab.texts(css(".parts .marks")) == ["2 marks", "1 mark", "3 marks", "4 marks"]
+    expect tab.is_visible("(c) ÷ Pupils, to 2 decimal places")
+
+    tab.click("Open to students")
+    tab.click("Open it")
+    expect tab.is_visible("Open") and not tab.is_visible("Edit")
+    tab.click("Close exam")
+    tab.click("Close it")
+    tab.click("Exams")
+    expect tab.texts(css("tbody td")) == ["The school trip", "Closed", "4", "10"]
+  })
+}
+
+test "an examiner copies an open exam, and deletes the copy" with scenarios, test_tabs {
+  play(() => {
+    eve = examiner()
+    tab = eve.open_tab("/exams/{open_trip(eve)}")
+    tab.click("More")
+    tab.click("Make a copy")
+    tab.type("Title", "The resit")
+    tab.click("Save draft")
+    expect eve.send(Server.exams.mine()).map(exam => exam.title) == ["The resit", "The school trip"]
+
+    tab.click("More")
+    tab.click("Delete draft")
+    tab.click("Delete it")
+    expect tab.address() == "/" and tab.texts(css(".row-link")) == ["The school trip"]
   })
 }

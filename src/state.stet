@@ -12,7 +12,12 @@ pub type UserName = Text
 
 pub type Stage = draft | open | closed
 
-pub data Exam { examiner_id: Text, question: Question, stage: Stage = :draft }
+pub data Exam {
+  examiner_id: Text,
+  question: Question,
+  stage: Stage = :draft,
+  seed: Int = 0,  // This decides everyone's starting numbers, so it's never sent to the page.
+}
 
 pub data ExamIndexes { examiner: store.Index<Text> }
 
@@ -65,5 +70,22 @@ pub State is saved_state.Stored {
 
     kept_own_exams = tx.keeps_rule("only its examiner changes an exam", only_own_exams)
     proved require kept_own_exams
+
+    stay_fixed = exams.all_changes(before.exams, (_, old_exam, new_exam) => {
+      was = old_exam else return true
+      was.stage is :draft
+        or (new_exam is some(exam) and exam.question == was.question and exam.seed == was.seed)
+    })
+
+    kept_fixed = tx.keeps_rule("an opened exam's question stays as it is", stay_fixed)
+    proved require kept_fixed
+
+    move_forward = exams.all_changes(before.exams, (_, old_exam, new_exam) => {
+      (some(was), some(exam)) = (old_exam, new_exam) else return true
+      Int(exam.stage) >= Int(was.stage)
+    })
+
+    kept_forward = tx.keeps_rule("an exam never goes back a stage", move_forward)
+    proved require kept_forward
   }
 }

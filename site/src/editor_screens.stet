@@ -24,7 +24,7 @@ view NewExamScreen() at "/new" in Shell {
     key={1}
     on.submit={
       id = await Server.drafts.create(form)
-      router.push("/exams/{id}/edit")
+      router.push("/exams/{id}")
     }
   >
     <QuestionFields question={edit @draft} on.cancel={router.push("/")}/>
@@ -44,10 +44,10 @@ view EditExamScreen(id: Text) at "/exams/{id}/edit" in Shell {
     key={id}
     on.submit={
       await Server.drafts.update(id, form)
-      router.push("/")
+      router.push("/exams/{id}")
     }
   >
-    <QuestionFields question={edit @draft} on.cancel={router.push("/")}/>
+    <QuestionFields question={edit @draft} on.cancel={router.push("/exams/{id}")}/>
     <WorkedExample question={@draft.value()}/>
   </form>
 }

@@ -1,0 +1,58 @@
+// The buttons with which an examiner runs an exam.
+import calls
+import icons { Icon }
+import router
+import widgets/dialog
+import widgets/menus
+import widgets/toasts
+import ../../src/drafts
+import ../../src/exams { OwnExam }
+
+pub view ExamActions(exam: OwnExam) {
+  live decision = calls.deciding_on(exam.question)
+
+  fn open() {
+    detail = "Every student will be able to start it, and you won't be able to change the question."
+    if await dialog.confirm("Open this exam?", detail, accept: "Open it") {
+      await Server.exams.open(exam.id, @decision.seen)
+    }
+  }
+
+  fn close() {
+    detail = "Unfinished papers will be marked as they stand. It can't be opened again."
+    if await dialog.confirm("Close this exam?", detail, accept: "Close it", is_destructive: true) {
+      await Server.exams.close(exam.id)
+    }
+  }
+
+  fn make_copy() {
+    id = await Server.drafts.create(exam.question)
+    toasts.show("You're now editing a copy.")
+    router.push("/exams/{id}/edit")
+  }
+
+  fn delete() {
+    if await dialog.confirm("Delete this draft?", accept: "Delete it", is_destructive: true) {
+      await Server.drafts.delete(exam.id, @decision.seen)
+      router.push("/")
+    }
+  }
+
+  <div class="row">
+    match exam.stage {
+      :draft => {
+        <a class="button" href="/exams/{exam.id}/edit"><Icon name={icons.pencil}/>"Edit"</a>
+        <button class="primary" on.click={await open()}>"Open to students"</button>
+      }
+      :open => <button on.click={await close()}><Icon name={icons.lock}/>"Close exam"</button>
+      :closed => {}
+    }
+    <menus.Menu class="ghost icon" aria-label="More">
+      view label() { <Icon name={icons.ellipsis}/> }
+      <menus.MenuItem on.click={await make_copy()}>"Make a copy"</menus.MenuItem>
+      if exam.stage is :draft {
+        <menus.MenuItem on.click={await delete()}>"Delete draft"</menus.MenuItem>
+      }
+    </menus.Menu>
+  </div>
+}
