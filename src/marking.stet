@@ -1,0 +1,84 @@
+// Marks a paper. Marks are never saved, so they can't come to disagree with the answers.
+import ../share/question { Question }
+import ./paper { Paper }
+
+pub type Verdict = right | followed | wrong | revealed | unanswered
+
+pub fn verdict(question: Question, paper: Paper, at: Size) -> Verdict {
+  require at < question.parts.size
+
+  entry = paper.entries.get(at) else return :unanswered
+  if entry.is_revealed { return :revealed }
+  if entry.value.equals(paper.true_values[at]) { return :right }
+
+  follow_through = question.work_out(question.parts[at], paper.numbers, paper.own_values_before(at))
+  if follow_through is some(value) and entry.value.equals(value) { :followed } else { :wrong }
+}
+
+pub fn earned(question: Question, paper: Paper, at: Size) -> Int {
+  require at < question.parts.size
+  claim result
+    == if is_true(paper, at) or follows(question, paper, at) { question.parts[at].marks } else { 0 }
+  claim if paper.entries.get(at)?.is_revealed == true { result == 0 }
+
+  if verdict(question, paper, at) is :right | :followed { question.parts[at].marks } else { 0 }
+}
+
+pub fn verdicts(question: Question, paper: Paper) -> List<Verdict> {
+  List.filled_by(question.parts.size, at => verdict(question, paper, at))
+}
+
+pub fn score(question: Question, paper: Paper) -> Int {
+  claim 0 <= result <= question.total_marks()
+
+  // One slip costs marks only once. Whatever she did at one part, if every other answer is true or
+  // follows from hers, she loses no more than that part's marks.
+  claim every slip, part in question.parts {
+    if is_sound_apart_from(question, paper, slip) { result >= question.total_marks() - part.marks }
+  }
+
+  var total = 0
+  for at in 0..question.parts.size {
+    spec lost = question.parts[..at].sum(part => part.marks) - total
+
+    invariant every slip, part in question.parts {
+      if is_sound_apart_from(question, paper, slip) {
+        lost <= if slip < at { part.marks } else { 0 }
+      }
+    }
+
+    total += earned(question, paper, at)
+  }
+
+  total
+}
+
+// Nobody is credited with following a slip that she didn't make.
+pub proof fn following_takes_a_slip(question: Question, paper: Paper, at: Size) {
+  require question.is_solution(paper.numbers, paper.true_values) and at < paper.entries.size
+  claim if paper.own_values_before(at) == paper.true_values[..at] {
+    verdict(question, paper, at) is not :followed
+  }
+}
+
+// ## The brief's rule, for the claims above
+
+spec fn is_true(paper: Paper, at: Int) -> Bool {
+  paper.entries.get(at) is some(entry)
+    and not entry.is_revealed
+    and entry.value.equals(paper.true_values[at])
+}
+
+spec fn follows(question: Question, paper: Paper, at: Int) -> Bool {
+  paper.entries.get(at) is some(entry)
+    and not entry.is_revealed
+    and question.parts.get(at) is some(part)
+    and question.work_out(part, paper.numbers, paper.own_values_before(at)) is some(value)
+    and entry.value.equals(value)
+}
+
+spec fn is_sound_apart_from(question: Question, paper: Paper, slip: Int) -> Bool {
+  every at in 0..question.parts.size {
+    at == slip or is_true(paper, at) or follows(question, paper, at)
+  }
+}

@@ -1,0 +1,76 @@
+import ../share/example { school_trip }
+import ../share/fraction { number }
+import ../share/question { numbers_in }
+import ./paper { Entry }
+
+// A paper for 50 pupils, whose true values are 400, 700, 550 and 11. A "?" reveals a part.
+pub fn paper_with(answers: Str, trip: Question = school_trip) -> Paper {
+  numbers = numbers_in("50 8 300 150")
+  true_values = trip.solve(numbers) else panic("the trip has no solution")
+  var entries = List<Entry>()
+  for at, answer in answers.words().list() {
+    is_revealed = answer == "?"
+    entries.push(Entry {
+      value: if is_revealed { true_values[at] } else { number(answer) },
+      is_revealed,
+    })
+  }
+
+  Paper { numbers, true_values, entries, started_at: Moment.epoch() }
+}
+
+fn marked(answers: Str, trip: Question = school_trip) -> Text {
+  written = paper_with(answers, trip)
+  "{verdicts(trip, written).map(it => it.name).join(" ")}: {score(trip, written)}"
+}
+
+expect marked("400 700.0 1100/2 11") == "right right right right: 10"
+expect marked("") == "unanswered unanswered unanswered unanswered: 0"
+
+test "one slip costs only its own part" {
+  expect marked("410 710 560 11.2") == "wrong followed followed followed: 8"
+  expect marked("400 710 560 11.2") == "right wrong followed followed: 9"
+  expect marked("400 700 560 11.2") == "right right wrong followed: 7"
+  expect marked("400 700 550 11.2") == "right right right wrong: 6"
+}
+
+test "a second slip costs again, and is then followed too" {
+  expect marked("410 720 570 11.4") == "wrong wrong followed followed: 7"
+}
+
+test "an answer has to follow from what she wrote, and not from what she should have" {
+  expect marked("410 720 560") == "wrong wrong wrong unanswered: 0"
+}
+
+test "the true value earns its marks even after a slip" {
+  expect marked("410 700 550 11") == "wrong right right right: 8"
+}
+
+test "nearly following isn't enough" {
+  expect marked("410 710.0000000001") == "wrong wrong unanswered unanswered: 0"
+}
+
+test "a revealed part earns nothing, and she goes on from its true value" {
+  expect marked("? ? ? ?") == "revealed revealed revealed revealed: 0"
+  expect marked("410 ? 550 11") == "wrong revealed right right: 7"
+  expect marked("410 ? 560 11.2") == "wrong revealed wrong followed: 4"
+}
+
+test "what follows is rounded as the part asks" {
+  expect marked("400 700 550.25 11.01") == "right right wrong followed: 7"
+  expect marked("400 700 550.24 11.01") == "right right wrong wrong: 3"
+}
+
+test "a part that uses two of her answers follows from both" {
+  var trip = copy school_trip
+  trip.parts[3].right = 11  // (c) ÷ (a), which is truly 1.375
+  expect marked("100 400 250 2.5", trip) == "wrong followed followed followed: 8"
+  expect marked("100 400 250 {each("0.63", "5.5")}", trip) == "wrong followed followed wrong: 4"
+}
+
+test "if she would have to divide by her own zero, only the true value earns marks" {
+  var trip = copy school_trip
+  trip.parts[3].right = 11
+  expect marked("0 300 150 0", trip) == "wrong followed followed wrong: 4"
+  expect marked("0 300 150 1.38", trip) == "wrong followed followed right: 8"
+}
