@@ -36,11 +36,14 @@ pub fn ratio(top: i128, bottom: i128) -> Fraction? {
 // This is Euclid's algorithm, which builds the reduced fraction on its way back.
 fn lowest_terms(top: i128, bottom: i128) -> (i128, i128) {
   require top >= 0 and bottom > 0
+  decreases bottom
   claim result.0 * bottom == top * result.1
   claim 0 <= result.0 <= top and 0 < result.1 <= bottom
 
   (units, rest) = (top / bottom, top % bottom)
   if rest == 0 { return (units, 1) }
+
+  // allow(deep-input): Euclid takes fewer than 200 steps on numbers of 128 bits.
   (below, above) = lowest_terms(bottom, rest)
   (units * below + above, below)
 }

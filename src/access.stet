@@ -1,15 +1,55 @@
 // Who may see and do what. Queries and mutations get their rows from these functions, and don't
 // test the user themselves.
 import calls
-import server/backend { Staff }
+import server/backend { Tx, User }
+import server/private_rows
+import ./paper { Paper }
+import ./roles { Role }
 import ./state { Exam, State }
 
-// An examiner's exams with their ids, the newest first.
-pub fn own_exams(db: State, staff: Staff) -> List<(Text, Exam)> {
-  db.exams.all_with_key(it => it.examiner, staff.id).reversed().to_list()
+// Who is asking. Only this module can make one, so an export can't ask as someone else.
+pub check Caller { pub readonly id: Text, rank: Int }
+
+pub fn reader(user: User) -> Caller { Caller { id: user.id, rank: user.role } }
+
+// A mutation's caller comes from its transaction, since that's who `State.rules` is about.
+pub fn writer(tx: Tx) -> Caller { Caller { id: tx.user_id, rank: tx.role } }
+
+pub fn Caller.is_examiner(self) -> Bool { @rank >= Role.examiner.rank() }
+
+// ## Examiners
+
+pub fn Caller.check_examiner(self) {
+  if not @is_examiner() { fail calls.forbidden("That's only for examiners.") }
 }
 
-pub fn own_exam(db: State, staff: Staff, id: Str) -> Exam {
-  if db.exams.get(id) is some(exam) and exam.examiner_id == staff.id { return exam }
+// An examiner's exams with their ids, the newest first.
+pub fn Caller.own_exams(self, db: State) -> List<(Text, Exam)> {
+  @check_examiner()
+  db.exams.all_with_key(it => it.examiner, @id).reversed().to_list()
+}
+
+pub fn Caller.own_exam(self, db: State, exam_id: Str) -> Exam {
+  @check_examiner()
+  if db.exams.get(exam_id) is some(exam) and exam.examiner_id == @id { return exam }
   fail calls.not_found("You have no such exam. It may have been deleted.")
+}
+
+// ## Students
+
+// An exam that has been opened, though it may have closed since.
+pub fn released_exam(db: State, exam_id: Str) -> Exam {
+  if db.exams.get(exam_id) is some(exam) and exam.stage is not :draft { return exam }
+  fail calls.not_found("There's no such exam, or it hasn't been opened yet.")
+}
+
+// An exam's author may have been made a student since they wrote it.
+pub fn Caller.may_start(self, exam: Exam) -> Bool { not @is_examiner() and @id != exam.examiner_id }
+
+// Returns none if she hasn't started the exam.
+pub fn Caller.own_paper(self, db: State, exam_id: Str) -> Paper? {
+  claim if result is not none { db.papers.row((exam_id, @id))?.owner == @id }
+
+  stored = try db.papers.get((exam_id, @id))
+  stored.read(private_rows.read_as(@id))
 }

@@ -2,6 +2,8 @@ import server/access_test { Customer }
 import server/scenarios { anonymous }
 import server/two_worlds
 import ./account { joined, signed_in }
+import ./exams { open_trip }
+import ./sitting { answering }
 import ./main { play }
 import ./people { invited }
 
@@ -12,6 +14,8 @@ test "each route keeps users apart" with scenarios {
   access_test.run(play, set_up_users, [
     :shared("/_calls/account/join"),
     :shared("/_calls/reset/*"),
+    // This is an exam's id, and each student who sends it works on her own paper.
+    :shared_input("/_calls/sitting/*", "id"),
   ])
 }
 
@@ -27,6 +31,9 @@ test "only examiners can tell what a member's email address is" with scenarios {
       () => admin.post_call(Server.people.invite("Ann", "ann@example.com", :student)),
       () => admin.post_call(Server.people.invite("Ann", "amy@example.com", :student)),
     )
+
+    // The test can't make up a number, so it's shown how to call this.
+    _ = bo.post_call(answering("", 0, "5"))
   })
 }
 
@@ -41,13 +48,21 @@ const only_for_admins = """
 fn set_up_users(name: Str) -> Customer {
   (user, signed_out, admin) = (joined(name), joined("old-{name}"), signed_in("admin"))
   expect signed_out.post("/_calls/sign_out", "").status() == 204
-  ((clerk, _), (leaver, leaver_id)) =
-    (invited("clerk-{name}", :examiner), invited("left-{name}", :examiner))
+  ((setter, _), (leaver, leaver_id)) =
+    (invited("setter-{name}", :examiner), invited("left-{name}", :examiner))
+  (finished, begun) = (open_trip(setter), open_trip(leaver))
+  for id in [copy finished, begun] {
+    user.send(Server.sitting.start(id))
+    user.send(answering(id, 0, "5"))
+    user.send(Server.sitting.reveal_part(id, 1))
+  }
+
+  user.send(Server.sitting.hand_in(finished))
   Customer {
     people: [user],
-    staff: [copy admin, copy clerk],  // They may see every user's data.
+    staff: [copy admin, copy setter],
     staff_only: ["/_calls/people/*", "/_calls/drafts/*", "/_calls/exams/*"],
-    refused: [(signed_out, "/_calls/account/me"), (clerk, only_for_admins)],
+    refused: [(signed_out, "/_calls/account/me"), (setter, only_for_admins)],
     leavers: [(leaver, admin.new_call(Server.people.set_disabled(leaver_id, true)))],
   }
 }

@@ -2,6 +2,7 @@
 import calls
 import server/backend { Password, Session, User }
 import ../share/joining { anyone_may_join }
+import ./access
 import ./account_mail
 import ./roles { Role }
 import ./state { database, State }
@@ -16,7 +17,7 @@ export query me(user: User, db: State) -> Profile {
   Profile {
     name: name_of(db, user.id),
     role: roles.with_rank(user.role),
-    is_examiner: user.role >= Role.examiner.rank(),
+    is_examiner: access.reader(user).is_examiner(),
   }
 }
 

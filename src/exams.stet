@@ -1,10 +1,10 @@
 // An examiner's own exams, which they open to students and later close.
 import calls { Seen }
 import fields
-import server/backend { After, Staff, Tx }
+import server/backend { After, Tx, User }
 import ../share/question { Question }
 import ../share/readiness
-import ./access
+import ./access { reader, writer }
 import ./drafts
 import ./state { Exam, State }
 
@@ -15,8 +15,8 @@ pub data ListedExam { key id: Text, title: Text, stage: Stage, parts: Int, marks
 pub ListedExam is fields.Fields
 
 // Gives the newest first.
-export query mine(staff: Staff, db: State) -> List<ListedExam> {
-  access.own_exams(db, staff).map(((id, exam)) => ListedExam {
+export query mine(user: User, db: State) -> List<ListedExam> {
+  reader(user).own_exams(db).map(((id, exam)) => ListedExam {
     id,
     title: exam.question.title,
     stage: exam.stage,
@@ -27,21 +27,21 @@ export query mine(staff: Staff, db: State) -> List<ListedExam> {
 
 pub data OwnExam { id: Text, question: Question, stage: Stage }
 
-export query get(staff: Staff, db: State, id: Text) -> OwnExam {
-  exam = access.own_exam(db, staff, id)
+export query get(user: User, db: State, id: Text) -> OwnExam {
+  exam = reader(user).own_exam(db, id)
   OwnExam { id, question: exam.question, stage: exam.stage }
 }
 
 // Opening fixes the question for good, so it has to be the one that the examiner was looking at.
-export mutation open(_: Staff, id: Text, seen: Seen<Question>) -> After<Opening, ()> {
+export mutation open(_user: User, id: Text, seen: Seen<Question>) -> After<Opening, ()> {
   After(Opening { id, seen, seed: Random.below(1 << 50) })
 }
 
 data Opening { id: Text, seen: Seen<Question>, seed: Int }
 
 Opening is backend.Change {
-  fn save(self, staff: Staff, edit db: State, edit _tx: Tx) {
-    exam = drafts.own_draft(db, staff, @id)
+  fn save(self, _user: User, edit db: State, edit tx: Tx) {
+    exam = drafts.own_draft(db, writer(tx), @id)
     @seen.check_unchanged(exam.question)
     if readiness.problems(exam.question, @seed).first() is some(problem) {
       fail calls.invalid("This exam isn't ready. {problem}")
@@ -51,8 +51,8 @@ Opening is backend.Change {
   }
 }
 
-export mutation close(staff: Staff, edit db: State, id: Text) {
-  exam = access.own_exam(db, staff, id)
+export mutation close(edit db: State, edit tx: Tx, id: Text) {
+  exam = writer(tx).own_exam(db, id)
   if exam.stage is :draft { fail calls.invalid("This exam hasn't been opened yet.") }
   db.exams.put(id, Exam { ..exam, stage: :closed })
 }

@@ -5,9 +5,9 @@ import ../share/fraction { Fraction }
 pub data Entry { value: Fraction, is_revealed: Bool }
 
 pub data Paper {
-  numbers: List<Fraction>,  // one for each of the question's starting numbers
+  numbers: List<Fraction>,      // one for each of the question's starting numbers
   true_values: List<Fraction>,  // one for each part
-  entries: List<Entry> = [],  // one for each part that she has done, in order
+  entries: List<Entry> = [],    // one for each part that she has done, in order
   is_handed_in: Bool = false,
   started_at: Moment,
 } where entries.size <= true_values.size

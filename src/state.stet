@@ -1,9 +1,13 @@
 // What the server saves, and the rules that it follows. Rows are held in memory, and each change is
 // synced to a log on disk before the reply is sent.
+part rules
+
 import server/members
+import server/private_rows { Private }
 import server/saved_state
 import server/store
 import ../share/question { Question }
+import ./paper { Paper }
 import ./roles { Role }
 
 // A form shows the message that follows each `where`.
@@ -25,10 +29,20 @@ pub ExamIndexes is store.Indexes<Text, Exam> {
   fn add_keys(edit self, _id: Text, exam: Exam) { @examiner.add(exam.examiner_id) }
 }
 
+pub data PaperIndexes { student: store.Index<Text> }
+
+pub PaperIndexes is store.Indexes<(Text, Text), Private<Paper>> {
+  fn add_keys(edit self, _key: (Text, Text), stored: Private<Paper>) { @student.add(stored.owner) }
+}
+
 pub type State {
   // By user id. Show these to others, and not email addresses.
   pub names: store.Table<Text, UserName> = store.Table(),
   pub exams: store.Table<Text, Exam, store.InMemory, ExamIndexes> = store.Table(),  // by id
+
+  // By exam id and student id, so a student can't have two papers for one exam.
+  pub papers: store.Table<(Text, Text), Private<Paper>, store.InMemory, PaperIndexes> =
+    store.Table(),
 }
 
 pub State is store.Tables
@@ -54,7 +68,7 @@ pub State is saved_state.Stored {
   // This runs after every change, whichever mutation, job or sign-up made it. If a rule is broken,
   // nothing is saved.
   fn rules(before: State, after: State, edit tx: saved_state.Tx) {
-    State { names, exams } = after
+    State { names, exams, papers } = after
 
     only_own_name = names.all_changes(before.names, (member_id, _, _) => member_id == tx.user_id)
     tx.guard_rule(
@@ -62,30 +76,42 @@ pub State is saved_state.Stored {
       only_own_name or tx.role >= Role.examiner.rank(),
     )
 
-    only_own_exams = exams.all_changes(before.exams, (_, old_exam, new_exam) => {
-      tx.role >= Role.examiner.rank()
-        and (old_exam?.examiner_id else tx.user_id) == tx.user_id
-        and (new_exam?.examiner_id else tx.user_id) == tx.user_id
+    own_exams = exams.all_changes(before.exams, (_, was, exam) => {
+      is_by_its_examiner(was, exam, tx.user_id, tx.role)
     })
 
-    kept_own_exams = tx.keeps_rule("only its examiner changes an exam", only_own_exams)
+    kept_own_exams = tx.keeps_rule("only its examiner changes an exam", own_exams)
     proved require kept_own_exams
 
-    stay_fixed = exams.all_changes(before.exams, (_, old_exam, new_exam) => {
-      was = old_exam else return true
-      was.stage is :draft
-        or (new_exam is some(exam) and exam.question == was.question and exam.seed == was.seed)
-    })
-
-    kept_fixed = tx.keeps_rule("an opened exam's question stays as it is", stay_fixed)
+    fixed = exams.all_changes(before.exams, (_, was, exam) => keeps_its_question(was, exam))
+    kept_fixed = tx.keeps_rule("an opened exam's question stays as it is", fixed)
     proved require kept_fixed
 
-    move_forward = exams.all_changes(before.exams, (_, old_exam, new_exam) => {
-      (some(was), some(exam)) = (old_exam, new_exam) else return true
-      Int(exam.stage) >= Int(was.stage)
+    forward = exams.all_changes(before.exams, (_, was, exam) => moves_forward(was, exam))
+    kept_forward = tx.keeps_rule("an exam never goes back a stage", forward)
+    proved require kept_forward
+
+    own_papers = papers.all_changes(before.papers, (key, _, row) => {
+      key.1 == tx.user_id and row?.owner == tx.user_id
     })
 
-    kept_forward = tx.keeps_rule("an exam never goes back a stage", move_forward)
-    proved require kept_forward
+    kept_own_papers = tx.keeps_rule("only its student writes on a paper", own_papers)
+    proved require kept_own_papers
+
+    in_time = papers.all_changes(before.papers, (key, _, _) => exams.get(key.0)?.stage == :open)
+    kept_in_time = tx.keeps_rule("a paper only changes while its exam is open", in_time)
+    proved require kept_in_time
+
+    fair = papers.all_changes(before.papers, (key, was, row) => {
+      was is not none or is_fairly_dealt(contents(row), exams.get(key.0), tx.user_id, tx.role)
+    })
+
+    kept_fair = tx.keeps_rule("a new paper is a student's, and has its true values", fair)
+    proved require kept_fair
+
+    final =
+      papers.all_changes(before.papers, (_, was, row) => only_grows(contents(was), contents(row)))
+    kept_final = tx.keeps_rule("nothing on a paper is changed or taken back", final)
+    proved require kept_final
   }
 }

@@ -1,15 +1,24 @@
 // These tests break each rule in `State.rules` on purpose. The mutations never do, so nothing else
 // would notice if a rule were weakened or removed.
 import ../share/example { school_trip }
+import ../share/question { numbers_in }
+import ./marking { paper_with }
 
-// Eve has an exam at each stage, whose id is that stage's name.
+// Eve has an exam at each stage, whose id is that stage's name. In the open one, Ann has answered
+// (a) and revealed (b), and Cy has handed in after (a).
 fn sample_state() -> State {
   var db = State {}
   for stage in Stage.all {
     db.exams.insert(stage.name, Exam { examiner_id: "eve", question: school_trip, stage })
   }
 
+  write(edit db, "ann", paper_with("410 ?"))
+  write(edit db, "cy", Paper { ..paper_with("400"), is_handed_in: true })
   db
+}
+
+fn write(edit db: State, student_id: Str, written: Paper, exam_id: Str = "open") {
+  db.papers.put((exam_id, student_id), Private(student_id, written))
 }
 
 fn is_allowed(user_id: Str, role: Role, make_edit: fn(edit State)) -> Bool {
@@ -49,4 +58,38 @@ test "an exam never goes back a stage" {
   expect eve_may_edit("open", exam => { exam.stage = :closed })
   expect not eve_may_edit("open", exam => { exam.stage = :draft })
   expect not eve_may_edit("closed", exam => { exam.stage = :open })
+}
+
+fn may_write(student_id: Str, written: Paper, exam_id: Str = "open") -> Bool {
+  is_allowed(student_id, :student, db => write(edit db, student_id, written, exam_id))
+}
+
+test "only its student writes on a paper" {
+  expect may_write("ann", paper_with("410 ? 550"))
+  (other, role) = each(("bo", Role.student), ("eve", Role.admin))
+  expect not is_allowed(other, role, db => write(edit db, "ann", paper_with("410 ? 550")))
+
+  blank = paper_with("")
+  expect not is_allowed("bo", :student, db => db.papers.put(("open", "bo"), Private("ann", blank)))
+  expect not is_allowed("bo", :student, db => db.papers.put(("open", "di"), Private("bo", blank)))
+}
+
+test "a paper only changes while its exam is open" {
+  expect may_write("bo", paper_with(""))
+  expect not may_write("bo", paper_with(""), each("draft", "closed", "missing"))
+}
+
+test "a new paper is a student's, and has its true values" {
+  expect not is_allowed("fay", :examiner, db => write(edit db, "fay", paper_with("")))
+  expect not may_write("eve", paper_with(""))
+  expect not may_write("bo", Paper { ..paper_with(""), true_values: numbers_in("400 700 550 12") })
+}
+
+test "nothing on a paper is changed or taken back" {
+  expect not may_write("ann", paper_with(each("410 700", "410", "400 ?", "400 ? 550")))
+  expect not may_write("ann", Paper { ..paper_with("410 ?"), numbers: numbers_in("1 1 1 1") })
+  expect not may_write("ann", Paper { ..paper_with("410 ?"), true_values: numbers_in("1 1 1 1") })
+  expect not is_allowed("ann", :student, db => db.papers.remove(("open", "ann")))
+  expect not may_write("cy", paper_with("400"))
+  expect not may_write("cy", Paper { ..paper_with("400 700"), is_handed_in: true })
 }

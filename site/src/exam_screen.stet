@@ -54,6 +54,6 @@ view MarkScheme(question: Question) {
         }
       </ol>
     </div>
-    <WorkedExample question={question}/>
+    <WorkedExample question={copy question}/>
   </div>
 }

@@ -1,0 +1,47 @@
+// The tests behind `State.rules`. Each is given a row as it was before a change and as it is after,
+// which is none if the row wasn't there.
+part of state
+
+// ## Exams
+
+fn is_by_its_examiner(was: Exam?, exam: Exam?, user_id: Str, rank: Int) -> Bool {
+  rank >= Role.examiner.rank()
+    and (was?.examiner_id else user_id) == user_id
+    and (exam?.examiner_id else user_id) == user_id
+}
+
+fn keeps_its_question(old_exam: Exam?, new_exam: Exam?) -> Bool {
+  was = old_exam else return true
+  was.stage is :draft
+    or (new_exam is some(exam) and exam.question == was.question and exam.seed == was.seed)
+}
+
+fn moves_forward(old_exam: Exam?, new_exam: Exam?) -> Bool {
+  (some(was), some(exam)) = (old_exam, new_exam) else return true
+  Int(exam.stage) >= Int(was.stage)
+}
+
+// ## Papers
+
+fn contents(row: Private<Paper>?) -> Paper? {
+  stored = try row
+  stored.read(private_rows.read_as(stored.owner))
+}
+
+fn is_fairly_dealt(new_paper: Paper?, its_exam: Exam?, user_id: Str, rank: Int) -> Bool {
+  (some(dealt), some(exam)) = (new_paper, its_exam) else return false
+  rank < Role.examiner.rank()
+    and exam.examiner_id != user_id
+    and exam.question.is_solution(dealt.numbers, dealt.true_values)
+}
+
+// This is what stops a second screen from answering a part that the first has revealed.
+fn only_grows(old_paper: Paper?, new_paper: Paper?) -> Bool {
+  was = old_paper else return true
+  now = new_paper else return false
+  if was.is_handed_in { return now == was }
+  now.numbers == was.numbers
+    and now.true_values == was.true_values
+    and now.entries.size >= was.entries.size
+    and now.entries[..was.entries.size] == was.entries
+}

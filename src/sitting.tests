@@ -1,0 +1,74 @@
+import calls { ExportCall }
+import server/scenarios { TestClient, anonymous }
+import ../share/example { school_trip }
+import ../share/fraction { number }
+import ./account { joined, signed_in }
+import ./drafts { examiner }
+import ./exams { open_trip }
+import ./main { play }
+import ./people { invited }
+
+// Has a new student join, and start the exam.
+pub fn seated(name: Str, id: Str) -> TestClient {
+  student = joined(name)
+  student.send(Server.sitting.start(id))
+  student
+}
+
+pub fn answering(id: Str, part: Int, value: Str) -> ExportCall<()> {
+  Server.sitting.answer(id, part, number(value))
+}
+
+// Returns what the person is told, or "" if the call works.
+pub fn refusal(client: TestClient, call: ExportCall<()>) -> Text {
+  client.send(call) catch e { return e.message }
+  ""
+}
+
+test "parts are done in order, and each only once" with scenarios {
+  play(() => {
+    id = open_trip(examiner())
+    ann = seated("ann", id)
+    expect refusal(ann, answering(id, 1, "5")) == "Do part (a) first."
+    expect refusal(ann, Server.sitting.reveal_part(id, 3)) == "Do part (a) first."
+    expect refusal(ann, answering(id, 4, "5")) == "This exam has no part (e)."
+
+    ann.send(answering(id, 0, "5"))
+    ann.send(Server.sitting.reveal_part(id, 1))
+    ann.send(Server.sitting.start(id))
+    expect refusal(ann, answering(id, 0, "6")).contains("already answered part (a)")
+    expect refusal(ann, Server.sitting.reveal_part(id, 0)).contains("already answered part (a)")
+    expect refusal(ann, answering(id, 1, "6")).contains("already revealed part (b)")
+  })
+}
+
+test "nothing is added once a paper is handed in, or its exam is closed" with scenarios {
+  play(() => {
+    eve = examiner()
+    id = open_trip(eve)
+    (ann, bo) = (seated("ann", id), seated("bo", id))
+    call = each(answering(id, 0, "5"), Server.sitting.reveal_part(id, 0))
+    ann.send(Server.sitting.hand_in(id))
+    expect refusal(ann, call) == "You've already handed in this paper."
+
+    eve.send(Server.exams.close(id))
+    expect refusal(bo, call) == "This exam has closed."
+    expect refusal(bo, Server.sitting.hand_in(id)) == "This exam has closed."
+    expect refusal(joined("cy"), Server.sitting.start(id)) == "This exam has closed."
+  })
+}
+
+test "only a student starts a paper, and not for a draft or an exam that they wrote"
+    with scenarios {
+  play(() => {
+    ((eve, eve_id), ann) = (invited("eve", :examiner), joined("ann"))
+    (id, draft) = (open_trip(eve), eve.send(Server.drafts.create(school_trip)))
+    expect ann.send(Server.sitting.start(draft)) fails e and e.kind is :not_found
+    expect refusal(ann, answering(id, 0, "5")) == "You haven't started this exam."
+    expect anonymous().send(Server.sitting.start(id)) fails e and e.kind is :signed_out
+    expect examiner("fay").send(Server.sitting.start(id)) fails e and e.kind is :forbidden
+
+    signed_in("admin").send(Server.people.set_role(eve_id, :student))
+    expect eve.send(Server.sitting.start(id)) fails e and e.kind is :forbidden
+  })
+}
