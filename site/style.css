@@ -19,7 +19,7 @@ fieldset[name=code] { display: contents }
 .with-aside { max-width: none; display: grid; gap: 2rem; align-items: start; grid-template-columns: minmax(0, 1fr) }
 @media (min-width: 60rem) {
   .with-aside { grid-template-columns: minmax(0, 1fr) 21rem }
-  .with-aside > aside { position: sticky; top: 5rem; max-height: calc(100dvh - 6rem); overflow-y: auto }
+  .with-aside > aside { grid-area: 1 / 2; position: sticky; top: 5rem; max-height: calc(100dvh - 6rem); overflow-y: auto }
 }
 
 .tinted { background: color-mix(in oklab, var(--primary) 4%, var(--card)) }
@@ -37,7 +37,7 @@ fieldset[name=code] { display: contents }
   font: italic 600 1.05rem var(--font-heading);
 }
 
-.setting { font: 1.2rem/1.5 var(--font-heading); white-space: pre-line }
+.setting { max-width: 46rem; font: 1.2rem/1.5 var(--font-heading); white-space: pre-line }
 .setting:empty { display: none }
 
 /* Parts are set out as on a printed paper, with the letter in the margin and the marks at the end. */

@@ -1,11 +1,14 @@
+import calls { Edit }
 import server/access_test { Customer }
-import server/scenarios { anonymous }
+import server/scenarios { TestClient, anonymous }
 import server/two_worlds
+import ../share/example { school_trip }
 import ./account { joined, signed_in }
 import ./exams { open_trip }
-import ./sitting { answering }
 import ./main { play }
 import ./people { invited }
+import ./sitting { answering }
+import ./drafts
 
 // This fails if a user can see or change what's another's, or use what's only for examiners. It
 // finds each export by itself.
@@ -16,6 +19,7 @@ test "each route keeps users apart" with scenarios {
     :shared("/_calls/reset/*"),
     // This is an exam's id, and each student who sends it works on her own paper.
     :shared_input("/_calls/sitting/*", "id"),
+    :shared_input("/_calls/my_papers/get", "id"),
   ])
 }
 
@@ -50,14 +54,8 @@ fn set_up_users(name: Str) -> Customer {
   expect signed_out.post("/_calls/sign_out", "").status() == 204
   ((setter, _), (leaver, leaver_id)) =
     (invited("setter-{name}", :examiner), invited("left-{name}", :examiner))
-  (finished, begun) = (open_trip(setter), open_trip(leaver))
-  for id in [copy finished, begun] {
-    user.send(Server.sitting.start(id))
-    user.send(answering(id, 0, "5"))
-    user.send(Server.sitting.reveal_part(id, 1))
-  }
-
-  user.send(Server.sitting.hand_in(finished))
+  run_exams(admin, user)
+  _ = open_trip(leaver)
   Customer {
     people: [user],
     staff: [copy admin, copy setter],
@@ -65,4 +63,20 @@ fn set_up_users(name: Str) -> Customer {
     refused: [(signed_out, "/_calls/account/me"), (setter, only_for_admins)],
     leavers: [(leaver, admin.new_call(Server.people.set_disabled(leaver_id, true)))],
   }
+}
+
+// The test can't make up a question that's ready to sit, so this shows it calls that work.
+fn run_exams(setter: TestClient, student: TestClient) {
+  draft = setter.send(Server.drafts.create(school_trip))
+  _ = setter.send(Server.drafts.update(draft, Edit.of(school_trip, school_trip)))
+
+  (finished, begun) = (open_trip(setter), open_trip(setter))
+  for id in [copy finished, begun] {
+    student.send(Server.sitting.start(id))
+    student.send(answering(id, 0, "5"))
+    student.send(Server.sitting.reveal_part(id, 1))
+  }
+
+  student.send(Server.sitting.hand_in(finished))
+  setter.send(Server.exams.close(finished))
 }

@@ -5,6 +5,7 @@ import ./account
 import ./account_mail
 import ./drafts
 import ./exams
+import ./my_papers
 import ./people
 import ./reset
 import ./sitting
@@ -22,6 +23,7 @@ pub fn add(edit router: backend.Router) {
   account.add_routes(edit router)
   drafts.add_routes(edit router)
   exams.add_routes(edit router)
+  my_papers.add_routes(edit router)
   people.add_routes(edit router)
   reset.add_routes(edit router)
   sitting.add_routes(edit router)

@@ -23,6 +23,11 @@ pub data Exam {
   seed: Int = 0,  // This decides everyone's starting numbers, so it's never sent to the page.
 }
 
+// Whether a paper is finished, so that its marks and its true values may be shown.
+pub fn Exam.is_over_for(self, written: Paper) -> Bool {
+  @stage is :closed or written.is_handed_in or written.entries.size == written.true_values.size
+}
+
 pub data ExamIndexes { examiner: store.Index<Text> }
 
 pub ExamIndexes is store.Indexes<Text, Exam> {

@@ -7,6 +7,7 @@ import ./account_screen
 import ./editor_screens
 import ./exam_screen
 import ./home_screen
+import ./paper_screen
 import ./people_screen
 import ./reset_screens
 import ./sign_in { SignInForm }

@@ -1,0 +1,64 @@
+// One exam, as a student sees it before, while and after she sits it.
+import icons { Icon }
+import ../../src/my_papers { Cover }
+import ../../src/sitting
+import ./answer_sheet { AnswerSheet }
+import ./layout { Shell }
+import ./numbers { marks_text }
+
+view PaperScreen(id: Text) at "/papers/{id}" in Shell {
+  live paper = await Server.my_papers.get(id)
+
+  <title>{@paper.cover.title}</title>
+  <hgroup>
+    <h1>{@paper.cover.title}</h1>
+    <p>{summary(@paper.cover)}</p>
+  </hgroup>
+  match @paper.inside {
+    :ready => <Instructions id={id}/>
+    :missed => <p class="empty">"This exam closed before you started it."</p>
+    :not_for_you => <p class="empty">
+      "This is where students sit the exam. You can't sit it yourself."
+    </p>
+    :unfinished(sheet) => <AnswerSheet id={id} sheet={sheet}/>
+    :finished => <p class="empty">"You've finished this paper."</p>
+  }
+}
+
+pub fn summary(cover: Cover) -> Text {
+  "Set by {cover.examiner} · {cover.parts.with_noun("part", "parts")} · {marks_text(cover.marks)}"
+}
+
+view Instructions(id: Str) {
+  <div class="card stack tinted instructions">
+    <h2>"Before you start"</h2>
+    <ul class="list">
+      <li>
+        <Icon name={icons.dices}/>
+        <div>"Your numbers are your own"<small>"They're dealt to you when you start."</small></div>
+      </li>
+      <li>
+        <Icon name={icons.lock}/>
+        <div>
+          "Each answer is final"
+          <small>"Do the parts in order. You'll see your marks when you've finished."</small>
+        </div>
+      </li>
+      <li>
+        <Icon name={icons.corner_down_right}/>
+        <div>
+          "A slip only costs you once"
+          <small>"An answer that follows exactly from your earlier ones earns full marks."</small>
+        </div>
+      </li>
+      <li>
+        <Icon name={icons.eye}/>
+        <div>
+          "You can't get stuck"
+          <small>"Give up a part's marks to see its value, and carry on from there."</small>
+        </div>
+      </li>
+    </ul>
+    <button class="primary" on.click={await Server.sitting.start(id)}>"Start the exam"</button>
+  </div>
+}

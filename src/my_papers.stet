@@ -1,0 +1,40 @@
+// What a student sees: the exams that she can sit, and her own papers.
+import server/backend { User }
+import ./access { reader }
+import ./account
+import ./paper { Paper }
+import ./sheet { Sheet }
+import ./state { Exam, State }
+
+// What's on the front of an exam, which is all that she sees before she starts.
+pub data Cover { id: Text, title: Text, examiner: Text, parts: Int, marks: Int }
+
+fn cover_of(db: State, id: Str, exam: Exam) -> Cover {
+  Cover {
+    id,
+    title: exam.question.title,
+    examiner: account.name_of(db, exam.examiner_id),
+    parts: exam.question.parts.size,
+    marks: exam.question.total_marks(),
+  }
+}
+
+pub type Inside = ready | missed | not_for_you | unfinished(Sheet) | finished
+
+pub data MyPaper { cover: Cover, inside: Inside }
+
+export query get(user: User, db: State, id: Text) -> MyPaper {
+  exam = access.released_exam(db, id)
+  inside: Inside = match reader(user).own_paper(db, id) {
+    some(own) => inside_of(exam, own)
+    none if not reader(user).may_start(exam) => :not_for_you
+    none => if exam.stage is :open { :ready } else { :missed }
+  }
+
+  MyPaper { cover: cover_of(db, id, exam), inside }
+}
+
+fn inside_of(exam: Exam, own: Paper) -> Inside {
+  if exam.is_over_for(own) { return :finished }
+  :unfinished(Sheet(exam.question, own.numbers, own.entries))
+}

@@ -1,0 +1,90 @@
+import test_tabs { BrowserTab, css }
+import server/scenarios
+import ../share/dealing { trip_for }
+import ../share/question { Question }
+import ./account { joined }
+import ./drafts { examiner, pupils_shown }
+import ./exams { open_trip }
+import ./main { play }
+import ./sitting { seated }
+
+pub fn lock_in(tab: BrowserTab, part: Str, answer: Str) {
+  tab.type("Your answer to ({part})", answer)
+  tab.click("Lock in answer")
+}
+
+pub fn give_up(tab: BrowserTab) {
+  tab.click("I'm stuck")
+  tab.click("Reveal it")
+}
+
+test "a student answers one part, reveals the next, and carries on" with scenarios, test_tabs {
+  play(() => {
+    tab = joined("ann").open_tab("/papers/{open_trip(examiner())}")
+    expect tab.is_visible("Set by eve · 4 parts · 10 marks")
+    tab.click("Start the exam")
+    pupils = pupils_shown(tab)
+    expect tab.texts(css(".starting-numbers dt"))
+      == ["Pupils", "Ticket price", "Coach hire", "Grant"]
+    expect tab.texts(css(".starting-numbers dd"))
+      == ["{pupils}", "8 euros", "300 euros", "150 euros"]
+    expect tab.texts(css(".marks")) == ["2 marks", "1 mark", "3 marks", "4 marks"]
+
+    lock_in(tab, "a", "20/6")
+    tab.click("I'm stuck")
+    tab.click("Keep trying")
+    expect tab.is_visible("1 of 4 done")
+    give_up(tab)
+    expect tab.is_focused("Your answer to (c)") and tab.count(css("form")) == 1
+    tab.reload()
+    expect tab.is_visible("2 of 4 done")
+    expect tab.texts(css(".entry")) == [
+      "You wrote 10/3 euros (about 3.333)",
+      "You gave up the marks to see {pupils * 8 + 300} euros",
+    ]
+  })
+}
+
+test "an answer that's unreadable or unrounded is handed back" with scenarios, test_tabs {
+  play(() => {
+    id = open_trip(examiner())
+    tab = seated("ann", id).open_tab("/papers/{id}")
+    lock_in(tab, "a", "1,250")
+    expect tab.screen().contains("with no commas") and tab.is_visible("0 of 4 done")
+
+    for part in ["a", "b", "c"] { lock_in(tab, part, "1") }
+    lock_in(tab, "d", "12.543")
+    expect tab.is_visible("Round your answer to 2 decimal places.")
+    expect tab.value("Your answer to (d)") == "12.543"
+  })
+}
+
+test "the formulas are only sent if the examiner shows them" with scenarios, test_tabs {
+  play(() => {
+    shows_formulas = each(true, false)
+    id = open_trip(examiner(), Question { ..trip_for("40", "90"), shows_formulas })
+    tab = seated("ann", id).open_tab("/papers/{id}")
+    expect tab.is_visible("(a) + Coach hire") == shows_formulas
+    expect tab.received_text().contains("(a) + Coach hire") == shows_formulas
+  })
+}
+
+test "each student in a class has different numbers" with scenarios, test_tabs {
+  play(() => {
+    id = open_trip(examiner(), trip_for("40", "69"))
+    pupils = List.filled_by(8, at => pupils_shown(seated("s{at}", id).open_tab("/papers/{id}")))
+    expect Set.of(pupils).size == 8 and pupils.all(count => 40 <= count <= 69)
+  })
+}
+
+test "an examiner and a latecomer are told why they can't start" with scenarios, test_tabs {
+  play(() => {
+    eve = examiner()
+    id = open_trip(eve)
+    expect eve.open_tab("/papers/{id}").screen().contains("You can't sit it yourself.")
+    eve.send(Server.exams.close(id))
+    expect joined("ann")
+      .open_tab("/papers/{id}")
+      .is_visible("This exam closed before you started it.")
+  })
+}
