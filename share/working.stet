@@ -24,27 +24,17 @@ fn name_of(question: Question, id: Int) -> Text {
   }
 }
 
-// `sum` is as in "399.5 + 340", and `value` is none if that can't be worked out.
-pub data Working { sum: Text, value: Fraction?, is_rounded: Bool }
-
-// The part may only use `numbers` and `earlier`, as it does in any question that has a solution.
-pub fn of(question: Question, part: Part, numbers: [Fraction], earlier: [Fraction]) -> Working {
+// As in "399.5 + 340 = 739.5". The part may only use `numbers` and `earlier`, as it does in any
+// question that has a solution.
+pub fn equation(question: Question, part: Part, numbers: [Fraction], earlier: [Fraction]) -> Text {
   left = question.value_of(part.left, numbers, earlier) else panic("a part has a broken link")
   right = question.value_of(part.right, numbers, earlier) else panic("a part has a broken link")
-  value = question.work_out(part, numbers, earlier)
-  Working {
-    sum: "{as_operand(left)} {part.operation.sign} {as_operand(right)}",
-    value,
-    is_rounded: value != part.operation.apply(left, right),
-  }
+  sum = "{as_operand(left)} {part.operation.sign} {as_operand(right)}"
+  value = question.work_out(part, numbers, earlier) else return "{sum} can't be worked out"
+  if part.operation.apply(left, right) == value { "{sum} = {value}" } else { "{sum} ≈ {value}" }
 }
 
 // Without the brackets, "6 ÷ 2/3" could be read two ways.
 fn as_operand(value: Fraction) -> Text {
   if value.numerator < 0 or value.decimal() is none { "({value})" } else { "{value}" }
-}
-
-pub fn equation(working: Working) -> Text {
-  value = working.value else return "{working.sum} can't be worked out"
-  "{working.sum} {if working.is_rounded { "≈" } else { "=" }} {value}"
 }

@@ -6,7 +6,7 @@ expect school_trip.parts.map(part => formula(school_trip, part))
 
 fn share_of(left_to_pay: Str, pupils: Str) -> Text {
   numbers = numbers_in("{pupils} 8 300 150")
-  equation(of(school_trip, school_trip.parts[3], numbers, numbers_in("0 0 {left_to_pay}")))
+  equation(school_trip, school_trip.parts[3], numbers, numbers_in("0 0 {left_to_pay}"))
 }
 
 expect share_of("50", "4") == "50 ÷ 4 = 12.5"

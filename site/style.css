@@ -55,3 +55,12 @@ fieldset[name=code] { display: contents }
 .parts > li > :nth-child(n + 4) { grid-column: 2 / -1 }
 .parts h3 { font: 1.15rem/1.4 var(--font-heading); letter-spacing: 0 }
 .marks { color: var(--muted-foreground); white-space: nowrap }
+
+/* Each verdict has one color, wherever it's shown. */
+.is-right { --tone: light-dark(#15753c, #63d08d) }
+.is-followed { --tone: light-dark(#2f4fb5, #9db3ff) }
+.is-wrong { --tone: light-dark(#bd2c2c, #ff938c) }
+.is-revealed { --tone: light-dark(#9a5b00, #f0bb5c) }
+.is-unanswered { --tone: light-dark(#666b78, #a3a8b5) }
+
+.verdict { display: inline-flex; align-items: center; gap: 0.3rem; color: var(--tone); font-weight: 600 }

@@ -3,6 +3,7 @@ import server/backend { User }
 import ./access { reader }
 import ./account
 import ./paper { Paper }
+import ./report { Report }
 import ./sheet { Sheet }
 import ./state { Exam, State }
 
@@ -19,7 +20,7 @@ fn cover_of(db: State, id: Str, exam: Exam) -> Cover {
   }
 }
 
-pub type Inside = ready | missed | not_for_you | unfinished(Sheet) | finished
+pub type Inside = ready | missed | not_for_you | unfinished(Sheet) | finished(Report)
 
 pub data MyPaper { cover: Cover, inside: Inside }
 
@@ -35,6 +36,6 @@ export query get(user: User, db: State, id: Text) -> MyPaper {
 }
 
 fn inside_of(exam: Exam, own: Paper) -> Inside {
-  if exam.is_over_for(own) { return :finished }
+  if exam.is_over_for(own) { return :finished(Report(exam.question, own)) }
   :unfinished(Sheet(exam.question, own.numbers, own.entries))
 }

@@ -4,6 +4,7 @@ import ../../src/my_papers { Cover }
 import ../../src/sitting
 import ./answer_sheet { AnswerSheet }
 import ./layout { Shell }
+import ./marked_paper { MarkedPaper }
 import ./numbers { marks_text }
 
 view PaperScreen(id: Text) at "/papers/{id}" in Shell {
@@ -21,7 +22,7 @@ view PaperScreen(id: Text) at "/papers/{id}" in Shell {
       "This is where students sit the exam. You can't sit it yourself."
     </p>
     :unfinished(sheet) => <AnswerSheet id={id} sheet={sheet}/>
-    :finished => <p class="empty">"You've finished this paper."</p>
+    :finished(report) => <MarkedPaper report={report}/>
   }
 }
 

@@ -38,7 +38,7 @@ view Solution(question: Question, deal: Deal) {
     for at, part in question.parts key at {
       <li>
         <span class="letter">{letter(at)}</span>
-        <p>{working.equation(working.of(question, part, deal.numbers, deal.true_values))}</p>
+        <p>{working.equation(question, part, deal.numbers, deal.true_values)}</p>
       </li>
     }
   </ol>

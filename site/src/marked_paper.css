@@ -1,0 +1,9 @@
+.score { color: var(--muted-foreground); font: 1.25rem var(--font-heading); text-align: center }
+.score b { color: var(--foreground); font-size: 3.5rem; line-height: 1 }
+.saved { color: var(--tone); font-weight: 600; text-align: center }
+
+.parts > .marked { border-inline-start: 4px solid var(--tone); break-inside: avoid }
+.marked .marks { color: var(--tone); font-size: 1.05rem; font-weight: 600 }
+
+.workings { display: grid; grid-template-columns: 6rem minmax(0, 1fr); gap: 0.2rem 0.75rem }
+.workings dd { font-variant-numeric: tabular-nums; overflow-wrap: anywhere }

@@ -1,0 +1,70 @@
+// A finished paper with its marks, as its student and its examiner both see it.
+import ../share/fraction { Fraction }
+import ../share/question { Part, Question }
+import ../share/working { StartingNumber }
+import ./marking { Verdict }
+import ./paper { Paper }
+
+pub data Report {
+  setting: Text,
+  numbers: List<StartingNumber>,
+  parts: List<MarkedPart>,
+  score: Int,
+  out_of: Int,
+}
+
+pub data MarkedPart {
+  prompt: Text,
+  unit: Text,
+  formula: Text,
+  builds_on: List<Int>,  // the positions of the earlier parts that it uses
+  verdict: Verdict,
+  earned: Int,
+  marks: Int,
+  answer: Fraction?,
+  true_working: Text,
+  own_working: Text?,  // This is only there if her earlier answers make it a different sum.
+}
+
+pub fn Report.new(question: Question, paper: Paper) -> Report {
+  Report {
+    setting: question.setting,
+    numbers: working.starting_numbers(question, paper.numbers),
+    parts: List.filled_by(question.parts.size, at => marked_part(question, paper, at)),
+    score: marking.score(question, paper),
+    out_of: question.total_marks(),
+  }
+}
+
+fn marked_part(question: Question, paper: Paper, at: Size) -> MarkedPart {
+  part = question.parts[at]
+  var marked = MarkedPart {
+    prompt: part.prompt,
+    unit: part.unit,
+    formula: working.formula(question, part),
+    builds_on: parts_used_by(question, part),
+    verdict: marking.verdict(question, paper, at),
+    earned: marking.earned(question, paper, at),
+    marks: part.marks,
+    answer: none,
+    true_working: working.equation(question, part, paper.numbers, paper.true_values),
+    own_working: none,
+  }
+
+  if paper.entries.get(at) is some(entry) and not entry.is_revealed {
+    marked.answer = entry.value
+    own_working = working.equation(question, part, paper.numbers, paper.own_values_before(at))
+    if own_working != marked.true_working { marked.own_working = own_working }
+  }
+
+  marked
+}
+
+fn parts_used_by(question: Question, part: Part) -> List<Int> {
+  var used = List<Int>()
+  for at, other in question.parts {
+    if other.id == part.left or other.id == part.right { used.push(at) }
+  }
+
+  used
+}

@@ -1,0 +1,76 @@
+import test_tabs { css }
+import server/scenarios { becomes_true }
+import ../share/dealing { trip_for }
+import ./drafts { examiner, pupils_shown }
+import ./exams { open_trip }
+import ./main { play }
+import ./my_papers { give_up, lock_in }
+import ./sitting { seated }
+
+test "a finished paper shows what was right, what followed and what was wrong"
+    with scenarios, test_tabs {
+  play(() => {
+    id = open_trip(examiner())
+    tab = seated("ann", id).open_tab("/papers/{id}")
+    pupils = pupils_shown(tab)
+    (tickets, slip) = (pupils * 8, pupils * 5 + 150)
+    lock_in(tab, "a", "{tickets}")
+    lock_in(tab, "b", "{slip}")
+    lock_in(tab, "c", "{pupils * 5}")
+    expect tab.count(css(".verdict")) == 0
+    lock_in(tab, "d", "5.01")
+
+    expect tab.is_visible("5 out of 10") and tab.is_visible("Following through saved 3 marks.")
+    expect tab.texts(css(".verdict")) == ["Right", "Wrong", "Followed from a slip", "Wrong"]
+    expect tab.texts(css(".marks")) == ["2 / 2", "0 / 1", "3 / 3", "0 / 4"]
+    expect tab.texts(css(".marked .amount b")) == ["{tickets}", "{slip}", "{pupils * 5}", "5.01"]
+    expect tab.texts(css(".own-working"))
+      == ["{slip} − 150 = {pupils * 5}", "{pupils * 5} ÷ {pupils} = 5"]
+    expect tab.texts(css(".true-working"))[..3] == [
+      "{pupils} × 8 = {tickets}",
+      "{tickets} + 300 = {tickets + 300}",
+      "{tickets + 300} − 150 = {tickets + 150}",
+    ]
+  })
+}
+
+test "a paper is marked as it stands when it's handed in early or its exam closes"
+    with scenarios, test_tabs {
+  play(() => {
+    eve = examiner()
+    id = open_trip(eve)
+    tab = seated("ann", id).open_tab("/papers/{id}")
+    give_up(tab)
+    lock_in(tab, "b", "{pupils_shown(tab) * 8 + 300}")
+    if each(true, false) {
+      tab.click("Hand in early")
+      tab.click("Hand in")
+    } else {
+      eve.send(Server.exams.close(id))
+    }
+
+    expect becomes_true(15s, () => tab.is_visible("1 out of 10"))
+    expect tab.texts(css(".verdict")) == ["Revealed", "Right", "Not answered", "Not answered"]
+    expect tab.count(css(".marked .amount")) == 1 and tab.count(css(".saved")) == 0
+  })
+}
+
+test "the drawing links each answer to the parts that use it, in its color"
+    with scenarios, test_tabs {
+  play(() => {
+    var trip = trip_for("40", "90")
+    trip.parts[3].right = 11  // (c) ÷ (a)
+    id = open_trip(examiner(), trip)
+    tab = seated("ann", id).open_tab("/papers/{id}")
+    lock_in(tab, "a", "100")
+    lock_in(tab, "b", "400")
+    give_up(tab)
+    lock_in(tab, "d", "0")
+
+    expect tab.attribute(css(".chain svg"), "aria-label")
+      == "(a) Wrong, (b) Followed from a slip, (c) Revealed, (d) Wrong"
+    expect tab.texts(css("g.is-wrong")) == ["a", "d"] and tab.count(css(".chain path")) == 4
+    expect tab.attribute(css("path.is-followed"), "d") == "M 86 0 H 106"
+    expect tab.count(css(`path.is-wrong[d="M 24 -14 Q 96 -62 168 -14"]`)) == 1
+  })
+}
