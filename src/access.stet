@@ -43,6 +43,13 @@ pub fn released_exam(db: State, exam_id: Str) -> Exam {
   fail calls.not_found("There's no such exam, or it hasn't been opened yet.")
 }
 
+// The ids of the exams that are open or that she has a paper for, the newest first.
+pub fn Caller.exams_on_offer(self, db: State) -> List<Text> {
+  sat = db.papers.all_with_key(it => it.student, @id).keys().map(key => key.0)
+  unsat = db.exams.all_by(it => it.open).keys().filter(exam_id => not sat.has(exam_id))
+  (sat + unsat).sorted().reversed()
+}
+
 // An exam's author may have been made a student since they wrote it.
 pub fn Caller.may_start(self, exam: Exam) -> Bool { not @is_examiner() and @id != exam.examiner_id }
 

@@ -7,8 +7,8 @@ import ./account { joined, signed_in }
 import ./exams { open_trip }
 import ./main { play }
 import ./people { invited }
-import ./sitting { answering }
-import ./drafts
+import ./sitting { answering, seated, sit }
+import ./drafts { examiner }
 
 // This fails if a user can see or change what's another's, or use what's only for examiners. It
 // finds each export by itself.
@@ -20,6 +20,8 @@ test "each route keeps users apart" with scenarios {
     // This is an exam's id, and each student who sends it works on her own paper.
     :shared_input("/_calls/sitting/*", "id"),
     :shared_input("/_calls/my_papers/get", "id"),
+    // Every student is shown every open exam. The tests below cover the rest of this reply.
+    :shared_reply("/_calls/my_papers/list"),
   ])
 }
 
@@ -41,6 +43,24 @@ test "only examiners can tell what a member's email address is" with scenarios {
   })
 }
 
+test "a student can't tell what's on another's paper, or whether it's finished" with scenarios {
+  set_time_limit(5m)
+  two_worlds.run(play, worlds => {
+    id = open_trip(examiner())
+    (ann, working, finished) = (seated("ann", id), seated("bo", id), seated("cy", id))
+    sit(ann, id, "right slip")
+    sit(finished, id, "right right right right")
+    _ = worlds.secretly_either(
+      owner: ann,
+      outsiders: [copy working, finished, anonymous()],
+      () => ann.post_call(answering(id, 2, "77")),
+      () => ann.post_call(Server.sitting.hand_in(id)),
+    )
+
+    sit(working, id, "right reveal")
+  })
+}
+
 // List what a lower role may use after `except`, so that a route that's added later is refused too.
 const only_for_admins = """
   /_calls/people/* except /_calls/people/list /_calls/people/invite /_calls/people/withdraw
@@ -54,8 +74,10 @@ fn set_up_users(name: Str) -> Customer {
   expect signed_out.post("/_calls/sign_out", "").status() == 204
   ((setter, _), (leaver, leaver_id)) =
     (invited("setter-{name}", :examiner), invited("left-{name}", :examiner))
+
+  // An open exam shows everyone who set it. The admin is neither user's, so that isn't a leak.
   run_exams(admin, user)
-  _ = open_trip(leaver)
+  _ = leaver.send(Server.drafts.create(school_trip))
   Customer {
     people: [user],
     staff: [copy admin, copy setter],

@@ -2,6 +2,7 @@
 import server/backend { User }
 import ./access { reader }
 import ./account
+import ./marking
 import ./paper { Paper }
 import ./report { Report }
 import ./sheet { Sheet }
@@ -38,4 +39,26 @@ export query get(user: User, db: State, id: Text) -> MyPaper {
 fn inside_of(exam: Exam, own: Paper) -> Inside {
   if exam.is_over_for(own) { return :finished(Report(exam.question, own)) }
   :unfinished(Sheet(exam.question, own.numbers, own.entries))
+}
+
+pub type Standing = not_started | parts_done(Int) | scored(Int)
+
+pub data ListedPaper { cover: Cover, standing: Standing }
+
+export query list(user: User, db: State) -> List<ListedPaper> {
+  student = reader(user)
+  var listed = List<ListedPaper>()
+  for id in student.exams_on_offer(db) {
+    exam = access.released_exam(db, id)
+    standing: Standing = match student.own_paper(db, id) {
+      some(own) if exam.is_over_for(own) => :scored(marking.score(exam.question, own))
+      some(own) => :parts_done(own.entries.size)
+      none if student.may_start(exam) => :not_started
+      none => continue
+    }
+
+    listed.push(ListedPaper { cover: cover_of(db, id, exam), standing })
+  }
+
+  listed
 }

@@ -6,7 +6,7 @@ import ./account { joined }
 import ./drafts { examiner, pupils_shown }
 import ./exams { open_trip }
 import ./main { play }
-import ./sitting { seated }
+import ./sitting { seated, sit }
 
 pub fn lock_in(tab: BrowserTab, part: Str, answer: Str) {
   tab.type("Your answer to ({part})", answer)
@@ -86,5 +86,28 @@ test "an examiner and a latecomer are told why they can't start" with scenarios,
     expect joined("ann")
       .open_tab("/papers/{id}")
       .is_visible("This exam closed before you started it.")
+  })
+}
+
+test "a student's list has what she can sit, and her own scores" with scenarios, test_tabs {
+  play(() => {
+    (eve, ann) = (examiner(), joined("ann"))
+    tab = ann.open_tab("/")
+    expect tab.is_visible("There's nothing for you to sit right now.")
+
+    [done, begun, fresh, missed] = ["Done", "Begun", "Fresh", "Missed"].map(title => {
+      open_trip(eve, Question { ..trip_for("40", "90"), title })
+    }) else never
+
+    _ = eve.send(Server.drafts.create(trip_for("40", "90")))
+    eve.send(Server.exams.close(missed))
+    sit(joined("bo"), fresh, "right right right right")
+    sit(ann, done, "slip follow follow reveal")
+    sit(ann, begun, "right")
+
+    tab.reload()
+    expect tab.texts(css(`[aria-label="To sit"] h3`)) == ["Fresh", "Begun"]
+    expect tab.texts(css(`[aria-label="Marked"] h3`)) == ["Done"]
+    expect tab.texts(css(".standing")) == ["Not started", "1 of 4 done", "4 out of 10"]
   })
 }

@@ -6,7 +6,9 @@ import ./account { joined, signed_in }
 import ./drafts { examiner }
 import ./exams { open_trip }
 import ./main { play }
+import ./my_papers
 import ./people { invited }
+import ./sheet { Sheet }
 
 // Has a new student join, and start the exam.
 pub fn seated(name: Str, id: Str) -> TestClient {
@@ -17,6 +19,44 @@ pub fn seated(name: Str, id: Str) -> TestClient {
 
 pub fn answering(id: Str, part: Int, value: Str) -> ExportCall<()> {
   Server.sitting.answer(id, part, number(value))
+}
+
+pub fn sheet_of(student: TestClient, id: Str) -> Sheet {
+  :unfinished(shown) =
+    student.send(Server.my_papers.get(id)).inside else panic("it's not under way")
+  shown
+}
+
+// Starts an `open_trip`, and does a part for each word in `moves`. "right" gives the true value,
+// "follow" goes on from her last answer, "slip" is 10 more than that, and "reveal" gives up.
+pub fn sit(student: TestClient, id: Str, moves: Str) {
+  student.send(Server.sitting.start(id))
+  pupils = sheet_of(student, id).numbers[0].value.numerator
+  var true_cents = 0, own_cents = 0
+  for part, move in moves.words().list() {
+    true_cents = next_cents(part, true_cents, pupils)
+    own_cents = match move {
+      "follow" => next_cents(part, own_cents, pupils)
+      "slip" => next_cents(part, own_cents, pupils) + 1_000
+      else => true_cents
+    }
+
+    if move == "reveal" {
+      student.send(Server.sitting.reveal_part(id, part))
+    } else {
+      student.send(answering(id, part, "{own_cents}/100"))
+    }
+  }
+}
+
+// The trip's sums in whole cents, which share no code with the app's.
+fn next_cents(part: Int, previous: Int, pupils: Int) -> Int {
+  match part {
+    0 => pupils * 800
+    1 => previous + 30_000
+    2 => previous - 15_000
+    else => (2 * previous + pupils) / (2 * pupils)
+  }
 }
 
 // Returns what the person is told, or "" if the call works.

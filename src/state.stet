@@ -28,10 +28,13 @@ pub fn Exam.is_over_for(self, written: Paper) -> Bool {
   @stage is :closed or written.is_handed_in or written.entries.size == written.true_values.size
 }
 
-pub data ExamIndexes { examiner: store.Index<Text> }
+pub data ExamIndexes { examiner: store.Index<Text>, open: store.Index<Text> }
 
 pub ExamIndexes is store.Indexes<Text, Exam> {
-  fn add_keys(edit self, _id: Text, exam: Exam) { @examiner.add(exam.examiner_id) }
+  fn add_keys(edit self, id: Text, exam: Exam) {
+    @examiner.add(exam.examiner_id)
+    if exam.stage is :open { @open.add(id) }
+  }
 }
 
 pub data PaperIndexes { student: store.Index<Text> }
