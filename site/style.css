@@ -64,3 +64,4 @@ fieldset[name=code] { display: contents }
 .is-unanswered { --tone: light-dark(#666b78, #a3a8b5) }
 
 .verdict { display: inline-flex; align-items: center; gap: 0.3rem; color: var(--tone); font-weight: 600 }
+.verdict-key { gap: 0.25rem 1.25rem; font-size: 0.9em }

@@ -35,6 +35,16 @@ pub fn Caller.own_exam(self, db: State, exam_id: Str) -> Exam {
   fail calls.not_found("You have no such exam. It may have been deleted.")
 }
 
+pub fn Caller.paper_to_mark(self, db: State, exam_id: Str, student_id: Str) -> Paper {
+  claim if succeeds {
+    @rank > Role.student.rank() and db.exams.row(exam_id)?.examiner_id == @id
+  }
+
+  _ = @own_exam(db, exam_id)
+  stored = db.papers.get((exam_id, student_id)) else fail calls.not_found("There's no such paper.")
+  stored.read(private_rows.read_as(student_id)) else panic("a paper is under its student's id")
+}
+
 // ## Students
 
 // An exam that has been opened, though it may have closed since.

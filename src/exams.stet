@@ -10,7 +10,7 @@ import ./state { Exam, State }
 
 pub type Stage = state.Stage
 
-pub data ListedExam { key id: Text, title: Text, stage: Stage, parts: Int, marks: Int }
+pub data ListedExam { key id: Text, title: Text, stage: Stage, parts: Int, marks: Int, papers: Int }
 
 pub ListedExam is fields.Fields
 
@@ -22,6 +22,7 @@ export query mine(user: User, db: State) -> List<ListedExam> {
     stage: exam.stage,
     parts: exam.question.parts.size,
     marks: exam.question.total_marks(),
+    papers: db.papers.count_under(id),
   })
 }
 

@@ -11,6 +11,7 @@ import ./paper_screen
 import ./people_screen
 import ./reset_screens
 import ./sign_in { SignInForm }
+import ./student_paper_screen
 
 // The page's settings, which an ordinary app leaves as they are.
 const config = site.Config {}

@@ -8,6 +8,7 @@ const columns = [
   data_table.column("stage", "Stage", filter: true),
   data_table.column("parts", "Parts"),
   data_table.column("marks", "Marks"),
+  data_table.column("papers", "Papers"),
 ]
 
 pub view ExamList() {

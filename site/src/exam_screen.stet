@@ -1,15 +1,21 @@
 // One exam, as its examiner sees it.
-import ../../share/question { letter, Question }
-import ../../share/working
+import widgets/tabs
 import ../../src/exams
+import ../../src/results
 import ./exam_actions { ExamActions }
 import ./exam_list { StageBadge }
 import ./layout { Shell }
-import ./numbers { marks_text }
-import ./worked_example { WorkedExample }
+import ./mark_scheme { MarkScheme }
+import ./results_table { ResultsTable }
 
-view ExamScreen(id: Text) at "/exams/{id}" in Shell {
+table Section | title: Str {
+  papers      | "Papers"
+  scheme      | "Mark scheme"
+}
+
+view ExamScreen(id: Text, edit section: Section = :papers) at "/exams/{id}" in Shell {
   live exam = await Server.exams.get(id)
+  live papers = await Server.results.list(id)
 
   <title>{@exam.question.title}</title>
   <header>
@@ -19,41 +25,23 @@ view ExamScreen(id: Text) at "/exams/{id}" in Shell {
     </hgroup>
     <ExamActions exam={@exam}/>
   </header>
-  <MarkScheme question={@exam.question}/>
-}
-
-view MarkScheme(question: Question) {
-  <div class="with-aside">
-    <div class="stack">
-      <p class="setting">{question.setting}</p>
-      <h2>"Starting numbers"</h2>
-      <ul class="list ranges">
-        for at, given in question.givens key at {
-          <li>
-            <div>{given.name}</div>
-            if given.lowest == given.highest {
-              <span>"{given.lowest} {given.unit}"</span>
-            } else {
-              <span>"{given.lowest} to {given.highest} {given.unit} in steps of {given.step}"</span>
-            }
-          </li>
-        }
-      </ul>
-      <h2>"Parts"</h2>
-      <ol class="parts">
-        for at, part in question.parts key at {
-          <li>
-            <span class="letter">{letter(at)}</span>
-            <h3>{part.prompt}</h3>
-            <span class="marks">{marks_text(part.marks)}</span>
-            <p class="muted">
-              {working.formula(question, part)}
-              if part.rounding is not :exact { ", to {part.rounding.words}" }
-            </p>
-          </li>
-        }
-      </ol>
-    </div>
-    <WorkedExample question={copy question}/>
-  </div>
+  if @exam.stage is :draft {
+    <MarkScheme question={@exam.question}/>
+  } else {
+    <tabs.Tabs
+      id="sections"
+      aria-label="Sections"
+      items={Section.all}
+      selected={@section}
+      on.select={@section = value}
+    >
+      view label(tab) { {tab.title} }
+    </tabs.Tabs>
+    <tabs.Panel id="sections" class="stack">
+      match @section {
+        :papers => <ResultsTable exam={@exam} results={@papers}/>
+        :scheme => <MarkScheme question={@exam.question}/>
+      }
+    </tabs.Panel>
+  }
 }

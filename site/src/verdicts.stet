@@ -10,15 +10,22 @@ pub table label_of(verdict: Verdict) -> Str {
   :unanswered => "Not answered"
 }
 
+pub view VerdictIcon(verdict: Verdict) {
+  match verdict {
+    :right => <Icon name={icons.check}/>
+    :followed => <Icon name={icons.corner_down_right}/>
+    :wrong => <Icon name={icons.x}/>
+    :revealed => <Icon name={icons.eye}/>
+    :unanswered => <Icon name={icons.minus}/>
+  }
+}
+
 pub view VerdictLabel(verdict: Verdict) {
-  <span class="verdict is-{verdict.name}">
-    match verdict {
-      :right => <Icon name={icons.check}/>
-      :followed => <Icon name={icons.corner_down_right}/>
-      :wrong => <Icon name={icons.x}/>
-      :revealed => <Icon name={icons.eye}/>
-      :unanswered => <Icon name={icons.minus}/>
-    }
-    {label_of(verdict)}
-  </span>
+  <span class="verdict is-{verdict.name}"><VerdictIcon verdict={verdict}/>{label_of(verdict)}</span>
+}
+
+pub view VerdictKey() {
+  <p class="row verdict-key">
+    for verdict in Verdict.all key verdict { <VerdictLabel verdict={verdict}/> }
+  </p>
 }

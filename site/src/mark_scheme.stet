@@ -1,0 +1,41 @@
+// A question with its ranges and formulas, for its examiner to read over.
+import ../../share/question { letter, Question }
+import ../../share/working
+import ./numbers { marks_text }
+import ./worked_example { WorkedExample }
+
+pub view MarkScheme(question: Question) {
+  <div class="with-aside">
+    <div class="stack">
+      <p class="setting">{question.setting}</p>
+      <h2>"Starting numbers"</h2>
+      <ul class="list ranges">
+        for at, given in question.givens key at {
+          <li>
+            <div>{given.name}</div>
+            if given.lowest == given.highest {
+              <span>"{given.lowest} {given.unit}"</span>
+            } else {
+              <span>"{given.lowest} to {given.highest} {given.unit} in steps of {given.step}"</span>
+            }
+          </li>
+        }
+      </ul>
+      <h2>"Parts"</h2>
+      <ol class="parts">
+        for at, part in question.parts key at {
+          <li>
+            <span class="letter">{letter(at)}</span>
+            <h3>{part.prompt}</h3>
+            <span class="marks">{marks_text(part.marks)}</span>
+            <p class="muted">
+              {working.formula(question, part)}
+              if part.rounding is not :exact { ", to {part.rounding.words}" }
+            </p>
+          </li>
+        }
+      </ol>
+    </div>
+    <WorkedExample question={copy question}/>
+  </div>
+}

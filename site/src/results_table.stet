@@ -1,0 +1,48 @@
+// Everyone's results for one exam, which the examiner can watch come in.
+import extra/data_table { DataTable }
+import widgets/relative_time { RelativeTime }
+import ../../share/question { letter }
+import ../../src/exams { OwnExam }
+import ../../src/marking { Verdict }
+import ../../src/results { PaperResult }
+import ./verdicts { label_of, VerdictIcon, VerdictKey }
+
+const columns = [
+  data_table.column("student", "Student"),
+  data_table.column("parts", "Parts", cell_class: "wrap", has_data: false),
+  data_table.column("started_at", "Started", searchable: false),
+  data_table.column("score", "Score"),
+]
+
+pub view ResultsTable(exam: OwnExam, results: List<PaperResult>) {
+  live table =
+    data_table.table(copy results, row => row.student_id, columns, default_sort: "student")
+
+  <DataTable table={@table} label="Papers" empty="Nobody has started this exam.">
+    view cell(row, field) {
+      match field {
+        "student" if row.score is none => "{row.student}"
+        "student" => <a class="row-link" href="/exams/{exam.id}/papers/{row.student_id}">
+          {row.student}
+        </a>
+        "parts" if row.score is none => <span class="muted">
+          "{row.parts_done} of {exam.question.parts.size} done"
+        </span>
+        "parts" => <VerdictStrip verdicts={row.verdicts}/>
+        "started_at" => <RelativeTime at={row.started_at} is_past={true}/>
+        else => if row.score is some(score) { <b>"{score} / {exam.question.total_marks()}"</b> }
+      }
+    }
+  </DataTable>
+  <VerdictKey/>
+}
+
+view VerdictStrip(verdicts: List<Verdict>) {
+  <span class="strip">
+    for at, verdict in verdicts key at {
+      <span class="is-{verdict.name}" role="img" aria-label="({letter(at)}) {label_of(verdict)}">
+        <i>{letter(at)}</i><VerdictIcon verdict={verdict}/>
+      </span>
+    }
+  </span>
+}

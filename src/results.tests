@@ -1,0 +1,74 @@
+import test_tabs { css }
+import server/scenarios { TestClient, becomes_true }
+import ./account { joined, signed_in }
+import ./drafts { examiner }
+import ./exams { open_trip }
+import ./main { play }
+import ./people { invited }
+import ./sitting { sit }
+
+// Ann scores 10, Bo 8 and Cy 5. Di has done two parts, and is still working.
+fn sat_by_a_class(setter: TestClient) -> Text {
+  id = open_trip(setter)
+  sit(joined("cy"), id, "slip follow reveal right")
+  sit(joined("di"), id, "right right")
+  sit(joined("ann"), id, "right right right right")
+  sit(joined("bo"), id, "slip follow follow follow")
+  id
+}
+
+test "the examiner sees each finished paper's marks, and how far the rest have got"
+    with scenarios, test_tabs {
+  play(() => {
+    eve = examiner()
+    id = sat_by_a_class(eve)
+    sit(joined("ed"), open_trip(eve), "right")
+    tab = eve.open_tab("/exams/{id}")
+    expect tab.texts(css("tbody td:first-child")) == ["ann", "bo", "cy", "di"]
+    expect tab.texts(css("tbody b")) == ["10 / 10", "8 / 10", "5 / 10"]
+    expect tab.texts(css(".strip .is-followed")) == ["b", "c", "d", "b"]
+    expect tab.is_visible("2 of 4 done")
+
+    signed_in("di").send(Server.sitting.hand_in(id))
+    expect becomes_true(15s, () => tab.is_visible("3 / 10"))
+    tab.click("Exams")
+    expect tab.texts(css("tbody td:last-child")) == ["1", "4"]
+  })
+}
+
+test "the examiner sees the same marked paper as its student" with scenarios, test_tabs {
+  play(() => {
+    eve = examiner()
+    id = sat_by_a_class(eve)
+    (marker, student) = (eve.open_tab("/exams/{id}"), signed_in("cy").open_tab("/papers/{id}"))
+    marker.click("cy")
+    expect marker.is_visible("cy's paper") and marker.is_visible("5 out of 10")
+    expect marker.texts(css(".verdict")) == ["Wrong", "Followed from a slip", "Revealed", "Right"]
+    expect marker.texts(css(".with-aside")) == student.texts(css(".with-aside"))
+  })
+}
+
+test "a paper is only shown to its own examiner, and only once it's finished" with scenarios {
+  play(() => {
+    ((eve, eve_id), (ann, ann_id)) = (invited("eve", :examiner), invited("ann"))
+    id = open_trip(eve)
+    asking = Server.results.marked_paper(id, ann_id)
+    expect eve.send(asking) fails e and e.kind is :not_found
+    sit(ann, id, "right")
+    expect eve.send(asking) fails e and e.message == "This paper isn't finished yet."
+    ann.send(Server.sitting.hand_in(id))
+    expect eve.send(asking).report.score == 2
+
+    admin = signed_in("admin")
+    admin.send(Server.people.set_role(eve_id, :student))
+    for student in [joined("bo"), eve] {
+      expect student.send(asking) fails e and e.kind is :forbidden
+      expect student.send(Server.results.list(id)) fails e and e.kind is :forbidden
+    }
+
+    for colleague in [examiner("fay"), admin] {
+      expect colleague.send(asking) fails e and e.kind is :not_found
+      expect colleague.send(Server.results.list(id)) fails e and e.kind is :not_found
+    }
+  })
+}
