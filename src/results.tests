@@ -72,3 +72,52 @@ test "a paper is only shown to its own examiner, and only once it's finished" wi
     }
   })
 }
+
+test "the class's figures count only finished papers" with scenarios, test_tabs {
+  play(() => {
+    eve = examiner()
+    tab = eve.open_tab("/exams/{sat_by_a_class(eve)}")
+    expect tab.texts(css(".stats dd")) == ["1", "3", "7.7 / 10", "9"]
+
+    tab.click("Part by part")
+    expect List.filled_by(4, at => tab.texts(css("li:nth-child({at + 1}) .bar > span")).join(", "))
+      == [
+        "1 Right, 2 Wrong",
+        "1 Right, 2 Followed from a slip",
+        "1 Right, 1 Followed from a slip, 1 Revealed",
+        "2 Right, 1 Followed from a slip",
+      ]
+    expect tab.attribute(css(".bar .is-wrong"), "style")?.contains("flex-grow: 2") == true
+
+    tab.click("Close exam")
+    tab.click("Close it")
+    expect tab.texts(css(".stats dd")) == ["0", "4", "6.5 / 10", "9"]
+  })
+}
+
+test "an exam that nobody has started has no average" with scenarios, test_tabs {
+  play(() => {
+    eve = examiner()
+    tab = eve.open_tab("/exams/{open_trip(eve)}")
+    expect tab.texts(css(".stats dd")) == ["0", "0", "–", "0"]
+    expect tab.is_visible("Nobody has started this exam.")
+    tab.click("Part by part")
+    expect tab.screen().contains("Once a paper is finished")
+  })
+}
+
+test "the results can be downloaded" with scenarios, test_tabs {
+  play(() => {
+    eve = examiner()
+    tab = eve.open_tab("/exams/{sat_by_a_class(eve)}")
+    tab.click("Download CSV")
+    expect tab.downloads()[0].body.starts_with("\u{feff}")
+    expect tab.downloads()[0].text().lines() == [
+      "Student,Score,Out of,Part a,Part b,Part c,Part d",
+      "ann,10,10,Right,Right,Right,Right",
+      "bo,8,10,Wrong,Followed from a slip,Followed from a slip,Followed from a slip",
+      "cy,5,10,Wrong,Followed from a slip,Revealed,Right",
+      "di,,10,,,,",
+    ]
+  })
+}

@@ -2,6 +2,7 @@
 import widgets/tabs
 import ../../src/exams
 import ../../src/results
+import ./class_summary { ClassFigures, PartBreakdown }
 import ./exam_actions { ExamActions }
 import ./exam_list { StageBadge }
 import ./layout { Shell }
@@ -10,6 +11,7 @@ import ./results_table { ResultsTable }
 
 table Section | title: Str {
   papers      | "Papers"
+  parts       | "Part by part"
   scheme      | "Mark scheme"
 }
 
@@ -28,6 +30,7 @@ view ExamScreen(id: Text, edit section: Section = :papers) at "/exams/{id}" in S
   if @exam.stage is :draft {
     <MarkScheme question={@exam.question}/>
   } else {
+    <ClassFigures question={@exam.question} results={@papers}/>
     <tabs.Tabs
       id="sections"
       aria-label="Sections"
@@ -40,6 +43,7 @@ view ExamScreen(id: Text, edit section: Section = :papers) at "/exams/{id}" in S
     <tabs.Panel id="sections" class="stack">
       match @section {
         :papers => <ResultsTable exam={@exam} results={@papers}/>
+        :parts => <PartBreakdown question={@exam.question} results={@papers}/>
         :scheme => <MarkScheme question={@exam.question}/>
       }
     </tabs.Panel>

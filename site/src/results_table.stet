@@ -1,10 +1,13 @@
 // Everyone's results for one exam, which the examiner can watch come in.
+import browser
+import icons { Icon }
 import extra/data_table { DataTable }
 import widgets/relative_time { RelativeTime }
 import ../../share/question { letter }
 import ../../src/exams { OwnExam }
 import ../../src/marking { Verdict }
 import ../../src/results { PaperResult }
+import ./spreadsheet { results_csv }
 import ./verdicts { label_of, VerdictIcon, VerdictKey }
 
 const columns = [
@@ -18,7 +21,17 @@ pub view ResultsTable(exam: OwnExam, results: List<PaperResult>) {
   live table =
     data_table.table(copy results, row => row.student_id, columns, default_sort: "student")
 
+  fn download() {
+    sheet = results_csv(exam.question, @table.matching_rows())
+    Files.download(File([sheet], "{exam.question.title}.csv"))
+  }
+
   <DataTable table={@table} label="Papers" empty="Nobody has started this exam.">
+    view buttons() {
+      <button disabled={results.is_empty()} on.click={download()}>
+        <Icon name={icons.download}/>"Download CSV"
+      </button>
+    }
     view cell(row, field) {
       match field {
         "student" if row.score is none => "{row.student}"

@@ -1,0 +1,71 @@
+// How the class did as a whole. Only finished papers count toward these figures.
+import ../../share/question { letter, Question }
+import ../../src/marking { Verdict }
+import ../../src/results { PaperResult }
+import ./numbers { marks_text }
+import ./verdicts { label_of, VerdictIcon, VerdictKey }
+
+pub view ClassFigures(question: Question, results: List<PaperResult>) {
+  live scores = results.filter_map(row => row.score)
+
+  <dl class="stats">
+    <div><dt>"Still working"</dt><dd>"{results.size - @scores.size}"</dd></div>
+    <div><dt>"Finished"</dt><dd>"{@scores.size}"</dd></div>
+    <div>
+      <dt>"Average score"</dt>
+      <dd>
+        if @scores.is_empty() {
+          "–"
+        } else {
+          "{(F64(@scores.sum()) / F64(@scores.size)).to_fixed(1)} / {question.total_marks()}"
+        }
+      </dd>
+    </div>
+    <div>
+      <dt>"Follow-through marks"</dt><dd>"{results.sum(row => followed_marks(question, row))}"</dd>
+    </div>
+  </dl>
+}
+
+fn followed_marks(question: Question, row: PaperResult) -> Int {
+  var total = 0
+  for at, verdict in row.verdicts {
+    if verdict is :followed { total += question.parts[at].marks }
+  }
+
+  total
+}
+
+// Shows where the slips were made, which is what needs teaching again.
+pub view PartBreakdown(question: Question, results: List<PaperResult>) {
+  if results.all(row => row.score is none) {
+    <p class="empty">"Once a paper is finished, you'll see here how each part went."</p>
+  } else {
+    <ol class="parts">
+      for at, part in question.parts key at {
+        <li>
+          <span class="letter">{letter(at)}</span>
+          <h3>{part.prompt}</h3>
+          <span class="marks">{marks_text(part.marks)}</span>
+          <VerdictBar verdicts={results.filter_map(row => row.verdicts.get(at))}/>
+        </li>
+      }
+    </ol>
+    <VerdictKey/>
+  }
+}
+
+view VerdictBar(verdicts: List<Verdict>) {
+  <div class="bar">
+    for verdict in Verdict.all key verdict {
+      count = verdicts.count(it => it == verdict)
+      if count > 0 {
+        <span class="is-{verdict.name}" style.flex-grow="{count}">
+          <VerdictIcon verdict={verdict}/>
+          "{count}"
+          <span class="sr-only">" {label_of(verdict)}"</span>
+        </span>
+      }
+    }
+  </div>
+}
