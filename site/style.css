@@ -22,6 +22,7 @@ fieldset[name=code] { display: contents }
   .with-aside > aside { grid-area: 1 / 2; position: sticky; top: 5rem; max-height: calc(100dvh - 6rem); overflow-y: auto }
 }
 
+.closing-note { color: var(--foreground); font-weight: 500 }
 .tinted { background: color-mix(in oklab, var(--primary) 4%, var(--card)) }
 
 /* A part's letter, in a ring. */

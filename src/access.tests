@@ -10,6 +10,7 @@ import ./people { invited }
 import ./sitting { answering, seated, sit }
 import ./drafts { examiner }
 import ./results
+import ./closing
 
 // This fails if a user can see or change what's another's, or use what's only for examiners. It
 // finds each export by itself.
@@ -82,7 +83,10 @@ fn set_up_users(name: Str) -> Customer {
   Customer {
     people: [user],
     staff: [copy admin, copy setter],
-    staff_only: ["/_calls/people/*", "/_calls/drafts/*", "/_calls/exams/*", "/_calls/results/*"],
+    staff_only: [
+      "/_calls/people/*", "/_calls/closing/*", "/_calls/drafts/*", "/_calls/exams/*",
+      "/_calls/results/*",
+    ],
     refused: [(signed_out, "/_calls/account/me"), (setter, only_for_admins)],
     leavers: [(leaver, admin.new_call(Server.people.set_disabled(leaver_id, true)))],
   }
@@ -103,5 +107,5 @@ fn run_exams(setter: TestClient, student: TestClient) {
   student.send(Server.sitting.hand_in(finished))
   student_id = copy setter.send(Server.results.list(finished))[0].student_id
   _ = setter.send(Server.results.marked_paper(finished, student_id))
-  setter.send(Server.exams.close(finished))
+  setter.send(Server.closing.close_now(finished))
 }

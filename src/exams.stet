@@ -1,4 +1,4 @@
-// An examiner's own exams, which they open to students and later close.
+// An examiner's own exams, and opening one to students.
 import calls { Seen }
 import fields
 import server/backend { After, Tx, User }
@@ -26,11 +26,11 @@ export query mine(user: User, db: State) -> List<ListedExam> {
   })
 }
 
-pub data OwnExam { id: Text, question: Question, stage: Stage }
+pub data OwnExam { id: Text, question: Question, stage: Stage, closes_at: Moment? }
 
 export query get(user: User, db: State, id: Text) -> OwnExam {
   exam = reader(user).own_exam(db, id)
-  OwnExam { id, question: exam.question, stage: exam.stage }
+  OwnExam { id, question: exam.question, stage: exam.stage, closes_at: exam.closes_at }
 }
 
 // Opening fixes the question for good, so it has to be the one that the examiner was looking at.
@@ -48,12 +48,11 @@ Opening is backend.Change {
       fail calls.invalid("This exam isn't ready. {problem}")
     }
 
-    db.exams.put(@id, Exam { ..exam, stage: :open, seed: @seed })
-  }
-}
+    opened = Exam { ..exam, stage: :open, seed: @seed }
+    if not opened.is_open_at(tx.now) {
+      fail calls.invalid("This exam's closing time has passed. Change that first.")
+    }
 
-export mutation close(edit db: State, edit tx: Tx, id: Text) {
-  exam = writer(tx).own_exam(db, id)
-  if exam.stage is :draft { fail calls.invalid("This exam hasn't been opened yet.") }
-  db.exams.put(id, Exam { ..exam, stage: :closed })
+    db.exams.put(@id, opened)
+  }
 }

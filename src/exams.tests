@@ -6,6 +6,7 @@ import ../share/example { school_trip }
 import ./account { joined }
 import ./drafts { examiner }
 import ./main { play }
+import ./closing
 
 // Opens a school trip in which only the number of pupils varies, and returns its id. With n pupils,
 // the true values are 8n, 8n + 300, 8n + 150 and 8 + 150/n, for 2, 1, 3 and 4 marks.
@@ -31,7 +32,8 @@ test "an exam isn't opened if it isn't ready, or has changed since it was seen" 
     _ = eve.send(Server.drafts.update(id, Edit.of(narrow, school_trip)))
     expect eve.send(Server.exams.open(id, Seen.of(narrow))) fails e
       and e.code == "changed_elsewhere"
-    expect eve.send(Server.exams.close(id)) fails e and e.message.contains("hasn't been opened")
+    expect eve.send(Server.closing.close_now(id)) fails e
+      and e.message.contains("hasn't been opened")
   })
 }
 
@@ -39,7 +41,7 @@ test "an opened exam can't be edited, deleted or opened again" with scenarios {
   play(() => {
     eve = examiner()
     id = open_trip(eve, school_trip)
-    if each(true, false) { eve.send(Server.exams.close(id)) }
+    if each(true, false) { eve.send(Server.closing.close_now(id)) }
     refusal = "no longer a draft"
     expect eve.post_call(Server.drafts.update(id, Edit.of(school_trip, trip_for("1", "99"))))
       .contains(refusal)
@@ -54,7 +56,7 @@ test "another examiner can't see, open or close an exam" with scenarios {
     (draft, opened) = (eve.send(Server.drafts.create(school_trip)), open_trip(eve))
     expect fay.send(Server.exams.open(draft, Seen.of(school_trip))) fails e and e.kind is :not_found
     expect fay.send(Server.exams.get(opened)) fails e and e.kind is :not_found
-    expect fay.send(Server.exams.close(opened)) fails e and e.kind is :not_found
+    expect fay.send(Server.closing.close_now(opened)) fails e and e.kind is :not_found
   })
 }
 

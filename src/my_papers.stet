@@ -9,7 +9,7 @@ import ./sheet { Sheet }
 import ./state { Exam, State }
 
 // What's on the front of an exam, which is all that she sees before she starts.
-pub data Cover { id: Text, title: Text, examiner: Text, parts: Int, marks: Int }
+pub data Cover { id: Text, title: Text, examiner: Text, parts: Int, marks: Int, closes_at: Moment? }
 
 fn cover_of(db: State, id: Str, exam: Exam) -> Cover {
   Cover {
@@ -18,6 +18,7 @@ fn cover_of(db: State, id: Str, exam: Exam) -> Cover {
     examiner: account.name_of(db, exam.examiner_id),
     parts: exam.question.parts.size,
     marks: exam.question.total_marks(),
+    closes_at: if exam.stage is :open { exam.closes_at } else { none },
   }
 }
 

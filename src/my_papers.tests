@@ -7,6 +7,7 @@ import ./drafts { examiner, pupils_shown }
 import ./exams { open_trip }
 import ./main { play }
 import ./sitting { seated, sit }
+import ./closing
 
 pub fn lock_in(tab: BrowserTab, part: Str, answer: Str) {
   tab.type("Your answer to ({part})", answer)
@@ -82,7 +83,7 @@ test "an examiner and a latecomer are told why they can't start" with scenarios,
     eve = examiner()
     id = open_trip(eve)
     expect eve.open_tab("/papers/{id}").screen().contains("You can't sit it yourself.")
-    eve.send(Server.exams.close(id))
+    eve.send(Server.closing.close_now(id))
     expect joined("ann")
       .open_tab("/papers/{id}")
       .is_visible("This exam closed before you started it.")
@@ -100,7 +101,7 @@ test "a student's list has what she can sit, and her own scores" with scenarios,
     }) else never
 
     _ = eve.send(Server.drafts.create(trip_for("40", "90")))
-    eve.send(Server.exams.close(missed))
+    eve.send(Server.closing.close_now(missed))
     sit(joined("bo"), fresh, "right right right right")
     sit(ann, done, "slip follow follow reveal")
     sit(ann, begun, "right")

@@ -6,6 +6,7 @@ import ./exams { open_trip }
 import ./main { play }
 import ./my_papers { give_up, lock_in }
 import ./sitting { seated }
+import ./closing
 
 test "a finished paper shows what was right, what followed and what was wrong"
     with scenarios, test_tabs {
@@ -46,7 +47,7 @@ test "a paper is marked as it stands when it's handed in early or its exam close
       tab.click("Hand in early")
       tab.click("Hand in")
     } else {
-      eve.send(Server.exams.close(id))
+      eve.send(Server.closing.close_now(id))
     }
 
     expect becomes_true(15s, () => tab.is_visible("1 out of 10"))

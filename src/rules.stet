@@ -10,6 +10,11 @@ fn is_by_its_examiner(was: Exam?, exam: Exam?, user_id: Str, rank: Int) -> Bool 
     and (exam?.examiner_id else user_id) == user_id
 }
 
+fn is_closing_on_time(old_exam: Exam?, new_exam: Exam?, now: Moment) -> Bool {
+  was = old_exam else return false
+  was.stage is :open and not was.is_open_at(now) and new_exam == Exam { ..was, stage: :closed }
+}
+
 fn keeps_its_question(old_exam: Exam?, new_exam: Exam?) -> Bool {
   was = old_exam else return true
   was.stage is :draft

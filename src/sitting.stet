@@ -14,7 +14,7 @@ pub type Position = Int where 0 <= it < max_parts
 
 // Starting again changes nothing, so nobody can shop for easier numbers.
 export mutation start(edit db: State, edit tx: Tx, id: Text) {
-  exam = open_exam(db, id)
+  exam = open_exam(db, tx, id)
   if db.papers.has((id, tx.user_id)) { return }
   if not writer(tx).may_start(exam) {
     fail calls.forbidden("Only students can sit an exam, and not one that they wrote.")
@@ -28,7 +28,7 @@ export mutation start(edit db: State, edit tx: Tx, id: Text) {
 
 // Nothing here looks at whether the answer is right, so no refusal can give that away.
 export mutation answer(edit db: State, edit tx: Tx, id: Text, part: Position, value: Fraction) {
-  exam = open_exam(db, id)
+  exam = open_exam(db, tx, id)
   var own = paper_at(db, tx, id, part)
   rounding = exam.question.parts[part].rounding
   if rounding.apply(value) != value {
@@ -41,21 +41,21 @@ export mutation answer(edit db: State, edit tx: Tx, id: Text, part: Position, va
 
 // This doesn't return the value. She reads it from her paper, once the reveal has been saved there.
 export mutation reveal_part(edit db: State, edit tx: Tx, id: Text, part: Position) {
-  _ = open_exam(db, id)
+  _ = open_exam(db, tx, id)
   var own = paper_at(db, tx, id, part)
   own.entries.push(Entry { value: own.true_values[part], is_revealed: true })
   save(edit db, tx, id, own)
 }
 
 export mutation hand_in(edit db: State, edit tx: Tx, id: Text) {
-  _ = open_exam(db, id)
+  _ = open_exam(db, tx, id)
   own = started_paper(db, tx, id)
   save(edit db, tx, id, Paper { ..own, is_handed_in: true })
 }
 
-fn open_exam(db: State, id: Str) -> Exam {
+fn open_exam(db: State, tx: Tx, id: Str) -> Exam {
   exam = access.released_exam(db, id)
-  if exam.stage is not :open { fail calls.invalid("This exam has closed.") }
+  if not exam.is_open_at(tx.now) { fail calls.invalid("This exam has closed.") }
   exam
 }
 

@@ -9,6 +9,7 @@ import ./main { play }
 import ./my_papers
 import ./people { invited }
 import ./sheet { Sheet }
+import ./closing
 
 // Has a new student join, and start the exam.
 pub fn seated(name: Str, id: Str) -> TestClient {
@@ -91,7 +92,7 @@ test "nothing is added once a paper is handed in, or its exam is closed" with sc
     ann.send(Server.sitting.hand_in(id))
     expect refusal(ann, call) == "You've already handed in this paper."
 
-    eve.send(Server.exams.close(id))
+    eve.send(Server.closing.close_now(id))
     expect refusal(bo, call) == "This exam has closed."
     expect refusal(bo, Server.sitting.hand_in(id)) == "This exam has closed."
     expect refusal(joined("cy"), Server.sitting.start(id)) == "This exam has closed."

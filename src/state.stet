@@ -20,7 +20,12 @@ pub data Exam {
   examiner_id: Text,
   question: Question,
   stage: Stage = :draft,
+  closes_at: Moment? = none,
   seed: Int = 0,  // This decides everyone's starting numbers, so it's never sent to the page.
+}
+
+pub fn Exam.is_open_at(self, now: Moment) -> Bool {
+  @stage is :open and not (@closes_at is some(moment) and moment <= now)
 }
 
 // Whether a paper is finished, so that its marks and its true values may be shown.
@@ -28,12 +33,14 @@ pub fn Exam.is_over_for(self, written: Paper) -> Bool {
   @stage is :closed or written.is_handed_in or written.entries.size == written.true_values.size
 }
 
-pub data ExamIndexes { examiner: store.Index<Text>, open: store.Index<Text> }
+pub data ExamIndexes { examiner: store.Index<Text>, open: store.Index<Text>, closes: store.Due }
 
 pub ExamIndexes is store.Indexes<Text, Exam> {
   fn add_keys(edit self, id: Text, exam: Exam) {
     @examiner.add(exam.examiner_id)
-    if exam.stage is :open { @open.add(id) }
+    if exam.stage is not :open { return }
+    @open.add(id)
+    @closes.add(exam.closes_at)
   }
 }
 
@@ -85,7 +92,7 @@ pub State is saved_state.Stored {
     )
 
     own_exams = exams.all_changes(before.exams, (_, was, exam) => {
-      is_by_its_examiner(was, exam, tx.user_id, tx.role)
+      is_by_its_examiner(was, exam, tx.user_id, tx.role) or is_closing_on_time(was, exam, tx.now)
     })
 
     kept_own_exams = tx.keeps_rule("only its examiner changes an exam", own_exams)
@@ -106,7 +113,10 @@ pub State is saved_state.Stored {
     kept_own_papers = tx.keeps_rule("only its student writes on a paper", own_papers)
     proved require kept_own_papers
 
-    in_time = papers.all_changes(before.papers, (key, _, _) => exams.get(key.0)?.stage == :open)
+    in_time = papers.all_changes(before.papers, (key, _, _) => {
+      exams.get(key.0) is some(exam) and exam.is_open_at(tx.now)
+    })
+
     kept_in_time = tx.keeps_rule("a paper only changes while its exam is open", in_time)
     proved require kept_in_time
 

@@ -12,6 +12,16 @@ fn sample_state() -> State {
     db.exams.insert(stage.name, Exam { examiner_id: "eve", question: school_trip, stage })
   }
 
+  // This one's closing time is the very moment of each change here.
+  overdue = Exam {
+    examiner_id: "eve",
+    question: school_trip,
+    stage: :open,
+    closes_at: Moment.epoch(),
+  }
+
+  db.exams.insert("overdue", overdue)
+
   write(edit db, "ann", paper_with("410 ?"))
   write(edit db, "cy", Paper { ..paper_with("400"), is_handed_in: true })
   db
@@ -46,6 +56,16 @@ test "only its examiner changes an exam" {
   expect not eve_may_edit("draft", exam => { exam.examiner_id = "fay" })
 }
 
+fn server_may_edit(id: Str, change: fn(edit Exam)) -> Bool {
+  is_allowed("", :student, db => { _ = db.exams.update(id, exam => change(edit exam)) })
+}
+
+test "the server may close an exam that's due, and do nothing else to it" {
+  expect server_may_edit("overdue", exam => { exam.stage = :closed })
+  expect not server_may_edit("overdue", exam => { exam.closes_at = none })
+  expect not server_may_edit(each("draft", "open"), exam => { exam.stage = :closed })
+}
+
 test "an opened exam's question stays as it is" {
   expect eve_may_edit("draft", exam => { exam.question.parts[0].marks = 9 })
   id = each("open", "closed")
@@ -76,7 +96,7 @@ test "only its student writes on a paper" {
 
 test "a paper only changes while its exam is open" {
   expect may_write("bo", paper_with(""))
-  expect not may_write("bo", paper_with(""), each("draft", "closed", "missing"))
+  expect not may_write("bo", paper_with(""), each("draft", "closed", "overdue", "missing"))
 }
 
 test "a new paper is a student's, and has its true values" {

@@ -5,11 +5,14 @@ import router
 import widgets/dialog
 import widgets/menus
 import widgets/toasts
+import ../../src/closing
 import ../../src/drafts
 import ../../src/exams { OwnExam }
+import ./closing_time { ClosingTimeDialog }
 
 pub view ExamActions(exam: OwnExam) {
   live decision = calls.deciding_on(exam.question)
+  var is_setting_time = false
 
   fn open() {
     detail = "Every student will be able to start it, and you won't be able to change the question."
@@ -21,7 +24,7 @@ pub view ExamActions(exam: OwnExam) {
   fn close() {
     detail = "Unfinished papers will be marked as they stand. It can't be opened again."
     if await dialog.confirm("Close this exam?", detail, accept: "Close it", is_destructive: true) {
-      await Server.exams.close(exam.id)
+      await Server.closing.close_now(exam.id)
     }
   }
 
@@ -39,6 +42,11 @@ pub view ExamActions(exam: OwnExam) {
   }
 
   <div class="row">
+    if exam.stage is not :closed {
+      <button class="ghost" on.click={@is_setting_time = true}>
+        <Icon name={icons.clock}/>"Closing time"
+      </button>
+    }
     match exam.stage {
       :draft => {
         <a class="button" href="/exams/{exam.id}/edit"><Icon name={icons.pencil}/>"Edit"</a>
@@ -55,4 +63,7 @@ pub view ExamActions(exam: OwnExam) {
       }
     </menus.Menu>
   </div>
+  if @is_setting_time {
+    <ClosingTimeDialog exam={exam} on.close={@is_setting_time = false}/>
+  }
 }

@@ -3,6 +3,7 @@ import widgets/tabs
 import ../../src/exams
 import ../../src/results
 import ./class_summary { ClassFigures, PartBreakdown }
+import ./closing_time { ClosingNote }
 import ./exam_actions { ExamActions }
 import ./exam_list { StageBadge }
 import ./layout { Shell }
@@ -23,7 +24,10 @@ view ExamScreen(id: Text, edit section: Section = :papers) at "/exams/{id}" in S
   <header>
     <hgroup>
       <h1>{@exam.question.title}</h1>
-      <p><StageBadge stage={@exam.stage}/></p>
+      <p class="row">
+        <StageBadge stage={@exam.stage}/>
+        if @exam.stage is not :closed { <ClosingNote closes_at={@exam.closes_at}/> }
+      </p>
     </hgroup>
     <ExamActions exam={@exam}/>
   </header>

@@ -1,5 +1,6 @@
 // A student's first screen.
 import ../../src/my_papers { ListedPaper }
+import ./closing_time { ClosingNote }
 import ./paper_screen { summary }
 
 pub view PaperList() {
@@ -32,6 +33,7 @@ view PaperCard(paper: ListedPaper) {
   <li class="card" class.tinted={paper.standing is not :scored(_)}>
     <h3><a href="/papers/{@cover.id}">{@cover.title}</a></h3>
     <p class="muted">{summary(@cover)}</p>
+    if paper.standing is not :scored(_) { <ClosingNote closes_at={@cover.closes_at}/> }
     <p class="standing">
       match paper.standing {
         :not_started => <span class="badge primary">"Not started"</span>

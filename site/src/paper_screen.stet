@@ -3,6 +3,7 @@ import icons { Icon }
 import ../../src/my_papers { Cover }
 import ../../src/sitting
 import ./answer_sheet { AnswerSheet }
+import ./closing_time { ClosingNote }
 import ./layout { Shell }
 import ./marked_paper { MarkedPaper }
 import ./numbers { marks_text }
@@ -13,7 +14,10 @@ view PaperScreen(id: Text) at "/papers/{id}" in Shell {
   <title>{@paper.cover.title}</title>
   <hgroup>
     <h1>{@paper.cover.title}</h1>
-    <p>{summary(@paper.cover)}</p>
+    <p class="row">
+      <span>{summary(@paper.cover)}</span>
+      if @paper.inside is not :finished(_) { <ClosingNote closes_at={@paper.cover.closes_at}/> }
+    </p>
   </hgroup>
   match @paper.inside {
     :ready => <Instructions id={id}/>
