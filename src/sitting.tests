@@ -1,14 +1,17 @@
 import calls { ExportCall }
-import server/scenarios { TestClient, anonymous }
+import tasks
+import test_tabs { css }
+import server/scenarios { TestClient, anonymous, becomes_true, wait }
+import ../share/dealing { trip_for }
 import ../share/example { school_trip }
 import ../share/fraction { number }
 import ./account { joined, signed_in }
 import ./drafts { examiner }
 import ./exams { open_trip }
 import ./main { play }
-import ./my_papers
+import ./my_papers { give_up, lock_in }
 import ./people { invited }
-import ./sheet { Sheet }
+import ./sheet { Progress, Sheet }
 import ./closing
 
 // Has a new student join, and start the exam.
@@ -111,5 +114,107 @@ test "only a student starts a paper, and not for a draft or an exam that they wr
 
     signed_in("admin").send(Server.people.set_role(eve_id, :student))
     expect eve.send(Server.sitting.start(id)) fails e and e.kind is :forbidden
+  })
+}
+
+// ## Two screens, races and failures
+
+fn progress_of(student: TestClient, id: Str) -> List<Progress> {
+  sheet_of(student, id).parts.map(part => part.progress)
+}
+
+test "a value that's revealed on one screen earns nothing from another" with scenarios, test_tabs {
+  play(() => {
+    id = open_trip(examiner())
+    ann = seated("ann", id)
+    (laptop, phone) = (ann.open_tab("/papers/{id}"), ann.open_tab("/papers/{id}", browser: "phone"))
+    phone.set_network(:offline)
+    give_up(laptop)
+    lock_in(phone, "a", laptop.texts(css(".entry b"))[0])
+    phone.set_network(:ok)
+    expect becomes_true(30s, () => {
+      phone.screen().contains("You've already revealed part (a), so it can't earn marks.")
+    })
+
+    laptop.click("Hand in early")
+    laptop.click("Hand in")
+    expect laptop.is_visible("0 out of 10")
+    expect laptop.texts(css(".verdict"))[..2] == ["Revealed", "Not answered"]
+  })
+}
+
+test "a reveal that's confirmed too late doesn't fall on the next part" with scenarios, test_tabs {
+  play(() => {
+    id = open_trip(examiner())
+    ann = seated("ann", id)
+    phone = ann.open_tab("/papers/{id}")
+    phone.click("I'm stuck")
+    is_behind = each(true, false)
+    if is_behind { phone.set_network(:offline) }
+    ann.send(answering(id, 0, "5"))
+    if is_behind {
+      phone.click("Reveal it")
+      phone.set_network(:ok)
+    }
+
+    // A screen that has kept up takes its question back.
+    wait(30s)
+    expect not phone.is_visible("Reveal it")
+    expect progress_of(ann, id) == [:answered(number("5")), :next, :later, :later]
+  })
+}
+
+test "of answers and reveals that race for one part, just one is saved" with scenarios {
+  play(() => {
+    id = open_trip(examiner())
+    ann = seated("ann", id)
+    racing = [answering(id, 0, "0"), answering(id, 0, "1"), Server.sitting.reveal_part(id, 0)]
+    replies = simulate(only: [], () => tasks.map_index(3, at => ann.post_call(racing[at]).status()))
+    expect replies.count(status => status == 200) == 1
+
+    [first, :next, ..] = progress_of(ann, id) else panic("she isn't on part (b)")
+    expect replies.find(200) == if first is :answered(value) { value.numerator } else { 2 }
+  })
+}
+
+test "students who start at the same moment get different numbers" with scenarios {
+  play(() => {
+    id = open_trip(examiner(), trip_for("40", "69"))
+    class = ["ann", "bo", "cy", "di", "ed"].map(name => joined(name))
+    _ = simulate(
+      only: [],
+      () => tasks.map_index(5, at => class[at].post_call(Server.sitting.start(id))),
+    )
+    expect Set.of(class.map(student => sheet_of(student, id).numbers[0].value)).size == 5
+  })
+}
+
+test "an answer is saved once, whatever the network does" with scenarios, test_tabs {
+  play(() => {
+    id = open_trip(examiner())
+    ann = seated("ann", id)
+    tab = ann.open_tab("/papers/{id}")
+    tab.set_network(each(:lost_request(1), :lost_reply(1), :repeat(5s)))
+    lock_in(tab, "a", "5")
+    wait(45s)
+    expect progress_of(ann, id) == [:answered(number("5")), :next, :later, :later]
+    expect tab.value("Your answer to (b)") == "" and not tab.screen().contains("already")
+  })
+}
+
+test "a paper and its reveals last through a crash" with scenarios {
+  play(() => {
+    id = open_trip(examiner())
+    ann = seated("ann", id)
+    ann.send(answering(id, 0, "-22/7"))
+    same_call = ann.with_header("idempotency-key", "reveal-b")
+    _ = simulate(() => same_call.post_call(Server.sitting.reveal_part(id, 1)))
+    same_call.send(Server.sitting.reveal_part(id, 1))
+    seen = sheet_of(ann, id)
+
+    scenarios.kill()
+    scenarios.start([])
+    expect sheet_of(ann, id) == seen and seen.parts[0].progress == :answered(number("-22/7"))
+    expect refusal(ann, answering(id, 1, "5")).contains("already revealed part (b)")
   })
 }
