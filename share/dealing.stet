@@ -20,9 +20,14 @@ pub fn deal_for_seat(question: Question, seed: Int, seat: Size) -> Deal? {
 // Returns up to `wanted` deals. A seed always gives the same ones, in the same order.
 pub fn deals(question: Question, seed: Int, wanted: Int) -> List<Deal> {
   claim every deal in result { question.is_solution(deal.numbers, deal.true_values) }
+  claim every i, one in result {
+    every j, other in result { i == j or one.numbers != other.numbers }
+  }
 
   var rng = random.new(seed), tried = Set<List<Fraction>>(), found = List<Deal>()
   for _ in 0..max_draws {
+    invariant every deal in found { tried.has(deal.numbers) }
+
     if found.size >= wanted { break }
     numbers = draw(question.givens, edit rng) else continue
     if tried.has(numbers) { continue }

@@ -93,7 +93,24 @@ pub fn Operation.apply(self, left: Fraction, right: Fraction) -> Fraction? {
 
 // Returns the nearest multiple of 1 / scale. A half goes away from zero, as it does at school.
 pub fn Fraction.rounded(self, scale: Denominator) -> Fraction? {
-  ratio(try (i128(@numerator) * scale).div_round(@denominator, :half_up), scale)
+  claim if result is some(value) {
+    gap = value.numerator * @denominator - @numerator * value.denominator
+    is_multiple = (value.numerator * scale) % value.denominator == 0
+    is_multiple and 2 * scale * max(gap, -gap) <= value.denominator * @denominator
+  }
+
+  steps = try (i128(@numerator) * scale).div_round(@denominator, :half_up)
+  nearest = try ratio(steps, scale)
+
+  // The gap is what the division left over, on another scale.
+  spec excess = steps * @denominator - @numerator * scale
+  prove scale * (nearest.numerator * @denominator - @numerator * nearest.denominator)
+    == nearest.denominator * excess
+  prove -@denominator <= 2 * excess <= @denominator
+  prove -nearest.denominator * @denominator
+    <= 2 * nearest.denominator * excess
+    <= nearest.denominator * @denominator
+  nearest
 }
 
 // ## As text

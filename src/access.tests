@@ -54,12 +54,30 @@ test "a student can't tell what's on another's paper, or whether it's finished" 
     sit(finished, id, "right right right right")
     _ = worlds.secretly_either(
       owner: ann,
-      outsiders: [copy working, finished, anonymous()],
+      outsiders: [copy working, copy finished, anonymous()],
       () => ann.post_call(answering(id, 2, "77")),
       () => ann.post_call(Server.sitting.hand_in(id)),
     )
 
     sit(working, id, "right reveal")
+    for outsider in [working, finished, anonymous()] {
+      _ = outsider.post_call(Server.drafts.update(id, Edit.of(school_trip, school_trip)))
+    }
+  })
+}
+
+test "a student can't tell that an examiner has a draft" with scenarios {
+  set_time_limit(5m)
+  two_worlds.run(play, worlds => {
+    (eve, ann) = (examiner(), joined("ann"))
+    _ = worlds.secretly(
+      owner: eve,
+      outsiders: [copy ann, anonymous()],
+      () => eve.post_call(Server.drafts.create(school_trip)),
+    )
+
+    _ = ann.post_call(answering("", 0, "5"))
+    _ = ann.post_call(Server.drafts.update("", Edit.of(school_trip, school_trip)))
   })
 }
 
