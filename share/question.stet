@@ -30,7 +30,7 @@ pub data Given {
 }
 
 pub table Rounding | scale: Denominator? | words: Str {
-  exact            | none                | "an exact value"
+  exact            | none                | "no rounding"
   units            | 1                   | "the nearest whole number"
   tenths           | 10                  | "1 decimal place"
   hundredths       | 100                 | "2 decimal places"

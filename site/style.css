@@ -22,7 +22,7 @@ fieldset[name=code] { display: contents }
   .with-aside > aside { grid-area: 1 / 2; position: sticky; top: 5rem; max-height: calc(100dvh - 6rem); overflow-y: auto }
 }
 
-.closing-note { color: var(--foreground); font-weight: 500 }
+.closing-note { color: var(--primary-text); font-weight: 600 }
 .tinted { background: color-mix(in oklab, var(--primary) 4%, var(--card)) }
 
 /* A part's letter, in a ring. */
@@ -54,7 +54,7 @@ fieldset[name=code] { display: contents }
   border-radius: var(--radius);
 }
 .parts > li > :nth-child(n + 4) { grid-column: 2 / -1 }
-.parts h3 { font: 1.15rem/1.4 var(--font-heading); letter-spacing: 0 }
+.parts h3 { margin: 0; text-wrap: pretty; font: 1.15rem/1.4 var(--font-heading); letter-spacing: 0 }
 .marks { color: var(--muted-foreground); white-space: nowrap }
 
 /* Each verdict has one color, wherever it's shown. */

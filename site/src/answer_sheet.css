@@ -6,6 +6,6 @@
 .parts > .later { border-style: dashed }
 .later h3 { color: var(--muted-foreground) }
 
-.input { height: 2.75rem }
+.input { max-width: 20rem; height: 2.75rem }
 input { font-size: 1.2rem; font-variant-numeric: tabular-nums }
 progress { width: 100% }

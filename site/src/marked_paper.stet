@@ -11,7 +11,8 @@ pub view MarkedPaper(report: Report) {
   <p class="setting">{report.setting}</p>
   <div class="with-aside">
     <aside class="card stack tinted" aria-label="Result">
-      <p class="score"><b>"{report.score}"</b>" out of {report.out_of}"</p>
+      // The focus brings the score into view when she has just answered the last part.
+      <p class="score" tabindex="-1" autofocus><b>"{report.score}"</b>" out of {report.out_of}"</p>
       <Chain parts={report.parts}/>
       if @saved > 0 {
         <p class="saved is-followed">"Following through saved {marks_text(@saved)}."</p>

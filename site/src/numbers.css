@@ -10,5 +10,5 @@
   padding-block: 0.5rem;
 }
 .starting-numbers > div + div { border-top: 1px dashed var(--border) }
-dt { color: var(--foreground) }
-dd { text-align: end }
+dt { color: var(--foreground); font-size: 1em }
+dd { margin: 0; text-align: end }

@@ -7,6 +7,7 @@
 .papers > li { position: relative; display: flex; flex-direction: column; gap: 0.25rem; margin: 0 }
 .papers > li:hover { border-color: var(--primary) }
 
+h3, p { margin: 0 }
 h3 { font: 600 1.3rem var(--font-heading) }
 h3 a { color: inherit; text-decoration: none }
 h3 a::after { content: ""; position: absolute; inset: 0 }  /* The whole card is the link. */

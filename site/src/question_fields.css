@@ -1,6 +1,6 @@
 .question-fields { display: grid; gap: 2rem }
 section:focus { outline: none }
-select, .question-fields :global(input:not([type=checkbox])) { width: 100%; min-width: 0 }
+select, textarea, .question-fields :global(input:not([type=checkbox])) { width: 100%; min-width: 0 }
 .add { align-self: start; justify-self: start }
 
 .given, .part, .part > div { display: grid; gap: 0.75rem; align-items: start }

@@ -13,7 +13,7 @@ pub view QuestionFields(edit question: Draft<Question>, on.cancel) {
       <label>
         "Set the scene"
         <textarea value={edit @question.setting}></textarea>
-        <small>"Leave the numbers out. Each student sees her own beside this."</small>
+        <small>"Leave the numbers out. Students see their own beside this."</small>
       </label>
       <label>
         <input type="checkbox" role="switch" checked={edit @question.shows_formulas}/>
@@ -148,8 +148,8 @@ view PartFields(position: Int, choices: List<Choice>, edit part: Draft<Part>, on
     </div>
     <div class="marking">
       <label>
-        "Answer to"
-        <select aria-label="Answer to, in {@which}" value={edit @part.rounding}>
+        "Round to"
+        <select aria-label="Round to, in {@which}" value={edit @part.rounding}>
           for rounding in Rounding.all key rounding {
             <option value={rounding.name}>{rounding.words}</option>
           }
