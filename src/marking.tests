@@ -16,7 +16,13 @@ pub fn paper_with(answers: Str, trip: Question = school_trip) -> Paper {
     })
   }
 
-  Paper { numbers, true_values, entries, started_at: Moment.epoch() }
+  Paper {
+    student_email: "ann@example.com",
+    numbers,
+    true_values,
+    entries,
+    started_at: Moment.epoch(),
+  }
 }
 
 fn marked(answers: Str, trip: Question = school_trip) -> Text {

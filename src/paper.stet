@@ -5,6 +5,7 @@ import ../share/fraction { Fraction }
 pub data Entry { value: Fraction, is_revealed: Bool }
 
 pub data Paper {
+  student_email: Text,          // Students choose their own names, so two may have the same one.
   numbers: List<Fraction>,      // one for each of the question's starting numbers
   true_values: List<Fraction>,  // one for each part
   entries: List<Entry> = [],    // one for each part that she has done, in order

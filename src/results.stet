@@ -12,6 +12,7 @@ import ./state { State }
 pub data PaperResult {
   student_id: Text,
   student: Text,
+  email: Text,
   started_at: Moment,
   parts_done: Int,
   score: Int? = none,
@@ -29,6 +30,7 @@ export query list(user: User, db: State, id: Text) -> List<PaperResult> {
     var row = PaperResult {
       student_id,
       student: account.name_of(db, student_id),
+      email: written.student_email,
       started_at: written.started_at,
       parts_done: written.entries.size,
     }

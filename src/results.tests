@@ -27,7 +27,7 @@ test "the examiner sees each finished paper's marks, and how far the rest have g
     expect tab.texts(css("tbody td:first-child")) == ["ann", "bo", "cy", "di"]
     expect tab.texts(css("tbody b")) == ["10 / 10", "8 / 10", "5 / 10"]
     expect tab.texts(css(".strip .is-followed")) == ["b", "c", "d", "b"]
-    expect tab.is_visible("2 of 4 done")
+    expect tab.is_visible("2 of 4 done") and tab.is_visible("di@example.com")
 
     signed_in("di").send(Server.sitting.hand_in(id))
     expect becomes_true(15s, () => tab.is_visible("3 / 10"))
@@ -113,11 +113,11 @@ test "the results can be downloaded" with scenarios, test_tabs {
     tab.click("Download CSV")
     expect tab.downloads()[0].body.starts_with("\u{feff}")
     expect tab.downloads()[0].text().lines() == [
-      "Student,Score,Out of,Part a,Part b,Part c,Part d",
-      "ann,10,10,Right,Right,Right,Right",
-      "bo,8,10,Wrong,Followed from a slip,Followed from a slip,Followed from a slip",
-      "cy,5,10,Wrong,Followed from a slip,Revealed,Right",
-      "di,,10,,,,",
+      "Student,Email,Score,Out of,Part a,Part b,Part c,Part d",
+      `"ann","ann@example.com","10","10","Right","Right","Right","Right"`,
+      `"bo","bo@example.com","8","10","Wrong","Followed from a slip","Followed from a slip","Followed from a slip"`,
+      `"cy","cy@example.com","5","10","Wrong","Followed from a slip","Revealed","Right"`,
+      `"di","di@example.com","","10","","","",""`,
     ]
   })
 }

@@ -22,7 +22,14 @@ export mutation start(edit db: State, edit tx: Tx, id: Text) {
 
   deal = dealing.deal_for_seat(exam.question, exam.seed, db.papers.count_under(id))
     else panic("an exam isn't opened unless its seed gives deals")
-  blank = Paper { numbers: deal.numbers, true_values: deal.true_values, started_at: tx.now }
+  student_email = tx.members.get(tx.user_id)?.name else panic("a caller has an account")
+  blank = Paper {
+    student_email,
+    numbers: deal.numbers,
+    true_values: deal.true_values,
+    started_at: tx.now,
+  }
+
   save(edit db, tx, id, blank)
 }
 

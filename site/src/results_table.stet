@@ -12,6 +12,7 @@ import ./verdicts { label_of, VerdictIcon, VerdictKey }
 
 const columns = [
   data_table.column("student", "Student"),
+  data_table.column("email", "Email", cell_class: "wide-only"),
   data_table.column("parts", "Parts", cell_class: "wrap", has_data: false),
   data_table.column("started_at", "Started", searchable: false),
   data_table.column("score", "Score"),
@@ -43,7 +44,8 @@ pub view ResultsTable(exam: OwnExam, results: List<PaperResult>) {
         </span>
         "parts" => <VerdictStrip verdicts={row.verdicts}/>
         "started_at" => <RelativeTime at={row.started_at} is_past={true}/>
-        else => if row.score is some(score) { <b>"{score} / {exam.question.total_marks()}"</b> }
+        "score" => if row.score is some(score) { <b>"{score} / {exam.question.total_marks()}"</b> }
+        else => "{@table.cell_text(row, field)}"
       }
     }
   </DataTable>

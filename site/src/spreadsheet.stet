@@ -6,12 +6,13 @@ import ./verdicts { label_of }
 
 pub fn results_csv(question: Question, results: [PaperResult]) -> Text {
   part_count = question.parts.size
-  var sheet = csv.Writer.for_people(',', [:words])
-  headings: List<Text> = ["Student", "Score", "Out of"]
+  var sheet = csv.Writer.for_people(',', [:words, :words])
+  headings: List<Text> = ["Student", "Email", "Score", "Out of"]
   sheet.write_row(headings + List.filled_by(part_count, at => "Part {letter(at)}"))
   for row in results {
     var cells: List<Text> = [
       row.student,
+      row.email,
       row.score.map(it => "{it}") else "",
       "{question.total_marks()}",
     ]
