@@ -122,3 +122,16 @@ test "the worked example follows what the examiner types" with scenarios, test_t
     expect tab.has_text(css("aside"), "just 5 sets") and tab.count(css(".solution")) == 0
   })
 }
+
+test "an unsaved question lasts through a reload, until it's canceled" with scenarios, test_tabs {
+  play(() => {
+    tab = examiner().open_tab("/new")
+    add_given(tab, 1, "Length", "5", "20")
+    tab.reload()
+    expect tab.value("Name of number 1") == "Length"
+
+    tab.click("Cancel")
+    tab.click("New exam")
+    expect tab.count(css(".given")) == 0
+  })
+}

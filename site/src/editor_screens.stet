@@ -1,4 +1,5 @@
 // Where an examiner writes a new question, or changes a draft.
+import drafts as device_drafts
 import editing { Draft }
 import router
 import ../../share/example { school_trip }
@@ -27,7 +28,16 @@ view NewExamScreen() at "/new" in Shell {
       router.push("/exams/{id}")
     }
   >
-    <QuestionFields question={edit @draft} on.cancel={router.push("/")}/>
+    <div class="stack">
+      <QuestionFields question={edit @draft}/>
+      <device_drafts.Autosave name="question"/>
+      <SaveOrCancel
+        on.click={
+          form.reset()
+          router.push("/")
+        }
+      />
+    </div>
     <WorkedExample question={@draft.value()}/>
   </form>
 }
@@ -47,7 +57,25 @@ view EditExamScreen(id: Text) at "/exams/{id}/edit" in Shell {
       router.push("/exams/{id}")
     }
   >
-    <QuestionFields question={edit @draft} on.cancel={router.push("/exams/{id}")}/>
+    <div class="stack">
+      <QuestionFields question={edit @draft}/>
+      <device_drafts.Autosave name="question"/>
+      <SaveOrCancel
+        on.click={
+          form.reset()
+          router.push("/exams/{id}")
+        }
+      />
+    </div>
     <WorkedExample question={@draft.value()}/>
   </form>
+}
+
+// Its handler goes to Cancel, since Save submits the form.
+view SaveOrCancel(...button) {
+  <hr/>
+  <div class="row">
+    <button class="primary">"Save draft"</button>
+    <button type="button" class="ghost" ...>"Cancel"</button>
+  </div>
 }

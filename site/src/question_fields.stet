@@ -6,7 +6,7 @@ import ../../share/fraction { Operation }
 import ../../share/question { Given, letter, max_givens, max_parts, Part, Question, Rounding }
 import ./layout { Field }
 
-pub view QuestionFields(edit question: Draft<Question>, on.cancel) {
+pub view QuestionFields(edit question: Draft<Question>) {
   <div class="question-fields">
     <section class="stack">
       <Field label="Title" value={edit @question.title} required/>
@@ -22,10 +22,6 @@ pub view QuestionFields(edit question: Draft<Question>, on.cancel) {
     </section>
     <GivenList givens={edit @question.givens}/>
     <PartList givens={@question.givens} parts={edit @question.parts}/>
-    <div class="row">
-      <button class="primary">"Save draft"</button>
-      <button type="button" class="ghost" on.click={on.cancel()}>"Cancel"</button>
-    </div>
   </div>
 }
 
