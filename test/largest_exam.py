@@ -1,0 +1,126 @@
+#!/usr/bin/env python3
+"""Has a class of 30 join and sit the largest exam at once, on the built server.
+
+Each student slips or reveals at random, and Python's own fractions say what her marks should be.
+"""
+import json
+import operator
+import os
+import random
+import re
+import subprocess
+import time
+import urllib.request
+from concurrent.futures import ThreadPoolExecutor
+from fractions import Fraction
+from pathlib import Path
+
+CLASS_SIZE, GIVENS, PARTS = 30, 12, 26
+PASSWORD = "a-long-password"
+LOG = Path("server.log")
+OPERATIONS = {
+    "add": operator.add,
+    "multiply": operator.mul,
+    "subtract": operator.sub,
+    "divide": operator.truediv,
+}
+
+# An id is a position in one list, which has the starting numbers and then the parts' values.
+QUESTION = {
+    "title": "The long one",
+    "givens": [
+        {"id": at, "name": f"Number {at}", "lowest": "2", "highest": "9.5", "step": "0.5"}
+        for at in range(GIVENS)
+    ],
+    "parts": [
+        {
+            "id": GIVENS + at,
+            "prompt": "x" * 300,
+            "left": GIVENS + at - 1,
+            "operation": list(OPERATIONS)[at % 4],
+            "right": at % GIVENS,
+            "marks": at % 20 + 1,
+        }
+        for at in range(PARTS)
+    ],
+}
+
+
+class Client:
+    cookie = ""
+
+    def call(self, export, /, **arguments):
+        request = urllib.request.Request(
+            f"{os.environ['URL'].rstrip('/')}/_calls/{export}",
+            json.dumps(arguments).encode(),
+            {"content-type": "application/json", "cookie": self.cookie},
+        )
+        with urllib.request.urlopen(request, timeout=30) as reply:
+            if cookies := reply.headers.get_all("set-cookie"):
+                self.cookie = "; ".join(cookie.split(";")[0] for cookie in cookies)
+            return json.loads(reply.read() or "null")
+
+
+def wait_for_log(pattern):
+    for _ in range(600):
+        if found := re.search(pattern, LOG.read_text(), re.DOTALL):
+            return found
+        time.sleep(0.05)
+    raise TimeoutError(f"the server never logged {pattern}")
+
+
+def join(name):
+    student = Client()
+    details = {"name": name, "email": f"{name}@example.com", "password": PASSWORD}
+    student.call("account/join", **details, code=None)
+    code = wait_for_log(rf"{name}@example.com.*?mail: +(\S+)\n")[1]
+    student.call("account/join", **details, code=code)
+    return student
+
+
+def sit(student, exam_id, rng):
+    """Returns her starting numbers, and the score that she should get."""
+    student.call("sitting/start", id=exam_id)
+    sheet = student.call("my_papers/get", id=exam_id)["inside"]["unfinished"]
+    numbers = tuple(Fraction(number["value"]) for number in sheet["numbers"])
+    true, own, score = list(numbers), list(numbers), 0
+    for at, part in enumerate(QUESTION["parts"]):
+        for values in true, own:
+            values.append(OPERATIONS[part["operation"]](values[part["left"]], values[part["right"]]))
+        if rng.random() < 0.1:
+            own[-1] = true[-1]
+            student.call("sitting/reveal_part", id=exam_id, part=at)
+            continue
+        slip = 1 if rng.random() < 0.2 else 0
+        own[-1] += slip
+        student.call("sitting/answer", id=exam_id, part=at, value=str(own[-1]))
+        if not slip or own[-1] == true[-1]:
+            score += part["marks"]
+    return numbers, score
+
+
+def run_exam():
+    examiner = Client()
+    examiner.call("account/sign_in", email="admin@example.com", password=PASSWORD)
+    exam_id = examiner.call("drafts/create", question=QUESTION)
+    examiner.call("exams/open", id=exam_id, seen=QUESTION)
+
+    students = {name: join(name) for name in (f"pupil{at}" for at in range(CLASS_SIZE))}
+    with ThreadPoolExecutor(CLASS_SIZE) as pool:
+        sat = list(pool.map(lambda name: sit(students[name], exam_id, random.Random(name)), students))
+
+    assert len({numbers for numbers, _ in sat}) == CLASS_SIZE
+    expected = {name: score for name, (_, score) in zip(students, sat)}
+    given = {row["student"]: row["score"] for row in examiner.call("results/list", id=exam_id)}
+    assert given == expected, (given, expected)
+
+
+settings = {"ADMIN_EMAIL": "admin@example.com", "ADMIN_PASSWORD": PASSWORD, "SMTP": "log"}
+with LOG.open("w") as log:
+    server = subprocess.Popen([os.environ["PROGRAM"]], env=os.environ | settings, stdout=log, stderr=log)
+try:
+    wait_for_log("listening on")
+    run_exam()
+finally:
+    server.terminate()
+    server.wait()
