@@ -29,6 +29,7 @@ pub fn verdicts(question: Question, paper: Paper) -> List<Verdict> {
 }
 
 pub fn score(question: Question, paper: Paper) -> Int {
+  claim result == range_list(0, question.parts.size).sum(at => earned(question, paper, at))
   claim 0 <= result <= question.total_marks()
 
   // One slip costs marks only once. Whatever she did at one part, if every other answer is true or

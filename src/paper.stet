@@ -16,6 +16,7 @@ pub data Paper {
 // The values that she had to go on with when she reached a part.
 pub fn Paper.own_values_before(self, position: Size) -> List<Fraction> {
   require position <= @entries.size
+  claim result.size == position and every at in 0..position { result[at] == @entries[at].value }
 
   @entries[..position].map(entry => entry.value)
 }

@@ -25,6 +25,10 @@ pub data Exam {
 }
 
 pub fn Exam.is_open_at(self, now: Moment) -> Bool {
+  // The rules and the mutations both call this, so only this claim would notice a mistake in it.
+  claim result
+    == (@stage is :open and (@closes_at is none or (@closes_at is some(end) and now < end)))
+
   @stage is :open and not (@closes_at is some(moment) and moment <= now)
 }
 
