@@ -1,6 +1,7 @@
 .question-fields { display: grid; gap: 2rem }
 section:focus { outline: none }
 select, textarea, .question-fields :global(input:not([type=checkbox])) { width: 100%; min-width: 0 }
+textarea, label:has(textarea) { max-width: none }
 .add { align-self: start; justify-self: start }
 
 .given, .part, .part > div { display: grid; gap: 0.75rem; align-items: start }

@@ -92,6 +92,7 @@ view PartList(givens: Draft<List<Given>>, edit parts: Draft<List<Part>>) {
       id={id => id}
       name={id => "part ({letter(@ids.find(id) else 0)})"}
       label="Parts"
+      hidden={@ids.is_empty()}
       by_handle_only={true}
       on.move={
         moved = @parts.remove(value.from.index)
