@@ -32,7 +32,7 @@ Papers:
 
 Exams:
 
-9. Only its examiner changes an exam, or sees it while it's a draft.
+9. Only its examiner changes an exam, apart from its closing on time, or sees it while it's a draft.
 10. Once an exam has been opened, its question never changes, and it's never deleted.
 11. A closed exam never opens again, since its students have seen the answers.
 
@@ -46,3 +46,5 @@ Exams:
 - Until a paper is finished, its examiner sees only how far the student has got.
 - An exam may have a closing time, which can be moved until it has passed.
 - An examiner who is made a student loses sight of their exams and those papers until they get the role back, and can't sit those exams. The exams stay as they were.
+- A student who is made an examiner keeps her papers at their addresses, but her first screen no longer lists them.
+- Examiners see students' email addresses. The CSV of results has the rows that match the table's search.
