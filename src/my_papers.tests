@@ -53,7 +53,9 @@ test "an answer that's unreadable or unrounded is handed back" with scenarios, t
     lock_in(tab, "a", "1,250")
     expect tab.screen().contains("with no commas") and tab.is_visible("0 of 4 done")
 
+    expect tab.has_text(css("form"), "Give the exact value.")
     for part in ["a", "b", "c"] { lock_in(tab, part, "1") }
+    expect tab.has_text(css("form"), "Round to 2 decimal places")
     lock_in(tab, "d", "12.543")
     expect tab.is_visible("Round your answer to 2 decimal places.")
     expect tab.value("Your answer to (d)") == "12.543"

@@ -23,6 +23,9 @@ test "a finished paper shows what was right, what followed and what was wrong"
 
     expect tab.is_visible("5 out of 10") and tab.is_visible("Following through saved 3 marks.")
     expect tab.texts(css(".verdict")) == ["Right", "Wrong", "Followed from a slip", "Wrong"]
+    expect tab.texts(css(".starting-numbers b")) == ["{pupils}", "8", "300", "150"]
+    expect tab.texts(css(".workings dd:first-of-type"))
+      == ["Pupils × Ticket price", "(a) + Coach hire", "(b) − Grant", "(c) ÷ Pupils"]
     expect tab.texts(css(".marks")) == ["2 / 2", "0 / 1", "3 / 3", "0 / 4"]
     expect tab.texts(css(".marked .amount b")) == ["{tickets}", "{slip}", "{pupils * 5}", "5.01"]
     expect tab.texts(css(".own-working"))
