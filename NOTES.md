@@ -41,6 +41,7 @@ Exams:
 - Numbers are written as 12, -0.75 or 22/7. A comma or a mixed number is refused, since it could be read two ways.
 - Rounding takes a half away from zero. An answer with more decimal places than the part asks for is handed back unmarked, to be rounded.
 - An exam can't be opened until its ranges give 30 different sets of starting numbers that work. Two students only share a set once every set that was found has been dealt.
+- Nor can it be opened if two of its starting numbers or parts have the same id, which takes a direct call. In an exam that was opened before this was refused, such an id means the first starting number that has it, or else the first part.
 - The examiner chooses whether students see each part's formula while they work. They always see it afterward.
 - A paper is finished when its last part is done, when its student hands it in early, or when the exam closes. Parts that weren't reached earn nothing.
 - Until a paper is finished, its examiner sees only how far the student has got.

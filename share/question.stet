@@ -61,8 +61,30 @@ pub data Question {
 pub type Source = given(Size) | part(Size)
 
 pub fn Question.source_of(self, id: Int) -> Source? {
+  claim match result {
+    some(:given(at)) => @givens.get(at)?.id == id
+    some(:part(at)) => @parts.get(at)?.id == id
+    none => @givens.all(given => given.id != id) and @parts.all(part => part.id != id)
+  }
+
+  claim if @has_distinct_ids() {
+    (every at, given in @givens {
+      if given.id == id { result == :given(at) }
+    })
+      and every at, part in @parts {
+        if part.id == id { result == :part(at) }
+      }
+  }
+
   if @givens.find_where(given => given.id == id) is some(at) { return :given(at) }
   :part(try @parts.find_where(part => part.id == id))
+}
+
+// If two things had one id, a part that names it could mean either.
+pub fn Question.has_distinct_ids(self) -> Bool {
+  (every i, given in @givens { @givens[..i].all(earlier => earlier.id != given.id) })
+    and (every i, part in @parts { @parts[..i].all(earlier => earlier.id != part.id) })
+    and @parts.all(part => @givens.all(given => given.id != part.id))
 }
 
 pub fn Question.total_marks(self) -> Int { @parts.sum(part => part.marks) }

@@ -7,6 +7,15 @@ import ./question { letter, Question }
 const fewest_deals = 30
 
 pub fn problems(question: Question, seed: Int) -> List<Text> {
+  claim if result.is_empty() {
+    question.has_distinct_ids() and dealing.deals(question, seed, 30).size >= 30
+  }
+
+  // The editor draws each id at random, so it takes a direct call to repeat one.
+  if not question.has_distinct_ids() {
+    return ["Two of its starting numbers or parts have the same id. Remove one, and add it again."]
+  }
+
   found = range_problems(question) + link_problems(question)
   if not found.is_empty() { return found }
 

@@ -6,6 +6,7 @@ import ../share/example { school_trip }
 import ./account { joined }
 import ./drafts { examiner }
 import ./main { play }
+import ./sitting { refusal }
 import ./closing
 
 // Opens a school trip in which only the number of pupils varies, and returns its id. With n pupils,
@@ -34,6 +35,22 @@ test "an exam isn't opened if it isn't ready, or has changed since it was seen" 
       and e.code == "changed_elsewhere"
     expect eve.send(Server.closing.close_now(id)) fails e
       and e.message.contains("hasn't been opened")
+  })
+}
+
+// The editor draws each id at random, so this takes a direct call.
+test "an exam isn't opened if two of its starting numbers and parts share an id" with scenarios {
+  play(() => {
+    var trip = copy school_trip
+    match each("part and number", "two numbers", "two parts") {
+      "part and number" => (trip.parts[0].id, trip.parts[1].left) = (2, 2)
+      "two numbers" => (trip.givens[3].id, trip.parts[2].right) = (3, 3)
+      else => trip.parts[3].id = 11
+    }
+
+    eve = examiner()
+    id = eve.send(Server.drafts.create(trip))
+    expect refusal(eve, Server.exams.open(id, Seen.of(trip))).contains("have the same id")
   })
 }
 

@@ -61,9 +61,11 @@ fn marked_part(question: Question, paper: Paper, at: Size) -> MarkedPart {
 }
 
 fn parts_used_by(question: Question, part: Part) -> List<Int> {
+  // These are the sources that marking uses, even in an older exam that repeats an id.
+  sources = [question.source_of(part.left), question.source_of(part.right)]
   var used = List<Int>()
-  for at, other in question.parts {
-    if other.id == part.left or other.id == part.right { used.push(at) }
+  for at in 0..question.parts.size {
+    if sources.has(:part(at)) { used.push(at) }
   }
 
   used

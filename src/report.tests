@@ -1,12 +1,23 @@
 import test_tabs { css }
 import server/scenarios { becomes_true }
 import ../share/dealing { trip_for }
+import ../share/example { school_trip }
 import ./drafts { examiner, pupils_shown }
 import ./exams { open_trip }
 import ./main { play }
+import ./marking { paper_with }
 import ./my_papers { give_up, lock_in }
 import ./sitting { seated }
 import ./closing
+
+// Such an exam can't be opened now, but one may have been.
+test "a part builds on what it's marked from, even if a starting number has a part's id" {
+  var trip = copy school_trip
+  (trip.parts[0].id, trip.parts[1].left) = (2, 2)
+  report = Report(trip, paper_with("400 308", trip))
+  expect report.parts[1].true_working == "8 + 300 = 308" and report.parts[1].verdict is :right
+  expect report.parts.map(part => part.builds_on) == [[], [], [1], [2]]
+}
 
 test "a finished paper shows what was right, what followed and what was wrong"
     with scenarios, test_tabs {

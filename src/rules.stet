@@ -15,6 +15,12 @@ fn is_closing_on_time(old_exam: Exam?, new_exam: Exam?, now: Moment) -> Bool {
   was.stage is :open and not was.is_open_at(now) and new_exam == Exam { ..was, stage: :closed }
 }
 
+fn is_ready_if_opening(old_exam: Exam?, new_exam: Exam?) -> Bool {
+  exam = new_exam else return true
+  is_opening = (old_exam?.stage else :draft) is :draft and exam.stage is not :draft
+  not is_opening or readiness.problems(exam.question, exam.seed).is_empty()
+}
+
 fn keeps_its_question(old_exam: Exam?, new_exam: Exam?) -> Bool {
   was = old_exam else return true
   was.stage is :draft

@@ -7,6 +7,7 @@ import server/private_rows { Private }
 import server/saved_state
 import server/store
 import ../share/question { Question }
+import ../share/readiness
 import ./paper { Paper }
 import ./roles { Role }
 
@@ -101,6 +102,10 @@ pub State is saved_state.Stored {
 
     kept_own_exams = tx.keeps_rule("only its examiner changes an exam", own_exams)
     proved require kept_own_exams
+
+    ready = exams.all_changes(before.exams, (_, was, exam) => is_ready_if_opening(was, exam))
+    kept_ready = tx.keeps_rule("an exam is only opened once it's ready", ready)
+    proved require kept_ready
 
     fixed = exams.all_changes(before.exams, (_, was, exam) => keeps_its_question(was, exam))
     kept_fixed = tx.keeps_rule("an opened exam's question stays as it is", fixed)

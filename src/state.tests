@@ -66,6 +66,16 @@ test "the server may close an exam that's due, and do nothing else to it" {
   expect not server_may_edit(each("draft", "open"), exam => { exam.stage = :closed })
 }
 
+test "an exam is only opened once it's ready" {
+  expect eve_may_edit("draft", exam => { exam.stage = :open })
+  expect eve_may_edit("draft", exam => { exam.question.parts[3].id = 1 })
+
+  var unready = Exam { examiner_id: "eve", question: school_trip, stage: each(:open, :closed) }
+  if each(true, false) { unready.question.parts[3].id = 1 } else { unready.question.parts.clear() }
+  id = each("draft", "new")
+  expect not is_allowed("eve", :examiner, db => db.exams.put(id, unready))
+}
+
 test "an opened exam's question stays as it is" {
   expect eve_may_edit("draft", exam => { exam.question.parts[0].marks = 9 })
   id = each("open", "closed")
