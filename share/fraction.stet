@@ -7,6 +7,19 @@ pub type Numerator = Int where -largest <= it <= largest
 pub type Denominator = Int where 1 <= it <= largest
 
 pub type Fraction { pub readonly numerator: Numerator, pub readonly denominator: Denominator }
+  // So a number has just one form, and `==` compares values.
+  claim is_reduced(@numerator, @denominator)
+
+// No equal fraction has a smaller denominator.
+spec fn is_reduced(numerator: Int, denominator: Int) -> Bool {
+  opaque
+
+  every top: Numerator {
+    every bottom: Denominator {
+      if numerator * bottom == top * denominator { denominator <= bottom }
+    }
+  }
+}
 
 pub table Operation | sign: Str {
   add               | "+"
@@ -20,13 +33,26 @@ pub fn whole(number: Numerator) -> Fraction { Fraction { numerator: number, deno
 // Returns top / bottom in its lowest terms, or none if that has no value or too many digits.
 pub fn ratio(top: i128, bottom: i128) -> Fraction? {
   require top > i128.min_value() and bottom > i128.min_value()
-  claim if result is some(value) { bottom != 0 and value.is_ratio(top, bottom) }
+  claim every value: Fraction {
+    (result == value) == (bottom != 0 and value.is_ratio(top, bottom))
+  }
+
   claim if bottom != 0 and -largest <= top <= largest and -largest <= bottom <= largest {
     result is not none
   }
 
   if bottom == 0 { return none }
   (above, below) = lowest_terms(top.abs(), bottom.abs())
+  spec signed = if (top < 0) == (bottom < 0) { above } else { -above }
+  proof sign_keeps_reduced(above, below)
+  prove signed * bottom == top * below
+  prove every value: Fraction {
+    value.is_ratio(top, bottom) == (value.numerator == signed and value.denominator == below)
+  } by {
+    equal_ratios_agree(value, top, bottom, signed, below)
+    has_one_form(value, signed, below)
+  }
+
   Fraction {
     numerator: try Numerator.of(if (top < 0) == (bottom < 0) { above } else { -above }),
     denominator: try Denominator.of(below),
@@ -39,13 +65,74 @@ fn lowest_terms(top: i128, bottom: i128) -> (i128, i128) {
   decreases bottom
   claim result.0 * bottom == top * result.1
   claim 0 <= result.0 <= top and 0 < result.1 <= bottom
+  claim is_reduced(result.0, result.1)
 
   (units, rest) = (top / bottom, top % bottom)
   if rest == 0 { return (units, 1) }
 
   // allow(deep-input): Euclid takes fewer than 200 steps on numbers of 128 bits.
   (below, above) = lowest_terms(bottom, rest)
+  proof step_keeps_reduced(units, below, above)
   (units * below + above, below)
+}
+
+proof fn step_keeps_reduced(units: Int, below: Int, above: Int) {
+  require units >= 0, below > 0, above > 0, is_reduced(below, above)
+  claim is_reduced(units * below + above, below)
+
+  prove every top: Numerator {
+    every bottom: Denominator {
+      if (units * below + above) * bottom == top * below { below <= bottom }
+    }
+  } by {
+    rest = top - units * bottom
+    prove below * rest == bottom * above
+    prove rest > 0
+    reduced_is_least(below, above, bottom, rest)
+  }
+}
+
+proof fn reduced_is_least(numerator: Int, denominator: Int, top: Numerator, bottom: Denominator) {
+  require denominator > 0, is_reduced(numerator, denominator)
+  claim if numerator * bottom == top * denominator {
+    denominator <= bottom and max(numerator, -numerator) <= max(top, -top)
+  }
+
+  unfold is_reduced(numerator, denominator)
+}
+
+proof fn sign_keeps_reduced(numerator: Int, denominator: Int) {
+  require denominator > 0, is_reduced(numerator, denominator)
+  claim is_reduced(-numerator, denominator)
+
+  prove every top: Numerator {
+    every bottom: Denominator {
+      if -numerator * bottom == top * denominator { denominator <= bottom }
+    }
+  } by {
+    reduced_is_least(numerator, denominator, -top, bottom)
+  }
+}
+
+// A Fraction that's equal to a reduced one has the same two halves.
+proof fn has_one_form(value: Fraction, numerator: Int, denominator: Int) {
+  require denominator > 0, is_reduced(numerator, denominator)
+  claim if value.is_ratio(numerator, denominator) {
+    value.numerator == numerator and value.denominator == denominator
+  }
+
+  reduced_is_least(numerator, denominator, value.numerator, value.denominator)
+  if value.is_ratio(numerator, denominator) {
+    reduced_is_least(value.numerator, value.denominator, numerator, denominator)
+  }
+}
+
+proof fn equal_ratios_agree(value: Fraction, a: Int, b: Int, c: Int, d: Int) {
+  require b != 0, d != 0, a * d == c * b
+  claim value.is_ratio(a, b) == value.is_ratio(c, d)
+
+  prove (value.numerator * b - a * value.denominator) * d
+    == (value.numerator * d - c * value.denominator) * b
 }
 
 pub spec fn Fraction.is_ratio(self, top: Int, bottom: Int) -> Bool {
@@ -54,7 +141,9 @@ pub spec fn Fraction.is_ratio(self, top: Int, bottom: Int) -> Bool {
 
 pub fn Fraction.equals(self, other: Fraction) -> Bool {
   claim result == @is_ratio(other.numerator, other.denominator)
+  claim result == (self == other)
 
+  proof has_one_form(self, other.numerator, other.denominator)
   i128(@numerator) * other.denominator == i128(other.numerator) * @denominator
 }
 
@@ -69,17 +158,19 @@ spec fn Fraction.is_product(self, a: Fraction, b: Fraction) -> Bool {
   @is_ratio(a.numerator * b.numerator, a.denominator * b.denominator)
 }
 
+// Subtracting undoes adding, and dividing undoes multiplying.
+pub spec fn Operation.gives(self, left: Fraction, right: Fraction, value: Fraction) -> Bool {
+  match self {
+    :add => value.is_sum(left, right)
+    :subtract => left.is_sum(value, right)
+    :multiply => value.is_product(left, right)
+    :divide => right.numerator != 0 and left.is_product(value, right)
+  }
+}
+
 // Returns none for a division by zero, or a result with too many digits.
 pub fn Operation.apply(self, left: Fraction, right: Fraction) -> Fraction? {
-  // Subtracting is claimed to undo adding, and dividing to undo multiplying.
-  claim if result is some(value) {
-    match self {
-      :add => value.is_sum(left, right)
-      :subtract => left.is_sum(value, right)
-      :multiply => value.is_product(left, right)
-      :divide => right.numerator != 0 and left.is_product(value, right)
-    }
-  }
+  claim every value: Fraction { (result == value) == @gives(left, right, value) }
 
   (a, b) = (i128(left.numerator), i128(left.denominator))
   (c, d) = (i128(right.numerator), i128(right.denominator))
@@ -91,8 +182,21 @@ pub fn Operation.apply(self, left: Fraction, right: Fraction) -> Fraction? {
   }
 }
 
-// Returns the nearest multiple of 1 / scale. A half goes away from zero, as it does at school.
+// Whether this is the nearest multiple of 1 / scale to `exact`. A half goes away from zero, as it
+// does at school.
+pub spec fn Fraction.is_rounding_of(self, exact: Fraction, scale: Int) -> Bool {
+  steps = @numerator * scale / @denominator
+  @is_ratio(steps, scale) and is_nearest_whole(steps, exact.numerator * scale, exact.denominator)
+}
+
+spec fn is_nearest_whole(number: Int, top: Int, bottom: Int) -> Bool {
+  excess = 2 * (number * bottom - top)
+  if top >= 0 { -bottom < excess <= bottom } else { -bottom <= excess < bottom }
+}
+
+// Returns none if the result has too many digits.
 pub fn Fraction.rounded(self, scale: Denominator) -> Fraction? {
+  claim every value: Fraction { (result == value) == value.is_rounding_of(self, scale) }
   claim if result is some(value) {
     gap = value.numerator * @denominator - @numerator * value.denominator
     is_multiple = (value.numerator * scale) % value.denominator == 0
@@ -100,6 +204,18 @@ pub fn Fraction.rounded(self, scale: Denominator) -> Fraction? {
   }
 
   steps = try (i128(@numerator) * scale).div_round(@denominator, :half_up)
+  prove is_nearest_whole(steps, @numerator * scale, @denominator)
+  prove every value: Fraction {
+    value.is_rounding_of(self, scale) == value.is_ratio(steps, scale)
+  } by {
+    one_is_nearest(
+      steps,
+      value.numerator * scale / value.denominator,
+      @numerator * scale,
+      @denominator,
+    )
+  }
+
   nearest = try ratio(steps, scale)
 
   // The gap is what the division left over, on another scale.
@@ -111,6 +227,11 @@ pub fn Fraction.rounded(self, scale: Denominator) -> Fraction? {
     <= 2 * nearest.denominator * excess
     <= nearest.denominator * @denominator
   nearest
+}
+
+proof fn one_is_nearest(number: Int, other: Int, top: Int, bottom: Int) {
+  require bottom > 0, is_nearest_whole(number, top, bottom)
+  claim is_nearest_whole(other, top, bottom) == (other == number)
 }
 
 // ## As text
