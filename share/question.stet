@@ -96,15 +96,53 @@ pub fn Question.value_of(self, id: Int, numbers: [Fraction], earlier: [Fraction]
       or (any at, part in @parts { part.id == id and earlier.get(at) == value })
   }
 
+  claim if @has_distinct_ids() {
+    (every at, given in @givens {
+      if given.id == id { result == numbers.get(at) }
+    })
+      and every at, part in @parts {
+        if part.id == id { result == earlier.get(at) }
+      }
+  }
+
   match try @source_of(id) {
     :given(at) => numbers.get(at)
     :part(at) => earlier.get(at)
   }
 }
 
+// What a part means, for the claims: its left number and then its right go into its operation, and
+// that's rounded as it asks.
+pub spec fn Question.gives(
+  self,
+  part: Part,
+  numbers: [Fraction],
+  earlier: [Fraction],
+  value: Fraction,
+) -> Bool {
+  @value_of(part.left, numbers, earlier) is some(left)
+    and @value_of(part.right, numbers, earlier) is some(right)
+    and any exact: Fraction {
+      part.operation.gives(left, right, exact) and part.rounding.gives(exact, value)
+    }
+}
+
+// This doesn't read the column `scale`, or a mistake there would change the claims too.
+pub spec fn Rounding.gives(self, exact: Fraction, value: Fraction) -> Bool {
+  match self {
+    :exact => value == exact
+    :units => value.is_rounding_of(exact, 1)
+    :tenths => value.is_rounding_of(exact, 10)
+    :hundredths => value.is_rounding_of(exact, 100)
+    :thousandths => value.is_rounding_of(exact, 1_000)
+  }
+}
+
 // Given the true values as `earlier`, this is the part's true value. Given a student's own answers,
 // it's what follows from them.
 pub fn Question.work_out(self, part: Part, numbers: [Fraction], earlier: [Fraction]) -> Fraction? {
+  claim every value: Fraction { (result == value) == @gives(part, numbers, earlier, value) }
+
   left = try @value_of(part.left, numbers, earlier)
   right = try @value_of(part.right, numbers, earlier)
   part.rounding.apply(try part.operation.apply(left, right))
@@ -120,11 +158,17 @@ pub fn Question.solve(self, numbers: [Fraction]) -> List<Fraction>? {
 }
 
 pub fn Question.is_solution(self, numbers: [Fraction], values: [Fraction]) -> Bool {
+  claim result
+    == (values.size == @parts.size
+      and every at, part in @parts { @gives(part, numbers, values[..at], values[at]) })
+
   values.size == @parts.size
     and every at in 0..values.size { @work_out(@parts[at], numbers, values[..at]) == values[at] }
 }
 
 pub fn Rounding.apply(self, value: Fraction) -> Fraction? {
+  claim every rounded: Fraction { (result == rounded) == @gives(value, rounded) }
+
   if @scale is some(scale) { value.rounded(scale) } else { value }
 }
 

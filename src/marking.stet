@@ -6,6 +6,7 @@ pub type Verdict = right | followed | wrong | revealed | unanswered
 
 pub fn verdict(question: Question, paper: Paper, at: Size) -> Verdict {
   require at < question.parts.size
+  claim is_deserved(question, paper, at, result)
 
   entry = paper.entries.get(at) else return :unanswered
   if entry.is_revealed { return :revealed }
@@ -25,6 +26,9 @@ pub fn earned(question: Question, paper: Paper, at: Size) -> Int {
 }
 
 pub fn verdicts(question: Question, paper: Paper) -> List<Verdict> {
+  claim result.size == question.parts.size
+  claim every at, given in result { is_deserved(question, paper, at, given) }
+
   List.filled_by(question.parts.size, at => verdict(question, paper, at))
 }
 
@@ -67,15 +71,26 @@ pub proof fn following_takes_a_slip(question: Question, paper: Paper, at: Size) 
 spec fn is_true(paper: Paper, at: Int) -> Bool {
   paper.entries.get(at) is some(entry)
     and not entry.is_revealed
-    and entry.value.equals(paper.true_values[at])
+    and entry.value == paper.true_values[at]
 }
 
 spec fn follows(question: Question, paper: Paper, at: Int) -> Bool {
   paper.entries.get(at) is some(entry)
     and not entry.is_revealed
     and question.parts.get(at) is some(part)
-    and question.work_out(part, paper.numbers, paper.own_values_before(at)) is some(value)
-    and entry.value.equals(value)
+    and question.gives(part, paper.numbers, paper.own_values_before(at), entry.value)
+}
+
+// Just one verdict fits each part.
+pub spec fn is_deserved(question: Question, paper: Paper, at: Size, given: Verdict) -> Bool {
+  is_answered = paper.entries.get(at)?.is_revealed == false
+  match given {
+    :right => is_true(paper, at)
+    :followed => follows(question, paper, at) and not is_true(paper, at)
+    :wrong => is_answered and not is_true(paper, at) and not follows(question, paper, at)
+    :revealed => paper.entries.get(at)?.is_revealed == true
+    :unanswered => at >= paper.entries.size
+  }
 }
 
 spec fn is_sound_apart_from(question: Question, paper: Paper, slip: Int) -> Bool {
