@@ -40,6 +40,8 @@ pub fn Caller.paper_to_mark(self, db: State, exam_id: Str, student_id: Str) -> P
     @rank > Role.student.rank() and db.exams.row(exam_id)?.examiner_id == @id
   }
 
+  claim if succeeds { db.paper_of(exam_id, student_id) == result }
+
   _ = @own_exam(db, exam_id)
   stored = db.papers.get((exam_id, student_id)) else fail calls.not_found("There's no such paper.")
   stored.read(private_rows.read_as(student_id)) else panic("a paper is under its student's id")
@@ -66,6 +68,7 @@ pub fn Caller.may_start(self, exam: Exam) -> Bool { not @is_examiner() and @id !
 // Returns none if she hasn't started the exam.
 pub fn Caller.own_paper(self, db: State, exam_id: Str) -> Paper? {
   claim if result is not none { db.papers.row((exam_id, @id))?.owner == @id }
+  claim result == db.paper_of(exam_id, @id)
 
   stored = try db.papers.get((exam_id, @id))
   stored.read(private_rows.read_as(@id))

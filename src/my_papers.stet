@@ -27,6 +27,17 @@ pub type Inside = ready | missed | not_for_you | unfinished(Sheet) | finished(Re
 pub data MyPaper { cover: Cover, inside: Inside }
 
 export query get(user: User, db: State, id: Text) -> MyPaper {
+  claim succeeds == (db.exams.row(id)?.stage is some(:open | :closed))
+  claim if succeeds and db.exams.row(id) is some(asked) {
+    match db.paper_of(id, user.id) {
+      some(own) if asked.is_over_for(own) =>
+        result.inside is :finished(report) and report.is_marking_of(asked.question, own)
+      some(own) => result.inside is :unfinished(shown)
+        and shown.shows(asked.question, own.numbers, own.entries)
+      none => result.inside is :ready | :missed | :not_for_you
+    }
+  }
+
   exam = access.released_exam(db, id)
   inside: Inside = match reader(user).own_paper(db, id) {
     some(own) => inside_of(exam, own)
@@ -46,7 +57,21 @@ pub type Standing = not_started | parts_done(Int) | scored(Int)
 
 pub data ListedPaper { cover: Cover, standing: Standing }
 
+spec fn ListedPaper.is_true_of(self, db: State, student_id: Str) -> Bool {
+  exam = db.exams.row(@cover.id) else return false
+  @cover.marks == exam.question.total_marks()
+    and @standing == match db.paper_of(@cover.id, student_id) {
+      some(own) if exam.is_over_for(own) => :scored(marking.score(exam.question, own))
+      some(own) => :parts_done(own.entries.size)
+      none => :not_started
+    }
+}
+
 export query list(user: User, db: State) -> List<ListedPaper> {
+  claim if succeeds {
+    every row in result { row.is_true_of(db, user.id) }
+  }
+
   student = reader(user)
   var listed = List<ListedPaper>()
   for id in student.exams_on_offer(db) {

@@ -26,7 +26,28 @@ pub data MarkedPart {
   own_working: Text?,  // This is only there if her earlier answers make it a different sum.
 }
 
+// What the claims on the queries say of each report that they send.
+pub spec fn Report.is_marking_of(self, question: Question, paper: Paper) -> Bool {
+  @score == marking.score(question, paper)
+    and @out_of == question.total_marks()
+    and @parts.size == question.parts.size
+    and every at, part in @parts { part.is_marking_of(question, paper, at) }
+}
+
+spec fn MarkedPart.is_marking_of(self, question: Question, paper: Paper, at: Size) -> Bool {
+  require at < question.parts.size
+
+  entry = paper.entries.get(at)
+  marking.is_deserved(question, paper, at, @verdict)
+    and @marks == question.parts[at].marks
+    and @earned == (if @verdict is :right | :followed { @marks } else { 0 })
+    and @answer == (if entry?.is_revealed == false { entry?.value } else { none })
+}
+
 pub fn Report.new(question: Question, paper: Paper) -> Report {
+  claim result.is_marking_of(question, paper)
+  claim result.score == result.parts.sum(part => part.earned)
+
   Report {
     setting: question.setting,
     numbers: working.starting_numbers(question, paper.numbers),
@@ -37,6 +58,10 @@ pub fn Report.new(question: Question, paper: Paper) -> Report {
 }
 
 fn marked_part(question: Question, paper: Paper, at: Size) -> MarkedPart {
+  require at < question.parts.size
+  claim result.is_marking_of(question, paper, at)
+  claim result.builds_on == parts_used_by(question, question.parts[at])
+
   part = question.parts[at]
   var marked = MarkedPart {
     prompt: part.prompt,
@@ -61,6 +86,11 @@ fn marked_part(question: Question, paper: Paper, at: Size) -> MarkedPart {
 }
 
 fn parts_used_by(question: Question, part: Part) -> List<Int> {
+  claim every at: Size {
+    result.has(at)
+      == (question.source_of(part.left) == :part(at) or question.source_of(part.right) == :part(at))
+  }
+
   // These are the sources that marking uses, even in an older exam that repeats an id.
   sources = [question.source_of(part.left), question.source_of(part.right)]
   var used = List<Int>()

@@ -6,6 +6,7 @@ import ./access { reader }
 import ./account
 import ./marking { Verdict }
 import ./report { Report }
+import ./roles { Role }
 import ./state { State }
 
 // Until a paper is finished, it has no score and no verdicts.
@@ -21,7 +22,34 @@ pub data PaperResult {
 
 pub PaperResult is fields.Fields
 
+spec fn PaperResult.is_true_of(self, db: State, exam_id: Str) -> Bool {
+  (some(exam), some(written)) =
+    (db.exams.row(exam_id), db.paper_of(exam_id, @student_id)) else return false
+  if @email != written.student_email or @parts_done != written.entries.size { return false }
+  if not exam.is_over_for(written) { return @score is none and @verdicts.is_empty() }
+  @score == marking.score(exam.question, written)
+    and @verdicts == marking.verdicts(exam.question, written)
+}
+
+spec fn is_its_examiner(user: User, db: State, exam_id: Str) -> Bool {
+  user.role > Role.student.rank() and db.exams.row(exam_id)?.examiner_id == user.id
+}
+
 export query list(user: User, db: State, id: Text) -> List<PaperResult> {
+  claim succeeds == is_its_examiner(user, db, id)
+  claim if succeeds {
+    every row in result { row.is_true_of(db, id) }
+  }
+
+  // Nobody is left out, or listed twice.
+  claim if succeeds {
+    result.size == db.papers.count_in(:under(id)) and every student_id: Text {
+      if db.papers.row((id, student_id)) is not none {
+        result.any(row => row.student_id == student_id)
+      }
+    }
+  }
+
   exam = reader(user).own_exam(db, id)
   var results = List<PaperResult>()
   for key in db.papers.all().under(id).keys() {
@@ -49,6 +77,13 @@ export query list(user: User, db: State, id: Text) -> List<PaperResult> {
 pub data StudentReport { student: Text, title: Text, report: Report }
 
 export query marked_paper(user: User, db: State, id: Text, student_id: Text) -> StudentReport {
+  claim if db.exams.row(id) is some(asked) and db.paper_of(id, student_id) is some(sat) {
+    succeeds == (is_its_examiner(user, db, id) and asked.is_over_for(sat))
+      and if succeeds { result.report.is_marking_of(asked.question, sat) }
+  } else {
+    fails
+  }
+
   exam = reader(user).own_exam(db, id)
   written = reader(user).paper_to_mark(db, id, student_id)
   if not exam.is_over_for(written) { fail calls.invalid("This paper isn't finished yet.") }

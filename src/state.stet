@@ -35,6 +35,11 @@ pub fn Exam.is_open_at(self, now: Moment) -> Bool {
 
 // Whether a paper is finished, so that its marks and its true values may be shown.
 pub fn Exam.is_over_for(self, written: Paper) -> Bool {
+  claim result
+    == not (@stage is not :closed
+      and not written.is_handed_in
+      and written.entries.size < written.true_values.size)
+
   @stage is :closed or written.is_handed_in or written.entries.size == written.true_values.size
 }
 
@@ -66,6 +71,12 @@ pub type State {
 }
 
 pub State is store.Tables
+
+// A student's paper, for claims to speak of. Code has to get one from access.stet.
+pub spec fn State.paper_of(self, exam_id: Str, student_id: Str) -> Paper? {
+  stored = try @papers.row((exam_id, student_id))
+  stored.read(private_rows.read_as(student_id))
+}
 
 pub const database = saved_state.Database<State>.new()
 
