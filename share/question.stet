@@ -172,5 +172,17 @@ pub fn Rounding.apply(self, value: Fraction) -> Fraction? {
   if @scale is some(scale) { value.rounded(scale) } else { value }
 }
 
+// An answer is handed back if rounding would change it. That never befalls one that would earn
+// marks.
+pub proof fn results_are_rounded(
+  question: Question,
+  part: Part,
+  numbers: [Fraction],
+  earlier: [Fraction],
+  value: Fraction,
+) {
+  claim if question.gives(part, numbers, earlier, value) { part.rounding.gives(value, value) }
+}
+
 // The first part is "a".
 pub fn letter(position: Int) -> Text { "{Char(u8(position + Int('a')))}" }

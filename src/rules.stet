@@ -56,3 +56,10 @@ fn only_grows(old_paper: Paper?, new_paper: Paper?) -> Bool {
     and now.entries.size >= was.entries.size
     and now.entries[..was.entries.size] == was.entries
 }
+
+fn reveals_true_values(old_paper: Paper?, new_paper: Paper?) -> Bool {
+  now = new_paper else return true
+  every at in (old_paper?.entries.size else 0)..now.entries.size {
+    not now.entries[at].is_revealed or now.entries[at].value == now.true_values[at]
+  }
+}

@@ -6,6 +6,7 @@ import ../share/dealing
 import ../share/fraction { Fraction }
 import ../share/question { letter, max_parts }
 import ./access { writer }
+import ./marking
 import ./paper { Entry, Paper }
 import ./state { Exam, State }
 
@@ -35,6 +36,11 @@ export mutation start(edit db: State, edit tx: Tx, id: Text) {
 
 // Nothing here looks at whether the answer is right, so no refusal can give that away.
 export mutation answer(edit db: State, edit tx: Tx, id: Text, part: Position, value: Fraction) {
+  claim succeeds == (may_do(old db, old tx, id, part) and is_rounded(old db, id, part, value))
+  claim if succeeds {
+    adds_entry(old db, db, id, tx.user_id, Entry { value, is_revealed: false })
+  }
+
   exam = open_exam(db, tx, id)
   var own = paper_at(db, tx, id, part)
   rounding = exam.question.parts[part].rounding
@@ -48,6 +54,17 @@ export mutation answer(edit db: State, edit tx: Tx, id: Text, part: Position, va
 
 // This doesn't return the value. She reads it from her paper, once the reveal has been saved there.
 export mutation reveal_part(edit db: State, edit tx: Tx, id: Text, part: Position) {
+  claim succeeds == may_do(old db, old tx, id, part)
+  claim if succeeds {
+    (old db).paper_of(id, tx.user_id)?.true_values.get(part) is some(value)
+      and adds_entry(old db, db, id, tx.user_id, Entry { value, is_revealed: true })
+  }
+
+  // Whatever is saved, the part that she asked to see earns her nothing.
+  claim if succeeds and db.exams.row(id) is some(exam) and part < exam.question.parts.size {
+    db.paper_of(id, tx.user_id) is some(saved) and marking.earned(exam.question, saved, part) == 0
+  }
+
   _ = open_exam(db, tx, id)
   var own = paper_at(db, tx, id, part)
   own.entries.push(Entry { value: own.true_values[part], is_revealed: true })
@@ -55,6 +72,12 @@ export mutation reveal_part(edit db: State, edit tx: Tx, id: Text, part: Positio
 }
 
 export mutation hand_in(edit db: State, edit tx: Tx, id: Text) {
+  claim succeeds == (is_open(old db, old tx, id) and (old db).paper_of(id, tx.user_id) is not none)
+  claim if succeeds and (old db).paper_of(id, tx.user_id) is some(was) {
+    db.paper_of(id, tx.user_id) == Paper { ..was, is_handed_in: true }
+      and db.papers.differs_only_at(old db.papers, (id, tx.user_id))
+  }
+
   _ = open_exam(db, tx, id)
   own = started_paper(db, tx, id)
   save(edit db, tx, id, Paper { ..own, is_handed_in: true })
@@ -97,4 +120,32 @@ fn paper_at(db: State, tx: Tx, id: Str, part: Position) -> Paper {
 
 fn save(edit db: State, tx: Tx, id: Str, own: Paper) {
   db.papers.put((id, tx.user_id), Private(tx.user_id, own))
+}
+
+// ## For the claims above
+
+spec fn is_open(db: State, tx: Tx, id: Str) -> Bool {
+  db.exams.row(id) is some(exam) and exam.is_open_at(tx.now)
+}
+
+// Whether she's still working on this exam, and has just reached this part.
+spec fn may_do(db: State, tx: Tx, id: Str, part: Position) -> Bool {
+  is_open(db, tx, id)
+    and db.paper_of(id, tx.user_id) is some(own)
+    and not own.is_handed_in
+    and part == own.entries.size
+    and part < own.true_values.size
+}
+
+spec fn is_rounded(db: State, id: Str, part: Position, value: Fraction) -> Bool {
+  db.exams.row(id)?.question.parts.get(part) is some(asked) and asked.rounding.gives(value, value)
+}
+
+// Whether `entry` was put at the end of her paper, and no paper changed in any other way.
+spec fn adds_entry(before: State, after: State, id: Str, student_id: Str, entry: Entry) -> Bool {
+  before.paper_of(id, student_id) is some(was)
+    and after.paper_of(id, student_id) is some(now)
+    and now.entries == was.entries + [entry]
+    and was == Paper { ..now, entries: was.entries }
+    and after.papers.differs_only_at(before.papers, (id, student_id))
 }

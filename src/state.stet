@@ -151,5 +151,12 @@ pub State is saved_state.Stored {
       papers.all_changes(before.papers, (_, was, row) => only_grows(contents(was), contents(row)))
     kept_final = tx.keeps_rule("nothing on a paper is changed or taken back", final)
     proved require kept_final
+
+    honest = papers.all_changes(
+      before.papers,
+      (_, was, row) => reveals_true_values(contents(was), contents(row)),
+    )
+    kept_honest = tx.keeps_rule("a reveal holds its part's true value", honest)
+    proved require kept_honest
   }
 }

@@ -1,6 +1,7 @@
 // These tests break each rule in `State.rules` on purpose. The mutations never do, so nothing else
 // would notice if a rule were weakened or removed.
 import ../share/example { school_trip }
+import ../share/fraction { number }
 import ../share/question { numbers_in }
 import ./marking { paper_with }
 
@@ -122,4 +123,11 @@ test "nothing on a paper is changed or taken back" {
   expect not is_allowed("ann", :student, db => db.papers.remove(("open", "ann")))
   expect not may_write("cy", paper_with("400"))
   expect not may_write("cy", Paper { ..paper_with("400 700"), is_handed_in: true })
+}
+
+test "a reveal holds its part's true value" {
+  var written = paper_with("410 ? ?")
+  expect may_write("ann", written)
+  written.entries[2].value = number(each("560", "700", "11"))
+  expect not may_write("ann", written)
 }
