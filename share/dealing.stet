@@ -1,6 +1,6 @@
 // Deals each student personal starting numbers, with which every part can be worked out.
 import random
-import ./fraction { Fraction, Operation }
+import ./fraction { Fraction, Numerator, Operation }
 import ./question { Given, Question }
 
 // One student's starting numbers, and each part's true value with them.
@@ -12,6 +12,7 @@ const max_draws = 2_000
 // The first student to start has seat 0. A set is only repeated once they've all been dealt.
 pub fn deal_for_seat(question: Question, seed: Int, seat: Size) -> Deal? {
   claim if result is some(deal) { question.is_solution(deal.numbers, deal.true_values) }
+  claim if result is some(deal) { are_in_range(question.givens, deal.numbers) }
 
   found = deals(question, seed, seat + 1)
   if found.is_empty() { none } else { found[seat % found.size] }
@@ -20,6 +21,7 @@ pub fn deal_for_seat(question: Question, seed: Int, seat: Size) -> Deal? {
 // Returns up to `wanted` deals. A seed always gives the same ones, in the same order.
 pub fn deals(question: Question, seed: Int, wanted: Int) -> List<Deal> {
   claim every deal in result { question.is_solution(deal.numbers, deal.true_values) }
+  claim every deal in result { are_in_range(question.givens, deal.numbers) }
   claim every i, one in result {
     every j, other in result { i == j or one.numbers != other.numbers }
   }
@@ -40,15 +42,35 @@ pub fn deals(question: Question, seed: Int, wanted: Int) -> List<Deal> {
 }
 
 fn draw(givens: [Given], edit rng: random.Rng) -> List<Fraction>? {
+  claim if result is some(drawn) { are_in_range(givens, drawn) }
+
   var numbers = List<Fraction>()
   for given in givens {
-    steps = fraction.whole(rng.below(try choice_count(given)))
-    numbers.push(
-      try Operation.add.apply(given.lowest, try Operation.multiply.apply(given.step, steps))
-    )
+    numbers.push(try choice(given, rng.below(try choice_count(given))))
   }
 
   numbers
+}
+
+// The value that's this many steps above the lowest.
+fn choice(given: Given, steps: Numerator) -> Fraction? {
+  proved require choice_count(given) is some(count) and 0 <= steps < count
+  claim if result is some(value) { is_in_range(given, value) }
+
+  rise = try Operation.multiply.apply(given.step, fraction.whole(steps))
+  number = try Operation.add.apply(given.lowest, rise)
+  proof if steps > 0
+      and Operation.subtract.apply(given.highest, given.lowest) is some(width)
+      and Operation.divide.apply(width, given.step) is some(most) {
+    fraction.multiplying_keeps_order(given.step, fraction.whole(steps), most, rise, width)
+    fraction.adding_keeps_order(given.lowest, rise, width, number, given.highest)
+    fraction.adding_keeps_order(given.lowest, fraction.whole(0), rise, given.lowest, number)
+    prove Operation.subtract.gives(number, given.lowest, rise)
+    prove Operation.divide.gives(rise, given.step, fraction.whole(steps))
+  }
+
+  proof if steps == 0 { prove Operation.add.gives(given.lowest, rise, given.lowest) }
+  number
 }
 
 // How many values a starting number can have, or none if its range makes no sense.
@@ -58,4 +80,16 @@ pub fn choice_count(given: Given) -> Int? {
   if width.numerator < 0 or given.step.numerator <= 0 { return none }
   steps = try Operation.divide.apply(width, given.step)
   steps.numerator / steps.denominator + 1
+}
+
+pub fn are_in_range(givens: [Given], numbers: [Fraction]) -> Bool {
+  numbers.size == givens.size and every at, given in givens { is_in_range(given, numbers[at]) }
+}
+
+// Whether a number is from the lowest to the highest, and a whole number of steps above the lowest.
+fn is_in_range(given: Given, number: Fraction) -> Bool {
+  if not (given.lowest.is_at_most(number) and number.is_at_most(given.highest)) { return false }
+  if number == given.lowest { return true }
+  rise = Operation.subtract.apply(number, given.lowest) else return false
+  Operation.divide.apply(rise, given.step)?.denominator == 1
 }

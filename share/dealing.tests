@@ -34,3 +34,9 @@ test "nobody has to divide by zero, and a late student still gets numbers" {
   pupils = pupils_by_seat(trip_for("-1", "1"), each(0..5), 4)
   expect pupils[..2].sorted() == ["-1", "1"] and pupils[2..] == pupils[..2]
 }
+
+// An exam may be open during an upgrade. If its order changed, a latecomer could get a used set.
+test "a seed deals the sets that it always has" {
+  expect deals(school_trip, 7, 3).map(deal => deal.numbers.map(it => "{it}").join(" "))
+    == ["54 8 460 150", "60 12 300 150", "48 7 400 150"]
+}

@@ -147,6 +147,10 @@ pub fn Fraction.equals(self, other: Fraction) -> Bool {
   i128(@numerator) * other.denominator == i128(other.numerator) * @denominator
 }
 
+pub fn Fraction.is_at_most(self, other: Fraction) -> Bool {
+  i128(@numerator) * other.denominator <= i128(other.numerator) * @denominator
+}
+
 spec fn Fraction.is_sum(self, a: Fraction, b: Fraction) -> Bool {
   @is_ratio(
     a.numerator * b.denominator + b.numerator * a.denominator,
@@ -180,6 +184,40 @@ pub fn Operation.apply(self, left: Fraction, right: Fraction) -> Fraction? {
     :multiply => ratio(a * c, b * d)
     :divide => ratio(a * d, b * c)
   }
+}
+
+pub proof fn adding_keeps_order(
+  start: Fraction,
+  less: Fraction,
+  more: Fraction,
+  low: Fraction,
+  high: Fraction,
+) {
+  require low.is_sum(start, less), high.is_sum(start, more), less.is_at_most(more)
+  claim low.is_at_most(high)
+
+  prove lead(high, low) * (less.denominator * more.denominator * start.denominator)
+    == lead(more, less) * (low.denominator * high.denominator * start.denominator)
+}
+
+pub proof fn multiplying_keeps_order(
+  factor: Fraction,
+  less: Fraction,
+  more: Fraction,
+  low: Fraction,
+  high: Fraction,
+) {
+  require low.is_product(factor, less), high.is_product(factor, more), less.is_at_most(more)
+  require factor.numerator >= 0
+  claim low.is_at_most(high)
+
+  prove lead(high, low) * (less.denominator * more.denominator * factor.denominator)
+    == lead(more, less) * (low.denominator * high.denominator * factor.numerator)
+}
+
+// The numerator of a − b, before it's reduced.
+spec fn lead(a: Fraction, b: Fraction) -> Int {
+  a.numerator * b.denominator - b.numerator * a.denominator
 }
 
 // Whether this is the nearest multiple of 1 / scale to `exact`. A half goes away from zero, as it

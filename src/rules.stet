@@ -46,6 +46,15 @@ fn is_fairly_dealt(new_paper: Paper?, its_exam: Exam?, user_id: Str, rank: Int) 
     and exam.question.is_solution(dealt.numbers, dealt.true_values)
 }
 
+fn starts_blank(new_paper: Paper?) -> Bool {
+  new_paper is some(dealt) and dealt.entries.is_empty() and not dealt.is_handed_in
+}
+
+fn has_numbers_in_range(new_paper: Paper?, its_exam: Exam?) -> Bool {
+  (some(dealt), some(exam)) = (new_paper, its_exam) else return false
+  dealing.are_in_range(exam.question.givens, dealt.numbers)
+}
+
 // This is what stops a second screen from answering a part that the first has revealed.
 fn only_grows(old_paper: Paper?, new_paper: Paper?) -> Bool {
   was = old_paper else return true

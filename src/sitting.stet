@@ -8,6 +8,7 @@ import ../share/question { letter, max_parts }
 import ./access { writer }
 import ./marking
 import ./paper { Entry, Paper }
+import ./roles { Role }
 import ./state { Exam, State }
 
 // A call names its part, so one from a screen that's behind can't land on the next part.
@@ -15,6 +16,11 @@ pub type Position = Int where 0 <= it < max_parts
 
 // Starting again changes nothing, so nobody can shop for easier numbers.
 export mutation start(edit db: State, edit tx: Tx, id: Text) {
+  spec has_paper = (old db).papers.row((id, old tx.user_id)) is not none
+  claim succeeds == (is_open(old db, old tx, id) and (has_paper or may_sit(old db, old tx, id)))
+  claim if has_paper { identical(db, old db) }
+  claim if succeeds and not has_paper { db.paper_of(id, tx.user_id) is not none }
+
   exam = open_exam(db, tx, id)
   if db.papers.has((id, tx.user_id)) { return }
   if not writer(tx).may_start(exam) {
@@ -126,6 +132,10 @@ fn save(edit db: State, tx: Tx, id: Str, own: Paper) {
 
 spec fn is_open(db: State, tx: Tx, id: Str) -> Bool {
   db.exams.row(id) is some(exam) and exam.is_open_at(tx.now)
+}
+
+spec fn may_sit(db: State, tx: Tx, id: Str) -> Bool {
+  tx.role < Role.examiner.rank() and db.exams.row(id)?.examiner_id != tx.user_id
 }
 
 // Whether she's still working on this exam, and has just reached this part.

@@ -6,6 +6,7 @@ import server/members
 import server/private_rows { Private }
 import server/saved_state
 import server/store
+import ../share/dealing
 import ../share/question { Question }
 import ../share/readiness
 import ./paper { Paper }
@@ -146,6 +147,20 @@ pub State is saved_state.Stored {
 
     kept_fair = tx.keeps_rule("a new paper is a student's, and has its true values", fair)
     proved require kept_fair
+
+    blank = papers.all_changes(
+      before.papers,
+      (_, was, row) => was is not none or starts_blank(contents(row)),
+    )
+    kept_blank = tx.keeps_rule("a new paper is blank", blank)
+    proved require kept_blank
+
+    in_range = papers.all_changes(before.papers, (key, was, row) => {
+      was is not none or has_numbers_in_range(contents(row), exams.get(key.0))
+    })
+
+    kept_in_range = tx.keeps_rule("a new paper's numbers are within their ranges", in_range)
+    proved require kept_in_range
 
     final =
       papers.all_changes(before.papers, (_, was, row) => only_grows(contents(was), contents(row)))

@@ -116,6 +116,23 @@ test "a new paper is a student's, and has its true values" {
   expect not may_write("bo", Paper { ..paper_with(""), true_values: numbers_in("400 700 550 12") })
 }
 
+test "a new paper is blank" {
+  expect not may_write("bo", paper_with(each("400", "?")))
+  expect not may_write("bo", Paper { ..paper_with(""), is_handed_in: true })
+}
+
+fn may_be_dealt(text: Str) -> Bool {
+  numbers = numbers_in(text)
+  true_values = school_trip.solve(numbers) else panic("the trip has no solution")
+  may_write("bo", Paper { ..paper_with(""), numbers, true_values })
+}
+
+test "a new paper's numbers are within their ranges, and on their steps" {
+  expect may_be_dealt(each("40 6.5 300 150", "60 12.5 480 150"))
+  expect not may_be_dealt(each("39 8 300 150", "61 8 300 150", "50 8 300 151", "50 8 300 150 1"))
+  expect not may_be_dealt(each("50 8.25 300 150", "50 8 310 150"))
+}
+
 test "nothing on a paper is changed or taken back" {
   expect not may_write("ann", paper_with(each("410 700", "410", "400 ?", "400 ? 550")))
   expect not may_write("ann", Paper { ..paper_with("410 ?"), numbers: numbers_in("1 1 1 1") })
