@@ -13,6 +13,11 @@ const max_draws = 2_000
 pub fn deal_for_seat(question: Question, seed: Int, seat: Size) -> Deal? {
   claim if result is some(deal) { question.is_solution(deal.numbers, deal.true_values) }
   claim if result is some(deal) { are_in_range(question.givens, deal.numbers) }
+  claim (result is none) == all_sets(question, seed).is_empty()
+  claim if result is some(deal) {
+    sets = all_sets(question, seed)
+    deal.numbers == sets[seat % sets.size]
+  }
 
   found = deals(question, seed, seat + 1)
   if found.is_empty() { none } else { found[seat % found.size] }
@@ -26,10 +31,20 @@ pub fn deals(question: Question, seed: Int, wanted: Int) -> List<Deal> {
     every j, other in result { i == j or one.numbers != other.numbers }
   }
 
-  var rng = random.new(seed), tried = Set<List<Fraction>>(), found = List<Deal>()
-  for _ in 0..max_draws {
-    invariant every deal in found { tried.has(deal.numbers) }
+  claim result.size == min(max(wanted, 0), all_sets(question, seed).size)
+  claim every at, deal in result { deal.numbers == all_sets(question, seed)[at] }
 
+  var rng = random.new(seed), tried = Set<List<Fraction>>(), found = List<Deal>()
+  for draws in 0..max_draws {
+    invariant every deal in found { tried.has(deal.numbers) }
+    invariant identical(rng, rng_after(question.givens, seed, draws))
+    invariant found.size <= max(wanted, 0)
+    invariant found.map(deal => deal.numbers) == sets_after(question, seed, draws)
+    invariant every set in tried {
+      sets_after(question, seed, draws).has(set) or question.solve(set) is none
+    }
+
+    proof later_draws_only_add(question, seed, draws, max_draws)
     if found.size >= wanted { break }
     numbers = draw(question.givens, edit rng) else continue
     if tried.has(numbers) { continue }
@@ -92,4 +107,57 @@ fn is_in_range(given: Given, number: Fraction) -> Bool {
   if number == given.lowest { return true }
   rise = Operation.subtract.apply(number, given.lowest) else return false
   Operation.divide.apply(rise, given.step)?.denominator == 1
+}
+
+// ## The order of the sets, for the claims
+
+// Every workable set of numbers that the search finds, in the order in which they're dealt.
+pub spec fn all_sets(question: Question, seed: i128) -> [List<Fraction>] {
+  claim every i, one in result {
+    every j, other in result { i == j or one != other }
+  }
+
+  sets_after(question, seed, max_draws)
+}
+
+pub spec fn is_among_first(
+  question: Question,
+  seed: i128,
+  count: Int,
+  numbers: List<Fraction>,
+) -> Bool {
+  any seat, set in all_sets(question, seed) { seat < count and set == numbers }
+}
+
+spec fn sets_after(question: Question, seed: i128, draws: Int) -> [List<Fraction>] {
+  claim every i, one in result {
+    every j, other in result { i == j or one != other }
+  }
+
+  if draws <= 0 { return [] }
+  earlier = sets_after(question, seed, draws - 1)
+  var rng = rng_after(question.givens, seed, draws - 1)
+  numbers = draw(question.givens, edit rng) else return earlier
+  if earlier.has(numbers) or question.solve(numbers) is none {
+    earlier
+  } else {
+    earlier + [numbers]
+  }
+}
+
+spec fn rng_after(givens: [Given], seed: i128, draws: Int) -> random.Rng {
+  if draws <= 0 { return random.new(seed) }
+  var rng = rng_after(givens, seed, draws - 1)
+  _ = draw(givens, edit rng)
+  rng
+}
+
+proof fn later_draws_only_add(question: Question, seed: i128, draws: Int, more: Int) {
+  require 0 <= draws <= more
+
+  spec early = sets_after(question, seed, draws)
+  spec late = sets_after(question, seed, more)
+  claim early.size <= late.size and late[..early.size] == early
+
+  if draws < more { later_draws_only_add(question, seed, draws, more - 1) }
 }

@@ -72,3 +72,39 @@ fn reveals_true_values(old_paper: Paper?, new_paper: Paper?) -> Bool {
     not now.entries[at].is_revealed or now.entries[at].value == now.true_values[at]
   }
 }
+
+// ## Personal numbers
+// These are only proved, since testing them would mean dealing again and reading the whole class.
+
+// Whether a class of n students has been dealt nothing but its exam's first n sets.
+spec fn State.is_dealt_in_order(self) -> Bool {
+  every exam_id: Text {
+    every student_id: Text {
+      if @paper_of(exam_id, student_id) is some(dealt) {
+        @exams.row(exam_id) is some(exam)
+          and exam.stage is not :draft
+          and dealing.is_among_first(exam.question, exam.seed, @class_size(exam_id), dealt.numbers)
+      }
+    }
+  }
+}
+
+pub proof fn new_state_is_dealt_in_order() { claim State {}.is_dealt_in_order() }
+
+spec fn State.class_size(self, exam_id: Str) -> Int { @papers.count_in(:under(exam_id)) }
+
+// Whether each new paper's numbers differ from every classmate's, unless the sets have run out.
+spec fn deals_personal_numbers(before: State, after: State) -> Bool {
+  every exam_id: Text {
+    every newcomer_id: Text {
+      if before.paper_of(exam_id, newcomer_id) is none
+          and after.paper_of(exam_id, newcomer_id) is some(dealt)
+          and after.exams.row(exam_id) is some(exam)
+          and before.class_size(exam_id) < dealing.all_sets(exam.question, exam.seed).size {
+        every other_id: Text {
+          other_id == newcomer_id or after.paper_of(exam_id, other_id)?.numbers != dealt.numbers
+        }
+      }
+    }
+  }
+}

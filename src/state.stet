@@ -173,5 +173,10 @@ pub State is saved_state.Stored {
     )
     kept_honest = tx.keeps_rule("a reveal holds its part's true value", honest)
     proved require kept_honest
+
+    if not tx.skips_proof {
+      proved require if before.is_dealt_in_order() { after.is_dealt_in_order() }
+      proved require if before.is_dealt_in_order() { deals_personal_numbers(before, after) }
+    }
   }
 }
