@@ -57,9 +57,62 @@ pub fn released_exam(db: State, exam_id: Str) -> Exam {
 
 // The ids of the exams that are open or that she has a paper for, the newest first.
 pub fn Caller.exams_on_offer(self, db: State) -> List<Text> {
-  sat = db.papers.all_with_key(it => it.student, @id).keys().map(key => key.0)
-  unsat = db.exams.all_by(it => it.open).keys().filter(exam_id => not sat.has(exam_id))
-  (sat + unsat).sorted().reversed()
+  claim result.strictly_sorted((a, b) => a > b)
+  claim every exam_id: Text { result.has(exam_id) == @is_offered(db, exam_id) }
+
+  both = @exams_sat(db) + open_exams(db)
+  prove every exam_id: Text { both.has(exam_id) == @is_offered(db, exam_id) }
+  var ids = both.sorted()
+  ids.dedup()
+  prove ids.strictly_sorted((a, b) => a < b)
+  prove every exam_id: Text { ids.has(exam_id) == @is_offered(db, exam_id) }
+  ids.reversed()
+}
+
+fn Caller.exams_sat(self, db: State) -> List<Text> {
+  claim every exam_id in result { @has_sat(db, exam_id) }
+  claim every exam_id: Text {
+    if @has_sat(db, exam_id) { result.has(exam_id) }
+  }
+
+  keys = db.papers.all_with_key(it => it.student, @id).keys()
+  prove every key: (Text, Text) { keys.has(key) == (db.papers.row(key)?.owner == @id) }
+  keys.map(key => key.0)
+}
+
+fn open_exams(db: State) -> List<Text> {
+  claim every exam_id in result { db.exams.row(exam_id)?.stage == :open }
+  claim every exam_id: Text {
+    if db.exams.row(exam_id)?.stage == :open { result.has(exam_id) }
+  }
+
+  db.exams.all_by(it => it.open).keys()
+}
+
+pub spec fn Caller.has_same_offers(self, one: State, other: State) -> Bool {
+  every exam_id: Text { @is_offered(one, exam_id) == @is_offered(other, exam_id) }
+}
+
+// The order of her exams gives nothing away.
+pub proof fn offers_decide_order(student: Caller, one: State, other: State) {
+  require student.has_same_offers(one, other)
+  claim if student.exams_on_offer(one) returns ids
+      and student.exams_on_offer(other) returns other_ids {
+    identical(ids, other_ids)
+  }
+
+  (first, second) = (student.exams_on_offer(one), student.exams_on_offer(other))
+  prove every exam_id in first { second.has(exam_id) }
+  prove every exam_id in second { first.has(exam_id) }
+  same_members_sorted(first, second, (a, b) => a > b)
+}
+
+pub spec fn Caller.is_offered(self, db: State, exam_id: Str) -> Bool {
+  db.exams.row(exam_id)?.stage == :open or @has_sat(db, exam_id)
+}
+
+spec fn Caller.has_sat(self, db: State, exam_id: Str) -> Bool {
+  any student_id: Text { db.papers.row((exam_id, student_id))?.owner == @id }
 }
 
 // An exam's author may have been made a student since they wrote it.

@@ -1,7 +1,8 @@
-import calls { Edit }
+import calls { Edit, Seen }
 import server/access_test { Customer }
 import server/scenarios { TestClient, anonymous }
 import server/two_worlds
+import ../share/dealing { trip_for }
 import ../share/example { school_trip }
 import ./account { joined, signed_in }
 import ./exams { open_trip }
@@ -64,6 +65,37 @@ test "a student can't tell what's on another's paper, or whether it's finished" 
       _ = outsider.post_call(Server.drafts.update(id, Edit.of(school_trip, school_trip)))
     }
   })
+}
+
+// Her answer to (a) is right in one world. In the other, that part adds where it multiplied.
+test "a student can't tell whether her answer was right, or what a hidden formula is"
+    with scenarios {
+  set_time_limit(5m)
+  two_worlds.run(
+    play,
+    worlds => {
+      (eve, ann) = (examiner(), joined("ann"))
+      var altered = trip_for("40", "90")
+      altered.parts[0].operation = :add
+      _ = worlds.secretly_either(
+        owner: eve,
+        outsiders: [copy ann],
+        () => eve.post_call(Server.drafts.create(trip_for("40", "90"))),
+        () => eve.post_call(Server.drafts.create(altered)),
+      )
+
+      id = copy eve.send(Server.exams.mine())[0].id
+      eve.send(Server.exams.open(id, Seen.of(eve.send(Server.drafts.get(id)))))
+      sit(ann, id, "right")
+      _ = ann.post_call(Server.drafts.update(id, Edit.of(school_trip, school_trip)))
+    },
+    // With these she could reveal a part or finish. privacy.stet covers their refusals.
+    except: [
+      "POST /_calls/sitting/answer",
+      "POST /_calls/sitting/reveal_part",
+      "POST /_calls/sitting/hand_in",
+    ],
+  )
 }
 
 test "a student can't tell that an examiner has a draft" with scenarios {

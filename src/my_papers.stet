@@ -1,6 +1,6 @@
 // What a student sees: the exams that she can sit, and her own papers.
 import server/backend { User }
-import ./access { reader }
+import ./access { Caller, reader }
 import ./account
 import ./marking
 import ./paper { Paper }
@@ -68,23 +68,59 @@ spec fn ListedPaper.is_true_of(self, db: State, student_id: Str) -> Bool {
 }
 
 export query list(user: User, db: State) -> List<ListedPaper> {
+  // No paper of hers is left out, and nor is an exam that she could start.
+  claim every id: Text {
+    if db.paper_of(id, user.id) is not none
+        or (db.exams.row(id) is some(exam)
+          and exam.stage is :open
+          and reader(user).may_start(exam)) {
+      succeeds and result.any(row => row.cover.id == id)
+    }
+  }
+
   claim if succeeds {
     every row in result { row.is_true_of(db, user.id) }
   }
 
-  student = reader(user)
-  var listed = List<ListedPaper>()
-  for id in student.exams_on_offer(db) {
-    exam = access.released_exam(db, id)
-    standing: Standing = match student.own_paper(db, id) {
-      some(own) if exam.is_over_for(own) => :scored(marking.score(exam.question, own))
-      some(own) => :parts_done(own.entries.size)
-      none if student.may_start(exam) => :not_started
-      none => continue
-    }
+  listed_papers(db, reader(user))
+}
 
-    listed.push(ListedPaper { cover: cover_of(db, id, exam), standing })
+fn listed_papers(db: State, student: Caller) -> List<ListedPaper> {
+  student.exams_on_offer(db).filter_map(id => listed_paper(db, student, id))
+}
+
+pub fn listed_paper(db: State, student: Caller, id: Str) -> ListedPaper? {
+  exam = access.released_exam(db, id) catch _ { panic("only an opened exam is on offer") }
+  standing: Standing = match student.own_paper(db, id) {
+    some(own) if exam.is_over_for(own) => :scored(marking.score(exam.question, own))
+    some(own) => :parts_done(own.entries.size)
+    none if student.may_start(exam) => :not_started
+    none => return none
   }
 
-  listed
+  ListedPaper { cover: cover_of(db, id, exam), standing }
+}
+
+// For privacy.stet: her list is the same in two states that offer her the same exams and rows.
+pub proof fn rows_decide_list(student: Caller, one: State, other: State) {
+  require student.has_same_offers(one, other)
+  require every id in student.exams_on_offer(one) {
+    identical(listed_paper(one, student, id), listed_paper(other, student, id))
+  }
+
+  claim if listed_papers(one, student) returns first
+      and listed_papers(other, student) returns second {
+    identical(first, second)
+  }
+
+  access.offers_decide_order(student, one, other)
+  ids = student.exams_on_offer(one)
+  prove identical(
+    ids.map(id => listed_paper(one, student, id)),
+    ids.map(id => listed_paper(other, student, id)),
+  )
+  prove identical(
+    ids.filter_map(id => listed_paper(one, student, id)),
+    ids.filter_map(id => listed_paper(other, student, id)),
+  )
 }

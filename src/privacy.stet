@@ -1,13 +1,19 @@
-// Proves that a student's paper screen gives away no secret. Nothing calls this code. Each function
-// asks for the screen, changes a secret, and asks again, and it's proved that the replies are
-// equal.
-import server/backend { User }
+// Proves that no reply gives a student a secret. Nothing calls this code. Each function asks,
+// changes a secret, and asks again, and it's proved that the replies are equal.
+import server/backend { Tx, User }
 import server/private_rows { Private }
 import ../share/fraction { Fraction }
-import ./access { reader }
-import ./my_papers
+import ./access { Caller, reader, writer }
+import ./exams
+import ./my_papers { ListedPaper, MyPaper }
 import ./paper { Paper }
+import ./results
+import ./roles { Role }
+import ./sitting { Position }
 import ./state { State }
+
+// Every mutation that touches a paper. Add a case for each new one.
+pub type Move = start | answer(Position, Fraction) | reveal_part(Position) | hand_in
 
 // A refusal could give a secret away too, so refusals are compared as well.
 type Reply<T, E> = shown(T) | refused(E)
@@ -16,27 +22,149 @@ fn reply_to<T, E>(ask: fn() -> T fails E) -> Reply<T, E> {
   :shown(ask() catch refusal { return :refused(refusal) })
 }
 
+fn try_out(saved: State, edit tx: Tx, id: Text, move: Move) {
+  var db = copy saved
+
+  // allow(lost-edit): Only the reply is wanted.
+  match move {
+    :start => sitting.start(edit db, edit tx, id)
+    :answer(part, value) => sitting.answer(edit db, edit tx, id, part, value)
+    :reveal_part(part) => sitting.reveal_part(edit db, edit tx, id, part)
+    :hand_in => sitting.hand_in(edit db, edit tx, id)
+  }
+}
+
+// ## Other students' papers
 // It makes no difference to her whether another student has a paper, or what's on it.
-pub fn hides_other_papers(
+
+// Returns false if that would replace her own.
+fn put_other_paper(edit db: State, own_id: Str, key: (Text, Text), other_paper: Paper) -> Bool {
+  if key.1 == own_id or db.papers.get(key)?.owner == own_id { return false }
+  db.papers.put(key, Private(key.1, other_paper))
+  true
+}
+
+pub fn screen_hides_other_papers(
   edit db: State,
   user: User,
   asked_id: Text,
-  exam_id: Text,
-  other_id: Text,
+  key: (Text, Text),
   other_paper: Paper,
 ) -> ProofOnly<Bool> fails nothing {
   claim result
 
-  if other_id == user.id { return proof_only(true) }
+  if key.1 == user.id { return proof_only(true) }
   before = reply_to(() => my_papers.get(user, db, asked_id))
-  db.papers.put((exam_id, other_id), Private(other_id, other_paper))
+  db.papers.put(key, Private(key.1, other_paper))
   after = reply_to(() => my_papers.get(user, db, asked_id))
   proof_only(identical(before, after))
 }
 
-// Until she has finished, it makes no difference what the true values are. So she can't tell
-// whether an answer was right.
-pub fn hides_true_values(
+pub fn list_hides_other_papers(
+  edit db: State,
+  user: User,
+  key: (Text, Text),
+  other_paper: Paper,
+) -> ProofOnly<Bool> fails nothing {
+  claim result
+
+  spec was = db
+  before = reply_to(() => my_papers.list(user, db))
+  if not put_other_paper(edit db, user.id, key, other_paper) { return proof_only(true) }
+  prove every id in reader(user).exams_on_offer(was) {
+    identical(
+      my_papers.listed_paper(was, reader(user), id),
+      my_papers.listed_paper(db, reader(user), id),
+    )
+  }
+
+  proof my_papers.rows_decide_list(reader(user), was, db)
+  after = reply_to(() => my_papers.list(user, db))
+  proof_only(identical(before, after))
+}
+
+pub fn refusals_hide_other_papers(
+  edit db: State,
+  edit tx: Tx,
+  id: Text,
+  move: Move,
+  key: (Text, Text),
+  other_paper: Paper,
+) -> ProofOnly<Bool> fails nothing {
+  claim result
+
+  if key.1 == tx.user_id { return proof_only(true) }
+  before = reply_to(() => try_out(db, edit tx, id, move))
+  db.papers.put(key, Private(key.1, other_paper))
+  after = reply_to(() => try_out(db, edit tx, id, move))
+  proof_only(identical(before, after))
+}
+
+// These are the other queries that read papers, and they're meant for examiners.
+pub fn results_hide_papers(
+  edit db: State,
+  user: User,
+  id: Text,
+  student_id: Text,
+  key: (Text, Text),
+  any_paper: Paper,
+) -> ProofOnly<Bool> fails nothing {
+  claim result
+
+  if user.role > Role.student.rank() { return proof_only(true) }
+  before = (
+    reply_to(() => exams.mine(user, db)),
+    reply_to(() => results.list(user, db, id)),
+    reply_to(() => results.marked_paper(user, db, id, student_id)),
+  )
+  db.papers.put(key, Private(key.1, any_paper))
+  after = (
+    reply_to(() => exams.mine(user, db)),
+    reply_to(() => results.list(user, db, id)),
+    reply_to(() => results.marked_paper(user, db, id, student_id)),
+  )
+  proof_only(identical(before, after))
+}
+
+// ## Her own true values
+// Until she has finished, it makes no difference what they are. So she can't tell whether an answer
+// was right.
+
+// Returns false unless she's still working on a paper that has this many parts.
+fn put_true_values(
+  edit db: State,
+  student: Caller,
+  exam_id: Text,
+  true_values: List<Fraction>,
+) -> Bool {
+  own = student.own_paper(db, exam_id) else return false
+
+  // This doesn't call `is_over_for`, or a mistake there would change the rule along with the code.
+  is_unfinished = db.exams.get(exam_id)?.stage == :open
+    and not own.is_handed_in
+    and own.entries.size < own.true_values.size
+  if not is_unfinished or true_values.size != own.true_values.size { return false }
+
+  db.papers.put((exam_id, student.id), Private(student.id, Paper { ..own, true_values }))
+  true
+}
+
+pub fn screen_hides_true_values(
+  edit db: State,
+  user: User,
+  asked_id: Text,
+  exam_id: Text,
+  true_values: List<Fraction>,
+) -> ProofOnly<Bool> fails nothing {
+  claim result
+
+  before = reply_to(() => my_papers.get(user, db, asked_id))
+  if not put_true_values(edit db, reader(user), exam_id, true_values) { return proof_only(true) }
+  after = reply_to(() => my_papers.get(user, db, asked_id))
+  proof_only(identical(before, after))
+}
+
+pub fn list_hides_true_values(
   edit db: State,
   user: User,
   exam_id: Text,
@@ -44,16 +172,33 @@ pub fn hides_true_values(
 ) -> ProofOnly<Bool> fails nothing {
   claim result
 
-  own = reader(user).own_paper(db, exam_id) else return proof_only(true)
+  spec was = db
+  before = reply_to(() => my_papers.list(user, db))
+  if not put_true_values(edit db, reader(user), exam_id, true_values) { return proof_only(true) }
+  prove every id in reader(user).exams_on_offer(was) {
+    identical(
+      my_papers.listed_paper(was, reader(user), id),
+      my_papers.listed_paper(db, reader(user), id),
+    )
+  }
 
-  // This doesn't call `is_over_for`, or a mistake there would change the rule along with the code.
-  is_unfinished = db.exams.get(exam_id)?.stage == :open
-    and not own.is_handed_in
-    and own.entries.size < own.true_values.size
-  if not is_unfinished or true_values.size != own.true_values.size { return proof_only(true) }
+  proof my_papers.rows_decide_list(reader(user), was, db)
+  after = reply_to(() => my_papers.list(user, db))
+  proof_only(identical(before, after))
+}
 
-  before = reply_to(() => my_papers.get(user, db, exam_id))
-  db.papers.put((exam_id, user.id), Private(user.id, Paper { ..own, true_values }))
-  after = reply_to(() => my_papers.get(user, db, exam_id))
+pub fn refusals_hide_true_values(
+  edit db: State,
+  edit tx: Tx,
+  id: Text,
+  move: Move,
+  exam_id: Text,
+  true_values: List<Fraction>,
+) -> ProofOnly<Bool> fails nothing {
+  claim result
+
+  before = reply_to(() => try_out(db, edit tx, id, move))
+  if not put_true_values(edit db, writer(tx), exam_id, true_values) { return proof_only(true) }
+  after = reply_to(() => try_out(db, edit tx, id, move))
   proof_only(identical(before, after))
 }

@@ -19,7 +19,15 @@ export mutation start(edit db: State, edit tx: Tx, id: Text) {
   spec has_paper = (old db).papers.row((id, old tx.user_id)) is not none
   claim succeeds == (is_open(old db, old tx, id) and (has_paper or may_sit(old db, old tx, id)))
   claim if has_paper { identical(db, old db) }
-  claim if succeeds and not has_paper { db.paper_of(id, tx.user_id) is not none }
+
+  // Her numbers depend on how many have started before her, and on nothing else of theirs.
+  claim if succeeds and not has_paper and db.exams.row(id) is some(sat) {
+    sets = dealing.all_sets(sat.question, sat.seed)
+    seat = (old db).papers.count_in(:under(id))
+    not sets.is_empty()
+      and db.paper_of(id, tx.user_id)?.numbers == sets[seat % sets.size]
+      and changes_only_paper(old db, db, id, tx.user_id)
+  }
 
   exam = open_exam(db, tx, id)
   if db.papers.has((id, tx.user_id)) { return }
@@ -81,7 +89,7 @@ export mutation hand_in(edit db: State, edit tx: Tx, id: Text) {
   claim succeeds == (is_open(old db, old tx, id) and (old db).paper_of(id, tx.user_id) is not none)
   claim if succeeds and (old db).paper_of(id, tx.user_id) is some(was) {
     db.paper_of(id, tx.user_id) == Paper { ..was, is_handed_in: true }
-      and db.papers.differs_only_at(old db.papers, (id, tx.user_id))
+      and changes_only_paper(old db, db, id, tx.user_id)
   }
 
   _ = open_exam(db, tx, id)
@@ -151,11 +159,18 @@ spec fn is_rounded(db: State, id: Str, part: Position, value: Fraction) -> Bool 
   db.exams.row(id)?.question.parts.get(part) is some(asked) and asked.rounding.gives(value, value)
 }
 
-// Whether `entry` was put at the end of her paper, and no paper changed in any other way.
+// Whether `entry` was put at the end of her paper, and nothing else changed.
 spec fn adds_entry(before: State, after: State, id: Str, student_id: Str, entry: Entry) -> Bool {
   before.paper_of(id, student_id) is some(was)
     and after.paper_of(id, student_id) is some(now)
     and now.entries == was.entries + [entry]
     and was == Paper { ..now, entries: was.entries }
-    and after.papers.differs_only_at(before.papers, (id, student_id))
+    and changes_only_paper(before, after, id, student_id)
+}
+
+spec fn changes_only_paper(before: State, after: State, id: Str, student_id: Str) -> Bool {
+  State { names, exams, papers } = after
+  identical(names, before.names)
+    and identical(exams, before.exams)
+    and papers.differs_only_at(before.papers, (id, student_id))
 }
