@@ -17,7 +17,7 @@ import ./closing
 // finds each export by itself.
 test "each route keeps users apart" with scenarios {
   set_time_limit(5m)
-  access_test.run(play, set_up_users, [
+  access_test.run(play_with_exams, set_up_users, [
     :shared("/_calls/account/join"),
     :shared("/_calls/reset/*"),
     // This is an exam's id, and each student who sends it works on her own paper.
@@ -119,6 +119,15 @@ const only_for_admins = """
   /_calls/people/set_disabled
   """
 
+// Opens two exams for each user to sit, so that their set-up needn't begin by opening one.
+fn play_with_exams(scene: fn()) {
+  play(() => {
+    admin = signed_in("admin")
+    for _ in 0..2 * access_test.names.size { _ = open_trip(admin) }
+    scene()
+  })
+}
+
 // This is called for each of two users, on one server. If the test can't make an export work, it
 // prints a line to add here, and a release waits for that.
 fn set_up_users(name: Str) -> Customer {
@@ -130,6 +139,12 @@ fn set_up_users(name: Str) -> Customer {
   // An open exam shows everyone who set it. The admin is neither user's, so that isn't a leak.
   run_exams(admin, user)
   _ = leaver.send(Server.drafts.create(school_trip))
+
+  // These only work once, so the others try them first. They come last, when everyone is set up.
+  admin.send(Server.people.invite("Late {name}", "late-{name}@example.com", :student))
+  late = admin.send(Server.people.list()).first_where(it => it.name == "Late {name}") else never
+  admin.send(Server.people.withdraw(late.id))
+  _ = open_trip(admin)
   Customer {
     people: [user],
     staff: [copy admin, copy setter],
@@ -147,7 +162,8 @@ fn run_exams(setter: TestClient, student: TestClient) {
   draft = setter.send(Server.drafts.create(school_trip))
   _ = setter.send(Server.drafts.update(draft, Edit.of(school_trip, school_trip)))
 
-  (finished, begun) = (open_trip(setter), open_trip(setter))
+  unsat = setter.send(Server.exams.mine()).filter(exam => exam.stage is :open and exam.papers == 0)
+  (finished, begun) = (unsat[0].id, unsat[1].id)
   for id in [copy finished, begun] {
     student.send(Server.sitting.start(id))
     student.send(answering(id, 0, "5"))
