@@ -1,4 +1,6 @@
 import calls { Edit }
+import sim
+import tasks
 import test_tabs { css }
 import server/scenarios { TestClient }
 import ../share/dealing { trip_for }
@@ -64,6 +66,27 @@ test "an opened exam can't be edited, deleted or opened again" with scenarios {
       .contains(refusal)
     expect eve.post_call(Server.drafts.delete(id, Seen.of(school_trip))).contains(refusal)
     expect eve.post_call(Server.exams.open(id, Seen.of(school_trip))).contains(refusal)
+  })
+}
+
+// Opening draws its seed before its transaction begins, so an edit can come between the two.
+test "of an opening and an edit that race, just one is saved" (_: sim.Seed) with scenarios {
+  play(() => {
+    (eve, edited) = (examiner(), trip_for("40", "90"))
+    id = eve.send(Server.drafts.create(school_trip))
+    were_saved = simulate(only: [], () => tasks.map_index(2, at => {
+      reply = if at == 0 {
+        eve.post_call(Server.exams.open(id, Seen.of(school_trip)))
+      } else {
+        eve.post_call(Server.drafts.update(id, Edit.of(school_trip, edited)))
+      }
+
+      reply.status() == 200
+    }))
+
+    exam = eve.send(Server.exams.get(id))
+    expect were_saved == [exam.stage is :open, exam.stage is :draft]
+    expect exam.question == if exam.stage is :open { school_trip } else { edited }
   })
 }
 

@@ -1,4 +1,5 @@
 import calls { ExportCall }
+import sim
 import tasks
 import test_tabs { css }
 import server/scenarios { TestClient, anonymous, becomes_true, wait }
@@ -13,6 +14,7 @@ import ./my_papers { give_up, lock_in }
 import ./people { invited }
 import ./sheet { Progress, Sheet }
 import ./closing
+import ./results
 
 // Has a new student join, and start the exam.
 pub fn seated(name: Str, id: Str) -> TestClient {
@@ -164,7 +166,9 @@ test "a reveal that's confirmed too late doesn't fall on the next part" with sce
   })
 }
 
-test "of answers and reveals that race for one part, just one is saved" with scenarios {
+// A scene is long, so one simulation tries few orders. A seed has each race run in some 200.
+test "of answers and reveals that race for one part, just one is saved" (_: sim.Seed)
+    with scenarios {
   play(() => {
     id = open_trip(examiner())
     ann = seated("ann", id)
@@ -177,7 +181,7 @@ test "of answers and reveals that race for one part, just one is saved" with sce
   })
 }
 
-test "students who start at the same moment get different numbers" with scenarios {
+test "students who start at the same moment get different numbers" (_: sim.Seed) with scenarios {
   play(() => {
     id = open_trip(examiner(), trip_for("40", "69"))
     class = ["ann", "bo", "cy", "di", "ed"].map(name => joined(name))
@@ -186,6 +190,43 @@ test "students who start at the same moment get different numbers" with scenario
       () => tasks.map_index(5, at => class[at].post_call(Server.sitting.start(id))),
     )
     expect Set.of(class.map(student => sheet_of(student, id).numbers[0].value)).size == 5
+  })
+}
+
+test "a second start that races an answer doesn't wipe it" (_: sim.Seed) with scenarios {
+  play(() => {
+    id = open_trip(examiner())
+    ann = joined("ann")
+    statuses = simulate(only: [], () => tasks.map_index(2, at => {
+      expect ann.post_call(Server.sitting.start(id)).status() == 200
+      ann.post_call(if at == 0 { answering(id, 0, "5") } else { Server.sitting.reveal_part(id, 0) })
+        .status()
+    }))
+
+    expect statuses.sorted() == [200, 400]
+
+    [first, :next, ..] = progress_of(ann, id) else panic("she isn't on part (b)")
+    expect (first is :answered(_)) == (statuses[0] == 200)
+  })
+}
+
+test "an answer that races the end of her paper counts just if she's told so" (_: sim.Seed)
+    with scenarios {
+  play(() => {
+    eve = examiner()
+    id = open_trip(eve)
+    ann = seated("ann", id)
+    tickets = sheet_of(ann, id).numbers[0].value.numerator * 8
+    racing = [
+      (copy ann, answering(id, 0, "{tickets}")),
+      (copy ann, Server.sitting.hand_in(id)),
+      (copy eve, Server.closing.close_now(id)),
+    ]
+
+    told = simulate(only: [], () => tasks.map_index(3, at => refusal(racing[at].0, racing[at].1)))
+    expect told[0] is "" | "This exam has closed." | "You've already handed in this paper."
+    expect told[1] is "" | "This exam has closed." and told[2] == ""
+    expect eve.send(Server.results.list(id))[0].score == if told[0] == "" { 2 } else { 0 }
   })
 }
 
