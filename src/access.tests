@@ -1,5 +1,6 @@
 import calls { Edit, Seen }
 import server/access_test { Customer }
+import server/request_search
 import server/scenarios { TestClient, anonymous }
 import server/two_worlds
 import ../share/dealing { trip_for }
@@ -26,6 +27,12 @@ test "each route keeps users apart" with scenarios {
     // Every student is shown every open exam. The tests below cover the rest of this reply.
     :shared_reply("/_calls/my_papers/list"),
   ])
+}
+
+// The proofs are about calls that return, so this looks for one that panics or gets a 500.
+test "no request breaks a rule or panics" (seed: request_search.Seed) with scenarios {
+  set_time_limit(5m)
+  request_search.run(play_with_exams, seed, set_up_users)
 }
 
 // This plays a scene twice, changing only a secret, and fails if any route then sends an outsider
@@ -144,6 +151,9 @@ fn set_up_users(name: Str) -> Customer {
   admin.send(Server.people.invite("Late {name}", "late-{name}@example.com", :student))
   late = admin.send(Server.people.list()).first_where(it => it.name == "Late {name}") else never
   admin.send(Server.people.withdraw(late.id))
+  admin.send(
+    Server.drafts.delete(admin.send(Server.drafts.create(school_trip)), Seen.of(school_trip))
+  )
   _ = open_trip(admin)
   Customer {
     people: [user],

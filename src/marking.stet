@@ -26,6 +26,7 @@ pub fn earned(question: Question, paper: Paper, at: Size) -> Int {
 }
 
 pub fn verdicts(question: Question, paper: Paper) -> List<Verdict> {
+  claim never panics except ["deep recursion"]
   claim result.size == question.parts.size
   claim every at, given in result { is_deserved(question, paper, at, given) }
 
@@ -34,6 +35,7 @@ pub fn verdicts(question: Question, paper: Paper) -> List<Verdict> {
 
 pub fn score(question: Question, paper: Paper) -> Int {
   claim result == range_list(0, question.parts.size).sum(at => earned(question, paper, at))
+  claim never panics except ["deep recursion"]
   claim 0 <= result <= question.total_marks()
 
   // One slip costs marks only once. Whatever she did at one part, if every other answer is true or

@@ -57,6 +57,16 @@ pub fn Report.new(question: Question, paper: Paper) -> Report {
   }
 }
 
+// Nothing calls this. It proves that no answers can stop a paper that was dealt from being shown.
+pub fn can_always_report(question: Question, paper: Paper) -> Bool {
+  require paper.numbers.size == question.givens.size
+  require question.is_solution(paper.numbers, paper.true_values)
+  claim never panics except ["deep recursion"]
+  claim result
+
+  Report(question, paper).parts.size == question.parts.size
+}
+
 fn marked_part(question: Question, paper: Paper, at: Size) -> MarkedPart {
   require at < question.parts.size
   claim result.is_marking_of(question, paper, at)
