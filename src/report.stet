@@ -42,6 +42,13 @@ spec fn MarkedPart.is_marking_of(self, question: Question, paper: Paper, at: Siz
     and @marks == question.parts[at].marks
     and @earned == (if @verdict is :right | :followed { @marks } else { 0 })
     and @answer == (if entry?.is_revealed == false { entry?.value } else { none })
+    and every earlier: Size {
+      @builds_on.has(earlier) == is_used_by(question, question.parts[at], earlier)
+    }
+}
+
+spec fn is_used_by(question: Question, part: Part, at: Size) -> Bool {
+  question.source_of(part.left) == :part(at) or question.source_of(part.right) == :part(at)
 }
 
 pub fn Report.new(question: Question, paper: Paper) -> Report {
@@ -70,7 +77,6 @@ pub fn can_always_report(question: Question, paper: Paper) -> Bool {
 fn marked_part(question: Question, paper: Paper, at: Size) -> MarkedPart {
   require at < question.parts.size
   claim result.is_marking_of(question, paper, at)
-  claim result.builds_on == parts_used_by(question, question.parts[at])
 
   part = question.parts[at]
   var marked = MarkedPart {
@@ -96,10 +102,7 @@ fn marked_part(question: Question, paper: Paper, at: Size) -> MarkedPart {
 }
 
 fn parts_used_by(question: Question, part: Part) -> List<Int> {
-  claim every at: Size {
-    result.has(at)
-      == (question.source_of(part.left) == :part(at) or question.source_of(part.right) == :part(at))
-  }
+  claim every at: Size { result.has(at) == is_used_by(question, part, at) }
 
   // These are the sources that marking uses, even in an older exam that repeats an id.
   sources = [question.source_of(part.left), question.source_of(part.right)]

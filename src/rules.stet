@@ -60,10 +60,8 @@ fn only_grows(old_paper: Paper?, new_paper: Paper?) -> Bool {
   was = old_paper else return true
   now = new_paper else return false
   if was.is_handed_in { return now == was }
-  now.numbers == was.numbers
-    and now.true_values == was.true_values
-    and now.entries.size >= was.entries.size
-    and now.entries[..was.entries.size] == was.entries
+  now.entries.size >= was.entries.size
+    and was == Paper { ..now, entries: now.entries[..was.entries.size], is_handed_in: false }
 }
 
 fn reveals_true_values(old_paper: Paper?, new_paper: Paper?) -> Bool {

@@ -17,11 +17,12 @@ pub data SheetPart {
   progress: Progress,
 }
 
-// Whether this has her own numbers, and what she has written or revealed at each part.
+// Whether this has her own numbers, what she has written or revealed, and no hidden formula.
 pub spec fn Sheet.shows(self, question: Question, numbers: [Fraction], entries: [Entry]) -> Bool {
   @numbers.size == question.givens.size
     and (every at, number in @numbers { numbers.get(at) == number.value })
     and @parts.size == question.parts.size
+    and (every part in @parts { (part.formula is not none) == question.shows_formulas })
     and every at, part in @parts {
       match part.progress {
         :answered(value) => entries.get(at) == Entry { value, is_revealed: false }
@@ -35,7 +36,6 @@ pub spec fn Sheet.shows(self, question: Question, numbers: [Fraction], entries: 
 // This isn't given the paper's true values, so it has none to let slip.
 pub fn Sheet.new(question: Question, numbers: [Fraction], entries: [Entry]) -> Sheet {
   claim result.shows(question, numbers, entries)
-  claim every part in result.parts { (part.formula is not none) == question.shows_formulas }
 
   Sheet {
     setting: question.setting,

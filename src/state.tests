@@ -137,6 +137,9 @@ test "nothing on a paper is changed or taken back" {
   expect not may_write("ann", paper_with(each("410 700", "410", "400 ?", "400 ? 550")))
   expect not may_write("ann", Paper { ..paper_with("410 ?"), numbers: numbers_in("1 1 1 1") })
   expect not may_write("ann", Paper { ..paper_with("410 ?"), true_values: numbers_in("1 1 1 1") })
+  expect not may_write("ann", Paper { ..paper_with("410 ?"), student_email: "bo@example.com" })
+  expect not may_write("ann", Paper { ..paper_with("410 ?"), started_at: Moment.epoch() + 1h })
+  expect may_write("ann", Paper { ..paper_with("410 ?"), is_handed_in: true })
   expect not is_allowed("ann", :student, db => db.papers.remove(("open", "ann")))
   expect not may_write("cy", paper_with("400"))
   expect not may_write("cy", Paper { ..paper_with("400 700"), is_handed_in: true })
