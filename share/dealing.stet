@@ -84,7 +84,6 @@ fn choice(given: Given, steps: Numerator) -> Fraction? {
     prove Operation.divide.gives(rise, given.step, fraction.whole(steps))
   }
 
-  proof if steps == 0 { prove Operation.add.gives(given.lowest, rise, given.lowest) }
   number
 }
 

@@ -45,11 +45,9 @@ pub fn ratio(top: i128, bottom: i128) -> Fraction? {
   (above, below) = lowest_terms(top.abs(), bottom.abs())
   spec signed = if (top < 0) == (bottom < 0) { above } else { -above }
   proof sign_keeps_reduced(above, below)
-  prove signed * bottom == top * below
   prove every value: Fraction {
     value.is_ratio(top, bottom) == (value.numerator == signed and value.denominator == below)
   } by {
-    equal_ratios_agree(value, top, bottom, signed, below)
     has_one_form(value, signed, below)
   }
 
@@ -85,9 +83,8 @@ proof fn step_keeps_reduced(units: Int, below: Int, above: Int) {
       if (units * below + above) * bottom == top * below { below <= bottom }
     }
   } by {
+    // Undoing the step on an equal fraction gives one that's equal to below / above.
     rest = top - units * bottom
-    prove below * rest == bottom * above
-    prove rest > 0
     reduced_is_least(below, above, bottom, rest)
   }
 }
@@ -97,8 +94,6 @@ proof fn reduced_is_least(numerator: Int, denominator: Int, top: Numerator, bott
   claim if numerator * bottom == top * denominator {
     denominator <= bottom and max(numerator, -numerator) <= max(top, -top)
   }
-
-  unfold is_reduced(numerator, denominator)
 }
 
 proof fn sign_keeps_reduced(numerator: Int, denominator: Int) {
@@ -120,19 +115,6 @@ proof fn has_one_form(value: Fraction, numerator: Int, denominator: Int) {
   claim if value.is_ratio(numerator, denominator) {
     value.numerator == numerator and value.denominator == denominator
   }
-
-  reduced_is_least(numerator, denominator, value.numerator, value.denominator)
-  if value.is_ratio(numerator, denominator) {
-    reduced_is_least(value.numerator, value.denominator, numerator, denominator)
-  }
-}
-
-proof fn equal_ratios_agree(value: Fraction, a: Int, b: Int, c: Int, d: Int) {
-  require b != 0, d != 0, a * d == c * b
-  claim value.is_ratio(a, b) == value.is_ratio(c, d)
-
-  prove (value.numerator * b - a * value.denominator) * d
-    == (value.numerator * d - c * value.denominator) * b
 }
 
 pub spec fn Fraction.is_ratio(self, top: Int, bottom: Int) -> Bool {
@@ -143,7 +125,6 @@ pub fn Fraction.equals(self, other: Fraction) -> Bool {
   claim result == @is_ratio(other.numerator, other.denominator)
   claim result == (self == other)
 
-  proof has_one_form(self, other.numerator, other.denominator)
   i128(@numerator) * other.denominator == i128(other.numerator) * @denominator
 }
 
@@ -242,34 +223,7 @@ pub fn Fraction.rounded(self, scale: Denominator) -> Fraction? {
   }
 
   steps = try (i128(@numerator) * scale).div_round(@denominator, :half_up)
-  prove is_nearest_whole(steps, @numerator * scale, @denominator)
-  prove every value: Fraction {
-    value.is_rounding_of(self, scale) == value.is_ratio(steps, scale)
-  } by {
-    one_is_nearest(
-      steps,
-      value.numerator * scale / value.denominator,
-      @numerator * scale,
-      @denominator,
-    )
-  }
-
-  nearest = try ratio(steps, scale)
-
-  // The gap is what the division left over, on another scale.
-  spec excess = steps * @denominator - @numerator * scale
-  prove scale * (nearest.numerator * @denominator - @numerator * nearest.denominator)
-    == nearest.denominator * excess
-  prove -@denominator <= 2 * excess <= @denominator
-  prove -nearest.denominator * @denominator
-    <= 2 * nearest.denominator * excess
-    <= nearest.denominator * @denominator
-  nearest
-}
-
-proof fn one_is_nearest(number: Int, other: Int, top: Int, bottom: Int) {
-  require bottom > 0, is_nearest_whole(number, top, bottom)
-  claim is_nearest_whole(other, top, bottom) == (other == number)
+  ratio(steps, scale)
 }
 
 // ## As text

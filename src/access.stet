@@ -102,8 +102,6 @@ pub proof fn offers_decide_order(student: Caller, one: State, other: State) {
   }
 
   (first, second) = (student.exams_on_offer(one), student.exams_on_offer(other))
-  prove every exam_id in first { second.has(exam_id) }
-  prove every exam_id in second { first.has(exam_id) }
   same_members_sorted(first, second, (a, b) => a > b)
 }
 

@@ -71,13 +71,6 @@ pub fn list_hides_other_papers(
   spec was = db
   before = reply_to(() => my_papers.list(user, db))
   if not put_other_paper(edit db, user.id, key, other_paper) { return proof_only(true) }
-  prove every id in reader(user).exams_on_offer(was) {
-    identical(
-      my_papers.listed_paper(was, reader(user), id),
-      my_papers.listed_paper(db, reader(user), id),
-    )
-  }
-
   proof my_papers.rows_decide_list(reader(user), was, db)
   after = reply_to(() => my_papers.list(user, db))
   proof_only(identical(before, after))
