@@ -1,8 +1,9 @@
-// Proves that no reply gives a student a secret. Nothing calls this code. Each function asks,
+// Proves that these replies give a student no secret. Nothing calls this code. Each function asks,
 // changes a secret, and asks again, and it's proved that the replies are equal.
 import server/backend { Tx, User }
 import server/private_rows { Private }
-import ../share/fraction { Fraction }
+import ../share/fraction { Fraction, Operation }
+import ../share/question { Part }
 import ./access { Caller, reader, writer }
 import ./exams
 import ./my_papers { ListedPaper, MyPaper }
@@ -10,7 +11,7 @@ import ./paper { Paper }
 import ./results
 import ./roles { Role }
 import ./sitting { Position }
-import ./state { State }
+import ./state { Exam, State }
 
 // Every mutation that touches a paper. Add a case for each new one.
 pub type Move = start | answer(Position, Fraction) | reveal_part(Position) | hand_in
@@ -123,6 +124,11 @@ pub fn results_hide_papers(
 // Until she has finished, it makes no difference what they are. So she can't tell whether an answer
 // was right.
 
+// This doesn't call `is_over_for`, or a mistake there would change the rule along with the code.
+fn is_unfinished(exam: Exam, own: Paper) -> Bool {
+  exam.stage is :open and not own.is_handed_in and own.entries.size < own.true_values.size
+}
+
 // Returns false unless she's still working on a paper that has this many parts.
 fn put_true_values(
   edit db: State,
@@ -131,12 +137,8 @@ fn put_true_values(
   true_values: List<Fraction>,
 ) -> Bool {
   own = student.own_paper(db, exam_id) else return false
-
-  // This doesn't call `is_over_for`, or a mistake there would change the rule along with the code.
-  is_unfinished = db.exams.get(exam_id)?.stage == :open
-    and not own.is_handed_in
-    and own.entries.size < own.true_values.size
-  if not is_unfinished or true_values.size != own.true_values.size { return false }
+  exam = db.exams.get(exam_id) else return false
+  if not is_unfinished(exam, own) or true_values.size != own.true_values.size { return false }
 
   db.papers.put((exam_id, student.id), Private(student.id, Paper { ..own, true_values }))
   true
@@ -192,6 +194,81 @@ pub fn refusals_hide_true_values(
 
   before = reply_to(() => try_out(db, edit tx, id, move))
   if not put_true_values(edit db, writer(tx), exam_id, true_values) { return proof_only(true) }
+  after = reply_to(() => try_out(db, edit tx, id, move))
+  proof_only(identical(before, after))
+}
+
+// ## Hidden formulas
+// With a part's formula, code could work a true value out again. So that makes no difference
+// either.
+
+pub data Formula { left: Int, operation: Operation, right: Int }
+
+// Returns false unless that part's formula is meant to be hidden from her.
+fn put_formula(edit db: State, student: Caller, exam_id: Text, at: Size, formula: Formula) -> Bool {
+  var exam = db.exams.get(exam_id) else return false
+  if exam.question.shows_formulas or at >= exam.question.parts.size { return false }
+  if student.own_paper(db, exam_id) is some(own) and not is_unfinished(exam, own) { return false }
+
+  Formula { left, operation, right } = formula
+  exam.question.parts[at] = Part { ..exam.question.parts[at], left, operation, right }
+  db.exams.put(exam_id, exam)
+  true
+}
+
+pub fn screen_hides_formulas(
+  edit db: State,
+  user: User,
+  asked_id: Text,
+  exam_id: Text,
+  at: Size,
+  formula: Formula,
+) -> ProofOnly<Bool> fails nothing {
+  claim result
+
+  before = reply_to(() => my_papers.get(user, db, asked_id))
+  if not put_formula(edit db, reader(user), exam_id, at, formula) { return proof_only(true) }
+  after = reply_to(() => my_papers.get(user, db, asked_id))
+  proof_only(identical(before, after))
+}
+
+pub fn list_hides_formulas(
+  edit db: State,
+  user: User,
+  exam_id: Text,
+  at: Size,
+  formula: Formula,
+) -> ProofOnly<Bool> fails nothing {
+  claim result
+
+  spec was = db
+  before = reply_to(() => my_papers.list(user, db))
+  if not put_formula(edit db, reader(user), exam_id, at, formula) { return proof_only(true) }
+  prove every id in reader(user).exams_on_offer(was) {
+    identical(
+      my_papers.listed_paper(was, reader(user), id),
+      my_papers.listed_paper(db, reader(user), id),
+    )
+  }
+
+  proof my_papers.rows_decide_list(reader(user), was, db)
+  after = reply_to(() => my_papers.list(user, db))
+  proof_only(identical(before, after))
+}
+
+pub fn refusals_hide_formulas(
+  edit db: State,
+  edit tx: Tx,
+  id: Text,
+  move: Move,
+  exam_id: Text,
+  at: Size,
+  formula: Formula,
+) -> ProofOnly<Bool> fails nothing {
+  claim result
+
+  before = reply_to(() => try_out(db, edit tx, id, move))
+  if not put_formula(edit db, writer(tx), exam_id, at, formula) { return proof_only(true) }
   after = reply_to(() => try_out(db, edit tx, id, move))
   proof_only(identical(before, after))
 }
