@@ -27,7 +27,7 @@ Papers:
 4. Students never see one another's papers.
 5. Only its student writes on a paper, and only while the exam is open.
 6. Parts are done in order. An answer or a reveal is never changed or taken back, and nor is a finished paper.
-7. Every student gets personal starting numbers, which never change, and with which every part can be worked out.
+7. Every student gets a blank paper with personal starting numbers. They're within their ranges, they never change, and every part can be worked out with them.
 8. Until her paper is finished, a student learns nothing about a value that she hasn't revealed, not even whether an answer was right.
 
 Exams:
@@ -40,7 +40,7 @@ Exams:
 - A question has up to 12 starting numbers and 26 parts. A part is worth 1 to 20 marks.
 - Numbers are written as 12, -0.75 or 22/7. A comma or a mixed number is refused, since it could be read two ways.
 - Rounding takes a half away from zero. An answer with more decimal places than the part asks for is handed back unmarked, to be rounded.
-- An exam can't be opened until its ranges give 30 different sets of starting numbers that work. Two students only share a set once every set that was found has been dealt.
+- An exam can't be opened until its ranges give 30 different sets of starting numbers that work. Two students only share a set once every set that was found has been dealt. The search makes 2,000 draws, so it misses some sets of a wide range.
 - Nor can it be opened if two of its starting numbers or parts have the same id, which takes a direct call. In an exam that was opened before this was refused, such an id means the first starting number that has it, or else the first part.
 - The examiner chooses whether students see each part's formula while they work. They always see it afterward.
 - A paper is finished when its last part is done, when its student hands it in early, or when the exam closes. Parts that weren't reached earn nothing.

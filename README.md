@@ -16,20 +16,26 @@ Open http://127.0.0.1:8081, sign in, and choose New exam and then Start from an 
 
 | Proved | Only tested |
 |-|-|
-| A part earns its marks exactly when its answer is the true value or follows from her earlier answers, and her score is the sum of those marks. If every part but one is true or follows, she loses at most that part's marks. | Putting the right two numbers and the rounding into a part's sum, and which verdict is shown. |
-| A part that's saved as revealed earns nothing, and no mutation changes or removes a saved answer or reveal. | That a reveal or an answer is saved as such, for the part that she meant, from two screens, in a race, and through lost replies and crashes. |
-| The four operations are exact, and rounding goes to a nearest value, whenever they give a result. | When they give one, which way a half goes, and reading and writing numbers. |
-| Only its student writes on a paper, and only while the exam is open and she hasn't handed in. | That she's let in when she should be. |
-| What a student is sent for one exam doesn't depend on another student's saved paper or, until she has finished, on her saved true values. An export can only open a paper for its student or its exam's examiner. | That no other reply gives away another student's answers, and that drafts and hidden formulas stay hidden. |
-| Only its examiner changes an exam, apart from its closing on time. An opened exam keeps its question, and a closed one stays closed. | That it does close on time. |
-| Every part of a new paper can be worked out, and the sets of numbers that an exam deals from are all different. | That they're within their ranges, and that each student gets the next set. |
+| A part's value is its left and right numbers put through its operation exactly, and then rounded as it asks, with a half going away from zero. It has that value unless a link is broken, it divides by zero, or a result needs over 18 digits. | Reading and writing numbers as text, which is also how they're sent and saved. |
+| A part earns its marks exactly when her answer is the true value or follows from her earlier answers, and it gets the one verdict that fits. Her score is the sum of those marks. If every part but one is true or follows, she loses at most that part's marks. No answers can make marking or its report panic. | That marking stays within the stack. |
+| Her report and her examiner's have those verdicts, marks and score, and name the parts that each is marked from. Her list has that score, and the results have the score and the verdicts, once her paper is finished. Neither list leaves a paper out. | The written-out formulas and working, and all that the page does with a reply, such as the class's figures and the CSV. |
+| An answer is saved as she gave it, and a reveal is saved as one, with the true value, on the part that she named. A revealed part earns nothing, and no mutation changes or removes a saved answer or reveal. | That the page names the part that she meant, and that it's saved once from two screens, in a race, and through lost replies and crashes. |
+| Only its student writes on a paper, and only while the exam is open and she hasn't handed in. Starting, answering, revealing and handing in are refused only when the rules say so, and an answer that would earn marks is never handed back to be rounded. | That none of those four panics. |
+| A new paper is blank, its numbers are within their ranges and on their steps, and it has every part's true value. Its numbers differ from every classmate's until all the sets that were found have been dealt. | That the search finds the sets that there are, and that a seed deals in the same order as in earlier releases. The proof takes it that the papers which are already saved were dealt in that order. |
+| Her paper screen, her list and her refusals while sitting don't depend on another student's paper. Until she has finished, they don't depend on her saved true values, apart from those that she has revealed, or on a hidden formula. The examiners' queries tell a student nothing about any paper. An export can only open a paper for its student or its exam's examiner. | That any other export keeps those secrets, and that drafts stay hidden. |
+| Only its examiner changes an exam, apart from its closing on time. It only opens if no id is repeated and it has 30 workable sets of numbers. An opened exam keeps its question, and a closed one stays closed. | That a ready exam does open, and that it does close on time. |
 
-The proofs are about calls that return, and take Stet's store on trust. Nothing about the page or the accounts is proved. Page tests read back its figures, and test/largest_exam.py has 30 students sit 26 parts at once on the built server, and checks their scores with Python's fractions.
+Where the proofs stop:
+- They're about calls that return, unless they say otherwise, and take Stet's store and its sign-in on trust. Nothing about the page or the accounts is proved. That only an examiner sets someone else's name is checked at run time, on every change.
+- The rules in `State.rules` are proved for every mutation, including a new one, and all but the one about classmates' numbers are checked at run time too. They don't look at rows that an earlier release saved.
+- The proofs about secrets cover the exports that src/privacy.stet names, and not how long a reply takes. Which set a student is dealt does depend on how many started before her.
+
+The tests in src/access.tests find every export by themselves, and look for a leak or a panic. Each race is run in some 200 orders. Page tests read back the page's figures, and test/largest_exam.py has 30 students sit 26 parts at once on the built server, and checks their scores with Python's fractions.
 
 ## Reading the code
 
 - share/ has what both sides use: fractions, questions and dealing numbers.
-- src/ is the server. Start with marking.stet, state.stet and access.stet.
+- src/ is the server. Start with marking.stet, sitting.stet, state.stet and access.stet.
 - site/ is the page, which starts in site/src/app.stet.
 
 The page uses Stet's look, data_table, sortable, icons, dialog, toasts, tabs and menus. It leaves out combobox, since a part chooses from a short list that a plain select handles; tree_view, since a part can build on two others, which a tree can't show; and tooltips, since a key to the icons is always in view, which also works on a phone.
