@@ -27,10 +27,10 @@ Open http://127.0.0.1:8081, sign in, and choose New exam and then Start from an 
 
 Where the proofs stop:
 - They're about calls that return, unless they say otherwise, and take Stet's store and its sign-in on trust. Nothing about the page or the accounts is proved. That only an examiner sets someone else's name is checked at run time, on every change.
-- The rules in `State.rules` are proved for every mutation, including a new one, and all but the one about classmates' numbers are checked at run time too. They don't look at rows that an earlier release saved.
+- The other rules in `State.rules` are proved for every mutation, including a new one, and all but the one about classmates' numbers are checked at run time too. They don't look at rows that an earlier release saved.
 - The proofs about secrets cover the exports that src/privacy.stet names, and not how long a reply takes. Which set a student is dealt does depend on how many started before her.
 
-The tests in src/access.tests find every export by themselves, and look for a leak or a panic. Each race is run in some 200 orders. Page tests read back the page's figures, and test/largest_exam.py has 30 students sit 26 parts at once on the built server, and checks their scores with Python's fractions.
+The tests in src/access.tests find every export by themselves, and look for a leak or a panic. With `--thorough`, each race is run some 200 times, with its order varied. Page tests read back the page's figures, and test/largest_exam.py has 30 students sit 26 parts at once on the built server, and checks their scores with Python's fractions.
 
 ## Reading the code
 
