@@ -1,0 +1,24 @@
+# Reviews
+
+## 2027-01-09: independent review
+I read the code and its claims, and tried the built server by direct calls and in Chromium:
+- **Marking:** slips, reveals, rounding, her own zero, numbers of 18 digits and odd ways to write one.
+- **Callers:** a stranger, a colleague, invitations to taken addresses, eight calls racing for each of 25 parts, a kill and a restart, and a class of 33 on 30 sets of numbers.
+- **The page:** double presses, a reload after typing, two students at one computer, closing times across a clock change and past the year 9999, the largest question in four-byte characters, a draft opened while it's being edited, and a CSV of awkward names.
+
+### Bug: an answer that follows from a slip is marked wrong if it's long before rounding
+- **Input.** Part (a) is 7 ÷ 3, and part (b) is (a) × (a) to 2 decimal places. She divides the wrong way round, writes her calculator's 0.4285714286, and then answers 0.18.
+- **Right answer.** Part (b) follows from her slip and earns its marks, since 0.4285714286 × 0.4285714286 is 0.1836…. NOTES.md only excepts an answer that would take over 18 digits to write.
+- **What it did.** It marked (b) Wrong, and her report said "0.4285714286 × 0.4285714286 can't be worked out". The claims permit this.
+
+### For the owner to decide
+I tried each of these. The brief doesn't settle them, and each could hurt someone.
+
+1. **A class that's larger than its sets shares numbers, and nobody is told.** With 30 sets, the 31st student got the first one's numbers. She handed in blank, and read his true values while he was still working. The search also misses sets: of 1,000 it found about 860. The app could refuse the late student, ask for the class's size on opening, or warn the examiner.
+2. **Anyone can make a second account, and hand in blank to see the hidden formulas.** With 30 sets, the 30th account to start after her gets her own numbers, and so every value without a reveal. Turning off joining stops that, but a classmate who finishes early still sees the formulas. Showing reports only once the exam closes would stop both.
+3. **One slip can cost marks twice, though the instructions say that it can't.** She wrote 0 for (a), and (b) divides by (a), so only the true value could earn (b). It's the same if she writes 3.333333333 for 10/3 and has to square it with no rounding, since 11.111111108888888889 is refused as too long. Such a part could get its marks, or be sent to the examiner, but free marks would reward a deliberate 0.
+4. **A deliberate 0 earns marks with no work.** Answering 0 to a subtraction, and to the product and the quotient that follow it, scored 10 out of 11. The examiner could be shown such papers.
+5. **A true value can be too long to type as a decimal.** An exam that multiplies 1000 by 1.05 ten times with no rounding opens. Its right answer, 1628.89462677744140625, is refused with a message about 18 digits, and she has to write 16679880978201/10240000000. The editor could warn of values that a calculator can't show.
+6. **Different numbers needn't give different answers.** An exam opens even if the only starting number that varies is one that no part uses, and then the whole class has the same answers. The 30 sets could be counted by their true values.
+7. **Nobody can close the exam of an examiner who has been disabled or made a student,** or see its results. Students can still start it. An admin could be allowed to close it or hand it on.
+8. **Start from an example replaces a title that has been typed,** without asking. The button could go once there's a title, as it does for the other fields.
