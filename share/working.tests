@@ -11,4 +11,5 @@ fn share_of(left_to_pay: Str, pupils: Str) -> Text {
 
 expect share_of("50", "4") == "50 ÷ 4 = 12.5"
 expect share_of("-1", "3/7") == "(-1) ÷ (3/7) ≈ -2.33"
+expect share_of("2.33333333333333333", "47") == "2.33333333333333333 ÷ 47 ≈ 0.05"
 expect share_of("50", "0") == "50 ÷ 0 can't be worked out"

@@ -1,6 +1,6 @@
 import ../share/example { school_trip }
 import ../share/fraction { number }
-import ../share/question { numbers_in }
+import ../share/question { numbers_in, Part }
 import ./paper { Entry }
 
 // A paper for 50 pupils, whose true values are 400, 700, 550 and 11. A "?" reveals a part.
@@ -65,6 +65,14 @@ test "a revealed part earns nothing, and she goes on from its true value" {
 test "what follows is rounded as the part asks" {
   expect marked("400 700 550.25 11.01") == "right right wrong followed: 7"
   expect marked("400 700 550.24 11.01") == "right right wrong wrong: 3"
+}
+
+// She has copied all the digits that her calculator shows. Their square has 20, and is 0.1836….
+test "what follows may have any number of digits before it's rounded" {
+  var trip = copy school_trip
+  trip.parts[3] = Part { ..trip.parts[3], operation: :multiply, right: 13 }  // (c) × (c)
+  expect marked("400 700 0.4285714286 0.18", trip) == "right right wrong followed: 7"
+  expect marked("400 700 0.4285714286 0.19", trip) == "right right wrong wrong: 3"
 }
 
 test "a part that uses two of her answers follows from both" {
