@@ -40,3 +40,13 @@ test "a seed deals the sets that it always has" {
   expect deals(school_trip, 7, 3).map(deal => deal.numbers.map(it => "{it}").join(" "))
     == ["54 8 460 150", "60 12 300 150", "48 7 400 150"]
 }
+
+// The grant's share is 1/10^17 ÷ Pupils, which rounds to 0. From 10 pupils on, it's too long before
+// it's rounded.
+test "a seed passes over the sets that it always has" {
+  var trip = trip_for("1", "60")
+  tiny = number("0.00000000000000001")
+  trip.givens[3] = Given { ..trip.givens[3], lowest: tiny, highest: tiny }
+  (trip.parts[2].right, trip.parts[3].left) = (3, 4)
+  expect deals(trip, 7, 60).map(deal => deal.numbers[0].numerator) == [7, 3, 4, 8, 5, 1, 9, 6, 2]
+}

@@ -132,24 +132,42 @@ pub fn Fraction.is_at_most(self, other: Fraction) -> Bool {
   i128(@numerator) * other.denominator <= i128(other.numerator) * @denominator
 }
 
-spec fn Fraction.is_sum(self, a: Fraction, b: Fraction) -> Bool {
-  @is_ratio(
-    a.numerator * b.denominator + b.numerator * a.denominator,
-    a.denominator * b.denominator,
-  )
-}
+// ## Arithmetic
 
-spec fn Fraction.is_product(self, a: Fraction, b: Fraction) -> Bool {
-  @is_ratio(a.numerator * b.numerator, a.denominator * b.denominator)
-}
+// A result before it's reduced or rounded, which may be too long to be a Fraction.
+pub type Quotient { pub readonly top: i128, pub readonly bottom: i128 }
+  where top > i128.min_value() and bottom > 0
 
-// Subtracting undoes adding, and dividing undoes multiplying.
-pub spec fn Operation.gives(self, left: Fraction, right: Fraction, value: Fraction) -> Bool {
+pub fn Fraction.as_quotient(self) -> Quotient { Quotient { top: @numerator, bottom: @denominator } }
+
+// Whether the result is top / bottom. Subtracting undoes adding, and dividing undoes multiplying.
+spec fn Operation.comes_to(self, left: Fraction, right: Fraction, top: Int, bottom: Int) -> Bool {
+  (c, d) = (right.numerator, right.denominator)
   match self {
-    :add => value.is_sum(left, right)
-    :subtract => left.is_sum(value, right)
-    :multiply => value.is_product(left, right)
-    :divide => right.numerator != 0 and left.is_product(value, right)
+    :add => top * (left.denominator * d) == (left.numerator * d + c * left.denominator) * bottom
+    :subtract => left.is_ratio(top * d + c * bottom, bottom * d)
+    :multiply => top * (left.denominator * d) == (left.numerator * c) * bottom
+    :divide => c != 0 and left.is_ratio(top * c, bottom * d)
+  }
+}
+
+pub spec fn Operation.gives(self, left: Fraction, right: Fraction, value: Fraction) -> Bool {
+  @comes_to(left, right, value.numerator, value.denominator)
+}
+
+pub fn Operation.quotient(self, left: Fraction, right: Fraction) -> Quotient? {
+  // The claims about marks rely on these, so no result may be left out for being too long.
+  claim (result is none) == (self is :divide and right.numerator == 0)
+  claim if result is some(exact) { @comes_to(left, right, exact.top, exact.bottom) }
+
+  (a, b) = (i128(left.numerator), i128(left.denominator))
+  (c, d) = (i128(right.numerator), i128(right.denominator))
+  match self {
+    :add => Quotient { top: a * d + c * b, bottom: b * d }
+    :subtract => Quotient { top: a * d - c * b, bottom: b * d }
+    :multiply => Quotient { top: a * c, bottom: b * d }
+    :divide if c == 0 => none
+    :divide => Quotient { top: if c < 0 { -a * d } else { a * d }, bottom: b * c.abs() }
   }
 }
 
@@ -157,6 +175,7 @@ pub spec fn Operation.gives(self, left: Fraction, right: Fraction, value: Fracti
 pub fn Operation.apply(self, left: Fraction, right: Fraction) -> Fraction? {
   claim every value: Fraction { (result == value) == @gives(left, right, value) }
 
+  // Saved numbers are read with this, so having it call `quotient` would count as a new format.
   (a, b) = (i128(left.numerator), i128(left.denominator))
   (c, d) = (i128(right.numerator), i128(right.denominator))
   match self {
@@ -174,7 +193,8 @@ pub proof fn adding_keeps_order(
   low: Fraction,
   high: Fraction,
 ) {
-  require low.is_sum(start, less), high.is_sum(start, more), less.is_at_most(more)
+  require Operation.add.gives(start, less, low), Operation.add.gives(start, more, high)
+  require less.is_at_most(more)
   claim low.is_at_most(high)
 
   prove lead(high, low) * (less.denominator * more.denominator * start.denominator)
@@ -188,8 +208,8 @@ pub proof fn multiplying_keeps_order(
   low: Fraction,
   high: Fraction,
 ) {
-  require low.is_product(factor, less), high.is_product(factor, more), less.is_at_most(more)
-  require factor.numerator >= 0
+  require Operation.multiply.gives(factor, less, low), Operation.multiply.gives(factor, more, high)
+  require less.is_at_most(more), factor.numerator >= 0
   claim low.is_at_most(high)
 
   prove lead(high, low) * (less.denominator * more.denominator * factor.denominator)
@@ -203,9 +223,9 @@ spec fn lead(a: Fraction, b: Fraction) -> Int {
 
 // Whether this is the nearest multiple of 1 / scale to `exact`. A half goes away from zero, as it
 // does at school.
-pub spec fn Fraction.is_rounding_of(self, exact: Fraction, scale: Int) -> Bool {
+pub spec fn Fraction.is_rounding_of(self, exact: Quotient, scale: Int) -> Bool {
   steps = @numerator * scale / @denominator
-  @is_ratio(steps, scale) and is_nearest_whole(steps, exact.numerator * scale, exact.denominator)
+  @is_ratio(steps, scale) and is_nearest_whole(steps, exact.top * scale, exact.bottom)
 }
 
 spec fn is_nearest_whole(number: Int, top: Int, bottom: Int) -> Bool {
@@ -215,7 +235,10 @@ spec fn is_nearest_whole(number: Int, top: Int, bottom: Int) -> Bool {
 
 // Returns none if the result has too many digits.
 pub fn Fraction.rounded(self, scale: Denominator) -> Fraction? {
-  claim every value: Fraction { (result == value) == value.is_rounding_of(self, scale) }
+  claim every value: Fraction {
+    (result == value) == value.is_rounding_of(@as_quotient(), scale)
+  }
+
   claim if result is some(value) {
     gap = value.numerator * @denominator - @numerator * value.denominator
     is_multiple = (value.numerator * scale) % value.denominator == 0

@@ -1,5 +1,5 @@
 // A question in linked parts, and how each part is worked out.
-import ./fraction { Denominator, Fraction, Operation }
+import ./fraction { Denominator, Fraction, Operation, Quotient }
 
 pub const max_givens = 12
 pub const max_parts = 26  // There's one for each letter.
@@ -112,7 +112,7 @@ pub fn Question.value_of(self, id: Int, numbers: [Fraction], earlier: [Fraction]
 }
 
 // What a part means, for the claims: its left number and then its right go into its operation, and
-// that's rounded as it asks.
+// that's rounded as it asks. It makes no difference how long the result is before rounding.
 pub spec fn Question.gives(
   self,
   part: Part,
@@ -122,15 +122,14 @@ pub spec fn Question.gives(
 ) -> Bool {
   @value_of(part.left, numbers, earlier) is some(left)
     and @value_of(part.right, numbers, earlier) is some(right)
-    and any exact: Fraction {
-      part.operation.gives(left, right, exact) and part.rounding.gives(exact, value)
-    }
+    and part.operation.quotient(left, right) is some(exact)
+    and part.rounding.gives(exact, value)
 }
 
 // This doesn't read the column `scale`, or a mistake there would change the claims too.
-pub spec fn Rounding.gives(self, exact: Fraction, value: Fraction) -> Bool {
+pub spec fn Rounding.gives(self, exact: Quotient, value: Fraction) -> Bool {
   match self {
-    :exact => value == exact
+    :exact => value.is_ratio(exact.top, exact.bottom)
     :units => value.is_rounding_of(exact, 1)
     :tenths => value.is_rounding_of(exact, 10)
     :hundredths => value.is_rounding_of(exact, 100)
@@ -167,7 +166,7 @@ pub fn Question.is_solution(self, numbers: [Fraction], values: [Fraction]) -> Bo
 }
 
 pub fn Rounding.apply(self, value: Fraction) -> Fraction? {
-  claim every rounded: Fraction { (result == rounded) == @gives(value, rounded) }
+  claim every rounded: Fraction { (result == rounded) == @gives(value.as_quotient(), rounded) }
 
   if @scale is some(scale) { value.rounded(scale) } else { value }
 }
@@ -181,7 +180,9 @@ pub proof fn results_are_rounded(
   earlier: [Fraction],
   value: Fraction,
 ) {
-  claim if question.gives(part, numbers, earlier, value) { part.rounding.gives(value, value) }
+  claim if question.gives(part, numbers, earlier, value) {
+    part.rounding.gives(value.as_quotient(), value)
+  }
 }
 
 // The first part is "a".

@@ -156,7 +156,8 @@ spec fn may_do(db: State, tx: Tx, id: Str, part: Position) -> Bool {
 }
 
 spec fn is_rounded(db: State, id: Str, part: Position, value: Fraction) -> Bool {
-  db.exams.row(id)?.question.parts.get(part) is some(asked) and asked.rounding.gives(value, value)
+  db.exams.row(id)?.question.parts.get(part) is some(asked)
+    and asked.rounding.gives(value.as_quotient(), value)
 }
 
 // Whether `entry` was put at the end of her paper, and nothing else changed.
