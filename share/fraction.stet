@@ -140,6 +140,9 @@ pub type Quotient { pub readonly top: i128, pub readonly bottom: i128 }
 
 pub fn Fraction.as_quotient(self) -> Quotient { Quotient { top: @numerator, bottom: @denominator } }
 
+// Returns none if it still has too many digits.
+pub fn Quotient.reduced(self) -> Fraction? { ratio(@top, @bottom) }
+
 // Whether the result is top / bottom. Subtracting undoes adding, and dividing undoes multiplying.
 spec fn Operation.comes_to(self, left: Fraction, right: Fraction, top: Int, bottom: Int) -> Bool {
   (c, d) = (right.numerator, right.denominator)
@@ -234,19 +237,40 @@ spec fn is_nearest_whole(number: Int, top: Int, bottom: Int) -> Bool {
 }
 
 // Returns none if the result has too many digits.
-pub fn Fraction.rounded(self, scale: Denominator) -> Fraction? {
-  claim every value: Fraction {
-    (result == value) == value.is_rounding_of(@as_quotient(), scale)
-  }
-
+pub fn Quotient.rounded(self, scale: Denominator) -> Fraction? {
+  claim every value: Fraction { (result == value) == value.is_rounding_of(self, scale) }
   claim if result is some(value) {
-    gap = value.numerator * @denominator - @numerator * value.denominator
+    gap = value.numerator * @bottom - @top * value.denominator
     is_multiple = (value.numerator * scale) % value.denominator == 0
-    is_multiple and 2 * scale * max(gap, -gap) <= value.denominator * @denominator
+    is_multiple and 2 * scale * max(gap, -gap) <= value.denominator * @bottom
   }
 
-  steps = try (i128(@numerator) * scale).div_round(@denominator, :half_up)
+  prove every value: Fraction {
+    if value.is_rounding_of(self, scale) { @top.abs() / @bottom <= largest }
+  } by {
+    rounding_is_near(value, self, scale)
+  }
+
+  // The whole units are scaled apart from the rest, since top × scale may not fit in an i128.
+  units = try Numerator.of(@top.abs() / @bottom)
+  rest = i128(scale).mul_div(@top.abs() % @bottom, @bottom, :half_up) else never
+  size = i128(units) * scale + rest
+  steps = if @top < 0 { -size } else { size }
+  prove is_nearest_whole(steps, @top * scale, @bottom)
+  prove every value: Fraction {
+    value.is_rounding_of(self, scale) == value.is_ratio(steps, scale)
+  }
+
   ratio(steps, scale)
+}
+
+proof fn rounding_is_near(value: Fraction, exact: Quotient, scale: Denominator) {
+  claim if value.is_rounding_of(exact, scale) { exact.top.abs() < (largest + 1) * exact.bottom }
+
+  if not value.is_rounding_of(exact, scale) { return }
+  steps = value.numerator * scale / value.denominator
+  prove -largest * scale <= steps <= largest * scale
+  prove exact.top.abs() * scale < (largest * scale + 1) * exact.bottom
 }
 
 // ## As text

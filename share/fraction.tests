@@ -30,9 +30,23 @@ test "text that could be misread is refused" {
 }
 
 test "a half is rounded away from zero" {
-  expect number("2.345").rounded(100) == number("2.35")
-  expect number("-2.5").rounded(1) == whole(-3)
-  expect number("10/3").rounded(10) == number("3.3")
+  expect number("2.345").as_quotient().rounded(100) == number("2.35")
+  expect number("-2.5").as_quotient().rounded(1) == whole(-3)
+  expect number("10/3").as_quotient().rounded(10) == number("3.3")
+}
+
+fn to_thousandths(left: Str, operation: Operation, right: Str) -> Text? {
+  operation.quotient(number(left), number(right))?.rounded(1_000).map(value => "{value}")
+}
+
+test "the longest results are rounded, unless they're still too long" {
+  (over_one, under_one) =
+    ("999999999999999999/999999999999999998", "999999999999999996/999999999999999997")
+  expect to_thousandths(over_one, :add, under_one) == "2"
+  expect to_thousandths(under_one, :divide, "-{over_one}") == "-1"
+  expect to_thousandths("1.0005", :multiply, over_one) == "1.001"
+  expect to_thousandths("1.0005", :multiply, under_one) == "1"
+  expect to_thousandths("999999999999999999", :multiply, each("2", "999999999999999999")) is none
 }
 
 // Numbers are saved as their text, so this is what keeps a paper the same through a restart.

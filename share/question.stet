@@ -142,17 +142,26 @@ pub spec fn Rounding.gives(self, exact: Quotient, value: Fraction) -> Bool {
 pub fn Question.work_out(self, part: Part, numbers: [Fraction], earlier: [Fraction]) -> Fraction? {
   claim every value: Fraction { (result == value) == @gives(part, numbers, earlier, value) }
 
-  left = try @value_of(part.left, numbers, earlier)
-  right = try @value_of(part.right, numbers, earlier)
-  part.rounding.apply(try part.operation.apply(left, right))
+  part.rounding.apply(try @unrounded(part, numbers, earlier))
 }
 
-// Returns every part's true value, or none if one of them can't be worked out.
+fn Question.unrounded(self, part: Part, numbers: [Fraction], earlier: [Fraction]) -> Quotient? {
+  left = try @value_of(part.left, numbers, earlier)
+  right = try @value_of(part.right, numbers, earlier)
+  part.operation.quotient(left, right)
+}
+
+// Returns every part's true value, or none if one of them can't be worked out in 18 digits, before
+// it's rounded as well as after. To allow more would change the order in which open exams deal.
 pub fn Question.solve(self, numbers: [Fraction]) -> List<Fraction>? {
   claim if result is some(values) { @is_solution(numbers, values) }
 
   var values = List<Fraction>()
-  for part in @parts { values.push(try @work_out(part, numbers, values)) }
+  for part in @parts {
+    if @unrounded(part, numbers, values)?.reduced() is none { return none }
+    values.push(try @work_out(part, numbers, values))
+  }
+
   values
 }
 
@@ -165,10 +174,10 @@ pub fn Question.is_solution(self, numbers: [Fraction], values: [Fraction]) -> Bo
     and every at in 0..values.size { @work_out(@parts[at], numbers, values[..at]) == values[at] }
 }
 
-pub fn Rounding.apply(self, value: Fraction) -> Fraction? {
-  claim every rounded: Fraction { (result == rounded) == @gives(value.as_quotient(), rounded) }
+pub fn Rounding.apply(self, exact: Quotient) -> Fraction? {
+  claim every value: Fraction { (result == value) == @gives(exact, value) }
 
-  if @scale is some(scale) { value.rounded(scale) } else { value }
+  if @scale is some(scale) { exact.rounded(scale) } else { exact.reduced() }
 }
 
 // An answer is handed back if rounding would change it. That never befalls one that would earn

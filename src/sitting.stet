@@ -58,7 +58,7 @@ export mutation answer(edit db: State, edit tx: Tx, id: Text, part: Position, va
   exam = open_exam(db, tx, id)
   var own = paper_at(db, tx, id, part)
   rounding = exam.question.parts[part].rounding
-  if rounding.apply(value) != value {
+  if rounding.apply(value.as_quotient()) != value {
     fail calls.invalid("Round your answer to {rounding.words}.", field: "value")
   }
 

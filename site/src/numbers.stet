@@ -7,7 +7,9 @@ pub view Amount(value: Fraction, unit: Str) {
   <span class="amount">
     <b>"{value}"</b>
     if not unit.is_blank() { " {unit}" }
-    if value.decimal() is none and value.rounded(1_000) is some(near) { " (about {near})" }
+    if value.decimal() is none and value.as_quotient().rounded(1_000) is some(near) {
+      " (about {near})"
+    }
   </span>
 }
 
