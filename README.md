@@ -2,7 +2,7 @@
 
 An exam app that marks each step of a long calculation from the student's own earlier answers, so one slip costs marks only once.
 
-An examiner writes a question in linked parts, opens it, and watches the results come in. Each student is dealt her own numbers and answers the parts in order, and can give up a part's marks to see its value. When she has finished, they both see which answers were right, which followed from a slip and which were wrong. NOTES.md has the rules, and the choices that the brief left open.
+An examiner writes a question in linked parts, opens it, and watches the results come in. Each student is dealt her own numbers and answers the parts in order, and can give up a part's marks to see its value. When she has finished, they both see which answers were right, which followed from a slip and which were wrong. NOTES.md has the rules, and the choices that the brief left open. REVIEWS.md has what a reviewer tried, and the risks in those choices.
 
 ## Starting it
 
@@ -16,7 +16,7 @@ Open http://127.0.0.1:8081, sign in, and choose New exam and then Start from an 
 
 | Proved | Only tested |
 |-|-|
-| A part's value is its left and right numbers put through its operation exactly, and then rounded as it asks, with a half going away from zero. It has that value unless a link is broken, it divides by zero, or a result needs over 18 digits. | Reading and writing numbers as text, which is also how they're sent and saved. |
+| A part's value is its left and right numbers put through its operation exactly, and then rounded as it asks, with a half going away from zero. It has that value unless a link is broken, it divides by zero, or the value itself needs over 18 digits. The working before it's rounded may be any length. | Reading and writing numbers as text, which is also how they're sent and saved. |
 | A part earns its marks exactly when her answer is the true value or follows from her earlier answers, and it gets the one verdict that fits. Her score is the sum of those marks. If every part but one is true or follows, she loses at most that part's marks. No answers can make marking or its report panic. | That marking stays within the stack. |
 | Her report and her examiner's have those verdicts, marks and score, and name the parts that each is marked from. Her list has that score, and the results have the score and the verdicts, once her paper is finished. Neither list leaves a paper out. | The written-out formulas and working, and all that the page does with a reply, such as the class's figures and the CSV. |
 | An answer is saved as she gave it, and a reveal is saved as one, with the true value, on the part that she named. A revealed part earns nothing, and no mutation changes or removes a saved answer or reveal. | That the page names the part that she meant, and that it's saved once from two screens, in a race, and through lost replies and crashes. |
@@ -26,7 +26,9 @@ Open http://127.0.0.1:8081, sign in, and choose New exam and then Start from an 
 | Only its examiner changes an exam, apart from its closing on time. It only opens if no id is repeated and it has 30 workable sets of numbers. An opened exam keeps its question, and a closed one stays closed. | That a ready exam does open, and that it does close on time. |
 
 Where the proofs stop:
-- They're about calls that return, unless they say otherwise, and take Stet's store and its sign-in on trust. Nothing about the page or the accounts is proved. That only an examiner sets someone else's name is checked at run time, on every change.
+- A slip can still cost marks twice, if it leaves her dividing by her own 0 or with an answer of over 18 digits.
+- Different numbers can give the same answers. And what one student sees on her finished paper, such as the formulas, can help another who is still working.
+- The proofs are about calls that return, unless they say otherwise, and take Stet's store and its sign-in on trust. Nothing about the page or the accounts is proved. That only an examiner sets someone else's name is checked at run time, on every change.
 - The other rules in `State.rules` are proved for every mutation, including a new one, and all but the one about classmates' numbers are checked at run time too. They don't look at rows that an earlier release saved.
 - The proofs about secrets cover the exports that src/privacy.stet names, and not how long a reply takes. Which set a student is dealt does depend on how many started before her.
 
