@@ -3,12 +3,6 @@
 ## Open questions
 The brief leaves these open. Each says what the app does today. REVIEWS.md shows the harm that some of them can do, and the alternatives.
 
-- **What does "exactly" mean for 10 ÷ 3?** There's no tolerance. A student writes 10/3, and 3.33 is wrong. Any equal fraction counts, so 84/12 is as good as 7. An examiner may ask for a part to be rounded. The rounded number is then that part's value, and later parts go on from it.
-- **Which value does a reveal show after an earlier slip?** The true one. It then counts as her own answer for the parts that follow.
-- **May a student go back?** No. Otherwise she could reveal one part and work backwards to mend the one before it.
-- **What if her slip leaves nothing to follow,** because she'd have to divide by her own 0, or write an answer of more than 18 digits? Then only the true value earns that part's marks, so the slip can cost her twice. She can reveal the part and carry on.
-- **Should an absurd slip still be followed,** such as a 0 that makes every later product 0? It is, since the brief makes no exception.
-- **Who may sit an exam?** Every student with an account, and anyone with an email address can make one. So a student could rehearse on a second account. To stop that, turn off joining in share/joining.stet, and invite the class.
 - **What if a class is larger than its sets of numbers?** The sets are dealt again, and nobody is told. The search for them makes 2,000 draws, so it misses some sets of a wide range.
 - **Must classmates' answers differ too?** No. A starting number that no part uses still counts toward the sets.
 - **Should a report wait until the exam closes?** It doesn't. A student who finishes early sees the formulas and her true values while others are working.
@@ -18,21 +12,21 @@ The brief leaves these open. Each says what the app does today. REVIEWS.md shows
 ## Rules that always hold
 Who may see and do what:
 - A **visitor** can only join, sign in or reset a password.
-- A **student** sees the open exams and her own papers, and sits each exam once.
+- A **student** sees the open exams and her own papers. Any student may sit any open exam, once.
 - An **examiner** writes, opens and closes their own exams, and sees those exams' papers. They can invite and disable students, and can't start a paper.
 - An **admin** is an examiner who also gives out roles. That doesn't show them anyone else's exams or papers.
 
 Marks:
-1. An answer earns all of its part's marks if it's the true value, or follows exactly from the student's own earlier answers. Anything else earns none.
-2. So one slip costs marks only once, unless it leaves nothing to follow.
-3. A revealed part never earns marks, even from a second open screen.
+1. An answer earns all of its part's marks if it's the true value, or follows exactly from the student's own earlier answers. Anything else earns none, since there's no tolerance. Even an absurd slip or a deliberate 0 is followed.
+2. So one slip costs marks only once, unless it leaves a part impossible to work out or write, as when she'd have to divide by her own 0, or write over 18 digits. Only the true value then earns that part's marks.
+3. A revealed part never earns marks, even from a second open screen. A reveal shows the true value, even after a slip, and that counts as her own answer for the parts that follow.
 
 Papers:
 
 4. Students never see one another's papers.
 5. Only its student writes on a paper, and only while the exam is open.
-6. Parts are done in order. An answer or a reveal is never changed or taken back, and nor is a finished paper.
-7. Every student gets a blank paper with personal starting numbers. They're within their ranges, they never change, and every part can be worked out with them.
+6. Parts are done in order, and there's no going back. An answer or a reveal is never changed or taken back, and nor is a finished paper.
+7. Every student gets a blank paper with personal starting numbers. They're within their ranges, they never change, and every part can be worked out with them. Different numbers may happen to give the same answers.
 8. Until her paper is finished, a student isn't shown a value that she hasn't revealed, or told whether an answer was right. She may work some of that out from a value that she reveals.
 
 Exams:
@@ -44,6 +38,8 @@ Exams:
 ## Other rules that a user would notice
 - A question has up to 12 starting numbers and 26 parts. A part is worth 1 to 20 marks.
 - Numbers are written as 12, -0.75 or 22/7, in up to 18 digits above and below the line. A comma or a mixed number is refused, since it could be read two ways.
+- For 10 ÷ 3 a student writes 10/3, and 3.33 is wrong. Any equal fraction counts, so 84/12 is as good as 7.
+- An examiner may ask for a part to be rounded. The rounded number is then that part's value, and later parts go on from it.
 - Rounding takes a half away from zero. An answer with more decimal places than the part asks for is handed back unmarked, to be rounded.
 - An exam can't be opened until its ranges give 30 different sets of starting numbers that work. A set doesn't work if a part divides by zero, or its true value needs over 18 digits, even before it's rounded. Two students only share a set once every set that was found has been dealt.
 - Nor can it be opened if two of its starting numbers or parts have the same id, which takes a direct call. In an exam that was opened before this was refused, such an id means the first starting number that has it, or else the first part.
@@ -53,4 +49,5 @@ Exams:
 - An exam may have a closing time, which can be moved until it has passed.
 - An examiner who is made a student loses sight of their exams and those papers until they get the role back, and can't sit those exams. The exams stay as they were.
 - A student who is made an examiner keeps her papers at their addresses, but her first screen no longer lists them.
+- Anyone with an email address can make a student's account, so a student could rehearse on a second one. To stop that, turn off joining in share/joining.stet, and invite the class.
 - Examiners see students' email addresses. The CSV of results has the rows that match the table's search.
