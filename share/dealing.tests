@@ -1,5 +1,6 @@
 import ./example { school_trip }
 import ./fraction { number }
+import ./question { Part }
 
 // The school trip with tickets at 8, a coach at 300 and a grant of 150, and this many pupils.
 pub fn trip_for(fewest: Str, most: Str, step: Str = "1") -> Question {
@@ -14,6 +15,17 @@ pub fn trip_for(fewest: Str, most: Str, step: Str = "1") -> Question {
   trip.givens[1] = Given { ..trip.givens[1], lowest: number("8"), highest: number("8") }
   trip.givens[2].highest = number("300")
   trip
+}
+
+pub fn ranging(id: Int, name: Str, lowest: Str, highest: Str, step: Str = "1") -> Given {
+  Given { id, name, lowest: number(lowest), highest: number(highest), step: number(step) }
+}
+
+// This has just 30 sets of numbers.
+pub const squares = Question {
+  title: "Squares",
+  givens: [ranging(1, "Side", "1", "30")],
+  parts: [Part { id: 11, prompt: "Square it.", left: 1, operation: :multiply, right: 1 }],
 }
 
 fn pupils_by_seat(trip: Question, seed: Int, seats: Size) -> List<Text> {

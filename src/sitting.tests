@@ -3,7 +3,7 @@ import sim
 import tasks
 import test_tabs { css }
 import server/scenarios { TestClient, anonymous, becomes_true, wait }
-import ../share/dealing { trip_for }
+import ../share/dealing { squares, trip_for }
 import ../share/example { school_trip }
 import ../share/fraction { number }
 import ./account { joined, signed_in }
@@ -116,6 +116,18 @@ test "only a student starts a paper, and not for a draft or an exam that they wr
 
     signed_in("admin").send(Server.people.set_role(eve_id, :student))
     expect eve.send(Server.sitting.start(id)) fails e and e.kind is :forbidden
+  })
+}
+
+pub const none_left = "This exam has no sets of numbers left. Please ask your examiner."
+
+test "the 31st student to start an exam with 30 sets is refused" with scenarios {
+  play(() => {
+    id = open_trip(examiner(), squares)
+    for at in 0..30 { _ = seated("s{at}", id) }
+    late = joined("late")
+    expect refusal(late, Server.sitting.start(id)) == none_left
+    expect late.send(Server.my_papers.get(id)).inside is :ready
   })
 }
 
