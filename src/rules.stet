@@ -91,14 +91,12 @@ pub proof fn new_state_is_dealt_in_order() { claim State {}.is_dealt_in_order() 
 
 spec fn State.class_size(self, exam_id: Str) -> Int { @papers.count_in(:under(exam_id)) }
 
-// Whether each new paper's numbers differ from every classmate's, unless the sets have run out.
+// Whether each new paper's numbers differ from every classmate's.
 spec fn deals_personal_numbers(before: State, after: State) -> Bool {
   every exam_id: Text {
     every newcomer_id: Text {
       if before.paper_of(exam_id, newcomer_id) is none
-          and after.paper_of(exam_id, newcomer_id) is some(dealt)
-          and after.exams.row(exam_id) is some(exam)
-          and before.class_size(exam_id) < dealing.all_sets(exam.question, exam.seed).size {
+          and after.paper_of(exam_id, newcomer_id) is some(dealt) {
         every other_id: Text {
           other_id == newcomer_id or after.paper_of(exam_id, other_id)?.numbers != dealt.numbers
         }
