@@ -3,7 +3,6 @@
 ## Open questions
 The brief leaves these open. Each says what the app does today. REVIEWS.md shows the harm that some of them can do, and the alternatives.
 
-- **What if a class is larger than its sets of numbers?** The sets are dealt again, and nobody is told. The search for them makes 2,000 draws, so it misses some sets of a wide range.
 - **Must classmates' answers differ too?** No. A starting number that no part uses still counts toward the sets.
 - **Should a report wait until the exam closes?** It doesn't. A student who finishes early sees the formulas and her true values while others are working.
 - **What if a true value is too long to type as a decimal?** The exam still opens, and she has to write it as a fraction.
@@ -26,7 +25,7 @@ Papers:
 4. Students never see one another's papers.
 5. Only its student writes on a paper, and only while the exam is open.
 6. Parts are done in order, and there's no going back. An answer or a reveal is never changed or taken back, and nor is a finished paper.
-7. Every student gets a blank paper with personal starting numbers. They're within their ranges, they never change, and every part can be worked out with them. Different numbers may happen to give the same answers.
+7. Every student gets a blank paper with personal starting numbers, and no student is dealt numbers that a classmate has. They're within their ranges, they never change, and every part can be worked out with them. Different numbers may happen to give the same answers.
 8. Until her paper is finished, a student isn't shown a value that she hasn't revealed, or told whether an answer was right. She may work some of that out from a value that she reveals.
 
 Exams:
@@ -41,7 +40,8 @@ Exams:
 - For 10 ÷ 3 a student writes 10/3, and 3.33 is wrong. Any equal fraction counts, so 84/12 is as good as 7.
 - An examiner may ask for a part to be rounded. The rounded number is then that part's value, and later parts go on from it.
 - Rounding takes a half away from zero. An answer with more decimal places than the part asks for is handed back unmarked, to be rounded.
-- An exam can't be opened until its ranges give 30 different sets of starting numbers that work. A set doesn't work if a part divides by zero, or its true value needs over 18 digits, even before it's rounded. Two students only share a set once every set that was found has been dealt.
+- An exam can't be opened until its ranges give 30 different sets of starting numbers that work. A set doesn't work if a part divides by zero, or its true value needs over 18 digits, even before it's rounded.
+- When no set is left, Start is refused, and she's told to ask her examiner. Papers that shared a set before this was refused keep their numbers.
 - Nor can it be opened if two of its starting numbers or parts have the same id, which takes a direct call. In an exam that was opened before this was refused, such an id means the first starting number that has it, or else the first part.
 - The examiner chooses whether students see each part's formula while they work. They always see it afterward.
 - A paper is finished when its last part is done, when its student hands it in early, or when the exam closes. Parts that weren't reached earn nothing.

@@ -9,18 +9,14 @@ pub data Deal { numbers: List<Fraction>, true_values: List<Fraction> }
 // The search stops here, since the ranges may not have as many sets as are wanted.
 const max_draws = 2_000
 
-// The first student to start has seat 0. A set is only repeated once they've all been dealt.
+// The first student to start has seat 0. Returns none once every set has been dealt.
 pub fn deal_for_seat(question: Question, seed: Int, seat: Size) -> Deal? {
   claim if result is some(deal) { question.is_solution(deal.numbers, deal.true_values) }
   claim if result is some(deal) { are_in_range(question.givens, deal.numbers) }
-  claim (result is none) == all_sets(question, seed).is_empty()
-  claim if result is some(deal) {
-    sets = all_sets(question, seed)
-    deal.numbers == sets[seat % sets.size]
-  }
+  claim (result is none) == (seat >= all_sets(question, seed).size)
+  claim if result is some(deal) { deal.numbers == all_sets(question, seed)[seat] }
 
-  found = deals(question, seed, seat + 1)
-  if found.is_empty() { none } else { found[seat % found.size] }
+  deals(question, seed, seat + 1).get(seat)
 }
 
 // Returns up to `wanted` deals. A seed always gives the same ones, in the same order.

@@ -42,9 +42,10 @@ test "numbers go up by their step, and never past the highest" {
   expect deals(trip_for("1", "2.9", "0.5"), 7, 100).size == 4
 }
 
-test "nobody has to divide by zero, and a late student still gets numbers" {
-  pupils = pupils_by_seat(trip_for("-1", "1"), each(0..5), 4)
-  expect pupils[..2].sorted() == ["-1", "1"] and pupils[2..] == pupils[..2]
+test "nobody has to divide by zero, and no set is dealt twice" {
+  (trip, seed) = (trip_for("-1", "1"), each(0..5))
+  expect pupils_by_seat(trip, seed, 2).sorted() == ["-1", "1"]
+  expect deal_for_seat(trip, seed, each(2, 3)) is none
 }
 
 // An exam may be open during an upgrade. If its order changed, a latecomer could get a used set.

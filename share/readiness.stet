@@ -24,9 +24,7 @@ pub fn problems(question: Question, seed: Int) -> List<Text> {
     ["With these starting numbers, a part divides by zero or needs more than 18 digits."]
   } else if count < fewest_deals {
     sets = count.with_noun("set", "sets")
-    [
-      "Students would share just {sets} of numbers. Widen the ranges to give at least {fewest_deals}.",
-    ]
+    ["These ranges give just {sets} of numbers. Widen them to give at least {fewest_deals}."]
   } else {
     []
   }

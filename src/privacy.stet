@@ -2,6 +2,7 @@
 // changes a secret, and asks again, and it's proved that the replies are equal.
 import server/backend { Tx, User }
 import server/private_rows { Private }
+import ../share/dealing
 import ../share/fraction { Fraction, Operation }
 import ../share/question { Part }
 import ./access { Caller, reader, writer }
@@ -33,6 +34,14 @@ fn try_out(saved: State, edit tx: Tx, id: Text, move: Move) {
     :reveal_part(part) => sitting.reveal_part(edit db, edit tx, id, part)
     :hand_in => sitting.hand_in(edit db, edit tx, id)
   }
+}
+
+// Start has to tell her when the sets have run out. That depends on how many have started, and on
+// how many sets work with the formulas.
+fn finds_no_set(db: State, id: Text, move: Move) -> Bool {
+  move is :start
+    and db.exams.get(id) is some(exam)
+    and dealing.deal_for_seat(exam.question, exam.seed, db.papers.count_under(id)) is none
 }
 
 // ## Other students' papers
@@ -89,7 +98,9 @@ pub fn refusals_hide_other_papers(
 
   if key.1 == tx.user_id { return proof_only(true) }
   before = reply_to(() => try_out(db, edit tx, id, move))
+  found_no_set = finds_no_set(db, id, move)
   db.papers.put(key, Private(key.1, other_paper))
+  if finds_no_set(db, id, move) != found_no_set { return proof_only(true) }
   after = reply_to(() => try_out(db, edit tx, id, move))
   proof_only(identical(before, after))
 }
@@ -268,7 +279,9 @@ pub fn refusals_hide_formulas(
   claim result
 
   before = reply_to(() => try_out(db, edit tx, id, move))
+  found_no_set = finds_no_set(db, id, move)
   if not put_formula(edit db, writer(tx), exam_id, at, formula) { return proof_only(true) }
+  if finds_no_set(db, id, move) != found_no_set { return proof_only(true) }
   after = reply_to(() => try_out(db, edit tx, id, move))
   proof_only(identical(before, after))
 }

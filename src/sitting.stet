@@ -17,15 +17,16 @@ pub type Position = Int where 0 <= it < max_parts
 // Starting again changes nothing, so nobody can shop for easier numbers.
 export mutation start(edit db: State, edit tx: Tx, id: Text) {
   spec has_paper = (old db).papers.row((id, old tx.user_id)) is not none
-  claim succeeds == (is_open(old db, old tx, id) and (has_paper or may_sit(old db, old tx, id)))
+  spec may_be_dealt = may_sit(old db, old tx, id) and has_set_left(old db, id)
+  claim succeeds == (is_open(old db, old tx, id) and (has_paper or may_be_dealt))
   claim if has_paper { identical(db, old db) }
 
   // Her numbers depend on how many have started before her, and on nothing else of theirs.
   claim if succeeds and not has_paper and db.exams.row(id) is some(sat) {
     sets = dealing.all_sets(sat.question, sat.seed)
     seat = (old db).papers.count_in(:under(id))
-    not sets.is_empty()
-      and db.paper_of(id, tx.user_id)?.numbers == sets[seat % sets.size]
+    seat < sets.size
+      and db.paper_of(id, tx.user_id)?.numbers == sets[seat]
       and changes_only_paper(old db, db, id, tx.user_id)
   }
 
@@ -36,7 +37,7 @@ export mutation start(edit db: State, edit tx: Tx, id: Text) {
   }
 
   deal = dealing.deal_for_seat(exam.question, exam.seed, db.papers.count_under(id))
-    else panic("an exam isn't opened unless its seed gives deals")
+    else fail calls.invalid("This exam has no sets of numbers left. Please ask your examiner.")
   student_email = tx.members.get(tx.user_id)?.name else panic("a caller has an account")
   blank = Paper {
     student_email,
@@ -144,6 +145,11 @@ spec fn is_open(db: State, tx: Tx, id: Str) -> Bool {
 
 spec fn may_sit(db: State, tx: Tx, id: Str) -> Bool {
   tx.role < Role.examiner.rank() and db.exams.row(id)?.examiner_id != tx.user_id
+}
+
+spec fn has_set_left(db: State, id: Str) -> Bool {
+  db.exams.row(id) is some(exam)
+    and db.papers.count_in(:under(id)) < dealing.all_sets(exam.question, exam.seed).size
 }
 
 // Whether she's still working on this exam, and has just reached this part.

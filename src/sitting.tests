@@ -2,8 +2,10 @@ import calls { ExportCall }
 import sim
 import tasks
 import test_tabs { css }
+import server/members
+import server/saved_state
 import server/scenarios { TestClient, anonymous, becomes_true, wait }
-import ../share/dealing { squares, trip_for }
+import ../share/dealing { Deal, squares, trip_for }
 import ../share/example { school_trip }
 import ../share/fraction { number }
 import ./account { joined, signed_in }
@@ -13,6 +15,7 @@ import ./main { play }
 import ./my_papers { give_up, lock_in }
 import ./people { invited }
 import ./sheet { Progress, Sheet }
+import ./state { database }
 import ./closing
 import ./results
 
@@ -119,16 +122,55 @@ test "only a student starts a paper, and not for a draft or an exam that they wr
   })
 }
 
-pub const none_left = "This exam has no sets of numbers left. Please ask your examiner."
+const none_left = "This exam has no sets of numbers left. Please ask your examiner."
 
-test "the 31st student to start an exam with 30 sets is refused" with scenarios {
+test "the 31st student to start an exam with 30 sets is refused" with scenarios, test_tabs {
   play(() => {
     id = open_trip(examiner(), squares)
     for at in 0..30 { _ = seated("s{at}", id) }
     late = joined("late")
     expect refusal(late, Server.sitting.start(id)) == none_left
     expect late.send(Server.my_papers.get(id)).inside is :ready
+
+    tab = late.open_tab("/papers/{id}")
+    tab.click("Start the exam")
+    expect tab.screen().contains(none_left)
   })
+}
+
+fn tx_of_new_student(name: Str) -> Tx {
+  var signing_up = saved_state.fake_tx("", Moment.epoch())
+  added =
+    members.add_account(edit signing_up, "{name}@example.com", members.no_password(), database)
+  var tx = saved_state.fake_tx(added.to_member().id, Moment.epoch())
+  tx.members = signing_up.members
+  tx
+}
+
+// Earlier releases began again at the first set.
+test "a class that already shares a set carries on, and nobody else starts" {
+  var db = State {}
+  db.exams.insert("old", Exam { examiner_id: "eve", question: squares, stage: :open, seed: 7 })
+  sets = dealing.deals(squares, 7, 30)
+  for seat in 0..31 {
+    Deal { numbers, true_values } = copy sets[seat % 30]
+    dealt = Paper { student_email: "", numbers, true_values, started_at: Moment.epoch() }
+    db.papers.put(("old", "s{seat}"), Private("s{seat}", dealt))
+  }
+
+  for seat in 0..31 {
+    before = copy db
+    var tx = saved_state.fake_tx("s{seat}", Moment.epoch())
+    start(edit db, edit tx, "old")
+    answer(edit db, edit tx, "old", 0, sets[seat % 30].true_values[0])
+    saved_state.run_rules(before, db, edit tx)
+    own = started_paper(db, tx, "old")
+    expect tx.broken_rule is none and own.numbers == sets[seat % 30].numbers
+    expect marking.score(squares, own) == 1
+  }
+
+  var late = tx_of_new_student("late")
+  expect start(edit db, edit late, "old") fails calls.CallError(e) and e.message == none_left
 }
 
 // ## Two screens, races and failures
@@ -202,6 +244,30 @@ test "students who start at the same moment get different numbers" (_: sim.Seed)
       () => tasks.map_index(5, at => class[at].post_call(Server.sitting.start(id))),
     )
     expect Set.of(class.map(student => sheet_of(student, id).numbers[0].value)).size == 5
+  })
+}
+
+test "of two students who race for the last set, just one gets it" (_: sim.Seed) with scenarios {
+  set_time_limit(5m)
+  play(() => {
+    id = open_trip(examiner(), squares)
+    var class = List.filled_by(29, at => seated("s{at}", id))
+    first_sheet = sheet_of(class[0], id)
+    racing = [joined("ann"), joined("bo")]
+    told = simulate(
+      only: [],
+      () => tasks.map_index(2, at => refusal(racing[at], Server.sitting.start(id))),
+    )
+    expect told.sorted() == ["", none_left]
+
+    (winner, loser) = if told[0] == "" { (0, 1) } else { (1, 0) }
+    expect racing[loser].send(Server.my_papers.get(id)).inside is :ready
+    class.push(racing[winner])
+    expect Set.of(class.map(student => sheet_of(student, id).numbers[0].value)).size == 30
+
+    second_screen = signed_in("s0")
+    second_screen.send(Server.sitting.start(id))
+    expect sheet_of(second_screen, id) == first_sheet
   })
 }
 

@@ -15,7 +15,7 @@ pub view ExamActions(exam: OwnExam) {
   var is_setting_time = false
 
   fn open() {
-    detail = "Every student will be able to start it, and you won't be able to change the question."
+    detail = "Students will be able to start it, and you won't be able to change the question."
     if await dialog.confirm("Open this exam?", detail, accept: "Open it") {
       await Server.exams.open(exam.id, @decision.seen)
     }
