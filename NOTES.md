@@ -41,6 +41,7 @@ Exams:
 - An examiner may ask for a part to be rounded. The rounded number is then that part's value, and later parts go on from it.
 - Rounding takes a half away from zero. An answer with more decimal places than the part asks for is handed back unmarked, to be rounded.
 - An exam can't be opened until its ranges give 30 different sets of starting numbers that work. A set doesn't work if a part divides by zero, or its true value needs over 18 digits, even before it's rounded.
+- A draft's screen says about how many students there's room for, and an open exam's says exactly how many sets are left.
 - When no set is left, Start is refused, and she's told to ask her examiner. Papers that shared a set before this was refused keep their numbers.
 - Nor can it be opened if two of its starting numbers or parts have the same id, which takes a direct call. In an exam that was opened before this was refused, such an id means the first starting number that has it, or else the first part.
 - The examiner chooses whether students see each part's formula while they work. They always see it afterward.

@@ -4,6 +4,8 @@ An exam app that marks each step of a long calculation from the student's own ea
 
 An examiner writes a question in linked parts, opens it, and watches the results come in. Each student is dealt her own numbers and answers the parts in order, and can give up a part's marks to see its value. When she has finished, they both see which answers were right, which followed from a slip and which were wrong. NOTES.md has the rules, and the choices that the brief left open. REVIEWS.md has what a reviewer tried, and the risks in those choices.
 
+No set of numbers is dealt twice, so an exam has room for only as many students as it has sets. The search for them makes 2,000 random draws, so that's 2,000 students at most, and it misses some sets of a wide range: of 1,000 it finds about 860. An exam's screen shows how much room there is.
+
 ## Starting it
 
     ADMIN_EMAIL=you@example.com ADMIN_PASSWORD=a-long-password stet run --watch

@@ -19,6 +19,13 @@ pub fn deal_for_seat(question: Question, seed: Int, seat: Size) -> Deal? {
   deals(question, seed, seat + 1).get(seat)
 }
 
+// How many students can be dealt numbers.
+pub fn set_count(question: Question, seed: Int) -> Int {
+  claim result == all_sets(question, seed).size
+
+  deals(question, seed, Int.max_value()).size
+}
+
 // Returns up to `wanted` deals. A seed always gives the same ones, in the same order.
 pub fn deals(question: Question, seed: Int, wanted: Int) -> List<Deal> {
   claim every deal in result { question.is_solution(deal.numbers, deal.true_values) }

@@ -2,6 +2,7 @@
 import calls { Seen }
 import fields
 import server/backend { After, Tx, User }
+import ../share/dealing
 import ../share/question { Question }
 import ../share/readiness
 import ./access { reader, writer }
@@ -26,11 +27,34 @@ export query mine(user: User, db: State) -> List<ListedExam> {
   })
 }
 
-pub data OwnExam { id: Text, question: Question, stage: Stage, closes_at: Moment? }
+pub data OwnExam {
+  id: Text,
+  question: Question,
+  stage: Stage,
+  closes_at: Moment?,
+  sets_left: Int,  // A draft's is an estimate, since its seed is only drawn as it opens.
+}
 
 export query get(user: User, db: State, id: Text) -> OwnExam {
+  claim if succeeds and db.exams.row(id) is some(asked) and asked.stage is :open {
+    sets = dealing.all_sets(asked.question, asked.seed)
+    result.sets_left == max(sets.size - db.papers.count_in(:under(id)), 0)
+  }
+
   exam = reader(user).own_exam(db, id)
-  OwnExam { id, question: exam.question, stage: exam.stage, closes_at: exam.closes_at }
+  OwnExam {
+    id,
+    question: exam.question,
+    stage: exam.stage,
+    closes_at: exam.closes_at,
+    sets_left: sets_left(exam, db.papers.count_under(id)),
+  }
+}
+
+// An exam that was opened by an earlier release may have more papers than sets.
+fn sets_left(exam: Exam, papers: Size) -> Int {
+  if exam.stage is :closed { return 0 }
+  max(dealing.set_count(exam.question, exam.seed) - papers, 0)
 }
 
 // Opening fixes the question for good, so it has to be the one that the examiner was looking at.

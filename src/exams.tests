@@ -2,13 +2,13 @@ import calls { Edit }
 import sim
 import tasks
 import test_tabs { css }
-import server/scenarios { TestClient }
-import ../share/dealing { trip_for }
+import server/scenarios { TestClient, becomes_true }
+import ../share/dealing { squares, trip_for }
 import ../share/example { school_trip }
 import ./account { joined }
 import ./drafts { examiner }
 import ./main { play }
-import ./sitting { refusal }
+import ./sitting { refusal, seated }
 import ./closing
 
 // Opens a school trip in which only the number of pupils varies, and returns its id. With n pupils,
@@ -124,6 +124,35 @@ test "an examiner checks a draft, opens it and closes it" with scenarios, test_t
     tab.click("Exams")
     expect tab.texts(css("tbody td")) == ["The school trip", "Closed", "4", "10", "0"]
   })
+}
+
+test "an examiner is told how many students there's room for, and then how many sets are left"
+    with scenarios, test_tabs {
+  play(() => {
+    eve = examiner()
+    id = eve.send(Server.drafts.create(squares))
+    tab = eve.open_tab("/exams/{id}")
+    expect tab.is_visible("Room for about 30 students")
+    tab.click("Open to students")
+    tab.click("Open it")
+    expect tab.is_visible("30 sets of numbers left")
+
+    _ = seated("ann", open_trip(eve))
+    for at in 0..29 { _ = seated("s{at}", id) }
+    expect becomes_true(15s, () => tab.is_visible("1 set of numbers left"))
+    _ = seated("last", id)
+    expect becomes_true(15s, () => tab.is_visible("0 sets of numbers left"))
+
+    tab.click("Close exam")
+    tab.click("Close it")
+    expect not tab.screen().contains("of numbers left")
+  })
+}
+
+test "only the sets that work and that the search finds are counted" {
+  expect sets_left(Exam { examiner_id: "eve", question: trip_for("-20", "20") }, 0) == 40
+  expect sets_left(Exam { examiner_id: "eve", question: trip_for("1", "1000000000") }, 0) == 2_000
+  expect sets_left(Exam { examiner_id: "eve", question: squares, stage: :open }, 31) == 0
 }
 
 test "an examiner copies an open exam, and deletes the copy" with scenarios, test_tabs {

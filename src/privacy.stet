@@ -119,12 +119,14 @@ pub fn results_hide_papers(
   if user.role > Role.student.rank() { return proof_only(true) }
   before = (
     reply_to(() => exams.mine(user, db)),
+    reply_to(() => exams.get(user, db, id)),
     reply_to(() => results.list(user, db, id)),
     reply_to(() => results.marked_paper(user, db, id, student_id)),
   )
   db.papers.put(key, Private(key.1, any_paper))
   after = (
     reply_to(() => exams.mine(user, db)),
+    reply_to(() => exams.get(user, db, id)),
     reply_to(() => results.list(user, db, id)),
     reply_to(() => results.marked_paper(user, db, id, student_id)),
   )

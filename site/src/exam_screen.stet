@@ -1,6 +1,6 @@
 // One exam, as its examiner sees it.
 import widgets/tabs
-import ../../src/exams
+import ../../src/exams { OwnExam }
 import ../../src/results
 import ./class_summary { ClassFigures, PartBreakdown }
 import ./closing_time { ClosingNote }
@@ -26,6 +26,7 @@ view ExamScreen(id: Text, edit section: Section = :papers) at "/exams/{id}" in S
       <h1>{@exam.question.title}</h1>
       <p class="row">
         <StageBadge stage={@exam.stage}/>
+        <RoomNote exam={@exam}/>
         if @exam.stage is not :closed { <ClosingNote closes_at={@exam.closes_at}/> }
       </p>
     </hgroup>
@@ -51,5 +52,15 @@ view ExamScreen(id: Text, edit section: Section = :papers) at "/exams/{id}" in S
         :scheme => <MarkScheme question={@exam.question}/>
       }
     </tabs.Panel>
+  }
+}
+
+view RoomNote(exam: OwnExam) {
+  match exam.stage {
+    :draft => <span>"Room for about {exam.sets_left.with_noun("student", "students")}"</span>
+    :open => <span class.danger={exam.sets_left == 0}>
+      "{exam.sets_left.with_noun("set", "sets")} of numbers left"
+    </span>
+    :closed => {}
   }
 }
