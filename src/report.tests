@@ -1,5 +1,6 @@
-import test_tabs { css }
-import server/scenarios { becomes_true }
+import calls { Edit }
+import test_tabs { BrowserTab, css }
+import server/scenarios { TestClient, becomes_true, wait }
 import ../share/dealing { trip_for }
 import ../share/example { school_trip }
 import ./drafts { examiner, pupils_shown }
@@ -7,8 +8,9 @@ import ./exams { open_trip }
 import ./main { play }
 import ./marking { paper_with }
 import ./my_papers { give_up, lock_in }
-import ./sitting { seated }
+import ./sitting { seated, sheet_of }
 import ./closing
+import ./results
 
 // Such an exam can't be opened now, but one may have been.
 test "a part builds on what it's marked from, even if a starting number has a part's id" {
@@ -18,6 +20,82 @@ test "a part builds on what it's marked from, even if a starting number has a pa
   expect report.parts[1].true_working == "8 + 300 = 308" and report.parts[1].verdict is :right
   expect report.parts.map(part => part.builds_on) == [[], [], [1], [2]]
 }
+
+// ## While the exam is open
+
+const working_note = "The working will appear here when the exam closes."
+
+// Students start until one is dealt 50 pupils. Her true values are 400, 700, 550 and 11.
+fn seated_with_50_pupils(id: Str) -> TestClient {
+  for at in 0..30 {
+    student = seated("s{at}", id)
+    if sheet_of(student, id).numbers[0].value.numerator == 50 { return student }
+  }
+
+  panic("nobody was dealt 50 pupils")
+}
+
+// Whether it has reached her browser, other than as part of a longer number or an id.
+fn was_sent(tab: BrowserTab, number: Str) -> Bool {
+  tab.received_text().replace(`"`, " ").replace(",", " ").words().list().has(number)
+}
+
+test "a finished student sees her marks at once, and the working when the exam closes"
+    with scenarios, test_tabs {
+  play(() => {
+    eve = examiner()
+    id = open_trip(eve, trip_for("31", "60"))
+    tab = seated_with_50_pupils(id).open_tab("/papers/{id}")
+    _ = eve.send(Server.closing.set_time(id, Edit.of(none, Clock.now() + 5m)))
+    lock_in(tab, "a", "410")
+    lock_in(tab, "b", "710")
+    give_up(tab)
+    lock_in(tab, "d", "11")
+
+    secrets = ["×", "+ Coach hire", "− Grant", "÷", "builds_on"]
+    expect not secrets.any(secret => tab.received_text().contains(secret))
+    expect not was_sent(tab, "400") and not was_sent(tab, "700")
+    expect tab.count(css(".chain")) == 0 and tab.is_visible(working_note)
+
+    verdicts: List<Text> = ["Wrong", "Followed from a slip", "Revealed", "Right"]
+    expect tab.texts(css(".verdict")) == verdicts and tab.is_visible("5 out of 10")
+    expect tab.texts(css(".marks")) == ["0 / 2", "1 / 1", "0 / 3", "4 / 4"]
+    expect tab.texts(css(".marked .amount b")) == ["410", "710", "550", "11"]
+    expect tab.texts(css(".starting-numbers b")) == ["50", "8", "300", "150"]
+
+    finished = eve.send(Server.results.list(id)).first_where(row => row.score == 5) else never
+    marker = eve.open_tab("/exams/{id}/papers/{finished.student_id}")
+    expect marker.texts(css(".true-working"))
+      == ["50 × 8 = 400", "400 + 300 = 700", "700 − 150 = 550", "550 ÷ 50 = 11"]
+    expect marker.is_visible("(a) + Coach hire") and marker.count(css(".chain path")) == 3
+
+    wait(5m)
+    expect becomes_true(15s, () => not tab.is_visible(working_note))
+    expect tab.texts(css(".with-aside")) == marker.texts(css(".with-aside"))
+    expect tab.texts(css(".verdict")) == verdicts and tab.is_visible("5 out of 10")
+    expect secrets.all(secret => tab.received_text().contains(secret))
+    expect was_sent(tab, "400") and was_sent(tab, "700")
+  })
+}
+
+test "a blank paper shows no true value, and no formula that was hidden" with scenarios, test_tabs {
+  play(() => {
+    shows_formulas = each(true, false)
+    id = open_trip(examiner(), Question { ..trip_for("31", "60"), shows_formulas })
+    tab = seated_with_50_pupils(id).open_tab("/papers/{id}")
+    tab.click("Hand in early")
+    tab.click("Hand in")
+    expect tab.is_visible("0 out of 10")
+    expect tab.texts(css(".verdict")) == List.filled(4, "Not answered")
+    expect not ["400", "700", "550", "11"].any(value => was_sent(tab, value))
+    for formula in ["Pupils × Ticket price", "(a) + Coach hire", "(b) − Grant", "(c) ÷ Pupils"] {
+      expect tab.is_visible(formula) == shows_formulas
+      expect tab.received_text().contains(formula) == shows_formulas
+    }
+  })
+}
+
+// ## Once it has closed
 
 test "a finished paper shows what was right, what followed and what was wrong"
     with scenarios, test_tabs {
