@@ -82,17 +82,7 @@ test "a student can't tell whether her answer was right, or what a hidden formul
     play,
     worlds => {
       (eve, ann) = (examiner(), joined("ann"))
-      var altered = trip_for("40", "90")
-      altered.parts[0].operation = :add
-      _ = worlds.secretly_either(
-        owner: eve,
-        outsiders: [copy ann],
-        () => eve.post_call(Server.drafts.create(trip_for("40", "90"))),
-        () => eve.post_call(Server.drafts.create(altered)),
-      )
-
-      id = copy eve.send(Server.exams.mine())[0].id
-      eve.send(Server.exams.open(id, Seen.of(eve.send(Server.drafts.get(id)))))
+      id = open_secret_trip(edit worlds, eve, [copy ann])
       sit(ann, id, "right")
       _ = ann.post_call(Server.drafts.update(id, Edit.of(school_trip, school_trip)))
     },
@@ -103,6 +93,40 @@ test "a student can't tell whether her answer was right, or what a hidden formul
       "POST /_calls/sitting/hand_in",
     ],
   )
+}
+
+// Part (a) differs as above, but her verdicts are the same in both worlds.
+test "a finished student can't tell what a hidden formula or a true value is" with scenarios {
+  set_time_limit(5m)
+  two_worlds.run(play, worlds => {
+    (eve, ann, bo) = (examiner(), joined("ann"), joined("bo"))
+    id = open_secret_trip(edit worlds, eve, [copy ann, copy bo])
+    sit(ann, id, "slip follow follow follow")
+    sit(bo, id, "")
+    bo.send(Server.sitting.hand_in(id))
+    for outsider in [ann, bo] {
+      _ = outsider.post_call(Server.drafts.update(id, Edit.of(school_trip, school_trip)))
+    }
+  })
+}
+
+fn open_secret_trip(
+  edit worlds: two_worlds.Worlds,
+  owner: TestClient,
+  outsiders: [TestClient],
+) -> Text {
+  var altered = trip_for("40", "90")
+  altered.parts[0].operation = :add
+  _ = worlds.secretly_either(
+    owner: owner,
+    outsiders: outsiders,
+    () => owner.post_call(Server.drafts.create(trip_for("40", "90"))),
+    () => owner.post_call(Server.drafts.create(altered)),
+  )
+
+  id = copy owner.send(Server.exams.mine())[0].id
+  owner.send(Server.exams.open(id, Seen.of(owner.send(Server.drafts.get(id)))))
+  id
 }
 
 test "a student can't tell that an examiner has a draft" with scenarios {

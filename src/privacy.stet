@@ -4,9 +4,10 @@ import server/backend { Tx, User }
 import server/private_rows { Private }
 import ../share/dealing
 import ../share/fraction { Fraction, Operation }
-import ../share/question { Part }
+import ../share/question { Part, Question }
 import ./access { Caller, reader, writer }
 import ./exams
+import ./marking
 import ./my_papers { ListedPaper, MyPaper }
 import ./paper { Paper }
 import ./results
@@ -134,15 +135,18 @@ pub fn results_hide_papers(
 }
 
 // ## Her own true values
-// Until she has finished, it makes no difference what they are. So she can't tell whether an answer
-// was right.
+// While the exam is open, it makes no difference what they are, apart from her verdicts once she has
+// finished. So until then she can't tell whether an answer was right.
 
 // This doesn't call `is_over_for`, or a mistake there would change the rule along with the code.
-fn is_unfinished(exam: Exam, own: Paper) -> Bool {
-  exam.stage is :open and not own.is_handed_in and own.entries.size < own.true_values.size
+fn should_look_alike(exam: Exam, own: Paper, other_question: Question, other_paper: Paper) -> Bool {
+  is_unfinished = not own.is_handed_in and own.entries.size < own.true_values.size
+  exam.stage is :open
+    and (is_unfinished
+      or marking.verdicts(exam.question, own) == marking.verdicts(other_question, other_paper))
 }
 
-// Returns false unless she's still working on a paper that has this many parts.
+// Returns false unless her paper has this many parts, and she's not meant to notice the change.
 fn put_true_values(
   edit db: State,
   student: Caller,
@@ -151,9 +155,11 @@ fn put_true_values(
 ) -> Bool {
   own = student.own_paper(db, exam_id) else return false
   exam = db.exams.get(exam_id) else return false
-  if not is_unfinished(exam, own) or true_values.size != own.true_values.size { return false }
+  if true_values.size != own.true_values.size { return false }
+  altered = Paper { ..own, true_values }
+  if not should_look_alike(exam, own, exam.question, altered) { return false }
 
-  db.papers.put((exam_id, student.id), Private(student.id, Paper { ..own, true_values }))
+  db.papers.put((exam_id, student.id), Private(student.id, altered))
   true
 }
 
@@ -219,13 +225,17 @@ pub data Formula { left: Int, operation: Operation, right: Int }
 
 // Returns false unless that part's formula is meant to be hidden from her.
 fn put_formula(edit db: State, student: Caller, exam_id: Text, at: Size, formula: Formula) -> Bool {
-  var exam = db.exams.get(exam_id) else return false
+  exam = db.exams.get(exam_id) else return false
   if exam.question.shows_formulas or at >= exam.question.parts.size { return false }
-  if student.own_paper(db, exam_id) is some(own) and not is_unfinished(exam, own) { return false }
 
   Formula { left, operation, right } = formula
-  exam.question.parts[at] = Part { ..exam.question.parts[at], left, operation, right }
-  db.exams.put(exam_id, exam)
+  var altered = copy exam.question
+  altered.parts[at] = Part { ..altered.parts[at], left, operation, right }
+  if student.own_paper(db, exam_id) is some(own) and not should_look_alike(exam, own, altered, own) {
+    return false
+  }
+
+  db.exams.put(exam_id, Exam { ..exam, question: altered })
   true
 }
 
