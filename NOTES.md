@@ -4,7 +4,6 @@
 The brief leaves these open. Each says what the app does today. REVIEWS.md shows the harm that some of them can do, and the alternatives.
 
 - **Must classmates' answers differ too?** No. A starting number that no part uses still counts toward the sets.
-- **Should a report wait until the exam closes?** It doesn't. A student who finishes early sees the formulas and her true values while others are working.
 - **What if a true value is too long to type as a decimal?** The exam still opens, and she has to write it as a fraction.
 - **Who closes the exam of an examiner who has been disabled or made a student?** Nobody. It stays open until its closing time, if it has one.
 
@@ -26,7 +25,7 @@ Papers:
 5. Only its student writes on a paper, and only while the exam is open.
 6. Parts are done in order, and there's no going back. An answer or a reveal is never changed or taken back, and nor is a finished paper.
 7. Every student gets a blank paper with personal starting numbers, and no student is dealt numbers that a classmate has. They're within their ranges, they never change, and every part can be worked out with them. Different numbers may happen to give the same answers.
-8. Until her paper is finished, a student isn't shown a value that she hasn't revealed, or told whether an answer was right. She may work some of that out from a value that she reveals.
+8. While an exam is open, a student learns nothing of a hidden formula or an unrevealed true value, beyond what she can work out from her own paper and, once she has finished, its verdicts. Until she has finished, she isn't even told whether an answer was right.
 
 Exams:
 
@@ -44,9 +43,10 @@ Exams:
 - A draft's screen says about how many students there's room for, and an open exam's says exactly how many sets are left.
 - When no set is left, Start is refused, and she's told to ask her examiner. Papers that shared a set before this was refused keep their numbers.
 - Nor can it be opened if two of its starting numbers or parts have the same id, which takes a direct call. In an exam that was opened before this was refused, such an id means the first starting number that has it, or else the first part.
-- The examiner chooses whether students see each part's formula while they work. They always see it afterward.
+- The examiner chooses whether students see each part's formula while they work. They always see it once the exam has closed.
 - A paper is finished when its last part is done, when its student hands it in early, or when the exam closes. Parts that weren't reached earn nothing.
-- Until a paper is finished, its examiner sees only how far the student has got.
+- Until the exam closes, a finished student sees only the question, her numbers, answers and reveals, each part's verdict and marks, her score, and a note that the working comes at closing. The rest then appears without a reload.
+- Until a paper is finished, its examiner sees only how far the student has got. They then see all of it at once.
 - An exam may have a closing time, which can be moved until it has passed.
 - An examiner who is made a student loses sight of their exams and those papers until they get the role back, and can't sit those exams. The exams stay as they were.
 - A student who is made an examiner keeps her papers at their addresses, but her first screen no longer lists them.

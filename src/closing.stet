@@ -26,8 +26,9 @@ export mutation set_time(edit db: State, edit tx: Tx, id: Text, change: Edit<Mom
   closes_at
 }
 
-// Answers are refused from the closing time on, even if this runs late. But marks are only shown
-// once the exam is saved as closed, so setting the clock back can't let anyone answer after that.
+// Answers are refused from the closing time on, even if this runs late. But the working is only
+// shown once the exam is saved as closed, so setting the clock back can't let anyone answer after
+// that.
 pub fn close_when_due() {
   jobs.when_due(database, db => db.exams.times(it => it.closes), close_if_due)
 }

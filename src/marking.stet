@@ -4,6 +4,10 @@ import ./paper { Paper }
 
 pub type Verdict = right | followed | wrong | revealed | unanswered
 
+pub fn Verdict.share_of(self, marks: Int) -> Int {
+  if self is :right | :followed { marks } else { 0 }
+}
+
 pub fn verdict(question: Question, paper: Paper, at: Size) -> Verdict {
   require at < question.parts.size
   claim is_deserved(question, paper, at, result)
@@ -22,7 +26,7 @@ pub fn earned(question: Question, paper: Paper, at: Size) -> Int {
     == if is_true(paper, at) or follows(question, paper, at) { question.parts[at].marks } else { 0 }
   claim if paper.entries.get(at)?.is_revealed == true { result == 0 }
 
-  if verdict(question, paper, at) is :right | :followed { question.parts[at].marks } else { 0 }
+  verdict(question, paper, at).share_of(question.parts[at].marks)
 }
 
 pub fn verdicts(question: Question, paper: Paper) -> List<Verdict> {
@@ -66,6 +70,13 @@ pub proof fn following_takes_a_slip(question: Question, paper: Paper, at: Size) 
   claim if paper.own_values_before(at) == paper.true_values[..at] {
     verdict(question, paper, at) is not :followed
   }
+}
+
+// For privacy.stet: her score tells her no more than her verdicts do.
+pub proof fn verdicts_decide_score(question: Question, paper: Paper, other: Question, twin: Paper) {
+  require verdicts(question, paper) == verdicts(other, twin)
+  require question.parts.map(part => part.marks) == other.parts.map(part => part.marks)
+  claim score(question, paper) == score(other, twin)
 }
 
 // ## The brief's rule, for the claims above

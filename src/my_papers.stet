@@ -2,6 +2,7 @@
 import server/backend { User }
 import ./access { Caller, reader }
 import ./account
+import ./marked_sheet { MarkedSheet }
 import ./marking
 import ./paper { Paper }
 import ./report { Report }
@@ -22,7 +23,13 @@ fn cover_of(db: State, id: Str, exam: Exam) -> Cover {
   }
 }
 
-pub type Inside = ready | missed | not_for_you | unfinished(Sheet) | finished(Report)
+pub type Inside =
+  | ready
+  | missed
+  | not_for_you
+  | unfinished(Sheet)
+  | finished(MarkedSheet)
+  | closed(Report)
 
 pub data MyPaper { cover: Cover, inside: Inside }
 
@@ -30,8 +37,10 @@ export query get(user: User, db: State, id: Text) -> MyPaper {
   claim succeeds == (db.exams.row(id)?.stage is some(:open | :closed))
   claim if succeeds and db.exams.row(id) is some(asked) {
     match db.paper_of(id, user.id) {
+      some(own) if asked.stage is :closed =>
+        result.inside is :closed(report) and report.is_marking_of(asked.question, own)
       some(own) if asked.is_over_for(own) =>
-        result.inside is :finished(report) and report.is_marking_of(asked.question, own)
+        result.inside is :finished(marked) and marked.is_marking_of(asked.question, own)
       some(own) => result.inside is :unfinished(shown)
         and shown.shows(asked.question, own.numbers, own.entries)
       none => result.inside is :ready | :missed | :not_for_you
@@ -49,8 +58,15 @@ export query get(user: User, db: State, id: Text) -> MyPaper {
 }
 
 fn inside_of(exam: Exam, own: Paper) -> Inside {
-  if exam.is_over_for(own) { return :finished(Report(exam.question, own)) }
-  :unfinished(Sheet(exam.question, own.numbers, own.entries))
+  claim if result is :finished(sent) { sent.is_marking_of(exam.question, own) }
+
+  if exam.stage is :closed { return :closed(Report(exam.question, own)) }
+  shown = Sheet(exam.question, own.numbers, own.entries)
+  if not exam.is_over_for(own) { return :unfinished(shown) }
+  marked = MarkedSheet(shown, marking.verdicts(exam.question, own))
+  prove marked.marks.map(part => part.earned)
+    == range_list(0, exam.question.parts.size).map(at => marking.earned(exam.question, own, at))
+  :finished(marked)
 }
 
 pub type Standing = not_started | parts_done(Int) | scored(Int)

@@ -135,8 +135,8 @@ pub fn results_hide_papers(
 }
 
 // ## Her own true values
-// While the exam is open, it makes no difference what they are, apart from her verdicts once she has
-// finished. So until then she can't tell whether an answer was right.
+// While the exam is open, it makes no difference what they are, apart from her verdicts once she
+// has finished. So until then she can't tell whether an answer was right.
 
 // This doesn't call `is_over_for`, or a mistake there would change the rule along with the code.
 fn should_look_alike(exam: Exam, own: Paper, other_question: Question, other_paper: Paper) -> Bool {
@@ -158,6 +158,9 @@ fn put_true_values(
   if true_values.size != own.true_values.size { return false }
   altered = Paper { ..own, true_values }
   if not should_look_alike(exam, own, exam.question, altered) { return false }
+  proof if exam.is_over_for(own) {
+    marking.verdicts_decide_score(exam.question, own, exam.question, altered)
+  }
 
   db.papers.put((exam_id, student.id), Private(student.id, altered))
   true
@@ -189,11 +192,26 @@ pub fn list_hides_true_values(
   spec was = db
   before = reply_to(() => my_papers.list(user, db))
   if not put_true_values(edit db, reader(user), exam_id, true_values) { return proof_only(true) }
+  prove reader(user).has_same_offers(was, db)
+  prove was.exams.row(exam_id) is some(exam)
+    and was.paper_of(exam_id, user.id) is some(own)
+    and db.paper_of(exam_id, user.id) is some(twin)
+    and exam.is_over_for(own) == exam.is_over_for(twin)
+    and if exam.is_over_for(own) {
+      marking.score(exam.question, own) == marking.score(exam.question, twin)
+    }
+
+  prove identical(
+    my_papers.listed_paper(was, reader(user), exam_id),
+    my_papers.listed_paper(db, reader(user), exam_id),
+  )
   prove every id in reader(user).exams_on_offer(was) {
     identical(
       my_papers.listed_paper(was, reader(user), id),
       my_papers.listed_paper(db, reader(user), id),
     )
+  } by {
+    cases id == exam_id
   }
 
   proof my_papers.rows_decide_list(reader(user), was, db)
@@ -231,8 +249,13 @@ fn put_formula(edit db: State, student: Caller, exam_id: Text, at: Size, formula
   Formula { left, operation, right } = formula
   var altered = copy exam.question
   altered.parts[at] = Part { ..altered.parts[at], left, operation, right }
-  if student.own_paper(db, exam_id) is some(own) and not should_look_alike(exam, own, altered, own) {
+  if student.own_paper(db, exam_id) is some(own)
+      and not should_look_alike(exam, own, altered, own) {
     return false
+  }
+
+  proof if student.own_paper(db, exam_id) is some(own) and exam.is_over_for(own) {
+    marking.verdicts_decide_score(exam.question, own, altered, own)
   }
 
   db.exams.put(exam_id, Exam { ..exam, question: altered })

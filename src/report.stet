@@ -1,4 +1,5 @@
-// A finished paper with its marks, as its student and its examiner both see it.
+// A finished paper with its marks and its working. Its examiner sees this at once, and its student
+// when the exam has closed.
 import ../share/fraction { Fraction }
 import ../share/question { Part, Question }
 import ../share/working { StartingNumber }

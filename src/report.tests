@@ -35,9 +35,10 @@ fn seated_with_50_pupils(id: Str) -> TestClient {
   panic("nobody was dealt 50 pupils")
 }
 
-// Whether it has reached her browser, other than as part of a longer number or an id.
+// Whether it has reached her browser, other than in a longer number, an id or the style sheet.
 fn was_sent(tab: BrowserTab, number: Str) -> Bool {
-  tab.received_text().replace(`"`, " ").replace(",", " ").words().list().has(number)
+  received = tab.received_text().replace("font-weight: ", "font-weight:")
+  received.replace(`"`, " ").replace(",", " ").words().list().has(number)
 }
 
 test "a finished student sees her marks at once, and the working when the exam closes"
@@ -97,10 +98,16 @@ test "a blank paper shows no true value, and no formula that was hidden" with sc
 
 // ## Once it has closed
 
+pub fn close_while_watching(owner: TestClient, id: Str, tab: BrowserTab) {
+  owner.send(Server.closing.close_now(id))
+  expect becomes_true(15s, () => tab.count(css(".chain")) == 1)
+}
+
 test "a finished paper shows what was right, what followed and what was wrong"
     with scenarios, test_tabs {
   play(() => {
-    id = open_trip(examiner())
+    eve = examiner()
+    id = open_trip(eve)
     tab = seated("ann", id).open_tab("/papers/{id}")
     pupils = pupils_shown(tab)
     (tickets, slip) = (pupils * 8, pupils * 5 + 150)
@@ -109,6 +116,7 @@ test "a finished paper shows what was right, what followed and what was wrong"
     lock_in(tab, "c", "{pupils * 5}")
     expect tab.count(css(".verdict")) == 0
     lock_in(tab, "d", "5.01")
+    close_while_watching(eve, id, tab)
 
     expect tab.is_visible("5 out of 10") and tab.is_visible("Following through saved 3 marks.")
     expect tab.texts(css(".verdict")) == ["Right", "Wrong", "Followed from a slip", "Wrong"]
@@ -138,11 +146,11 @@ test "a paper is marked as it stands when it's handed in early or its exam close
     if each(true, false) {
       tab.click("Hand in early")
       tab.click("Hand in")
-    } else {
-      eve.send(Server.closing.close_now(id))
+      expect tab.is_visible("1 out of 10")
     }
 
-    expect becomes_true(15s, () => tab.is_visible("1 out of 10"))
+    close_while_watching(eve, id, tab)
+    expect tab.is_visible("1 out of 10")
     expect tab.texts(css(".verdict")) == ["Revealed", "Right", "Not answered", "Not answered"]
     expect tab.count(css(".marked .amount")) == 1 and tab.count(css(".saved")) == 0
   })
@@ -153,12 +161,14 @@ test "the drawing links each answer to the parts that use it, in its color"
   play(() => {
     var trip = trip_for("40", "90")
     trip.parts[3].right = 11  // (c) ÷ (a)
-    id = open_trip(examiner(), trip)
+    eve = examiner()
+    id = open_trip(eve, trip)
     tab = seated("ann", id).open_tab("/papers/{id}")
     lock_in(tab, "a", "100")
     lock_in(tab, "b", "400")
     give_up(tab)
     lock_in(tab, "d", "0")
+    close_while_watching(eve, id, tab)
 
     expect tab.attribute(css(".chain svg"), "aria-label")
       == "(a) Wrong, (b) Followed from a slip, (c) Revealed, (d) Wrong"

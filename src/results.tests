@@ -5,6 +5,7 @@ import ./drafts { examiner }
 import ./exams { open_trip }
 import ./main { play }
 import ./people { invited }
+import ./report { close_while_watching }
 import ./sitting { sit }
 
 // Ann scores 10, Bo 8 and Cy 5. Di has done two parts, and is still working.
@@ -36,7 +37,7 @@ test "the examiner sees each finished paper's marks, and how far the rest have g
   })
 }
 
-test "the examiner sees the same marked paper as its student" with scenarios, test_tabs {
+test "the examiner sees at once the marked paper that its student will" with scenarios, test_tabs {
   play(() => {
     eve = examiner()
     id = sat_by_a_class(eve)
@@ -44,7 +45,9 @@ test "the examiner sees the same marked paper as its student" with scenarios, te
     marker.click("cy")
     expect marker.is_visible("cy's paper") and marker.is_visible("5 out of 10")
     expect marker.texts(css(".verdict")) == ["Wrong", "Followed from a slip", "Revealed", "Right"]
-    expect marker.texts(css(".with-aside")) == student.texts(css(".with-aside"))
+    seen_at_once = marker.texts(css(".with-aside"))
+    close_while_watching(eve, id, student)
+    expect student.texts(css(".with-aside")) == seen_at_once
   })
 }
 

@@ -1,4 +1,4 @@
-// An unfinished paper, as its student sees it.
+// A paper with no marks, as its student sees it while she works.
 import ../share/fraction { Fraction }
 import ../share/question { Part, Question, Rounding }
 import ../share/working { StartingNumber }
@@ -22,6 +22,7 @@ pub spec fn Sheet.shows(self, question: Question, numbers: [Fraction], entries: 
   @numbers.size == question.givens.size
     and (every at, number in @numbers { numbers.get(at) == number.value })
     and @parts.size == question.parts.size
+    and (every at, part in @parts { part.marks == question.parts[at].marks })
     and (every part in @parts { (part.formula is not none) == question.shows_formulas })
     and every at, part in @parts {
       match part.progress {

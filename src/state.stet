@@ -34,7 +34,7 @@ pub fn Exam.is_open_at(self, now: Moment) -> Bool {
   @stage is :open and not (@closes_at is some(moment) and moment <= now)
 }
 
-// Whether a paper is finished, so that its marks and its true values may be shown.
+// Whether a paper is finished, so that its marks may be shown.
 pub fn Exam.is_over_for(self, written: Paper) -> Bool {
   claim result
     == not (@stage is not :closed

@@ -22,7 +22,7 @@ pub view ExamActions(exam: OwnExam) {
   }
 
   fn close() {
-    detail = "Unfinished papers will be marked as they stand. It can't be opened again."
+    detail = "Unfinished papers will be marked as they stand, and students will see the working. It can't be opened again."
     if await dialog.confirm("Close this exam?", detail, accept: "Close it", is_destructive: true) {
       await Server.closing.close_now(exam.id)
     }

@@ -1,6 +1,7 @@
 .score { color: var(--muted-foreground); font: 1.25rem var(--font-heading); text-align: center }
 .score:focus { outline: none }
 .score b { color: var(--foreground); font-size: 3.5rem; line-height: 1 }
+.note { text-align: center }
 .saved { color: var(--tone); font-weight: 600; text-align: center }
 
 .parts > .marked { border-inline-start: 4px solid var(--tone); break-inside: avoid }

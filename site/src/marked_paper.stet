@@ -1,6 +1,8 @@
-// A finished paper, with the reason for each mark.
+// A finished paper, with or without the reason for each mark.
 import ../../share/question { letter }
+import ../../src/marked_sheet { MarkedSheet, PartMarks }
 import ../../src/report { MarkedPart, Report }
+import ../../src/sheet { SheetPart }
 import ./chain { Chain }
 import ./numbers { Amount, marks_text, StartingNumbers }
 import ./verdicts { VerdictLabel }
@@ -11,8 +13,7 @@ pub view MarkedPaper(report: Report) {
   <p class="setting">{report.setting}</p>
   <div class="with-aside">
     <aside class="card stack tinted" aria-label="Result">
-      // The focus brings the score into view when she has just answered the last part.
-      <p class="score" tabindex="-1" autofocus><b>"{report.score}"</b>" out of {report.out_of}"</p>
+      <Score score={report.score} out_of={report.out_of}/>
       <Chain parts={report.parts}/>
       if @saved > 0 {
         <p class="saved is-followed">"Following through saved {marks_text(@saved)}."</p>
@@ -45,4 +46,41 @@ view MarkedRow(position: Int, part: MarkedPart) {
       <dd class="true-working">{part.true_working}</dd>
     </dl>
   </li>
+}
+
+// What a student sees of her finished paper while the exam is still open.
+pub view MarkedAnswers(marked: MarkedSheet) {
+  <p class="setting">{marked.sheet.setting}</p>
+  <div class="with-aside">
+    <aside class="card stack tinted" aria-label="Result">
+      <Score score={marked.score} out_of={marked.out_of}/>
+      <p class="muted note">"The working will appear here when the exam closes."</p>
+      <StartingNumbers numbers={marked.sheet.numbers}/>
+    </aside>
+    <ol class="parts">
+      for at, part in marked.sheet.parts key at {
+        <AnswerRow position={at} part={part} marks={marked.marks[at]}/>
+      }
+    </ol>
+  </div>
+}
+
+view AnswerRow(position: Int, part: SheetPart, marks: PartMarks) {
+  <li class="marked is-{marks.verdict.name}">
+    <span class="letter">{letter(position)}</span>
+    <h3>{part.prompt}</h3>
+    <span class="marks">"{marks.earned} / {part.marks}"</span>
+    if part.formula is some(formula) { <p class="muted">{formula}</p> }
+    <p class="row">
+      if part.progress is :answered(value) | :revealed(value) {
+        <Amount value={value} unit={part.unit}/>
+      }
+      <VerdictLabel verdict={marks.verdict}/>
+    </p>
+  </li>
+}
+
+// The focus brings the score into view when she has just answered the last part.
+view Score(score: Int, out_of: Int) {
+  <p class="score" tabindex="-1" autofocus><b>"{score}"</b>" out of {out_of}"</p>
 }

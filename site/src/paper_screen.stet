@@ -5,7 +5,7 @@ import ../../src/sitting
 import ./answer_sheet { AnswerSheet }
 import ./closing_time { ClosingNote }
 import ./layout { Shell }
-import ./marked_paper { MarkedPaper }
+import ./marked_paper { MarkedAnswers, MarkedPaper }
 import ./numbers { marks_text }
 
 view PaperScreen(id: Text) at "/papers/{id}" in Shell {
@@ -16,7 +16,7 @@ view PaperScreen(id: Text) at "/papers/{id}" in Shell {
     <h1>{@paper.cover.title}</h1>
     <p class="row">
       <span>{summary(@paper.cover)}</span>
-      if @paper.inside is not :finished(_) { <ClosingNote closes_at={@paper.cover.closes_at}/> }
+      <ClosingNote closes_at={@paper.cover.closes_at}/>
     </p>
   </hgroup>
   match @paper.inside {
@@ -26,7 +26,8 @@ view PaperScreen(id: Text) at "/papers/{id}" in Shell {
       "This is where students sit the exam. You can't sit it yourself."
     </p>
     :unfinished(sheet) => <AnswerSheet id={id} sheet={sheet}/>
-    :finished(report) => <MarkedPaper report={report}/>
+    :finished(marked) => <MarkedAnswers marked={marked}/>
+    :closed(report) => <MarkedPaper report={report}/>
   }
 }
 
@@ -46,7 +47,9 @@ view Instructions(id: Str) {
         <Icon name={icons.lock}/>
         <div>
           "Each answer is final"
-          <small>"Do the parts in order. You'll see your marks when you've finished."</small>
+          <small>
+            "Do the parts in order. You'll see your marks when you've finished, and the working when the exam closes."
+          </small>
         </div>
       </li>
       <li>
