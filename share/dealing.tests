@@ -1,4 +1,4 @@
-import ./example { school_trip }
+import ../src/example { school_trip }
 import ./fraction { number }
 import ./question { Part }
 

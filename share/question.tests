@@ -1,4 +1,4 @@
-import ./example { school_trip }
+import ../src/example { school_trip }
 import ./fraction { number }
 
 pub fn numbers_in(text: Str) -> List<Fraction> { text.split(' ').list().map(word => number(word)) }

@@ -1,5 +1,5 @@
 import ./dealing { trip_for }
-import ./example { school_trip }
+import ../src/example { school_trip }
 
 expect problems(school_trip, 1).is_empty()
 expect problems(Question { title: "Empty" }, 1) == ["Add a starting number.", "Add a part."]

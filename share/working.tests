@@ -1,4 +1,4 @@
-import ./example { school_trip }
+import ../src/example { school_trip }
 import ./question { numbers_in }
 
 expect school_trip.parts.map(part => formula(school_trip, part))

@@ -4,7 +4,7 @@ import server/request_search
 import server/scenarios { TestClient, anonymous }
 import server/two_worlds
 import ../share/dealing { trip_for }
-import ../share/example { school_trip }
+import ./example { school_trip }
 import ./account { joined, signed_in }
 import ./exams { open_trip }
 import ./main { play }

@@ -1,7 +1,7 @@
 import calls { Seen }
 import test_tabs { css }
 import server/scenarios { becomes_true, kill, start, wait }
-import ../share/example { school_trip }
+import ./example { school_trip }
 import ./account { joined }
 import ./drafts { examiner }
 import ./exams { open_trip }

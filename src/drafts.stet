@@ -3,6 +3,7 @@ import calls { Edit, Seen }
 import server/backend { Tx, User }
 import ../share/question { Question }
 import ./access { Caller, reader, writer }
+import ./example { school_trip }
 import ./state { Exam, State }
 
 // A draft needn't be ready to sit, so that unfinished work can be saved.
@@ -11,6 +12,11 @@ export mutation create(edit db: State, edit tx: Tx, question: Question) -> Text 
   id = tx.new_id()
   db.exams.insert(id, Exam { examiner_id: tx.user_id, question })
   id
+}
+
+export query example_question(user: User) -> Question {
+  reader(user).check_examiner()
+  school_trip
 }
 
 export query get(user: User, db: State, id: Text) -> Question {

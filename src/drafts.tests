@@ -1,7 +1,7 @@
 import test_tabs { BrowserTab, css }
 import server/scenarios { TestClient }
 import ../share/dealing { trip_for }
-import ../share/example { school_trip }
+import ./example { school_trip }
 import ../share/question { numbers_in }
 import ./account { joined }
 import ./main { play }
@@ -37,6 +37,13 @@ test "nobody else can see or change a draft, even an admin" with scenarios {
     expect other.send(Server.drafts.delete(id, Seen.of(school_trip))) fails e
       and e.kind is :not_found
     expect joined("ann").send(Server.drafts.create(school_trip)) fails e and e.kind is :forbidden
+  })
+}
+
+test "only an examiner is sent the example" with scenarios {
+  play(() => {
+    expect examiner().send(Server.drafts.example_question()) == school_trip
+    expect joined("ann").send(Server.drafts.example_question()) fails e and e.kind is :forbidden
   })
 }
 

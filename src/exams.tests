@@ -4,7 +4,7 @@ import tasks
 import test_tabs { css }
 import server/scenarios { TestClient, becomes_true }
 import ../share/dealing { squares, trip_for }
-import ../share/example { school_trip }
+import ./example { school_trip }
 import ./account { joined }
 import ./drafts { examiner }
 import ./main { play }

@@ -1,4 +1,4 @@
-import ../share/example { school_trip }
+import ./example { school_trip }
 import ../share/fraction { number }
 import ../share/question { numbers_in, Part }
 import ./paper { Entry }

@@ -2,7 +2,7 @@ import calls { Edit }
 import test_tabs { BrowserTab, css }
 import server/scenarios { TestClient, becomes_true, wait }
 import ../share/dealing { trip_for }
-import ../share/example { school_trip }
+import ./example { school_trip }
 import ./drafts { examiner, pupils_shown }
 import ./exams { open_trip }
 import ./main { play }

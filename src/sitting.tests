@@ -6,7 +6,7 @@ import server/members
 import server/saved_state
 import server/scenarios { TestClient, anonymous, becomes_true, wait }
 import ../share/dealing { Deal, squares, trip_for }
-import ../share/example { school_trip }
+import ./example { school_trip }
 import ../share/fraction { number }
 import ./account { joined, signed_in }
 import ./drafts { examiner }

@@ -1,6 +1,6 @@
 // These tests break each rule in `State.rules` on purpose. The mutations never do, so nothing else
 // would notice if a rule were weakened or removed.
-import ../share/example { school_trip }
+import ./example { school_trip }
 import ../share/fraction { number }
 import ../share/question { numbers_in }
 import ./marking { paper_with }

@@ -2,7 +2,6 @@
 import drafts as device_drafts
 import editing { Draft }
 import router
-import ../../share/example { school_trip }
 import ../../share/question { Question }
 import ../../src/drafts
 import ./layout { Shell }
@@ -10,13 +9,14 @@ import ./question_fields { QuestionFields }
 import ./worked_example { WorkedExample }
 
 view NewExamScreen() at "/new" in Shell {
+  live example = await Server.drafts.example_question()
   var draft = Draft<Question>.blank()
 
   <title>"New exam"</title>
   <header>
     <h1>"New exam"</h1>
     if @draft.givens.is_empty() and @draft.parts.is_empty() and @draft.setting.text().is_empty() {
-      <button on.click={@draft.set(school_trip)}>"Start from an example"</button>
+      <button on.click={@draft.set(@example)}>"Start from an example"</button>
     }
   </header>
   <form

@@ -1,6 +1,7 @@
-// A finished question, which a new examiner can start from.
-import ./fraction { Fraction }
-import ./question { Given, Part, Question }
+// A finished question, which a new examiner can start from. Students may sit it, so it stays out of
+// share/, where they could read its formulas.
+import ../share/fraction { Fraction }
+import ../share/question { Given, Part, Question }
 
 pub const school_trip = Question {
   title: "The school trip",
