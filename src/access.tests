@@ -100,11 +100,13 @@ test "a finished student can't tell what a hidden formula or a true value is" wi
   set_time_limit(5m)
   two_worlds.run(play, worlds => {
     (eve, ann, bo) = (examiner(), joined("ann"), joined("bo"))
+    practice = open_trip(eve)
     id = open_secret_trip(edit worlds, eve, [copy ann, copy bo])
     sit(ann, id, "slip follow follow follow")
     sit(bo, id, "")
     bo.send(Server.sitting.hand_in(id))
     for outsider in [ann, bo] {
+      sit(outsider, practice, "reveal")  // This shows the test a reveal that works.
       _ = outsider.post_call(Server.drafts.update(id, Edit.of(school_trip, school_trip)))
     }
   })
