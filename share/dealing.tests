@@ -28,6 +28,15 @@ pub const squares = Question {
   parts: [Part { id: 11, prompt: "Square it.", left: 1, operation: :multiply, right: 1 }],
 }
 
+// No part uses Length.
+pub fn two_widths(length: (Str, Str), width: (Str, Str)) -> Question {
+  Question {
+    title: "Widths",
+    givens: [ranging(1, "Length", length.0, length.1), ranging(2, "Width", width.0, width.1)],
+    parts: [Part { id: 11, prompt: "Double the width.", left: 2, operation: :add, right: 2 }],
+  }
+}
+
 fn pupils_by_seat(trip: Question, seed: Int, seats: Size) -> List<Text> {
   List.filled_by(seats, seat => "{(deal_for_seat(trip, seed, seat) else never).numbers[0]}")
 }

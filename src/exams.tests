@@ -3,7 +3,7 @@ import sim
 import tasks
 import test_tabs { css }
 import server/scenarios { TestClient, becomes_true }
-import ../share/dealing { squares, trip_for }
+import ../share/dealing { squares, trip_for, two_widths }
 import ./example { school_trip }
 import ./account { joined }
 import ./drafts { examiner }
@@ -53,6 +53,19 @@ test "an exam isn't opened if two of its starting numbers and parts share an id"
     eve = examiner()
     id = eve.send(Server.drafts.create(trip))
     expect refusal(eve, Server.exams.open(id, Seen.of(trip))).contains("have the same id")
+  })
+}
+
+test "an exam isn't opened if a number varies that no part uses" with scenarios {
+  play(() => {
+    (eve, all_alike) = (examiner(), two_widths(("1", "99"), ("5", "5")))
+    id = eve.send(Server.drafts.create(all_alike))
+    expect refusal(eve, Server.exams.open(id, Seen.of(all_alike)))
+      == "This exam isn't ready. “Length” can take several values, but no part uses it. Use it in a part, or give it one value."
+
+    mended = two_widths(("7", "7"), ("1", "99"))
+    _ = eve.send(Server.drafts.update(id, Edit.of(all_alike, mended)))
+    expect refusal(eve, Server.exams.open(id, Seen.of(mended))) == ""
   })
 }
 
