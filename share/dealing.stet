@@ -111,6 +111,12 @@ fn is_in_range(given: Given, number: Fraction) -> Bool {
   Operation.divide.apply(rise, given.step)?.denominator == 1
 }
 
+pub spec fn has_one_value(given: Given) -> Bool {
+  every number: Fraction {
+    if is_in_range(given, number) { number == given.lowest }
+  }
+}
+
 // ## The order of the sets, for the claims
 
 // Every workable set of numbers that the search finds, in the order in which they're dealt.

@@ -11,6 +11,14 @@ pub fn problems(question: Question, seed: Int) -> List<Text> {
     question.has_distinct_ids() and dealing.deals(question, seed, 30).size >= 30
   }
 
+  // So wherever two students' numbers differ, some part uses that number.
+  claim if result.is_empty() {
+    every given in question.givens {
+      dealing.has_one_value(given)
+        or any part in question.parts { part.left == given.id or part.right == given.id }
+    }
+  }
+
   // The editor draws each id at random, so it takes a direct call to repeat one.
   if not question.has_distinct_ids() {
     return ["Two of its starting numbers or parts have the same id. Remove one, and add it again."]
