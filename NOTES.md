@@ -3,7 +3,6 @@
 ## Open questions
 The brief leaves these open. Each says what the app does today. REVIEWS.md shows the harm that some of them can do, and the alternatives.
 
-- **Must classmates' answers differ too?** No. A starting number that no part uses still counts toward the sets.
 - **What if a true value is too long to type as a decimal?** The exam still opens, and she has to write it as a fraction.
 - **Who closes the exam of an examiner who has been disabled or made a student?** Nobody. It stays open until its closing time, if it has one.
 
@@ -42,6 +41,7 @@ Exams:
 - An exam can't be opened until its ranges give 30 different sets of starting numbers that work. A set doesn't work if a part divides by zero, or its true value needs over 18 digits, even before it's rounded.
 - A draft's screen says about how many students there's room for, and an open exam's says exactly how many sets are left.
 - When no set is left, Start is refused, and she's told to ask her examiner. Papers that shared a set before this was refused keep their numbers.
+- An exam can't be opened if a starting number can take several values and no part uses it. One that was opened before this was refused stays open.
 - Nor can it be opened if two of its starting numbers or parts have the same id, which takes a direct call. In an exam that was opened before this was refused, such an id means the first starting number that has it, or else the first part.
 - The examiner chooses whether students see each part's formula while they work. They always see it once the exam has closed.
 - A paper is finished when its last part is done, when its student hands it in early, or when the exam closes. Parts that weren't reached earn nothing.

@@ -117,6 +117,48 @@ pub spec fn has_one_value(given: Given) -> Bool {
   }
 }
 
+pub proof fn one_choice_is_one_value(given: Given) {
+  claim if choice_count(given) == 1 { has_one_value(given) }
+
+  if choice_count(given) != 1 { return }
+  prove every number: Fraction { not is_in_range(given, number) or number == given.lowest } by {
+    only_choice_is_lowest(given, number)
+  }
+}
+
+proof fn only_choice_is_lowest(given: Given, number: Fraction) {
+  require choice_count(given) == 1
+  claim if is_in_range(given, number) { number == given.lowest }
+
+  if not is_in_range(given, number) or number == given.lowest { return }
+  zero = fraction.whole(0)
+  width = Operation.subtract.apply(given.highest, given.lowest) else return
+  prove Operation.add.gives(given.lowest, width, given.highest)
+  prove not number.is_at_most(given.lowest)
+  if width.numerator == 0 {
+    prove given.highest == given.lowest
+    return
+  }
+
+  rise = Operation.subtract.apply(number, given.lowest) else return
+  most = Operation.divide.apply(width, given.step) else return
+  steps = Operation.divide.apply(rise, given.step) else return
+  prove Operation.add.gives(given.lowest, rise, number)
+  prove Operation.multiply.gives(given.step, most, width)
+  prove Operation.multiply.gives(given.step, steps, rise)
+  if steps.numerator <= 0 {
+    fraction.multiplying_keeps_order(given.step, steps, zero, rise, zero)
+    fraction.adding_keeps_order(given.lowest, rise, zero, number, given.lowest)
+  } else {
+    // A whole step would pass the highest.
+    fraction.multiplying_keeps_order(given.step, most, steps, width, rise)
+    fraction.adding_keeps_order(given.lowest, width, rise, given.highest, number)
+    prove number.equals(given.highest)
+    prove rise == width
+    prove steps == most
+  }
+}
+
 // ## The order of the sets, for the claims
 
 // Every workable set of numbers that the search finds, in the order in which they're dealt.

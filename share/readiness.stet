@@ -1,7 +1,7 @@
 // What has to be put right before students can sit a question. The editor lists these as the
 // examiner types, and the server won't open an exam that has one.
 import ./dealing
-import ./question { letter, Question }
+import ./question { Given, letter, Question }
 
 // This is enough for a class to have different numbers.
 const fewest_deals = 30
@@ -27,6 +27,19 @@ pub fn problems(question: Question, seed: Int) -> List<Text> {
   found = range_problems(question) + link_problems(question)
   if not found.is_empty() { return found }
 
+  unused = question.givens.filter(given => varies_unused(question, given))
+  if not unused.is_empty() {
+    return unused.map(
+      given => "“{given.name}” can take several values, but no part uses it. Use it in a part, or give it one value."
+    )
+  }
+
+  prove every given in question.givens {
+    dealing.choice_count(given) != 1 or dealing.has_one_value(given)
+  } by {
+    dealing.one_choice_is_one_value(given)
+  }
+
   count = dealing.deals(question, seed, fewest_deals).size
   if count == 0 {
     ["With these starting numbers, a part divides by zero or needs more than 18 digits."]
@@ -43,6 +56,12 @@ fn range_problems(question: Question) -> List<Text> {
   question.givens
     .filter(given => dealing.choice_count(given) is none)
     .map(given => "“{given.name}” has to go from low to high, in steps of more than zero.")
+}
+
+// Such a number would make sets differ where their answers don't.
+fn varies_unused(question: Question, given: Given) -> Bool {
+  dealing.choice_count(given) != 1
+    and question.parts.all(part => part.left != given.id and part.right != given.id)
 }
 
 fn link_problems(question: Question) -> List<Text> {

@@ -1,4 +1,4 @@
-import ./dealing { trip_for }
+import ./dealing { ranging, trip_for }
 import ../src/example { school_trip }
 
 expect problems(school_trip, 1).is_empty()
@@ -20,4 +20,14 @@ test "only the sets of numbers that work count toward the 30" {
   expect problems(trip_for("0", "30"), 1).is_empty()
   expect problems(trip_for("0", "29"), 1)[0].contains("just 29 sets")
   expect problems(trip_for("0", "0"), 1)[0].contains("divides by zero")
+}
+
+fn trip_with(spares: [Given]) -> Question {
+  Question { ..school_trip, givens: school_trip.givens + spares }
+}
+
+test "each unused number is named if it can take several values, even where others vary" {
+  found = problems(trip_with([ranging(5, "Teachers", "2", "3"), ranging(6, "Age", "9", "12")]), 1)
+  expect found.map(problem => Text(problem.cut(' ').0)) == ["“Teachers”", "“Age”"]
+  expect problems(trip_with([ranging(5, "Teachers", "2", each("2", "2.9"))]), 1).is_empty()
 }

@@ -5,7 +5,7 @@ import test_tabs { css }
 import server/members
 import server/saved_state
 import server/scenarios { TestClient, anonymous, becomes_true, wait }
-import ../share/dealing { Deal, squares, trip_for }
+import ../share/dealing { Deal, squares, trip_for, two_widths }
 import ./example { school_trip }
 import ../share/fraction { number }
 import ./account { joined, signed_in }
@@ -171,6 +171,16 @@ test "a class that already shares a set carries on, and nobody else starts" {
 
   var late = tx_of_new_student("late")
   expect start(edit db, edit late, "old") fails calls.CallError(e) and e.message == none_left
+}
+
+test "an exam that's already open can be started, though only an unused number varies" {
+  var db = State {}, tx = tx_of_new_student("ann")
+  question = two_widths(("1", "99"), ("5", "5"))
+  db.exams.insert("old", Exam { examiner_id: "eve", question, stage: :open, seed: 7 })
+  before = copy db
+  start(edit db, edit tx, "old")
+  saved_state.run_rules(before, db, edit tx)
+  expect tx.broken_rule is none and started_paper(db, tx, "old").true_values == [number("10")]
 }
 
 // ## Two screens, races and failures

@@ -33,7 +33,7 @@ view ExamScreen(id: Text, edit section: Section = :papers) at "/exams/{id}" in S
     <ExamActions exam={@exam}/>
   </header>
   if @exam.stage is :draft {
-    <MarkScheme question={@exam.question}/>
+    <MarkScheme question={@exam.question} is_draft={true}/>
   } else {
     <ClassFigures question={@exam.question} results={@papers}/>
     <tabs.Tabs
@@ -49,7 +49,7 @@ view ExamScreen(id: Text, edit section: Section = :papers) at "/exams/{id}" in S
       match @section {
         :papers => <ResultsTable exam={@exam} results={@papers}/>
         :parts => <PartBreakdown question={@exam.question} results={@papers}/>
-        :scheme => <MarkScheme question={@exam.question}/>
+        :scheme => <MarkScheme question={@exam.question} is_draft={false}/>
       }
     </tabs.Panel>
   }

@@ -4,7 +4,7 @@ import ../../share/working
 import ./numbers { marks_text }
 import ./worked_example { WorkedExample }
 
-pub view MarkScheme(question: Question) {
+pub view MarkScheme(question: Question, is_draft: Bool) {
   <div class="with-aside">
     <div class="stack">
       <p class="setting">{question.setting}</p>
@@ -36,6 +36,6 @@ pub view MarkScheme(question: Question) {
         }
       </ol>
     </div>
-    <WorkedExample question={copy question}/>
+    <WorkedExample question={copy question} is_draft={is_draft}/>
   </div>
 }

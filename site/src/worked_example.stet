@@ -7,10 +7,15 @@ import ../../share/readiness
 import ../../share/working
 import ./numbers { marks_text, StartingNumbers }
 
-// `question` is none while a field in the editor is blank or doesn't fit.
-pub view WorkedExample(question: Question?) {
+// `question` is none while a field in the editor is blank or doesn't fit. Only a draft's problems
+// are shown, since an exam that has been opened can't be changed.
+pub view WorkedExample(question: Question?, is_draft: Bool = true) {
   var seed = 0
-  live problems = question.map(it => readiness.problems(it, 0)) else []
+  live problems: List<Text> = if is_draft and question is some(draft) {
+    readiness.problems(draft, 0)
+  } else {
+    []
+  }
 
   <aside class="card stack tinted" aria-label="Worked example">
     <h2>"Worked example"</h2>
