@@ -1,8 +1,8 @@
 import test_tabs { BrowserTab, css }
 import server/scenarios { TestClient }
-import ../share/dealing { trip_for }
+import ../share/dealing { ranging, trip_for }
 import ./example { school_trip }
-import ../share/question { numbers_in }
+import ../share/question { numbers_in, Part, Rounding }
 import ./account { joined }
 import ./main { play }
 import ./people { invited }
@@ -140,5 +140,64 @@ test "an unsaved question lasts through a reload, until it's canceled" with scen
     tab.click("Cancel")
     tab.click("New exam")
     expect tab.count(css(".given")) == 0
+  })
+}
+
+// ## Long answers
+
+// Each of its ten parts multiplies the one before by 1.05, which adds two decimal places.
+fn savings(rounding: Rounding) -> Question {
+  Question {
+    title: "Savings",
+    givens: [ranging(1, "Rate", "1.05", "1.05"), ranging(2, "Savings", "1000", "1099")],
+    parts: List.filled_by(10, at => Part {
+      id: at + 3,
+      prompt: "Add a year's interest.",
+      left: at + 2,
+      operation: :multiply,
+      right: 1,
+      rounding,
+    }),
+  }
+}
+
+fn warnings(tab: BrowserTab) -> List<Text> { tab.texts(css(".alert.warning")) }
+
+fn warning_about(parts: Str) -> Text {
+  "The true value of {parts} isn't always a decimal of up to 10 digits, so students may have to write a fraction. Consider rounding."
+}
+
+test "an examiner is warned of parts that are too long to type, and may still open the exam"
+    with scenarios, test_tabs {
+  play(() => {
+    eve = examiner()
+    id = eve.send(Server.drafts.create(savings(:exact)))
+    tab = eve.open_tab("/exams/{id}/edit")
+    expect warnings(tab) == [warning_about("(d), (e), (f), (g), (h), (i) and (j)")]
+    tab.type("Round to, in (d)", "the nearest whole number")
+    expect warnings(tab) == [warning_about("(h), (i) and (j)")]
+
+    tab.click("Cancel")
+    expect warnings(tab) == [warning_about("(d), (e), (f), (g), (h), (i) and (j)")]
+    expect tab.count(css(".solution li")) == 10
+    tab.click("Open to students")
+    tab.click("Open it")
+    tab.click("Mark scheme")
+    expect tab.is_visible("Open") and warnings(tab).is_empty()
+    expect tab.count(css(".solution li")) == 10
+
+    desk = joined("ann").open_tab("/papers/{id}")
+    desk.click("Start the exam")
+    expect desk.has_text(css("form"), "never ends, or is too long for 18 digits, write a fraction")
+  })
+}
+
+test "there's no warning once every part is rounded, or for the school trip"
+    with scenarios, test_tabs {
+  play(() => {
+    eve = examiner()
+    id = eve.send(Server.drafts.create(each(savings(:hundredths), school_trip)))
+    tab = eve.open_tab(each("/exams/{id}", "/exams/{id}/edit"))
+    expect warnings(tab).is_empty() and tab.count(css(".solution")) == 1
   })
 }
