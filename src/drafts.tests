@@ -1,6 +1,6 @@
 import test_tabs { BrowserTab, css }
 import server/scenarios { TestClient }
-import ../share/dealing { ranging, trip_for }
+import ../share/dealing { ranging, squares, trip_for }
 import ./example { school_trip }
 import ../share/question { numbers_in, Part, Rounding }
 import ./account { joined }
@@ -199,5 +199,26 @@ test "there's no warning once every part is rounded, or for the school trip"
     id = eve.send(Server.drafts.create(each(savings(:hundredths), school_trip)))
     tab = eve.open_tab(each("/exams/{id}", "/exams/{id}/edit"))
     expect warnings(tab).is_empty() and tab.count(css(".solution")) == 1
+  })
+}
+
+// A decimal with this many digits before its point, and then some zeros and some other digits.
+data Digits { units: u8, zeros: u8, rest: u8, is_negative: Bool }
+  where units <= 12 and zeros <= 12 and rest <= 12 and Int(units) + zeros + rest <= 17
+
+test "a true value is warned of just if it has over 10 digits" (digits: Digits)
+    with scenarios, test_tabs {
+  Digits { units, zeros, rest, is_negative } = digits
+  places = if rest == 0 { "" } else { "0".repeat(zeros) + "3".repeat(rest) }
+  value = "{if is_negative { "-" } else { "" }}0{"7".repeat(units)}.{places}"
+
+  var question = copy squares
+  question.givens += [ranging(2, "Value", value, value), ranging(3, "One", "1", "1")]
+  question.parts.push(Part { id: 12, prompt: "Copy it.", left: 2, operation: :multiply, right: 3 })
+  play(() => {
+    eve = examiner()
+    tab = eve.open_tab("/exams/{eve.send(Server.drafts.create(question))}")
+    is_long = Int(units) + places.size > 10
+    expect warnings(tab).join("") == if is_long { warning_about("(b)") } else { "" }
   })
 }
