@@ -3,7 +3,6 @@
 ## Open questions
 The brief leaves these open. Each says what the app does today. REVIEWS.md shows the harm that some of them can do, and the alternatives.
 
-- **What if a true value is too long to type as a decimal?** The exam still opens, and she has to write it as a fraction.
 - **Who closes the exam of an examiner who has been disabled or made a student?** Nobody. It stays open until its closing time, if it has one.
 
 ## Rules that always hold
@@ -43,6 +42,7 @@ Exams:
 - When no set is left, Start is refused, and she's told to ask her examiner. Papers that shared a set before this was refused keep their numbers.
 - An exam can't be opened if a starting number can take several values and no part uses it. One that was opened before this was refused stays open.
 - Nor can it be opened if two of its starting numbers or parts have the same id, which takes a direct call. In an exam that was opened before this was refused, such an id means the first starting number that has it, or else the first part.
+- Once a question is otherwise ready, the editor and a draft's screen warn of each unrounded part whose true value, in any of 30 sets, isn't a decimal of at most 10 digits, not counting a 0 before the point. The exam may still open. The hint at every unrounded part asks for a fraction if the decimal is too long.
 - The examiner chooses whether students see each part's formula while they work. They always see it once the exam has closed.
 - A paper is finished when its last part is done, when its student hands it in early, or when the exam closes. Parts that weren't reached earn nothing.
 - Until the exam closes, a finished student sees only the question, her numbers, answers and reveals, each part's verdict and marks, her score, and a note that the working comes at closing. The rest then appears without a reload.

@@ -1,6 +1,7 @@
 // What has to be put right before students can sit a question. The editor lists these as the
 // examiner types, and the server won't open an exam that has one.
 import ./dealing
+import ./fraction { Fraction }
 import ./question { Given, letter, Question }
 
 // This is enough for a class to have different numbers.
@@ -82,4 +83,30 @@ fn is_known_by(question: Question, id: Int, position: Int) -> Bool {
     some(:part(at)) => at < position
     none => false
   }
+}
+
+// ## Long answers
+// These don't stop an exam from opening, since a student can write a fraction.
+
+const calculator_digits = 10
+
+pub fn long_answer_warning(question: Question, seed: Int) -> Text? {
+  sample = dealing.deals(question, seed, fewest_deals)
+  var names = List<Text>()
+  for at, part in question.parts {
+    if part.rounding is :exact and sample.any(deal => not fits_calculator(deal.true_values[at])) {
+      names.push("({letter(at)})")
+    }
+  }
+
+  last = try names.pop()
+  listed = if names.is_empty() { last } else { "{names.join(", ")} and {last}" }
+  "The true value of {listed} isn't always a decimal of up to {calculator_digits} digits, so students may have to write a fraction. Consider rounding."
+}
+
+// A 0 before the point isn't counted.
+fn fits_calculator(value: Fraction) -> Bool {
+  written = value.decimal() else return false
+  (units, places) = (written.strip_prefix("-") else written).cut('.')
+  (if units == "0" { 0 } else { units.size }) + (places?.size else 0) <= calculator_digits
 }

@@ -1,4 +1,4 @@
-import ./dealing { ranging, trip_for }
+import ./dealing { ranging, squares, trip_for }
 import ../src/example { school_trip }
 
 expect problems(school_trip, 1).is_empty()
@@ -30,4 +30,18 @@ test "each unused number is named if it can take several values, even where othe
   found = problems(trip_with([ranging(5, "Teachers", "2", "3"), ranging(6, "Age", "9", "12")]), 1)
   expect found.map(problem => Text(problem.cut(' ').0)) == ["“Teachers”", "“Age”"]
   expect problems(trip_with([ranging(5, "Teachers", "2", each("2", "2.9"))]), 1).is_empty()
+}
+
+test "a decimal that never ends is warned of" {
+  var trip = copy school_trip
+  trip.parts[3].rounding = :exact
+  expect long_answer_warning(trip, 1)?.contains("of (d) isn't") == true
+}
+
+test "a long answer in just one of the 30 sets is warned of, unless its part is rounded" {
+  // Only 100,000 has a square of 11 digits.
+  var large = Question { ..squares, givens: [ranging(1, "Side", "99971", "100000")] }
+  expect long_answer_warning(large, each(0..5))?.contains("of (a) isn't") == true
+  large.parts[0].rounding = :units
+  expect long_answer_warning(large, 1) is none
 }

@@ -79,7 +79,7 @@ view AnswerForm(id: Str, position: Int, part: SheetPart) {
       </div>
       <small class="muted">
         if part.rounding is :exact {
-          "Give the exact value. If its decimal never ends, write a fraction, such as 22/7."
+          "Give the exact value. If its decimal never ends, or is too long for 18 digits, write a fraction, such as 22/7."
         } else {
           "Round to {part.rounding.words}, and use the rounded value from here on."
         }

@@ -8,13 +8,18 @@ import ../../share/working
 import ./numbers { marks_text, StartingNumbers }
 
 // `question` is none while a field in the editor is blank or doesn't fit. Only a draft's problems
-// are shown, since an exam that has been opened can't be changed.
+// and warning are shown, since an exam that has been opened can't be changed.
 pub view WorkedExample(question: Question?, is_draft: Bool = true) {
   var seed = 0
   live problems: List<Text> = if is_draft and question is some(draft) {
     readiness.problems(draft, 0)
   } else {
     []
+  }
+  live warning: Text? = if is_draft and question is some(draft) and @problems.is_empty() {
+    readiness.long_answer_warning(draft, 0)
+  } else {
+    none
   }
 
   <aside class="card stack tinted" aria-label="Worked example">
@@ -23,6 +28,7 @@ pub view WorkedExample(question: Question?, is_draft: Bool = true) {
       <p class="muted">"Fill in each field to see the question worked out for one student."</p>
     }
     for at, problem in @problems key at { <p class="alert warning">{problem}</p> }
+    if @warning is some(warning) { <p class="alert warning">{warning}</p> }
     if question is some(whole)
         and @problems.is_empty()
         and dealing.deal_for_seat(whole, @seed, 0) is some(deal) {
