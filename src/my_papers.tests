@@ -46,6 +46,17 @@ test "a student answers one part, reveals the next, and carries on" with scenari
   })
 }
 
+test "before she starts, she's told where a slip can cost twice" with scenarios, test_tabs {
+  play(() => {
+    tab = joined("ann").open_tab("/papers/{open_trip(examiner())}")
+    expect tab.has_text(
+      css(".instructions"),
+      "if your own answers leave a part impossible to work out or write, only its true value earns the marks.",
+    )
+    expect not tab.is_visible("A slip only costs you once")
+  })
+}
+
 test "an answer that's unreadable or unrounded is handed back" with scenarios, test_tabs {
   play(() => {
     id = open_trip(examiner())
