@@ -14,7 +14,7 @@ Who may see and do what:
 
 Marks:
 1. An answer earns all of its part's marks if it's the true value, or follows exactly from the student's own earlier answers. Anything else earns none, since there's no tolerance. Even an absurd slip or a deliberate 0 is followed.
-2. So one slip costs marks only once, unless it leaves a part impossible to work out or write, as when she'd have to divide by her own 0, or write over 18 digits. Only the true value then earns that part's marks.
+2. So one slip costs marks only once, unless it leaves a part impossible to work out or write, as when she'd have to divide by her own 0, or write over 18 digits. Only the true value then earns that part's marks, and she's told so before she starts.
 3. A revealed part never earns marks, even from a second open screen. A reveal shows the true value, even after a slip, and that counts as her own answer for the parts that follow.
 
 Papers:
