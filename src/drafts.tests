@@ -143,6 +143,16 @@ test "an unsaved question lasts through a reload, until it's canceled" with scen
   })
 }
 
+test "the example is only offered while the title is empty" with scenarios, test_tabs {
+  play(() => {
+    tab = examiner().open_tab("/new")
+    tab.type("Title", "Ratios")
+    expect not tab.is_visible("Start from an example")
+    tab.type("Title", "")
+    expect tab.is_visible("Start from an example")
+  })
+}
+
 // ## Long answers
 
 // Each of its ten parts multiplies the one before by 1.05, which adds two decimal places.
