@@ -153,6 +153,27 @@ test "the example is only offered while the title is empty" with scenarios, test
   })
 }
 
+test "the example never replaces anything that the examiner has entered" with scenarios, test_tabs {
+  play(() => {
+    tab = examiner().open_tab("/new")
+    switch = "Show students each part's formula while they work"
+    match each("title", "setting", "shows_formulas", "givens", "parts") {
+      "title" => tab.type("Title", "Ratios")
+      "setting" => tab.type(css("textarea"), "A cake")
+      "shows_formulas" => tab.click(switch)
+      "givens" => tab.click("Add a starting number")
+      else => tab.click("Add a part")
+    }
+
+    if not tab.is_visible("Start from an example") { return }
+    expect tab.value("Title") == "" and tab.value(css("textarea")) == ""
+    expect tab.count(css(".given")) == 0 and tab.count(css(".part")) == 0
+    was_on = tab.is_checked(switch)
+    tab.click("Start from an example")
+    expect tab.is_checked(switch) == was_on and tab.value("Title") == "The school trip"
+  })
+}
+
 // ## Long answers
 
 // Each of its ten parts multiplies the one before by 1.05, which adds two decimal places.
