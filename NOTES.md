@@ -32,6 +32,7 @@ Exams:
 11. A closed exam never opens again, since its students have seen the answers.
 
 ## Other rules that a user would notice
+- Start from an example is only offered while the title, the scene, the starting numbers and the parts are all empty. It leaves the switch for showing formulas as it is.
 - A question has up to 12 starting numbers and 26 parts. A part is worth 1 to 20 marks.
 - Numbers are written as 12, -0.75 or 22/7, in up to 18 digits above and below the line. A comma or a mixed number is refused, since it could be read two ways.
 - For 10 ÷ 3 a student writes 10/3, and 3.33 is wrong. Any equal fraction counts, so 84/12 is as good as 7.

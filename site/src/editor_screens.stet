@@ -11,12 +11,20 @@ import ./worked_example { WorkedExample }
 view NewExamScreen() at "/new" in Shell {
   live example = await Server.drafts.example_question()
   var draft = Draft<Question>.blank()
+  live is_empty = @draft.title.text().is_empty()
+    and @draft.setting.text().is_empty()
+    and @draft.givens.is_empty()
+    and @draft.parts.is_empty()
+
+  fn start_from_example() {
+    @draft.set(Question { ..@example, shows_formulas: @draft.shows_formulas.value() == true })
+  }
 
   <title>"New exam"</title>
   <header>
     <h1>"New exam"</h1>
-    if @draft.givens.is_empty() and @draft.parts.is_empty() and @draft.setting.text().is_empty() {
-      <button on.click={@draft.set(@example)}>"Start from an example"</button>
+    if @is_empty {
+      <button on.click={start_from_example()}>"Start from an example"</button>
     }
   </header>
   <form
