@@ -3,14 +3,13 @@
 ## Open questions
 The brief leaves these open. Each says what the app does today. REVIEWS.md shows the harm that some of them can do, and the alternatives.
 
-- **Who closes the exam of an examiner who has been disabled or made a student?** Nobody. It stays open until its closing time, if it has one.
 
 ## Rules that always hold
 Who may see and do what:
 - A **visitor** can only join, sign in or reset a password.
 - A **student** sees the open exams and her own papers. Any student may sit any open exam, once.
 - An **examiner** writes, opens and closes their own exams, and sees those exams' papers. They can invite and disable students, and can't start a paper.
-- An **admin** is an examiner who also gives out roles. That doesn't show them anyone else's exams or papers.
+- An **admin** is an examiner who also gives out roles. That doesn't show them anyone else's exams or papers. They can close the open exams of someone who has been disabled or made a student.
 
 Marks:
 1. An answer earns all of its part's marks if it's the true value, or follows exactly from the student's own earlier answers. Anything else earns none, since there's no tolerance. Even an absurd slip or a deliberate 0 is followed.
@@ -27,7 +26,7 @@ Papers:
 
 Exams:
 
-9. Only its examiner changes an exam, apart from its closing on time, or sees it while it's a draft.
+9. Only its examiner changes an exam, or sees it while it's a draft. The only exceptions are its closing on time, and an admin's closing it once its examiner has been disabled or made a student. An admin can't close a working examiner's exam.
 10. Once an exam has been opened, its question never changes, and it's never deleted.
 11. A closed exam never opens again, since its students have seen the answers.
 
@@ -49,7 +48,8 @@ Exams:
 - Until the exam closes, a finished student sees only the question, her numbers, answers and reveals, each part's verdict and marks, her score, and a note that the working comes at closing. The rest then appears without a reload.
 - Until a paper is finished, its examiner sees only how far the student has got. They then see all of it at once.
 - An exam may have a closing time, which can be moved until it has passed.
-- An examiner who is made a student loses sight of their exams and those papers until they get the role back, and can't sit those exams. The exams stay as they were.
+- An examiner who is made a student loses sight of their exams and those papers until they get the role back, and can't sit those exams. The exams stay as they were, unless an admin closes them.
+- Under People, an admin sees how many open exams someone has who is disabled or has been made a student, and can close them all after confirming. Drafts stay as they are.
 - A student who is made an examiner keeps her papers at their addresses, but her first screen no longer lists them.
 - Anyone with an email address can make a student's account, so a student could rehearse on a second one. To stop that, turn off joining in share/joining.stet, and invite the class.
 - Examiners see students' email addresses. The CSV of results has the rows that match the table's search.
