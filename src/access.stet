@@ -2,6 +2,7 @@
 // test the user themselves.
 import calls
 import server/backend { Tx, User }
+import server/members { Member }
 import server/private_rows
 import ./paper { Paper }
 import ./roles { Role }
@@ -45,6 +46,36 @@ pub fn Caller.paper_to_mark(self, db: State, exam_id: Str, student_id: Str) -> P
   _ = @own_exam(db, exam_id)
   stored = db.papers.get((exam_id, student_id)) else fail calls.not_found("There's no such paper.")
   stored.read(private_rows.read_as(student_id)) else panic("a paper is under its student's id")
+}
+
+// ## Admins
+
+// Someone who is disabled or has been made a student can't close their own exams.
+fn Caller.may_close_for(self, person: Member) -> Bool {
+  @rank >= Role.admin.rank() and (person.disabled or person.role < Role.examiner.rank())
+}
+
+pub fn Caller.check_may_close_for(self, person: Member) {
+  if not @may_close_for(person) {
+    fail calls.forbidden(
+      "Only an admin can close someone else's exams, once they're disabled or a student."
+    )
+  }
+}
+
+// The ids of that person's open exams, if the caller may close them. This gives out no question.
+pub fn Caller.exams_to_close(self, db: State, person: Member) -> List<Text> {
+  claim every exam_id: Text {
+    result.has(exam_id)
+      == (@may_close_for(person)
+        and db.exams.row(exam_id) is some(exam)
+        and exam.examiner_id == person.id
+        and exam.stage is :open)
+  }
+
+  if not @may_close_for(person) { return [] }
+  ids = db.exams.all_with_key(it => it.examiner, person.id).keys()
+  ids.filter(exam_id => db.exams.get(exam_id)?.stage == :open)
 }
 
 // ## Students

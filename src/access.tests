@@ -148,6 +148,7 @@ test "a student can't tell that an examiner has a draft" with scenarios {
 
 // List what a lower role may use after `except`, so that a route that's added later is refused too.
 const only_for_admins = """
+  /_calls/closing/close_all_of
   /_calls/people/* except /_calls/people/list /_calls/people/invite /_calls/people/withdraw
   /_calls/people/set_disabled
   """
@@ -157,6 +158,11 @@ fn play_with_exams(scene: fn()) {
   play(() => {
     admin = signed_in("admin")
     for _ in 0..2 * access_test.names.size { _ = open_trip(admin) }
+
+    // This leaves an exam for an admin to close.
+    (former, former_id) = invited("former", :examiner)
+    _ = open_trip(former)
+    admin.send(Server.people.set_role(former_id, :student))
     scene()
   })
 }

@@ -1,14 +1,47 @@
 // Closing an exam, by hand or at a set time.
 import calls { Edit }
-import server/backend { Tx }
+import server/backend { Staff, Tx }
 import server/jobs
 import ./access { writer }
+import ./roles { Role }
 import ./state { database, Exam, State }
 
 export mutation close_now(edit db: State, edit tx: Tx, id: Text) {
   exam = writer(tx).own_exam(db, id)
   if exam.stage is :draft { fail calls.invalid("This exam hasn't been opened yet.") }
   db.exams.put(id, Exam { ..exam, stage: :closed })
+}
+
+// For an examiner who has been disabled or made a student.
+export mutation close_all_of(_: Staff, edit db: State, edit tx: Tx, examiner_id: Text) {
+  claim succeeds
+    == ((old tx).role >= Role.admin.rank()
+      and (old tx).members.get(examiner_id) is some(leaver)
+      and (leaver.disabled or leaver.role < Role.examiner.rank()))
+
+  claim if succeeds and (old tx).members.get(examiner_id) is some(leaver) {
+    every id: Text {
+      db.exams.row(id) == match (old db).exams.row(id) {
+        some(was) if was.examiner_id == leaver.id and was.stage is :open =>
+          some(Exam { ..was, stage: :closed })
+        unchanged => unchanged
+      }
+    }
+  }
+
+  person = tx.members.get(examiner_id) else fail calls.not_found("There's no such person.")
+  writer(tx).check_may_close_for(person)
+  ids = writer(tx).exams_to_close(db, person)
+  for done, id in ids {
+    invariant every key: Text {
+      db.exams.row(key) == match (old db).exams.row(key) {
+        some(was) if ids[..done].has(key) => some(Exam { ..was, stage: :closed })
+        unchanged => unchanged
+      }
+    }
+
+    _ = db.exams.update(id, exam => { exam.stage = :closed })
+  }
 }
 
 export mutation set_time(edit db: State, edit tx: Tx, id: Text, change: Edit<Moment?>) -> Moment? {

@@ -1,11 +1,15 @@
 import calls { Seen }
+import sim
+import tasks
 import test_tabs { css }
-import server/scenarios { becomes_true, kill, start, wait }
+import server/scenarios { TestClient, becomes_true, kill, start, wait }
 import ./example { school_trip }
-import ./account { joined }
+import ./account { joined, signed_in }
 import ./drafts { examiner }
 import ./exams { open_trip }
 import ./main { play }
+import ./my_papers
+import ./people { invited }
 import ./results
 import ./sitting { answering, refusal, sit }
 
@@ -69,5 +73,79 @@ test "a draft whose closing time has passed isn't opened, or closed" with scenar
     wait(2h)
     expect refusal(eve, Server.exams.open(id, Seen.of(school_trip)))
       .contains("closing time has passed")
+  })
+}
+
+// ## An examiner who has left
+
+fn leave(admin: TestClient, id: Str, how: Str) {
+  admin.send(
+    if how == "disabled" {
+      Server.people.set_disabled(id, true)
+    } else {
+      Server.people.set_role(id, :student)
+    }
+  )
+}
+
+test "an admin closes the exams of an examiner who is disabled or a student, and sees none of them"
+    with scenarios, test_tabs {
+  play(() => {
+    ((eve, eve_id), (ann, ann_id)) = (invited("eve", :examiner), invited("ann"))
+    (admin, fay) = (signed_in("admin"), examiner("fay"))
+    eve.send(Server.closing.close_now(open_trip(eve)))
+    (first, second, fays) = (open_trip(eve), open_trip(eve), open_trip(fay))
+    draft = eve.send(Server.drafts.create(school_trip))
+    sit(ann, first, "right")
+    sit(ann, second, "right right right right")
+    desk = ann.open_tab("/papers/{second}")
+
+    closing_hers = Server.closing.close_all_of(eve_id)
+    expect admin.send(closing_hers) fails e and e.kind is :forbidden
+    expect admin.send(Server.people.list()).all(person => person.exams_to_close == 0)
+
+    leave(admin, eve_id, each("disabled", "student"))
+    expect fay.send(closing_hers) fails e and e.kind is :forbidden
+    expect ann.send(closing_hers) fails e and e.kind is :forbidden
+    expect fay.send(Server.people.list()).all(person => person.exams_to_close == 0)
+
+    office = admin.open_tab("/people")
+    expect office.texts(css(".badge.warning")) == ["2 open exams"]
+    office.click("Change eve@example.com")
+    office.click("Close their open exams")
+    expect office.is_visible("Close eve's 2 open exams?")
+    office.click("Cancel")
+    expect ann.send(Server.my_papers.get(first)).inside is :unfinished(_)
+    office.click("Change eve@example.com")
+    office.click("Close their open exams")
+    office.click("Close exams")
+    expect office.count(css(".badge.warning")) == 0
+    expect not office.received_text().contains("The school trip")
+
+    expect becomes_true(15s, () => desk.count(css(".true-working")) == 4)
+    expect ann.send(Server.my_papers.get(first)).inside is :closed(report) and report.score == 2
+    expect fay.send(Server.exams.get(fays)).stage is :open
+    expect admin.send(Server.exams.get(first)) fails e and e.kind is :not_found
+    expect admin.send(Server.results.list(first)) fails e and e.kind is :not_found
+    expect admin.send(Server.results.marked_paper(first, ann_id)) fails e and e.kind is :not_found
+
+    admin.send(Server.people.set_disabled(eve_id, false))
+    admin.send(Server.people.set_role(eve_id, :examiner))
+    expect signed_in("eve").send(Server.drafts.get(draft)) == school_trip
+  })
+}
+
+test "a closing that races an examiner's return counts just if the admin is told so" (_: sim.Seed)
+    with scenarios {
+  play(() => {
+    ((eve, eve_id), admin) = (invited("eve", :examiner), signed_in("admin"))
+    id = open_trip(eve)
+    leave(admin, eve_id, "student")
+    racing = [Server.closing.close_all_of(eve_id), Server.people.set_role(eve_id, :examiner)]
+    statuses =
+      simulate(only: [], () => tasks.map_index(2, at => admin.post_call(racing[at]).status()))
+    is_closed = eve.send(Server.exams.get(id)).stage is :closed
+    expect statuses == [if is_closed { 200 } else { 403 }, 200]
+    expect admin.send(racing[0]) fails e and e.kind is :forbidden
   })
 }

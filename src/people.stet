@@ -5,9 +5,10 @@
 // Nothing here sets a password or an address, since whoever can do that can sign in as anyone, and
 // read what's private to them. People choose their own passwords, by a link that's mailed to them.
 import fields
-import server/backend { After, Staff, Tx }
+import server/backend { After, Staff, Tx, User }
 import server/members
 import server/password_reset
+import ./access { reader }
 import ./account
 import ./account { UserName }
 import ./account_mail
@@ -35,6 +36,7 @@ pub data Person {
   is_invited: Bool,
   is_disabled: Bool,
   may_change: Bool,
+  exams_to_close: Int,  // Only an admin is told, and only of someone who can't close their own.
 }
 
 pub Person is fields.Fields
@@ -49,6 +51,7 @@ export query list(staff: Staff) -> List<Person> {
     is_disabled: member.disabled,
     may_change: member.role < staff.role
       or (member.role == staff.role and staff.role >= Role.admin.rank() and member.id != staff.id),
+    exams_to_close: reader(User.of_staff(staff)).exams_to_close(database.state(), member).size,
   })
 }
 

@@ -15,6 +15,20 @@ fn is_closing_on_time(old_exam: Exam?, new_exam: Exam?, now: Moment) -> Bool {
   was.stage is :open and not was.is_open_at(now) and new_exam == Exam { ..was, stage: :closed }
 }
 
+fn is_closing_for_leaver(
+  old_exam: Exam?,
+  new_exam: Exam?,
+  rank: Int,
+  people: members.Members,
+) -> Bool {
+  was = old_exam else return false
+  examiner = people.get(was.examiner_id) else return false
+  rank >= Role.admin.rank()
+    and (examiner.disabled or examiner.role < Role.examiner.rank())
+    and was.stage is :open
+    and new_exam == Exam { ..was, stage: :closed }
+}
+
 fn is_ready_if_opening(old_exam: Exam?, new_exam: Exam?) -> Bool {
   exam = new_exam else return true
   is_opening = (old_exam?.stage else :draft) is :draft and exam.stage is not :draft

@@ -109,7 +109,9 @@ pub State is saved_state.Stored {
     )
 
     own_exams = exams.all_changes(before.exams, (_, was, exam) => {
-      is_by_its_examiner(was, exam, tx.user_id, tx.role) or is_closing_on_time(was, exam, tx.now)
+      is_by_its_examiner(was, exam, tx.user_id, tx.role)
+        or is_closing_on_time(was, exam, tx.now)
+        or is_closing_for_leaver(was, exam, tx.role, tx.members)
     })
 
     kept_own_exams = tx.keeps_rule("only its examiner changes an exam", own_exams)

@@ -67,6 +67,50 @@ test "the server may close an exam that's due, and do nothing else to it" {
   expect not server_may_edit(each("draft", "open"), exam => { exam.stage = :closed })
 }
 
+// Whether `caller` may make this change to the exam of someone who has `role`.
+fn may_edit_for(
+  role: Role,
+  is_disabled: Bool,
+  caller: Role,
+  id: Str,
+  change: fn(edit Exam),
+) -> Bool {
+  var tx = saved_state.fake_tx("fay", Moment.epoch(), caller.rank())
+  added = members.add_account(edit tx, "eve@example.com", members.no_password(), database)
+  eve_id = copy added.to_member().id
+  members.set_role(edit tx, eve_id, role.rank(), members.allowed_by_app(), database)
+  if is_disabled {
+    members.disable(edit tx, eve_id, members.allowed_by_app(), database)
+  }
+
+  var before = sample_state()
+  _ = before.exams.update(id, exam => { exam.examiner_id = eve_id })
+  var after = copy before
+  _ = after.exams.update(id, exam => change(edit exam))
+  saved_state.run_rules(before, after, edit tx)
+  tx.broken_rule is none
+}
+
+test "an admin may close an exam whose examiner has left, and do nothing else to it" {
+  (role, is_disabled) = each((Role.examiner, true), (Role.admin, true), (Role.student, false))
+  expect may_edit_for(role, is_disabled, :admin, "open", exam => { exam.stage = :closed })
+  expect not may_edit_for(role, is_disabled, :examiner, "open", exam => { exam.stage = :closed })
+  expect not may_edit_for(role, is_disabled, :admin, "draft", exam => { exam.stage = :closed })
+  expect not may_edit_for(role, is_disabled, :admin, "open", exam => {
+    (exam.stage, exam.examiner_id) = (:closed, "fay")
+  })
+
+  expect not may_edit_for(role, is_disabled, :admin, "open", exam => {
+    exam.closes_at = Moment.epoch() + 1h
+  })
+}
+
+test "an admin can't close a working examiner's exam" {
+  expect not may_edit_for(each(:examiner, :admin), false, :admin, "open", exam => {
+    exam.stage = :closed
+  })
+}
+
 test "an exam is only opened once it's ready" {
   expect eve_may_edit("draft", exam => { exam.stage = :open })
   expect eve_may_edit("draft", exam => { exam.question.parts[3].id = 1 })

@@ -56,7 +56,9 @@ view Instructions(id: Str) {
         <Icon name={icons.corner_down_right}/>
         <div>
           "A slip usually costs you only once"
-          <small>"An answer that follows exactly from your earlier ones earns full marks. But if your own answers leave a part impossible to work out or write, only its true value earns the marks."</small>
+          <small>
+            "An answer that follows exactly from your earlier ones earns full marks. But if your own answers leave a part impossible to work out or write, only its true value earns the marks."
+          </small>
         </div>
       </li>
       <li>

@@ -1,9 +1,11 @@
 // The examiners' list of accounts. For a student the query is refused, and she gets the error page.
 import icons { Icon }
 import extra/data_table { DataTable }
+import widgets/dialog
 import widgets/menus
 import widgets/toasts
 import ../../src/account
+import ../../src/closing
 import ../../src/people { Person }
 import ../../src/roles { Role }
 import ./layout { Field, Shell }
@@ -43,9 +45,24 @@ view PersonName(person: Person) {
   "{person.name} "
   if person.is_invited { <span class="badge">"Invited"</span> }
   if person.is_disabled { <span class="badge danger">"Disabled"</span> }
+  if person.exams_to_close > 0 {
+    " " <span class="badge warning">{open_exams_text(person)}</span>
+  }
+}
+
+fn open_exams_text(person: Person) -> Text {
+  person.exams_to_close.with_noun("open exam", "open exams")
 }
 
 view PersonMenu(person: Person, is_admin: Bool) {
+  fn close_exams() {
+    title = "Close {person.name}'s {open_exams_text(person)}?"
+    detail = "Unfinished papers will be marked as they stand, and students will see the working. A closed exam can't be opened again."
+    if await dialog.confirm(title, detail, accept: "Close exams", is_destructive: true) {
+      await Server.closing.close_all_of(person.id)
+    }
+  }
+
   <menus.Menu class="ghost icon small" aria-label="Change {person.email}">
     view label() { <Icon name={icons.ellipsis}/> }
     for role in Role.all.filter(it => is_admin and it != person.role) key role {
@@ -56,6 +73,9 @@ view PersonMenu(person: Person, is_admin: Bool) {
     <menus.MenuItem on.click={await Server.people.set_disabled(person.id, not person.is_disabled)}>
       if person.is_disabled { "Enable" } else { "Disable" }
     </menus.MenuItem>
+    if person.exams_to_close > 0 {
+      <menus.MenuItem on.click={await close_exams()}>"Close their open exams"</menus.MenuItem>
+    }
     if person.is_invited {
       <menus.MenuItem on.click={await Server.people.withdraw(person.id)}>
         "Withdraw invitation"

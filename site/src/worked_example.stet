@@ -16,6 +16,7 @@ pub view WorkedExample(question: Question?, is_draft: Bool = true) {
   } else {
     []
   }
+
   live warning: Text? = if is_draft and question is some(draft) and @problems.is_empty() {
     readiness.long_answer_warning(draft, 0)
   } else {
