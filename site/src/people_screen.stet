@@ -42,7 +42,7 @@ view PeopleScreen() at "/people" in Shell {
 }
 
 view PersonName(person: Person) {
-  "{person.name} "
+  <span>"{person.name} "</span>
   if person.is_invited { <span class="badge">"Invited"</span> }
   if person.is_disabled { <span class="badge danger">"Disabled"</span> }
   if person.exams_to_close > 0 {
