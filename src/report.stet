@@ -3,8 +3,10 @@
 import ../share/fraction { Fraction }
 import ../share/question { Part, Question }
 import ../share/working { StartingNumber }
+import ./marked_sheet { MarkedSheet }
 import ./marking { Verdict }
 import ./paper { Paper }
+import ./sheet { Sheet }
 
 pub data Report {
   setting: Text,
@@ -72,7 +74,10 @@ pub fn can_always_report(question: Question, paper: Paper) -> Bool {
   claim never panics except ["deep recursion"]
   claim result
 
+  shown = Sheet(question, paper.numbers, paper.entries)
+  marked = MarkedSheet(shown, marking.verdicts(question, paper))
   Report(question, paper).parts.size == question.parts.size
+    and marked.marks.size == question.parts.size
 }
 
 fn marked_part(question: Question, paper: Paper, at: Size) -> MarkedPart {

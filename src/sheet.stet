@@ -1,6 +1,6 @@
 // A paper with no marks, as its student sees it while she works.
 import ../share/fraction { Fraction }
-import ../share/question { Part, Question, Rounding }
+import ../share/question { Marks, Part, Question, Rounding }
 import ../share/working { StartingNumber }
 import ./paper { Entry }
 
@@ -11,7 +11,7 @@ pub type Progress = answered(Fraction) | revealed(Fraction) | next | later
 pub data SheetPart {
   prompt: Text,
   unit: Text,
-  marks: Int,
+  marks: Marks,
   rounding: Rounding,
   formula: Text?,
   progress: Progress,

@@ -15,7 +15,7 @@ from concurrent.futures import ThreadPoolExecutor
 from fractions import Fraction
 from pathlib import Path
 
-CLASS_SIZE, GIVENS, PARTS = 30, 12, 26
+CLASS_SIZE, GIVENS, PARTS, MAX_SETS = 30, 12, 26, 2000
 PASSWORD = "a-long-password"
 LOG = Path("server.log")
 OPERATIONS = {
@@ -113,6 +113,15 @@ def run_exam():
     expected = {name: score for name, (_, score) in zip(students, sat)}
     given = {row["student"]: row["score"] for row in examiner.call("results/list", id=exam_id)}
     assert given == expected, (given, expected)
+    assert examiner.call("exams/get", id=exam_id)["sets_left"] == MAX_SETS - CLASS_SIZE
+
+    def scores_shown(stage):
+        papers = {name: student.call("my_papers/get", id=exam_id) for name, student in students.items()}
+        return {name: paper["inside"][stage]["score"] for name, paper in papers.items()}
+
+    assert scores_shown("finished") == expected
+    examiner.call("closing/close_now", id=exam_id)
+    assert scores_shown("closed") == expected
 
 
 settings = {"ADMIN_EMAIL": "admin@example.com", "ADMIN_PASSWORD": PASSWORD, "SMTP": "log"}
