@@ -1,8 +1,11 @@
 # Notes
 
 ## Open questions
-The brief leaves these open. Each says what the app does today. REVIEWS.md shows the harm that some of them can do, and the alternatives.
+Each says what the app does today.
 
+- **What can an examiner do for a student who finds no set left?** Only open a copy with wider ranges, since an open exam can't be changed. Closing either exam shows its students the working, so the two should close together. Nothing warns of that.
+- **May extra accounts use up an exam's sets?** They can, since anyone may join and every Start takes a set. With 30 sets, a few extra accounts lock out the last of a class. Turning off joining stops that.
+- **Does a refused Start break rule 8?** It's taken not to. It tells her only that the sets have run out, though how many sets work can depend on a hidden formula.
 
 ## Rules that always hold
 Who may see and do what:
@@ -21,7 +24,7 @@ Papers:
 4. Students never see one another's papers.
 5. Only its student writes on a paper, and only while the exam is open.
 6. Parts are done in order, and there's no going back. An answer or a reveal is never changed or taken back, and nor is a finished paper.
-7. Every student gets a blank paper with personal starting numbers, and no student is dealt numbers that a classmate has. They're within their ranges, they never change, and every part can be worked out with them. Different numbers may happen to give the same answers.
+7. Every student gets a blank paper with personal starting numbers, which are within their ranges, never change, and let every part be worked out. No student is dealt numbers that a classmate has. Different numbers may happen to give the same answers.
 8. While an exam is open, a student learns nothing of a hidden formula or an unrevealed true value, beyond what she can work out from her own paper and, once she has finished, its verdicts. Until she has finished, she isn't even told whether an answer was right.
 
 Exams:
@@ -31,13 +34,14 @@ Exams:
 11. A closed exam never opens again, since its students have seen the answers.
 
 ## Other rules that a user would notice
-- Start from an example is only offered while the title, the scene, the starting numbers and the parts are all empty. It leaves the switch for showing formulas as it is.
 - A question has up to 12 starting numbers and 26 parts. A part is worth 1 to 20 marks.
+- Start from an example is only offered while the title, the scene, the starting numbers and the parts are all empty. It leaves the switch for showing formulas as it is.
 - Numbers are written as 12, -0.75 or 22/7, in up to 18 digits above and below the line. A comma or a mixed number is refused, since it could be read two ways.
 - For 10 ÷ 3 a student writes 10/3, and 3.33 is wrong. Any equal fraction counts, so 84/12 is as good as 7.
 - An examiner may ask for a part to be rounded. The rounded number is then that part's value, and later parts go on from it.
 - Rounding takes a half away from zero. An answer with more decimal places than the part asks for is handed back unmarked, to be rounded.
 - An exam can't be opened until its ranges give 30 different sets of starting numbers that work. A set doesn't work if a part divides by zero, or its true value needs over 18 digits, even before it's rounded.
+- An opened exam's mark scheme has its worked example, with no warnings.
 - A draft's screen says about how many students there's room for, and an open exam's says exactly how many sets are left.
 - When no set is left, Start is refused, and she's told to ask her examiner. Papers that shared a set before this was refused keep their numbers.
 - An exam can't be opened if a starting number can take several values and no part uses it. One that was opened before this was refused stays open.

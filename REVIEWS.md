@@ -13,6 +13,8 @@ I read the code and its claims, and tried the built server by direct calls and i
 - **Now.** It's fixed, and proved not to happen. On 3,000 random answers with long working, the marks agree with Python's fractions, where 1,221 didn't before.
 
 ### For the owner to decide
+The owner has since settled all eight, and NOTES.md has today's rules.
+
 I tried each of these. The brief doesn't settle them, and each could hurt someone.
 
 1. **A class that's larger than its sets shares numbers, and nobody is told.** With 30 sets, the 31st student got the first one's numbers. She handed in blank, and read his true values while he was still working. The search also misses sets: of 1,000 it found about 860. The app could refuse the late student, ask for the class's size on opening, or warn the examiner.
