@@ -131,7 +131,6 @@ proof fn only_choice_is_lowest(given: Given, number: Fraction) {
   claim if is_in_range(given, number) { number == given.lowest }
 
   if not is_in_range(given, number) or number == given.lowest { return }
-  zero = fraction.whole(0)
   width = Operation.subtract.apply(given.highest, given.lowest) else return
   prove Operation.add.gives(given.lowest, width, given.highest)
   prove not number.is_at_most(given.lowest)
@@ -144,18 +143,12 @@ proof fn only_choice_is_lowest(given: Given, number: Fraction) {
   most = Operation.divide.apply(width, given.step) else return
   steps = Operation.divide.apply(rise, given.step) else return
   prove Operation.add.gives(given.lowest, rise, number)
-  prove Operation.multiply.gives(given.step, most, width)
   prove Operation.multiply.gives(given.step, steps, rise)
-  if steps.numerator <= 0 {
-    fraction.multiplying_keeps_order(given.step, steps, zero, rise, zero)
-    fraction.adding_keeps_order(given.lowest, rise, zero, number, given.lowest)
-  } else {
+  if steps.numerator > 0 {
     // A whole step would pass the highest.
     fraction.multiplying_keeps_order(given.step, most, steps, width, rise)
     fraction.adding_keeps_order(given.lowest, width, rise, given.highest, number)
     prove number.equals(given.highest)
-    prove rise == width
-    prove steps == most
   }
 }
 
