@@ -3,16 +3,16 @@
 ## Open questions
 Each says what the app does today.
 
-- **What can an examiner do for a student who finds no set left?** Only open a copy with wider ranges, since an open exam can't be changed. Closing either exam shows its students the working, so the two should close together. Nothing warns of that.
-- **May extra accounts use up an exam's sets?** They can, since anyone may join and every Start takes a set. With 30 sets, a few extra accounts lock out the last of a class. Turning off joining stops that.
-- **Does a refused Start break rule 8?** It's taken not to. It tells her only that the sets have run out, though how many sets work can depend on a hidden formula.
+- **Which name does a closed exam show once its class is renamed?** The one that the class had when the exam closed, as with its list. The exam stays in the class's mark book.
+- **Has someone who is invited, and hasn't accepted, an account?** Their class shows them as having none yet, until they choose a password.
+- **Should a draft's warning about sets be exact?** It goes by the draft's estimate, and opening counts again with the exam's own draws. So a class that only just fits a wide range may be refused with no warning, or the other way round.
 
 ## Rules that always hold
 Who may see and do what:
 - A **visitor** can only join, sign in or reset a password.
-- A **student** sees the open exams and her own papers. Any student may sit any open exam, once.
-- An **examiner** writes, opens and closes their own exams, and sees those exams' papers. They can invite and disable students, and can't start a paper.
-- An **admin** is an examiner who also gives out roles. That doesn't show them anyone else's exams or papers. They can close the open exams of someone who has been disabled or made a student.
+- A **student** sees her own papers, and the open exams that are for Everyone or for a class that she's in. She may sit each of those once.
+- An **examiner** writes, opens and closes their own exams, and sees those exams' papers. They keep their own classes. They can invite and disable students, and can't start a paper.
+- An **admin** is an examiner who also gives out roles. That doesn't show them anyone else's exams, papers or classes. They can close the open exams of someone who has been disabled or made a student.
 
 Marks:
 1. An answer earns all of its part's marks if it's the true value, or follows exactly from the student's own earlier answers. Anything else earns none, since there's no tolerance. Even an absurd slip or a deliberate 0 is followed.
@@ -25,13 +25,21 @@ Papers:
 5. Only its student writes on a paper, and only while the exam is open.
 6. Parts are done in order, and there's no going back. An answer or a reveal is never changed or taken back, and nor is a finished paper.
 7. Every student gets a blank paper with personal starting numbers, which are within their ranges, never change, and let every part be worked out. No student is dealt numbers that a classmate has. Different numbers may happen to give the same answers.
-8. While an exam is open, a student learns nothing of a hidden formula or an unrevealed true value, beyond what she can work out from her own paper and, once she has finished, its verdicts. Until she has finished, she isn't even told whether an answer was right.
+8. While an exam is open, a student learns nothing of a hidden formula or an unrevealed true value, beyond what she can work out from her own paper and, once she has finished, its verdicts. Until she has finished, she isn't even told whether an answer was right. A refused Start doesn't break this rule. It tells her only that the sets have run out, though how many sets work can depend on a hidden formula.
 
 Exams:
 
 9. Only its examiner changes an exam, or sees it while it's a draft. The only exceptions are its closing on time, and an admin's closing it once its examiner has been disabled or made a student. An admin can't close a working examiner's exam.
-10. Once an exam has been opened, its question never changes, and it's never deleted.
+10. Once an exam has been opened, its question and who it's set for never change, and it's never deleted.
 11. A closed exam never opens again, since its students have seen the answers.
+
+Classes:
+
+12. Only its examiner sees a class's members, changes it, or sets an exam for it. A student never learns who else is in a class.
+13. Only a member of its class is dealt a paper for a class's exam. To anyone else but its examiner, its address and every call answer as for an exam that doesn't exist. But a student who has started keeps her paper, may finish it and stays in the results, even if she's removed.
+14. A member is never refused for want of a set. So an exam doesn't open with fewer sets than its class has members, and a paste is refused if it would leave an open exam without a set for each member who has no paper. A dealt set never comes back, and a member who is disabled or has no account counts until removed.
+15. However an exam closes, it keeps its class's list as it stood then. Later changes to the class, even deleting it, don't alter who is in its results or who can see it.
+16. A class isn't deleted while a draft or an open exam is set for it.
 
 ## Other rules that a user would notice
 - A question has up to 12 starting numbers and 26 parts. A part is worth 1 to 20 marks.
@@ -43,7 +51,8 @@ Exams:
 - An exam can't be opened until its ranges give 30 different sets of starting numbers that work. A set doesn't work if a part divides by zero, or its true value needs over 18 digits, even before it's rounded.
 - An opened exam's mark scheme has its worked example, with no warnings.
 - A draft's screen says about how many students there's room for, and an open exam's says exactly how many sets are left.
-- When no set is left, Start is refused, and she's told to ask her examiner. Papers that shared a set before this was refused keep their numbers.
+- When an exam for Everyone has no set left, Start is refused, and she's told to ask her examiner. Papers that shared a set before this was refused keep their numbers.
+- Extra accounts can use up the sets of an exam for Everyone. The only help is then to open a copy with wider ranges.
 - An exam can't be opened if a starting number can take several values and no part uses it. One that was opened before this was refused stays open.
 - Nor can it be opened if two of its starting numbers or parts have the same id, which takes a direct call. In an exam that was opened before this was refused, such an id means the first starting number that has it, or else the first part.
 - Once a question is otherwise ready, the editor and a draft's screen warn of each unrounded part whose true value, in any of 30 sets, isn't a decimal of at most 10 digits, not counting a 0 before the point. The exam may still open. The hint at every unrounded part asks for a fraction if the decimal is too long.
@@ -55,5 +64,14 @@ Exams:
 - An examiner who is made a student loses sight of their exams and those papers until they get the role back, and can't sit those exams. The exams stay as they were, unless an admin closes them.
 - Under People, an admin sees how many open exams someone has who is disabled or has been made a student, and can close them all after confirming. Drafts stay as they are.
 - A student who is made an examiner keeps her papers at their addresses, but her first screen no longer lists them.
-- Anyone with an email address can make a student's account, so a student could rehearse on a second one. To stop that, turn off joining in share/joining.stet, and invite the class.
-- Examiners see students' email addresses. The CSV of results has the rows that match the table's search.
+- Anyone with an email address can make a student's account, so a student could rehearse an exam for Everyone on a second one. To stop that, set it for a class, or turn off joining in share/joining.stet.
+- Examiners see students' email addresses. A CSV has the rows that match its table's search.
+- A class's name has up to 100 characters, isn't blank, and is unique among its examiner's, ignoring case and surrounding spaces. A class has up to 500 members, and a student may be in several.
+- Members are pasted as email addresses, separated by new lines, commas or semicolons, and removed singly. Case, surrounding spaces and repeats are ignored. A paste is taken whole or refused whole, naming whatever isn't an address, or each exam that would be short of sets.
+- An address needn't have an account. The class shows that, and whoever joins with it is a member.
+- A draft is set for one of its examiner's classes or for Everyone, and a new one is for Everyone. A copy keeps its class, if that still exists. Exam lists show the class's name.
+- The confirmation for opening names who the exam is for, and opening is refused if that has changed since. An exam doesn't open for an empty class. A draft warns of that, and of having fewer sets than members.
+- Changes to a class apply to its open exams without a reload. From its closing time on, an exam counts as closed.
+- An examiner whose address is in a class counts as a member, and still can't sit its exams.
+- The results and their CSV have a row for each member with no paper, saying Not started, or Absent once the exam has closed. The class's figures count them separately, and leave them out of the average.
+- A class's mark book, also as CSV, has a row for each current member, and a column for each of its closed exams in the order they were created. A cell has her score or Absent, or is blank if she isn't in that exam's results. Her total is out of the marks of the exams that she sat, and is blank if she sat none.
