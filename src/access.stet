@@ -6,7 +6,7 @@ import server/members { Member }
 import server/private_rows
 import ./paper { Paper }
 import ./roles { Role }
-import ./state { Exam, State }
+import ./state { Class, Exam, State }
 
 // Who is asking. Only this module can make one, so an export can't ask as someone else.
 pub check Caller { pub readonly id: Text, rank: Int }
@@ -46,6 +46,18 @@ pub fn Caller.paper_to_mark(self, db: State, exam_id: Str, student_id: Str) -> P
   _ = @own_exam(db, exam_id)
   stored = db.papers.get((exam_id, student_id)) else fail calls.not_found("There's no such paper.")
   stored.read(private_rows.read_as(student_id)) else panic("a paper is under its student's id")
+}
+
+// An examiner's classes with their ids, the oldest first.
+pub fn Caller.own_classes(self, db: State) -> List<(Text, Class)> {
+  @check_examiner()
+  db.classes.all_with_key(it => it.examiner, @id).to_list()
+}
+
+pub fn Caller.own_class(self, db: State, class_id: Str) -> Class {
+  @check_examiner()
+  if db.classes.get(class_id) is some(class) and class.examiner_id == @id { return class }
+  fail calls.not_found("You have no such class. It may have been deleted.")
 }
 
 // ## Admins

@@ -85,6 +85,14 @@ fn reveals_true_values(old_paper: Paper?, new_paper: Paper?) -> Bool {
   }
 }
 
+// ## Classes
+
+fn is_by_its_keeper(was: Class?, class: Class?, user_id: Str, rank: Int) -> Bool {
+  rank >= Role.examiner.rank()
+    and (was?.examiner_id else user_id) == user_id
+    and (class?.examiner_id else user_id) == user_id
+}
+
 // ## Personal numbers
 // These are only proved, since testing them would mean dealing again and reading the whole class.
 

@@ -176,8 +176,9 @@ spec fn adds_entry(before: State, after: State, id: Str, student_id: Str, entry:
 }
 
 spec fn changes_only_paper(before: State, after: State, id: Str, student_id: Str) -> Bool {
-  State { names, exams, papers } = after
+  State { names, exams, papers, classes } = after
   identical(names, before.names)
     and identical(exams, before.exams)
+    and identical(classes, before.classes)
     and papers.differs_only_at(before.papers, (id, student_id))
 }

@@ -2,6 +2,7 @@
 // synced to a log on disk before the reply is sent.
 part rules
 
+import unicode
 import server/members
 import server/private_rows { Private }
 import server/saved_state
@@ -15,6 +16,20 @@ import ./roles { Role }
 // A form shows the message that follows each `where`.
 pub type UserName = Text
   where not it.is_blank() and it.char_count() <= 100, "Enter a name of up to 100 characters."
+
+pub type ClassName = Text
+  where not it.is_blank() and it.char_count() <= 100, "Enter a name of up to 100 characters."
+
+pub data Class { examiner_id: Text, name: ClassName }
+
+pub data ClassIndexes { examiner: store.Index<Text>, name: store.Index<(Text, Text)> }
+
+pub ClassIndexes is store.Indexes<Text, Class> {
+  fn add_keys(edit self, _id: Text, class: Class) {
+    @examiner.add(class.examiner_id)
+    @name.add_unique((class.examiner_id, unicode.name_key(class.name)))
+  }
+}
 
 pub type Stage = draft | open | closed
 
@@ -69,6 +84,8 @@ pub type State {
   // By exam id and student id, so a student can't have two papers for one exam.
   pub papers: store.Table<(Text, Text), Private<Paper>, store.InMemory, PaperIndexes> =
     store.Table(),
+
+  pub classes: store.Table<Text, Class, store.InMemory, ClassIndexes> = store.Table(),  // by id
 }
 
 pub State is store.Tables
@@ -100,7 +117,7 @@ pub State is saved_state.Stored {
   // This runs after every change, whichever mutation, job or sign-up made it. If a rule is broken,
   // nothing is saved.
   fn rules(before: State, after: State, edit tx: saved_state.Tx) {
-    State { names, exams, papers } = after
+    State { names, exams, papers, classes } = after
 
     only_own_name = names.all_changes(before.names, (member_id, _, _) => member_id == tx.user_id)
     tx.guard_rule(
@@ -175,6 +192,13 @@ pub State is saved_state.Stored {
     )
     kept_honest = tx.keeps_rule("a reveal holds its part's true value", honest)
     proved require kept_honest
+
+    own_classes = classes.all_changes(before.classes, (_, was, class) => {
+      is_by_its_keeper(was, class, tx.user_id, tx.role)
+    })
+
+    kept_own_classes = tx.keeps_rule("only its examiner changes a class", own_classes)
+    proved require kept_own_classes
 
     if not tx.skips_proof {
       proved require if before.is_dealt_in_order() { after.is_dealt_in_order() }

@@ -23,6 +23,8 @@ fn sample_state() -> State {
 
   db.exams.insert("overdue", overdue)
 
+  db.classes.insert("9A", Class { examiner_id: "eve", name: "9A" })
+
   write(edit db, "ann", paper_with("410 ?"))
   write(edit db, "cy", Paper { ..paper_with("400"), is_handed_in: true })
   db
@@ -194,4 +196,14 @@ test "a reveal holds its part's true value" {
   expect may_write("ann", written)
   written.entries[2].value = number(each("560", "700", "11"))
   expect not may_write("ann", written)
+}
+
+// ## Classes
+
+test "only its examiner changes a class" {
+  expect is_allowed("eve", :examiner, db => db.classes.remove("9A"))
+  expect not is_allowed("eve", :student, db => db.classes.remove("9A"))
+  expect not is_allowed("fay", :admin, db => db.classes.remove("9A"))
+  fays = Class { examiner_id: "fay", name: "9A" }
+  expect not is_allowed(each("eve", "fay"), :examiner, db => db.classes.put("9A", fays))
 }

@@ -4,6 +4,8 @@ import calls { CallError }
 import site
 import ./layout { Layout }
 import ./account_screen
+import ./class_list
+import ./class_screen
 import ./editor_screens
 import ./exam_screen
 import ./home_screen

@@ -36,10 +36,13 @@ pub view Shell(children: view()) in Layout {
     <header>
       <a class="brand" href="/"><Icon name={icons.corner_down_right}/>"Follow-Through"</a>
       <nav>
-        <a href="/" aria-current={if @section is not ("people" | "account") { "page" }}>
+        <a href="/" aria-current={if @section is not ("classes" | "people" | "account") { "page" }}>
           <Icon name={icons.files}/>"Exams"
         </a>
         if @me.is_examiner {
+          <a href="/classes" aria-current={if @section == "classes" { "page" }}>
+            <Icon name={icons.graduation_cap}/>"Classes"
+          </a>
           <a href="/people" aria-current={if @section == "people" { "page" }}>
             <Icon name={icons.users}/>"People"
           </a>

@@ -1,0 +1,58 @@
+// An examiner's own classes.
+import calls { Edit, Seen }
+import fields
+import unicode
+import server/backend { Tx, User }
+import ./access { reader, writer }
+import ./state { Class, State }
+
+pub type ClassName = state.ClassName
+
+pub data ListedClass { key id: Text, name: ClassName }
+
+pub ListedClass is fields.Fields
+
+fn listed(id: Str, class: Class) -> ListedClass { ListedClass { id, name: class.name } }
+
+export query mine(user: User, db: State) -> List<ListedClass> {
+  reader(user).own_classes(db).map(((id, class)) => listed(id, class))
+}
+
+export query get(user: User, db: State, id: Text) -> ListedClass {
+  listed(id, reader(user).own_class(db, id))
+}
+
+export mutation create(edit db: State, edit tx: Tx, name: ClassName) -> Text {
+  writer(tx).check_examiner()
+  id = tx.new_id()
+  class = Class { examiner_id: tx.user_id, name }
+  check_name_is_free(db, id, class)
+  db.classes.insert(id, class)
+  id
+}
+
+export mutation rename(
+  edit db: State,
+  edit tx: Tx,
+  id: Text,
+  change: Edit<ClassName>,
+) -> ClassName {
+  var class = writer(tx).own_class(db, id)
+  class.name = change.over(class.name)
+  check_name_is_free(db, id, class)
+  db.classes.put(id, class)
+  class.name
+}
+
+fn check_name_is_free(db: State, id: Str, class: Class) {
+  name_key = (class.examiner_id, unicode.name_key(class.name))
+  if db.classes.find(it => it.name, name_key) is some((other_id, other)) and other_id != id {
+    fail calls.invalid("You already have a class called {other.name}.")
+  }
+}
+
+export mutation delete(edit db: State, edit tx: Tx, seen: Seen<ListedClass>) {
+  id = seen.value.id
+  seen.check_unchanged(listed(id, writer(tx).own_class(db, id)))
+  db.classes.remove(id)
+}
