@@ -4,15 +4,18 @@ import fields
 import unicode
 import server/backend { Tx, User }
 import ./access { reader, writer }
-import ./state { Class, State }
+import ./addresses
+import ./state { Class, max_members, State }
 
 pub type ClassName = state.ClassName
 
-pub data ListedClass { key id: Text, name: ClassName }
+pub data ListedClass { key id: Text, name: ClassName, size: Int }
 
 pub ListedClass is fields.Fields
 
-fn listed(id: Str, class: Class) -> ListedClass { ListedClass { id, name: class.name } }
+fn listed(id: Str, class: Class) -> ListedClass {
+  ListedClass { id, name: class.name, size: class.members.size }
+}
 
 export query mine(user: User, db: State) -> List<ListedClass> {
   reader(user).own_classes(db).map(((id, class)) => listed(id, class))
@@ -55,4 +58,33 @@ export mutation delete(edit db: State, edit tx: Tx, seen: Seen<ListedClass>) {
   id = seen.value.id
   seen.check_unchanged(listed(id, writer(tx).own_class(db, id)))
   db.classes.remove(id)
+}
+
+// ## Members
+
+pub data Member { email: Text }
+
+pub Member is fields.Fields
+
+export query members(user: User, db: State, id: Text) -> List<Member> {
+  reader(user).own_class(db, id).members.map(email => Member { email })
+}
+
+export mutation add_members(edit db: State, edit tx: Tx, id: Text, pasted: Text) {
+  class = writer(tx).own_class(db, id)
+  var everyone = (class.members + addresses.read_pasted(pasted)).sorted()
+  everyone.dedup()
+  if everyone.size > max_members {
+    fail calls.invalid(
+      "Nobody was added, since that would make {everyone.size} members. A class has up to {max_members}."
+    )
+  }
+
+  db.classes.put(id, Class { ..class, members: everyone })
+}
+
+export mutation remove_member(edit db: State, edit tx: Tx, id: Text, email: Text) {
+  class = writer(tx).own_class(db, id)
+  leaver = addresses.key_of(email)
+  db.classes.put(id, Class { ..class, members: class.members.filter(it => it != leaver) })
 }

@@ -1,11 +1,31 @@
+import calls { ExportCall }
 import test_tabs { css }
 import server/scenarios { TestClient }
 import ./account { joined }
 import ./drafts { examiner }
 import ./main { play }
 import ./people { invited }
+import ./sitting { refusal }
 
-pub fn deleting(owner: TestClient, id: Str) -> calls.ExportCall<()> {
+// Creates 9A with these members, such as "ann bo", and returns its id.
+pub fn class_of(owner: TestClient, names: Str, name: Str = "9A") -> Text {
+  id = owner.send(Server.classes.create(name))
+  owner.send(adding(id, names))
+  id
+}
+
+// Gives "s0 s1 s2" for 3.
+pub fn numbered(count: Size) -> Text { List.filled_by(count, at => "s{at}").join(" ") }
+
+pub fn adding(id: Str, names: Str) -> ExportCall<()> {
+  Server.classes.add_members(id, names.words().list().map(it => "{it}@example.com").join("\n"))
+}
+
+pub fn removing(id: Str, name: Str) -> ExportCall<()> {
+  Server.classes.remove_member(id, "{name}@example.com")
+}
+
+pub fn deleting(owner: TestClient, id: Str) -> ExportCall<()> {
   Server.classes.delete(Seen.of(owner.send(Server.classes.get(id))))
 }
 
@@ -34,14 +54,45 @@ test "a class's name has up to 100 characters, and isn't blank" {
 test "nobody else can see or change a class, even an admin" with scenarios {
   play(() => {
     eve = examiner()
-    id = eve.send(Server.classes.create("9A"))
+    id = class_of(eve, "ann")
     (other, _) = invited("fay", each(:examiner, :admin))
     expect other.send(Server.classes.mine()).is_empty()
     expect other.send(Server.classes.get(id)) fails e and e.kind is :not_found
     expect other.send(Server.classes.rename(id, Edit.of("9A", "9B"))) fails e
       and e.kind is :not_found
-    expect other.send(deleting(eve, id)) fails e and e.kind is :not_found
-    expect joined("ann").send(Server.classes.create("9A")) fails e and e.kind is :forbidden
+    expect other.send(Server.classes.members(id)) fails e and e.kind is :not_found
+
+    ann = joined("ann")
+    for change in [adding(id, "bo"), removing(id, "ann"), deleting(eve, id)] {
+      expect other.send(change) fails e and e.kind is :not_found
+      expect ann.send(change) fails e and e.kind is :forbidden
+    }
+
+    expect ann.send(Server.classes.members(id)) fails e and e.kind is :forbidden
+    expect ann.send(Server.classes.create("9A")) fails e and e.kind is :forbidden
+  })
+}
+
+test "500 addresses fill a class, the same 500 change nothing, and a 501st is refused"
+    with scenarios {
+  play(() => {
+    eve = examiner()
+    id = class_of(eve, numbered(500))
+    full = eve.send(Server.classes.members(id))
+    eve.send(adding(id, numbered(500)))
+    expect refusal(eve, adding(id, "s0 late"))
+      == "Nobody was added, since that would make 501 members. A class has up to 500."
+    expect full.size == 500 and eve.send(Server.classes.members(id)) == full
+  })
+}
+
+test "a class isn't deleted if it has grown since it was seen" with scenarios {
+  play(() => {
+    eve = examiner()
+    id = class_of(eve, "")
+    while_empty = deleting(eve, id)
+    eve.send(adding(id, "ann"))
+    expect eve.send(while_empty) fails e and e.code == "changed_elsewhere"
   })
 }
 
@@ -57,12 +108,31 @@ test "an examiner creates, renames and deletes a class" with scenarios, test_tab
     tab.type("Its name", "10A")
     tab.click("Save")
     tab.click("Classes")
-    expect tab.texts(css("tbody td")) == ["10A"]
+    expect tab.texts(css("tbody td")) == ["10A", "0"]
 
     tab.click("10A")
     tab.click("Delete class")
     tab.click("Delete it")
     expect tab.address() == "/classes" and tab.is_visible("You have no classes yet.")
     expect not joined("ann").open_tab("/").is_visible("Classes")
+  })
+}
+
+test "a paste is taken whole or refused whole, and a member is removed singly"
+    with scenarios, test_tabs {
+  play(() => {
+    eve = examiner()
+    tab = eve.open_tab("/classes/{class_of(eve, "")}")
+    tab.type("Email addresses", "Ann@Example.com, bo@example.com; ann@example.com\ncy@example.com")
+    tab.click("Add to class")
+    expect tab.is_visible("3 members") and tab.value("Email addresses") == ""
+
+    tab.type("Email addresses", "di@example.com, nobody")
+    tab.click("Add to class")
+    expect tab.is_visible("Nobody was added, since “nobody” isn't an email address.")
+    expect tab.is_visible("3 members")
+
+    tab.click("Remove bo@example.com")
+    expect tab.texts(css("tbody td:first-child")) == ["ann@example.com", "cy@example.com"]
   })
 }

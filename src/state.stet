@@ -20,7 +20,13 @@ pub type UserName = Text
 pub type ClassName = Text
   where not it.is_blank() and it.char_count() <= 100, "Enter a name of up to 100 characters."
 
-pub data Class { examiner_id: Text, name: ClassName }
+pub const max_members = 500
+
+pub data Class {
+  examiner_id: Text,
+  name: ClassName,
+  members: List<Text> = [],  // each one's address, as `addresses.key_of` writes it
+} where members.size <= max_members and every at in 1..members.size { members[at - 1] < members[at] }
 
 pub data ClassIndexes { examiner: store.Index<Text>, name: store.Index<(Text, Text)> }
 

@@ -4,7 +4,10 @@ import extra/data_table { DataTable }
 import ../../src/classes
 import ./layout { Field, Shell }
 
-const columns = [data_table.column("name", "Class", cell_class: "wrap")]
+const columns = [
+  data_table.column("name", "Class", cell_class: "wrap"),
+  data_table.column("size", "Members"),
+]
 
 view ClassListScreen() at "/classes" in Shell {
   live listed = await Server.classes.mine()

@@ -6,15 +6,21 @@ import router
 import widgets/dialog
 import ../../src/classes { ListedClass }
 import ./layout { Shell }
+import ./member_list { MemberList }
 
 view ClassScreen(id: Text) at "/classes/{id}" in Shell {
   live class = await Server.classes.get(id)
+  live members = await Server.classes.members(id)
 
   <title>{@class.name}</title>
   <header>
-    <h1>{@class.name}</h1>
+    <hgroup>
+      <h1>{@class.name}</h1>
+      <p>{@class.size.with_noun("member", "members")}</p>
+    </hgroup>
     <ClassActions shown={@class}/>
   </header>
+  <MemberList id={id} members={@members}/>
 }
 
 view ClassActions(shown: ListedClass) {
