@@ -1,15 +1,36 @@
 // Joining, signing in, and a user's own account.
 import calls
 import server/backend { Password, Session, User }
+import server/rules
 import ../share/joining { anyone_may_join }
 import ./access
 import ./account_mail
+import ./addresses
 import ./roles { Role }
 import ./state { database, State }
 
 pub type UserName = state.UserName
 
 pub fn name_of(db: State, user_id: Str) -> Text { db.names.get(user_id) else "" }
+
+// Returns none if the address has no account yet.
+pub fn name_at(db: State, address: Str) -> Text? { name_of(db, try db.accounts.get(address)) }
+
+// Call this once someone can sign in. They're then a member of each class that has their address.
+pub fn record_address(edit db: State, user_id: Str, email: Str) {
+  address = addresses.key_of(email)
+  if not db.accounts.has(address) { db.accounts.insert(address, user_id) }
+}
+
+// For the first admin, and for the accounts that an earlier release made. An invitation can still
+// be withdrawn, so it waits until it's accepted.
+pub fn record_all_addresses() {
+  database.change(rules.no_caller(), (db, tx) => {
+    for person in tx.members.list().items {
+      if not person.invited { record_address(edit db, person.id, person.name) }
+    }
+  })
+}
 
 pub data Profile { name: Text, role: Role, is_examiner: Bool }
 
@@ -38,6 +59,7 @@ export mutation join(
   account_mail.check_can_send()
   backend.sign_up_with_code(edit session, email, password, code, database, (draft, user) => {
     draft.state.names.insert(user.id, name)
+    record_address(edit draft.state, user.id, user.name)
   })
 }
 

@@ -3,8 +3,15 @@ import calls
 import unicode
 import server/account
 
-// Signing in ignores case in the same way.
-pub fn key_of(address: Str) -> Text { unicode.fold_simple(unicode.trim(address)) }
+// Folding would turn these into ASCII, so that a stranger's address could pass for a member's.
+const lookalikes = ["\u{17f}", "\u{37e}", "\u{1fef}", "\u{212a}"]
+
+// Two addresses have the same key if signing in takes them for the same.
+pub fn key_of(address: Str) -> Text {
+  typed = unicode.trim(address)
+  if lookalikes.any(sign => typed.contains(sign)) { return typed.lower_ascii() }
+  unicode.nfc(unicode.fold_simple(unicode.nfc(typed)))
+}
 
 // Returns the key of each address in a paste, or else refuses all of it.
 pub fn read_pasted(pasted: Str) -> List<Text> {

@@ -1,3 +1,7 @@
+import server/members
+import server/saved_state
+import ./state { database }
+
 test "case, surrounding spaces and empty pieces are ignored" {
   expect read_pasted(
     " Ann@Example.com ,\tbo@example.com;;\r\nÉva@example.com\u{a0}\rcy@example.com,\n"
@@ -9,4 +13,30 @@ test "a refusal names all that isn't an address, once each and as it was typed" 
   expect read_pasted("Nobody, di@example.com\na@b.org c@d.org; Nobody; e@f") fails e
     and e.message
       == "Nobody was added, since “Nobody”, “a@b.org c@d.org”, “e@f” aren't email addresses."
+}
+
+// If they differed, one person could be taken for another, or a member be kept out.
+test "two addresses have one key just if signing in takes them for the same" {
+  (one, other) = each(
+    ("Ann", "aNN"),
+    ("É", "é"),
+    ("\u{212a}", "k"),
+    ("ſ", "s"),
+    ("Σ", "ς"),
+    ("ß", "ss"),
+    ("İ", "i"),
+    ("e\u{301}", "é"),
+  )
+  var tx = saved_state.fake_tx("", Moment.epoch())
+  _ = members.add_account(edit tx, "{one}@example.com", members.no_password(), database)
+  if key_of(one) == key_of(other) {
+    expect members.add_account(
+      edit tx,
+      "{other}@example.com",
+      members.no_password(),
+      database,
+    ) fails _
+  } else {
+    _ = members.add_account(edit tx, "{other}@example.com", members.no_password(), database)
+  }
 }

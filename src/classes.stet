@@ -4,6 +4,7 @@ import fields
 import unicode
 import server/backend { Tx, User }
 import ./access { reader, writer }
+import ./account
 import ./addresses
 import ./state { Class, max_members, State }
 
@@ -62,12 +63,15 @@ export mutation delete(edit db: State, edit tx: Tx, seen: Seen<ListedClass>) {
 
 // ## Members
 
-pub data Member { email: Text }
+// She has no name until she has an account.
+pub data Member { email: Text, name: Text? }
 
 pub Member is fields.Fields
 
 export query members(user: User, db: State, id: Text) -> List<Member> {
-  reader(user).own_class(db, id).members.map(email => Member { email })
+  reader(user)
+    .own_class(db, id).members
+    .map(email => Member { email, name: account.name_at(db, email) })
 }
 
 export mutation add_members(edit db: State, edit tx: Tx, id: Text, pasted: Text) {

@@ -1,7 +1,8 @@
 import calls { ExportCall }
 import test_tabs { css }
-import server/scenarios { TestClient }
-import ./account { joined }
+import server/scenarios { TestClient, anonymous, checkpoint, kill, start }
+import ./account { joined, mailed_code, signed_in }
+import ./reset
 import ./drafts { examiner }
 import ./main { play }
 import ./people { invited }
@@ -96,6 +97,33 @@ test "a class isn't deleted if it has grown since it was seen" with scenarios {
   })
 }
 
+fn names_in(owner: TestClient, id: Str) -> List<Text> {
+  owner.send(Server.classes.members(id)).map(member => member.name else "?")
+}
+
+test "an address has an account once someone can sign in with it, however that came about"
+    with scenarios {
+  play(() => {
+    (eve, admin) = (examiner(), signed_in("admin"))
+    id = class_of(eve, "admin ann bo cy")
+    expect names_in(eve, id) == ["Admin", "?", "?", "?"]
+
+    since = checkpoint()
+    eve.send(Server.people.invite("Bo", "bo@example.com", :student))
+    eve.send(Server.people.invite("Not Cy", "cy@example.com", :student))
+    code = mailed_code("bo", since)
+    kill()
+    start([])
+    expect names_in(eve, id) == ["Admin", "?", "?", "?"]
+
+    mistake = admin.send(Server.people.list()).first_where(it => it.name == "Not Cy") else never
+    admin.send(Server.people.withdraw(mistake.id))
+    anonymous().send(Server.reset.set_password(code, "a-password"))
+    _ = (joined("ANN"), joined("cy"))
+    expect names_in(eve, id) == ["Admin", "ANN", "Bo", "cy"]
+  })
+}
+
 // ## Through the page
 
 test "an examiner creates, renames and deletes a class" with scenarios, test_tabs {
@@ -121,11 +149,12 @@ test "an examiner creates, renames and deletes a class" with scenarios, test_tab
 test "a paste is taken whole or refused whole, and a member is removed singly"
     with scenarios, test_tabs {
   play(() => {
-    eve = examiner()
+    (eve, _, _) = (examiner(), joined("ann"), joined("bo"))
     tab = eve.open_tab("/classes/{class_of(eve, "")}")
     tab.type("Email addresses", "Ann@Example.com, bo@example.com; ann@example.com\ncy@example.com")
     tab.click("Add to class")
     expect tab.is_visible("3 members") and tab.value("Email addresses") == ""
+    expect tab.texts(css("tbody td:nth-child(2)")) == ["ann", "bo", "No account yet"]
 
     tab.type("Email addresses", "di@example.com, nobody")
     tab.click("Add to class")

@@ -93,6 +93,12 @@ fn is_by_its_keeper(was: Class?, class: Class?, user_id: Str, rank: Int) -> Bool
     and (class?.examiner_id else user_id) == user_id
 }
 
+fn is_address_of(address: Str, account_id: Text?, people: members.Members) -> Bool {
+  account_id is some(id)
+    and people.get(id) is some(person)
+    and addresses.key_of(person.name) == address
+}
+
 // ## Personal numbers
 // These are only proved, since testing them would mean dealing again and reading the whole class.
 

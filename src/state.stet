@@ -10,6 +10,7 @@ import server/store
 import ../share/dealing
 import ../share/question { Question }
 import ../share/readiness
+import ./addresses
 import ./paper { Paper }
 import ./roles { Role }
 
@@ -26,7 +27,9 @@ pub data Class {
   examiner_id: Text,
   name: ClassName,
   members: List<Text> = [],  // each one's address, as `addresses.key_of` writes it
-} where members.size <= max_members and every at in 1..members.size { members[at - 1] < members[at] }
+}
+  where members.size <= max_members
+    and every at in 1..members.size { members[at - 1] < members[at] }
 
 pub data ClassIndexes { examiner: store.Index<Text>, name: store.Index<(Text, Text)> }
 
@@ -82,6 +85,12 @@ pub PaperIndexes is store.Indexes<(Text, Text), Private<Paper>> {
   fn add_keys(edit self, _key: (Text, Text), stored: Private<Paper>) { @student.add(stored.owner) }
 }
 
+pub data AccountIndexes { account: store.Index<Text> }
+
+pub AccountIndexes is store.Indexes<Text, Text> {
+  fn add_keys(edit self, _address: Text, account_id: Text) { @account.add_unique(account_id) }
+}
+
 pub type State {
   // By user id. Show these to others, and not email addresses.
   pub names: store.Table<Text, UserName> = store.Table(),
@@ -92,6 +101,10 @@ pub type State {
     store.Table(),
 
   pub classes: store.Table<Text, Class, store.InMemory, ClassIndexes> = store.Table(),  // by id
+
+  // Each account's id, by its address. Stet's sign-in has these too, but a query that follows the
+  // store can't read that.
+  pub accounts: store.Table<Text, Text, store.InMemory, AccountIndexes> = store.Table(),
 }
 
 pub State is store.Tables
@@ -123,7 +136,7 @@ pub State is saved_state.Stored {
   // This runs after every change, whichever mutation, job or sign-up made it. If a rule is broken,
   // nothing is saved.
   fn rules(before: State, after: State, edit tx: saved_state.Tx) {
-    State { names, exams, papers, classes } = after
+    State { names, exams, papers, classes, accounts } = after
 
     only_own_name = names.all_changes(before.names, (member_id, _, _) => member_id == tx.user_id)
     tx.guard_rule(
@@ -205,6 +218,12 @@ pub State is saved_state.Stored {
 
     kept_own_classes = tx.keeps_rule("only its examiner changes a class", own_classes)
     proved require kept_own_classes
+
+    true_addresses = accounts.all_changes(before.accounts, (address, was, account_id) => {
+      was is none and is_address_of(address, account_id, tx.members)
+    })
+
+    tx.guard_rule("an address is only given to its own account, and for good", true_addresses)
 
     if not tx.skips_proof {
       proved require if before.is_dealt_in_order() { after.is_dealt_in_order() }

@@ -207,3 +207,22 @@ test "only its examiner changes a class" {
   fays = Class { examiner_id: "fay", name: "9A" }
   expect not is_allowed(each("eve", "fay"), :examiner, db => db.classes.put("9A", fays))
 }
+
+test "an address is only given to its own account, and for good" {
+  var tx = saved_state.fake_tx("", Moment.epoch())
+  added = members.add_account(edit tx, "Di@example.com", members.no_password(), database)
+  di_id = copy added.to_member().id
+  (was, now, is_fair): (Text?, Text?, Bool) = each(
+    (none, some("di@example.com"), true),
+    (none, some("ed@example.com"), false),
+    (some("di@example.com"), none, false),
+  )
+
+  var before = State {}
+  if was is some(address) { before.accounts.put(address, di_id) }
+  var after = copy before
+  if was is some(address) { after.accounts.remove(address) }
+  if now is some(address) { after.accounts.put(address, di_id) }
+  saved_state.run_rules(before, after, edit tx)
+  expect (tx.broken_rule is none) == is_fair
+}

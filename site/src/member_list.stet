@@ -4,17 +4,20 @@ import ../../src/classes { Member }
 
 const columns = [
   data_table.column("email", "Email", cell_class: "wrap"),
+  data_table.column("name", "Name", cell_class: "wrap"),
   data_table.actions_column("Actions", width: 104),
 ]
 
 pub view MemberList(id: Str, members: List<Member>) {
-  live table = data_table.table(copy members, member => member.email, columns, default_sort: "email")
+  live table =
+    data_table.table(copy members, member => member.email, columns, default_sort: "email")
 
   <div class="with-aside">
     <div>
       <DataTable table={@table} label="Members" empty="Nobody is in this class yet.">
         view cell(member, field) {
           match field {
+            "name" if member.name is none => <span class="badge">"No account yet"</span>
             "actions" => <button
               class="ghost small"
               aria-label="Remove {member.email}"
@@ -44,7 +47,9 @@ view PasteForm(id: Str) {
       "Email addresses"
       <textarea name="pasted" rows="6" required spellcheck="false"></textarea>
     </label>
-    <p class="muted">"Separate them with new lines, commas or semicolons. They needn't have accounts yet."</p>
+    <p class="muted">
+      "Separate them with new lines, commas or semicolons. They needn't have accounts yet."
+    </p>
     <button class="primary">"Add to class"</button>
   </form>
 }
