@@ -58,7 +58,17 @@ fn check_name_is_free(db: State, id: Str, class: Class) {
 export mutation delete(edit db: State, edit tx: Tx, seen: Seen<ListedClass>) {
   id = seen.value.id
   seen.check_unchanged(listed(id, writer(tx).own_class(db, id)))
+  if (db.exams_for(id, :open) + db.exams_for(id, :draft)).first() is some(exam_id) {
+    fail calls.invalid(
+      "This class can't be deleted while a draft or an open exam is set for it, as “{title_of(db, exam_id)}” is."
+    )
+  }
+
   db.classes.remove(id)
+}
+
+fn title_of(db: State, exam_id: Str) -> Text {
+  db.exams.get(exam_id)?.question.title else panic("a class's exam exists")
 }
 
 // ## Members

@@ -14,6 +14,19 @@ export mutation create(edit db: State, edit tx: Tx, question: Question) -> Text 
   id
 }
 
+// The copy keeps the exam's class, if that still exists.
+export mutation make_copy(edit db: State, edit tx: Tx, id: Text) -> Text {
+  Exam { question, class_id, .. } = writer(tx).own_exam(db, id)
+  var draft = Exam { examiner_id: tx.user_id, question }
+  if class_id is some(kept) and db.classes.get(kept)?.examiner_id == tx.user_id {
+    draft.class_id = kept
+  }
+
+  copy_id = tx.new_id()
+  db.exams.insert(copy_id, draft)
+  copy_id
+}
+
 export query example_question(user: User) -> Question {
   reader(user).check_examiner()
   school_trip
@@ -28,6 +41,15 @@ export mutation update(edit db: State, edit tx: Tx, id: Text, change: Edit<Quest
   exam.question = change.over(exam.question)
   db.exams.put(id, exam)
   exam.question
+}
+
+// A class's id, or none for Everyone.
+export mutation set_class(edit db: State, edit tx: Tx, id: Text, change: Edit<Text?>) -> Text? {
+  exam = own_draft(db, writer(tx), id)
+  class_id = change.over(exam.class_id)
+  if class_id is some(chosen) { _ = writer(tx).own_class(db, chosen) }
+  db.exams.put(id, Exam { ..exam, class_id })
+  class_id
 }
 
 export mutation delete(edit db: State, edit tx: Tx, id: Text, seen: Seen<Question>) {

@@ -11,7 +11,15 @@ import ./state { Exam, State }
 
 pub type Stage = state.Stage
 
-pub data ListedExam { key id: Text, title: Text, stage: Stage, parts: Int, marks: Int, papers: Int }
+pub data ListedExam {
+  key id: Text,
+  title: Text,
+  class_name: Text?,
+  stage: Stage,
+  parts: Int,
+  marks: Int,
+  papers: Int,
+}
 
 pub ListedExam is fields.Fields
 
@@ -20,6 +28,7 @@ export query mine(user: User, db: State) -> List<ListedExam> {
   reader(user).own_exams(db).map(((id, exam)) => ListedExam {
     id,
     title: exam.question.title,
+    class_name: db.class_name_of(exam),
     stage: exam.stage,
     parts: exam.question.parts.size,
     marks: exam.question.total_marks(),
@@ -32,6 +41,8 @@ pub data OwnExam {
   question: Question,
   stage: Stage,
   closes_at: Moment?,
+  class_id: Text?,  // With none, it's for Everyone.
+  class_name: Text?,
   sets_left: Int,  // A draft's is an estimate, since its seed is only drawn as it opens.
 }
 
@@ -47,6 +58,8 @@ export query get(user: User, db: State, id: Text) -> OwnExam {
     question: exam.question,
     stage: exam.stage,
     closes_at: exam.closes_at,
+    class_id: exam.class_id,
+    class_name: db.class_name_of(exam),
     sets_left: sets_left(exam, db.papers.count_under(id)),
   }
 }
@@ -57,17 +70,27 @@ fn sets_left(exam: Exam, papers: Size) -> Int {
   max(dealing.set_count(exam.question, exam.seed) - papers, 0)
 }
 
-// Opening fixes the question for good, so it has to be the one that the examiner was looking at.
-export mutation open(_user: User, id: Text, seen: Seen<Question>) -> After<Opening, ()> {
-  After(Opening { id, seen, seed: Random.below(1 << 50) })
+// Opening fixes the question and the class for good, so they have to be those that the examiner was
+// looking at.
+export mutation open(
+  _user: User,
+  id: Text,
+  seen: Seen<Question>,
+  class_id: Text? = none,
+) -> After<Opening, ()> {
+  After(Opening { id, seen, class_id, seed: Random.below(1 << 50) })
 }
 
-data Opening { id: Text, seen: Seen<Question>, seed: Int }
+data Opening { id: Text, seen: Seen<Question>, class_id: Text?, seed: Int }
 
 Opening is backend.Change {
   fn save(self, _user: User, edit db: State, edit tx: Tx) {
     exam = drafts.own_draft(db, writer(tx), @id)
     @seen.check_unchanged(exam.question)
+    Seen.of(@class_id).check_unchanged(
+      exam.class_id,
+      message: "Who this exam is for has changed. Check that first.",
+    )
     if readiness.problems(exam.question, @seed).first() is some(problem) {
       fail calls.invalid("This exam isn't ready. {problem}")
     }

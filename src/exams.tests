@@ -135,7 +135,7 @@ test "an examiner checks a draft, opens it and closes it" with scenarios, test_t
     tab.click("Close exam")
     tab.click("Close it")
     tab.click("Exams")
-    expect tab.texts(css("tbody td")) == ["The school trip", "Closed", "4", "10", "0"]
+    expect tab.texts(css("tbody td")) == ["The school trip", "Everyone", "Closed", "4", "10", "0"]
   })
 }
 

@@ -93,6 +93,14 @@ fn is_by_its_keeper(was: Class?, class: Class?, user_id: Str, rank: Int) -> Bool
     and (class?.examiner_id else user_id) == user_id
 }
 
+fn is_set_for_own_class(old_exam: Exam?, new_exam: Exam?, db: State) -> Bool {
+  exam = new_exam else return true
+  if old_exam is some(was) and was.class_id == exam.class_id { return true }
+  if old_exam?.stage is some(:open | :closed) { return false }
+  class_id = exam.class_id else return true
+  db.classes.get(class_id)?.examiner_id == exam.examiner_id
+}
+
 fn is_address_of(address: Str, account_id: Text?, people: members.Members) -> Bool {
   account_id is some(id)
     and people.get(id) is some(person)

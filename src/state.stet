@@ -1,5 +1,6 @@
 // What the server saves, and the rules that it follows. Rows are held in memory, and each change is
 // synced to a log on disk before the reply is sent.
+part class_lists
 part rules
 
 import unicode
@@ -48,6 +49,7 @@ pub data Exam {
   stage: Stage = :draft,
   closes_at: Moment? = none,
   seed: Int = 0,  // This decides everyone's starting numbers, so it's never sent to the page.
+  class_id: Text? = none,  // With none, it's for Everyone.
 }
 
 pub fn Exam.is_open_at(self, now: Moment) -> Bool {
@@ -68,11 +70,17 @@ pub fn Exam.is_over_for(self, written: Paper) -> Bool {
   @stage is :closed or written.is_handed_in or written.entries.size == written.true_values.size
 }
 
-pub data ExamIndexes { examiner: store.Index<Text>, open: store.Index<Text>, closes: store.Due }
+pub data ExamIndexes {
+  examiner: store.Index<Text>,
+  class: store.Index<Text>,
+  open: store.Index<Text>,
+  closes: store.Due,
+}
 
 pub ExamIndexes is store.Indexes<Text, Exam> {
   fn add_keys(edit self, id: Text, exam: Exam) {
     @examiner.add(exam.examiner_id)
+    if exam.class_id is some(class_id) { @class.add(class_id) }
     if exam.stage is not :open { return }
     @open.add(id)
     @closes.add(exam.closes_at)
@@ -218,6 +226,21 @@ pub State is saved_state.Stored {
 
     kept_own_classes = tx.keeps_rule("only its examiner changes a class", own_classes)
     proved require kept_own_classes
+
+    for_own_class =
+      exams.all_changes(before.exams, (_, was, exam) => { is_set_for_own_class(was, exam, after) })
+
+    kept_for_own_class =
+      tx.keeps_rule("only a draft is set for a class, which is its examiner's", for_own_class)
+    proved require kept_for_own_class
+
+    in_use = classes.all_changes(before.classes, (id, _, class) => {
+      class is not none
+        or (after.exams_for(id, :draft).is_empty() and after.exams_for(id, :open).is_empty())
+    })
+
+    kept_in_use = tx.keeps_rule("a class stays while a draft or an open exam is set for it", in_use)
+    proved require kept_in_use
 
     true_addresses = accounts.all_changes(before.accounts, (address, was, account_id) => {
       was is none and is_address_of(address, account_id, tx.members)

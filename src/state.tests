@@ -6,7 +6,8 @@ import ../share/question { numbers_in }
 import ./marking { paper_with }
 
 // Eve has an exam at each stage, whose id is that stage's name. In the open one, Ann has answered
-// (a) and revealed (b), and Cy has handed in after (a).
+// (a) and revealed (b), and Cy has handed in after (a). Another is open for 9B, which is Ann and
+// Bo.
 fn sample_state() -> State {
   var db = State {}
   for stage in Stage.all {
@@ -24,6 +25,14 @@ fn sample_state() -> State {
   db.exams.insert("overdue", overdue)
 
   db.classes.insert("9A", Class { examiner_id: "eve", name: "9A" })
+  db.classes.insert("fays", Class { examiner_id: "fay", name: "9A" })
+  db.classes.insert("9B", Class { examiner_id: "eve", name: "9B", members: ["ann@", "bo@"] })
+  db.exams.insert("for 9B", Exam {
+    examiner_id: "eve",
+    question: school_trip,
+    stage: :open,
+    class_id: "9B",
+  })
 
   write(edit db, "ann", paper_with("410 ?"))
   write(edit db, "cy", Paper { ..paper_with("400"), is_handed_in: true })
@@ -225,4 +234,19 @@ test "an address is only given to its own account, and for good" {
   if now is some(address) { after.accounts.put(address, di_id) }
   saved_state.run_rules(before, after, edit tx)
   expect (tx.broken_rule is none) == is_fair
+}
+
+test "only a draft is set for a class, which is its examiner's" {
+  expect eve_may_edit("draft", exam => { exam.class_id = "9A" })
+  expect not eve_may_edit("draft", exam => { exam.class_id = each("fays", "missing") })
+  expect not eve_may_edit(each("open", "closed"), exam => { exam.class_id = "9A" })
+  expect not eve_may_edit("for 9B", exam => { exam.class_id = none })
+}
+
+test "a class stays while a draft or an open exam is set for it" {
+  expect not is_allowed("eve", :examiner, db => db.classes.remove("9B"))
+  expect not is_allowed("eve", :examiner, db => {
+    _ = db.exams.update("draft", exam => { exam.class_id = "9A" })
+    db.classes.remove("9A")
+  })
 }

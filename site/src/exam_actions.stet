@@ -8,16 +8,21 @@ import widgets/toasts
 import ../../src/closing
 import ../../src/drafts
 import ../../src/exams { OwnExam }
+import ./class_choice { ClassChoiceDialog }
 import ./closing_time { ClosingTimeDialog }
 
 pub view ExamActions(exam: OwnExam) {
   live decision = calls.deciding_on(exam.question)
   var is_setting_time = false
+  var is_choosing_class = false
 
   fn open() {
-    detail = "Students will be able to start it, and you won't be able to change the question."
-    if await dialog.confirm("Open this exam?", detail, accept: "Open it") {
-      await Server.exams.open(exam.id, @decision.seen)
+    named_id = copy exam.class_id  // The class may be changed elsewhere while they're being asked.
+    title = "Open this exam for {exam.class_name else "Everyone"}?"
+    who = if named_id is none { "Any student" } else { "Only its members" }
+    detail = "{who} will be able to start it, and you won't be able to change the question or who it's for."
+    if await dialog.confirm(title, detail, accept: "Open it") {
+      await Server.exams.open(exam.id, @decision.seen, class_id: named_id)
     }
   }
 
@@ -29,7 +34,7 @@ pub view ExamActions(exam: OwnExam) {
   }
 
   fn make_copy() {
-    id = await Server.drafts.create(exam.question)
+    id = await Server.drafts.make_copy(exam.id)
     toasts.show("You're now editing a copy.")
     router.push("/exams/{id}/edit")
   }
@@ -49,6 +54,9 @@ pub view ExamActions(exam: OwnExam) {
     }
     match exam.stage {
       :draft => {
+        <button class="ghost" on.click={@is_choosing_class = true}>
+          <Icon name={icons.graduation_cap}/>"Choose class"
+        </button>
         <a class="button" href="/exams/{exam.id}/edit"><Icon name={icons.pencil}/>"Edit"</a>
         <button class="primary" on.click={await open()}>"Open to students"</button>
       }
@@ -63,6 +71,9 @@ pub view ExamActions(exam: OwnExam) {
       }
     </menus.Menu>
   </div>
+  if @is_choosing_class {
+    <ClassChoiceDialog exam={exam} on.close={@is_choosing_class = false}/>
+  }
   if @is_setting_time {
     <ClosingTimeDialog exam={exam} on.close={@is_setting_time = false}/>
   }

@@ -5,6 +5,7 @@ import ../../src/exams { Stage }
 
 const columns = [
   data_table.column("title", "Exam", cell_class: "wrap"),
+  data_table.column("class_name", "Class", cell_class: "wrap"),
   data_table.column("stage", "Stage", filter: true),
   data_table.column("parts", "Parts"),
   data_table.column("marks", "Marks"),
@@ -28,6 +29,7 @@ pub view ExamList() {
       view cell(exam, field) {
         match field {
           "title" => <a class="row-link" href="/exams/{exam.id}">{exam.title}</a>
+          "class_name" if exam.class_name is none => <span class="muted">"Everyone"</span>
           "stage" => <StageBadge stage={exam.stage}/>
           else => "{@table.cell_text(exam, field)}"
         }

@@ -1,0 +1,120 @@
+import calls { Edit, ExportCall, Seen }
+import test_tabs { css }
+import server/scenarios { TestClient }
+import ../share/dealing { trip_for }
+import ./classes { class_of, deleting }
+import ./drafts { examiner }
+import ./main { play }
+import ./people { invited }
+import ./sitting { refusal }
+import ./closing
+import ./exams
+
+// As with `open_trip`, the trip's parts are worth 2, 1, 3 and 4 marks, and `sit` can do them.
+pub fn draft_for(
+  owner: TestClient,
+  class_id: Str,
+  question: Question = trip_for("40", "90"),
+) -> Text {
+  id = owner.send(Server.drafts.create(question))
+  _ = owner.send(Server.drafts.set_class(id, Edit.of(none, some(Text(class_id)))))
+  id
+}
+
+pub fn opening(owner: TestClient, id: Str) -> ExportCall<()> {
+  exam = owner.send(Server.exams.get(id))
+  Server.exams.open(id, Seen.of(exam.question), class_id: exam.class_id)
+}
+
+pub fn open_for(
+  owner: TestClient,
+  class_id: Str,
+  question: Question = trip_for("40", "90"),
+) -> Text {
+  id = draft_for(owner, class_id, question: question)
+  owner.send(opening(owner, id))
+  id
+}
+
+// ## Setting an exam
+
+test "nobody else can set an exam for a class, even an admin" with scenarios {
+  play(() => {
+    class = class_of(examiner(), "ann")
+    (other, _) = invited("fay", each(:examiner, :admin))
+    id = other.send(Server.drafts.create(trip_for("40", "90")))
+    expect other.send(Server.drafts.set_class(id, Edit.of(none, some(class)))) fails e
+      and e.kind is :not_found
+  })
+}
+
+test "opening fixes the class, which has to be the one that was seen" with scenarios {
+  play(() => {
+    eve = examiner()
+    class = class_of(eve, "ann")
+    id = draft_for(eve, class)
+    (to_everyone, back) = (Edit.of(some(copy class), none), Edit.of(none, some(copy class)))
+    for_class = opening(eve, id)
+    _ = eve.send(Server.drafts.set_class(id, to_everyone))
+    expect eve.send(for_class) fails e and e.code == "changed_elsewhere"
+
+    for_everyone = opening(eve, id)
+    _ = eve.send(Server.drafts.set_class(id, back))
+    expect eve.send(for_everyone) fails e and e.code == "changed_elsewhere"
+
+    eve.send(for_class)
+    expect eve.send(Server.drafts.set_class(id, to_everyone)) fails e
+      and e.message.contains("no longer a draft")
+  })
+}
+
+test "a class stays while a draft or an open exam is set for it, and a copy keeps it till then"
+    with scenarios {
+  play(() => {
+    eve = examiner()
+    class = class_of(eve, "ann")
+    id = open_for(eve, class)
+    in_use = "This class can't be deleted while a draft or an open exam is set for it, as “The school trip” is."
+    expect refusal(eve, deleting(eve, class)) == in_use
+
+    eve.send(Server.closing.close_now(id))
+    resit = eve.send(Server.exams.get(eve.send(Server.drafts.make_copy(id))))
+    expect resit.class_name == "9A" and resit.stage is :draft
+    expect refusal(eve, deleting(eve, class)) == in_use
+
+    eve.send(Server.drafts.delete(resit.id, Seen.of(resit.question)))
+    eve.send(deleting(eve, class))
+    expect eve.send(Server.exams.get(eve.send(Server.drafts.make_copy(id)))).class_id is none
+    expect examiner("fay").send(Server.drafts.make_copy(id)) fails e and e.kind is :not_found
+  })
+}
+
+test "an examiner chooses a draft's class, and opening names it" with scenarios, test_tabs {
+  play(() => {
+    eve = examiner()
+    class = class_of(eve, "ann")
+    id = draft_for(eve, class_of(eve, "bo", name: "9B"))
+    tab = eve.open_tab("/exams/{id}")
+    tab.click("Choose class")
+    tab.type("Set for", "Everyone")
+    tab.click("Save")
+    tab.click("Open to students")
+    expect tab.is_visible("Open this exam for Everyone?")
+
+    // Another screen changes it while this one is asking.
+    _ = eve.send(Server.drafts.set_class(id, Edit.of(none, some(class))))
+    expect scenarios.becomes_true(15s, () => tab.screen().contains("For 9A"))
+    tab.click("Open it")
+    expect tab.screen().contains("Who this exam is for has changed.")
+
+    tab.click("Choose class")
+    tab.type("Set for", "9B")
+    tab.click("Save")
+    tab.click("Open to students")
+    expect tab.is_visible("Open this exam for 9B?")
+    tab.click("Open it")
+    expect tab.is_visible("For 9B") and not tab.is_visible("Choose class")
+    tab.click("Exams")
+    expect tab.texts(css("tbody td")) == ["The school trip", "9B", "Open", "4", "10", "0"]
+  })
+}
