@@ -12,7 +12,18 @@ pub fn State.exams_for(self, class_id: Str, stage: Stage) -> List<Text> {
   ids.filter(id => @exams.get(id)?.stage == stage)
 }
 
-// Returns none for an exam that's for Everyone.
-pub fn State.class_name_of(self, exam: Exam) -> Text? {
-  @classes.read(try exam.class_id, class => Text(class.name))
+// An exam follows its class until it closes, and then keeps it as it stood. Returns none for an
+// exam that's for Everyone.
+pub fn State.class_of(self, id: Str, exam: Exam) -> Class? {
+  @read_class_of(id, exam, class => copy class)
+}
+
+pub fn State.class_name_of(self, id: Str, exam: Exam) -> Text? {
+  @read_class_of(id, exam, class => Text(class.name))
+}
+
+// This saves copying up to 500 addresses.
+fn State.read_class_of<T: Owned>(self, id: Str, exam: Exam, look: fn(Class) -> T) -> T? {
+  class_id = try exam.class_id
+  if exam.stage is :closed { @closed_lists.read(id, look) } else { @classes.read(class_id, look) }
 }

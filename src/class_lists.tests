@@ -118,3 +118,41 @@ test "an examiner chooses a draft's class, and opening names it" with scenarios,
     expect tab.texts(css("tbody td")) == ["The school trip", "9B", "Open", "4", "10", "0"]
   })
 }
+
+// ## Closing
+
+test "an exam's class has its new name until the exam closes, and then keeps it" with scenarios {
+  play(() => {
+    eve = examiner()
+    class = class_of(eve, "ann")
+    id = open_for(eve, class)
+    _ = eve.send(Server.classes.rename(class, Edit.of("9A", "9B")))
+    eve.send(Server.closing.close_now(id))
+    _ = eve.send(Server.classes.rename(class, Edit.of("9B", "10B")))
+    eve.send(Server.closing.close_now(id))
+    eve.send(deleting(eve, class))
+    expect eve.send(Server.exams.mine())[0].class_name == "9B"
+  })
+}
+
+// There's no job here, as if it were running late.
+test "a class that's changed after an exam's closing time leaves that exam's list as it was" {
+  var before = State {}
+  class = Class { examiner_id: "eve", name: "9A", members: ["ann@example.com"] }
+  before.classes.insert("9A", class)
+  exam = Exam { examiner_id: "eve", question: trip_for("40", "90"), stage: :open, class_id: "9A" }
+  before.exams.insert("due", Exam { ..exam, closes_at: Moment.epoch() })
+  before.exams.insert("later", Exam { ..exam, closes_at: Moment.epoch() + 1ms })
+
+  var db = copy before, tx = saved_state.fake_tx("eve", Moment.epoch(), Role.examiner.rank())
+  match each("add", "remove", "rename") {
+    "add" => classes.add_members(edit db, edit tx, "9A", "bo@example.com")
+    "remove" => classes.remove_member(edit db, edit tx, "9A", "ann@example.com")
+    else => _ = classes.rename(edit db, edit tx, "9A", Edit.of("9A", "9B"))
+  }
+
+  saved_state.run_rules(before, db, edit tx)
+  expect tx.broken_rule is none and db.exams_for("9A", :closed) == ["due"]
+  expect db.class_of("due", db.exams.get("due") else never) == class
+  expect db.class_of("later", db.exams.get("later") else never) != class
+}

@@ -6,6 +6,7 @@ import server/backend { Tx, User }
 import ./access { reader, writer }
 import ./account
 import ./addresses
+import ./closing
 import ./state { Class, max_members, State }
 
 pub type ClassName = state.ClassName
@@ -35,13 +36,19 @@ export mutation create(edit db: State, edit tx: Tx, name: ClassName) -> Text {
   id
 }
 
+fn class_to_change(edit db: State, edit tx: Tx, id: Str) -> Class {
+  class = writer(tx).own_class(db, id)
+  closing.close_due_exams_of(edit db, edit tx, id)
+  class
+}
+
 export mutation rename(
   edit db: State,
   edit tx: Tx,
   id: Text,
   change: Edit<ClassName>,
 ) -> ClassName {
-  var class = writer(tx).own_class(db, id)
+  var class = class_to_change(edit db, edit tx, id)
   class.name = change.over(class.name)
   check_name_is_free(db, id, class)
   db.classes.put(id, class)
@@ -57,7 +64,7 @@ fn check_name_is_free(db: State, id: Str, class: Class) {
 
 export mutation delete(edit db: State, edit tx: Tx, seen: Seen<ListedClass>) {
   id = seen.value.id
-  seen.check_unchanged(listed(id, writer(tx).own_class(db, id)))
+  seen.check_unchanged(listed(id, class_to_change(edit db, edit tx, id)))
   if (db.exams_for(id, :open) + db.exams_for(id, :draft)).first() is some(exam_id) {
     fail calls.invalid(
       "This class can't be deleted while a draft or an open exam is set for it, as “{title_of(db, exam_id)}” is."
@@ -85,7 +92,7 @@ export query members(user: User, db: State, id: Text) -> List<Member> {
 }
 
 export mutation add_members(edit db: State, edit tx: Tx, id: Text, pasted: Text) {
-  class = writer(tx).own_class(db, id)
+  class = class_to_change(edit db, edit tx, id)
   var everyone = (class.members + addresses.read_pasted(pasted)).sorted()
   everyone.dedup()
   if everyone.size > max_members {
@@ -98,7 +105,7 @@ export mutation add_members(edit db: State, edit tx: Tx, id: Text, pasted: Text)
 }
 
 export mutation remove_member(edit db: State, edit tx: Tx, id: Text, email: Text) {
-  class = writer(tx).own_class(db, id)
+  class = class_to_change(edit db, edit tx, id)
   leaver = addresses.key_of(email)
   db.classes.put(id, Class { ..class, members: class.members.filter(it => it != leaver) })
 }

@@ -9,6 +9,14 @@ import ./state { database, Exam, State }
 export mutation close_now(edit db: State, edit tx: Tx, id: Text) {
   exam = writer(tx).own_exam(db, id)
   if exam.stage is :draft { fail calls.invalid("This exam hasn't been opened yet.") }
+  close(edit db, id)
+}
+
+// Every way of closing an exam comes here.
+fn close(edit db: State, id: Str) {
+  exam = db.exams.get(id) else return
+  if exam.stage is not :open { return }
+  if db.class_of(id, exam) is some(class) { db.closed_lists.put(id, class) }
   db.exams.put(id, Exam { ..exam, stage: :closed })
 }
 
@@ -40,7 +48,7 @@ export mutation close_all_of(_: Staff, edit db: State, edit tx: Tx, examiner_id:
       }
     }
 
-    _ = db.exams.update(id, exam => { exam.stage = :closed })
+    close(edit db, id)
   }
 }
 
@@ -68,7 +76,11 @@ pub fn close_when_due() {
 
 fn close_if_due(edit db: State, edit tx: Tx, id: Str) {
   exam = db.exams.get(id) else return
-  if exam.stage is :open and not exam.is_open_at(tx.now) {
-    db.exams.put(id, Exam { ..exam, stage: :closed })
-  }
+  if not exam.is_open_at(tx.now) { close(edit db, id) }
+}
+
+// Call this before changing a class. The job may run late, as after a restart, and an exam has to
+// keep the list that stood at its closing time.
+pub fn close_due_exams_of(edit db: State, edit tx: Tx, class_id: Str) {
+  for id in db.exams_for(class_id, :open) { close_if_due(edit db, edit tx, id) }
 }

@@ -28,7 +28,7 @@ export query mine(user: User, db: State) -> List<ListedExam> {
   reader(user).own_exams(db).map(((id, exam)) => ListedExam {
     id,
     title: exam.question.title,
-    class_name: db.class_name_of(exam),
+    class_name: db.class_name_of(id, exam),
     stage: exam.stage,
     parts: exam.question.parts.size,
     marks: exam.question.total_marks(),
@@ -59,7 +59,7 @@ export query get(user: User, db: State, id: Text) -> OwnExam {
     stage: exam.stage,
     closes_at: exam.closes_at,
     class_id: exam.class_id,
-    class_name: db.class_name_of(exam),
+    class_name: db.class_name_of(id, exam),
     sets_left: sets_left(exam, db.papers.count_under(id)),
   }
 }

@@ -101,6 +101,19 @@ fn is_set_for_own_class(old_exam: Exam?, new_exam: Exam?, db: State) -> Bool {
   db.classes.get(class_id)?.examiner_id == exam.examiner_id
 }
 
+fn is_closing(before: State, after: State, id: Str) -> Bool {
+  before.exams.get(id)?.stage == :open and after.exams.get(id)?.stage == :closed
+}
+
+fn keeps_list_if_closing(before: State, after: State, id: Str) -> Bool {
+  if not is_closing(before, after, id) { return true }
+  class_id = before.exams.get(id)?.class_id else return true
+  class = before.classes.get(class_id) else return true
+  after.closed_lists.get(id) == class
+}
+
+fn is_in_time(exam: Exam?, now: Moment) -> Bool { exam is some(open) and open.is_open_at(now) }
+
 fn is_address_of(address: Str, account_id: Text?, people: members.Members) -> Bool {
   account_id is some(id)
     and people.get(id) is some(person)

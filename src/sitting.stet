@@ -176,10 +176,11 @@ spec fn adds_entry(before: State, after: State, id: Str, student_id: Str, entry:
 }
 
 spec fn changes_only_paper(before: State, after: State, id: Str, student_id: Str) -> Bool {
-  State { names, exams, papers, classes, accounts } = after
+  State { names, exams, papers, classes, closed_lists, accounts } = after
   identical(names, before.names)
     and identical(exams, before.exams)
     and identical(classes, before.classes)
+    and identical(closed_lists, before.closed_lists)
     and identical(accounts, before.accounts)
     and papers.differs_only_at(before.papers, (id, student_id))
 }

@@ -110,6 +110,9 @@ pub type State {
 
   pub classes: store.Table<Text, Class, store.InMemory, ClassIndexes> = store.Table(),  // by id
 
+  // By exam id: each closed exam's class, as it stood then.
+  pub closed_lists: store.Table<Text, Class> = store.Table(),
+
   // Each account's id, by its address. Stet's sign-in has these too, but a query that follows the
   // store can't read that.
   pub accounts: store.Table<Text, Text, store.InMemory, AccountIndexes> = store.Table(),
@@ -144,7 +147,7 @@ pub State is saved_state.Stored {
   // This runs after every change, whichever mutation, job or sign-up made it. If a rule is broken,
   // nothing is saved.
   fn rules(before: State, after: State, edit tx: saved_state.Tx) {
-    State { names, exams, papers, classes, accounts } = after
+    State { names, exams, papers, classes, closed_lists, accounts } = after
 
     only_own_name = names.all_changes(before.names, (member_id, _, _) => member_id == tx.user_id)
     tx.guard_rule(
@@ -241,6 +244,21 @@ pub State is saved_state.Stored {
 
     kept_in_use = tx.keeps_rule("a class stays while a draft or an open exam is set for it", in_use)
     proved require kept_in_use
+
+    listed = exams.all_changes(before.exams, (id, _, _) => keeps_list_if_closing(before, after, id))
+      and closed_lists.all_changes(before.closed_lists, (id, _, _) => is_closing(before, after, id))
+
+    kept_listed = tx.keeps_rule("a closed exam keeps its class's list as it stood", listed)
+    proved require kept_listed
+
+    not_late = classes.all_changes(before.classes, (id, was, _) => {
+      was is none
+        or after.exams_for(id, :open).all(exam_id => is_in_time(exams.get(exam_id), tx.now))
+    })
+
+    kept_not_late =
+      tx.keeps_rule("a change to a class doesn't reach an exam whose time is up", not_late)
+    proved require kept_not_late
 
     true_addresses = accounts.all_changes(before.accounts, (address, was, account_id) => {
       was is none and is_address_of(address, account_id, tx.members)

@@ -250,3 +250,32 @@ test "a class stays while a draft or an open exam is set for it" {
     db.classes.remove("9A")
   })
 }
+
+fn may_close_9b(list: Class?) -> Bool {
+  is_allowed("eve", :examiner, db => {
+    _ = db.exams.update("for 9B", exam => { exam.stage = :closed })
+    if list is some(kept) { db.closed_lists.put("for 9B", kept) }
+  })
+}
+
+test "a closed exam keeps its class's list as it stood" {
+  class = sample_state().classes.get("9B") else never
+  expect may_close_9b(class)
+  expect not may_close_9b(none) and not may_close_9b(Class { ..class, members: ["ann@"] })
+  expect not is_allowed(
+    "eve",
+    :examiner,
+    db => db.closed_lists.put(each("closed", "for 9B"), class),
+  )
+}
+
+test "a change to a class doesn't reach an exam whose time is up" {
+  is_due = each(true, false)
+  expect is_due != is_allowed("eve", :examiner, db => {
+    _ = db.exams.update("for 9B", exam => {
+      exam.closes_at = Moment.epoch() + if is_due { 0s } else { 1s }
+    })
+
+    _ = db.classes.update("9B", class => class.members.clear())
+  })
+}
