@@ -92,13 +92,34 @@ pub fn Caller.exams_to_close(self, db: State, person: Member) -> List<Text> {
 
 // ## Students
 
-// An exam that has been opened, though it may have closed since.
-pub fn released_exam(db: State, exam_id: Str) -> Exam {
-  if db.exams.get(exam_id) is some(exam) and exam.stage is not :draft { return exam }
-  fail calls.not_found("There's no such exam, or it hasn't been opened yet.")
+// An exam that has been opened, though it may have closed since. Someone else's class's is refused
+// in just the same way as one that doesn't exist.
+pub fn Caller.released_exam(self, db: State, exam_id: Str) -> Exam {
+  @visible_exam(db, exam_id)
+    else fail calls.not_found("There's no such exam, or it hasn't been opened yet.")
 }
 
-// The ids of the exams that are open or that she has a paper for, the newest first.
+pub fn Caller.visible_exam(self, db: State, exam_id: Str) -> Exam? {
+  exam = try db.exams.get(exam_id)
+  if exam.stage is :draft { return none }
+  if db.papers.has((exam_id, @id)) or exam.examiner_id == @id or db.admits(exam_id, exam, @id) {
+    return exam
+  }
+
+  none
+}
+
+pub spec fn Caller.may_see(self, db: State, exam_id: Str) -> Bool {
+  db.exams.row(exam_id) is some(exam)
+    and exam.stage is not :draft
+    and (exam.class_id is none
+      or db.is_on_list(exam_id, exam, @id)
+      or db.papers.row((exam_id, @id)) is not none
+      or exam.examiner_id == @id)
+}
+
+// The ids of the exams that are open or that she has a paper for, the newest first. Some may be for
+// other classes, so get each from `visible_exam`.
 pub fn Caller.exams_on_offer(self, db: State) -> List<Text> {
   claim result.strictly_sorted((a, b) => a > b)
   claim every exam_id: Text { result.has(exam_id) == @is_offered(db, exam_id) }

@@ -1,4 +1,4 @@
-// Which class an exam is for.
+// Which class an exam is for, and who is in it.
 part of state
 
 // The ids of a class's exams at one stage, in the order in which they were created.
@@ -20,6 +20,21 @@ pub fn State.class_of(self, id: Str, exam: Exam) -> Class? {
 
 pub fn State.class_name_of(self, id: Str, exam: Exam) -> Text? {
   @read_class_of(id, exam, class => Text(class.name))
+}
+
+// Whether an exam is for Everyone, or else has this account's address on its list.
+pub fn State.admits(self, id: Str, exam: Exam, account_id: Str) -> Bool {
+  claim result == (exam.class_id is none or @is_on_list(id, exam, account_id))
+
+  if exam.class_id is none { return true }
+  own = @accounts.all_with_key(it => it.account, account_id).keys()
+  @read_class_of(id, exam, class => own.any(address => class.members.has(address))) == true
+}
+
+pub spec fn State.is_on_list(self, id: Str, exam: Exam, account_id: Str) -> Bool {
+  class_id = exam.class_id else return false
+  list = if exam.stage is :closed { @closed_lists.row(id) } else { @classes.row(class_id) }
+  list is some(class) and any address in class.members { @accounts.row(address) == account_id }
 }
 
 // This saves copying up to 500 addresses.

@@ -1,12 +1,17 @@
 import calls { Edit, ExportCall, Seen }
+import sim
+import tasks
 import test_tabs { css }
-import server/scenarios { TestClient }
+import server/scenarios { TestClient, becomes_true }
 import ../share/dealing { trip_for }
-import ./classes { class_of, deleting }
+import ./classes { adding, class_of, deleting, removing }
 import ./drafts { examiner }
 import ./main { play }
 import ./people { invited }
-import ./sitting { refusal }
+import ./sitting { answering, refusal, sit }
+import ./account { joined, signed_in }
+import ./my_papers
+import ./results
 import ./closing
 import ./exams
 
@@ -103,7 +108,7 @@ test "an examiner chooses a draft's class, and opening names it" with scenarios,
 
     // Another screen changes it while this one is asking.
     _ = eve.send(Server.drafts.set_class(id, Edit.of(none, some(class))))
-    expect scenarios.becomes_true(15s, () => tab.screen().contains("For 9A"))
+    expect becomes_true(15s, () => tab.screen().contains("For 9A"))
     tab.click("Open it")
     expect tab.screen().contains("Who this exam is for has changed.")
 
@@ -116,6 +121,96 @@ test "an examiner chooses a draft's class, and opening names it" with scenarios,
     expect tab.is_visible("For 9B") and not tab.is_visible("Choose class")
     tab.click("Exams")
     expect tab.texts(css("tbody td")) == ["The school trip", "9B", "Open", "4", "10", "0"]
+  })
+}
+
+// ## Sitting it
+
+// The status and the body of the reply to each call that a student can make about an exam.
+fn replies_about(student: TestClient, id: Str) -> List<(Int, Text)> {
+  moves = [
+    Server.sitting.start(id),
+    answering(id, 0, "5"),
+    Server.sitting.reveal_part(id, 0),
+    Server.sitting.hand_in(id),
+  ]
+
+  replies =
+    [student.post_call(Server.my_papers.get(id))] + moves.map(move => student.post_call(move))
+  replies.map(reply => (reply.status(), copy reply.body))
+}
+
+pub fn is_hidden_from(student: TestClient, id: Str) -> Bool {
+  replies = replies_about(student, id)
+  replies.all(reply => reply.0 == 404)
+    and replies == replies_about(student, "no-such-exam")
+    and student.send(Server.my_papers.list()).all(row => row.cover.id != id)
+}
+
+test "only its members see a class's exam, and a change to the class needs no reload"
+    with scenarios, test_tabs {
+  play(() => {
+    (eve, ann, _, di) = (examiner(), joined("ann"), joined("bobby"), joined("di"))
+    class = class_of(eve, "ann bobby cyril")
+    id = open_for(eve, class)
+    (anns, dis) = (ann.open_tab("/"), di.open_tab("/"))
+    expect anns.is_visible("Set by eve for 9A · 4 parts · 10 marks")
+    expect dis.is_visible("There's nothing for you to sit right now.") and is_hidden_from(di, id)
+    expect eve.send(Server.exams.get(id)).sets_left == 51
+
+    cyril = joined("cyril").open_tab("/")
+    cyril.click("The school trip")
+    cyril.click("Start the exam")
+    expect cyril.is_visible("0 of 4 done")
+
+    anns.click("The school trip")
+    eve.send(adding(class, "di"))
+    expect becomes_true(15s, () => dis.is_visible("The school trip"))
+    eve.send(removing(class, "ann"))
+    expect becomes_true(15s, () => anns.screen().contains("There's no such exam"))
+    expect not anns.received_text().contains(each("bobby", "cyril", "di@"))
+  })
+}
+
+test "an examiner can't sit a class's exam, and only sees it as its own or as a member"
+    with scenarios {
+  play(() => {
+    (eve, fay) = (examiner(), examiner("fay"))
+    id = open_for(eve, class_of(eve, "fay"))
+    expect is_hidden_from(signed_in("admin"), id)
+    for other in [eve, fay] {
+      expect other.send(Server.my_papers.get(id)).inside is :not_for_you
+      expect other.send(Server.sitting.start(id)) fails e and e.kind is :forbidden
+    }
+  })
+}
+
+test "a student in two classes sees the exams of both, and no third" with scenarios {
+  play(() => {
+    (eve, fay) = (examiner(), examiner("fay"))
+    _ = open_for(eve, class_of(eve, "ann"))
+    _ = open_for(eve, class_of(eve, "bo", name: "9B"))
+    _ = open_for(fay, class_of(fay, "ann bo", name: "Chess"))
+    expect joined("ann").send(Server.my_papers.list()).map(row => row.cover.class_name else "")
+      == ["Chess", "9A"]
+  })
+}
+
+test "a student who starts just as she's removed has all of a paper or nothing" (_: sim.Seed)
+    with scenarios {
+  play(() => {
+    (eve, bo) = (examiner(), joined("bo"))
+    class = class_of(eve, "bo")
+    id = open_for(eve, class)
+    racing = [(copy bo, Server.sitting.start(id)), (copy eve, removing(class, "bo"))]
+    told = simulate(only: [], () => tasks.map_index(2, at => refusal(racing[at].0, racing[at].1)))
+    expect told[1] == ""
+    if told[0] == "" {
+      sit(bo, id, "right right right right")
+      expect eve.send(Server.results.list(id)).map(row => row.score) == [some(10)]
+    } else {
+      expect is_hidden_from(bo, id) and eve.send(Server.results.list(id)).is_empty()
+    }
   })
 }
 

@@ -10,12 +10,21 @@ import ./sheet { Sheet }
 import ./state { Exam, State }
 
 // What's on the front of an exam, which is all that she sees before she starts.
-pub data Cover { id: Text, title: Text, examiner: Text, parts: Int, marks: Int, closes_at: Moment? }
+pub data Cover {
+  id: Text,
+  title: Text,
+  class_name: Text?,
+  examiner: Text,
+  parts: Int,
+  marks: Int,
+  closes_at: Moment?,
+}
 
 fn cover_of(db: State, id: Str, exam: Exam) -> Cover {
   Cover {
     id,
     title: exam.question.title,
+    class_name: db.class_name_of(id, exam),
     examiner: account.name_of(db, exam.examiner_id),
     parts: exam.question.parts.size,
     marks: exam.question.total_marks(),
@@ -34,7 +43,7 @@ pub type Inside =
 pub data MyPaper { cover: Cover, inside: Inside }
 
 export query get(user: User, db: State, id: Text) -> MyPaper {
-  claim succeeds == (db.exams.row(id)?.stage is some(:open | :closed))
+  claim succeeds == reader(user).may_see(db, id)
   claim if succeeds and db.exams.row(id) is some(asked) {
     match db.paper_of(id, user.id) {
       some(own) if asked.stage is :closed =>
@@ -47,7 +56,7 @@ export query get(user: User, db: State, id: Text) -> MyPaper {
     }
   }
 
-  exam = access.released_exam(db, id)
+  exam = reader(user).released_exam(db, id)
   inside: Inside = match reader(user).own_paper(db, id) {
     some(own) => inside_of(exam, own)
     none if not reader(user).may_start(exam) => :not_for_you
@@ -86,16 +95,19 @@ spec fn ListedPaper.is_true_of(self, db: State, student_id: Str) -> Bool {
 export query list(user: User, db: State) -> List<ListedPaper> {
   // No paper of hers is left out, and nor is an exam that she could start.
   claim every id: Text {
-    if db.paper_of(id, user.id) is not none
-        or (db.exams.row(id) is some(exam)
-          and exam.stage is :open
-          and reader(user).may_start(exam)) {
+    if db.exams.row(id) is some(exam)
+        and ((db.paper_of(id, user.id) is not none and exam.stage is not :draft)
+          or (exam.stage is :open
+            and reader(user).may_see(db, id)
+            and reader(user).may_start(exam))) {
       succeeds and result.any(row => row.cover.id == id)
     }
   }
 
   claim if succeeds {
-    every row in result { row.is_true_of(db, user.id) }
+    every row in result {
+      row.is_true_of(db, user.id) and reader(user).may_see(db, row.cover.id)
+    }
   }
 
   listed_papers(db, reader(user))
@@ -106,7 +118,7 @@ fn listed_papers(db: State, student: Caller) -> List<ListedPaper> {
 }
 
 pub fn listed_paper(db: State, student: Caller, id: Str) -> ListedPaper? {
-  exam = access.released_exam(db, id) catch _ { panic("only an opened exam is on offer") }
+  exam = try student.visible_exam(db, id)
   standing: Standing = match student.own_paper(db, id) {
     some(own) if exam.is_over_for(own) => :scored(marking.score(exam.question, own))
     some(own) => :parts_done(own.entries.size)

@@ -101,6 +101,14 @@ fn is_set_for_own_class(old_exam: Exam?, new_exam: Exam?, db: State) -> Bool {
   db.classes.get(class_id)?.examiner_id == exam.examiner_id
 }
 
+// This doesn't call `admits`, or a mistake there would change the rule along with the code.
+fn is_for_member(db: State, exam_id: Str, student_id: Str) -> Bool {
+  exam = db.exams.get(exam_id) else return false
+  class_id = exam.class_id else return true
+  class = db.classes.get(class_id) else return false
+  class.members.any(address => db.accounts.get(address) == student_id)
+}
+
 fn is_closing(before: State, after: State, id: Str) -> Bool {
   before.exams.get(id)?.stage == :open and after.exams.get(id)?.stage == :closed
 }

@@ -99,7 +99,7 @@ export mutation hand_in(edit db: State, edit tx: Tx, id: Text) {
 }
 
 fn open_exam(db: State, tx: Tx, id: Str) -> Exam {
-  exam = access.released_exam(db, id)
+  exam = writer(tx).released_exam(db, id)
   if not exam.is_open_at(tx.now) { fail calls.invalid("This exam has closed.") }
   exam
 }
@@ -144,7 +144,10 @@ spec fn is_open(db: State, tx: Tx, id: Str) -> Bool {
 }
 
 spec fn may_sit(db: State, tx: Tx, id: Str) -> Bool {
-  tx.role < Role.examiner.rank() and db.exams.row(id)?.examiner_id != tx.user_id
+  tx.role < Role.examiner.rank()
+    and db.exams.row(id) is some(exam)
+    and exam.examiner_id != tx.user_id
+    and (exam.class_id is none or db.is_on_list(id, exam, tx.user_id))
 }
 
 spec fn has_set_left(db: State, id: Str) -> Bool {

@@ -96,7 +96,7 @@ pub PaperIndexes is store.Indexes<(Text, Text), Private<Paper>> {
 pub data AccountIndexes { account: store.Index<Text> }
 
 pub AccountIndexes is store.Indexes<Text, Text> {
-  fn add_keys(edit self, _address: Text, account_id: Text) { @account.add_unique(account_id) }
+  fn add_keys(edit self, _address: Text, account_id: Text) { @account.add(account_id) }
 }
 
 pub type State {
@@ -244,6 +244,13 @@ pub State is saved_state.Stored {
 
     kept_in_use = tx.keeps_rule("a class stays while a draft or an open exam is set for it", in_use)
     proved require kept_in_use
+
+    for_member = papers.all_changes(before.papers, (key, was, _) => {
+      was is not none or is_for_member(before, key.0, key.1)
+    })
+
+    kept_for_member = tx.keeps_rule("only a member is dealt a paper for a class's exam", for_member)
+    proved require kept_for_member
 
     listed = exams.all_changes(before.exams, (id, _, _) => keeps_list_if_closing(before, after, id))
       and closed_lists.all_changes(before.closed_lists, (id, _, _) => is_closing(before, after, id))

@@ -25,6 +25,7 @@ fn sample_state() -> State {
   db.exams.insert("overdue", overdue)
 
   db.classes.insert("9A", Class { examiner_id: "eve", name: "9A" })
+  for name in ["ann", "bo", "di"] { db.accounts.insert("{name}@", name) }
   db.classes.insert("fays", Class { examiner_id: "fay", name: "9A" })
   db.classes.insert("9B", Class { examiner_id: "eve", name: "9B", members: ["ann@", "bo@"] })
   db.exams.insert("for 9B", Exam {
@@ -249,6 +250,11 @@ test "a class stays while a draft or an open exam is set for it" {
     _ = db.exams.update("draft", exam => { exam.class_id = "9A" })
     db.classes.remove("9A")
   })
+}
+
+test "only a member is dealt a paper for a class's exam" {
+  expect may_write("bo", paper_with(""), "for 9B")
+  expect not may_write(each("di", "ed"), paper_with(""), "for 9B")
 }
 
 fn may_close_9b(list: Class?) -> Bool {

@@ -32,7 +32,8 @@ view PaperScreen(id: Text) at "/papers/{id}" in Shell {
 }
 
 pub fn summary(cover: Cover) -> Text {
-  "Set by {cover.examiner} · {cover.parts.with_noun("part", "parts")} · {marks_text(cover.marks)}"
+  audience = cover.class_name.map(name => " for {name}") else ""
+  "Set by {cover.examiner}{audience} · {cover.parts.with_noun("part", "parts")} · {marks_text(cover.marks)}"
 }
 
 view Instructions(id: Str) {
