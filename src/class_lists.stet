@@ -42,3 +42,12 @@ fn State.read_class_of<T: Owned>(self, id: Str, exam: Exam, look: fn(Class) -> T
   class_id = try exam.class_id
   if exam.stage is :closed { @closed_lists.read(id, look) } else { @classes.read(class_id, look) }
 }
+
+// The addresses in `members` that have no paper for an exam.
+pub fn State.without_paper(self, id: Str, members: [Text]) -> List<Text> {
+  members.filter(address => not @has_paper_at(id, address))
+}
+
+pub fn State.has_paper_at(self, id: Str, address: Str) -> Bool {
+  @accounts.get(address) is some(account_id) and @papers.has((id, account_id))
+}

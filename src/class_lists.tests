@@ -3,12 +3,12 @@ import sim
 import tasks
 import test_tabs { css }
 import server/scenarios { TestClient, becomes_true }
-import ../share/dealing { trip_for }
-import ./classes { adding, class_of, deleting, removing }
+import ../share/dealing { squares, trip_for }
+import ./classes { adding, class_of, deleting, numbered, removing }
 import ./drafts { examiner }
 import ./main { play }
 import ./people { invited }
-import ./sitting { answering, refusal, sit }
+import ./sitting { answering, refusal, seated, sheet_of, sit }
 import ./account { joined, signed_in }
 import ./my_papers
 import ./results
@@ -211,6 +211,88 @@ test "a student who starts just as she's removed has all of a paper or nothing" 
     } else {
       expect is_hidden_from(bo, id) and eve.send(Server.results.list(id)).is_empty()
     }
+  })
+}
+
+// ## A set for each member
+
+test "an exam doesn't open for an empty class, or one that's larger than its sets"
+    with scenarios, test_tabs {
+  play(() => {
+    eve = examiner()
+    class = class_of(eve, "")
+    id = draft_for(eve, class, question: squares)
+    tab = eve.open_tab("/exams/{id}")
+    expect tab.texts(css(".alert")) == ["9A has no members yet."]
+    expect refusal(eve, opening(eve, id)) == "This exam isn't ready. 9A has no members yet."
+
+    eve.send(adding(class, numbered(31)))
+    too_few = "9A has 31 members, but these ranges give only 30 sets of numbers."
+    expect becomes_true(15s, () => tab.texts(css(".alert")) == [too_few])
+    expect refusal(eve, opening(eve, id)) == "This exam isn't ready. {too_few}"
+
+    narrow = draft_for(eve, class, question: trip_for("40", "59"))
+    expect refusal(eve, opening(eve, narrow)).contains("31 members, but these ranges give only 20")
+
+    eve.send(removing(class, "s30"))
+    expect becomes_true(15s, () => tab.count(css(".alert")) == 0)
+    eve.send(opening(eve, id))
+  })
+}
+
+const squares_is_full = "Nobody was added, since “Squares” wouldn't have a set of numbers for each member who hasn't started."
+
+test "a dealt set never comes back, and every member who is let in gets one" with scenarios {
+  play(() => {
+    eve = examiner()
+    class = class_of(eve, "ann bo {numbered(28)}")
+    (_, id) = (open_for(eve, class), open_for(eve, class, question: squares))
+    ann = seated("ann", id)
+    eve.send(removing(class, "ann"))
+    expect refusal(eve, adding(class, "di")) == squares_is_full
+
+    eve.send(removing(class, "bo"))
+    eve.send(adding(class, "di"))
+    eve.send(adding(class, "ann"))
+    everyone = [ann, seated("di", id)] + List.filled_by(28, at => seated("s{at}", id))
+    expect Set.of(everyone.map(student => sheet_of(student, id).numbers[0].value)).size == 30
+
+    expect refusal(eve, adding(class, "bo")) == squares_is_full
+    eve.send(Server.closing.close_now(id))
+    eve.send(adding(class, "bo"))
+  })
+}
+
+test "a disabled member keeps her set until she's removed" with scenarios {
+  play(() => {
+    (eve, (_, ann_id)) = (examiner(), invited("ann"))
+    class = class_of(eve, "ann {numbered(29)}")
+    _ = open_for(eve, class, question: squares)
+    eve.send(Server.people.set_disabled(ann_id, true))
+    expect refusal(eve, adding(class, "di")) == squares_is_full
+  })
+}
+
+test "of two pastes that race for the last set, just one is accepted" (_: sim.Seed) with scenarios {
+  play(() => {
+    eve = examiner()
+    class = class_of(eve, numbered(29))
+    _ = open_for(eve, class, question: squares)
+    racing = [adding(class, "ann"), adding(class, "bo")]
+    told = simulate(only: [], () => tasks.map_index(2, at => refusal(eve, racing[at])))
+    expect told.sorted() == ["", squares_is_full]
+    expect eve.send(Server.classes.get(class)).size == 30
+  })
+}
+
+test "of an opening and a paste that don't both fit, just one is saved" (_: sim.Seed)
+    with scenarios {
+  play(() => {
+    eve = examiner()
+    class = class_of(eve, numbered(30))
+    racing = [opening(eve, draft_for(eve, class, question: squares)), adding(class, "ann")]
+    told = simulate(only: [], () => tasks.map_index(2, at => refusal(eve, racing[at])))
+    expect told.count(it => it == "") == 1
   })
 }
 

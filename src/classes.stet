@@ -3,6 +3,7 @@ import calls { Edit, Seen }
 import fields
 import unicode
 import server/backend { Tx, User }
+import ../share/dealing
 import ./access { reader, writer }
 import ./account
 import ./addresses
@@ -101,7 +102,22 @@ export mutation add_members(edit db: State, edit tx: Tx, id: Text, pasted: Text)
     )
   }
 
+  short = db.exams_for(id, :open).filter(exam_id => not has_sets_for(db, exam_id, everyone))
+  if not short.is_empty() {
+    titles = short.map(exam_id => "“{title_of(db, exam_id)}”").join(", ")
+    fail calls.invalid(
+      "Nobody was added, since {titles} wouldn't have a set of numbers for each member who hasn't started."
+    )
+  }
+
   db.classes.put(id, Class { ..class, members: everyone })
+}
+
+// A set that has been dealt never comes back, even if its student has left the class.
+fn has_sets_for(db: State, exam_id: Str, everyone: [Text]) -> Bool {
+  exam = db.exams.get(exam_id) else panic("a class's exam exists")
+  needed = db.papers.count_under(exam_id) + db.without_paper(exam_id, everyone).size
+  dealing.deals(exam.question, exam.seed, needed).size == needed
 }
 
 export mutation remove_member(edit db: State, edit tx: Tx, id: Text, email: Text) {

@@ -7,7 +7,7 @@ import ../share/question { Question }
 import ../share/readiness
 import ./access { reader, writer }
 import ./drafts
-import ./state { Exam, State }
+import ./state { Class, Exam, State }
 
 pub type Stage = state.Stage
 
@@ -43,7 +43,8 @@ pub data OwnExam {
   closes_at: Moment?,
   class_id: Text?,  // With none, it's for Everyone.
   class_name: Text?,
-  sets_left: Int,  // A draft's is an estimate, since its seed is only drawn as it opens.
+  class_warning: Text?,  // why a draft wouldn't open for its class
+  sets_left: Int,        // A draft's is an estimate, since its seed is only drawn as it opens.
 }
 
 export query get(user: User, db: State, id: Text) -> OwnExam {
@@ -53,6 +54,7 @@ export query get(user: User, db: State, id: Text) -> OwnExam {
   }
 
   exam = reader(user).own_exam(db, id)
+  room = sets_left(exam, db.papers.count_under(id))
   OwnExam {
     id,
     question: exam.question,
@@ -60,7 +62,12 @@ export query get(user: User, db: State, id: Text) -> OwnExam {
     closes_at: exam.closes_at,
     class_id: exam.class_id,
     class_name: db.class_name_of(id, exam),
-    sets_left: sets_left(exam, db.papers.count_under(id)),
+    class_warning: if exam.stage is :draft and db.class_of(id, exam) is some(class) {
+      class_problem(class, room)
+    } else {
+      none
+    },
+    sets_left: room,
   }
 }
 
@@ -68,6 +75,13 @@ export query get(user: User, db: State, id: Text) -> OwnExam {
 fn sets_left(exam: Exam, papers: Size) -> Int {
   if exam.stage is :closed { return 0 }
   max(dealing.set_count(exam.question, exam.seed) - papers, 0)
+}
+
+fn class_problem(class: Class, sets: Int) -> Text? {
+  size = class.members.size
+  if size == 0 { return "{class.name} has no members yet." }
+  if sets >= size { return none }
+  "{class.name} has {size.with_noun("member", "members")}, but these ranges give only {sets.with_noun("set", "sets")} of numbers."
 }
 
 // Opening fixes the question and the class for good, so they have to be those that the examiner was
@@ -91,8 +105,16 @@ Opening is backend.Change {
       exam.class_id,
       message: "Who this exam is for has changed. Check that first.",
     )
-    if readiness.problems(exam.question, @seed).first() is some(problem) {
-      fail calls.invalid("This exam isn't ready. {problem}")
+    var problems = readiness.problems(exam.question, @seed)
+    problems.truncate(1)
+    if exam.class_id is some(class_id) {
+      class = writer(tx).own_class(db, class_id)
+      sets = dealing.deals(exam.question, @seed, class.members.size).size
+      if class_problem(class, sets) is some(problem) { problems.push(problem) }
+    }
+
+    if not problems.is_empty() {
+      fail calls.invalid("This exam isn't ready. {problems.join(" ")}")
     }
 
     opened = Exam { ..exam, stage: :open, seed: @seed }

@@ -34,6 +34,7 @@ view ExamScreen(id: Text, edit section: Section = :papers) at "/exams/{id}" in S
     <ExamActions exam={@exam}/>
   </header>
   if @exam.stage is :draft {
+    if @exam.class_warning is some(warning) { <p class="alert warning">{warning}</p> }
     <MarkScheme question={@exam.question} is_draft={true}/>
   } else {
     <ClassFigures question={@exam.question} results={@papers}/>
