@@ -213,7 +213,7 @@ fn run_exams(setter: TestClient, student: TestClient) {
   }
 
   student.send(Server.sitting.hand_in(finished))
-  student_id = copy setter.send(Server.results.list(finished))[0].student_id
+  student_id = copy setter.send(Server.results.list(finished))[0].student_id else never
   _ = setter.send(Server.results.marked_paper(finished, student_id))
   setter.send(Server.closing.close_now(finished))
 }

@@ -31,12 +31,6 @@ pub fn State.admits(self, id: Str, exam: Exam, account_id: Str) -> Bool {
   @read_class_of(id, exam, class => own.any(address => class.members.has(address))) == true
 }
 
-pub spec fn State.is_on_list(self, id: Str, exam: Exam, account_id: Str) -> Bool {
-  class_id = exam.class_id else return false
-  list = if exam.stage is :closed { @closed_lists.row(id) } else { @classes.row(class_id) }
-  list is some(class) and any address in class.members { @accounts.row(address) == account_id }
-}
-
 // This saves copying up to 500 addresses.
 fn State.read_class_of<T: Owned>(self, id: Str, exam: Exam, look: fn(Class) -> T) -> T? {
   class_id = try exam.class_id
@@ -50,4 +44,38 @@ pub fn State.without_paper(self, id: Str, members: [Text]) -> List<Text> {
 
 pub fn State.has_paper_at(self, id: Str, address: Str) -> Bool {
   @accounts.get(address) is some(account_id) and @papers.has((id, account_id))
+}
+
+// ## For the claims
+
+pub spec fn State.list_of(self, id: Str, exam: Exam) -> [Text] {
+  class_id = exam.class_id else return []
+  row = if exam.stage is :closed { @closed_lists.row(id) } else { @classes.row(class_id) }
+  class = row else return []
+  class.members
+}
+
+pub spec fn State.is_on_list(self, id: Str, exam: Exam, account_id: Str) -> Bool {
+  any address in @list_of(id, exam) { @accounts.row(address) == account_id }
+}
+
+spec fn State.lacks_paper(self, id: Str, address: Str) -> Bool {
+  not (@accounts.row(address) is some(account_id) and @papers.row((id, account_id)) is not none)
+}
+
+// Whether this address is on the list of an exam that has been opened, and has no paper for it.
+pub spec fn State.is_missing(self, id: Str, address: Str) -> Bool {
+  @exams.row(id) is some(exam)
+    and exam.stage is not :draft
+    and @list_of(id, exam).has(address)
+    and @lacks_paper(id, address)
+}
+
+pub spec fn State.missing_count(self, id: Str) -> Int {
+  exam = @exams.row(id) else return 0
+  if exam.stage is :draft {
+    0
+  } else {
+    @list_of(id, exam).count(address => @lacks_paper(id, address))
+  }
 }

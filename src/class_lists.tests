@@ -1,45 +1,21 @@
-import calls { Edit, ExportCall, Seen }
+import calls { Edit, Seen }
 import sim
 import tasks
 import test_tabs { css }
-import server/scenarios { TestClient, becomes_true }
+import server/scenarios { becomes_true }
 import ../share/dealing { squares, trip_for }
-import ./classes { adding, class_of, deleting, numbered, removing }
+import ./classes {
+  adding, class_of, deleting, draft_for, is_hidden_from, numbered, open_for, opening, removing,
+}
 import ./drafts { examiner }
 import ./main { play }
 import ./people { invited }
-import ./sitting { answering, refusal, seated, sheet_of, sit }
+import ./sitting { refusal, seated, sheet_of, sit }
 import ./account { joined, signed_in }
 import ./my_papers
 import ./results
 import ./closing
 import ./exams
-
-// As with `open_trip`, the trip's parts are worth 2, 1, 3 and 4 marks, and `sit` can do them.
-pub fn draft_for(
-  owner: TestClient,
-  class_id: Str,
-  question: Question = trip_for("40", "90"),
-) -> Text {
-  id = owner.send(Server.drafts.create(question))
-  _ = owner.send(Server.drafts.set_class(id, Edit.of(none, some(Text(class_id)))))
-  id
-}
-
-pub fn opening(owner: TestClient, id: Str) -> ExportCall<()> {
-  exam = owner.send(Server.exams.get(id))
-  Server.exams.open(id, Seen.of(exam.question), class_id: exam.class_id)
-}
-
-pub fn open_for(
-  owner: TestClient,
-  class_id: Str,
-  question: Question = trip_for("40", "90"),
-) -> Text {
-  id = draft_for(owner, class_id, question: question)
-  owner.send(opening(owner, id))
-  id
-}
 
 // ## Setting an exam
 
@@ -125,27 +101,6 @@ test "an examiner chooses a draft's class, and opening names it" with scenarios,
 }
 
 // ## Sitting it
-
-// The status and the body of the reply to each call that a student can make about an exam.
-fn replies_about(student: TestClient, id: Str) -> List<(Int, Text)> {
-  moves = [
-    Server.sitting.start(id),
-    answering(id, 0, "5"),
-    Server.sitting.reveal_part(id, 0),
-    Server.sitting.hand_in(id),
-  ]
-
-  replies =
-    [student.post_call(Server.my_papers.get(id))] + moves.map(move => student.post_call(move))
-  replies.map(reply => (reply.status(), copy reply.body))
-}
-
-pub fn is_hidden_from(student: TestClient, id: Str) -> Bool {
-  replies = replies_about(student, id)
-  replies.all(reply => reply.0 == 404)
-    and replies == replies_about(student, "no-such-exam")
-    and student.send(Server.my_papers.list()).all(row => row.cover.id != id)
-}
 
 test "only its members see a class's exam, and a change to the class needs no reload"
     with scenarios, test_tabs {

@@ -65,7 +65,7 @@ test "a finished student sees her marks at once, and the working when the exam c
     expect tab.texts(css(".starting-numbers b")) == ["50", "8", "300", "150"]
 
     finished = eve.send(Server.results.list(id)).first_where(row => row.score == 5) else never
-    marker = eve.open_tab("/exams/{id}/papers/{finished.student_id}")
+    marker = eve.open_tab("/exams/{id}/papers/{finished.student_id else never}")
     expect marker.texts(css(".true-working"))
       == ["50 × 8 = 400", "400 + 300 = 700", "700 − 150 = 550", "550 ÷ 50 = 11"]
     expect marker.is_visible("(a) + Coach hire") and marker.count(css(".chain path")) == 3

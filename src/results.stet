@@ -7,15 +7,19 @@ import ./account
 import ./marking { Verdict }
 import ./report { Report }
 import ./roles { Role }
-import ./state { State }
+import ./state { Exam, State }
 
-// Until a paper is finished, it has no score and no verdicts.
+pub type Attendance = started | not_started | absent
+
+// Until a paper is finished, it has no score and no verdicts. A member with no paper has only her
+// address, and her name if she has an account.
 pub data PaperResult {
-  student_id: Text,
+  attendance: Attendance,
+  student_id: Text? = none,
   student: Text,
   email: Text,
-  started_at: Moment,
-  parts_done: Int,
+  started_at: Moment? = none,
+  parts_done: Int = 0,
   score: Int? = none,
   verdicts: List<Verdict> = [],
 }
@@ -23,8 +27,15 @@ pub data PaperResult {
 pub PaperResult is fields.Fields
 
 spec fn PaperResult.is_true_of(self, db: State, exam_id: Str) -> Bool {
-  (some(exam), some(written)) =
-    (db.exams.row(exam_id), db.paper_of(exam_id, @student_id)) else return false
+  exam = db.exams.row(exam_id) else return false
+  student_id = @student_id
+    else return db.is_missing(exam_id, @email)
+      and @attendance == (if exam.stage is :closed { :absent } else { :not_started })
+      and @score is none
+      and @verdicts.is_empty()
+
+  written = db.paper_of(exam_id, student_id) else return false
+  if @attendance is not :started { return false }
   if @email != written.student_email or @parts_done != written.entries.size { return false }
   if not exam.is_over_for(written) { return @score is none and @verdicts.is_empty() }
   @score == marking.score(exam.question, written)
@@ -43,9 +54,18 @@ export query list(user: User, db: State, id: Text) -> List<PaperResult> {
 
   // Nobody is left out, or listed twice.
   claim if succeeds {
-    result.size == db.papers.count_in(:under(id)) and every student_id: Text {
-      if db.papers.row((id, student_id)) is not none {
-        result.any(row => row.student_id == student_id)
+    result.size == db.papers.count_in(:under(id)) + db.missing_count(id)
+      and every student_id: Text {
+        if db.papers.row((id, student_id)) is not none {
+          result.any(row => row.student_id == student_id)
+        }
+      }
+  }
+
+  claim if succeeds {
+    every address: Text {
+      if db.is_missing(id, address) {
+        result.any(row => row.student_id is none and row.email == address)
       }
     }
   }
@@ -56,6 +76,7 @@ export query list(user: User, db: State, id: Text) -> List<PaperResult> {
     student_id = key.1
     written = reader(user).paper_to_mark(db, id, student_id)
     var row = PaperResult {
+      attendance: :started,
       student_id,
       student: account.name_of(db, student_id),
       email: written.student_email,
@@ -71,7 +92,15 @@ export query list(user: User, db: State, id: Text) -> List<PaperResult> {
     results.push(row)
   }
 
-  results
+  results + missing_members(db, id, exam)
+}
+
+fn missing_members(db: State, id: Str, exam: Exam) -> List<PaperResult> {
+  if exam.stage is :draft { return [] }
+  class = db.class_of(id, exam) else return []
+  attendance: Attendance = if exam.stage is :closed { :absent } else { :not_started }
+  db.without_paper(id, class.members)
+    .map(email => PaperResult { attendance, student: account.name_at(db, email) else "", email })
 }
 
 pub data StudentReport { student: Text, title: Text, report: Report }

@@ -1,12 +1,16 @@
+import calls { Edit }
 import test_tabs { css }
-import server/scenarios { TestClient, becomes_true }
+import server/scenarios { TestClient, becomes_true, wait }
 import ./account { joined, signed_in }
 import ./drafts { examiner }
 import ./exams { open_trip }
 import ./main { play }
 import ./people { invited }
 import ./report { close_while_watching }
-import ./sitting { sit }
+import ./sitting { answering, sheet_of, sit }
+import ./classes { adding, class_of, deleting, is_hidden_from, open_for, removing }
+import ./closing
+import ./my_papers
 
 // Ann scores 10, Bo 8 and Cy 5. Di has done two parts, and is still working.
 fn sat_by_a_class(setter: TestClient) -> Text {
@@ -122,5 +126,92 @@ test "the results can be downloaded" with scenarios, test_tabs {
       `"cy","cy@example.com","5","10","Wrong","Followed from a slip","Revealed","Right"`,
       `"di","di@example.com","","10","","","",""`,
     ]
+  })
+}
+
+// ## Who is missing
+
+fn attendance_at(owner: TestClient, id: Str) -> List<(Text, Attendance)> {
+  owner.send(Server.results.list(id))
+    .map(row => (copy row.student, row.attendance))
+    .sorted_by(it => it.0)
+}
+
+test "a member with no paper is Not started and then Absent, whatever becomes of the class"
+    with scenarios, test_tabs {
+  play(() => {
+    (eve, ann, bo, cy, di) = (examiner(), joined("ann"), joined("bo"), joined("cy"), joined("di"))
+    class = class_of(eve, "ann bo cy")
+    id = open_for(eve, class)
+    _ = eve.send(Server.closing.set_time(id, Edit.of(none, Clock.now() + 5m)))
+    sit(ann, id, "right right right right")
+    sit(bo, id, "right")
+    eve.send(removing(class, "bo"))
+    tab = eve.open_tab("/exams/{id}")
+    expect tab.texts(css("tbody .badge")) == ["Not started"]
+    expect tab.texts(css(".stats div:first-child dt")) == ["Not started"]
+    expect tab.texts(css(".stats dd")) == ["1", "1", "1", "10.0 / 10", "0"]
+    tab.click("Download CSV")
+    expect tab.downloads()[0].text().lines()[3]
+      == `"cy","cy@example.com","Not started","10","","","",""`
+
+    bo.send(answering(id, 1, "{sheet_of(bo, id).numbers[0].value.numerator * 8 + 300}"))
+    wait(5m)
+    expect becomes_true(15s, () => tab.is_visible("Closed"))
+    if each(false, true) {
+      eve.send(removing(class, "cy"))
+      eve.send(adding(class, "di"))
+      eve.send(Server.closing.close_now(id))
+      if each(false, true) { eve.send(deleting(eve, class)) }
+      tab.reload()
+    }
+
+    expect tab.is_visible("For 9A")
+      and tab.texts(css("tbody td:first-child")) == ["ann", "bo", "cy"]
+    expect tab.texts(css("tbody b, tbody .badge")) == ["10 / 10", "3 / 10", "Absent"]
+    expect tab.texts(css(".stats div:first-child dt")) == ["Absent"]
+    expect tab.texts(css(".stats dd")) == ["1", "0", "2", "6.5 / 10", "0"]
+    tab.click("Download CSV")
+    expect tab.downloads()[1].text().lines()[1..] == [
+      `"ann","ann@example.com","10","10","Right","Right","Right","Right"`,
+      `"bo","bo@example.com","3","10","Right","Right","Not answered","Not answered"`,
+      `"cy","cy@example.com","Absent","10","","","",""`,
+    ]
+
+    expect cy.open_tab("/papers/{id}").is_visible("This exam closed before you started it.")
+    expect is_hidden_from(di, id)
+    expect ann.send(Server.my_papers.get(id)).inside is :closed(report) and report.score == 10
+    expect bo.send(Server.my_papers.get(id)).inside is :closed(report) and report.score == 3
+  })
+}
+
+test "an exam that an admin closes keeps its list too" with scenarios {
+  play(() => {
+    ((eve, eve_id), admin) = (invited("eve", :examiner), signed_in("admin"))
+    _ = (joined("ann"), joined("cy"))
+    class = class_of(eve, "ann cy di")
+    id = open_for(eve, class)
+    admin.send(Server.people.set_disabled(eve_id, true))
+    expect admin.send(Server.people.list()).sum(person => person.exams_to_close) == 1
+    admin.send(Server.closing.close_all_of(eve_id))
+    admin.send(Server.people.set_disabled(eve_id, false))
+
+    back = signed_in("eve")
+    back.send(deleting(back, class))
+    expect attendance_at(back, id) == [("", :absent), ("ann", :absent), ("cy", :absent)]
+
+    // Di had no account then.
+    expect joined("di").send(Server.my_papers.get(id)).inside is :missed
+    expect attendance_at(back, id) == [("ann", :absent), ("cy", :absent), ("di", :absent)]
+  })
+}
+
+test "a member who joined with capitals has one row, before and after she starts" with scenarios {
+  play(() => {
+    (eve, ann) = (examiner(), joined("Ann"))
+    id = open_for(eve, class_of(eve, "aNN"))
+    expect attendance_at(eve, id) == [("Ann", :not_started)]
+    sit(ann, id, "")
+    expect attendance_at(eve, id) == [("Ann", :started)]
   })
 }

@@ -1,15 +1,23 @@
 // How the class did as a whole. Only finished papers count toward these figures.
 import ../../share/question { letter, Question }
+import ../../src/exams { OwnExam }
 import ../../src/marking { Verdict }
 import ../../src/results { PaperResult }
 import ./numbers { marks_text }
-import ./verdicts { label_of, VerdictIcon, VerdictKey }
+import ./verdicts { attendance_label, label_of, VerdictIcon, VerdictKey }
 
-pub view ClassFigures(question: Question, results: List<PaperResult>) {
+pub view ClassFigures(exam: OwnExam, results: List<PaperResult>) {
   live scores = results.filter_map(row => row.score)
+  live started = results.count(row => row.attendance is :started)
 
   <dl class="stats">
-    <div><dt>"Still working"</dt><dd>"{results.size - @scores.size}"</dd></div>
+    if exam.class_id is not none {
+      <div>
+        <dt>{attendance_label(if exam.stage is :closed { :absent } else { :not_started })}</dt>
+        <dd>"{results.size - @started}"</dd>
+      </div>
+    }
+    <div><dt>"Still working"</dt><dd>"{@started - @scores.size}"</dd></div>
     <div><dt>"Finished"</dt><dd>"{@scores.size}"</dd></div>
     <div>
       <dt>"Average score"</dt>
@@ -17,12 +25,12 @@ pub view ClassFigures(question: Question, results: List<PaperResult>) {
         if @scores.is_empty() {
           "–"
         } else {
-          "{(F64(@scores.sum()) / F64(@scores.size)).to_fixed(1)} / {question.total_marks()}"
+          "{(F64(@scores.sum()) / F64(@scores.size)).to_fixed(1)} / {exam.question.total_marks()}"
         }
       </dd>
     </div>
     <div>
-      <dt>"Follow-through marks"</dt><dd>"{results.sum(row => followed_marks(question, row))}"</dd>
+      <dt>"Follow-through marks"</dt><dd>"{results.sum(row => followed_marks(exam.question, row))}"</dd>
     </div>
   </dl>
 }

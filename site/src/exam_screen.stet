@@ -37,7 +37,7 @@ view ExamScreen(id: Text, edit section: Section = :papers) at "/exams/{id}" in S
     if @exam.class_warning is some(warning) { <p class="alert warning">{warning}</p> }
     <MarkScheme question={@exam.question} is_draft={true}/>
   } else {
-    <ClassFigures question={@exam.question} results={@papers}/>
+    <ClassFigures exam={@exam} results={@papers}/>
     <tabs.Tabs
       id="sections"
       aria-label="Sections"

@@ -2,7 +2,7 @@
 import csv
 import ../../share/question { letter, Question }
 import ../../src/results { PaperResult }
-import ./verdicts { label_of }
+import ./verdicts { attendance_label, label_of }
 
 pub fn results_csv(question: Question, results: [PaperResult]) -> Text {
   part_count = question.parts.size
@@ -13,7 +13,7 @@ pub fn results_csv(question: Question, results: [PaperResult]) -> Text {
     var cells: List<Text> = [
       row.student,
       row.email,
-      row.score.map(it => "{it}") else "",
+      if row.attendance is :started { row.score.map(it => "{it}") else "" } else { attendance_label(row.attendance) },
       "{question.total_marks()}",
     ]
     for at in 0..part_count {

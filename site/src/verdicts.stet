@@ -1,6 +1,8 @@
-// The words and the icon for each verdict. Its color comes from its class in style.css.
+// The words for each result, and the icon for each verdict. A verdict's color comes from its class
+// in style.css.
 import icons { Icon }
 import ../../src/marking { Verdict }
+import ../../src/results { Attendance }
 
 pub table label_of(verdict: Verdict) -> Str {
   :right      => "Right"
@@ -8,6 +10,12 @@ pub table label_of(verdict: Verdict) -> Str {
   :wrong      => "Wrong"
   :revealed   => "Revealed"
   :unanswered => "Not answered"
+}
+
+pub table attendance_label(attendance: Attendance) -> Str {
+  :started     => "Started"
+  :not_started => "Not started"
+  :absent      => "Absent"
 }
 
 pub view VerdictIcon(verdict: Verdict) {
