@@ -192,7 +192,7 @@ fn set_up_users(name: Str) -> Customer {
     staff: [copy admin, copy setter],
     staff_only: [
       "/_calls/people/*", "/_calls/closing/*", "/_calls/drafts/*", "/_calls/exams/*",
-      "/_calls/results/*", "/_calls/classes/*",
+      "/_calls/results/*", "/_calls/classes/*", "/_calls/mark_book/*",
     ],
     refused: [(signed_out, "/_calls/account/me"), (setter, only_for_admins)],
     leavers: [(leaver, admin.new_call(Server.people.set_disabled(leaver_id, true)))],

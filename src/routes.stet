@@ -7,6 +7,7 @@ import ./classes
 import ./closing
 import ./drafts
 import ./exams
+import ./mark_book
 import ./my_papers
 import ./people
 import ./reset
@@ -28,6 +29,7 @@ pub fn add(edit router: backend.Router) {
   closing.add_routes(edit router)
   drafts.add_routes(edit router)
   exams.add_routes(edit router)
+  mark_book.add_routes(edit router)
   my_papers.add_routes(edit router)
   people.add_routes(edit router)
   reset.add_routes(edit router)

@@ -4,11 +4,18 @@ import editing { Draft }
 import icons { Icon }
 import router
 import widgets/dialog
+import widgets/tabs
 import ../../src/classes { ListedClass }
 import ./layout { Shell }
+import ./mark_book_table { MarkBookPanel }
 import ./member_list { MemberList }
 
-view ClassScreen(id: Text) at "/classes/{id}" in Shell {
+table Section | title: Str {
+  members     | "Members"
+  mark_book   | "Mark book"
+}
+
+view ClassScreen(id: Text, edit section: Section = :members) at "/classes/{id}" in Shell {
   live class = await Server.classes.get(id)
   live members = await Server.classes.members(id)
 
@@ -20,7 +27,21 @@ view ClassScreen(id: Text) at "/classes/{id}" in Shell {
     </hgroup>
     <ClassActions shown={@class}/>
   </header>
-  <MemberList id={id} members={@members}/>
+  <tabs.Tabs
+    id="sections"
+    aria-label="Sections"
+    items={Section.all}
+    selected={@section}
+    on.select={@section = value}
+  >
+    view label(tab) { {tab.title} }
+  </tabs.Tabs>
+  <tabs.Panel id="sections" class="stack">
+    match @section {
+      :members => <MemberList id={id} members={@members}/>
+      :mark_book => <MarkBookPanel id={id} name={@class.name}/>
+    }
+  </tabs.Panel>
 }
 
 view ClassActions(shown: ListedClass) {
@@ -28,7 +49,13 @@ view ClassActions(shown: ListedClass) {
   var is_renaming = false
 
   fn delete() {
-    if await dialog.confirm("Delete {shown.name}?", accept: "Delete it", is_destructive: true) {
+    detail = "Its list of members and its mark book will go. Its closed exams keep their results."
+    if await dialog.confirm(
+      "Delete {shown.name}?",
+      detail,
+      accept: "Delete it",
+      is_destructive: true,
+    ) {
       await Server.classes.delete(@decision.seen)
       router.push("/classes")
     }

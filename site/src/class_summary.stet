@@ -13,7 +13,9 @@ pub view ClassFigures(exam: OwnExam, results: List<PaperResult>) {
   <dl class="stats">
     if exam.class_id is not none {
       <div>
-        <dt>{attendance_label(if exam.stage is :closed { :absent } else { :not_started })}</dt>
+        <dt>
+          {attendance_label(if exam.stage is :closed { :absent } else { :not_started })}
+        </dt>
         <dd>"{results.size - @started}"</dd>
       </div>
     }
@@ -30,7 +32,8 @@ pub view ClassFigures(exam: OwnExam, results: List<PaperResult>) {
       </dd>
     </div>
     <div>
-      <dt>"Follow-through marks"</dt><dd>"{results.sum(row => followed_marks(exam.question, row))}"</dd>
+      <dt>"Follow-through marks"</dt>
+      <dd>"{results.sum(row => followed_marks(exam.question, row))}"</dd>
     </div>
   </dl>
 }

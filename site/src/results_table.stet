@@ -19,8 +19,7 @@ const columns = [
 ]
 
 pub view ResultsTable(exam: OwnExam, results: List<PaperResult>) {
-  live table =
-    data_table.table(copy results, row => row.email, columns, default_sort: "student")
+  live table = data_table.table(copy results, row => row.email, columns, default_sort: "student")
 
   fn download() {
     sheet = results_csv(exam.question, @table.matching_rows())
@@ -35,16 +34,23 @@ pub view ResultsTable(exam: OwnExam, results: List<PaperResult>) {
     }
     view cell(row, field) {
       match field {
-        "student" if row.score is not none and row.student_id is some(student_id) => <a class="row-link" href="/exams/{exam.id}/papers/{student_id}">
+        "student" if row.score is not none and row.student_id is some(student_id) => <a
+          class="row-link"
+          href="/exams/{exam.id}/papers/{student_id}"
+        >
           {row.student}
         </a>
         "student" => <StudentName name={row.student} email={row.email}/>
-        "parts" if row.attendance is not :started => <span class="badge warning">{attendance_label(row.attendance)}</span>
+        "parts" if row.attendance is not :started => <span class="badge warning">
+          {attendance_label(row.attendance)}
+        </span>
         "parts" if row.score is none => <span class="muted">
           "{row.parts_done} of {exam.question.parts.size} done"
         </span>
         "parts" => <VerdictStrip verdicts={row.verdicts}/>
-        "started_at" => if row.started_at is some(moment) { <RelativeTime at={moment} is_past={true}/> }
+        "started_at" => if row.started_at is some(moment) {
+          <RelativeTime at={moment} is_past={true}/>
+        }
         "score" => if row.score is some(score) { <b>"{score} / {exam.question.total_marks()}"</b> }
         else => "{@table.cell_text(row, field)}"
       }

@@ -1,6 +1,7 @@
-// An exam's results, for a mark book.
+// An exam's results and a class's mark book, as files for a spreadsheet.
 import csv
 import ../../share/question { letter, Question }
+import ../../src/mark_book { BookExam, BookRow, Cell }
 import ../../src/results { PaperResult }
 import ./verdicts { attendance_label, label_of }
 
@@ -13,7 +14,11 @@ pub fn results_csv(question: Question, results: [PaperResult]) -> Text {
     var cells: List<Text> = [
       row.student,
       row.email,
-      if row.attendance is :started { row.score.map(it => "{it}") else "" } else { attendance_label(row.attendance) },
+      if row.attendance is :started {
+        row.score.map(it => "{it}") else ""
+      } else {
+        attendance_label(row.attendance)
+      },
       "{question.total_marks()}",
     ]
     for at in 0..part_count {
@@ -23,6 +28,29 @@ pub fn results_csv(question: Question, results: [PaperResult]) -> Text {
     sheet.write_row(cells)
   }
 
-  // Without this mark, Excel garbles accented names.
-  "\u{feff}{sheet.take_text()}"
+  file_text(sheet)
 }
+
+pub fn mark_book_csv(exams: [BookExam], rows: [BookRow]) -> Text {
+  var sheet = csv.Writer.for_people(',', [:words, :words])
+  sheet.write_row(["Student", "Email"] + exams.map(exam_heading) + ["Total", "Out of"])
+  for row in rows {
+    totals = [row.total, row.out_of].map(number => number.map(it => "{it}") else "")
+    sheet.write_row([row.student, row.email] + row.cells.map(cell_text) + totals)
+  }
+
+  file_text(sheet)
+}
+
+pub fn exam_heading(exam: BookExam) -> Text { "{exam.title} (out of {exam.marks})" }
+
+pub fn cell_text(cell: Cell) -> Text {
+  match cell {
+    :scored(score) => "{score}"
+    :absent => attendance_label(:absent)
+    :blank => ""
+  }
+}
+
+// Without this mark, Excel garbles accented names.
+fn file_text(take sheet: csv.Writer) -> Text { "\u{feff}{sheet.take_text()}" }

@@ -1,0 +1,61 @@
+// A class's scores in all of its closed exams.
+import fields
+import server/backend { User }
+import ./access { Caller, reader }
+import ./account
+import ./marking
+import ./state { Exam, State }
+
+pub data MarkBook { exams: List<BookExam>, rows: List<BookRow> }
+
+pub data BookExam { id: Text, title: Text, marks: Int }
+
+// A cell is blank if she isn't in that exam's results.
+pub type Cell = scored(Int) | absent | blank
+
+// She has no total until she has sat an exam, and no name until she has an account.
+pub data BookRow { student: Text, email: Text, cells: List<Cell>, total: Int?, out_of: Int? }
+
+pub BookRow is fields.Fields
+
+export query get(user: User, db: State, id: Text) -> MarkBook {
+  class = reader(user).own_class(db, id)
+  ids = db.exams_for(id, :closed)
+  exams = ids.map(exam_id => heading(exam_id, reader(user).own_exam(db, exam_id)))
+  columns = ids.map(exam_id => column(db, reader(user), exam_id, class.members))
+  rows = List.filled_by(class.members.size, at => {
+    row(db, class.members[at], exams, columns.map(cells => cells[at]))
+  })
+
+  MarkBook { exams, rows }
+}
+
+fn heading(id: Str, exam: Exam) -> BookExam {
+  BookExam { id, title: exam.question.title, marks: exam.question.total_marks() }
+}
+
+fn column(db: State, examiner: Caller, id: Str, members: [Text]) -> List<Cell> {
+  exam = examiner.own_exam(db, id)
+  listed = Set.of(db.class_of(id, exam)?.members else [])
+  members.map(address => {
+    if db.accounts.get(address) is some(student_id) and db.papers.has((id, student_id)) {
+      Cell.scored(marking.score(exam.question, examiner.paper_to_mark(db, id, student_id)))
+    } else if listed.has(address) {
+      :absent
+    } else {
+      :blank
+    }
+  })
+}
+
+fn row(db: State, email: Str, exams: [BookExam], cells: List<Cell>) -> BookRow {
+  var total: Int? = none, out_of: Int? = none
+  for at, cell in cells {
+    if cell is :scored(score) {
+      total = (total else 0) + score
+      out_of = (out_of else 0) + exams[at].marks
+    }
+  }
+
+  BookRow { student: account.name_at(db, email) else "", email, cells, total, out_of }
+}

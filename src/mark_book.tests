@@ -1,0 +1,85 @@
+import test_tabs { css }
+import server/scenarios
+import ../share/dealing { trip_for }
+import ./account { joined, signed_in }
+import ./classes { adding, class_of, draft_for, open_for, opening, removing }
+import ./drafts { examiner }
+import ./exams { open_trip }
+import ./main { play }
+import ./sitting { sit }
+import ./closing
+
+test "the mark book has each current member's scores in the class's closed exams"
+    with scenarios, test_tabs {
+  play(() => {
+    (eve, ann, bo, _, di) = (examiner(), joined("ann"), joined("bo"), joined("cy"), joined("di"))
+    class = class_of(eve, "ann bo cy")
+    trip = open_for(eve, class)
+    sit(ann, trip, "right right right right")
+    sit(bo, trip, "right right")
+    eve.send(removing(class, "bo"))
+    eve.send(Server.closing.close_now(trip))
+    eve.send(removing(class, "cy"))
+    eve.send(adding(class, "di"))
+
+    var short = trip_for("40", "90")
+    short.title = "A short trip"
+    short.parts.truncate(3)
+    (short.parts[0].marks, short.parts[1].marks, short.parts[2].marks) = (2, 2, 1)
+    second = open_for(eve, class, question: short)
+    sit(di, second, "right right slip")
+    eve.send(Server.closing.close_now(second))
+    eve.send(adding(class, "cy"))
+    sit(ann, open_for(eve, class), "right right right right")
+
+    tab = eve.open_tab("/classes/{class}")
+    tab.click("Mark book")
+    expect tab.texts(css("thead th"))
+      == ["Student", "Email", "The school trip (out of 10)", "A short trip (out of 5)", "Total"]
+    expect tab.texts(css("tbody td")).chunks(5).map(cells => cells.join("|")) == [
+      "ann|ann@example.com|10|Absent|10 out of 10",
+      "cy|cy@example.com|Absent||",
+      "di|di@example.com||4|4 out of 5",
+    ]
+
+    tab.click("Download CSV")
+    expect tab.downloads()[0].text().lines() == [
+      "Student,Email,The school trip (out of 10),A short trip (out of 5),Total,Out of",
+      `"ann","ann@example.com","10","Absent","10","10"`,
+      `"cy","cy@example.com","Absent","","",""`,
+      `"di","di@example.com","","4","4","5"`,
+    ]
+  })
+}
+
+test "columns go by when exams were created, and a 0 counts as sat" with scenarios {
+  play(() => {
+    (eve, ann) = (examiner(), joined("ann"))
+    class = class_of(eve, "ann bo")
+    (first, second) = (draft_for(eve, class), open_for(eve, class))
+    eve.send(opening(eve, first))
+    elsewhere: List<Text> = [open_trip(eve), open_for(eve, class_of(eve, "ann", name: "9B"))]
+    sit(ann, first, "")
+    for id in elsewhere + [copy second] { sit(ann, id, "right right") }
+
+    // She's in their results, though she's on neither list as they close.
+    eve.send(removing(class, "ann"))
+    for id in elsewhere + [copy second, copy first] { eve.send(Server.closing.close_now(id)) }
+    eve.send(adding(class, "ann"))
+
+    book = eve.send(Server.mark_book.get(class))
+    expect book.exams.map(exam => exam.id) == [first, second]
+    expect book.rows.map(row => (copy row.cells, row.total, row.out_of))
+      == [([:scored(0), :scored(3)], some(3), some(20)), ([:absent, :absent], none, none)]
+  })
+}
+
+test "a new class's mark book is empty, and only its examiner sees it" with scenarios, test_tabs {
+  play(() => {
+    eve = examiner()
+    class = class_of(eve, "")
+    expect eve.open_tab("/classes/{class}?section=mark_book").is_disabled("Download CSV")
+    expect signed_in("admin").send(Server.mark_book.get(class)) fails e and e.kind is :not_found
+    expect joined("ann").send(Server.mark_book.get(class)) fails e and e.kind is :forbidden
+  })
+}
