@@ -26,7 +26,7 @@ view ExamScreen(id: Text, edit section: Section = :papers) at "/exams/{id}" in S
       <h1>{@exam.question.title}</h1>
       <p class="row">
         <StageBadge stage={@exam.stage}/>
-        <span>"For {@exam.class_name else "Everyone"}"</span>
+        <b>"For {@exam.class_name else "Everyone"}"</b>
         <RoomNote exam={@exam}/>
         if @exam.stage is not :closed { <ClosingNote closes_at={@exam.closes_at}/> }
       </p>
