@@ -2,6 +2,7 @@
 """Has a class of 30 join and sit the largest exam at once, on the built server.
 
 Each student slips or reveals at random, and Python's own fractions say what her marks should be.
+They sit it twice: for Everyone, and then in the largest class, filled up with the longest addresses.
 """
 import json
 import operator
@@ -15,7 +16,7 @@ from concurrent.futures import ThreadPoolExecutor
 from fractions import Fraction
 from pathlib import Path
 
-CLASS_SIZE, GIVENS, PARTS, MAX_SETS = 30, 12, 26, 2000
+CLASS_SIZE, GIVENS, PARTS, MAX_SETS, MAX_MEMBERS = 30, 12, 26, 2000, 500
 PASSWORD = "a-long-password"
 LOG = Path("server.log")
 OPERATIONS = {
@@ -99,19 +100,20 @@ def sit(student, exam_id, rng):
     return numbers, score
 
 
-def run_exam():
-    examiner = Client()
-    examiner.call("account/sign_in", email="admin@example.com", password=PASSWORD)
+def run_exam(examiner, students, class_id):
+    """Returns each student's score."""
     exam_id = examiner.call("drafts/create", question=QUESTION)
-    examiner.call("exams/open", id=exam_id, seen=QUESTION)
+    examiner.call("drafts/set_class", id=exam_id, change={"was": None, "now": class_id})
+    examiner.call("exams/open", id=exam_id, seen=QUESTION, class_id=class_id)
 
-    students = {name: join(name) for name in (f"pupil{at}" for at in range(CLASS_SIZE))}
     with ThreadPoolExecutor(CLASS_SIZE) as pool:
         sat = list(pool.map(lambda name: sit(students[name], exam_id, random.Random(name)), students))
 
     assert len({numbers for numbers, _ in sat}) == CLASS_SIZE
     expected = {name: score for name, (_, score) in zip(students, sat)}
-    given = {row["student"]: row["score"] for row in examiner.call("results/list", id=exam_id)}
+    rows = examiner.call("results/list", id=exam_id)
+    assert len(rows) == (MAX_MEMBERS if class_id else CLASS_SIZE)
+    given = {row["student"]: row["score"] for row in rows if row["attendance"] == "started"}
     assert given == expected, (given, expected)
     assert examiner.call("exams/get", id=exam_id)["sets_left"] == MAX_SETS - CLASS_SIZE
 
@@ -122,6 +124,25 @@ def run_exam():
     assert scores_shown("finished") == expected
     examiner.call("closing/close_now", id=exam_id)
     assert scores_shown("closed") == expected
+    return expected
+
+
+def run_exams():
+    examiner = Client()
+    examiner.call("account/sign_in", email="admin@example.com", password=PASSWORD)
+    students = {name: join(name) for name in (f"pupil{at}" for at in range(CLASS_SIZE))}
+    run_exam(examiner, students, None)
+
+    domain = ".".join(["d" * 63, "d" * 63, "d" * 61])
+    absent = [f"{at:064}@{domain}" for at in range(MAX_MEMBERS - CLASS_SIZE)]
+    class_id = examiner.call("classes/create", name="🎓" * 100)
+    pasted = "\n".join(absent + [f"{name}@example.com" for name in students])
+    examiner.call("classes/add_members", id=class_id, pasted=pasted)
+    scores = run_exam(examiner, students, class_id)
+
+    book = {row["email"]: row["cells"] for row in examiner.call("mark_book/get", id=class_id)["rows"]}
+    sat = {f"{name}@example.com": [{"scored": score}] for name, score in scores.items()}
+    assert book == sat | {address: ["absent"] for address in absent}
 
 
 settings = {"ADMIN_EMAIL": "admin@example.com", "ADMIN_PASSWORD": PASSWORD, "SMTP": "log"}
@@ -129,7 +150,7 @@ with LOG.open("w") as log:
     server = subprocess.Popen([os.environ["PROGRAM"]], env=os.environ | settings, stdout=log, stderr=log)
 try:
     wait_for_log("listening on")
-    run_exam()
+    run_exams()
 finally:
     server.terminate()
     server.wait()
