@@ -82,5 +82,20 @@ fn close_if_due(edit db: State, edit tx: Tx, id: Str) {
 // Call this before changing a class. The job may run late, as after a restart, and an exam has to
 // keep the list that stood at its closing time.
 pub fn close_due_exams_of(edit db: State, edit tx: Tx, class_id: Str) {
-  for id in db.exams_for(class_id, :open) { close_if_due(edit db, edit tx, id) }
+  ids = db.exams_for(class_id, :open)
+  for done, id in ids {
+    invariant every key: Text {
+      if ids[..done].has(key)
+          and (old db).exams.row(key) is some(was)
+          and not was.is_open_at(tx.now) {
+        db.exams.row(key) == Exam { ..was, stage: :closed }
+          and if (old db).classes.row(class_id) is some(class) { db.closed_lists.row(key) == class }
+      } else {
+        identical(db.exams.row(key), (old db).exams.row(key))
+          and identical(db.closed_lists.row(key), (old db).closed_lists.row(key))
+      }
+    }
+
+    close_if_due(edit db, edit tx, id)
+  }
 }
