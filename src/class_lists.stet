@@ -39,10 +39,15 @@ fn State.read_class_of<T: Owned>(self, id: Str, exam: Exam, look: fn(Class) -> T
 
 // The addresses in `members` that have no paper for an exam.
 pub fn State.without_paper(self, id: Str, members: [Text]) -> List<Text> {
+  claim result.size == waiting_count(@accounts, @papers, id, members)
+  claim every address: Text {
+    result.has(address) == (members.has(address) and lacks_paper(@accounts, @papers, id, address))
+  }
+
   members.filter(address => not @has_paper_at(id, address))
 }
 
-pub fn State.has_paper_at(self, id: Str, address: Str) -> Bool {
+fn State.has_paper_at(self, id: Str, address: Str) -> Bool {
   @accounts.get(address) is some(account_id) and @papers.has((id, account_id))
 }
 
@@ -59,8 +64,8 @@ pub spec fn State.is_on_list(self, id: Str, exam: Exam, account_id: Str) -> Bool
   any address in @list_of(id, exam) { @accounts.row(address) == account_id }
 }
 
-spec fn State.lacks_paper(self, id: Str, address: Str) -> Bool {
-  not (@accounts.row(address) is some(account_id) and @papers.row((id, account_id)) is not none)
+spec fn lacks_paper(accounts: Accounts, papers: Papers, id: Str, address: Str) -> Bool {
+  not (accounts.row(address) is some(account_id) and papers.row((id, account_id)) is not none)
 }
 
 // Whether this address is on the list of an exam that has been opened, and has no paper for it.
@@ -68,14 +73,27 @@ pub spec fn State.is_missing(self, id: Str, address: Str) -> Bool {
   @exams.row(id) is some(exam)
     and exam.stage is not :draft
     and @list_of(id, exam).has(address)
-    and @lacks_paper(id, address)
+    and lacks_paper(@accounts, @papers, id, address)
 }
 
 pub spec fn State.missing_count(self, id: Str) -> Int {
   exam = @exams.row(id) else return 0
-  if exam.stage is :draft {
-    0
-  } else {
-    @list_of(id, exam).count(address => @lacks_paper(id, address))
+  if exam.stage is :draft { 0 } else { waiting_count(@accounts, @papers, id, @list_of(id, exam)) }
+}
+
+// This isn't given the whole State, so that it's plain that a change elsewhere leaves it alone.
+pub spec fn waiting_count(accounts: Accounts, papers: Papers, id: Str, members: [Text]) -> Int {
+  members.count(address => lacks_paper(accounts, papers, id, address))
+}
+
+// Whether each open exam for a class has a set for every paper, and for every member who has none.
+pub spec fn State.has_set_for_each_member(self) -> Bool {
+  every id: Text {
+    if @exams.row(id) is some(exam) and exam.stage is :open and exam.class_id is not none {
+      @papers.count_in(:under(id)) + @missing_count(id)
+        <= dealing.all_sets(exam.question, exam.seed).size
+    }
   }
 }
+
+pub proof fn new_state_has_set_for_each_member() { claim State {}.has_set_for_each_member() }

@@ -115,6 +115,12 @@ export mutation add_members(edit db: State, edit tx: Tx, id: Text, pasted: Text)
 
 // A set that has been dealt never comes back, even if its student has left the class.
 fn has_sets_for(db: State, exam_id: Str, everyone: [Text]) -> Bool {
+  claim db.exams.row(exam_id) is some(open)
+    and result
+      == (db.papers.count_in(:under(exam_id))
+          + state.waiting_count(db.accounts, db.papers, exam_id, everyone)
+        <= dealing.all_sets(open.question, open.seed).size)
+
   exam = db.exams.get(exam_id) else panic("a class's exam exists")
   needed = db.papers.count_under(exam_id) + db.without_paper(exam_id, everyone).size
   dealing.deals(exam.question, exam.seed, needed).size == needed

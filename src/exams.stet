@@ -105,11 +105,12 @@ Opening is backend.Change {
       exam.class_id,
       message: "Who this exam is for has changed. Check that first.",
     )
+    opened = Exam { ..exam, stage: :open, seed: @seed }
     var problems = readiness.problems(exam.question, @seed)
     problems.truncate(1)
     if exam.class_id is some(class_id) {
       class = writer(tx).own_class(db, class_id)
-      sets = dealing.deals(exam.question, @seed, class.members.size).size
+      sets = sets_left(opened, db.papers.count_under(@id))
       if class_problem(class, sets) is some(problem) { problems.push(problem) }
     }
 
@@ -117,7 +118,6 @@ Opening is backend.Change {
       fail calls.invalid("This exam isn't ready. {problems.join(" ")}")
     }
 
-    opened = Exam { ..exam, stage: :open, seed: @seed }
     if not opened.is_open_at(tx.now) {
       fail calls.invalid("This exam's closing time has passed. Change that first.")
     }

@@ -21,6 +21,12 @@ export mutation start(edit db: State, edit tx: Tx, id: Text) {
   claim succeeds == (is_open(old db, old tx, id) and (has_paper or may_be_dealt))
   claim if has_paper { identical(db, old db) }
 
+  // A member is never refused for want of a set. `State.rules` proves that every change keeps the
+  // first of these true.
+  claim if (old db).has_set_for_each_member() and db.exams.row(id)?.class_id is not none {
+    succeeds == (is_open(old db, old tx, id) and (has_paper or may_sit(old db, old tx, id)))
+  }
+
   // Her numbers depend on how many have started before her, and on nothing else of theirs.
   claim if succeeds and not has_paper and db.exams.row(id) is some(sat) {
     sets = dealing.all_sets(sat.question, sat.seed)

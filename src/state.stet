@@ -99,14 +99,16 @@ pub AccountIndexes is store.Indexes<Text, Text> {
   fn add_keys(edit self, _address: Text, account_id: Text) { @account.add(account_id) }
 }
 
+pub type Papers = store.Table<(Text, Text), Private<Paper>, store.InMemory, PaperIndexes>
+pub type Accounts = store.Table<Text, Text, store.InMemory, AccountIndexes>
+
 pub type State {
   // By user id. Show these to others, and not email addresses.
   pub names: store.Table<Text, UserName> = store.Table(),
   pub exams: store.Table<Text, Exam, store.InMemory, ExamIndexes> = store.Table(),  // by id
 
   // By exam id and student id, so a student can't have two papers for one exam.
-  pub papers: store.Table<(Text, Text), Private<Paper>, store.InMemory, PaperIndexes> =
-    store.Table(),
+  pub papers: Papers = store.Table(),
 
   pub classes: store.Table<Text, Class, store.InMemory, ClassIndexes> = store.Table(),  // by id
 
@@ -115,7 +117,7 @@ pub type State {
 
   // Each account's id, by its address. Stet's sign-in has these too, but a query that follows the
   // store can't read that.
-  pub accounts: store.Table<Text, Text, store.InMemory, AccountIndexes> = store.Table(),
+  pub accounts: Accounts = store.Table(),
 }
 
 pub State is store.Tables
@@ -276,6 +278,7 @@ pub State is saved_state.Stored {
     if not tx.skips_proof {
       proved require if before.is_dealt_in_order() { after.is_dealt_in_order() }
       proved require if before.is_dealt_in_order() { deals_personal_numbers(before, after) }
+      proved require if before.has_set_for_each_member() { after.has_set_for_each_member() }
     }
   }
 }
