@@ -60,6 +60,10 @@ pub fn Caller.own_class(self, db: State, class_id: Str) -> Class {
   fail calls.not_found("You have no such class. It may have been deleted.")
 }
 
+pub spec fn Caller.keeps_class(self, db: State, class_id: Str) -> Bool {
+  @rank > Role.student.rank() and db.classes.row(class_id)?.examiner_id == @id
+}
+
 // ## Admins
 
 // Someone who is disabled or has been made a student can't close their own exams.

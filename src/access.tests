@@ -11,6 +11,7 @@ import ./main { play }
 import ./people { invited }
 import ./sitting { answering, seated, sit }
 import ./drafts { examiner }
+import ./classes { ListedClass, adding, class_of, deleting, draft_for, open_for, opening, removing }
 import ./results
 import ./closing
 
@@ -24,7 +25,8 @@ test "each route keeps users apart" with scenarios {
     // This is an exam's id, and each student who sends it works on her own paper.
     :shared_input("/_calls/sitting/*", "id"),
     :shared_input("/_calls/my_papers/get", "id"),
-    // Every student is shown every open exam. The tests below cover the rest of this reply.
+    // Every student is shown every open exam for Everyone. The tests below cover the rest of this
+    // reply.
     :shared_reply("/_calls/my_papers/list"),
   ])
 }
@@ -146,6 +148,45 @@ test "a student can't tell that an examiner has a draft" with scenarios {
   })
 }
 
+test "a student can't tell who else is in her class" with scenarios {
+  set_time_limit(5m)
+  two_worlds.run(play, worlds => {
+    (eve, ann, _, _) = (examiner(), joined("ann"), joined("bo"), joined("cy"))
+    class = class_of(eve, "ann")
+    _ = worlds.secretly_either(
+      owner: eve,
+      outsiders: [copy ann, anonymous()],
+      () => eve.post_call(adding(class, "bo")),
+      () => eve.post_call(adding(class, "cy di")),
+    )
+
+    eve.send(Server.closing.close_now(open_for(eve, class)))
+    sit(ann, open_for(eve, class), "right reveal")
+    for outsider in [ann, anonymous()] {
+      _ = outsider.post_call(Server.drafts.update("", Edit.of(school_trip, school_trip)))
+      _ = outsider.post_call(Server.classes.delete(Seen.of(ListedClass {
+        id: class,
+        name: "9A",
+        size: 2,
+      })))
+    }
+  })
+}
+
+test "nobody outside a class can tell that an exam has been opened for it" with scenarios {
+  set_time_limit(5m)
+  two_worlds.run(play, worlds => {
+    (eve, di, fay) = (examiner(), joined("di"), examiner("fay"))
+    id = draft_for(eve, class_of(eve, "ann"))
+    open_it = opening(eve, id)
+    _ = worlds.secretly(owner: eve, outsiders: [copy di, copy fay], () => eve.post_call(open_it))
+    for outsider in [di, fay] {
+      _ = outsider.post_call(answering(id, 0, "5"))
+      _ = outsider.post_call(Server.drafts.update(id, Edit.of(school_trip, school_trip)))
+    }
+  })
+}
+
 // List what a lower role may use after `except`, so that a route that's added later is refused too.
 const only_for_admins = """
   /_calls/closing/close_all_of
@@ -186,6 +227,8 @@ fn set_up_users(name: Str) -> Customer {
   admin.send(
     Server.drafts.delete(admin.send(Server.drafts.create(school_trip)), Seen.of(school_trip))
   )
+  run_class(admin, name)
+  admin.send(deleting(admin, class_of(admin, "", name: "Old {name}")))
   _ = open_trip(admin)
   Customer {
     people: [user],
@@ -216,4 +259,11 @@ fn run_exams(setter: TestClient, student: TestClient) {
   student_id = copy setter.send(Server.results.list(finished))[0].student_id else never
   _ = setter.send(Server.results.marked_paper(finished, student_id))
   setter.send(Server.closing.close_now(finished))
+}
+
+fn run_class(setter: TestClient, name: Str) {
+  class = class_of(setter, "{name} gone-{name}", name: "New {name}")
+  _ = setter.send(Server.classes.rename(class, Edit.of("New {name}", "Class {name}")))
+  setter.send(removing(class, "gone-{name}"))
+  setter.send(Server.closing.close_now(open_for(setter, class)))
 }

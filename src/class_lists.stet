@@ -3,6 +3,7 @@ part of state
 
 // The ids of a class's exams at one stage, in the order in which they were created.
 pub fn State.exams_for(self, class_id: Str, stage: Stage) -> List<Text> {
+  claim result.strictly_sorted((a, b) => a < b)
   claim every id: Text {
     result.has(id)
       == (@exams.row(id) is some(exam) and exam.class_id == class_id and exam.stage == stage)

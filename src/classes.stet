@@ -25,6 +25,8 @@ export query mine(user: User, db: State) -> List<ListedClass> {
 }
 
 export query get(user: User, db: State, id: Text) -> ListedClass {
+  claim succeeds == reader(user).keeps_class(db, id)
+
   listed(id, reader(user).own_class(db, id))
 }
 
@@ -87,12 +89,24 @@ pub data Member { email: Text, name: Text? }
 pub Member is fields.Fields
 
 export query members(user: User, db: State, id: Text) -> List<Member> {
+  claim succeeds == reader(user).keeps_class(db, id)
+  claim if succeeds {
+    db.classes.row(id)?.members == result.map(member => member.email)
+  }
+
   reader(user)
     .own_class(db, id).members
     .map(email => Member { email, name: account.name_at(db, email) })
 }
 
 export mutation add_members(edit db: State, edit tx: Tx, id: Text, pasted: Text) {
+  // A paste that's taken is taken whole, and removes nobody.
+  claim if succeeds {
+    addresses.read_pasted(pasted) returns added and every address: Text {
+      has_member(db, id, address) == (has_member(old db, id, address) or added.has(address))
+    }
+  }
+
   class = class_to_change(edit db, edit tx, id)
   var everyone = (class.members + addresses.read_pasted(pasted)).sorted()
   everyone.dedup()
@@ -127,7 +141,19 @@ fn has_sets_for(db: State, exam_id: Str, everyone: [Text]) -> Bool {
 }
 
 export mutation remove_member(edit db: State, edit tx: Tx, id: Text, email: Text) {
+  claim succeeds == writer(old tx).keeps_class(old db, id)
+  claim if succeeds {
+    every address: Text {
+      has_member(db, id, address)
+        == (has_member(old db, id, address) and address != addresses.key_of(email))
+    }
+  }
+
   class = class_to_change(edit db, edit tx, id)
   leaver = addresses.key_of(email)
   db.classes.put(id, Class { ..class, members: class.members.filter(it => it != leaver) })
+}
+
+spec fn has_member(db: State, id: Str, address: Str) -> Bool {
+  db.classes.row(id) is some(class) and class.members.has(address)
 }

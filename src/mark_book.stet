@@ -19,12 +19,25 @@ pub data BookRow { student: Text, email: Text, cells: List<Cell>, total: Int?, o
 pub BookRow is fields.Fields
 
 export query get(user: User, db: State, id: Text) -> MarkBook {
+  claim if succeeds { reader(user).keeps_class(db, id) }
+  claim if succeeds {
+    result.exams.map(exam => exam.id) == db.exams_for(id, :closed)
+      and db.classes.row(id)?.members == result.rows.map(row => row.email)
+      and (every exam in result.exams {
+        db.exams.row(exam.id)?.question.total_marks() == exam.marks
+      })
+      and every row in result.rows {
+        row.adds_up(result.exams)
+          and every at, cell in row.cells { cell.is_true_of(db, result.exams[at].id, row.email) }
+      }
+  }
+
   class = reader(user).own_class(db, id)
   ids = db.exams_for(id, :closed)
   exams = ids.map(exam_id => heading(exam_id, reader(user).own_exam(db, exam_id)))
   columns = ids.map(exam_id => column(db, reader(user), exam_id, class.members))
   rows = List.filled_by(class.members.size, at => {
-    row(db, class.members[at], exams, columns.map(cells => cells[at]))
+    row_for(db, class.members[at], exams, columns.map(cells => cells[at]))
   })
 
   MarkBook { exams, rows }
@@ -35,6 +48,12 @@ fn heading(id: Str, exam: Exam) -> BookExam {
 }
 
 fn column(db: State, examiner: Caller, id: Str, members: [Text]) -> List<Cell> {
+  proved require db.exams.row(id)?.stage == :closed
+  claim if succeeds {
+    result.size == members.size
+      and every at, cell in result { cell.is_true_of(db, id, members[at]) }
+  }
+
   exam = examiner.own_exam(db, id)
   listed = Set.of(db.class_of(id, exam)?.members else [])
   members.map(address => {
@@ -48,7 +67,10 @@ fn column(db: State, examiner: Caller, id: Str, members: [Text]) -> List<Cell> {
   })
 }
 
-fn row(db: State, email: Str, exams: [BookExam], cells: List<Cell>) -> BookRow {
+fn row_for(db: State, email: Str, exams: [BookExam], cells: List<Cell>) -> BookRow {
+  require cells.size == exams.size
+  claim result.email == email and result.cells == cells and result.adds_up(exams)
+
   var total: Int? = none, out_of: Int? = none
   for at, cell in cells {
     if cell is :scored(score) {
@@ -58,4 +80,24 @@ fn row(db: State, email: Str, exams: [BookExam], cells: List<Cell>) -> BookRow {
   }
 
   BookRow { student: account.name_at(db, email) else "", email, cells, total, out_of }
+}
+
+// ## For the claims above
+
+spec fn Cell.is_true_of(self, db: State, exam_id: Str, address: Str) -> Bool {
+  exam = db.exams.row(exam_id) else return false
+  if db.accounts.row(address) is some(student_id)
+      and db.paper_of(exam_id, student_id) is some(written) {
+    return self == :scored(marking.score(exam.question, written))
+  }
+
+  self == if db.is_missing(exam_id, address) { :absent } else { :blank }
+}
+
+spec fn BookRow.adds_up(self, exams: [BookExam]) -> Bool {
+  if @cells.size != exams.size { return false }
+  if not @cells.any(cell => cell is :scored(_)) { return @total is none and @out_of is none }
+  @total == @cells.sum(cell => if cell is :scored(score) { score } else { 0 })
+    and @out_of == range_list(0, exams.size)
+      .sum(at => if @cells[at] is :scored(_) { exams[at].marks } else { 0 })
 }

@@ -6,14 +6,16 @@ import ../share/dealing
 import ../share/fraction { Fraction, Operation }
 import ../share/question { Part, Question }
 import ./access { Caller, reader, writer }
+import ./classes
 import ./exams
+import ./mark_book
 import ./marking
 import ./my_papers { ListedPaper, MyPaper }
 import ./paper { Paper }
 import ./results
 import ./roles { Role }
 import ./sitting { Position }
-import ./state { Exam, State }
+import ./state { Class, Exam, State }
 
 // Every mutation that touches a paper. Add a case for each new one.
 pub type Move = start | answer(Position, Fraction) | reveal_part(Position) | hand_in
@@ -123,6 +125,7 @@ pub fn results_hide_papers(
     reply_to(() => exams.get(user, db, id)),
     reply_to(() => results.list(user, db, id)),
     reply_to(() => results.marked_paper(user, db, id, student_id)),
+    reply_to(() => mark_book.get(user, db, id)),
   )
   db.papers.put(key, Private(key.1, any_paper))
   after = (
@@ -130,6 +133,7 @@ pub fn results_hide_papers(
     reply_to(() => exams.get(user, db, id)),
     reply_to(() => results.list(user, db, id)),
     reply_to(() => results.marked_paper(user, db, id, student_id)),
+    reply_to(() => mark_book.get(user, db, id)),
   )
   proof_only(identical(before, after))
 }
@@ -317,6 +321,136 @@ pub fn refusals_hide_formulas(
   found_no_set = finds_no_set(db, id, move)
   if not put_formula(edit db, writer(tx), exam_id, at, formula) { return proof_only(true) }
   if finds_no_set(db, id, move) != found_no_set { return proof_only(true) }
+  after = reply_to(() => try_out(db, edit tx, id, move))
+  proof_only(identical(before, after))
+}
+
+// ## Classmates
+// It makes no difference to her who else is in a class, or on a closed exam's list.
+
+// The key is a class's id, or a closed exam's. Its members are replaced by those of `source`.
+pub data ListChange { is_closed: Bool, key: Text, source: Class }
+
+// Returns false if that would add her or remove her.
+fn put_members(edit db: State, own_id: Str, change: ListChange) -> Bool {
+  ListChange { is_closed, key, source } = change
+  class = (if is_closed { db.closed_lists.get(key) } else { db.classes.get(key) }) else return false
+  altered = Class { ..class, members: source.members }
+  if has_her(db, own_id, class) != has_her(db, own_id, altered) { return false }
+  if is_closed { db.closed_lists.put(key, altered) } else { db.classes.put(key, altered) }
+  true
+}
+
+fn has_her(db: State, own_id: Str, class: Class) -> Bool {
+  class.members.any(address => db.accounts.get(address) == own_id)
+}
+
+pub fn screen_hides_classmates(
+  edit db: State,
+  user: User,
+  asked_id: Text,
+  change: ListChange,
+) -> ProofOnly<Bool> fails nothing {
+  claim result
+
+  before = reply_to(() => my_papers.get(user, db, asked_id))
+  if not put_members(edit db, user.id, change) { return proof_only(true) }
+  after = reply_to(() => my_papers.get(user, db, asked_id))
+  proof_only(identical(before, after))
+}
+
+pub fn list_hides_classmates(edit db: State, user: User, change: ListChange) -> ProofOnly<Bool>
+    fails nothing {
+  claim result
+
+  spec was = db
+  before = reply_to(() => my_papers.list(user, db))
+  if not put_members(edit db, user.id, change) { return proof_only(true) }
+  proof my_papers.rows_decide_list(reader(user), was, db)
+  after = reply_to(() => my_papers.list(user, db))
+  proof_only(identical(before, after))
+}
+
+pub fn refusals_hide_classmates(
+  edit db: State,
+  edit tx: Tx,
+  id: Text,
+  move: Move,
+  change: ListChange,
+) -> ProofOnly<Bool> fails nothing {
+  claim result
+
+  before = reply_to(() => try_out(db, edit tx, id, move))
+  if not put_members(edit db, tx.user_id, change) { return proof_only(true) }
+  after = reply_to(() => try_out(db, edit tx, id, move))
+  proof_only(identical(before, after))
+}
+
+// These are the other queries that read a class's members.
+pub fn examiners_queries_hide_classmates(
+  edit db: State,
+  user: User,
+  id: Text,
+  change: ListChange,
+) -> ProofOnly<Bool> fails nothing {
+  claim result
+
+  if user.role > Role.student.rank() { return proof_only(true) }
+  before = (
+    reply_to(() => classes.mine(user, db)),
+    reply_to(() => classes.get(user, db, id)),
+    reply_to(() => classes.members(user, db, id)),
+    reply_to(() => exams.get(user, db, id)),
+    reply_to(() => results.list(user, db, id)),
+    reply_to(() => mark_book.get(user, db, id)),
+  )
+  if not put_members(edit db, user.id, change) { return proof_only(true) }
+  after = (
+    reply_to(() => classes.mine(user, db)),
+    reply_to(() => classes.get(user, db, id)),
+    reply_to(() => classes.members(user, db, id)),
+    reply_to(() => exams.get(user, db, id)),
+    reply_to(() => results.list(user, db, id)),
+    reply_to(() => mark_book.get(user, db, id)),
+  )
+  proof_only(identical(before, after))
+}
+
+// ## Another class's exam
+// It makes no difference to an outsider whether the exam exists.
+
+// Returns false unless it's for a class that she isn't in, and she has no paper and didn't set it.
+fn remove_others_exam(edit db: State, own_id: Str, id: Text) -> Bool {
+  exam = db.exams.get(id) else return false
+  if exam.class_id is none or exam.examiner_id == own_id or db.papers.has((id, own_id)) {
+    return false
+  }
+
+  if db.class_of(id, exam) is some(class) and has_her(db, own_id, class) { return false }
+  db.exams.remove(id)
+  true
+}
+
+pub fn screen_hides_others_exams(edit db: State, user: User, id: Text) -> ProofOnly<Bool>
+    fails nothing {
+  claim result
+
+  before = reply_to(() => my_papers.get(user, db, id))
+  if not remove_others_exam(edit db, user.id, id) { return proof_only(true) }
+  after = reply_to(() => my_papers.get(user, db, id))
+  proof_only(identical(before, after))
+}
+
+pub fn refusals_hide_others_exams(
+  edit db: State,
+  edit tx: Tx,
+  id: Text,
+  move: Move,
+) -> ProofOnly<Bool> fails nothing {
+  claim result
+
+  before = reply_to(() => try_out(db, edit tx, id, move))
+  if not remove_others_exam(edit db, tx.user_id, id) { return proof_only(true) }
   after = reply_to(() => try_out(db, edit tx, id, move))
   proof_only(identical(before, after))
 }

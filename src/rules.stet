@@ -101,6 +101,12 @@ fn is_set_for_own_class(old_exam: Exam?, new_exam: Exam?, db: State) -> Bool {
   db.classes.get(class_id)?.examiner_id == exam.examiner_id
 }
 
+fn has_members_if_opening(old_exam: Exam?, new_exam: Exam?, db: State) -> Bool {
+  if old_exam?.stage is some(:open | :closed) or new_exam?.stage == :draft { return true }
+  class_id = new_exam?.class_id else return true
+  db.classes.get(class_id) is some(class) and not class.members.is_empty()
+}
+
 // This doesn't call `admits`, or a mistake there would change the rule along with the code.
 fn is_for_member(db: State, exam_id: Str, student_id: Str) -> Bool {
   exam = db.exams.get(exam_id) else return false

@@ -247,6 +247,11 @@ pub State is saved_state.Stored {
     kept_in_use = tx.keeps_rule("a class stays while a draft or an open exam is set for it", in_use)
     proved require kept_in_use
 
+    has_members =
+      exams.all_changes(before.exams, (_, was, exam) => has_members_if_opening(was, exam, after))
+    kept_has_members = tx.keeps_rule("an exam doesn't open for an empty class", has_members)
+    proved require kept_has_members
+
     for_member = papers.all_changes(before.papers, (key, was, _) => {
       was is not none or is_for_member(before, key.0, key.1)
     })

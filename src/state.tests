@@ -252,6 +252,11 @@ test "a class stays while a draft or an open exam is set for it" {
   })
 }
 
+test "an exam doesn't open for an empty class" {
+  expect eve_may_edit("draft", exam => { (exam.stage, exam.class_id) = (:open, "9B") })
+  expect not eve_may_edit("draft", exam => { (exam.stage, exam.class_id) = (:open, "9A") })
+}
+
 test "only a member is dealt a paper for a class's exam" {
   expect may_write("bo", paper_with(""), "for 9B")
   expect not may_write(each("di", "ed"), paper_with(""), "for 9B")
