@@ -66,3 +66,7 @@ fieldset[name=code] { display: contents }
 
 .verdict { display: inline-flex; align-items: center; gap: 0.3rem; color: var(--tone); font-weight: 600 }
 .verdict-key { gap: 0.25rem 1.25rem; font-size: 0.9em }
+
+/* A mark book's headings are exams' titles, and a refused paste is quoted as it was typed. */
+.mark-book th, .mark-book th * { white-space: normal }
+.paste-form { overflow-wrap: anywhere }

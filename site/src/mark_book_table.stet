@@ -36,7 +36,12 @@ view MarkBookTable(name: Str, book: MarkBook) {
     Files.download(File([sheet], "{name} mark book.csv"))
   }
 
-  <DataTable table={@table} label="Mark book" empty="Nobody is in this class yet.">
+  <DataTable
+    table={@table}
+    class="mark-book"
+    label="Mark book"
+    empty="Nobody is in this class yet."
+  >
     view buttons() {
       <button disabled={book.rows.is_empty()} on.click={download()}>
         <Icon name={icons.download}/>"Download CSV"

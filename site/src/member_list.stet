@@ -36,7 +36,7 @@ pub view MemberList(id: Str, members: List<Member>) {
 
 view PasteForm(id: Str) {
   <form
-    class="card tinted"
+    class="card tinted paste-form"
     on.submit={
       await Server.classes.add_members(id, form)
       form.reset()
