@@ -1,5 +1,5 @@
 import test_tabs { css }
-import server/scenarios
+import server/scenarios { becomes_true }
 import ../share/dealing { trip_for }
 import ./account { joined, signed_in }
 import ./classes { adding, class_of, draft_for, open_for, opening, removing }
@@ -30,7 +30,8 @@ test "the mark book has each current member's scores in the class's closed exams
     sit(di, second, "right right slip")
     eve.send(Server.closing.close_now(second))
     eve.send(adding(class, "cy"))
-    sit(ann, open_for(eve, class), "right right right right")
+    third = open_for(eve, class)
+    sit(ann, third, "right right right right")
 
     tab = eve.open_tab("/classes/{class}")
     tab.click("Mark book")
@@ -49,6 +50,10 @@ test "the mark book has each current member's scores in the class's closed exams
       `"cy","cy@example.com","Absent","","",""`,
       `"di","di@example.com","","4","4","5"`,
     ]
+
+    eve.send(Server.closing.close_now(third))
+    expect becomes_true(15s, () => tab.count(css("thead th")) == 6)
+    expect tab.texts(css("tbody td"))[2..6] == ["10", "Absent", "10", "20 out of 20"]
   })
 }
 
