@@ -104,6 +104,8 @@ pub fn Caller.released_exam(self, db: State, exam_id: Str) -> Exam {
 }
 
 pub fn Caller.visible_exam(self, db: State, exam_id: Str) -> Exam? {
+  claim identical(result, if @may_see(db, exam_id) { db.exams.row(exam_id) } else { none })
+
   exam = try db.exams.get(exam_id)
   if exam.stage is :draft { return none }
   if db.papers.has((exam_id, @id)) or exam.examiner_id == @id or db.admits(exam_id, exam, @id) {

@@ -96,6 +96,13 @@ export query list(user: User, db: State, id: Text) -> List<PaperResult> {
 }
 
 fn missing_members(db: State, id: Str, exam: Exam) -> List<PaperResult> {
+  proved require db.exams.row(id) == exam
+  claim result.size == db.missing_count(id)
+  claim every row in result { row.student_id is none and row.is_true_of(db, id) }
+  claim every address: Text {
+    if db.is_missing(id, address) { result.any(row => row.email == address) }
+  }
+
   if exam.stage is :draft { return [] }
   class = db.class_of(id, exam) else return []
   attendance: Attendance = if exam.stage is :closed { :absent } else { :not_started }
