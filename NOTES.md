@@ -3,9 +3,7 @@
 ## Open questions
 Each says what the app does today.
 
-- **Which name does a closed exam show once its class is renamed?** The one that the class had when the exam closed, as with its list. The exam stays in the class's mark book.
-- **Has someone who is invited, and hasn't accepted, an account?** Their class shows them as having none yet, until they choose a password.
-- **Should a draft's warning about sets be exact?** It goes by the draft's estimate, and opening counts again with the exam's own draws. So a class that only just fits a wide range may be refused with no warning, or the other way round.
+- **Should a credit reach a student who revealed that part?** It doesn't, and the examiner is told so before confirming. The ticket gives the marks to everyone who sat the exam, but its exceptions leave out rule 3, that a revealed part never earns marks, which SPEC.md has too. So a student who gave up on a faulty part gets nothing for it, while one who never reached it gets it all.
 
 ## Rules that always hold
 Who may see and do what:
@@ -15,9 +13,9 @@ Who may see and do what:
 - An **admin** is an examiner who also gives out roles. That doesn't show them anyone else's exams, papers or classes. They can close the open exams of someone who has been disabled or made a student.
 
 Marks:
-1. An answer earns all of its part's marks if it's the true value, or follows exactly from the student's own earlier answers. Anything else earns none, since there's no tolerance. Even an absurd slip or a deliberate 0 is followed.
+1. An answer earns all of its part's marks if it's the true value, or follows exactly from the student's own earlier answers. Anything else earns none unless the part is credited, since there's no tolerance. Even an absurd slip or a deliberate 0 is followed.
 2. So one slip costs marks only once, unless it leaves a part impossible to work out or write, as when she'd have to divide by her own 0, or write over 18 digits. Only the true value then earns that part's marks, and she's told so before she starts.
-3. A revealed part never earns marks, even from a second open screen. A reveal shows the true value, even after a slip, and that counts as her own answer for the parts that follow.
+3. A revealed part never earns marks, even from a second open screen, or if it's credited. A reveal shows the true value, even after a slip, and that counts as her own answer for the parts that follow.
 
 Papers:
 
@@ -41,6 +39,13 @@ Classes:
 15. However an exam closes, it keeps its class's list as it stood then. Later changes to the class, even deleting it, don't alter who is in its results or who can see it.
 16. A class isn't deleted while a draft or an open exam is set for it.
 
+Credits:
+
+17. Only its examiner credits a part or undoes that, and only once the exam has closed.
+18. A credited part earns its full marks for everyone who sat the exam and didn't reveal it, even if she got it wrong or never reached it. Someone who was Absent stays Absent, with no score.
+19. A credit never lowers a score, and no part earns more than it's worth. It changes no answer, verdict or working, no other part's marks, and neither what the exam is out of nor the figure for follow-through marks.
+20. Undoing every credit gives back exactly the scores that there were before.
+
 ## Other rules that a user would notice
 - A question has up to 12 starting numbers and 26 parts. A part is worth 1 to 20 marks.
 - Start from an example is only offered while the title, the scene, the starting numbers and the parts are all empty. It leaves the switch for showing formulas as it is.
@@ -57,9 +62,11 @@ Classes:
 - Nor can it be opened if two of its starting numbers or parts have the same id, which takes a direct call. In an exam that was opened before this was refused, such an id means the first starting number that has it, or else the first part.
 - Once a question is otherwise ready, the editor and a draft's screen warn of each unrounded part whose true value, in any of 30 sets, isn't a decimal of at most 10 digits, not counting a 0 before the point. The exam may still open. The hint at every unrounded part asks for a fraction if the decimal is too long.
 - The examiner chooses whether students see each part's formula while they work. They always see it once the exam has closed.
-- A paper is finished when its last part is done, when its student hands it in early, or when the exam closes. Parts that weren't reached earn nothing.
+- A paper is finished when its last part is done, when its student hands it in early, or when the exam closes. Parts that weren't reached earn nothing, unless they're credited.
 - Until the exam closes, a finished student sees only the question, her numbers, answers and reveals, each part's verdict and marks, her score, and a note that the working comes at closing. The rest then appears without a reload.
 - Until a paper is finished, its examiner sees only how far the student has got. They then see all of it at once.
+- Under Part by part, a closed exam has Credit this part, which asks first, and Undo credit, which doesn't. It has them even if nobody sat it. Several parts may be credited, repeating either call changes nothing, and a part that doesn't exist is refused. A copy has no credits.
+- A credited part says Credited by the examiner under Part by part, and on each report whose score it raised. Its heading in the results' CSV is like Part c (credited). Every score, the average and the mark book follow without a reload.
 - An exam may have a closing time, which can be moved until it has passed.
 - An examiner who is made a student loses sight of their exams and those papers until they get the role back, and can't sit those exams. The exams stay as they were, unless an admin closes them.
 - Under People, an admin sees how many open exams someone has who is disabled or has been made a student, and can close them all after confirming. Drafts stay as they are.
@@ -68,9 +75,9 @@ Classes:
 - Examiners see students' email addresses. A CSV has the rows that match its table's search.
 - A class's name has up to 100 characters, isn't blank, and is unique among its examiner's, ignoring case and surrounding spaces. A class has up to 500 members, and a student may be in several.
 - Members are pasted as email addresses, separated by new lines, commas or semicolons, and removed singly. Case, surrounding spaces and repeats are ignored. A paste is taken whole or refused whole, naming whatever isn't an address, or each exam that would be short of sets.
-- An address needn't have an account. The class shows that, and whoever joins with it is a member.
-- A draft is set for one of its examiner's classes or for Everyone, and a new one is for Everyone. A copy keeps its class, if that still exists. Exam lists show the class's name.
-- The confirmation for opening names who the exam is for, and opening is refused if that has changed since. An exam doesn't open for an empty class. A draft warns of that, and of having fewer sets than members.
+- An address needn't have an account. The class shows that, even for someone who is invited and hasn't accepted, and whoever joins with it is a member.
+- A draft is set for one of its examiner's classes or for Everyone, and a new one is for Everyone. A copy keeps its class, if that still exists. Exam lists show the class's name, and a closed exam keeps the name that its class had then.
+- The confirmation for opening names who the exam is for, and opening is refused if that has changed since. An exam doesn't open for an empty class. A draft warns of that, and of having fewer sets than members. That warning is an estimate, and opening counts the sets again.
 - Changes to a class apply to its open exams without a reload. From its closing time on, an exam counts as closed.
 - An examiner whose address is in a class counts as a member, and still can't sit its exams.
 - The results and their CSV have a row for each member with no paper, saying Not started, or Absent once the exam has closed. The class's figures count them separately, and leave them out of the average.
