@@ -58,7 +58,8 @@ fn column(db: State, examiner: Caller, id: Str, members: [Text]) -> List<Cell> {
   listed = Set.of(db.class_of(id, exam)?.members else [])
   members.map(address => {
     if db.accounts.get(address) is some(student_id) and db.papers.has((id, student_id)) {
-      Cell.scored(marking.score(exam.question, examiner.paper_to_mark(db, id, student_id)))
+      written = examiner.paper_to_mark(db, id, student_id)
+      Cell.scored(marking.score(exam.question, written, exam.credited))
     } else if listed.has(address) {
       :absent
     } else {
@@ -88,7 +89,7 @@ spec fn Cell.is_true_of(self, db: State, exam_id: Str, address: Str) -> Bool {
   exam = db.exams.row(exam_id) else return false
   if db.accounts.row(address) is some(student_id)
       and db.paper_of(exam_id, student_id) is some(written) {
-    return self == :scored(marking.score(exam.question, written))
+    return self == :scored(marking.score(exam.question, written, exam.credited))
   }
 
   self == if db.is_missing(exam_id, address) { :absent } else { :blank }

@@ -1,5 +1,5 @@
 // A finished paper, as its student sees it until the exam closes. Others may still be working, so
-// this is just the sheet that she already had, and its marks.
+// this is just the sheet that she already had, and its marks. No part can have been credited yet.
 import ../share/question { Question }
 import ./marking { Verdict }
 import ./paper { Paper }
@@ -11,12 +11,12 @@ pub data PartMarks { verdict: Verdict, earned: Int }
 
 pub spec fn MarkedSheet.is_marking_of(self, question: Question, paper: Paper) -> Bool {
   @sheet.shows(question, paper.numbers, paper.entries)
-    and @score == marking.score(question, paper)
+    and @score == marking.score(question, paper, [])
     and @out_of == question.total_marks()
     and @marks.size == question.parts.size
     and every at, part in @marks {
       marking.is_deserved(question, paper, at, part.verdict)
-        and part.earned == marking.earned(question, paper, at)
+        and part.earned == marking.earned(question, paper, [], at)
     }
 }
 

@@ -1,4 +1,5 @@
 // Marks a paper. Marks are never saved, so they can't come to disagree with the answers.
+// `credited` has the positions of the parts that the examiner has credited.
 import ../share/question { Question }
 import ./paper { Paper }
 
@@ -7,6 +8,9 @@ pub type Verdict = right | followed | wrong | revealed | unanswered
 pub fn Verdict.share_of(self, marks: Int) -> Int {
   if self is :right | :followed { marks } else { 0 }
 }
+
+// A right answer has its marks already, and a revealed part never earns any.
+pub fn Verdict.gains_from_credit(self) -> Bool { self is :wrong | :unanswered }
 
 pub fn verdict(question: Question, paper: Paper, at: Size) -> Verdict {
   require at < question.parts.size
@@ -20,13 +24,15 @@ pub fn verdict(question: Question, paper: Paper, at: Size) -> Verdict {
   if follow_through is some(value) and entry.value.equals(value) { :followed } else { :wrong }
 }
 
-pub fn earned(question: Question, paper: Paper, at: Size) -> Int {
+pub fn earned(question: Question, paper: Paper, credited: [Int], at: Size) -> Int {
   require at < question.parts.size
-  claim result
-    == if is_true(paper, at) or follows(question, paper, at) { question.parts[at].marks } else { 0 }
+  spec earns =
+    is_true(paper, at) or follows(question, paper, at) or is_credited(paper, credited, at)
+  claim result == if earns { question.parts[at].marks } else { 0 }
   claim if paper.entries.get(at)?.is_revealed == true { result == 0 }
 
-  verdict(question, paper, at).share_of(question.parts[at].marks)
+  (given, marks) = (verdict(question, paper, at), question.parts[at].marks)
+  if credited.has(at) and given.gains_from_credit() { marks } else { given.share_of(marks) }
 }
 
 pub fn verdicts(question: Question, paper: Paper) -> List<Verdict> {
@@ -37,8 +43,9 @@ pub fn verdicts(question: Question, paper: Paper) -> List<Verdict> {
   List.filled_by(question.parts.size, at => verdict(question, paper, at))
 }
 
-pub fn score(question: Question, paper: Paper) -> Int {
-  claim result == range_list(0, question.parts.size).sum(at => earned(question, paper, at))
+pub fn score(question: Question, paper: Paper, credited: [Int]) -> Int {
+  claim result
+    == range_list(0, question.parts.size).sum(at => earned(question, paper, credited, at))
   claim never panics except ["deep recursion"]
   claim 0 <= result <= question.total_marks()
 
@@ -58,7 +65,7 @@ pub fn score(question: Question, paper: Paper) -> Int {
       }
     }
 
-    total += earned(question, paper, at)
+    total += earned(question, paper, credited, at)
   }
 
   total
@@ -73,10 +80,16 @@ pub proof fn following_takes_a_slip(question: Question, paper: Paper, at: Size) 
 }
 
 // For privacy.stet: her score tells her no more than her verdicts do.
-pub proof fn verdicts_decide_score(question: Question, paper: Paper, other: Question, twin: Paper) {
+pub proof fn verdicts_decide_score(
+  question: Question,
+  paper: Paper,
+  other: Question,
+  twin: Paper,
+  credited: [Int],
+) {
   require verdicts(question, paper) == verdicts(other, twin)
   require question.parts.map(part => part.marks) == other.parts.map(part => part.marks)
-  claim score(question, paper) == score(other, twin)
+  claim score(question, paper, credited) == score(other, twin, credited)
 }
 
 // ## The brief's rule, for the claims above
@@ -92,6 +105,10 @@ spec fn follows(question: Question, paper: Paper, at: Int) -> Bool {
     and not entry.is_revealed
     and question.parts.get(at) is some(part)
     and question.gives(part, paper.numbers, paper.own_values_before(at), entry.value)
+}
+
+spec fn is_credited(paper: Paper, credited: [Int], at: Int) -> Bool {
+  credited.has(at) and paper.entries.get(at)?.is_revealed != true
 }
 
 // Just one verdict fits each part.

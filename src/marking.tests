@@ -25,9 +25,9 @@ pub fn paper_with(answers: Str, trip: Question = school_trip) -> Paper {
   }
 }
 
-fn marked(answers: Str, trip: Question = school_trip) -> Text {
+fn marked(answers: Str, trip: Question = school_trip, credited: [Int] = []) -> Text {
   written = paper_with(answers, trip)
-  "{verdicts(trip, written).map(it => it.name).join(" ")}: {score(trip, written)}"
+  "{verdicts(trip, written).map(it => it.name).join(" ")}: {score(trip, written, credited)}"
 }
 
 expect marked("400 700.0 1100/2 11") == "right right right right: 10"
@@ -87,4 +87,18 @@ test "if she would have to divide by her own zero, only the true value earns mar
   trip.parts[3].right = 11
   expect marked("0 300 150 0", trip) == "wrong followed followed wrong: 4"
   expect marked("0 300 150 1.38", trip) == "wrong followed followed right: 8"
+}
+
+// ## Credits
+
+test "a credited part earns its marks once, whether she got it right or wrong or never reached it" {
+  expect marked("400 700 550 11", credited: [2]) == "right right right right: 10"
+  expect marked("400 700 650 13", credited: [2]) == "right right wrong followed: 10"
+  expect marked("400 700 650 13", credited: [3]) == "right right wrong followed: 7"
+  expect marked("400", credited: [2]) == "right unanswered unanswered unanswered: 5"
+  expect marked("", credited: [3, 0]) == "unanswered unanswered unanswered unanswered: 6"
+}
+
+test "a revealed part earns nothing even if it's credited" {
+  expect marked("400 700 ? 12", credited: [2, 3]) == "right right revealed wrong: 7"
 }

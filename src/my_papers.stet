@@ -46,8 +46,8 @@ export query get(user: User, db: State, id: Text) -> MyPaper {
   claim succeeds == reader(user).may_see(db, id)
   claim if succeeds and db.exams.row(id) is some(asked) {
     match db.paper_of(id, user.id) {
-      some(own) if asked.stage is :closed =>
-        result.inside is :closed(report) and report.is_marking_of(asked.question, own)
+      some(own) if asked.stage is :closed => result.inside is :closed(report)
+        and report.is_marking_of(asked.question, own, asked.credited)
       some(own) if asked.is_over_for(own) =>
         result.inside is :finished(marked) and marked.is_marking_of(asked.question, own)
       some(own) => result.inside is :unfinished(shown)
@@ -69,12 +69,12 @@ export query get(user: User, db: State, id: Text) -> MyPaper {
 fn inside_of(exam: Exam, own: Paper) -> Inside {
   claim if result is :finished(sent) { sent.is_marking_of(exam.question, own) }
 
-  if exam.stage is :closed { return :closed(Report(exam.question, own)) }
+  if exam.stage is :closed { return :closed(Report(exam.question, own, exam.credited)) }
   shown = Sheet(exam.question, own.numbers, own.entries)
   if not exam.is_over_for(own) { return :unfinished(shown) }
   marked = MarkedSheet(shown, marking.verdicts(exam.question, own))
   prove marked.marks.map(part => part.earned)
-    == range_list(0, exam.question.parts.size).map(at => marking.earned(exam.question, own, at))
+    == range_list(0, exam.question.parts.size).map(at => marking.earned(exam.question, own, [], at))
   :finished(marked)
 }
 
@@ -86,7 +86,8 @@ spec fn ListedPaper.is_true_of(self, db: State, student_id: Str) -> Bool {
   exam = db.exams.row(@cover.id) else return false
   @cover.marks == exam.question.total_marks()
     and @standing == match db.paper_of(@cover.id, student_id) {
-      some(own) if exam.is_over_for(own) => :scored(marking.score(exam.question, own))
+      some(own) if exam.is_over_for(own) =>
+        :scored(marking.score(exam.question, own, exam.credited))
       some(own) => :parts_done(own.entries.size)
       none => :not_started
     }
@@ -120,7 +121,7 @@ fn listed_papers(db: State, student: Caller) -> List<ListedPaper> {
 pub fn listed_paper(db: State, student: Caller, id: Str) -> ListedPaper? {
   exam = try student.visible_exam(db, id)
   standing: Standing = match student.own_paper(db, id) {
-    some(own) if exam.is_over_for(own) => :scored(marking.score(exam.question, own))
+    some(own) if exam.is_over_for(own) => :scored(marking.score(exam.question, own, exam.credited))
     some(own) => :parts_done(own.entries.size)
     none if student.may_start(exam) => :not_started
     none => return none

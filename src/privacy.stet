@@ -163,7 +163,7 @@ fn put_true_values(
   altered = Paper { ..own, true_values }
   if not should_look_alike(exam, own, exam.question, altered) { return false }
   proof if exam.is_over_for(own) {
-    marking.verdicts_decide_score(exam.question, own, exam.question, altered)
+    marking.verdicts_decide_score(exam.question, own, exam.question, altered, exam.credited)
   }
 
   db.papers.put((exam_id, student.id), Private(student.id, altered))
@@ -202,7 +202,8 @@ pub fn list_hides_true_values(
     and db.paper_of(exam_id, user.id) is some(twin)
     and exam.is_over_for(own) == exam.is_over_for(twin)
     and if exam.is_over_for(own) {
-      marking.score(exam.question, own) == marking.score(exam.question, twin)
+      marking.score(exam.question, own, exam.credited)
+        == marking.score(exam.question, twin, exam.credited)
     }
 
   prove identical(
@@ -259,7 +260,7 @@ fn put_formula(edit db: State, student: Caller, exam_id: Text, at: Size, formula
   }
 
   proof if student.own_paper(db, exam_id) is some(own) and exam.is_over_for(own) {
-    marking.verdicts_decide_score(exam.question, own, altered, own)
+    marking.verdicts_decide_score(exam.question, own, altered, own, exam.credited)
   }
 
   db.exams.put(exam_id, Exam { ..exam, question: altered })

@@ -23,6 +23,7 @@ pub data MarkedPart {
   builds_on: List<Int>,  // the positions of the earlier parts that it uses
   verdict: Verdict,
   earned: Int,
+  is_raised: Bool,  // whether it only has its marks because the examiner credited it
   marks: Int,
   answer: Fraction?,
   true_working: Text,
@@ -30,20 +31,27 @@ pub data MarkedPart {
 }
 
 // What the claims on the queries say of each report that they send.
-pub spec fn Report.is_marking_of(self, question: Question, paper: Paper) -> Bool {
-  @score == marking.score(question, paper)
+pub spec fn Report.is_marking_of(self, question: Question, paper: Paper, credited: [Int]) -> Bool {
+  @score == marking.score(question, paper, credited)
     and @out_of == question.total_marks()
     and @parts.size == question.parts.size
-    and every at, part in @parts { part.is_marking_of(question, paper, at) }
+    and every at, part in @parts { part.is_marking_of(question, paper, credited, at) }
 }
 
-spec fn MarkedPart.is_marking_of(self, question: Question, paper: Paper, at: Size) -> Bool {
+spec fn MarkedPart.is_marking_of(
+  self,
+  question: Question,
+  paper: Paper,
+  credited: [Int],
+  at: Size,
+) -> Bool {
   require at < question.parts.size
 
   entry = paper.entries.get(at)
   marking.is_deserved(question, paper, at, @verdict)
     and @marks == question.parts[at].marks
-    and @earned == (if @verdict is :right | :followed { @marks } else { 0 })
+    and @is_raised == (credited.has(at) and @verdict is :wrong | :unanswered)
+    and @earned == (if @is_raised or @verdict is :right | :followed { @marks } else { 0 })
     and @answer == (if entry?.is_revealed == false { entry?.value } else { none })
     and every earlier: Size {
       @builds_on.has(earlier) == is_used_by(question, question.parts[at], earlier)
@@ -54,21 +62,21 @@ spec fn is_used_by(question: Question, part: Part, at: Size) -> Bool {
   question.source_of(part.left) == :part(at) or question.source_of(part.right) == :part(at)
 }
 
-pub fn Report.new(question: Question, paper: Paper) -> Report {
-  claim result.is_marking_of(question, paper)
+pub fn Report.new(question: Question, paper: Paper, credited: [Int]) -> Report {
+  claim result.is_marking_of(question, paper, credited)
   claim result.score == result.parts.sum(part => part.earned)
 
   Report {
     setting: question.setting,
     numbers: working.starting_numbers(question, paper.numbers),
-    parts: List.filled_by(question.parts.size, at => marked_part(question, paper, at)),
-    score: marking.score(question, paper),
+    parts: List.filled_by(question.parts.size, at => marked_part(question, paper, credited, at)),
+    score: marking.score(question, paper, credited),
     out_of: question.total_marks(),
   }
 }
 
 // Nothing calls this. It proves that no answers can stop a paper that was dealt from being shown.
-pub fn can_always_report(question: Question, paper: Paper) -> Bool {
+pub fn can_always_report(question: Question, paper: Paper, credited: [Int]) -> Bool {
   require paper.numbers.size == question.givens.size
   require question.is_solution(paper.numbers, paper.true_values)
   claim never panics except ["deep recursion"]
@@ -76,22 +84,24 @@ pub fn can_always_report(question: Question, paper: Paper) -> Bool {
 
   shown = Sheet(question, paper.numbers, paper.entries)
   marked = MarkedSheet(shown, marking.verdicts(question, paper))
-  Report(question, paper).parts.size == question.parts.size
+  Report(question, paper, credited).parts.size == question.parts.size
     and marked.marks.size == question.parts.size
 }
 
-fn marked_part(question: Question, paper: Paper, at: Size) -> MarkedPart {
+fn marked_part(question: Question, paper: Paper, credited: [Int], at: Size) -> MarkedPart {
   require at < question.parts.size
-  claim result.is_marking_of(question, paper, at)
+  claim result.is_marking_of(question, paper, credited, at)
 
   part = question.parts[at]
+  verdict = marking.verdict(question, paper, at)
   var marked = MarkedPart {
     prompt: part.prompt,
     unit: part.unit,
     formula: working.formula(question, part),
     builds_on: parts_used_by(question, part),
-    verdict: marking.verdict(question, paper, at),
-    earned: marking.earned(question, paper, at),
+    verdict,
+    earned: marking.earned(question, paper, credited, at),
+    is_raised: credited.has(at) and verdict.gains_from_credit(),
     marks: part.marks,
     answer: none,
     true_working: working.equation(question, part, paper.numbers, paper.true_values),

@@ -16,9 +16,16 @@ import ./results
 test "a part builds on what it's marked from, even if a starting number has a part's id" {
   var trip = copy school_trip
   (trip.parts[0].id, trip.parts[1].left) = (2, 2)
-  report = Report(trip, paper_with("400 308", trip))
+  report = Report(trip, paper_with("400 308", trip), [])
   expect report.parts[1].true_working == "8 + 300 = 308" and report.parts[1].verdict is :right
   expect report.parts.map(part => part.builds_on) == [[], [], [1], [2]]
+}
+
+test "a report says that a credit raised a part only where it did" {
+  report = Report(school_trip, paper_with("410 710 ?"), [0, 1, 2, 3])
+  expect report.parts.map(part => (part.verdict, part.earned, part.is_raised))
+    == [(:wrong, 2, true), (:followed, 1, false), (:revealed, 0, false), (:unanswered, 4, true)]
+  expect (report.score, report.out_of) == (7, 10)
 }
 
 // ## While the exam is open

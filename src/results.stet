@@ -38,7 +38,7 @@ spec fn PaperResult.is_true_of(self, db: State, exam_id: Str) -> Bool {
   if @attendance is not :started { return false }
   if @email != written.student_email or @parts_done != written.entries.size { return false }
   if not exam.is_over_for(written) { return @score is none and @verdicts.is_empty() }
-  @score == marking.score(exam.question, written)
+  @score == marking.score(exam.question, written, exam.credited)
     and @verdicts == marking.verdicts(exam.question, written)
 }
 
@@ -85,7 +85,7 @@ export query list(user: User, db: State, id: Text) -> List<PaperResult> {
     }
 
     if exam.is_over_for(written) {
-      row.score = marking.score(exam.question, written)
+      row.score = marking.score(exam.question, written, exam.credited)
       row.verdicts = marking.verdicts(exam.question, written)
     }
 
@@ -115,7 +115,9 @@ pub data StudentReport { student: Text, title: Text, report: Report }
 export query marked_paper(user: User, db: State, id: Text, student_id: Text) -> StudentReport {
   claim if db.exams.row(id) is some(asked) and db.paper_of(id, student_id) is some(sat) {
     succeeds == (is_its_examiner(user, db, id) and asked.is_over_for(sat))
-      and if succeeds { result.report.is_marking_of(asked.question, sat) }
+      and if succeeds {
+        result.report.is_marking_of(asked.question, sat, asked.credited)
+      }
   } else {
     fails
   }
@@ -126,6 +128,6 @@ export query marked_paper(user: User, db: State, id: Text, student_id: Text) -> 
   StudentReport {
     student: account.name_of(db, student_id),
     title: exam.question.title,
-    report: Report(exam.question, written),
+    report: Report(exam.question, written, exam.credited),
   }
 }

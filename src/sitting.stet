@@ -81,9 +81,10 @@ export mutation reveal_part(edit db: State, edit tx: Tx, id: Text, part: Positio
       and adds_entry(old db, db, id, tx.user_id, Entry { value, is_revealed: true })
   }
 
-  // Whatever is saved, the part that she asked to see earns her nothing.
+  // Whatever is saved or credited, the part that she asked to see earns her nothing.
   claim if succeeds and db.exams.row(id) is some(exam) and part < exam.question.parts.size {
-    db.paper_of(id, tx.user_id) is some(saved) and marking.earned(exam.question, saved, part) == 0
+    db.paper_of(id, tx.user_id) is some(saved)
+      and every credited: List<Int> { marking.earned(exam.question, saved, credited, part) == 0 }
   }
 
   _ = open_exam(db, tx, id)

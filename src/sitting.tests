@@ -166,7 +166,7 @@ test "a class that already shares a set carries on, and nobody else starts" {
     saved_state.run_rules(before, db, edit tx)
     own = started_paper(db, tx, "old")
     expect tx.broken_rule is none and own.numbers == sets[seat % 30].numbers
-    expect marking.score(squares, own) == 1
+    expect marking.score(squares, own, []) == 1
   }
 
   var late = tx_of_new_student("late")

@@ -50,6 +50,7 @@ pub data Exam {
   closes_at: Moment? = none,
   seed: Int = 0,  // This decides everyone's starting numbers, so it's never sent to the page.
   class_id: Text? = none,  // With none, it's for Everyone.
+  credited: List<Int> = [],  // the positions of the parts that its examiner has credited
 }
 
 pub fn Exam.is_open_at(self, now: Moment) -> Bool {
