@@ -14,6 +14,7 @@ import ./drafts { examiner }
 import ./classes { ListedClass, adding, class_of, deleting, draft_for, open_for, opening, removing }
 import ./results
 import ./closing
+import ./credits
 
 // This fails if a user can see or change what's another's, or use what's only for examiners. It
 // finds each export by itself.
@@ -52,6 +53,7 @@ test "only examiners can tell what a member's email address is" with scenarios {
 
     // The test can't make up a number, so it's shown how to call this.
     _ = bo.post_call(answering("", 0, "5"))
+    try_examiners_calls(bo, "")
   })
 }
 
@@ -70,9 +72,7 @@ test "a student can't tell what's on another's paper, or whether it's finished" 
     )
 
     sit(working, id, "right reveal")
-    for outsider in [working, finished, anonymous()] {
-      _ = outsider.post_call(Server.drafts.update(id, Edit.of(school_trip, school_trip)))
-    }
+    for outsider in [working, finished, anonymous()] { try_examiners_calls(outsider, id) }
   })
 }
 
@@ -86,7 +86,7 @@ test "a student can't tell whether her answer was right, or what a hidden formul
       (eve, ann) = (examiner(), joined("ann"))
       id = open_secret_trip(edit worlds, eve, [copy ann])
       sit(ann, id, "right")
-      _ = ann.post_call(Server.drafts.update(id, Edit.of(school_trip, school_trip)))
+      try_examiners_calls(ann, id)
     },
     // With these she could reveal a part or finish. privacy.stet covers their refusals.
     except: [
@@ -109,9 +109,16 @@ test "a finished student can't tell what a hidden formula or a true value is" wi
     bo.send(Server.sitting.hand_in(id))
     for outsider in [ann, bo] {
       sit(outsider, practice, "reveal")  // This shows the test a reveal that works.
-      _ = outsider.post_call(Server.drafts.update(id, Edit.of(school_trip, school_trip)))
+      try_examiners_calls(outsider, id)
     }
   })
+}
+
+// The test can't make up a question or a part's position, so this shows it calls that have them.
+fn try_examiners_calls(outsider: TestClient, id: Str) {
+  _ = outsider.post_call(Server.drafts.update(id, Edit.of(school_trip, school_trip)))
+  _ = outsider.post_call(Server.credits.credit_part(id, 0))
+  _ = outsider.post_call(Server.credits.undo(id, 0))
 }
 
 fn open_secret_trip(
@@ -144,7 +151,7 @@ test "a student can't tell that an examiner has a draft" with scenarios {
     )
 
     _ = ann.post_call(answering("", 0, "5"))
-    _ = ann.post_call(Server.drafts.update("", Edit.of(school_trip, school_trip)))
+    try_examiners_calls(ann, "")
   })
 }
 
@@ -163,7 +170,7 @@ test "a student can't tell who else is in her class" with scenarios {
     eve.send(Server.closing.close_now(open_for(eve, class)))
     sit(ann, open_for(eve, class), "right reveal")
     for outsider in [ann, anonymous()] {
-      _ = outsider.post_call(Server.drafts.update("", Edit.of(school_trip, school_trip)))
+      try_examiners_calls(outsider, "")
       _ = outsider.post_call(Server.classes.delete(Seen.of(ListedClass {
         id: class,
         name: "9A",
@@ -182,7 +189,7 @@ test "nobody outside a class can tell that an exam has been opened for it" with 
     _ = worlds.secretly(owner: eve, outsiders: [copy di, copy fay], () => eve.post_call(open_it))
     for outsider in [di, fay] {
       _ = outsider.post_call(answering(id, 0, "5"))
-      _ = outsider.post_call(Server.drafts.update(id, Edit.of(school_trip, school_trip)))
+      try_examiners_calls(outsider, id)
     }
   })
 }
@@ -235,7 +242,7 @@ fn set_up_users(name: Str) -> Customer {
     staff: [copy admin, copy setter],
     staff_only: [
       "/_calls/people/*", "/_calls/closing/*", "/_calls/drafts/*", "/_calls/exams/*",
-      "/_calls/results/*", "/_calls/classes/*", "/_calls/mark_book/*",
+      "/_calls/results/*", "/_calls/classes/*", "/_calls/mark_book/*", "/_calls/credits/*",
     ],
     refused: [(signed_out, "/_calls/account/me"), (setter, only_for_admins)],
     leavers: [(leaver, admin.new_call(Server.people.set_disabled(leaver_id, true)))],
@@ -259,6 +266,8 @@ fn run_exams(setter: TestClient, student: TestClient) {
   student_id = copy setter.send(Server.results.list(finished))[0].student_id else never
   _ = setter.send(Server.results.marked_paper(finished, student_id))
   setter.send(Server.closing.close_now(finished))
+  setter.send(Server.credits.credit_part(finished, 0))
+  setter.send(Server.credits.undo(finished, 0))
 }
 
 fn run_class(setter: TestClient, name: Str) {

@@ -74,7 +74,7 @@ pub fn close_when_due() {
   jobs.when_due(database, db => db.exams.times(it => it.closes), close_if_due)
 }
 
-fn close_if_due(edit db: State, edit tx: Tx, id: Str) {
+pub fn close_if_due(edit db: State, edit tx: Tx, id: Str) {
   exam = db.exams.get(id) else return
   if not exam.is_open_at(tx.now) { close(edit db, id) }
 }

@@ -45,6 +45,7 @@ pub data OwnExam {
   class_name: Text?,
   class_warning: Text?,  // why a draft wouldn't open for its class
   sets_left: Int,        // A draft's is an estimate, since its seed is only drawn as it opens.
+  credited: List<Int>,  // the positions of the parts that are credited
 }
 
 export query get(user: User, db: State, id: Text) -> OwnExam {
@@ -68,6 +69,7 @@ export query get(user: User, db: State, id: Text) -> OwnExam {
       none
     },
     sets_left: room,
+    credited: exam.credited,
   }
 }
 

@@ -5,6 +5,7 @@ import ./account
 import ./account_mail
 import ./classes
 import ./closing
+import ./credits
 import ./drafts
 import ./exams
 import ./mark_book
@@ -27,6 +28,7 @@ pub fn add(edit router: backend.Router) {
   account.add_routes(edit router)
   classes.add_routes(edit router)
   closing.add_routes(edit router)
+  credits.add_routes(edit router)
   drafts.add_routes(edit router)
   exams.add_routes(edit router)
   mark_book.add_routes(edit router)

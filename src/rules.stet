@@ -46,6 +46,13 @@ fn moves_forward(old_exam: Exam?, new_exam: Exam?) -> Bool {
   Int(exam.stage) >= Int(was.stage)
 }
 
+fn is_closed_if_crediting(old_exam: Exam?, new_exam: Exam?, now: Moment) -> Bool {
+  exam = new_exam else return true
+  was = old_exam else return exam.credited.is_empty()
+  exam.credited == was.credited
+    or (was.stage is not :draft and not was.is_open_at(now) and exam.stage is :closed)
+}
+
 // ## Papers
 
 fn contents(row: Private<Paper>?) -> Paper? {

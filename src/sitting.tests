@@ -37,8 +37,8 @@ pub fn sheet_of(student: TestClient, id: Str) -> Sheet {
 }
 
 // Starts an `open_trip`, and does a part for each word in `moves`. "right" gives the true value,
-// "follow" goes on from her last answer, "slip" is 10 more than that, and "reveal" gives up.
-pub fn sit(student: TestClient, id: Str, moves: Str) {
+// "follow" goes on from her last answer, "slip" adds `slip` to that, and "reveal" gives up.
+pub fn sit(student: TestClient, id: Str, moves: Str, slip: Int = 10) {
   student.send(Server.sitting.start(id))
   pupils = sheet_of(student, id).numbers[0].value.numerator
   var true_cents = 0, own_cents = 0
@@ -46,7 +46,7 @@ pub fn sit(student: TestClient, id: Str, moves: Str) {
     true_cents = next_cents(part, true_cents, pupils)
     own_cents = match move {
       "follow" => next_cents(part, own_cents, pupils)
-      "slip" => next_cents(part, own_cents, pupils) + 1_000
+      "slip" => next_cents(part, own_cents, pupils) + slip * 100
       else => true_cents
     }
 

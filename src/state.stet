@@ -179,6 +179,11 @@ pub State is saved_state.Stored {
     kept_forward = tx.keeps_rule("an exam never goes back a stage", forward)
     proved require kept_forward
 
+    closed_first =
+      exams.all_changes(before.exams, (_, was, exam) => is_closed_if_crediting(was, exam, tx.now))
+    kept_closed_first = tx.keeps_rule("credits only change once an exam has closed", closed_first)
+    proved require kept_closed_first
+
     own_papers = papers.all_changes(before.papers, (key, _, row) => {
       key.1 == tx.user_id and row?.owner == tx.user_id
     })

@@ -147,6 +147,25 @@ test "an exam never goes back a stage" {
   expect not eve_may_edit("closed", exam => { exam.stage = :open })
 }
 
+test "credits only change once an exam has closed" {
+  expect eve_may_edit("closed", exam => exam.credited.push(2))
+  id = each("draft", "open", "overdue")
+  expect not eve_may_edit(id, exam => exam.credited.push(2))
+  expect (id == "overdue")
+    == eve_may_edit(id, exam => { (exam.stage, exam.credited) = (:closed, [2]) })
+
+  credited = Exam { examiner_id: "eve", question: school_trip, credited: [2] }
+  expect not is_allowed("eve", :examiner, db => db.exams.put("new", credited))
+}
+
+test "nobody else credits a part, even as they close its exam" {
+  expect not may_edit_for(:student, false, :admin, each("open", "closed"), exam => {
+    (exam.stage, exam.credited) = (:closed, [2])
+  })
+
+  expect not server_may_edit("overdue", exam => { (exam.stage, exam.credited) = (:closed, [2]) })
+}
+
 fn may_write(student_id: Str, written: Paper, exam_id: Str = "open") -> Bool {
   is_allowed(student_id, :student, db => write(edit db, student_id, written, exam_id))
 }
