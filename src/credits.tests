@@ -1,8 +1,9 @@
 import calls { ExportCall }
 import sim
 import tasks
+import test_tabs { BrowserTab, css }
 import server/saved_state
-import server/scenarios { TestClient, kill, start }
+import server/scenarios { TestClient, becomes_true, kill, start }
 import ./account { joined, signed_in }
 import ./classes { class_of, open_for, opening, removing }
 import ./drafts { examiner }
@@ -181,4 +182,143 @@ test "a part can be credited from the closing time on, and the exam then closes 
   saved_state.run_rules(before, db, edit tx)
   expect tx.broken_rule is none and db.closed_lists.get("due") == class
   expect db.exams.get("due") is some(saved) and saved.stage is :closed and saved.credited == [2]
+}
+
+// ## On the page
+
+fn press_credit(tab: BrowserTab, name: Char) {
+  tab.click("Credit this part ({name})")
+  tab.click("Credit it")
+}
+
+// The letters of the parts that say they were credited.
+fn noted(tab: BrowserTab) -> Text {
+  var letters = List<Text>()
+  for at, part in tab.texts(css(".parts > li")) {
+    if part.contains("Credited by the examiner") { letters.push(letter(at)) }
+  }
+
+  letters.join(" ")
+}
+
+fn comes_to_show(tab: BrowserTab, text: Str) -> Bool {
+  becomes_true(15s, () => tab.is_visible(text))
+}
+
+fn download(tab: BrowserTab) -> List<Text> {
+  tab.click("Download CSV")
+  (tab.downloads().last() else never).text().lines().map(line => Text(line))
+}
+
+test "a part is only offered for credit once the exam has closed, and the examiner is asked first"
+    with scenarios, test_tabs {
+  play(() => {
+    Trip { id, eve, .. } = sat_trip()
+    tab = eve.open_tab("/exams/{id}?section=parts")
+    expect tab.count(css(".parts > li")) == 4 and tab.count(css(".parts button")) == 0
+    tab.click("Close exam")
+    tab.click("Close it")
+    expect tab.texts(css(".parts button")) == List.filled(4, "Credit this part")
+
+    tab.click("Credit this part (c)")
+    expect tab.is_visible("Credit part (c)?")
+      and tab.screen().contains("will get its 3 marks, unless they revealed it.")
+    tab.click("Cancel")
+    expect noted(tab) == "" and tab.texts(css(".stats dd")) == ["1", "0", "3", "6.3 / 10", "4"]
+  })
+}
+
+test "a credit reaches every open screen and both CSVs" with scenarios, test_tabs {
+  play(() => {
+    Trip { id, class, eve, ann, bo, cy } = closed_trip()
+    (anns, bos, cys) =
+      (ann.open_tab("/papers/{id}"), bo.open_tab("/papers/{id}"), cy.open_tab("/papers/{id}"))
+    (cys_list, results_tab) = (cy.open_tab("/"), eve.open_tab("/exams/{id}"))
+    book = eve.open_tab("/classes/{class}?section=mark_book")
+    marker = eve.open_tab("/exams/{id}")
+    marker.click("bo")
+    (anns_before, bos_working) = (anns.screen(), bos.texts(css(".amount, .workings")))
+    expect bos.is_visible("7 out of 10") and marker.is_visible("7 out of 10")
+
+    tab = eve.open_tab("/exams/{id}?section=parts")
+    press_credit(tab, 'c')
+    expect noted(tab) == "c" and tab.texts(css(".stats dd")) == ["1", "0", "3", "8.3 / 10", "4"]
+    expect tab.texts(css(".parts button"))
+      == ["Credit this part", "Credit this part", "Undo credit", "Credit this part"]
+
+    for report in [bos, marker] {
+      expect comes_to_show(report, "10 out of 10") and noted(report) == "c"
+      expect report.texts(css(".verdict")) == ["Right", "Right", "Wrong", "Followed from a slip"]
+      expect report.texts(css(".marks")) == ["2 / 2", "1 / 1", "3 / 3", "4 / 4"]
+      expect report.texts(css(".amount, .workings")) == bos_working
+      expect report.is_visible("Following through saved 4 marks.")
+    }
+
+    expect comes_to_show(cys, "5 out of 10") and noted(cys) == "c"
+    expect cys.texts(css(".verdict")) == ["Right", "Not answered", "Not answered", "Not answered"]
+    expect cys.texts(css(".marks")) == ["2 / 2", "0 / 1", "3 / 3", "0 / 4"]
+    expect comes_to_show(cys_list, "5 out of 10") and anns.screen() == anns_before
+
+    expect comes_to_show(results_tab, "5 / 10")
+    expect results_tab.texts(css("tbody b, tbody .badge"))
+      == ["10 / 10", "10 / 10", "5 / 10", "Absent"]
+    expect download(results_tab) == [
+      "Student,Email,Score,Out of,Part a,Part b,Part c (credited),Part d",
+      `"ann","ann@example.com","10","10","Right","Right","Right","Right"`,
+      `"bo","bo@example.com","10","10","Right","Right","Wrong","Followed from a slip"`,
+      `"cy","cy@example.com","5","10","Right","Not answered","Not answered","Not answered"`,
+      `"di","di@example.com","Absent","10","","","",""`,
+    ]
+
+    expect comes_to_show(book, "5 out of 10")
+    expect book.texts(css("tbody td")).chunks(4).map(cells => cells[2..].join("|"))
+      == ["10|10 out of 10", "10|10 out of 10", "5|5 out of 10", "Absent|"]
+    expect download(book)[1..] == [
+      `"ann","ann@example.com","10","10","10"`,
+      `"bo","bo@example.com","10","10","10"`,
+      `"cy","cy@example.com","5","5","10"`,
+      `"di","di@example.com","Absent","",""`,
+    ]
+  })
+}
+
+test "undoing every credit puts the reports, the results and their CSV back"
+    with scenarios, test_tabs {
+  play(() => {
+    Trip { id, class, eve, ann, bo, cy } = closed_trip()
+    watching = [ann, bo, cy].map(student => student.open_tab("/papers/{id}"))
+    results_tab = eve.open_tab("/exams/{id}")
+    reports_before = watching.map(report => report.screen())
+    (results_before, csv_before) = (results_tab.texts(css(".stats, tbody")), download(results_tab))
+
+    tab = eve.open_tab("/exams/{id}?section=parts")
+    press_credit(tab, 'c')
+    eve.send(removing(class, "cy"))
+    press_credit(tab, 'd')
+    expect noted(tab) == "c d" and tab.texts(css(".stats dd"))[3..] == ["9.7 / 10", "4"]
+    expect comes_to_show(watching[2], "9 out of 10") and watching.map(noted) == ["", "c", "c d"]
+    expect watching[1].texts(css(".marks"))[3] == "4 / 4"
+
+    tab.click("Undo credit (c)")
+    expect noted(tab) == "d" and tab.texts(css(".stats dd"))[3..] == ["7.7 / 10", "4"]
+    tab.click("Undo credit (d)")
+    expect noted(tab) == "" and comes_to_show(results_tab, "6.3 / 10")
+    expect becomes_true(15s, () => watching.map(report => report.screen()) == reports_before)
+    expect results_tab.texts(css(".stats, tbody")) == results_before
+    expect download(results_tab) == csv_before
+  })
+}
+
+test "a part can be credited though nobody sat the exam, and its results stay empty"
+    with scenarios, test_tabs {
+  play(() => {
+    eve = examiner()
+    id = open_trip(eve)
+    eve.send(Server.closing.close_now(id))
+    tab = eve.open_tab("/exams/{id}?section=parts")
+    press_credit(tab, 'a')
+    expect noted(tab) == "a" and tab.texts(css(".stats dd")) == ["0", "0", "–", "0"]
+    tab.click("Papers")
+    expect tab.is_visible("Nobody has started this exam.") and scores(eve, id) == ""
+  })
 }

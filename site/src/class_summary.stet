@@ -4,6 +4,7 @@ import ../../src/exams { OwnExam }
 import ../../src/marking { Verdict }
 import ../../src/results { PaperResult }
 import ./numbers { marks_text }
+import ./part_credit { PartCredit }
 import ./verdicts { attendance_label, label_of, VerdictIcon, VerdictKey }
 
 pub view ClassFigures(exam: OwnExam, results: List<PaperResult>) {
@@ -48,21 +49,24 @@ fn followed_marks(question: Question, row: PaperResult) -> Int {
 }
 
 // Shows where the slips were made, which is what needs teaching again.
-pub view PartBreakdown(question: Question, results: List<PaperResult>) {
-  if results.all(row => row.score is none) {
+pub view PartBreakdown(exam: OwnExam, results: List<PaperResult>) {
+  live has_scores = results.any(row => row.score is not none)
+
+  if not @has_scores and exam.stage is not :closed {
     <p class="empty">"Once a paper is finished, you'll see here how each part went."</p>
   } else {
     <ol class="parts">
-      for at, part in question.parts key at {
+      for at, part in exam.question.parts key at {
         <li>
           <span class="letter">{letter(at)}</span>
           <h3>{part.prompt}</h3>
           <span class="marks">{marks_text(part.marks)}</span>
-          <VerdictBar verdicts={results.filter_map(row => row.verdicts.get(at))}/>
+          if @has_scores { <VerdictBar verdicts={results.filter_map(row => row.verdicts.get(at))}/> }
+          if exam.stage is :closed { <PartCredit exam={exam} position={at}/> }
         </li>
       }
     </ol>
-    <VerdictKey/>
+    if @has_scores { <VerdictKey/> }
   }
 }
 

@@ -50,7 +50,7 @@ view ExamScreen(id: Text, edit section: Section = :papers) at "/exams/{id}" in S
     <tabs.Panel id="sections" class="stack">
       match @section {
         :papers => <ResultsTable exam={@exam} results={@papers}/>
-        :parts => <PartBreakdown question={@exam.question} results={@papers}/>
+        :parts => <PartBreakdown exam={@exam} results={@papers}/>
         :scheme => <MarkScheme question={@exam.question} is_draft={false}/>
       }
     </tabs.Panel>

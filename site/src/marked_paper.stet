@@ -5,7 +5,7 @@ import ../../src/report { MarkedPart, Report }
 import ../../src/sheet { SheetPart }
 import ./chain { Chain }
 import ./numbers { Amount, marks_text, StartingNumbers }
-import ./verdicts { VerdictLabel }
+import ./verdicts { CreditNote, VerdictLabel }
 
 pub view MarkedPaper(report: Report) {
   live saved = report.parts.filter(part => part.verdict is :followed).sum(part => part.earned)
@@ -34,6 +34,7 @@ view MarkedRow(position: Int, part: MarkedPart) {
     <p class="row">
       if part.answer is some(answer) { <Amount value={answer} unit={part.unit}/> }
       <VerdictLabel verdict={part.verdict}/>
+      if part.is_raised { <CreditNote/> }
     </p>
     <dl class="workings">
       <dt>"Method"</dt>

@@ -22,7 +22,7 @@ pub view ResultsTable(exam: OwnExam, results: List<PaperResult>) {
   live table = data_table.table(copy results, row => row.email, columns, default_sort: "student")
 
   fn download() {
-    sheet = results_csv(exam.question, @table.matching_rows())
+    sheet = results_csv(exam.question, exam.credited, @table.matching_rows())
     Files.download(File([sheet], "{exam.question.title}.csv"))
   }
 

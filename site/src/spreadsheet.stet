@@ -5,11 +5,11 @@ import ../../src/mark_book { BookExam, BookRow, Cell }
 import ../../src/results { PaperResult }
 import ./verdicts { attendance_label, label_of }
 
-pub fn results_csv(question: Question, results: [PaperResult]) -> Text {
+pub fn results_csv(question: Question, credited: [Int], results: [PaperResult]) -> Text {
   part_count = question.parts.size
   var sheet = csv.Writer.for_people(',', [:words, :words])
   headings: List<Text> = ["Student", "Email", "Score", "Out of"]
-  sheet.write_row(headings + List.filled_by(part_count, at => "Part {letter(at)}"))
+  sheet.write_row(headings + List.filled_by(part_count, at => part_heading(at, credited.has(at))))
   for row in results {
     var cells: List<Text> = [
       row.student,
@@ -29,6 +29,10 @@ pub fn results_csv(question: Question, results: [PaperResult]) -> Text {
   }
 
   file_text(sheet)
+}
+
+fn part_heading(position: Int, is_credited: Bool) -> Text {
+  "Part {letter(position)}{if is_credited { " (credited)" } else { "" }}"
 }
 
 pub fn mark_book_csv(exams: [BookExam], rows: [BookRow]) -> Text {
