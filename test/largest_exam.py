@@ -3,6 +3,7 @@
 
 Each student slips or reveals at random, and Python's own fractions say what her marks should be.
 They sit it twice: for Everyone, and then in the largest class, filled up with the longest addresses.
+Each time, every part is then credited at once, and that is undone.
 """
 import json
 import operator
@@ -19,6 +20,8 @@ from pathlib import Path
 CLASS_SIZE, GIVENS, PARTS, MAX_SETS, MAX_MEMBERS = 30, 12, 26, 2000, 500
 PASSWORD = "a-long-password"
 LOG = Path("server.log")
+DOMAIN = ".".join(["d" * 63, "d" * 63, "d" * 61])
+ABSENT = [f"{at:064}@{DOMAIN}" for at in range(MAX_MEMBERS - CLASS_SIZE)]
 OPERATIONS = {
     "add": operator.add,
     "multiply": operator.mul,
@@ -80,28 +83,28 @@ def join(name):
 
 
 def sit(student, exam_id, rng):
-    """Returns her starting numbers, and the score that she should get."""
+    """Returns her starting numbers, the score that she should get, and the marks that she gave up."""
     student.call("sitting/start", id=exam_id)
     sheet = student.call("my_papers/get", id=exam_id)["inside"]["unfinished"]
     numbers = tuple(Fraction(number["value"]) for number in sheet["numbers"])
-    true, own, score = list(numbers), list(numbers), 0
+    true, own, score, given_up = list(numbers), list(numbers), 0, 0
     for at, part in enumerate(QUESTION["parts"]):
         for values in true, own:
             values.append(OPERATIONS[part["operation"]](values[part["left"]], values[part["right"]]))
         if rng.random() < 0.1:
             own[-1] = true[-1]
             student.call("sitting/reveal_part", id=exam_id, part=at)
+            given_up += part["marks"]
             continue
         slip = 1 if rng.random() < 0.2 else 0
         own[-1] += slip
         student.call("sitting/answer", id=exam_id, part=at, value=str(own[-1]))
         if not slip or own[-1] == true[-1]:
             score += part["marks"]
-    return numbers, score
+    return numbers, score, given_up
 
 
 def run_exam(examiner, students, class_id):
-    """Returns each student's score."""
     exam_id = examiner.call("drafts/create", question=QUESTION)
     examiner.call("drafts/set_class", id=exam_id, change={"was": None, "now": class_id})
     examiner.call("exams/open", id=exam_id, seen=QUESTION, class_id=class_id)
@@ -109,8 +112,8 @@ def run_exam(examiner, students, class_id):
     with ThreadPoolExecutor(CLASS_SIZE) as pool:
         sat = list(pool.map(lambda name: sit(students[name], exam_id, random.Random(name)), students))
 
-    assert len({numbers for numbers, _ in sat}) == CLASS_SIZE
-    expected = {name: score for name, (_, score) in zip(students, sat)}
+    assert len({numbers for numbers, _, _ in sat}) == CLASS_SIZE
+    expected = {name: score for name, (_, score, _) in zip(students, sat)}
     rows = examiner.call("results/list", id=exam_id)
     assert len(rows) == (MAX_MEMBERS if class_id else CLASS_SIZE)
     given = {row["student"]: row["score"] for row in rows if row["attendance"] == "started"}
@@ -124,7 +127,22 @@ def run_exam(examiner, students, class_id):
     assert scores_shown("finished") == expected
     examiner.call("closing/close_now", id=exam_id)
     assert scores_shown("closed") == expected
-    return expected
+    out_of = sum(part["marks"] for part in QUESTION["parts"])
+    credited = {name: out_of - given_up for name, (_, _, given_up) in zip(students, sat)}
+    for export, scores in ("credits/credit_part", credited), ("credits/undo", expected):
+        with ThreadPoolExecutor(PARTS) as pool:
+            list(pool.map(lambda at: examiner.call(export, id=exam_id, part=at), range(PARTS)))
+        assert scores_shown("closed") == scores
+        rows = examiner.call("results/list", id=exam_id)
+        assert {row["student"]: row["score"] for row in rows if row.get("score") is not None} == scores
+        if class_id:
+            check_mark_book(examiner, class_id, scores)
+
+
+def check_mark_book(examiner, class_id, scores):
+    book = {row["email"]: row["cells"] for row in examiner.call("mark_book/get", id=class_id)["rows"]}
+    sat = {f"{name}@example.com": [{"scored": score}] for name, score in scores.items()}
+    assert book == sat | {address: ["absent"] for address in ABSENT}
 
 
 def run_exams():
@@ -133,16 +151,10 @@ def run_exams():
     students = {name: join(name) for name in (f"pupil{at}" for at in range(CLASS_SIZE))}
     run_exam(examiner, students, None)
 
-    domain = ".".join(["d" * 63, "d" * 63, "d" * 61])
-    absent = [f"{at:064}@{domain}" for at in range(MAX_MEMBERS - CLASS_SIZE)]
     class_id = examiner.call("classes/create", name="🎓" * 100)
-    pasted = "\n".join(absent + [f"{name}@example.com" for name in students])
+    pasted = "\n".join(ABSENT + [f"{name}@example.com" for name in students])
     examiner.call("classes/add_members", id=class_id, pasted=pasted)
-    scores = run_exam(examiner, students, class_id)
-
-    book = {row["email"]: row["cells"] for row in examiner.call("mark_book/get", id=class_id)["rows"]}
-    sat = {f"{name}@example.com": [{"scored": score}] for name, score in scores.items()}
-    assert book == sat | {address: ["absent"] for address in absent}
+    run_exam(examiner, students, class_id)
 
 
 settings = {"ADMIN_EMAIL": "admin@example.com", "ADMIN_PASSWORD": PASSWORD, "SMTP": "log"}
