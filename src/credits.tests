@@ -14,7 +14,6 @@ import ./people { invited }
 import ./roles { Role }
 import ./sitting { refusal, sit }
 import ./state { Class }
-import ./mark_book
 import ./my_papers
 import ./results
 

@@ -61,7 +61,9 @@ pub view PartBreakdown(exam: OwnExam, results: List<PaperResult>) {
           <span class="letter">{letter(at)}</span>
           <h3>{part.prompt}</h3>
           <span class="marks">{marks_text(part.marks)}</span>
-          if @has_scores { <VerdictBar verdicts={results.filter_map(row => row.verdicts.get(at))}/> }
+          if @has_scores {
+            <VerdictBar verdicts={results.filter_map(row => row.verdicts.get(at))}/>
+          }
           if exam.stage is :closed { <PartCredit exam={exam} position={at}/> }
         </li>
       }

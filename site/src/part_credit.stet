@@ -12,7 +12,8 @@ pub view PartCredit(exam: OwnExam, position: Int) {
 
   fn credit() {
     marks = marks_text(exam.question.parts[position].marks)
-    detail = "Everyone who sat the exam will get its {marks}, unless they revealed it. You can undo this."
+    detail =
+      "Everyone who sat the exam will get its {marks}, unless they revealed it. You can undo this."
     if await dialog.confirm("Credit part ({letter(position)})?", detail, accept: "Credit it") {
       await Server.credits.credit_part(exam.id, position)
     }

@@ -32,7 +32,9 @@ pub view VerdictLabel(verdict: Verdict) {
   <span class="verdict is-{verdict.name}"><VerdictIcon verdict={verdict}/>{label_of(verdict)}</span>
 }
 
-pub view CreditNote() {<span class="badge success">"Credited by the examiner"</span>}
+pub view CreditNote() {
+  <span class="badge success">"Credited by the examiner"</span>
+}
 
 pub view VerdictKey() {
   <p class="row verdict-key">
