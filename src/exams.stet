@@ -45,7 +45,7 @@ pub data OwnExam {
   class_name: Text?,
   class_warning: Text?,  // why a draft wouldn't open for its class
   sets_left: Int,        // A draft's is an estimate, since its seed is only drawn as it opens.
-  credited: List<Int>,  // the positions of the parts that are credited
+  credited: List<Int>,   // the positions of the parts that are credited
 }
 
 export query get(user: User, db: State, id: Text) -> OwnExam {
@@ -53,6 +53,8 @@ export query get(user: User, db: State, id: Text) -> OwnExam {
     sets = dealing.all_sets(asked.question, asked.seed)
     result.sets_left == max(sets.size - db.papers.count_in(:under(id)), 0)
   }
+
+  claim if succeeds { db.exams.row(id)?.credited == result.credited }
 
   exam = reader(user).own_exam(db, id)
   room = sets_left(exam, db.papers.count_under(id))

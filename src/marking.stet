@@ -30,6 +30,7 @@ pub fn earned(question: Question, paper: Paper, credited: [Int], at: Size) -> In
     is_true(paper, at) or follows(question, paper, at) or is_credited(paper, credited, at)
   claim result == if earns { question.parts[at].marks } else { 0 }
   claim if paper.entries.get(at)?.is_revealed == true { result == 0 }
+  claim 0 <= result <= question.parts[at].marks
 
   (given, marks) = (verdict(question, paper, at), question.parts[at].marks)
   if credited.has(at) and given.gains_from_credit() { marks } else { given.share_of(marks) }
@@ -76,6 +77,16 @@ pub proof fn following_takes_a_slip(question: Question, paper: Paper, at: Size) 
   require question.is_solution(paper.numbers, paper.true_values) and at < paper.entries.size
   claim if paper.own_values_before(at) == paper.true_values[..at] {
     verdict(question, paper, at) is not :followed
+  }
+}
+
+// A credit never lowers a score. And it's only which parts are credited now that counts, so undoing
+// credits gives back the score that she had without them.
+pub proof fn credits_only_add(question: Question, paper: Paper, fewer: [Int], more: [Int]) {
+  require every at in fewer { more.has(at) }
+  claim score(question, paper, fewer) <= score(question, paper, more)
+  claim if more.all(at => fewer.has(at)) {
+    score(question, paper, fewer) == score(question, paper, more)
   }
 }
 

@@ -27,6 +27,8 @@ export mutation start(edit db: State, edit tx: Tx, id: Text) {
     succeeds == (is_open(old db, old tx, id) and (has_paper or may_sit(old db, old tx, id)))
   }
 
+  claim if (old db).has_set_for_each_member() { db.has_set_for_each_member() }
+
   // Her numbers depend on how many have started before her, and on nothing else of theirs.
   claim if succeeds and not has_paper and db.exams.row(id) is some(sat) {
     sets = dealing.all_sets(sat.question, sat.seed)
@@ -53,6 +55,15 @@ export mutation start(edit db: State, edit tx: Tx, id: Text) {
   }
 
   save(edit db, tx, id, blank)
+
+  // A member takes the set that was kept for her, and other exams' sets are left alone.
+  prove if exam.class_id is not none { db.missing_count(id) < (old db).missing_count(id) }
+  prove every other: Text {
+    if other != id {
+      db.missing_count(other) == (old db).missing_count(other)
+        and db.papers.count_in(:under(other)) == (old db).papers.count_in(:under(other))
+    }
+  }
 }
 
 // Nothing here looks at whether the answer is right, so no refusal can give that away.
