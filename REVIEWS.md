@@ -1,5 +1,33 @@
 # Reviews
 
+## 2027-01-09: second review, after classes and credits
+I read the code and its claims, and tried the built server by direct calls and in Chromium:
+- **Marking:** 348 random papers with slips, reveals, rounding, unreached parts and credits. Every score agreed with Python's fractions.
+- **Callers:** a visitor, an outsider, a classmate, an admin, an invited member, an examiner demoted with the results open, 16 credits at once, a closing time that passed while the server was down, and data from before classes.
+- **The page:** live scores through a credit, a restart and an undo, double presses, a second screen answering during a reveal, a draft changed while it's being edited or opened, odd pastes, both CSVs, and a mark book of 500 members and 60 exams.
+
+I found two bugs, and neither gives a paper a wrong score.
+
+### Bug 1: a member whose address has an accented domain is kept out of the class's exams
+- **Input.** Paste `uwe@schule-münchen.de` into 9A, and open an exam for 9A. In Chromium, Uwe chooses Create an account, types that same address, and joins with the mailed code.
+- **Right answer.** He's a member and can sit the exam. The paste was accepted, and NOTES.md says of an address that "whoever joins with it is a member".
+- **What it did.** The exam wasn't on his list, and its address said "There's no such exam, or it hasn't been opened yet." The class still had no account for him, and once the exam closed the mark book had him Absent. People lists him as `uwe@xn--schule-mnchen-3ob.de`. Pasting that spelling lets him in, as a second member.
+
+### Bug 2: an average that ends in a half is sometimes rounded down
+- **Input.** 20 students finish an exam. Seven score 7 and thirteen score 6, which is 127 marks.
+- **Right answer.** The average is exactly 6.35, so it should show as 6.4. NOTES.md rounds a half away from zero, and the same figure shows 6.15 as 6.2, 6.25 as 6.3 and 6.45 as 6.5.
+- **What it did.** It showed "Average score 6.3 / 10".
+
+### For the owner to decide
+I tried each of these, and each could hurt someone.
+
+1. **A credit passes over a student who revealed the part.** This is the open question in NOTES.md. With (c) of the school trip credited, a student who got (a) and (b) right and then revealed (c) had 3. One who got only (a) and handed in had 5. The first one's report doesn't mention the credit.
+2. **Closing an exam can give away the answers to its copy.** An exam is for one class, so a second class sits a copy, and that deals from the same ranges afresh. With 30 sets and 15 students on each, 8 on the copy had the same numbers as someone on the original. Closing the original showed its formulas and true values while they were still working. README.md says to close the two together, but the confirmation doesn't.
+3. **Nobody can credit the exam of an examiner who has left.** An admin closed the exam of someone who had been made a student, and a credit was then refused for both of them. A faulty part's scores stand unless that person gets the role back.
+4. **A paste takes addresses that the form for joining doesn't.** It took `éva@example.com`, which that form refuses in Chromium. It also took `o’neil@x.com`, `“ann@x.com”` and `•ann@x.com` with their curly quotes and bullet, as a word processor might leave them. The only sign is "No account yet".
+5. **Searching the results for Absent finds nobody,** though 490 rows said it. A CSV goes by the search, so there's no way to download just those who missed an exam.
+6. **The gaps that the owner has already accepted are as README.md says.** Her own 0 cost a second part, an exam whose only part is x ÷ x opened, a 31st account was refused by an exam for Everyone with 30 sets, and a range of 500 values had room for 494.
+
 ## 2027-01-09: independent review
 I read the code and its claims, and tried the built server by direct calls and in Chromium:
 - **Marking:** slips, reveals, rounding, her own zero, numbers of 18 digits and odd ways to write one.
