@@ -8,7 +8,7 @@ An exam is set for Everyone, or for one of its examiner's classes. Only a class'
 
 If a part turns out to be faulty, its examiner can credit it under Part by part once the exam has closed. Everyone who sat the exam then gets that part's marks, unless she revealed it. Verdicts stay as they are, and a credit can be undone.
 
-No set of numbers is dealt twice, so an exam has room for only as many students as it has sets. The search for them makes 2,000 random draws, so that's 2,000 students at most, and it misses some sets of a wide range: of 1,000 it finds about 860. An exam's screen shows how much room there is. Extra accounts can use up an exam for Everyone, and the only help then is a wider copy.
+An exam never deals the same set of numbers twice, though its copy may deal them again. So it has room for only as many students as it has sets. The search for them makes 2,000 random draws, so that's 2,000 students at most, and it misses some sets of a wide range: of 1,000 it finds about 860. An exam's screen shows how much room there is. Extra accounts can use up an exam for Everyone, and the only help then is a wider copy.
 
 ## Starting it
 
@@ -19,35 +19,85 @@ Open http://127.0.0.1:8081, sign in, and choose New exam and then Start from an 
 `stet prove --thorough` and `stet test --thorough --scripts` check it. They need Node 22.15 or later, Chromium and Python 3.
 
 ## What's proved and what's tested
+The proofs are about what the server saves and sends. Nothing about the page is proved, including the average, the CSVs and screens that update without a reload.
 
-| Proved | Only tested |
-|-|-|
-| A part's value is its left and right numbers put through its operation exactly, and then rounded as it asks, with a half going away from zero. It has that value unless a link is broken, it divides by zero, or the value itself needs over 18 digits. The working before it's rounded may be any length. | Reading and writing numbers as text, which is also how they're sent and saved. |
-| A part earns its marks exactly when her answer is the true value or follows from her earlier answers, or the part is credited and she didn't reveal it. It gets the one verdict that fits her answer, credited or not. Her score is the sum of those marks. If every part but one is true or follows, she loses at most that part's marks. No answers can make marking or its report panic. | That marking stays within the stack. |
-| Her finished paper and her examiner's report have those verdicts, marks and score. The report, which she gets once the exam has closed, names the parts that each is marked from. Her list has that score, and the results have the score and the verdicts, once her paper is finished. Neither list leaves a paper out. | The written-out formulas and working, and all that the page does with a reply, such as the class's figures and the CSVs. |
-| An answer is saved as she gave it, and a reveal is saved as one, with the true value, on the part that she named. A revealed part earns nothing, even if it's credited, and no mutation changes or removes a saved answer or reveal. | That the page names the part that she meant, and that it's saved once from two screens, in a race, and through lost replies and crashes. |
-| Only its student writes on a paper, and only while the exam is open and she hasn't handed in. Starting, answering, revealing and handing in are refused only when the rules say so, and an answer that would earn marks is never handed back to be rounded. | That none of those four panics. |
-| A new paper is blank, its numbers are within their ranges and on their steps, and it has every part's true value. Its numbers differ from every classmate's. An open exam's count of sets left is exact, and a student is only refused for want of a set once all that were found have been dealt. | That the search finds the sets that there are, a draft's estimate of its room, and that a seed deals in the same order as in earlier releases. The proof takes it that the papers which are already saved were dealt in that order. |
-| Her paper screen, her list and her refusals while sitting don't depend on another student's paper. While the exam is open, they don't depend on a hidden formula or on her saved true values, apart from those that she has revealed and, once she has finished, her verdicts. The one exception is that Start tells her when the sets have run out. The examiners' queries tell a student nothing about any paper. An export can only open a paper for its student or its exam's examiner. | That any other export keeps those secrets, that drafts stay hidden, and that the example isn't in the page's scripts. |
-| Only its examiner changes an exam, apart from closing it as below or on time. It only opens if no id is repeated, every starting number that can vary is used by a part, and it has 30 workable sets of numbers. An opened exam keeps its question, and a closed one stays closed. | That a ready exam does open, that it does close on time, and the warning about long true values. |
-| Only its examiner credits a part or undoes that, and only once the exam has closed. Their call is accepted for any part that exists, and changes just that part's credit and no paper. A repeat changes nothing, and a new exam or a copy has no credits. A credit never lowers a score, no part earns more than it's worth, and undoing credits gives back the score that she had without them. A report flags just the parts that a credit raised. | The buttons, the note, the CSV's heading, that the figure for follow-through marks stays, and that screens follow without a reload. That credits outlast a restart, and that two screens can credit at once. |
-| An admin can close someone else's exams exactly when that person is disabled or a student. That closes all their open exams, and changes no other exam and no paper. | The count under People, and that only an admin is told it. |
-| Only its examiner changes a class, or is sent its members or its mark book. A paste that's accepted adds all the addresses that were read from it, and a removal takes out just one. A class stays while a draft or an open exam is set for it. Only a draft's class can be changed, and only to Everyone or a class of its examiner's. | Reading a paste, that one which fits is accepted, that names are unique, that a copy keeps its class, and that opening is for the class that was named. |
-| Only a member of its class is dealt a paper for a class's exam. Anyone who isn't on its list, has no paper and didn't set it doesn't have it listed, and gets the same screen and refusals as if it didn't exist. | That every account is recorded under its address, and that addresses match just as they do at sign-in. That an address is only recorded for its own account is checked on every change. |
-| A member is never refused for want of a set: no mutation leaves an open exam without a set for each member who has no paper. An exam doesn't open for an empty class. | The warning on a draft, and what the refusals say. |
-| Her paper screen, her list and her refusals while sitting don't depend on who else is in a class or on a closed exam's list, and the examiners' queries about classes tell her nothing of that. | That any other export keeps that secret. |
-| However an exam closes, it keeps its class's list, which then never changes. No change to a class reaches an exam whose time is up. The results have one row for each member with no paper, as Not started or Absent. | That screens follow a change to a class without a reload. |
-| A mark book has a row for each current member and a column for each closed exam. Each cell has her score, Absent or a blank as those results do, and her total adds up just the exams that she sat. | That the columns, which go by the exams' ids, are in the order of creation. |
+### Marks
+Proved:
+- A part's value is worked out exactly, and then rounded as the part asks, with a half going away from zero. It only lacks a value if it uses a number that isn't there, divides by zero, or comes to over 18 digits after any rounding.
+- A part earns its marks if the student's answer is the true value or follows from her earlier answers, or if it's credited and she didn't reveal it. Otherwise it earns none. Her score is the sum.
+- Each part gets the one verdict that fits her answer, whether or not it's credited.
+- If all her answers but one are true or follow, she loses at most that one part's marks.
+- Her finished paper, her report and her examiner's view of it have those verdicts, marks and score. A report also names the earlier parts that each part uses.
+- Once she has finished, her list of exams has that score, and the results have the score and the verdicts. Neither leaves a paper out.
+- No answers can make marking or a report panic.
 
-Where the proofs stop:
+Only tested: reading and writing numbers as text, which is also how they're sent and saved; the written-out formulas and working; the names and titles beside scores, here and in the mark book; and that marking stays within the stack.
+
+### Sitting an exam
+Proved:
+- Only its student writes on a paper, and only while the exam is open and she hasn't handed in.
+- An answer is saved as she gave it, and a reveal is saved with the true value, each on the part that she named. Neither is ever changed or removed.
+- A revealed part earns nothing, even if it's credited.
+- Starting, answering, revealing and handing in are only refused when the rules say so. An answer that would earn marks is never handed back to be rounded.
+- A new paper is blank, its numbers are within their ranges and on their steps, and its true values are right for those numbers.
+- Nobody else sitting that same exam has her numbers. Someone sitting a copy of it may.
+- She's only refused for want of numbers once every set that the search found has been dealt. An open exam's count of sets left is exactly those not yet dealt.
+
+Only tested: that the page names the part that she meant; that an answer is saved once, despite two screens, lost replies or a crash; that those four calls don't panic; how many sets the search finds; and a draft's estimate of its room.
+
+### What a student can't learn
+Proved, of what she's sent for her paper and her list of exams, and of her refusals while sitting:
+- They tell her nothing about another student's paper, or about who else is or was in a class.
+- While the exam is open, they tell her nothing about a hidden formula or a true value, apart from the values that she reveals and, once she has finished, her verdicts.
+- A class's exam looks as if it didn't exist to anyone who isn't on its list, has no paper for it and didn't set it.
+- There are two exceptions, which both depend on how many started before her and on which sets work with the formulas: which set she's dealt, and being told that the sets have run out.
+
+It's also proved that the server only opens a paper for its student or its exam's examiner. A student who asks for results or a mark book learns nothing about any paper or member, and one who asks for a class learns nothing about its members.
+
+Only tested: that every other call keeps those secrets, that drafts stay hidden, that one examiner can't read another's questions, and that the example isn't in the page's scripts.
+
+### Exams
+Proved:
+- Only its examiner changes an exam, except that it may close on time or be closed by an admin.
+- An admin can close someone else's exams exactly when that person is disabled or has been made a student. That closes all their open exams, and changes no other exam and no student's paper.
+- An exam only opens if it has 30 workable sets of numbers, a part uses each starting number that can vary, and no two of its numbers or parts share an id.
+- An opened exam keeps its question, and a closed one stays closed.
+
+Only tested: that a ready exam does open, and does close on time; the warning about long true values; and the count of open exams under People, and that only an admin is told it.
+
+### Credits
+Proved:
+- Only its examiner credits a part or undoes that, and only once the exam has closed. They can then do so for any part that exists.
+- That changes no other credit and no paper, and repeating it changes nothing. A new exam or a copy has no credits.
+- A credit never lowers a score, and no part earns more than it's worth. Undoing credits gives back the score that she had without them.
+- A report flags just the parts that a credit raised.
+
+Only tested: that the figure for follow-through marks stays the same, that credits outlast a restart, and that two screens can credit at once.
+
+### Classes
+Proved:
+- Only its examiner changes a class, or can ask for its members or its mark book.
+- An accepted paste adds all the addresses that were read from it, and removing a member takes out nobody else.
+- Who an exam is for can only be changed on a draft, and only to Everyone or one of its examiner's classes. A class can't be deleted while a draft or an open exam is set for it.
+- Only a member is dealt a paper for a class's exam, and it doesn't open for an empty class.
+- A member is never refused for want of numbers, since an open exam always has a set for each member who hasn't started.
+- However an exam closes, it keeps its class's list as it stood. No change to the class reaches it from its closing time on.
+- The results have one row for each member with no paper, as Not started or Absent.
+- A mark book has a row for each current member, and a column for each of the class's closed exams. A cell has her score or Absent, as that exam's results do, or is blank if she isn't in them. Her total adds up just the exams that she sat.
+
+Only tested: reading a paste, and accepting one that fits; that class names are unique; that a copy keeps its class; that an exam opens for the class that its confirmation named; a draft's warning and what refusals say; that an examiner who asks for their mark book gets it; and that its columns are in the order of creation.
+
+**Matching an account to a pasted address is only tested,** and the rules about members rely on it. It's known to fail for a domain with an accent, which is bug 1 in REVIEWS.md.
+
+### Where the proofs stop
 - A slip can still cost marks twice, if it leaves her dividing by her own 0 or with an answer of over 18 digits.
 - Different numbers can give the same answers. And a student may work a formula out from her own reveals and verdicts, and tell another who is still working.
-- Papers that an earlier release saved may share a set of numbers.
-- The proofs are about calls that return, unless they say otherwise, and take Stet's store and its sign-in on trust. Nothing about the page, or about how accounts and roles change, is proved. That only an examiner sets someone else's name is checked at run time, on every change, as is the rule about recording addresses.
-- The other rules in `State.rules` are proved for every mutation, including a new one, and all but those about classmates' numbers and a set for each member are checked at run time too. They don't look at rows that an earlier release saved.
-- The proofs about secrets cover the exports that src/privacy.stet names, and not how long a reply takes. Which set a student is dealt does depend on how many started before her, and on which sets work with the formulas.
+- The proofs don't look at what an earlier release saved, and its papers may share a set of numbers. That a new paper's numbers are her own assumes that earlier releases dealt the sets in today's order, which is only tested.
+- They take Stet's store and its sign-in on trust, and say nothing of how accounts and roles change, how long a reply takes, or a call that panics, except where that's said above.
+- Two rules aren't proved, but are checked on every change: only an examiner sets someone else's name, and an address is only recorded for its own account.
+- The other rules in `State.rules` are proved for every change, including one that's added later. They're checked on every change too, except that numbers are personal and that each member has a set. The proofs about secrets only cover the calls that src/privacy.stet names.
 
-The tests in src/access.tests find every export by themselves, and look for a leak or a panic. With `--thorough`, each race is run some 200 times, with its order varied. Page tests read back the page's figures, and test/largest_exam.py has 30 students sit 26 parts at once on the built server, and checks their scores with Python's fractions. They sit it for Everyone, and again in a class of 500, and each time every part is credited and that is undone.
+The tests in src/access.tests find every export by themselves, and look for a leak or a panic. With `--thorough`, each race is run some 200 times, with its order varied. Page tests press the buttons and read back the page's figures, notes and CSVs, and test/largest_exam.py has 30 students sit 26 parts at once on the built server, and checks their scores with Python's fractions. They sit it for Everyone, and again in a class of 500, and each time every part is credited and that is undone.
 
 ## Reading the code
 
