@@ -1,5 +1,31 @@
 # Reviews
 
+## 2027-01-09: third review, of what the second left out
+I read the code, and tried the built server by direct calls and in Chromium:
+- **What a student reads:** her numbers at widths from 360 to 1920 pixels, numbers of 18 digits, and the messages that refuse an answer.
+- **Sitting:** retyping an answer on a slow or dead network, Back between two papers, a session that ends mid-answer, and 500 students on 26 parts, where no answer took over 0.3 s.
+- **The editor:** parts moved or removed and then a reload, two screens whose edits clash or pass the limit together, a draft deleted while it's being edited, and a half-typed closing time.
+- **Accounts and mail:** invitations that are repeated, withdrawn or disabled, an ADMIN_EMAIL that's taken, a mail relay that refuses some addresses, and 30 students joining at once from one address behind a proxy.
+- **Saved data:** a log that's cut short, emptied or damaged, and two servers on one folder. I couldn't try backups, since `stet deploy` needs a tool that wasn't installed.
+
+I found two bugs. Both are in what the page shows, and the marking was right. I didn't try the second review's two bugs again, and the code hasn't changed since.
+
+### Bug 1: a starting number with a long name is split across two lines
+- **Input.** Name a starting number "Number of passengers on the morning bus", with no unit, from 48 to 48. Open the exam, and start it as a student in Chromium, in a window 1366 pixels wide.
+- **Right answer.** Your numbers shows 48 in one piece. The name is within its 40 characters, and that panel is the only place where she can read the number.
+- **What it did.** It showed 4 beside the name's first line, and 8 on the line below. In the same way, "Population of the town at the census" showed 144518 as 14451 and 8, and "Amount borrowed when the house was sold" showed 1250 as 125 and 0. A student who works from the first line loses that part's marks, and can't go back. It's the same at widths of 360, 1024 and 1920, and on her report.
+
+### Bug 2: the message that refuses a number is garbled
+- **Input.** A student types `1,234`, `1 1/2` or `€5` as an answer, and locks it in. Or an examiner types `1,000` under From, and saves the draft.
+- **Right answer.** A sentence that can be read, such as "Write a number such as 1250, -0.75 or 22/7, with no commas and up to 18 digits."
+- **What it did.** It said "This Write a number such as 1250, -0.75 or 22/7, with no commas and up to 18 digits.." It was right to refuse them.
+
+### For the owner to decide
+1. **An unsaved question stays in the browser after its examiner signs out.** Eve filled in New exam, and signed out without saving. Ann then signed in on that browser. The page showed her nothing of it, but its parts and hidden formulas were in the browser's local storage, which the developer tools show. This is what brings Eve's work back at her next sign-in, but it's a risk on a classroom's computer, and README.md doesn't mention it.
+2. **An exam opens with no warning that it has an unsaved correction.** Eve changed (c)'s operation, and left the editor without Save or Cancel. Neither the draft's screen nor the confirmation mentioned the change, and the exam opened for good with the old formula. The draft's screen did show that old formula.
+3. **A mark book doesn't tell two exams with one title apart.** A copy keeps its title, so a resit gives two columns headed "The school trip (out of 10)", with no date, in the CSV too. The total adds both sittings, as in 16 out of 20.
+4. **Nobody can correct a name once its account is in use.** A student who joined as "=1+1" is that in every result and mark book, and neither her Account screen nor People can change it. The first admin's exams always say "Set by Admin".
+
 ## 2027-01-09: second review, after classes and credits
 I read the code and its claims, and tried the built server by direct calls and in Chromium:
 - **Marking:** 348 random papers with slips, reveals, rounding, unreached parts and credits. Every score agreed with Python's fractions.
