@@ -1,9 +1,7 @@
 # Notes
 
 ## Open questions
-Each says what the app does today.
-
-- **Should a credit reach a student who revealed that part?** It doesn't, and the examiner is told so before confirming. The ticket gives the marks to everyone who sat the exam, but its exceptions leave out rule 3, that a revealed part never earns marks, which SPEC.md has too. So a student who gave up on a faulty part gets nothing for it, while one who never reached it gets it all.
+There are none.
 
 ## Rules that always hold
 Who may see and do what:
@@ -42,7 +40,7 @@ Classes:
 Credits:
 
 17. Only its examiner credits a part or undoes that, and only once the exam has closed.
-18. A credited part earns its full marks for everyone who sat the exam and didn't reveal it, even if she got it wrong or never reached it. Someone who was Absent stays Absent, with no score.
+18. A credited part earns its full marks for everyone who sat the exam and didn't reveal it, even if she got it wrong or never reached it. It doesn't reach a student who revealed it, and the examiner is told so before confirming. Someone who was Absent stays Absent, with no score.
 19. A credit never lowers a score, and no part earns more than it's worth. It changes no answer, verdict or working, no other part's marks, and neither what the exam is out of nor the figure for follow-through marks.
 20. Undoing every credit gives back exactly the scores that there were before.
 

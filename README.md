@@ -2,13 +2,21 @@
 
 An exam app that marks each step of a long calculation from the student's own earlier answers, so one slip costs marks only once.
 
-An examiner writes a question in linked parts, opens it, and watches the results come in. Each student is dealt her own numbers and answers the parts in order, and can give up a part's marks to see its value. When she has finished, they both see which answers were right, which followed from a slip and which were wrong. The examiner sees the working at once, and she sees it when the exam closes. Closing an exam shows its working even while a copy of it is open, so close the two together. NOTES.md has the rules and the open questions, and REVIEWS.md has what a reviewer tried.
+An examiner writes a question in linked parts, opens it, and watches the results come in. Each student is dealt her own numbers and answers the parts in order, and can give up a part's marks to see its value. When she has finished, they both see which answers were right, which followed from a slip and which were wrong. The examiner sees the working at once, and she sees it when the exam closes. NOTES.md has the rules, and REVIEWS.md has what a reviewer tried.
 
 An exam is set for Everyone, or for one of its examiner's classes. Only a class's members see its exams, a set of numbers is kept for each of them, and the results show who is missing. Each class has a mark book of its closed exams.
 
 If a part turns out to be faulty, its examiner can credit it under Part by part once the exam has closed. Everyone who sat the exam then gets that part's marks, unless she revealed it. Verdicts stay as they are, and a credit can be undone.
 
 An exam never deals the same set of numbers twice, though its copy may deal them again. So it has room for only as many students as it has sets. The search for them makes 2,000 random draws, so that's 2,000 students at most, and it misses some sets of a wide range: of 1,000 it finds about 860. An exam's screen shows how much room there is. Extra accounts can use up an exam for Everyone, and the only help then is a wider copy.
+
+## Limits
+- Closing an exam shows its working even while a copy of it is open, so close the two together.
+- Nobody can credit the exam of an examiner who has left.
+- Searching the results doesn't find Absent.
+- A resit has its own column in the mark book, under the same heading as the original, and adds to the total.
+- A name can't be corrected once its account is in use.
+- An unsaved question stays in the browser after signing out, with its hidden formulas. So examiners shouldn't write on a computer that students use.
 
 ## Starting it
 
