@@ -102,6 +102,19 @@ test "the class's figures count only finished papers" with scenarios, test_tabs 
   })
 }
 
+test "an average of exactly 6.35 is shown as 6.4" with scenarios, test_tabs {
+  play(() => {
+    eve = examiner()
+    id = open_trip(eve)
+    for at in 0..20 {
+      moves = if at < 7 { "right right reveal right" } else { "right right right reveal" }
+      sit(joined("s{at}"), id, moves)
+    }
+
+    expect eve.open_tab("/exams/{id}").texts(css(".stats dd")) == ["0", "20", "6.4 / 10", "0"]
+  })
+}
+
 test "an exam that nobody has started has no average" with scenarios, test_tabs {
   play(() => {
     eve = examiner()
