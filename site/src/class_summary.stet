@@ -25,11 +25,7 @@ pub view ClassFigures(exam: OwnExam, results: List<PaperResult>) {
     <div>
       <dt>"Average score"</dt>
       <dd>
-        if @scores.is_empty() {
-          "–"
-        } else {
-          "{(F64(@scores.sum()) / F64(@scores.size)).to_fixed(1)} / {exam.question.total_marks()}"
-        }
+        if average(@scores) is some(mean) { "{mean} / {exam.question.total_marks()}" } else { "–" }
       </dd>
     </div>
     <div>
@@ -38,6 +34,11 @@ pub view ClassFigures(exam: OwnExam, results: List<PaperResult>) {
     </div>
   </dl>
 }
+
+type Tenths = Decimal(1)
+
+// Returns none if there are no scores. A half goes away from zero, as it does in a part.
+fn average(scores: [Int]) -> Tenths? { Tenths.from_ratio(scores.sum(), scores.size, :half_up) }
 
 fn followed_marks(question: Question, row: PaperResult) -> Int {
   var total = 0
