@@ -1,10 +1,11 @@
-import test_tabs { BrowserTab, css }
+import test_tabs { BrowserTab, css, role }
 import server/scenarios { TestClient }
 import ../share/dealing { ranging, squares, trip_for }
 import ./example { school_trip }
 import ../share/question { numbers_in, Part, Rounding }
 import ./account { joined }
 import ./main { play }
+import ./my_papers { number_advice }
 import ./people { invited }
 import ./exams
 
@@ -171,6 +172,18 @@ test "the example never replaces anything that the examiner has entered" with sc
     was_on = tab.is_checked(switch)
     tab.click("Start from an example")
     expect tab.is_checked(switch) == was_on and tab.value("Title") == "The school trip"
+  })
+}
+
+// ## Refusals
+
+test "an unreadable number in a range is refused in one sentence" with scenarios, test_tabs {
+  play(() => {
+    eve = examiner()
+    tab = eve.open_tab("/exams/{eve.send(Server.drafts.create(school_trip))}/edit")
+    tab.type("From, of number 1", "1,000")
+    tab.click("Save draft")
+    expect tab.texts(role(:alert)) == [number_advice]
   })
 }
 

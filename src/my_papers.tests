@@ -1,4 +1,4 @@
-import test_tabs { BrowserTab, css }
+import test_tabs { BrowserTab, css, role }
 import server/scenarios
 import ../share/dealing { trip_for }
 import ../share/question { Question }
@@ -70,6 +70,24 @@ test "an answer that's unreadable or unrounded is handed back" with scenarios, t
     lock_in(tab, "d", "12.543")
     expect tab.is_visible("Round your answer to 2 decimal places.")
     expect tab.value("Your answer to (d)") == "12.543"
+  })
+}
+
+pub const number_advice =
+  "This must be a number such as 1250, -0.75 or 22/7, with no commas and up to 18 digits."
+
+test "an unreadable answer is refused in one sentence, and the part is still hers"
+    with scenarios, test_tabs {
+  play(() => {
+    id = open_trip(examiner())
+    tab = seated("ann", id).open_tab("/papers/{id}")
+    for answer in ["1,234", "1 1/2", "€5"] {
+      lock_in(tab, "a", answer)
+      expect tab.texts(role(:alert)) == [number_advice] and tab.is_visible("0 of 4 done")
+    }
+
+    lock_in(tab, "a", "1234")
+    expect tab.is_visible("1 of 4 done")
   })
 }
 
