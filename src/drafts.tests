@@ -187,6 +187,33 @@ test "an unreadable number in a range is refused in one sentence" with scenarios
   })
 }
 
+// It has one capital, at its start, and one full stop, at its end. A decimal point isn't one.
+fn is_one_sentence(message: Str) -> Bool {
+  words = message.strip_suffix(".") else return false
+  words[0] is 'A'..='Z'
+    and words.bytes.count(letter => letter is 'A'..='Z') == 1
+    and not "{words} ".contains(". ")
+}
+
+test "whatever the editor's fields refuse, each says why in one sentence"
+    with scenarios, test_tabs {
+  play(() => {
+    eve = examiner()
+    tab = eve.open_tab("/exams/{eve.send(Server.drafts.create(squares))}/edit")
+    fields = tab.texts(css("label:has(input:not([type=checkbox]))")).size
+    (typed, fitting) = each(("", 2), ("9".repeat(301), 0))
+    of_number = ["Name", "From,", "To,", "Step", "Unit"].map(label => "{label} of number 1")
+    for label in of_number + ["Title", "What to find in (a)", "Unit of (a)", "Marks for (a)"] {
+      tab.type(label, "")
+      tab.paste(label, typed)
+    }
+
+    tab.click("Save draft")
+    expect tab.count(role(:alert)) == fields - fitting
+    for message in tab.texts(role(:alert)) { expect is_one_sentence(message) }
+  })
+}
+
 // ## Long answers
 
 // Each of its ten parts multiplies the one before by 1.05, which adds two decimal places.
