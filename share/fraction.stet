@@ -292,7 +292,8 @@ pub fn Fraction.decimal(self) -> Text? {
 }
 
 pub Fraction is Shown, FromText {
-  misfit = "Write a number such as 1250, -0.75 or 22/7, with no commas and up to 18 digits."
+  // A form puts "This" before it, and a full stop after.
+  misfit = "must be a number such as 1250, -0.75 or 22/7, with no commas and up to 18 digits"
 
   fn text(self) -> Text { @decimal() else "{@numerator}/{@denominator}" }
 
