@@ -9,6 +9,13 @@ test "a range has to go upward" {
   expect problems(trip, 1) == ["“Pupils” has to go from low to high, in steps of more than zero."]
 }
 
+const too_long = "“Pupils” has a range that's too wide, or steps that are too fine, for 18 digits."
+
+test "a range that needs over 18 digits is told so" {
+  expect problems(trip_for("-999999999999999999", "999999999999999999"), 1) == [too_long]
+  expect problems(trip_for("0", "1000000000000", "0.000001"), 1) == [too_long]
+}
+
 test "a part can't use itself, a later part or one that has gone" {
   var trip = copy school_trip
   id = each(12, 13, 99)
