@@ -1,4 +1,5 @@
 import ./dealing { ranging, squares, trip_for }
+import ./fraction { Numerator }
 import ../src/example { school_trip }
 
 expect problems(school_trip, 1).is_empty()
@@ -14,6 +15,19 @@ const too_long = "“Pupils” has a range that's too wide, or steps that are to
 test "a range that needs over 18 digits is told so" {
   expect problems(trip_for("-999999999999999999", "999999999999999999"), 1) == [too_long]
   expect problems(trip_for("0", "1000000000000", "0.000001"), 1) == [too_long]
+}
+
+test "what's said of a range is true of it" (low: Numerator, high: Numerator, fineness: Numerator) {
+  (lowest, highest) = each((low, high), (-fraction.largest, high), (low, -fraction.largest))
+  step = if fineness == 0 { "0" } else { "1/{fineness}" }
+  told = range_problems(trip_for("{lowest}", "{highest}", step))
+  if lowest > highest or (lowest < highest and fineness <= 0) {
+    expect told == ["“Pupils” has to go from low to high, in steps of more than zero."]
+  } else if i128(highest - lowest) * fineness > fraction.largest {
+    expect told == [too_long]
+  } else {
+    expect told.is_empty()
+  }
 }
 
 test "a part can't use itself, a later part or one that has gone" {
