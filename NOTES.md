@@ -52,6 +52,7 @@ Credits:
 - An examiner may ask for a part to be rounded. The rounded number is then that part's value, and later parts go on from it.
 - Rounding takes a half away from zero. An answer with more decimal places than the part asks for is handed back unmarked, to be rounded.
 - An exam can't be opened until its ranges give 30 different sets of starting numbers that work. A set doesn't work if a part divides by zero, or its true value needs over 18 digits, even before it's rounded.
+- Nor can it be opened if a range's width, or that divided by its step, needs over 18 digits. The examiner is told that the range is too wide or its steps too fine, unless it also goes the wrong way.
 - An opened exam's mark scheme has its worked example, with no warnings.
 - A draft's screen says about how many students there's room for, and an open exam's says exactly how many sets are left.
 - When an exam for Everyone has no set left, Start is refused, and she's told to ask her examiner. Papers that shared a set before this was refused keep their numbers.
@@ -70,6 +71,7 @@ Credits:
 - Under People, an admin sees how many open exams someone has who is disabled or has been made a student, and can close them all after confirming. Drafts stay as they are.
 - A student who is made an examiner keeps her papers at their addresses, but her first screen no longer lists them.
 - Anyone with an email address can make a student's account, so a student could rehearse an exam for Everyone on a second one. To stop that, set it for a class, or turn off joining in share/joining.stet.
+- The average is the exact average of the finished papers to one decimal place, with a half going away from zero.
 - Examiners see students' email addresses. A CSV has the rows that match its table's search.
 - A class's name has up to 100 characters, isn't blank, and is unique among its examiner's, ignoring case and surrounding spaces. A class has up to 500 members, and a student may be in several.
 - Members are pasted as email addresses, separated by new lines, commas or semicolons, and removed singly. Case, surrounding spaces and repeats are ignored. A paste is taken whole or refused whole, naming whatever isn't an address, or each exam that would be short of sets.

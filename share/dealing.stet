@@ -90,7 +90,8 @@ fn choice(given: Given, steps: Numerator) -> Fraction? {
   number
 }
 
-// How many values a starting number can have, or none if its range makes no sense.
+// How many values a starting number can have, or none if its range makes no sense or counting them
+// takes over 18 digits.
 pub fn choice_count(given: Given) -> Int? {
   width = try Operation.subtract.apply(given.highest, given.lowest)
   if width.numerator == 0 { return 1 }

@@ -54,9 +54,16 @@ pub fn problems(question: Question, seed: Int) -> List<Text> {
 
 fn range_problems(question: Question) -> List<Text> {
   if question.givens.is_empty() { return ["Add a starting number."] }
-  question.givens
-    .filter(given => dealing.choice_count(given) is none)
-    .map(given => "“{given.name}” has to go from low to high, in steps of more than zero.")
+  question.givens.filter(given => dealing.choice_count(given) is none).map(range_problem)
+}
+
+// Why a range's values can't be counted.
+fn range_problem(given: Given) -> Text {
+  if given.lowest.is_at_most(given.highest) and given.step.numerator > 0 {
+    "“{given.name}” has a range that's too wide, or steps that are too fine, for 18 digits."
+  } else {
+    "“{given.name}” has to go from low to high, in steps of more than zero."
+  }
 }
 
 // Such a number would make sets differ where their answers don't.
