@@ -175,6 +175,50 @@ test "the example never replaces anything that the examiner has entered" with sc
   })
 }
 
+// ## Unsaved changes
+
+const unsaved = "This draft has unsaved changes, which students won't get."
+
+// Whether the draft's screen says so, and whether its confirmation for opening does.
+fn tells_of_unsaved(tab: BrowserTab) -> (Bool, Bool) {
+  on_screen = tab.has_text(css("main"), unsaved)
+  tab.click("Open to students")
+  on_opening = tab.has_text(role(:dialog), unsaved)
+  tab.click("Cancel")
+  (on_screen, on_opening)
+}
+
+test "a draft tells of a correction that wasn't saved, and opens as it was saved"
+    with scenarios, test_tabs {
+  play(() => {
+    eve = examiner()
+    [id, other] = [1, 2].map(_ => eve.send(Server.drafts.create(school_trip))) else never
+    tab = eve.open_tab("/exams/{id}")
+    tab.click("Edit")
+    tab.type("Operation in (c)", "+")
+    tab.back()
+    expect tells_of_unsaved(tab) == (true, true)
+    tab.reload()
+    expect tells_of_unsaved(tab) == (true, true)
+    tab.visit("/exams/{other}")
+    expect tells_of_unsaved(tab) == (false, false)
+
+    tab.visit("/exams/{id}")
+    last_step = each("Save draft", "Cancel", "")
+    if last_step != "" {
+      tab.click("Edit")
+      tab.click(last_step)
+      expect tells_of_unsaved(tab) == (false, false)
+    }
+
+    tab.click("Open to students")
+    tab.click("Open it")
+    expect tab.is_visible("Open") and not tab.screen().contains(unsaved)
+    expect eve.send(Server.exams.get(id)).question.parts[2].operation
+      == if last_step == "Save draft" { :add } else { :subtract }
+  })
+}
+
 // ## Refusals
 
 test "an unreadable number in a range is refused in one sentence" with scenarios, test_tabs {
