@@ -219,6 +219,48 @@ test "a draft tells of a correction that wasn't saved, and opens as it was saved
   })
 }
 
+type Change = nothing | operation | title | undone_title | unreadable | added | removed
+type Exit = back | link | reload | closed_tab | left_open | save | cancel
+
+fn make(tab: BrowserTab, change: Change) {
+  match change {
+    :nothing => tab.click("Deal again")
+    :operation => tab.type("Operation in (a)", "+")
+    :title => tab.type("Title", "Zoo")
+    :undone_title => for title in ["Zoo", "The school trip"] { tab.type("Title", title) }
+    :unreadable => tab.type("To, of number 1", "1,000")
+    :added => tab.click("Add a starting number")
+    :removed => tab.click("Remove part (d)")
+  }
+}
+
+test "however the editor is left, a draft tells of unsaved changes just if there are some"
+    with scenarios, test_tabs {
+  (change, exit) = (each(Change.all), each(Exit.all))
+  play(() => {
+    eve = examiner()
+    id = eve.send(Server.drafts.create(school_trip))
+    (editor, watching) = (eve.open_tab("/exams/{id}"), eve.open_tab("/exams/{id}"))
+    editor.click("Edit")
+    make(editor, change)
+    match exit {
+      :back => editor.back()
+      :link => editor.click("Exams")
+      :reload => editor.reload()
+      :closed_tab => editor.close()
+      :left_open => {}
+      :save => editor.click("Save draft")
+      :cancel => editor.click("Cancel")
+    }
+
+    is_saved = exit is :save and change is not (:unreadable | :added)
+    is_unsaved = change is not (:nothing | :undone_title) and exit is not :cancel and not is_saved
+    for tab in [watching, eve.open_tab("/exams/{id}")] {
+      expect tells_of_unsaved(tab) == (is_unsaved, is_unsaved)
+    }
+  })
+}
+
 // ## Refusals
 
 test "an unreadable number in a range is refused in one sentence" with scenarios, test_tabs {
