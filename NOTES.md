@@ -54,6 +54,7 @@ Credits:
 - An exam can't be opened until its ranges give 30 different sets of starting numbers that work. A set doesn't work if a part divides by zero, or its true value needs over 18 digits, even before it's rounded.
 - Nor can it be opened if a range's width, or that divided by its step, needs over 18 digits. The examiner is told that the range is too wide or its steps too fine, unless it also goes the wrong way.
 - An opened exam's mark scheme has its worked example, with no warnings.
+- While this browser holds unsaved changes to a draft, its screen and its confirmation for opening say so. It can still be opened, as it was saved. Save or Cancel in the editor ends the warnings, or Discard there if the changes clash with a later save. Another browser knows nothing of them.
 - A draft's screen says about how many students there's room for, and an open exam's says exactly how many sets are left.
 - When an exam for Everyone has no set left, Start is refused, and she's told to ask her examiner. Papers that shared a set before this was refused keep their numbers.
 - Extra accounts can use up the sets of an exam for Everyone. The only help is then to open a copy with wider ranges.

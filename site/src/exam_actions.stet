@@ -1,5 +1,6 @@
 // The buttons with which an examiner runs an exam.
 import calls
+import drafts as device_drafts
 import icons { Icon }
 import router
 import widgets/dialog
@@ -11,6 +12,13 @@ import ../../src/exams { OwnExam }
 import ./class_choice { ClassChoiceDialog }
 import ./closing_time { ClosingTimeDialog }
 
+pub const unsaved_warning = "This draft has unsaved changes, which students won't get."
+
+// Whether this browser is keeping changes from a draft's editor.
+pub fn has_unsaved_changes(exam_id: Str) -> Bool {
+  device_drafts.on_other_screens().any(kept => kept.path == "/exams/{exam_id}/edit")
+}
+
 pub view ExamActions(exam: OwnExam) {
   live decision = calls.deciding_on(exam.question)
   var is_setting_time = false
@@ -20,7 +28,8 @@ pub view ExamActions(exam: OwnExam) {
     named_id = copy exam.class_id  // The class may be changed elsewhere while they're being asked.
     title = "Open this exam for {exam.class_name else "Everyone"}?"
     who = if named_id is none { "Any student" } else { "Only its members" }
-    detail = "{who} will be able to start it, and you won't be able to change the question or who it's for."
+    var detail = "{who} will be able to start it, and you won't be able to change the question or who it's for."
+    if has_unsaved_changes(exam.id) { detail = "{unsaved_warning} {detail}" }
     if await dialog.confirm(title, detail, accept: "Open it") {
       await Server.exams.open(exam.id, @decision.seen, class_id: named_id)
     }

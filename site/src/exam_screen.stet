@@ -4,7 +4,7 @@ import ../../src/exams { OwnExam }
 import ../../src/results
 import ./class_summary { ClassFigures, PartBreakdown }
 import ./closing_time { ClosingNote }
-import ./exam_actions { ExamActions }
+import ./exam_actions { ExamActions, has_unsaved_changes, unsaved_warning }
 import ./exam_list { StageBadge }
 import ./layout { Shell }
 import ./mark_scheme { MarkScheme }
@@ -34,6 +34,9 @@ view ExamScreen(id: Text, edit section: Section = :papers) at "/exams/{id}" in S
     <ExamActions exam={@exam}/>
   </header>
   if @exam.stage is :draft {
+    if has_unsaved_changes(id) {
+      <p class="alert warning">"{unsaved_warning} Press Edit to save or cancel them."</p>
+    }
     if @exam.class_warning is some(warning) { <p class="alert warning">{warning}</p> }
     <MarkScheme question={@exam.question} is_draft={true}/>
   } else {
