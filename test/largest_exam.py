@@ -5,21 +5,14 @@ Each student slips or reveals at random, and Python's own fractions say what her
 They sit it twice: for Everyone, and then in the largest class, filled up with the longest addresses.
 Each time, every part is then credited at once, and that is undone.
 """
-import json
 import operator
-import os
 import random
-import re
-import subprocess
-import time
-import urllib.request
 from concurrent.futures import ThreadPoolExecutor
 from fractions import Fraction
-from pathlib import Path
+
+from built_server import join, serving, sign_in
 
 CLASS_SIZE, GIVENS, PARTS, MAX_SETS, MAX_MEMBERS = 30, 12, 26, 2000, 500
-PASSWORD = "a-long-password"
-LOG = Path("server.log")
 DOMAIN = ".".join(["d" * 63, "d" * 63, "d" * 61])
 ABSENT = [f"{at:064}@{DOMAIN}" for at in range(MAX_MEMBERS - CLASS_SIZE)]
 OPERATIONS = {
@@ -48,38 +41,6 @@ QUESTION = {
         for at in range(PARTS)
     ],
 }
-
-
-class Client:
-    cookie = ""
-
-    def call(self, export, /, **arguments):
-        request = urllib.request.Request(
-            f"{os.environ['URL'].rstrip('/')}/_calls/{export}",
-            json.dumps(arguments).encode(),
-            {"content-type": "application/json", "cookie": self.cookie},
-        )
-        with urllib.request.urlopen(request, timeout=30) as reply:
-            if cookies := reply.headers.get_all("set-cookie"):
-                self.cookie = "; ".join(cookie.split(";")[0] for cookie in cookies)
-            return json.loads(reply.read() or "null")
-
-
-def wait_for_log(pattern):
-    for _ in range(600):
-        if found := re.search(pattern, LOG.read_text(), re.DOTALL):
-            return found
-        time.sleep(0.05)
-    raise TimeoutError(f"the server never logged {pattern}")
-
-
-def join(name):
-    student = Client()
-    details = {"name": name, "email": f"{name}@example.com", "password": PASSWORD}
-    student.call("account/join", **details, code=None)
-    code = wait_for_log(rf"{name}@example.com.*?mail: +(\S+)\n")[1]
-    student.call("account/join", **details, code=code)
-    return student
 
 
 def sit(student, exam_id, rng):
@@ -146,8 +107,7 @@ def check_mark_book(examiner, class_id, scores):
 
 
 def run_exams():
-    examiner = Client()
-    examiner.call("account/sign_in", email="admin@example.com", password=PASSWORD)
+    examiner = sign_in("admin")
     students = {name: join(name) for name in (f"pupil{at}" for at in range(CLASS_SIZE))}
     run_exam(examiner, students, None)
 
@@ -157,12 +117,5 @@ def run_exams():
     run_exam(examiner, students, class_id)
 
 
-settings = {"ADMIN_EMAIL": "admin@example.com", "ADMIN_PASSWORD": PASSWORD, "SMTP": "log"}
-with LOG.open("w") as log:
-    server = subprocess.Popen([os.environ["PROGRAM"]], env=os.environ | settings, stdout=log, stderr=log)
-try:
-    wait_for_log("listening on")
+with serving():
     run_exams()
-finally:
-    server.terminate()
-    server.wait()
