@@ -44,6 +44,10 @@ Credits:
 19. A credit never lowers a score, and no part earns more than it's worth. It changes no answer, verdict or working, no other part's marks, and neither what the exam is out of nor the figure for follow-through marks.
 20. Undoing every credit gives back exactly the scores that there were before.
 
+Screens:
+
+21. A student can read each of her numbers whole, whatever its name, unit and length. Wherever a number is shown, it's in one piece, in any window from 360 pixels wide. Only a fraction that's too long for a line breaks, at its slash.
+
 ## Other rules that a user would notice
 - A question has up to 12 starting numbers and 26 parts. A part is worth 1 to 20 marks.
 - Start from an example is only offered while the title, the scene, the starting numbers and the parts are all empty. It leaves the switch for showing formulas as it is.

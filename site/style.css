@@ -22,6 +22,9 @@ fieldset[name=code] { display: contents }
   .with-aside > aside { grid-area: 1 / 2; position: sticky; top: 5rem; max-height: calc(100dvh - 6rem); overflow-y: auto }
 }
 
+/* For a name that's wider than a whole line. `anywhere` would let a long name squeeze a number in two. */
+.with-aside { overflow-wrap: break-word }
+
 .closing-note { color: var(--primary-text); font-weight: 600 }
 .tinted { background: color-mix(in oklab, var(--primary) 4%, var(--card)) }
 

@@ -1,7 +1,7 @@
 // A question with its ranges and formulas, for its examiner to read over.
-import ../../share/question { letter, Question }
+import ../../share/question { Given, letter, Question }
 import ../../share/working
-import ./numbers { marks_text }
+import ./numbers { Figures, marks_text }
 import ./worked_example { WorkedExample }
 
 pub view MarkScheme(question: Question, is_draft: Bool) {
@@ -13,11 +13,7 @@ pub view MarkScheme(question: Question, is_draft: Bool) {
         for at, given in question.givens key at {
           <li>
             <div>{given.name}</div>
-            if given.lowest == given.highest {
-              <span>"{given.lowest} {given.unit}"</span>
-            } else {
-              <span>"{given.lowest} to {given.highest} {given.unit} in steps of {given.step}"</span>
-            }
+            <span><Figures text={range_text(given)}/></span>
           </li>
         }
       </ul>
@@ -38,4 +34,9 @@ pub view MarkScheme(question: Question, is_draft: Bool) {
     </div>
     <WorkedExample question={copy question} is_draft={is_draft}/>
   </div>
+}
+
+fn range_text(given: Given) -> Text {
+  if given.lowest == given.highest { return "{given.lowest} {given.unit}" }
+  "{given.lowest} to {given.highest} {given.unit} in steps of {given.step}"
 }

@@ -9,4 +9,9 @@
 
 .workings { display: grid; grid-template-columns: 6rem minmax(0, 1fr); gap: 0.2rem 0.75rem }
 .workings > * { margin: 0; font-size: 1em }
-.workings dd { font-variant-numeric: tabular-nums; overflow-wrap: anywhere }
+.workings dd { font-variant-numeric: tabular-nums }
+
+/* Beside its label, the longest number wouldn't fit on a line. */
+@media (max-width: 30rem) {
+  .workings { grid-template-columns: minmax(0, 1fr) }
+}

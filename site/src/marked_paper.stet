@@ -4,7 +4,7 @@ import ../../src/marked_sheet { MarkedSheet, PartMarks }
 import ../../src/report { MarkedPart, Report }
 import ../../src/sheet { SheetPart }
 import ./chain { Chain }
-import ./numbers { Amount, marks_text, StartingNumbers }
+import ./numbers { Amount, Figures, marks_text, StartingNumbers }
 import ./verdicts { CreditNote, VerdictLabel }
 
 pub view MarkedPaper(report: Report) {
@@ -41,10 +41,10 @@ view MarkedRow(position: Int, part: MarkedPart) {
       <dd>{part.formula}</dd>
       if part.own_working is some(own_working) {
         <dt>"With the slip"</dt>
-        <dd class="own-working">{own_working}</dd>
+        <dd class="own-working"><Figures text={own_working}/></dd>
       }
       <dt>"True value"</dt>
-      <dd class="true-working">{part.true_working}</dd>
+      <dd class="true-working"><Figures text={part.true_working}/></dd>
     </dl>
   </li>
 }

@@ -2,10 +2,23 @@
 import ../../share/fraction { Fraction }
 import ../../share/working { StartingNumber }
 
+// Text that has numbers in it. A line only breaks at a space, or at the slash of a fraction that's
+// too long for one.
+pub view Figures(text: Str) {
+  for at, word in text.split(' ').list() key at {
+    if at > 0 { " " }
+    if word.cut('/') is (above, some(below)) {
+      <span class="fraction">"{above}/"<wbr/>{below}</span>
+    } else {
+      {word}
+    }
+  }
+}
+
 // A fraction is hard to size up, so it's followed by a decimal that's close to it.
 pub view Amount(value: Fraction, unit: Str) {
   <span class="amount">
-    <b>"{value}"</b>
+    <b><Figures text="{value}"/></b>
     if not unit.is_blank() { " {unit}" }
     if value.decimal() is none and value.as_quotient().rounded(1_000) is some(near) {
       " (about {near})"

@@ -5,7 +5,7 @@ import ../../share/dealing { Deal }
 import ../../share/question { letter, Question }
 import ../../share/readiness
 import ../../share/working
-import ./numbers { marks_text, StartingNumbers }
+import ./numbers { Figures, marks_text, StartingNumbers }
 
 // `question` is none while a field in the editor is blank or doesn't fit. Only a draft's problems
 // and warning are shown, since an exam that has been opened can't be changed.
@@ -50,7 +50,7 @@ view Solution(question: Question, deal: Deal) {
     for at, part in question.parts key at {
       <li>
         <span class="letter">{letter(at)}</span>
-        <p>{working.equation(question, part, deal.numbers, deal.true_values)}</p>
+        <p><Figures text={working.equation(question, part, deal.numbers, deal.true_values)}/></p>
       </li>
     }
   </ol>
