@@ -138,6 +138,22 @@ test "500 addresses fill a class, the same 500 change nothing, and a 501st is re
   })
 }
 
+test "a paste is refused for each address that has anything but ASCII before its @" with scenarios {
+  play(() => {
+    eve = examiner()
+    id = class_of(eve, "")
+    pasted =
+      "bo@example.com, éva@example.com, o’neil@example.com, “ann@example.com”, •cy@example.com"
+    expect refusal(eve, Server.classes.add_members(id, pasted))
+      == "Nobody was added, since “éva@example.com”, “o’neil@example.com”, ““ann@example.com””, “•cy@example.com” can't be used to join, with an accent, a curly quote or the like before the @."
+    expect eve.send(Server.classes.members(id)).is_empty()
+
+    eve.send(Server.classes.add_members(id, "o'neil@example.com, bo+maths@example.co.uk"))
+    expect eve.send(Server.classes.members(id)).map(member => member.email)
+      == ["bo+maths@example.co.uk", "o'neil@example.com"]
+  })
+}
+
 test "a class isn't deleted if it has grown since it was seen" with scenarios {
   play(() => {
     eve = examiner()
