@@ -15,6 +15,21 @@ test "a refusal names all that isn't an address, once each and as it was typed" 
       == "Nobody was added, since “Nobody”, “a@b.org c@d.org”, “e@f” aren't email addresses."
 }
 
+// This is all that the HTML standard lets an email field have before the @.
+const typable =
+  ascii_set_where(c => c is 'a'..='z' | 'A'..='Z' | '0'..='9' or ".!#$%&'*+/=?^_`\{|}~-".has(c))
+
+test "a paste takes a name just if the form for joining would" (drawn: Char) {
+  letter = each(drawn, '\u{212a}', '\u{17f}')  // These two would be ASCII once they were folded.
+  if letter is ',' | ';' | '\n' | '\r' { return }
+  address = "a{letter}z@example.com"
+  if address.bytes.cut_last('@').0.all(byte => typable.has(byte)) {
+    expect read_pasted(address) == [address.lower_ascii()]
+  } else {
+    expect read_pasted(address) fails e and e.message.contains("“{address}”")
+  }
+}
+
 // If they differed, one person could be taken for another, or a member be kept out.
 test "two addresses have one key just if signing in takes them for the same" {
   (one, other) = each(
