@@ -79,7 +79,7 @@ Screens:
 - The average is the exact average of the finished papers to one decimal place, with a half going away from zero.
 - Examiners see students' email addresses. A CSV has the rows that match its table's search.
 - A class's name has up to 100 characters, isn't blank, and is unique among its examiner's, ignoring case and surrounding spaces. A class has up to 500 members, and a student may be in several.
-- Members are pasted as email addresses, separated by new lines, commas or semicolons, and removed singly. Case, surrounding spaces and repeats are ignored. A paste is taken whole or refused whole, naming whatever isn't an address, or each exam that would be short of sets.
+- Members are pasted as email addresses, separated by new lines, commas or semicolons, and removed singly. Case, surrounding spaces and repeats are ignored. A paste is taken whole or refused whole, naming whatever isn't an address or has anything but ASCII before its @, or each exam that would be short of sets.
 - An address needn't have an account. The class shows that, even for someone who is invited and hasn't accepted, and whoever joins with it is a member.
 - A draft is set for one of its examiner's classes or for Everyone, and a new one is for Everyone. A copy keeps its class, if that still exists. Exam lists show the class's name, and a closed exam keeps the name that its class had then.
 - The confirmation for opening names who the exam is for, and opening is refused if that has changed since. An exam doesn't open for an empty class. A draft warns of that, and of having fewer sets than members. That warning is an estimate, and opening counts the sets again.

@@ -13,19 +13,36 @@ pub fn key_of(address: Str) -> Text {
   unicode.nfc(unicode.fold_simple(unicode.nfc(typed)))
 }
 
+type Fault = malformed | non_ascii_name
+
+table Fault.words(self, is_plural: Bool) -> Str {
+  :malformed      | false => "isn't an email address"
+  :malformed      | true  => "aren't email addresses"
+  :non_ascii_name | _     => "can't have an accent, a curly quote or the like before the @"
+}
+
+fn fault_of(typed: Str) -> Fault? {
+  if not account.is_email(typed) { return :malformed }
+
+  // The form for joining wouldn't take it.
+  if not typed.cut('@').0.bytes.is_ascii() { return :non_ascii_name }
+  none
+}
+
 // Returns the key of each address in a paste, or else refuses all of it.
 pub fn read_pasted(pasted: Str) -> List<Text> {
-  var keys = List<Text>(), unreadable = Set<Text>()
+  var keys = List<Text>(), refused = Map<Fault, Set<Text>>()
   for piece in pasted.replace("\r", ",").replace("\n", ",").replace(";", ",").split(',') {
     typed = unicode.trim(piece)
-    if account.is_email(typed) {
+    if typed.is_blank() { continue }
+    if fault_of(typed) is some(fault) {
+      refused.get_or_insert(fault, Set()).add("“{typed}”")
+    } else {
       keys.push(key_of(typed))
-    } else if not typed.is_blank() {
-      unreadable.add("“{typed}”")
     }
   }
 
-  if unreadable.is_empty() { return keys }
-  fault = if unreadable.size == 1 { "isn't an email address" } else { "aren't email addresses" }
-  fail calls.invalid("Nobody was added, since {unreadable.keys().join(", ")} {fault}.")
+  if refused.is_empty() { return keys }
+  reasons = refused.map((fault, named) => "{named.keys().join(", ")} {fault.words(named.size > 1)}")
+  fail calls.invalid("Nobody was added, since {reasons.join(", and ")}.")
 }

@@ -4,8 +4,8 @@ import ./state { database }
 
 test "case, surrounding spaces and empty pieces are ignored" {
   expect read_pasted(
-    " Ann@Example.com ,\tbo@example.com;;\r\nÉva@example.com\u{a0}\rcy@example.com,\n"
-  ) == ["ann@example.com", "bo@example.com", "éva@example.com", "cy@example.com"]
+    " Ann@Example.com ,\tbo@example.com;;\r\nEva@example.com\u{a0}\rcy@example.com,\n"
+  ) == ["ann@example.com", "bo@example.com", "eva@example.com", "cy@example.com"]
   expect read_pasted(each("", " \n;,")).is_empty()
 }
 
@@ -13,6 +13,12 @@ test "a refusal names all that isn't an address, once each and as it was typed" 
   expect read_pasted("Nobody, di@example.com\na@b.org c@d.org; Nobody; e@f") fails e
     and e.message
       == "Nobody was added, since “Nobody”, “a@b.org c@d.org”, “e@f” aren't email addresses."
+}
+
+test "a refusal names the addresses that have each fault" {
+  expect read_pasted("éva@example.com, Nobody") fails e
+    and e.message
+      == "Nobody was added, since “éva@example.com” can't have an accent, a curly quote or the like before the @, and “Nobody” isn't an email address."
 }
 
 // This is all that the HTML standard lets an email field have before the @.

@@ -145,7 +145,7 @@ test "a paste is refused for each address that has anything but ASCII before its
     pasted =
       "bo@example.com, éva@example.com, o’neil@example.com, “ann@example.com”, •cy@example.com"
     expect refusal(eve, Server.classes.add_members(id, pasted))
-      == "Nobody was added, since “éva@example.com”, “o’neil@example.com”, ““ann@example.com””, “•cy@example.com” can't be used to join, with an accent, a curly quote or the like before the @."
+      == "Nobody was added, since “éva@example.com”, “o’neil@example.com”, ““ann@example.com””, “•cy@example.com” can't have an accent, a curly quote or the like before the @."
     expect eve.send(Server.classes.members(id)).is_empty()
 
     eve.send(Server.classes.add_members(id, "o'neil@example.com, bo+maths@example.co.uk"))
