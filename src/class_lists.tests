@@ -11,11 +11,12 @@ import ./drafts { examiner }
 import ./main { play }
 import ./people { invited }
 import ./sitting { refusal, seated, sheet_of, sit }
-import ./account { joined, signed_in }
+import ./account { joined, joined_at, signed_in }
 import ./my_papers
 import ./results
 import ./closing
 import ./exams
+import ./mark_book
 
 // ## Setting an exam
 
@@ -148,6 +149,28 @@ test "a student in two classes sees the exams of both, and no third" with scenar
     _ = open_for(fay, class_of(fay, "ann bo", name: "Chess"))
     expect joined("ann").send(Server.my_papers.list()).map(row => row.cover.class_name else "")
       == ["Chess", "9A"]
+  })
+}
+
+test "an accented domain's two spellings are one member" with scenarios {
+  play(() => {
+    eve = examiner()
+    class = class_of(eve, "")
+    eve.send(Server.classes.add_members(class, "uwe@schule-münchen.de, zoe@xn--cole-9oa.fr"))
+    id = open_for(eve, class)
+    sit(joined_at("uwe@xn--schule-mnchen-3ob.de"), id, "right right right right")
+    sit(joined_at("zoe@école.fr"), id, "right")
+    eve.send(Server.classes.add_members(class, "UWE@xn--schule-mnchen-3ob.de, zoe@École.fr"))
+    expect eve.send(Server.classes.get(class)).size == 2
+    expect is_hidden_from(joined_at("uwe@schule-munchen.de"), id)
+
+    eve.send(Server.closing.close_now(id))
+    expect eve.send(Server.results.list(id))
+        .map(row => (copy row.student, row.score))
+        .sorted_by(it => it.0)
+      == [("uwe", some(10)), ("zoe", some(2))]
+    expect eve.send(Server.mark_book.get(class)).rows.map(row => (copy row.student, copy row.cells))
+      == [("uwe", [:scored(10)]), ("zoe", [:scored(2)])]
   })
 }
 
