@@ -1,6 +1,10 @@
 import server/members
 import server/saved_state
-import ./state { database }
+import ../share/dealing { squares }
+import ./account as joining
+import ./classes
+import ./roles { Role }
+import ./state { Class, database, Exam, State }
 
 test "case, surrounding spaces and empty pieces are ignored" {
   expect read_pasted(
@@ -60,4 +64,54 @@ test "two addresses have one key just if signing in takes them for the same" {
   } else {
     _ = members.add_account(edit tx, "{other}@example.com", members.no_password(), database)
   }
+}
+
+// ## Domains
+
+// Mail to the spellings in a row goes to one place, and no two rows share one. The ASCII spellings
+// come from Python's punycode.
+const domains: List<List<Text>> = [
+  [
+    "schule-münchen.de",
+    "SCHULE-MÜNCHEN.DE",
+    "schule-mu\u{308}nchen.de",
+    "XN--schule-mnchen-3ob.de",
+  ],
+  ["schule-munchen.de"],
+  ["schule-muenchen.de"],
+  ["пример.рф", "xn--e1afmkfd.рф", "xn--e1afmkfd.xn--p1ai"],
+  ["例え.jp", "xn--r8jz45g.jp"],
+  ["straße.de", "STRAẞE.de", "xn--strae-oqa.de"],
+  ["strasse.de"],
+  ["οδος.gr", "xn--pxavbm.gr"],
+  ["οδοσ.gr", "ΟΔΟΣ.gr", "xn--pxavbq.gr"],
+  ["😀.example"],
+]
+
+// Someone who types one of these in Chromium joins at another domain, or one that we can't work
+// out.
+const uncertain: List<Text> = ["straße.de", "STRAẞE.de", "οδος.gr", "😀.example"]
+
+test "whoever joins with a pasted address is that member, and nobody with another mailbox is" {
+  spellings = domains.flat_map(row => copy row)
+  (pasted, typed, joins_first) = (each(spellings), each(spellings), each(false, true))
+  var db = State {}, tx = saved_state.fake_tx("eve", Moment.epoch(), Role.examiner.rank())
+  db.classes.insert("9A", Class { examiner_id: "eve", name: "9A" })
+  if joins_first { joining.record_address(edit db, "uwe", "uwe@{typed}") }
+  if uncertain.has(pasted) {
+    expect classes.add_members(edit db, edit tx, "9A", "uwe@{pasted}") fails calls.CallError(e)
+      and e.message.contains("“uwe@{pasted}”")
+    return
+  }
+
+  classes.add_members(edit db, edit tx, "9A", "uwe@{pasted}")
+  if not joins_first { joining.record_address(edit db, "uwe", "uwe@{typed}") }
+  is_same = domains.any(row => row.has(pasted) and row.has(typed))
+  exam = Exam { examiner_id: "eve", question: squares, stage: :open, class_id: "9A" }
+  expect db.admits("exam", exam, "uwe") == is_same
+
+  if uncertain.has(typed) { return }
+  classes.add_members(edit db, edit tx, "9A", "uwe@{typed}")
+  expect db.classes.get("9A")?.members.size == if is_same { 1 } else { 2 }
+  expect db.admits("exam", exam, "uwe")
 }
