@@ -44,9 +44,13 @@ Credits:
 19. A credit never lowers a score, and no part earns more than it's worth. It changes no answer, verdict or working, no other part's marks, and neither what the exam is out of nor the figure for follow-through marks.
 20. Undoing every credit gives back exactly the scores that there were before.
 
+Addresses:
+
+21. Whoever joins with a pasted address is that member, and nobody with a different mailbox is. An accented domain and its xn-- spelling are one mailbox. A paste is refused if a domain can't be matched for certain.
+
 Screens:
 
-21. A student can read each of her numbers whole, whatever its name, unit and length. Wherever a number is shown, it's in one piece, in any window from 360 pixels wide. Only a fraction that's too long for a line breaks, at its slash.
+22. A student can read each of her numbers whole, whatever its name, unit and length. Wherever a number is shown, it's in one piece, in any window from 360 pixels wide. Only a fraction that's too long for a line breaks, at its slash.
 
 ## Other rules that a user would notice
 - A question has up to 12 starting numbers and 26 parts. A part is worth 1 to 20 marks.
@@ -80,6 +84,8 @@ Screens:
 - Examiners see students' email addresses. A CSV has the rows that match its table's search.
 - A class's name has up to 100 characters, isn't blank, and is unique among its examiner's, ignoring case and surrounding spaces. A class has up to 500 members, and a student may be in several.
 - Members are pasted as email addresses, separated by new lines, commas or semicolons, and removed singly. Case, surrounding spaces and repeats are ignored. A paste is taken whole or refused whole, naming whatever isn't an address or has anything but ASCII before its @, or each exam that would be short of sets.
+- A class lists a member by the spelling that she joined with or that spelling's xn-- form, and by the xn-- form if she had no account when she was pasted.
+- Members that an earlier release saved stay as they were, even those that a paste would now refuse. One who had already joined in the other spelling shows No account yet until either spelling is pasted again, which replaces that entry. Closed exams keep their rows.
 - An address needn't have an account. The class shows that, even for someone who is invited and hasn't accepted, and whoever joins with it is a member.
 - A draft is set for one of its examiner's classes or for Everyone, and a new one is for Everyone. A copy keeps its class, if that still exists. Exam lists show the class's name, and a closed exam keeps the name that its class had then.
 - The confirmation for opening names who the exam is for, and opening is refused if that has changed since. An exam doesn't open for an empty class. A draft warns of that, and of having fewer sets than members. That warning is an estimate, and opening counts the sets again.

@@ -16,18 +16,23 @@ pub fn name_of(db: State, user_id: Str) -> Text { db.names.get(user_id) else "" 
 // Returns none if the address has no account yet.
 pub fn name_at(db: State, address: Str) -> Text? { name_of(db, try db.accounts.get(address)) }
 
-// Call this once someone can sign in. They're then a member of each class that has their address.
+// Call this once someone can sign in. They're then a member of each class that has their address,
+// however it's spelled there.
 pub fn record_address(edit db: State, user_id: Str, email: Str) {
-  address = addresses.key_of(email)
-  if not db.accounts.has(address) { db.accounts.insert(address, user_id) }
+  key = addresses.key_of(email)
+  if db.accounts.has(db.address_for(key)) { return }
+  mailbox = addresses.mailbox_of(key)
+  for address in [key, mailbox] + db.accented_spellings(mailbox) { db.accounts.put(address, user_id) }
 }
 
 // For the first admin, and for the accounts that an earlier release made. An invitation can still
-// be withdrawn, so it waits until it's accepted.
+// be withdrawn, so it waits until it's accepted. They only get their own spelling, since a closed
+// exam may have another as Absent beside their paper.
 pub fn record_all_addresses() {
   database.change(rules.no_caller(), (db, tx) => {
     for person in tx.members.list().items {
-      if not person.invited { record_address(edit db, person.id, person.name) }
+      key = addresses.key_of(person.name)
+      if not person.invited and not db.accounts.has(key) { db.accounts.insert(key, person.id) }
     }
   })
 }

@@ -1,8 +1,10 @@
 import server/members
+import server/private_rows { Private }
 import server/saved_state
 import ../share/dealing { squares }
 import ./account as joining
 import ./classes
+import ./marking { paper_with }
 import ./roles { Role }
 import ./state { Class, database, Exam, State }
 
@@ -92,6 +94,8 @@ const domains: List<List<Text>> = [
 // out.
 const uncertain: List<Text> = ["straße.de", "STRAẞE.de", "οδος.gr", "😀.example"]
 
+const exam_for_9a = Exam { examiner_id: "eve", question: squares, stage: :open, class_id: "9A" }
+
 test "whoever joins with a pasted address is that member, and nobody with another mailbox is" {
   spellings = domains.flat_map(row => copy row)
   (pasted, typed, joins_first) = (each(spellings), each(spellings), each(false, true))
@@ -107,11 +111,59 @@ test "whoever joins with a pasted address is that member, and nobody with anothe
   classes.add_members(edit db, edit tx, "9A", "uwe@{pasted}")
   if not joins_first { joining.record_address(edit db, "uwe", "uwe@{typed}") }
   is_same = domains.any(row => row.has(pasted) and row.has(typed))
-  exam = Exam { examiner_id: "eve", question: squares, stage: :open, class_id: "9A" }
-  expect db.admits("exam", exam, "uwe") == is_same
+  expect db.admits("exam", exam_for_9a, "uwe") == is_same
 
   if uncertain.has(typed) { return }
   classes.add_members(edit db, edit tx, "9A", "uwe@{typed}")
-  expect db.classes.get("9A")?.members.size == if is_same { 1 } else { 2 }
-  expect db.admits("exam", exam, "uwe")
+  expect members_of_9a(db).size == if is_same { 1 } else { 2 }
+  expect db.admits("exam", exam_for_9a, "uwe")
+}
+
+// ## What an earlier release saved
+
+const uwe_accented = "uwe@schule-münchen.de"
+const uwe_in_ascii = "uwe@xn--schule-mnchen-3ob.de"
+
+// Each address is just as it was typed. 9A has an exam that closed with these members.
+fn earlier_state(listed: List<Text>, joined_as: Str? = none) -> State {
+  var db = State {}
+  class = Class { examiner_id: "eve", name: "9A", members: listed.sorted() }
+  db.classes.insert("9A", class)
+  db.closed_lists.insert("closed", class)
+  db.exams.insert("closed", Exam { ..exam_for_9a, stage: :closed })
+  if joined_as is some(address) { db.accounts.insert(address, "uwe") }
+  db
+}
+
+fn members_of_9a(db: State) -> List<Text> { copy db.classes.get("9A")?.members else [] }
+
+test "saved members stay and can be removed, and one who was kept out is let in by a new paste" {
+  (listed, joined_as) = each((uwe_accented, uwe_in_ascii), (uwe_in_ascii, uwe_accented))
+  var db = earlier_state([listed, "éva@example.com"], joined_as: joined_as)
+  var tx = saved_state.fake_tx("eve", Moment.epoch(), Role.examiner.rank())
+  classes.add_members(edit db, edit tx, "9A", "zoe@example.com")
+  expect members_of_9a(db) == [listed, "zoe@example.com", "éva@example.com"]
+
+  classes.remove_member(edit db, edit tx, "9A", "éva@example.com")
+  if each(true, false) { classes.remove_member(edit db, edit tx, "9A", listed) }
+  classes.add_members(edit db, edit tx, "9A", each(listed, joined_as))
+  expect members_of_9a(db) == [joined_as, "zoe@example.com"]
+  expect db.admits("next", exam_for_9a, "uwe")
+}
+
+test "a saved member who joins later is let in, whichever spellings they have" {
+  var db = earlier_state([each(uwe_accented, uwe_in_ascii)])
+  joining.record_address(edit db, "uwe", each(uwe_accented, uwe_in_ascii))
+  expect db.admits("next", exam_for_9a, "uwe")
+}
+
+test "a closed exam that listed both spellings keeps the one that was Absent" {
+  (joined_as, unused) = each((uwe_accented, uwe_in_ascii), (uwe_in_ascii, uwe_accented))
+  var db = earlier_state([joined_as, unused], joined_as: joined_as)
+  var tx = saved_state.fake_tx("eve", Moment.epoch(), Role.examiner.rank())
+  db.papers.insert(("closed", "uwe"), Private("uwe", paper_with("")))
+  joining.record_address(edit db, "uwe", joined_as)  // as when he resets his password
+  classes.add_members(edit db, edit tx, "9A", each(joined_as, unused))
+  expect members_of_9a(db) == [joined_as]
+  expect db.without_paper("closed", [joined_as, unused]) == [unused]
 }

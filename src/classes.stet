@@ -6,7 +6,7 @@ import server/backend { Tx, User }
 import ../share/dealing
 import ./access { reader, writer }
 import ./account
-import ./addresses
+import ./addresses { mailbox_of }
 import ./closing
 import ./state { Class, max_members, State }
 
@@ -100,16 +100,23 @@ export query members(user: User, db: State, id: Text) -> List<Member> {
 }
 
 export mutation add_members(edit db: State, edit tx: Tx, id: Text, pasted: Text) {
-  // A paste that's taken is taken whole, and removes nobody.
+  // A paste that's taken is taken whole, and removes nobody, though it may respell an address that
+  // has no account.
   claim if succeeds {
-    addresses.read_pasted(pasted) returns added and every address: Text {
-      has_member(db, id, address) == (has_member(old db, id, address) or added.has(address))
+    addresses.read_pasted(pasted) returns added and every mailbox: Text {
+      has_mailbox(members_of(db, id), mailbox)
+        == (has_mailbox(members_of(old db, id), mailbox) or has_mailbox(added, mailbox))
+    }
+  }
+
+  claim if succeeds {
+    every address in members_of(old db, id) {
+      has_member(db, id, address) or db.accounts.row(address) is none
     }
   }
 
   class = class_to_change(edit db, edit tx, id)
-  var everyone = (class.members + addresses.read_pasted(pasted)).sorted()
-  everyone.dedup()
+  everyone = with_pasted(db, class.members, addresses.read_pasted(pasted)).sorted()
   if everyone.size > max_members {
     fail calls.invalid(
       "Nobody was added, since that would make {everyone.size} members. A class has up to {max_members}."
@@ -125,6 +132,19 @@ export mutation add_members(edit db: State, edit tx: Tx, id: Text, pasted: Text)
   }
 
   db.classes.put(id, Class { ..class, members: everyone })
+}
+
+// Adds a member for each new mailbox. One that shows no account is replaced if it's pasted again,
+// since an earlier release may have saved it in a spelling that its account doesn't have.
+fn with_pasted(db: State, members: [Text], keys: [Text]) -> List<Text> {
+  pasted = Set.of(keys.map(key => mailbox_of(key)))
+  var everyone = members.filter(it => db.accounts.has(it) or not pasted.has(mailbox_of(it)))
+  var known = Set.of(everyone.map(address => mailbox_of(address)))
+  for key in keys {
+    if known.add(mailbox_of(key)) { everyone.push(db.address_for(key)) }
+  }
+
+  everyone
 }
 
 // A set that has been dealt never comes back, even if its student has left the class.
@@ -156,4 +176,13 @@ export mutation remove_member(edit db: State, edit tx: Tx, id: Text, email: Text
 
 spec fn has_member(db: State, id: Str, address: Str) -> Bool {
   db.classes.row(id) is some(class) and class.members.has(address)
+}
+
+spec fn members_of(db: State, id: Str) -> [Text] {
+  class = db.classes.row(id) else return []
+  class.members
+}
+
+spec fn has_mailbox(listed: [Text], mailbox: Str) -> Bool {
+  any address in listed { mailbox_of(address) == mailbox }
 }

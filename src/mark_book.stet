@@ -3,6 +3,7 @@ import fields
 import server/backend { User }
 import ./access { Caller, reader }
 import ./account
+import ./addresses { mailbox_of }
 import ./marking
 import ./state { Exam, State }
 
@@ -55,12 +56,15 @@ fn column(db: State, examiner: Caller, id: Str, members: [Text]) -> List<Cell> {
   }
 
   exam = examiner.own_exam(db, id)
-  listed = Set.of(db.class_of(id, exam)?.members else [])
+
+  // She may have been removed since, and pasted in another spelling.
+  missing = db.without_paper(id, db.class_of(id, exam)?.members else [])
+  absent = Set.of(missing.map(address => mailbox_of(address)))
   members.map(address => {
     if db.accounts.get(address) is some(student_id) and db.papers.has((id, student_id)) {
       written = examiner.paper_to_mark(db, id, student_id)
       Cell.scored(marking.score(exam.question, written, exam.credited))
-    } else if listed.has(address) {
+    } else if absent.has(mailbox_of(address)) {
       :absent
     } else {
       :blank
@@ -92,7 +96,11 @@ spec fn Cell.is_true_of(self, db: State, exam_id: Str, address: Str) -> Bool {
     return self == :scored(marking.score(exam.question, written, exam.credited))
   }
 
-  self == if db.is_missing(exam_id, address) { :absent } else { :blank }
+  is_absent = any listed: Text {
+    db.is_missing(exam_id, listed) and mailbox_of(listed) == mailbox_of(address)
+  }
+
+  self == if is_absent { :absent } else { :blank }
 }
 
 spec fn BookRow.adds_up(self, exams: [BookExam]) -> Bool {

@@ -1,12 +1,13 @@
 import test_tabs { css }
 import server/scenarios { becomes_true }
 import ../share/dealing { trip_for }
-import ./account { joined, signed_in }
+import ./account { joined, joined_at, signed_in }
 import ./classes { adding, class_of, draft_for, open_for, opening, removing }
 import ./drafts { examiner }
 import ./exams { open_trip }
 import ./main { play }
 import ./sitting { sit }
+import ./classes
 import ./closing
 
 test "the mark book has each current member's scores in the class's closed exams"
@@ -76,6 +77,18 @@ test "columns go by when exams were created, and a 0 counts as sat" with scenari
     expect book.exams.map(exam => exam.id) == [first, second]
     expect book.rows.map(row => (copy row.cells, row.total, row.out_of))
       == [([:scored(0), :scored(3)], some(3), some(20)), ([:absent, :absent], none, none)]
+  })
+}
+
+test "a member who is pasted again in another spelling is still Absent" with scenarios {
+  play(() => {
+    (eve, _) = (examiner(), joined_at("zoe@école.fr"))
+    class = class_of(eve, "")
+    eve.send(Server.classes.add_members(class, "zoe@école.fr"))
+    eve.send(Server.closing.close_now(open_for(eve, class)))
+    eve.send(Server.classes.remove_member(class, "zoe@école.fr"))
+    eve.send(Server.classes.add_members(class, "zoe@xn--cole-9oa.fr"))
+    expect eve.send(Server.mark_book.get(class)).rows.map(row => copy row.cells) == [[:absent]]
   })
 }
 

@@ -138,7 +138,7 @@ fn is_in_time(exam: Exam?, now: Moment) -> Bool { exam is some(open) and open.is
 fn is_address_of(address: Str, account_id: Text?, people: members.Members) -> Bool {
   account_id is some(id)
     and people.get(id) is some(person)
-    and addresses.key_of(person.name) == address
+    and addresses.mailbox_of(addresses.key_of(person.name)) == addresses.mailbox_of(address)
 }
 
 // ## Personal numbers

@@ -27,17 +27,24 @@ pub const max_members = 500
 pub data Class {
   examiner_id: Text,
   name: ClassName,
-  members: List<Text> = [],  // each one's address, as `addresses.key_of` writes it
+  members: List<Text> = [],  // each one's address, as `State.address_for` gave it
 }
   where members.size <= max_members
     and every at in 1..members.size { members[at - 1] < members[at] }
 
-pub data ClassIndexes { examiner: store.Index<Text>, name: store.Index<(Text, Text)> }
+pub data ClassIndexes {
+  examiner: store.Index<Text>,
+  name: store.Index<(Text, Text)>,
+  accented: store.Index<Text>,  // the mailbox of each member whose address isn't ASCII
+}
 
 pub ClassIndexes is store.Indexes<Text, Class> {
   fn add_keys(edit self, _id: Text, class: Class) {
     @examiner.add(class.examiner_id)
     @name.add_unique((class.examiner_id, unicode.name_key(class.name)))
+    for address in class.members {
+      if not address.bytes.is_ascii() { @accented.add(addresses.mailbox_of(address)) }
+    }
   }
 }
 
@@ -94,10 +101,13 @@ pub PaperIndexes is store.Indexes<(Text, Text), Private<Paper>> {
   fn add_keys(edit self, _key: (Text, Text), stored: Private<Paper>) { @student.add(stored.owner) }
 }
 
-pub data AccountIndexes { account: store.Index<Text> }
+pub data AccountIndexes { account: store.Index<Text>, mailbox: store.Index<Text> }
 
 pub AccountIndexes is store.Indexes<Text, Text> {
-  fn add_keys(edit self, _address: Text, account_id: Text) { @account.add(account_id) }
+  fn add_keys(edit self, address: Text, account_id: Text) {
+    @account.add(account_id)
+    @mailbox.add(addresses.mailbox_of(address))
+  }
 }
 
 pub type Papers = store.Table<(Text, Text), Private<Paper>, store.InMemory, PaperIndexes>
@@ -116,8 +126,8 @@ pub type State {
   // By exam id: each closed exam's class, as it stood then.
   pub closed_lists: store.Table<Text, Class> = store.Table(),
 
-  // Each account's id, by its address. Stet's sign-in has these too, but a query that follows the
-  // store can't read that.
+  // Each account's id, by its address, which may be here in several spellings. Stet's sign-in has
+  // one of them too, but a query that follows the store can't read that.
   pub accounts: Accounts = store.Table(),
 }
 

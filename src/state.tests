@@ -239,12 +239,14 @@ test "only its examiner changes a class" {
 
 test "an address is only given to its own account, and for good" {
   var tx = saved_state.fake_tx("", Moment.epoch())
-  added = members.add_account(edit tx, "Di@example.com", members.no_password(), database)
+  added = members.add_account(edit tx, "Di@école.fr", members.no_password(), database)
   di_id = copy added.to_member().id
   (was, now, is_fair): (Text?, Text?, Bool) = each(
-    (none, some("di@example.com"), true),
-    (none, some("ed@example.com"), false),
-    (some("di@example.com"), none, false),
+    (none, some("di@école.fr"), true),
+    (none, some("di@xn--cole-9oa.fr"), true),
+    (none, some("di@ecole.fr"), false),
+    (none, some("ed@école.fr"), false),
+    (some("di@école.fr"), none, false),
   )
 
   var before = State {}
