@@ -22,7 +22,9 @@ pub fn record_address(edit db: State, user_id: Str, email: Str) {
   key = addresses.key_of(email)
   if db.accounts.has(db.address_for(key)) { return }
   mailbox = addresses.mailbox_of(key)
-  for address in [key, mailbox] + db.accented_spellings(mailbox) { db.accounts.put(address, user_id) }
+  for address in [key, mailbox] + db.accented_spellings(mailbox) {
+    db.accounts.put(address, user_id)
+  }
 }
 
 // For the first admin, and for the accounts that an earlier release made. An invitation can still

@@ -1,10 +1,13 @@
 // Scenes get their users from `joined`, `signed_in` and `join_by_form`, and from people.tests.
+import sim
+import tasks
 import test_tabs { BrowserTab, open_tab }
 import server/scenarios {
   Checkpoint, Reply, TestClient, anonymous, as_user, becomes_true, checkpoint, last_as_reply,
 }
 import ./main { play }
 import ./people { invited }
+import ./reset
 
 // `Server.FILE.NAME(…)` makes the call that the page would. A client's `send` sends it and returns
 // the result, or fails as it would on the page. `post_call` returns the whole reply.
@@ -90,5 +93,71 @@ test "nobody joins without the code that was mailed to their address" with scena
     refusal = if anyone_may_join { "That code is wrong" } else { "You need an invitation" }
     expect post_join("bo", code).contains(refusal)
     expect anonymous().send(Server.account.sign_in("bo@example.com", "a-password")) fails _
+  })
+}
+
+// ## One mailbox in two spellings
+
+const spellings: List<(Text, Text)> = [
+  ("zoe@école.fr", "zoe@xn--cole-9oa.fr"),
+  ("zoe@xn--cole-9oa.fr", "zoe@école.fr"),
+]
+
+// Returns the call that brings the mailed code.
+fn begin_joining(email: Str) -> calls.ExportCall<()> {
+  since = checkpoint()
+  anonymous().send(Server.account.join("Another", email, "a-password", none))
+  Server.account.join("Another", email, "a-password", code_mailed_to("zoe@", since))
+}
+
+fn count_of_people() -> Int { signed_in("admin").send(Server.people.list()).size }
+
+// Only one of two accounts could be the member, and the other would be kept out of her exams.
+test "a mailbox has one account, however its other spelling comes" with scenarios {
+  (first, second) = each(spellings)
+  play(() => {
+    (admin, since) = (signed_in("admin"), checkpoint())
+    inviting = Server.people.invite("Another", second, :student)
+    match each("joins", "is invited", "was invited") {
+      "joins" => {
+        _ = joined_at(first)
+        expect anonymous().send(begin_joining(second)) fails e and e.kind is :invalid
+        expect count_of_people() == 2
+      }
+      "is invited" => {
+        _ = joined_at(first)
+        expect admin.send(inviting) fails _
+        expect count_of_people() == 2
+      }
+      else => {
+        admin.send(inviting)
+        code = code_mailed_to("zoe@", since)
+        _ = joined_at(first)
+        expect anonymous().send(Server.reset.set_password(code, "a-password")) fails e
+          and e.kind is :invalid
+      }
+    }
+  })
+}
+
+test "of two spellings that join at once, just one gets an account" (_: sim.Seed) with scenarios {
+  play(() => {
+    racing = spellings.map(pair => begin_joining(pair.0))
+    told = simulate(only: [], () => tasks.map_index(2, at => anonymous().post_call(racing[at])))
+    expect told.map(reply => reply.status()).sorted() == [200, 400] and count_of_people() == 2
+  })
+}
+
+test "either spelling signs her in, and resets her password" with scenarios {
+  (first, second) = each(spellings)
+  play(() => {
+    _ = joined_at(first)
+    since = checkpoint()
+    anonymous().send(Server.reset.send_link(second))
+    anonymous().send(Server.reset.set_password(code_mailed_to("zoe@", since), "another-password"))
+    expect anonymous().send(Server.account.sign_in(second, "a-password")) fails _
+
+    reply = anonymous().post_call(Server.account.sign_in(second, "another-password"))
+    expect as_user("zoe").with_login(reply).send(Server.account.me()).name == "zoe"
   })
 }
