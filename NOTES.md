@@ -86,6 +86,7 @@ Screens:
 - Members are pasted as email addresses, separated by new lines, commas or semicolons, and removed singly. Case, surrounding spaces and repeats are ignored. A paste is taken whole or refused whole, naming whatever isn't an address or has anything but ASCII before its @, or each exam that would be short of sets.
 - A class lists a member by the spelling that she joined with or that spelling's xn-- form, and by the xn-- form if she had no account when she was pasted.
 - Members that an earlier release saved stay as they were, even those that a paste would now refuse. One who had already joined in the other spelling shows No account yet until either spelling is pasted again, which replaces that entry. Closed exams keep their rows.
+- A mailbox has one account. Either spelling of its domain signs in to it or resets its password, and the other spelling can't join, be invited or accept an invitation. If an earlier release gave each spelling an account, both still work, and a class has the one that was pasted first.
 - An address needn't have an account. The class shows that, even for someone who is invited and hasn't accepted, and whoever joins with it is a member.
 - A draft is set for one of its examiner's classes or for Everyone, and a new one is for Everyone. A copy keeps its class, if that still exists. Exam lists show the class's name, and a closed exam keeps the name that its class had then.
 - The confirmation for opening names who the exam is for, and opening is refused if that has changed since. An exam doesn't open for an empty class. A draft warns of that, and of having fewer sets than members. That warning is an estimate, and opening counts the sets again.

@@ -1,6 +1,8 @@
 // Joining, signing in, and a user's own account.
 import calls
+import error
 import server/backend { Password, Session, User }
+import server/members { Members }
 import server/rules
 import ../share/joining { anyone_may_join }
 import ./access
@@ -17,10 +19,14 @@ pub fn name_of(db: State, user_id: Str) -> Text { db.names.get(user_id) else "" 
 pub fn name_at(db: State, address: Str) -> Text? { name_of(db, try db.accounts.get(address)) }
 
 // Call this once someone can sign in. They're then a member of each class that has their address,
-// however it's spelled there.
+// however it's spelled there. A member is one account, so this refuses a second for one mailbox.
 pub fn record_address(edit db: State, user_id: Str, email: Str) {
   key = addresses.key_of(email)
-  if db.accounts.has(db.address_for(key)) { return }
+  if db.accounts.get(db.address_for(key)) is some(holder) {
+    if holder == user_id { return }
+    fail error.bad_request("This address already has an account, so sign in with it instead.")
+  }
+
   mailbox = addresses.mailbox_of(key)
   for address in [key, mailbox] + db.accented_spellings(mailbox) {
     db.accounts.put(address, user_id)
@@ -37,6 +43,14 @@ pub fn record_all_addresses() {
       if not person.invited and not db.accounts.has(key) { db.accounts.insert(key, person.id) }
     }
   })
+}
+
+// Browsers differ in how they send an accented domain, and Stet's sign-in takes the two spellings
+// for two names. This gives the one that has an account, or else what was typed.
+pub fn known_as(db: State, people: Members, email: Str) -> Text {
+  if people.by_name(email) is not none { return email }
+  holder = db.accounts.get(db.address_for(addresses.key_of(email))) else return email
+  people.get(holder)?.name else panic("an address is recorded for an account")
 }
 
 pub data Profile { name: Text, role: Role, is_examiner: Bool }
@@ -73,7 +87,8 @@ export mutation join(
 export mutation sign_in(edit session: Session, email: Text, password: Password) by anyone {
   safe to repeat
 
-  backend.sign_in(edit session, email, password, database)
+  name = known_as(database.state(), database.members(), email)
+  backend.sign_in(edit session, name, password, database)
 }
 
 export mutation change_password(

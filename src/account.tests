@@ -112,6 +112,8 @@ fn begin_joining(email: Str) -> calls.ExportCall<()> {
 
 fn count_of_people() -> Int { signed_in("admin").send(Server.people.list()).size }
 
+const has_account = "This address already has an account, so sign in with it instead."
+
 // Only one of two accounts could be the member, and the other would be kept out of her exams.
 test "a mailbox has one account, however its other spelling comes" with scenarios {
   (first, second) = each(spellings)
@@ -121,7 +123,7 @@ test "a mailbox has one account, however its other spelling comes" with scenario
     match each("joins", "is invited", "was invited") {
       "joins" => {
         _ = joined_at(first)
-        expect anonymous().send(begin_joining(second)) fails e and e.kind is :invalid
+        expect anonymous().send(begin_joining(second)) fails e and e.message == has_account
         expect count_of_people() == 2
       }
       "is invited" => {
@@ -134,7 +136,7 @@ test "a mailbox has one account, however its other spelling comes" with scenario
         code = code_mailed_to("zoe@", since)
         _ = joined_at(first)
         expect anonymous().send(Server.reset.set_password(code, "a-password")) fails e
-          and e.kind is :invalid
+          and e.message == has_account
       }
     }
   })
