@@ -29,7 +29,7 @@ pub fn record_address(edit db: State, user_id: Str, email: Str) {
 
   mailbox = addresses.mailbox_of(key)
   for address in [key, mailbox] + db.accented_spellings(mailbox) {
-    db.accounts.put(address, user_id)
+    if not db.accounts.has(address) { db.accounts.insert(address, user_id) }
   }
 }
 

@@ -34,10 +34,10 @@ const rewritten = ["ß", "ẞ", "ς"]
 type Fault = malformed | non_ascii_name | uncertain_domain
 
 table Fault.words(self, is_plural: Bool) -> Str {
-  :malformed      | false => "isn't an email address"
-  :malformed      | true  => "aren't email addresses"
-  :non_ascii_name | _     => "can't have an accent, a curly quote or the like before the @"
-  :uncertain_domain | _ => "can't be matched to an account for certain, because of a character after the @"
+  :malformed        | false => "isn't an email address"
+  :malformed        | true  => "aren't email addresses"
+  :non_ascii_name   | _     => "can't have an accent, a curly quote or the like before the @"
+  :uncertain_domain | _     => "can't be matched to an account for certain, because of a character after the @"
 }
 
 fn fault_of(typed: Str) -> Fault? {

@@ -56,6 +56,14 @@ fn State.has_paper_at(self, id: Str, address: Str) -> Bool {
 
 // The spelling by which a key's account is known, or will be once someone joins with it.
 pub fn State.address_for(self, key: Str) -> Text {
+  claim addresses.mailbox_of(result) == addresses.mailbox_of(key)
+  claim every address: Text {
+    if @accounts.row(address) is not none
+        and addresses.mailbox_of(address) == addresses.mailbox_of(key) {
+      @accounts.row(result) is not none
+    }
+  }
+
   if @accounts.has(key) { return key }
   mailbox = addresses.mailbox_of(key)
   @accounts.all_with_key(it => it.mailbox, mailbox).keys().first() else mailbox

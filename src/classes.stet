@@ -137,10 +137,21 @@ export mutation add_members(edit db: State, edit tx: Tx, id: Text, pasted: Text)
 // Adds a member for each new mailbox. One that shows no account is replaced if it's pasted again,
 // since an earlier release may have saved it in a spelling that its account doesn't have.
 fn with_pasted(db: State, members: [Text], keys: [Text]) -> List<Text> {
+  claim every mailbox: Text {
+    has_mailbox(result, mailbox) == (has_mailbox(members, mailbox) or has_mailbox(keys, mailbox))
+  }
+
+  claim every address in members { result.has(address) or db.accounts.row(address) is none }
+
   pasted = Set.of(keys.map(key => mailbox_of(key)))
-  var everyone = members.filter(it => db.accounts.has(it) or not pasted.has(mailbox_of(it)))
-  var known = Set.of(everyone.map(address => mailbox_of(address)))
-  for key in keys {
+  kept = members.filter(it => db.accounts.has(it) or not pasted.has(mailbox_of(it)))
+  var everyone = kept, known = Set.of(kept.map(address => mailbox_of(address)))
+  for done, key in keys {
+    invariant every mailbox: Text { known.has(mailbox) == has_mailbox(everyone, mailbox) }
+    invariant every mailbox: Text {
+      known.has(mailbox) == (has_mailbox(kept, mailbox) or has_mailbox(keys[..done], mailbox))
+    }
+
     if known.add(mailbox_of(key)) { everyone.push(db.address_for(key)) }
   }
 
