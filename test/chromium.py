@@ -43,22 +43,22 @@ class Tab:
         return self.browser.send(method, self.session, **params)
 
     def evaluate(self, code):
-        reply = self.send("Runtime.evaluate", expression=code, returnByValue=True)
+        reply = self.send("Runtime.evaluate", expression=code, returnByValue=True, awaitPromise=True)
         assert "exceptionDetails" not in reply, reply
         return reply["result"].get("value")
 
     def visit(self, path, selector):
         """Returns once the page has drawn something that matches the selector."""
-        self.evaluate("document.body?.replaceChildren()")
         self.send("Page.navigate", url=URL + path)
         for _ in range(600):
-            if self.evaluate(f"!!document.querySelector({json.dumps(selector)})"):
+            if self.evaluate(f"document.readyState == 'complete' && !!document.querySelector({json.dumps(selector)})"):
                 return
             time.sleep(0.05)
         raise TimeoutError(f"{path} never showed {selector}")
 
     def resize(self, width):
         self.send("Emulation.setDeviceMetricsOverride", width=width, height=800, deviceScaleFactor=1, mobile=False)
+        self.evaluate("new Promise(drawn => requestAnimationFrame(() => requestAnimationFrame(drawn)))")
 
 
 @contextmanager
