@@ -11,6 +11,9 @@ If a part turns out to be faulty, its examiner can credit it under Part by part 
 An exam never deals the same set of numbers twice, though its copy may deal them again. So it has room for only as many students as it has sets. The search for them makes 2,000 random draws, so that's 2,000 students at most, and it misses some sets of a wide range: of 1,000 it finds about 860. An exam's screen shows how much room there is. Extra accounts can use up an exam for Everyone, and the only help then is a wider copy.
 
 ## Limits
+- A paste is refused if an address has anything but ASCII before its @, since the form for joining wouldn't take it.
+- An accented domain and its xn-- spelling are one member, who may be listed by either. But a paste is refused if its domain has ß or ς, which Chromium turns into another domain, or a character with no plain xn-- spelling, such as an emoji or a full-width letter. For such a domain, paste the xn-- spelling and have its students join with that.
+- A member who was pasted before the spellings were matched, and had already joined in the other one, shows No account yet until her address is pasted again.
 - Closing an exam shows its working even while a copy of it is open, so close the two together.
 - Nobody can credit the exam of an examiner who has left.
 - Searching the results doesn't find Absent.
@@ -39,7 +42,7 @@ Proved:
 - Once she has finished, her list of exams has that score, and the results have the score and the verdicts. Neither leaves a paper out.
 - No answers can make marking or a report panic.
 
-Only tested: reading and writing numbers as text, which is also how they're sent and saved; the written-out formulas and working; the names and titles beside scores, here and in the mark book; and that marking stays within the stack.
+Only tested: that each number is drawn in one piece from 360 pixels wide, though one that's being typed scrolls within its field; reading and writing numbers as text, which is also how they're sent and saved; the written-out formulas and working; the names and titles beside scores, here and in the mark book; and that marking stays within the stack.
 
 ### Sitting an exam
 Proved:
@@ -71,7 +74,7 @@ Proved:
 - An exam only opens if it has 30 workable sets of numbers, a part uses each starting number that can vary, and no two of its numbers or parts share an id.
 - An opened exam keeps its question, and a closed one stays closed.
 
-Only tested: that a ready exam does open, and does close on time; the warning about long true values; and the count of open exams under People, and that only an admin is told it.
+Only tested: that a ready exam does open, and does close on time; the warnings about long true values and unsaved changes; what a faulty range is told; and the count of open exams under People, and that only an admin is told it.
 
 ### Credits
 Proved:
@@ -85,7 +88,7 @@ Only tested: that the figure for follow-through marks stays the same, that credi
 ### Classes
 Proved:
 - Only its examiner changes a class, or can ask for its members or its mark book.
-- An accepted paste adds all the addresses that were read from it, and removing a member takes out nobody else.
+- After an accepted paste, a class has just the mailboxes that it had and those that were read from the paste. Every member who has an account stays as she was. Removing a member takes out nobody else.
 - Who an exam is for can only be changed on a draft, and only to Everyone or one of its examiner's classes. A class can't be deleted while a draft or an open exam is set for it.
 - Only a member is dealt a paper for a class's exam, and it doesn't open for an empty class.
 - A member is never refused for want of numbers, since an open exam always has a set for each member who hasn't started.
@@ -93,9 +96,9 @@ Proved:
 - The results have one row for each member with no paper, as Not started or Absent.
 - A mark book has a row for each current member, and a column for each of the class's closed exams. A cell has her score or Absent, as that exam's results do, or is blank if she isn't in them. Her total adds up just the exams that she sat.
 
-Only tested: reading a paste, and accepting one that fits; that class names are unique; that a copy keeps its class; that an exam opens for the class that its confirmation named; a draft's warning and what refusals say; that an examiner who asks for their mark book gets it; and that its columns are in the order of creation.
+Only tested: reading a paste, accepting one that fits, and listing each mailbox once; that class names are unique; that a copy keeps its class; that an exam opens for the class that its confirmation named; a draft's warning and what refusals say; that an examiner who asks for their mark book gets it; and that its columns are in the order of creation.
 
-**Matching an account to a pasted address is only tested,** and the rules about members rely on it. It's known to fail for a domain with an accent, which is bug 1 in REVIEWS.md.
+**Matching an account to a pasted address is only tested,** and the rules about members rely on it. That covers which spellings are one mailbox, and that a mailbox has one account.
 
 ### Where the proofs stop
 - A slip can still cost marks twice, if it leaves her dividing by her own 0 or with an answer of over 18 digits.
@@ -105,7 +108,7 @@ Only tested: reading a paste, and accepting one that fits; that class names are 
 - Two rules aren't proved, but are checked on every change: only an examiner sets someone else's name, and an address is only recorded for its own account.
 - The other rules in `State.rules` are proved for every change, including one that's added later. They're checked on every change too, except that numbers are personal and that each member has a set. The proofs about secrets only cover the calls that src/privacy.stet names.
 
-The tests in src/access.tests find every export by themselves, and look for a leak or a panic. With `--thorough`, each race is run some 200 times, with its order varied. Page tests press the buttons and read back the page's figures, notes and CSVs, and test/largest_exam.py has 30 students sit 26 parts at once on the built server, and checks their scores with Python's fractions. They sit it for Everyone, and again in a class of 500, and each time every part is credited and that is undone.
+The tests in src/access.tests find every export by themselves, and look for a leak or a panic. With `--thorough`, each race is run some 200 times, with its order varied. Page tests press the buttons and read back the page's figures, notes and CSVs, and test/largest_exam.py has 30 students sit 26 parts at once on the built server, and checks their scores with Python's fractions. They sit it for Everyone, and again in a class of 500, and each time every part is credited and that is undone. test/whole_numbers.py measures every number on an exam's screens in Chromium, at seven widths.
 
 ## Reading the code
 
@@ -118,7 +121,7 @@ The page uses Stet's look, data_table, sortable, icons, dialog, toasts, tabs and
 ## Putting it online
 Stet's pages are experimental.
 
-Data from before credits opens as it is, with no part credited, and data from before classes has every exam set for Everyone. Back it up first, since an older release may not open it again.
+Data from an earlier release opens as it is. If it's from before credits, no part is credited, and if it's from before classes, every exam is set for Everyone. Back it up first, since an older release won't open it again.
 
 For a hosting service, run `stet release --verify --target x86_64-linux-gnu` and then `stet deploy docker`, which adds a Dockerfile and out/backup. Ship everything in out/, and give it these settings. `stet doc DEPLOY BACKUPS` has the rest.
 - HOST=0.0.0.0 serves other machines, and PORT is 8080 by default. HOSTS lists the names that people call it by, separated by commas, such as notes.example.com or a router's nas.lan or nas.fritz.box. The server refuses any other, apart from an address or a local name such as localhost.

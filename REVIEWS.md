@@ -21,6 +21,8 @@ I found two bugs. Both are in what the page shows, and the marking was right. I 
 - **What it did.** It said "This Write a number such as 1250, -0.75 or 22/7, with no commas and up to 18 digits.." It was right to refuse them.
 
 ### For the owner to decide
+Both bugs have since been fixed. The second of these now has a warning, and README.md gives the rest as limits.
+
 1. **An unsaved question stays in the browser after its examiner signs out.** Eve filled in New exam, and signed out without saving. Ann then signed in on that browser. The page showed her nothing of it, but its parts and hidden formulas were in the browser's local storage, which the developer tools show. This is what brings Eve's work back at her next sign-in, but it's a risk on a classroom's computer, and README.md doesn't mention it.
 2. **An exam opens with no warning that it has an unsaved correction.** Eve changed (c)'s operation, and left the editor without Save or Cancel. Neither the draft's screen nor the confirmation mentioned the change, and the exam opened for good with the old formula. The draft's screen did show that old formula.
 3. **A mark book doesn't tell two exams with one title apart.** A copy keeps its title, so a resit gives two columns headed "The school trip (out of 10)", with no date, in the CSV too. The total adds both sittings, as in 16 out of 20.
@@ -45,6 +47,8 @@ I found two bugs, and neither gives a paper a wrong score.
 - **What it did.** It showed "Average score 6.3 / 10".
 
 ### For the owner to decide
+Both bugs have since been fixed, and the owner has settled these. NOTES.md has today's rules, and README.md the limits.
+
 I tried each of these, and each could hurt someone.
 
 1. **A credit passes over a student who revealed the part.** This is the open question in NOTES.md. With (c) of the school trip credited, a student who got (a) and (b) right and then revealed (c) had 3. One who got only (a) and handed in had 5. The first one's report doesn't mention the credit.
