@@ -84,7 +84,7 @@ Screens:
 - Examiners see students' email addresses. A CSV has the rows that match its table's search.
 - A class's name has up to 100 characters, isn't blank, and is unique among its examiner's, ignoring case and surrounding spaces. A class has up to 500 members, and a student may be in several.
 - Members are pasted as email addresses, separated by new lines, commas or semicolons, and removed singly. Case, surrounding spaces and repeats are ignored. A paste is taken whole or refused whole, naming whatever isn't an address or has anything but ASCII before its @, or each exam that would be short of sets.
-- A class lists a member by the spelling that she joined with or that spelling's xn-- form, and by the xn-- form if she had no account when she was pasted.
+- A pasted accented domain is listed in its xn-- spelling, unless its member had already joined with the accented one, which may then be listed instead.
 - Members that an earlier release saved stay as they were, even those that a paste would now refuse. One who had already joined in the other spelling shows No account yet until either spelling is pasted again, which replaces that entry. Closed exams keep their rows.
 - A mailbox has one account. Either spelling of its domain signs in to it or resets its password, and the other spelling can't join, be invited or accept an invitation. If an earlier release gave each spelling an account, both still work, and a class has the one that was pasted first.
 - An address needn't have an account. The class shows that, even for someone who is invited and hasn't accepted, and whoever joins with it is a member.
