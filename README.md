@@ -2,18 +2,17 @@
 
 An exam app that marks each step of a long calculation from the student's own earlier answers, so one slip costs marks only once.
 
-An examiner writes a question in linked parts, opens it, and watches the results come in. Each student is dealt her own numbers and answers the parts in order, and can give up a part's marks to see its value. When she has finished, they both see which answers were right, which followed from a slip and which were wrong. The examiner sees the working at once, and she sees it when the exam closes. NOTES.md has the rules, and REVIEWS.md has what a reviewer tried.
+An examiner writes a question in linked parts, opens it, and watches the results come in. Each student is dealt her own numbers and answers the parts in order, and can give up a part's marks to see its value. When she has finished, they both see which answers were right, which followed from a slip and which were wrong. The examiner sees the working at once, and she sees it when the exam closes. NOTES.md has the rules.
 
 An exam is set for Everyone, or for one of its examiner's classes. Only a class's members see its exams, a set of numbers is kept for each of them, and the results show who is missing. Each class has a mark book of its closed exams.
 
 If a part turns out to be faulty, its examiner can credit it under Part by part once the exam has closed. Everyone who sat the exam then gets that part's marks, unless she revealed it. Verdicts stay as they are, and a credit can be undone.
 
-An exam never deals the same set of numbers twice, though its copy may deal them again. So it has room for only as many students as it has sets. The search for them makes 2,000 random draws, so that's 2,000 students at most, and it misses some sets of a wide range: of 1,000 it finds about 860. An exam's screen shows how much room there is. Extra accounts can use up an exam for Everyone, and the only help then is a wider copy.
+An exam never deals the same set of numbers twice, though its copy may deal them again. So it has room for only as many students as it has sets. The search for them makes 2,000 random draws, so that's 2,000 students at most, and it misses some sets of a wide range: of 1,000 it finds about 860. A draft's screen says about how many students there's room for, and an open exam's says exactly how many sets are left. Once there are none, a student is told to ask her examiner. Extra accounts can use up an exam for Everyone, and the only help then is a wider copy.
 
 ## Limits
 - A paste is refused if an address has anything but ASCII before its @, since the form for joining wouldn't take it.
 - An accented domain and its xn-- spelling are one member, who may be listed by either. But a paste is refused if its domain has ß or ς, which Chromium turns into another domain, or a character with no plain xn-- spelling, such as an emoji or a full-width letter. For such a domain, paste the xn-- spelling and have its students join with that.
-- A member who was pasted before the spellings were matched, and had already joined in the other one, shows No account yet until her address is pasted again.
 - Closing an exam shows its working even while a copy of it is open, so close the two together.
 - Nobody can credit the exam of an examiner who has left.
 - Searching the results doesn't find Absent.
@@ -121,7 +120,10 @@ The page uses Stet's look, data_table, sortable, icons, dialog, toasts, tabs and
 ## Putting it online
 Stet's pages are experimental.
 
-Data from an earlier release opens as it is. If it's from before credits, no part is credited, and if it's from before classes, every exam is set for Everyone. Back it up first, since an older release won't open it again.
+Data from an earlier release opens as it is. If it's from before credits, no part is credited, and if it's from before classes, every exam is set for Everyone. Back it up first, since an older release won't open it again. It may hold things that would now be refused:
+- A member who was pasted in one spelling of a domain, and had already joined in the other, shows No account yet until either spelling is pasted again.
+- If each spelling has an account, each signs in to its own, and a class has the one that was pasted first.
+- If an opened exam repeats an id, that means the first starting number that has it, or else the first part.
 
 For a hosting service, run `stet release --verify --target x86_64-linux-gnu` and then `stet deploy docker`, which adds a Dockerfile and out/backup. Ship everything in out/, and give it these settings. `stet doc DEPLOY BACKUPS` has the rest.
 - HOST=0.0.0.0 serves other machines, and PORT is 8080 by default. HOSTS lists the names that people call it by, separated by commas, such as notes.example.com or a router's nas.lan or nas.fritz.box. The server refuses any other, apart from an address or a local name such as localhost.
