@@ -4,17 +4,17 @@ import server/request_search
 import server/scenarios { TestClient, anonymous }
 import server/two_worlds
 import ../share/dealing { trip_for }
-import ./example { school_trip }
-import ./account { joined, signed_in }
-import ./exams { open_trip }
-import ./main { play }
-import ./people { invited }
-import ./sitting { answering, seated, sit }
-import ./drafts { examiner }
 import ./classes { ListedClass, adding, class_of, deleting, draft_for, open_for, opening, removing }
-import ./results
 import ./closing
 import ./credits
+import ./drafts
+import ./example { school_trip }
+import ./exams { open_trip }
+import ./main { play }
+import ./people
+import ./results
+import ./sitting { answering, seated, sit }
+import ./helpers/users { examiner, invited, joined, signed_in }
 
 // This fails if a user can see or change what's another's, or use what's only for examiners. It
 // finds each export by itself.

@@ -1,75 +1,11 @@
-// Scenes get their users from `joined`, `signed_in` and `join_by_form`, and from people.tests.
 import sim
 import tasks
-import test_tabs { BrowserTab, open_tab }
-import server/scenarios {
-  Checkpoint, Reply, TestClient, anonymous, as_user, becomes_true, checkpoint, last_as_reply,
-}
+import test_tabs { open_tab }
+import server/scenarios { Reply, anonymous, as_user, checkpoint }
 import ./main { play }
-import ./people { invited }
+import ./people
 import ./reset
-
-// `Server.FILE.NAME(…)` makes the call that the page would. A client's `send` sends it and returns
-// the result, or fails as it would on the page. `post_call` returns the whole reply.
-pub fn joined(name: Str) -> TestClient {
-  if not anyone_may_join { return invited(name).0 }
-  since = checkpoint()
-  _ = post_join(name, none)
-  as_user(name).with_login(post_join(name, mailed_code(name, since)))
-}
-
-fn post_join(name: Str, code: Text?) -> Reply {
-  anonymous().post_call(Server.account.join(name, "{name}@example.com", "a-password", code))
-}
-
-// For an address that isn't at example.com.
-pub fn joined_at(email: Str) -> TestClient {
-  (name, since) = (email.cut('@').0, checkpoint())
-  anonymous().send(Server.account.join(name, email, "a-password", none))
-  joining = Server.account.join(name, email, "a-password", code_mailed_to("{name}@", since))
-  as_user(email).with_login(anonymous().post_call(joining))
-}
-
-// Returns the code in the newest mail to them, which starts with that or with a link that ends in
-// it.
-pub fn mailed_code(name: Str, since: Checkpoint) -> Text {
-  code_mailed_to("{name}@example.com", since)
-}
-
-pub fn code_mailed_to(address: Str, since: Checkpoint) -> Text {
-  to_them: Text = "MAIL {address.lower_ascii()}"
-  expect becomes_true(20s, () => not since.outgoing_calls(to_them).is_empty())
-  line = copy last_as_reply(since.outgoing_calls(to_them)).body.lines()[0]
-  Text(line.cut('#').1 else line)
-}
-
-// The settings in `play` add an admin, who is `signed_in("admin")`.
-pub fn signed_in(name: Str) -> TestClient {
-  signing_in = Server.account.sign_in("{name}@example.com", "a-password")
-  as_user(name).with_login(anonymous().post_call(signing_in))
-}
-
-pub fn join_by_form(tab: BrowserTab, name: Str) {
-  if not anyone_may_join {
-    _ = invited(name)
-    return sign_in_by_form(tab, name, "a-password")
-  }
-
-  tab.click("Create an account")
-  tab.type("Email", "{name}@example.com")
-  tab.type("Name", name)
-  tab.type("Password", "a-password")
-  since = checkpoint()
-  tab.click("Join")
-  tab.type("Code", mailed_code(name, since))
-  tab.click("Join")
-}
-
-pub fn sign_in_by_form(tab: BrowserTab, name: Str, password: Str) {
-  tab.type("Email", "{name}@example.com")
-  tab.type("Password", password)
-  tab.click("Sign in")
-}
+import ./helpers/users { begin_joining, joined, joined_at, mailed_code, sign_in_by_form, signed_in }
 
 test "signing in takes the right password, which its owner can change" with scenarios, test_tabs {
   play(() => {
@@ -83,6 +19,10 @@ test "signing in takes the right password, which its owner can change" with scen
     tab.click("Change password")
     expect tab.is_visible("Your password has been changed.")
   })
+}
+
+fn post_join(name: Str, code: Text?) -> Reply {
+  anonymous().post_call(Server.account.join(name, "{name}@example.com", "a-password", code))
 }
 
 test "nobody joins without the code that was mailed to their address" with scenarios {
@@ -102,13 +42,6 @@ const spellings: List<(Text, Text)> = [
   ("zoe@école.fr", "zoe@xn--cole-9oa.fr"),
   ("zoe@xn--cole-9oa.fr", "zoe@école.fr"),
 ]
-
-// Returns the call that brings the mailed code.
-fn begin_joining(email: Str) -> calls.ExportCall<()> {
-  since = checkpoint()
-  anonymous().send(Server.account.join("Another", email, "a-password", none))
-  Server.account.join("Another", email, "a-password", code_mailed_to("zoe@", since))
-}
 
 fn count_of_people() -> Int { signed_in("admin").send(Server.people.list()).size }
 
@@ -133,7 +66,7 @@ test "a mailbox has one account, however its other spelling comes" with scenario
       }
       else => {
         admin.send(inviting)
-        code = code_mailed_to("zoe@", since)
+        code = mailed_code("zoe", since, is_elsewhere: true)
         _ = joined_at(first)
         expect anonymous().send(Server.reset.set_password(code, "a-password")) fails e
           and e.message == has_account
@@ -156,7 +89,8 @@ test "either spelling signs her in, and resets her password" with scenarios {
     _ = joined_at(first)
     since = checkpoint()
     anonymous().send(Server.reset.send_link(second))
-    anonymous().send(Server.reset.set_password(code_mailed_to("zoe@", since), "another-password"))
+    code = mailed_code("zoe", since, is_elsewhere: true)
+    anonymous().send(Server.reset.set_password(code, "another-password"))
     expect anonymous().send(Server.account.sign_in(second, "a-password")) fails _
 
     reply = anonymous().post_call(Server.account.sign_in(second, "another-password"))

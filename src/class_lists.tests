@@ -7,16 +7,16 @@ import ../share/dealing { squares, trip_for }
 import ./classes {
   adding, class_of, deleting, draft_for, is_hidden_from, numbered, open_for, opening, removing,
 }
-import ./drafts { examiner }
-import ./main { play }
-import ./people { invited }
-import ./sitting { refusal, seated, sheet_of, sit }
-import ./account { joined, joined_at, signed_in }
-import ./my_papers
-import ./results
 import ./closing
+import ./drafts
 import ./exams
+import ./main { play }
 import ./mark_book
+import ./my_papers
+import ./people
+import ./results
+import ./sitting { seated, sheet_of, sit }
+import ./helpers/users { examiner, invited, joined, joined_at, refusal, signed_in }
 
 // ## Setting an exam
 

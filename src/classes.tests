@@ -1,16 +1,16 @@
 import calls { ExportCall }
 import test_tabs { css }
 import server/scenarios { TestClient, anonymous, checkpoint, kill, start }
-import ./account { joined, mailed_code, signed_in }
-import ./reset
-import ./drafts { examiner }
-import ./main { play }
-import ./people { invited }
-import ./sitting { answering, refusal }
-import ./exams
-import ./my_papers
 import ../share/dealing { trip_for }
 import ../share/question { Question }
+import ./drafts
+import ./exams
+import ./main { play }
+import ./my_papers
+import ./people
+import ./reset
+import ./sitting { answering }
+import ./helpers/users { examiner, invited, joined, mailed_code, refusal, signed_in }
 
 // Creates 9A with these members, such as "ann bo", and returns its id.
 pub fn class_of(owner: TestClient, names: Str, name: Str = "9A") -> Text {

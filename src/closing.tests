@@ -3,15 +3,15 @@ import sim
 import tasks
 import test_tabs { css }
 import server/scenarios { TestClient, becomes_true, kill, start, wait }
+import ./drafts
 import ./example { school_trip }
-import ./account { joined, signed_in }
-import ./drafts { examiner }
 import ./exams { open_trip }
 import ./main { play }
 import ./my_papers
-import ./people { invited }
+import ./people
 import ./results
-import ./sitting { answering, refusal, sit }
+import ./sitting { answering, sit }
+import ./helpers/users { examiner, invited, joined, refusal, signed_in }
 
 test "an exam closes by itself, and an unfinished paper is then marked" with scenarios, test_tabs {
   play(() => {

@@ -4,18 +4,18 @@ import tasks
 import test_tabs { BrowserTab, css }
 import server/saved_state
 import server/scenarios { TestClient, becomes_true, kill, start }
-import ./account { joined, signed_in }
 import ./classes { class_of, open_for, opening, removing }
-import ./drafts { examiner }
+import ./drafts
 import ./example { school_trip }
 import ./exams { open_trip }
 import ./main { play }
-import ./people { invited }
-import ./roles { Role }
-import ./sitting { refusal, sit }
-import ./state { Class }
 import ./my_papers
+import ./people
 import ./results
+import ./roles { Role }
+import ./sitting { sit }
+import ./state { Class }
+import ./helpers/users { examiner, invited, joined, refusal, signed_in }
 
 const not_closed = "Parts can only be credited once the exam has closed."
 

@@ -1,15 +1,12 @@
 import test_tabs { BrowserTab, css, role }
 import server/scenarios { TestClient }
 import ../share/dealing { ranging, squares, trip_for }
-import ./example { school_trip }
 import ../share/question { numbers_in, Part, Rounding }
-import ./account { joined }
+import ./example { school_trip }
+import ./exams
 import ./main { play }
 import ./my_papers { number_advice }
-import ./people { invited }
-import ./exams
-
-pub fn examiner(name: Str = "eve") -> TestClient { invited(name, :examiner).0 }
+import ./helpers/users { examiner, invited, joined }
 
 const renamed = Question { ..school_trip, title: "The zoo" }
 

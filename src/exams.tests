@@ -4,12 +4,12 @@ import tasks
 import test_tabs { css }
 import server/scenarios { TestClient, becomes_true }
 import ../share/dealing { squares, trip_for, two_widths }
-import ./example { school_trip }
-import ./account { joined }
-import ./drafts { examiner }
-import ./main { play }
-import ./sitting { refusal, seated }
 import ./closing
+import ./drafts
+import ./example { school_trip }
+import ./main { play }
+import ./sitting { seated }
+import ./helpers/users { examiner, joined, refusal }
 
 // Opens a school trip in which only the number of pupils varies, and returns its id. With n pupils,
 // the true values are 8n, 8n + 300, 8n + 150 and 8 + 150/n, for 2, 1, 3 and 4 marks.

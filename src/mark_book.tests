@@ -1,14 +1,12 @@
 import test_tabs { css }
 import server/scenarios { becomes_true }
 import ../share/dealing { trip_for }
-import ./account { joined, joined_at, signed_in }
 import ./classes { adding, class_of, draft_for, open_for, opening, removing }
-import ./drafts { examiner }
+import ./closing
 import ./exams { open_trip }
 import ./main { play }
 import ./sitting { sit }
-import ./classes
-import ./closing
+import ./helpers/users { examiner, joined, joined_at, signed_in }
 
 test "the mark book has each current member's scores in the class's closed exams"
     with scenarios, test_tabs {

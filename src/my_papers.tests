@@ -2,12 +2,12 @@ import test_tabs { BrowserTab, css, role }
 import server/scenarios
 import ../share/dealing { trip_for }
 import ../share/question { Question }
-import ./account { joined }
-import ./drafts { examiner, pupils_shown }
+import ./closing
+import ./drafts { pupils_shown }
 import ./exams { open_trip }
 import ./main { play }
 import ./sitting { seated, sit }
-import ./closing
+import ./helpers/users { examiner, joined }
 
 pub fn lock_in(tab: BrowserTab, part: Str, answer: Str) {
   tab.type("Your answer to ({part})", answer)

@@ -2,15 +2,16 @@ import calls { Edit }
 import test_tabs { BrowserTab, css }
 import server/scenarios { TestClient, becomes_true, wait }
 import ../share/dealing { trip_for }
+import ./closing
+import ./drafts { pupils_shown }
 import ./example { school_trip }
-import ./drafts { examiner, pupils_shown }
 import ./exams { open_trip }
 import ./main { play }
 import ./marking { paper_with }
 import ./my_papers { give_up, lock_in }
-import ./sitting { seated, sheet_of }
-import ./closing
 import ./results
+import ./sitting { seated, sheet_of }
+import ./helpers/users { examiner }
 
 // Such an exam can't be opened now, but one may have been.
 test "a part builds on what it's marked from, even if a starting number has a part's id" {

@@ -1,16 +1,15 @@
 import calls { Edit }
 import test_tabs { css }
 import server/scenarios { TestClient, becomes_true, wait }
-import ./account { joined, signed_in }
-import ./drafts { examiner }
-import ./exams { open_trip }
-import ./main { play }
-import ./people { invited }
-import ./report { close_while_watching }
-import ./sitting { answering, sheet_of, sit }
 import ./classes { adding, class_of, deleting, is_hidden_from, open_for, removing }
 import ./closing
+import ./exams { open_trip }
+import ./main { play }
 import ./my_papers
+import ./people
+import ./report { close_while_watching }
+import ./sitting { answering, sheet_of, sit }
+import ./helpers/users { examiner, invited, joined, signed_in }
 
 // Ann scores 10, Bo 8 and Cy 5. Di has done two parts, and is still working.
 fn sat_by_a_class(setter: TestClient) -> Text {

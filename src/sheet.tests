@@ -2,12 +2,11 @@ import test_tabs { BrowserTab, css }
 import server/scenarios
 import ../share/dealing { ranging }
 import ../share/question { Part, Question }
-import ./drafts { examiner }
+import ./closing
 import ./exams { open_trip }
 import ./main { play }
-import ./people { invited }
-import ./closing
 import ./sitting
+import ./helpers/users { examiner, invited }
 
 const census = Question {
   title: "The census",

@@ -6,18 +6,18 @@ import server/members
 import server/saved_state
 import server/scenarios { TestClient, anonymous, becomes_true, wait }
 import ../share/dealing { Deal, squares, trip_for, two_widths }
-import ./example { school_trip }
 import ../share/fraction { number }
-import ./account { joined, signed_in }
-import ./drafts { examiner }
+import ./closing
+import ./drafts
+import ./example { school_trip }
 import ./exams { open_trip }
 import ./main { play }
 import ./my_papers { give_up, lock_in }
-import ./people { invited }
+import ./people
+import ./results
 import ./sheet { Progress, Sheet }
 import ./state { database }
-import ./closing
-import ./results
+import ./helpers/users { examiner, invited, joined, refusal, signed_in }
 
 // Has a new student join, and start the exam.
 pub fn seated(name: Str, id: Str) -> TestClient {
@@ -66,12 +66,6 @@ fn next_cents(part: Int, previous: Int, pupils: Int) -> Int {
     2 => previous - 15_000
     else => (2 * previous + pupils) / (2 * pupils)
   }
-}
-
-// Returns what the person is told, or "" if the call works.
-pub fn refusal(client: TestClient, call: ExportCall<()>) -> Text {
-  client.send(call) catch e { return e.message }
-  ""
 }
 
 test "parts are done in order, and each only once" with scenarios {
