@@ -1,41 +1,5 @@
 import ../src/example { school_trip }
-import ./fraction { number }
-import ./question { Part }
-
-// The school trip with tickets at 8, a coach at 300 and a grant of 150, and this many pupils.
-pub fn trip_for(fewest: Str, most: Str, step: Str = "1") -> Question {
-  var trip = copy school_trip
-  trip.givens[0] = Given {
-    ..trip.givens[0],
-    lowest: number(fewest),
-    highest: number(most),
-    step: number(step),
-  }
-
-  trip.givens[1] = Given { ..trip.givens[1], lowest: number("8"), highest: number("8") }
-  trip.givens[2].highest = number("300")
-  trip
-}
-
-pub fn ranging(id: Int, name: Str, lowest: Str, highest: Str, step: Str = "1") -> Given {
-  Given { id, name, lowest: number(lowest), highest: number(highest), step: number(step) }
-}
-
-// This has just 30 sets of numbers.
-pub const squares = Question {
-  title: "Squares",
-  givens: [ranging(1, "Side", "1", "30")],
-  parts: [Part { id: 11, prompt: "Square it.", left: 1, operation: :multiply, right: 1 }],
-}
-
-// No part uses Length.
-pub fn two_widths(length: (Str, Str), width: (Str, Str)) -> Question {
-  Question {
-    title: "Widths",
-    givens: [ranging(1, "Length", length.0, length.1), ranging(2, "Width", width.0, width.1)],
-    parts: [Part { id: 11, prompt: "Double the width.", left: 2, operation: :add, right: 2 }],
-  }
-}
+import ../src/helpers/samples { number, trip_for }
 
 fn pupils_by_seat(trip: Question, seed: Int, seats: Size) -> List<Text> {
   List.filled_by(seats, seat => "{(deal_for_seat(trip, seed, seat) else never).numbers[0]}")

@@ -1,4 +1,4 @@
-pub fn number(text: Str) -> Fraction { Fraction.read(text) else panic("{text} isn't a number") }
+import ../src/helpers/samples { number }
 
 fn worked(left: Str, operation: Operation, right: Str) -> Text? {
   operation.apply(number(left), number(right)).map(value => "{value}")

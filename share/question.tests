@@ -1,7 +1,5 @@
 import ../src/example { school_trip }
-import ./fraction { number }
-
-pub fn numbers_in(text: Str) -> List<Fraction> { text.split(' ').list().map(word => number(word)) }
+import ../src/helpers/samples { numbers_in }
 
 test "each part is worked out from the ones before it" {
   // 47 × 8.5 = 399.5, and 340 more is 739.5. Less 150 that's 589.5, and a 47th of it is 12.5425….

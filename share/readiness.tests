@@ -1,6 +1,6 @@
-import ./dealing { ranging, squares, trip_for }
-import ./fraction { Numerator }
 import ../src/example { school_trip }
+import ./fraction { Numerator }
+import ../src/helpers/samples { ranging, squares, trip_for }
 
 expect problems(school_trip, 1).is_empty()
 expect problems(Question { title: "Empty" }, 1) == ["Add a starting number.", "Add a part."]

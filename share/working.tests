@@ -1,5 +1,5 @@
 import ../src/example { school_trip }
-import ./question { numbers_in }
+import ../src/helpers/samples { numbers_in }
 
 expect school_trip.parts.map(part => formula(school_trip, part))
   == ["Pupils × Ticket price", "(a) + Coach hire", "(b) − Grant", "(c) ÷ Pupils"]

@@ -3,17 +3,21 @@ import server/access_test { Customer }
 import server/request_search
 import server/scenarios { TestClient, anonymous }
 import server/two_worlds
-import ../share/dealing { trip_for }
-import ./classes { ListedClass, adding, class_of, deleting, draft_for, open_for, opening, removing }
+import ./classes { ListedClass }
 import ./closing
 import ./credits
 import ./drafts
 import ./example { school_trip }
-import ./exams { open_trip }
+import ./exams
 import ./main { play }
 import ./people
 import ./results
-import ./sitting { answering, seated, sit }
+import ./sitting
+import ./helpers/examiners {
+  adding, class_of, deleting, draft_for, open_for, open_trip, opening, removing,
+}
+import ./helpers/samples { trip_for }
+import ./helpers/students { answering, seated, sit }
 import ./helpers/users { examiner, invited, joined, signed_in }
 
 // This fails if a user can see or change what's another's, or use what's only for examiners. It

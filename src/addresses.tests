@@ -1,12 +1,11 @@
 import server/members
 import server/private_rows { Private }
 import server/saved_state
-import ../share/dealing { squares }
 import ./account as joining
 import ./classes
-import ./marking { paper_with }
 import ./roles { Role }
 import ./state { Class, database, Exam, State }
+import ./helpers/samples { paper_with, squares }
 
 test "case, surrounding spaces and empty pieces are ignored" {
   expect read_pasted(

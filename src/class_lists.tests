@@ -3,10 +3,7 @@ import sim
 import tasks
 import test_tabs { css }
 import server/scenarios { becomes_true }
-import ../share/dealing { squares, trip_for }
-import ./classes {
-  adding, class_of, deleting, draft_for, is_hidden_from, numbered, open_for, opening, removing,
-}
+import ./classes
 import ./closing
 import ./drafts
 import ./exams
@@ -15,7 +12,12 @@ import ./mark_book
 import ./my_papers
 import ./people
 import ./results
-import ./sitting { seated, sheet_of, sit }
+import ./sitting
+import ./helpers/examiners {
+  adding, class_of, deleting, draft_for, numbered, open_for, opening, removing,
+}
+import ./helpers/samples { squares, trip_for }
+import ./helpers/students { is_hidden_from, seated, sheet_of, sit }
 import ./helpers/users { examiner, invited, joined, joined_at, refusal, signed_in }
 
 // ## Setting an exam

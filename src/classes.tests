@@ -1,85 +1,10 @@
-import calls { ExportCall }
 import test_tabs { css }
 import server/scenarios { TestClient, anonymous, checkpoint, kill, start }
-import ../share/dealing { trip_for }
-import ../share/question { Question }
-import ./drafts
-import ./exams
 import ./main { play }
-import ./my_papers
 import ./people
 import ./reset
-import ./sitting { answering }
+import ./helpers/examiners { adding, class_of, deleting, numbered, removing }
 import ./helpers/users { examiner, invited, joined, mailed_code, refusal, signed_in }
-
-// Creates 9A with these members, such as "ann bo", and returns its id.
-pub fn class_of(owner: TestClient, names: Str, name: Str = "9A") -> Text {
-  id = owner.send(Server.classes.create(name))
-  owner.send(adding(id, names))
-  id
-}
-
-// Gives "s0 s1 s2" for 3.
-pub fn numbered(count: Size) -> Text { List.filled_by(count, at => "s{at}").join(" ") }
-
-pub fn adding(id: Str, names: Str) -> ExportCall<()> {
-  Server.classes.add_members(id, names.words().list().map(it => "{it}@example.com").join("\n"))
-}
-
-pub fn removing(id: Str, name: Str) -> ExportCall<()> {
-  Server.classes.remove_member(id, "{name}@example.com")
-}
-
-pub fn deleting(owner: TestClient, id: Str) -> ExportCall<()> {
-  Server.classes.delete(Seen.of(owner.send(Server.classes.get(id))))
-}
-
-// As with `open_trip`, the trip's parts are worth 2, 1, 3 and 4 marks, and `sit` can do them.
-pub fn draft_for(
-  owner: TestClient,
-  class_id: Str,
-  question: Question = trip_for("40", "90"),
-) -> Text {
-  id = owner.send(Server.drafts.create(question))
-  _ = owner.send(Server.drafts.set_class(id, Edit.of(none, some(Text(class_id)))))
-  id
-}
-
-pub fn opening(owner: TestClient, id: Str) -> ExportCall<()> {
-  exam = owner.send(Server.exams.get(id))
-  Server.exams.open(id, Seen.of(exam.question), class_id: exam.class_id)
-}
-
-pub fn open_for(
-  owner: TestClient,
-  class_id: Str,
-  question: Question = trip_for("40", "90"),
-) -> Text {
-  id = draft_for(owner, class_id, question: question)
-  owner.send(opening(owner, id))
-  id
-}
-
-// The status and the body of the reply to each call that a student can make about an exam.
-fn replies_about(student: TestClient, id: Str) -> List<(Int, Text)> {
-  moves = [
-    Server.sitting.start(id),
-    answering(id, 0, "5"),
-    Server.sitting.reveal_part(id, 0),
-    Server.sitting.hand_in(id),
-  ]
-
-  replies =
-    [student.post_call(Server.my_papers.get(id))] + moves.map(move => student.post_call(move))
-  replies.map(reply => (reply.status(), copy reply.body))
-}
-
-pub fn is_hidden_from(student: TestClient, id: Str) -> Bool {
-  replies = replies_about(student, id)
-  replies.all(reply => reply.0 == 404)
-    and replies == replies_about(student, "no-such-exam")
-    and student.send(Server.my_papers.list()).all(row => row.cover.id != id)
-}
 
 test "a class's name is unique among its examiner's, ignoring case" with scenarios {
   play(() => {

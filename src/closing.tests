@@ -5,12 +5,14 @@ import test_tabs { css }
 import server/scenarios { TestClient, becomes_true, kill, start, wait }
 import ./drafts
 import ./example { school_trip }
-import ./exams { open_trip }
+import ./exams
 import ./main { play }
 import ./my_papers
 import ./people
 import ./results
-import ./sitting { answering, sit }
+import ./sitting
+import ./helpers/examiners { open_trip }
+import ./helpers/students { answering, sit }
 import ./helpers/users { examiner, invited, joined, refusal, signed_in }
 
 test "an exam closes by itself, and an unfinished paper is then marked" with scenarios, test_tabs {

@@ -4,17 +4,18 @@ import tasks
 import test_tabs { BrowserTab, css }
 import server/saved_state
 import server/scenarios { TestClient, becomes_true, kill, start }
-import ./classes { class_of, open_for, opening, removing }
 import ./drafts
 import ./example { school_trip }
-import ./exams { open_trip }
+import ./exams
 import ./main { play }
 import ./my_papers
 import ./people
 import ./results
 import ./roles { Role }
-import ./sitting { sit }
+import ./sitting
 import ./state { Class }
+import ./helpers/examiners { class_of, open_for, open_trip, opening, removing }
+import ./helpers/students { sit }
 import ./helpers/users { examiner, invited, joined, refusal, signed_in }
 
 const not_closed = "Parts can only be credited once the exam has closed."

@@ -1,11 +1,11 @@
 import test_tabs { BrowserTab, css, role }
 import server/scenarios { TestClient }
-import ../share/dealing { ranging, squares, trip_for }
-import ../share/question { numbers_in, Part, Rounding }
+import ../share/question { Part, Rounding }
 import ./example { school_trip }
 import ./exams
 import ./main { play }
-import ./my_papers { number_advice }
+import ./helpers/samples { numbers_in, ranging, squares, trip_for }
+import ./helpers/students { number_advice, pupils_shown }
 import ./helpers/users { examiner, invited, joined }
 
 const renamed = Question { ..school_trip, title: "The zoo" }
@@ -99,11 +99,6 @@ test "a link stays with its part when parts are moved or removed" with scenarios
     tab.click("Save draft")
     expect only_draft(eve).parts.map(part => (part.id, part.left)) == [(11, 1), (13, 12), (12, 11)]
   })
-}
-
-// The first starting number on the screen.
-pub fn pupils_shown(tab: BrowserTab) -> Int {
-  tab.texts(css(".starting-numbers dd"))[0].to_int() else panic("that isn't a whole number")
 }
 
 test "the worked example follows what the examiner types" with scenarios, test_tabs {

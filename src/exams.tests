@@ -2,22 +2,15 @@ import calls { Edit }
 import sim
 import tasks
 import test_tabs { css }
-import server/scenarios { TestClient, becomes_true }
-import ../share/dealing { squares, trip_for, two_widths }
+import server/scenarios { becomes_true }
 import ./closing
 import ./drafts
 import ./example { school_trip }
 import ./main { play }
-import ./sitting { seated }
+import ./helpers/examiners { open_trip }
+import ./helpers/samples { squares, trip_for, two_widths }
+import ./helpers/students { seated }
 import ./helpers/users { examiner, joined, refusal }
-
-// Opens a school trip in which only the number of pupils varies, and returns its id. With n pupils,
-// the true values are 8n, 8n + 300, 8n + 150 and 8 + 150/n, for 2, 1, 3 and 4 marks.
-pub fn open_trip(owner: TestClient, trip: Question = trip_for("40", "90")) -> Text {
-  id = owner.send(Server.drafts.create(trip))
-  owner.send(Server.exams.open(id, Seen.of(trip)))
-  id
-}
 
 test "a new examiner has no exams, and a student can't ask" with scenarios {
   play(() => {

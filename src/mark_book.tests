@@ -1,11 +1,11 @@
 import test_tabs { css }
 import server/scenarios { becomes_true }
-import ../share/dealing { trip_for }
-import ./classes { adding, class_of, draft_for, open_for, opening, removing }
+import ./classes
 import ./closing
-import ./exams { open_trip }
 import ./main { play }
-import ./sitting { sit }
+import ./helpers/examiners { adding, class_of, draft_for, open_for, open_trip, opening, removing }
+import ./helpers/samples { trip_for }
+import ./helpers/students { sit }
 import ./helpers/users { examiner, joined, joined_at, signed_in }
 
 test "the mark book has each current member's scores in the class's closed exams"

@@ -1,29 +1,6 @@
+import ../share/question { Part }
 import ./example { school_trip }
-import ../share/fraction { number }
-import ../share/question { numbers_in, Part }
-import ./paper { Entry }
-
-// A paper for 50 pupils, whose true values are 400, 700, 550 and 11. A "?" reveals a part.
-pub fn paper_with(answers: Str, trip: Question = school_trip) -> Paper {
-  numbers = numbers_in("50 8 300 150")
-  true_values = trip.solve(numbers) else panic("the trip has no solution")
-  var entries = List<Entry>()
-  for at, answer in answers.words().list() {
-    is_revealed = answer == "?"
-    entries.push(Entry {
-      value: if is_revealed { true_values[at] } else { number(answer) },
-      is_revealed,
-    })
-  }
-
-  Paper {
-    student_email: "ann@example.com",
-    numbers,
-    true_values,
-    entries,
-    started_at: Moment.epoch(),
-  }
-}
+import ./helpers/samples { paper_with }
 
 fn marked(answers: Str, trip: Question = school_trip, credited: [Int] = []) -> Text {
   written = paper_with(answers, trip)

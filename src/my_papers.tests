@@ -1,23 +1,13 @@
-import test_tabs { BrowserTab, css, role }
+import test_tabs { css, role }
 import server/scenarios
-import ../share/dealing { trip_for }
 import ../share/question { Question }
 import ./closing
-import ./drafts { pupils_shown }
-import ./exams { open_trip }
+import ./drafts
 import ./main { play }
-import ./sitting { seated, sit }
+import ./helpers/examiners { open_trip }
+import ./helpers/samples { trip_for }
+import ./helpers/students { give_up, lock_in, number_advice, pupils_shown, seated, sit }
 import ./helpers/users { examiner, joined }
-
-pub fn lock_in(tab: BrowserTab, part: Str, answer: Str) {
-  tab.type("Your answer to ({part})", answer)
-  tab.click("Lock in answer")
-}
-
-pub fn give_up(tab: BrowserTab) {
-  tab.click("I'm stuck")
-  tab.click("Reveal it")
-}
 
 test "a student answers one part, reveals the next, and carries on" with scenarios, test_tabs {
   play(() => {
@@ -72,9 +62,6 @@ test "an answer that's unreadable or unrounded is handed back" with scenarios, t
     expect tab.value("Your answer to (d)") == "12.543"
   })
 }
-
-pub const number_advice =
-  "This must be a number such as 1250, -0.75 or 22/7, with no commas and up to 18 digits."
 
 test "an unreadable answer is refused in one sentence, and the part is still hers"
     with scenarios, test_tabs {

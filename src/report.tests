@@ -1,16 +1,13 @@
 import calls { Edit }
 import test_tabs { BrowserTab, css }
 import server/scenarios { TestClient, becomes_true, wait }
-import ../share/dealing { trip_for }
 import ./closing
-import ./drafts { pupils_shown }
 import ./example { school_trip }
-import ./exams { open_trip }
 import ./main { play }
-import ./marking { paper_with }
-import ./my_papers { give_up, lock_in }
 import ./results
-import ./sitting { seated, sheet_of }
+import ./helpers/examiners { close_while_watching, open_trip }
+import ./helpers/samples { paper_with, trip_for }
+import ./helpers/students { give_up, lock_in, pupils_shown, seated, sheet_of }
 import ./helpers/users { examiner }
 
 // Such an exam can't be opened now, but one may have been.
@@ -105,11 +102,6 @@ test "a blank paper shows no true value, and no formula that was hidden" with sc
 }
 
 // ## Once it has closed
-
-pub fn close_while_watching(owner: TestClient, id: Str, tab: BrowserTab) {
-  owner.send(Server.closing.close_now(id))
-  expect becomes_true(15s, () => tab.count(css(".chain")) == 1)
-}
 
 test "a finished paper shows what was right, what followed and what was wrong"
     with scenarios, test_tabs {

@@ -1,14 +1,15 @@
 import calls { Edit }
 import test_tabs { css }
 import server/scenarios { TestClient, becomes_true, wait }
-import ./classes { adding, class_of, deleting, is_hidden_from, open_for, removing }
 import ./closing
-import ./exams { open_trip }
 import ./main { play }
 import ./my_papers
 import ./people
-import ./report { close_while_watching }
-import ./sitting { answering, sheet_of, sit }
+import ./sitting
+import ./helpers/examiners {
+  adding, class_of, close_while_watching, deleting, open_for, open_trip, removing,
+}
+import ./helpers/students { answering, is_hidden_from, sheet_of, sit }
 import ./helpers/users { examiner, invited, joined, signed_in }
 
 // Ann scores 10, Bo 8 and Cy 5. Di has done two parts, and is still working.

@@ -1,11 +1,11 @@
 import test_tabs { BrowserTab, css }
 import server/scenarios
-import ../share/dealing { ranging }
 import ../share/question { Part, Question }
 import ./closing
-import ./exams { open_trip }
 import ./main { play }
 import ./sitting
+import ./helpers/examiners { open_trip }
+import ./helpers/samples { ranging }
 import ./helpers/users { examiner, invited }
 
 const census = Question {

@@ -1,72 +1,24 @@
-import calls { ExportCall }
+import calls
 import sim
 import tasks
 import test_tabs { css }
 import server/members
 import server/saved_state
 import server/scenarios { TestClient, anonymous, becomes_true, wait }
-import ../share/dealing { Deal, squares, trip_for, two_widths }
-import ../share/fraction { number }
+import ../share/dealing { Deal }
 import ./closing
 import ./drafts
 import ./example { school_trip }
-import ./exams { open_trip }
 import ./main { play }
-import ./my_papers { give_up, lock_in }
+import ./my_papers
 import ./people
 import ./results
-import ./sheet { Progress, Sheet }
+import ./sheet { Progress }
 import ./state { database }
+import ./helpers/examiners { open_trip }
+import ./helpers/samples { number, squares, trip_for, two_widths }
+import ./helpers/students { answering, give_up, lock_in, seated, sheet_of }
 import ./helpers/users { examiner, invited, joined, refusal, signed_in }
-
-// Has a new student join, and start the exam.
-pub fn seated(name: Str, id: Str) -> TestClient {
-  student = joined(name)
-  student.send(Server.sitting.start(id))
-  student
-}
-
-pub fn answering(id: Str, part: Int, value: Str) -> ExportCall<()> {
-  Server.sitting.answer(id, part, number(value))
-}
-
-pub fn sheet_of(student: TestClient, id: Str) -> Sheet {
-  :unfinished(shown) =
-    student.send(Server.my_papers.get(id)).inside else panic("it's not under way")
-  shown
-}
-
-// Starts an `open_trip`, and does a part for each word in `moves`. "right" gives the true value,
-// "follow" goes on from her last answer, "slip" adds `slip` to that, and "reveal" gives up.
-pub fn sit(student: TestClient, id: Str, moves: Str, slip: Int = 10) {
-  student.send(Server.sitting.start(id))
-  pupils = sheet_of(student, id).numbers[0].value.numerator
-  var true_cents = 0, own_cents = 0
-  for part, move in moves.words().list() {
-    true_cents = next_cents(part, true_cents, pupils)
-    own_cents = match move {
-      "follow" => next_cents(part, own_cents, pupils)
-      "slip" => next_cents(part, own_cents, pupils) + slip * 100
-      else => true_cents
-    }
-
-    if move == "reveal" {
-      student.send(Server.sitting.reveal_part(id, part))
-    } else {
-      student.send(answering(id, part, "{own_cents}/100"))
-    }
-  }
-}
-
-// The trip's sums in whole cents, which share no code with the app's.
-fn next_cents(part: Int, previous: Int, pupils: Int) -> Int {
-  match part {
-    0 => pupils * 800
-    1 => previous + 30_000
-    2 => previous - 15_000
-    else => (2 * previous + pupils) / (2 * pupils)
-  }
-}
 
 test "parts are done in order, and each only once" with scenarios {
   play(() => {

@@ -1,9 +1,7 @@
 // These tests break each rule in `State.rules` on purpose. The mutations never do, so nothing else
 // would notice if a rule were weakened or removed.
 import ./example { school_trip }
-import ../share/fraction { number }
-import ../share/question { numbers_in }
-import ./marking { paper_with }
+import ./helpers/samples { number, numbers_in, paper_with }
 
 // Eve has an exam at each stage, whose id is that stage's name. In the open one, Ann has answered
 // (a) and revealed (b), and Cy has handed in after (a). Another is open for 9B, which is Ann and
