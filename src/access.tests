@@ -14,9 +14,9 @@ import ./people
 import ./results
 import ./sitting
 import ./helpers/examiners {
-  adding, class_of, deleting, draft_for, open_for, open_trip, opening, removing,
+  adding, deleting, new_class, new_draft, new_open_exam, opening, removing,
 }
-import ./helpers/samples { trip_for }
+import ./helpers/samples { plain_trip }
 import ./helpers/students { answering, seated, sit }
 import ./helpers/users { examiner, invited, joined, signed_in }
 
@@ -64,7 +64,7 @@ test "only examiners can tell what a member's email address is" with scenarios {
 test "a student can't tell what's on another's paper, or whether it's finished" with scenarios {
   set_time_limit(5m)
   two_worlds.run(play, worlds => {
-    id = open_trip(examiner())
+    id = new_open_exam(examiner())
     (ann, working, finished) = (seated("ann", id), seated("bo", id), seated("cy", id))
     sit(ann, id, "right slip")
     sit(finished, id, "right right right right")
@@ -106,7 +106,7 @@ test "a finished student can't tell what a hidden formula or a true value is" wi
   set_time_limit(5m)
   two_worlds.run(play, worlds => {
     (eve, ann, bo) = (examiner(), joined("ann"), joined("bo"))
-    practice = open_trip(eve)
+    practice = new_open_exam(eve)
     id = open_secret_trip(edit worlds, eve, [copy ann, copy bo])
     sit(ann, id, "slip follow follow follow")
     sit(bo, id, "")
@@ -118,9 +118,11 @@ test "a finished student can't tell what a hidden formula or a true value is" wi
   })
 }
 
-// The test can't make up a question or a part's position, so this shows it calls that have them.
+// The test can't make up a question, an edit or a part's position, so this shows it calls that have
+// them.
 fn try_examiners_calls(outsider: TestClient, id: Str) {
   _ = outsider.post_call(Server.drafts.update(id, Edit.of(school_trip, school_trip)))
+  _ = outsider.post_call(Server.classes.rename(id, Edit.of("9A", "9B")))
   _ = outsider.post_call(Server.credits.credit_part(id, 0))
   _ = outsider.post_call(Server.credits.undo(id, 0))
 }
@@ -130,12 +132,12 @@ fn open_secret_trip(
   owner: TestClient,
   outsiders: [TestClient],
 ) -> Text {
-  var altered = trip_for("40", "90")
+  var altered = copy plain_trip
   altered.parts[0].operation = :add
   _ = worlds.secretly_either(
     owner: owner,
     outsiders: outsiders,
-    () => owner.post_call(Server.drafts.create(trip_for("40", "90"))),
+    () => owner.post_call(Server.drafts.create(plain_trip)),
     () => owner.post_call(Server.drafts.create(altered)),
   )
 
@@ -163,7 +165,7 @@ test "a student can't tell who else is in her class" with scenarios {
   set_time_limit(5m)
   two_worlds.run(play, worlds => {
     (eve, ann, _, _) = (examiner(), joined("ann"), joined("bo"), joined("cy"))
-    class = class_of(eve, "ann")
+    class = new_class(eve, "ann")
     _ = worlds.secretly_either(
       owner: eve,
       outsiders: [copy ann, anonymous()],
@@ -171,8 +173,8 @@ test "a student can't tell who else is in her class" with scenarios {
       () => eve.post_call(adding(class, "cy di")),
     )
 
-    eve.send(Server.closing.close_now(open_for(eve, class)))
-    sit(ann, open_for(eve, class), "right reveal")
+    eve.send(Server.closing.close_now(new_open_exam(eve, class)))
+    sit(ann, new_open_exam(eve, class), "right reveal")
     for outsider in [ann, anonymous()] {
       try_examiners_calls(outsider, "")
       _ = outsider.post_call(Server.classes.delete(Seen.of(ListedClass {
@@ -188,7 +190,7 @@ test "nobody outside a class can tell that an exam has been opened for it" with 
   set_time_limit(5m)
   two_worlds.run(play, worlds => {
     (eve, di, fay) = (examiner(), joined("di"), examiner("fay"))
-    id = draft_for(eve, class_of(eve, "ann"))
+    id = new_draft(eve, new_class(eve, "ann"))
     open_it = opening(eve, id)
     _ = worlds.secretly(owner: eve, outsiders: [copy di, copy fay], () => eve.post_call(open_it))
     for outsider in [di, fay] {
@@ -209,11 +211,11 @@ const only_for_admins = """
 fn play_with_exams(scene: fn()) {
   play(() => {
     admin = signed_in("admin")
-    for _ in 0..2 * access_test.names.size { _ = open_trip(admin) }
+    for _ in 0..2 * access_test.names.size { _ = new_open_exam(admin) }
 
     // This leaves an exam for an admin to close.
     (former, former_id) = invited("former", :examiner)
-    _ = open_trip(former)
+    _ = new_open_exam(former)
     admin.send(Server.people.set_role(former_id, :student))
     scene()
   })
@@ -239,8 +241,8 @@ fn set_up_users(name: Str) -> Customer {
     Server.drafts.delete(admin.send(Server.drafts.create(school_trip)), Seen.of(school_trip))
   )
   run_class(admin, name)
-  admin.send(deleting(admin, class_of(admin, "", name: "Old {name}")))
-  _ = open_trip(admin)
+  admin.send(deleting(admin, new_class(admin, "", name: "Old {name}")))
+  _ = new_open_exam(admin)
   Customer {
     people: [user],
     staff: [copy admin, copy setter],
@@ -275,8 +277,8 @@ fn run_exams(setter: TestClient, student: TestClient) {
 }
 
 fn run_class(setter: TestClient, name: Str) {
-  class = class_of(setter, "{name} gone-{name}", name: "New {name}")
+  class = new_class(setter, "{name} gone-{name}", name: "New {name}")
   _ = setter.send(Server.classes.rename(class, Edit.of("New {name}", "Class {name}")))
   setter.send(removing(class, "gone-{name}"))
-  setter.send(Server.closing.close_now(open_for(setter, class)))
+  setter.send(Server.closing.close_now(new_open_exam(setter, class)))
 }

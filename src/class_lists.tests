@@ -14,9 +14,9 @@ import ./people
 import ./results
 import ./sitting
 import ./helpers/examiners {
-  adding, class_of, deleting, draft_for, numbered, open_for, opening, removing,
+  adding, deleting, new_class, new_draft, new_open_exam, numbered, opening, removing,
 }
-import ./helpers/samples { squares, trip_for }
+import ./helpers/samples { plain_trip, squares, trip_for }
 import ./helpers/students { is_hidden_from, seated, sheet_of, sit }
 import ./helpers/users { examiner, invited, joined, joined_at, refusal, signed_in }
 
@@ -24,9 +24,9 @@ import ./helpers/users { examiner, invited, joined, joined_at, refusal, signed_i
 
 test "nobody else can set an exam for a class, even an admin" with scenarios {
   play(() => {
-    class = class_of(examiner(), "ann")
+    class = new_class(examiner(), "ann")
     (other, _) = invited("fay", each(:examiner, :admin))
-    id = other.send(Server.drafts.create(trip_for("40", "90")))
+    id = other.send(Server.drafts.create(plain_trip))
     expect other.send(Server.drafts.set_class(id, Edit.of(none, some(class)))) fails e
       and e.kind is :not_found
   })
@@ -35,8 +35,8 @@ test "nobody else can set an exam for a class, even an admin" with scenarios {
 test "opening fixes the class, which has to be the one that was seen" with scenarios {
   play(() => {
     eve = examiner()
-    class = class_of(eve, "ann")
-    id = draft_for(eve, class)
+    class = new_class(eve, "ann")
+    id = new_draft(eve, class)
     (to_everyone, back) = (Edit.of(some(copy class), none), Edit.of(none, some(copy class)))
     for_class = opening(eve, id)
     _ = eve.send(Server.drafts.set_class(id, to_everyone))
@@ -56,8 +56,8 @@ test "a class stays while a draft or an open exam is set for it, and a copy keep
     with scenarios {
   play(() => {
     eve = examiner()
-    class = class_of(eve, "ann")
-    id = open_for(eve, class)
+    class = new_class(eve, "ann")
+    id = new_open_exam(eve, class)
     in_use = "This class can't be deleted while a draft or an open exam is set for it, as “The school trip” is."
     expect refusal(eve, deleting(eve, class)) == in_use
 
@@ -76,8 +76,8 @@ test "a class stays while a draft or an open exam is set for it, and a copy keep
 test "an examiner chooses a draft's class, and opening names it" with scenarios, test_tabs {
   play(() => {
     eve = examiner()
-    class = class_of(eve, "ann")
-    id = draft_for(eve, class_of(eve, "bo", name: "9B"))
+    class = new_class(eve, "ann")
+    id = new_draft(eve, new_class(eve, "bo", name: "9B"))
     tab = eve.open_tab("/exams/{id}")
     tab.click("Choose class")
     tab.type("Set for", "Everyone")
@@ -109,8 +109,8 @@ test "only its members see a class's exam, and a change to the class needs no re
     with scenarios, test_tabs {
   play(() => {
     (eve, ann, _, di) = (examiner(), joined("ann"), joined("bobby"), joined("di"))
-    class = class_of(eve, "ann bobby cyril")
-    id = open_for(eve, class)
+    class = new_class(eve, "ann bobby cyril")
+    id = new_open_exam(eve, class)
     (anns, dis) = (ann.open_tab("/"), di.open_tab("/"))
     expect anns.is_visible("Set by eve for 9A · 4 parts · 10 marks")
     expect dis.is_visible("There's nothing for you to sit right now.") and is_hidden_from(di, id)
@@ -134,7 +134,7 @@ test "an examiner can't sit a class's exam, and only sees it as its own or as a 
     with scenarios {
   play(() => {
     (eve, fay) = (examiner(), examiner("fay"))
-    id = open_for(eve, class_of(eve, "fay"))
+    id = new_open_exam(eve, new_class(eve, "fay"))
     expect is_hidden_from(signed_in("admin"), id)
     for other in [eve, fay] {
       expect other.send(Server.my_papers.get(id)).inside is :not_for_you
@@ -146,9 +146,9 @@ test "an examiner can't sit a class's exam, and only sees it as its own or as a 
 test "a student in two classes sees the exams of both, and no third" with scenarios {
   play(() => {
     (eve, fay) = (examiner(), examiner("fay"))
-    _ = open_for(eve, class_of(eve, "ann"))
-    _ = open_for(eve, class_of(eve, "bo", name: "9B"))
-    _ = open_for(fay, class_of(fay, "ann bo", name: "Chess"))
+    _ = new_open_exam(eve, new_class(eve, "ann"))
+    _ = new_open_exam(eve, new_class(eve, "bo", name: "9B"))
+    _ = new_open_exam(fay, new_class(fay, "ann bo", name: "Chess"))
     expect joined("ann").send(Server.my_papers.list()).map(row => row.cover.class_name else "")
       == ["Chess", "9A"]
   })
@@ -157,9 +157,9 @@ test "a student in two classes sees the exams of both, and no third" with scenar
 test "an accented domain's two spellings are one member" with scenarios {
   play(() => {
     eve = examiner()
-    class = class_of(eve, "")
+    class = new_class(eve, "")
     eve.send(Server.classes.add_members(class, "uwe@schule-münchen.de, zoe@xn--cole-9oa.fr"))
-    id = open_for(eve, class)
+    id = new_open_exam(eve, class)
     sit(joined_at("uwe@xn--schule-mnchen-3ob.de"), id, "right right right right")
     sit(joined_at("zoe@école.fr"), id, "right")
     eve.send(Server.classes.add_members(class, "UWE@xn--schule-mnchen-3ob.de, zoe@École.fr"))
@@ -180,8 +180,8 @@ test "a student who starts just as she's removed has all of a paper or nothing" 
     with scenarios {
   play(() => {
     (eve, bo) = (examiner(), joined("bo"))
-    class = class_of(eve, "bo")
-    id = open_for(eve, class)
+    class = new_class(eve, "bo")
+    id = new_open_exam(eve, class)
     racing = [(copy bo, Server.sitting.start(id)), (copy eve, removing(class, "bo"))]
     told = simulate(only: [], () => tasks.map_index(2, at => refusal(racing[at].0, racing[at].1)))
     expect told[1] == ""
@@ -200,8 +200,8 @@ test "an exam doesn't open for an empty class, or one that's larger than its set
     with scenarios, test_tabs {
   play(() => {
     eve = examiner()
-    class = class_of(eve, "")
-    id = draft_for(eve, class, question: squares)
+    class = new_class(eve, "")
+    id = new_draft(eve, class, question: squares)
     tab = eve.open_tab("/exams/{id}")
     expect tab.texts(css(".alert")) == ["9A has no members yet."]
     expect refusal(eve, opening(eve, id)) == "This exam isn't ready. 9A has no members yet."
@@ -211,7 +211,7 @@ test "an exam doesn't open for an empty class, or one that's larger than its set
     expect becomes_true(15s, () => tab.texts(css(".alert")) == [too_few])
     expect refusal(eve, opening(eve, id)) == "This exam isn't ready. {too_few}"
 
-    narrow = draft_for(eve, class, question: trip_for("40", "59"))
+    narrow = new_draft(eve, class, question: trip_for("40", "59"))
     expect refusal(eve, opening(eve, narrow)).contains("31 members, but these ranges give only 20")
 
     eve.send(removing(class, "s30"))
@@ -225,8 +225,8 @@ const squares_is_full = "Nobody was added, since “Squares” wouldn't have a s
 test "a dealt set never comes back, and every member who is let in gets one" with scenarios {
   play(() => {
     eve = examiner()
-    class = class_of(eve, "ann bo {numbered(28)}")
-    (_, id) = (open_for(eve, class), open_for(eve, class, question: squares))
+    class = new_class(eve, "ann bo {numbered(28)}")
+    (_, id) = (new_open_exam(eve, class), new_open_exam(eve, class, question: squares))
     ann = seated("ann", id)
     eve.send(removing(class, "ann"))
     expect refusal(eve, adding(class, "di")) == squares_is_full
@@ -246,8 +246,8 @@ test "a dealt set never comes back, and every member who is let in gets one" wit
 test "a disabled member keeps her set until she's removed" with scenarios {
   play(() => {
     (eve, (_, ann_id)) = (examiner(), invited("ann"))
-    class = class_of(eve, "ann {numbered(29)}")
-    _ = open_for(eve, class, question: squares)
+    class = new_class(eve, "ann {numbered(29)}")
+    _ = new_open_exam(eve, class, question: squares)
     eve.send(Server.people.set_disabled(ann_id, true))
     expect refusal(eve, adding(class, "di")) == squares_is_full
   })
@@ -256,8 +256,8 @@ test "a disabled member keeps her set until she's removed" with scenarios {
 test "of two pastes that race for the last set, just one is accepted" (_: sim.Seed) with scenarios {
   play(() => {
     eve = examiner()
-    class = class_of(eve, numbered(29))
-    _ = open_for(eve, class, question: squares)
+    class = new_class(eve, numbered(29))
+    _ = new_open_exam(eve, class, question: squares)
     racing = [adding(class, "ann"), adding(class, "bo")]
     told = simulate(only: [], () => tasks.map_index(2, at => refusal(eve, racing[at])))
     expect told.sorted() == ["", squares_is_full]
@@ -269,8 +269,8 @@ test "of an opening and a paste that don't both fit, just one is saved" (_: sim.
     with scenarios {
   play(() => {
     eve = examiner()
-    class = class_of(eve, numbered(30))
-    racing = [opening(eve, draft_for(eve, class, question: squares)), adding(class, "ann")]
+    class = new_class(eve, numbered(30))
+    racing = [opening(eve, new_draft(eve, class, question: squares)), adding(class, "ann")]
     told = simulate(only: [], () => tasks.map_index(2, at => refusal(eve, racing[at])))
     expect told.count(it => it == "") == 1
   })
@@ -281,8 +281,8 @@ test "of an opening and a paste that don't both fit, just one is saved" (_: sim.
 test "an exam's class has its new name until the exam closes, and then keeps it" with scenarios {
   play(() => {
     eve = examiner()
-    class = class_of(eve, "ann")
-    id = open_for(eve, class)
+    class = new_class(eve, "ann")
+    id = new_open_exam(eve, class)
     _ = eve.send(Server.classes.rename(class, Edit.of("9A", "9B")))
     eve.send(Server.closing.close_now(id))
     _ = eve.send(Server.classes.rename(class, Edit.of("9B", "10B")))
@@ -297,7 +297,7 @@ test "a class that's changed after an exam's closing time leaves that exam's lis
   var before = State {}
   class = Class { examiner_id: "eve", name: "9A", members: ["ann@example.com"] }
   before.classes.insert("9A", class)
-  exam = Exam { examiner_id: "eve", question: trip_for("40", "90"), stage: :open, class_id: "9A" }
+  exam = Exam { examiner_id: "eve", question: plain_trip, stage: :open, class_id: "9A" }
   before.exams.insert("due", Exam { ..exam, closes_at: Moment.epoch() })
   before.exams.insert("later", Exam { ..exam, closes_at: Moment.epoch() + 1ms })
 

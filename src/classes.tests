@@ -3,7 +3,7 @@ import server/scenarios { TestClient, anonymous, checkpoint, kill, start }
 import ./main { play }
 import ./people
 import ./reset
-import ./helpers/examiners { adding, class_of, deleting, numbered, removing }
+import ./helpers/examiners { adding, new_class, deleting, numbered, removing }
 import ./helpers/users { examiner, invited, joined, mailed_code, refusal, signed_in }
 
 test "a class's name is unique among its examiner's, ignoring case" with scenarios {
@@ -31,7 +31,7 @@ test "a class's name has up to 100 characters, and isn't blank" {
 test "nobody else can see or change a class, even an admin" with scenarios {
   play(() => {
     eve = examiner()
-    id = class_of(eve, "ann")
+    id = new_class(eve, "ann")
     (other, _) = invited("fay", each(:examiner, :admin))
     expect other.send(Server.classes.mine()).is_empty()
     expect other.send(Server.classes.get(id)) fails e and e.kind is :not_found
@@ -54,7 +54,7 @@ test "500 addresses fill a class, the same 500 change nothing, and a 501st is re
     with scenarios {
   play(() => {
     eve = examiner()
-    id = class_of(eve, numbered(500))
+    id = new_class(eve, numbered(500))
     full = eve.send(Server.classes.members(id))
     eve.send(adding(id, numbered(500)))
     expect refusal(eve, adding(id, "s0 late"))
@@ -66,7 +66,7 @@ test "500 addresses fill a class, the same 500 change nothing, and a 501st is re
 test "a paste is refused for each address that has anything but ASCII before its @" with scenarios {
   play(() => {
     eve = examiner()
-    id = class_of(eve, "")
+    id = new_class(eve, "")
     pasted =
       "bo@example.com, éva@example.com, o’neil@example.com, “ann@example.com”, •cy@example.com"
     expect refusal(eve, Server.classes.add_members(id, pasted))
@@ -82,7 +82,7 @@ test "a paste is refused for each address that has anything but ASCII before its
 test "a class isn't deleted if it has grown since it was seen" with scenarios {
   play(() => {
     eve = examiner()
-    id = class_of(eve, "")
+    id = new_class(eve, "")
     while_empty = deleting(eve, id)
     eve.send(adding(id, "ann"))
     expect eve.send(while_empty) fails e and e.code == "changed_elsewhere"
@@ -97,7 +97,7 @@ test "an address has an account once someone can sign in with it, however that c
     with scenarios {
   play(() => {
     (eve, admin) = (examiner(), signed_in("admin"))
-    id = class_of(eve, "admin ann bo cy")
+    id = new_class(eve, "admin ann bo cy")
     expect names_in(eve, id) == ["Admin", "?", "?", "?"]
 
     since = checkpoint()
@@ -142,7 +142,7 @@ test "a paste is taken whole or refused whole, and a member is removed singly"
     with scenarios, test_tabs {
   play(() => {
     (eve, _, _) = (examiner(), joined("ann"), joined("bo"))
-    tab = eve.open_tab("/classes/{class_of(eve, "")}")
+    tab = eve.open_tab("/classes/{new_class(eve, "")}")
     tab.type("Email addresses", "Ann@Example.com, bo@example.com; ann@example.com\ncy@example.com")
     tab.click("Add to class")
     expect tab.is_visible("3 members") and tab.value("Email addresses") == ""

@@ -11,14 +11,14 @@ import ./my_papers
 import ./people
 import ./results
 import ./sitting
-import ./helpers/examiners { open_trip }
+import ./helpers/examiners { new_open_exam }
 import ./helpers/students { answering, sit }
 import ./helpers/users { examiner, invited, joined, refusal, signed_in }
 
 test "an exam closes by itself, and an unfinished paper is then marked" with scenarios, test_tabs {
   play(() => {
     (eve, ann) = (examiner(), joined("ann"))
-    id = open_trip(eve)
+    id = new_open_exam(eve)
     sit(ann, id, "right")
     office = eve.open_tab("/exams/{id}")
     office.click("Closing time")
@@ -41,7 +41,7 @@ test "an exam closes by itself, and an unfinished paper is then marked" with sce
 test "a closing time that passes while the server is down still counts" with scenarios {
   play(() => {
     (eve, ann) = (examiner(), joined("ann"))
-    id = open_trip(eve)
+    id = new_open_exam(eve)
     sit(ann, id, "right")
     closes_at = eve.send(Server.closing.set_time(id, Edit.of(none, Clock.now() + 1h)))
     kill()
@@ -57,7 +57,7 @@ test "a closing time that passes while the server is down still counts" with sce
 test "only its examiner can take away an exam's closing time" with scenarios {
   play(() => {
     eve = examiner()
-    id = open_trip(eve)
+    id = new_open_exam(eve)
     closes_at = eve.send(Server.closing.set_time(id, Edit.of(none, Clock.now() + 1h)))
     clearing = Server.closing.set_time(id, Edit.of(closes_at, none))
     expect examiner("fay").send(clearing) fails e and e.kind is :not_found
@@ -95,8 +95,8 @@ test "an admin closes the exams of an examiner who is disabled or a student, and
   play(() => {
     ((eve, eve_id), (ann, ann_id)) = (invited("eve", :examiner), invited("ann"))
     (admin, fay) = (signed_in("admin"), examiner("fay"))
-    eve.send(Server.closing.close_now(open_trip(eve)))
-    (first, second, fays) = (open_trip(eve), open_trip(eve), open_trip(fay))
+    eve.send(Server.closing.close_now(new_open_exam(eve)))
+    (first, second, fays) = (new_open_exam(eve), new_open_exam(eve), new_open_exam(fay))
     draft = eve.send(Server.drafts.create(school_trip))
     sit(ann, first, "right")
     sit(ann, second, "right right right right")
@@ -141,7 +141,7 @@ test "a closing that races an examiner's return counts just if the admin is told
     with scenarios {
   play(() => {
     ((eve, eve_id), admin) = (invited("eve", :examiner), signed_in("admin"))
-    id = open_trip(eve)
+    id = new_open_exam(eve)
     leave(admin, eve_id, "student")
     racing = [Server.closing.close_all_of(eve_id), Server.people.set_role(eve_id, :examiner)]
     statuses =

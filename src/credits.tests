@@ -14,7 +14,7 @@ import ./results
 import ./roles { Role }
 import ./sitting
 import ./state { Class }
-import ./helpers/examiners { class_of, open_for, open_trip, opening, removing }
+import ./helpers/examiners { new_class, new_open_exam, opening, removing }
 import ./helpers/students { sit }
 import ./helpers/users { examiner, invited, joined, refusal, signed_in }
 
@@ -40,8 +40,8 @@ data Trip {
 // The parts are worth 2, 1, 3 and 4. Ann scores 10, Bo 7 and Cy 2, and Di doesn't start.
 fn sat_trip() -> Trip {
   (eve, ann, bo, cy, _) = (examiner(), joined("ann"), joined("bo"), joined("cy"), joined("di"))
-  class = class_of(eve, "ann bo cy di")
-  id = open_for(eve, class)
+  class = new_class(eve, "ann bo cy di")
+  id = new_open_exam(eve, class)
   sit(ann, id, "right right right right")
   sit(bo, id, "right right slip follow", slip: 100)
   sit(cy, id, "right")
@@ -119,7 +119,7 @@ test "only its examiner credits a part or undoes that, and the part has to exist
 test "an examiner who has been made a student can't credit their exam" with scenarios {
   play(() => {
     (eve, eve_id) = invited("eve", :examiner)
-    id = open_trip(eve)
+    id = new_open_exam(eve)
     eve.send(Server.closing.close_now(id))
     signed_in("admin").send(Server.people.set_role(eve_id, :student))
     expect eve.send(crediting(id, 'a')) fails e and e.kind is :forbidden
@@ -157,7 +157,7 @@ test "a credit reaches a paper that was left blank, but not a part that was reve
     with scenarios {
   play(() => {
     eve = examiner()
-    id = open_trip(eve)
+    id = new_open_exam(eve)
     sit(joined("ann"), id, "")
     sit(joined("bo"), id, "right right reveal right")
     eve.send(Server.closing.close_now(id))
@@ -313,7 +313,7 @@ test "a part can be credited though nobody sat the exam, and its results stay em
     with scenarios, test_tabs {
   play(() => {
     eve = examiner()
-    id = open_trip(eve)
+    id = new_open_exam(eve)
     eve.send(Server.closing.close_now(id))
     tab = eve.open_tab("/exams/{id}?section=parts")
     press_credit(tab, 'a')

@@ -4,7 +4,7 @@ import ../share/question { Part, Rounding }
 import ./example { school_trip }
 import ./exams
 import ./main { play }
-import ./helpers/samples { numbers_in, ranging, squares, trip_for }
+import ./helpers/samples { numbers_in, plain_trip, ranging, squares }
 import ./helpers/students { number_advice, pupils_shown }
 import ./helpers/users { examiner, invited, joined }
 
@@ -104,7 +104,7 @@ test "a link stays with its part when parts are moved or removed" with scenarios
 test "the worked example follows what the examiner types" with scenarios, test_tabs {
   play(() => {
     eve = examiner()
-    tab = eve.open_tab("/exams/{eve.send(Server.drafts.create(trip_for("40", "90")))}/edit")
+    tab = eve.open_tab("/exams/{eve.send(Server.drafts.create(plain_trip))}/edit")
     tab.type("Operation in (c)", "+")
     tab.click("Remove part (d)")
     first = pupils_shown(tab)

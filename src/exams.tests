@@ -7,8 +7,8 @@ import ./closing
 import ./drafts
 import ./example { school_trip }
 import ./main { play }
-import ./helpers/examiners { open_trip }
-import ./helpers/samples { squares, trip_for, two_widths }
+import ./helpers/examiners { new_open_exam }
+import ./helpers/samples { plain_trip, squares, trip_for, two_widths }
 import ./helpers/students { seated }
 import ./helpers/users { examiner, joined, refusal }
 
@@ -65,7 +65,7 @@ test "an exam isn't opened if a number varies that no part uses" with scenarios 
 test "an opened exam can't be edited, deleted or opened again" with scenarios {
   play(() => {
     eve = examiner()
-    id = open_trip(eve, school_trip)
+    id = new_open_exam(eve, question: school_trip)
     if each(true, false) { eve.send(Server.closing.close_now(id)) }
     refusal = "no longer a draft"
     expect eve.post_call(Server.drafts.update(id, Edit.of(school_trip, trip_for("1", "99"))))
@@ -78,7 +78,7 @@ test "an opened exam can't be edited, deleted or opened again" with scenarios {
 // Opening draws its seed before its transaction begins, so an edit can come between the two.
 test "of an opening and an edit that race, just one is saved" (_: sim.Seed) with scenarios {
   play(() => {
-    (eve, edited) = (examiner(), trip_for("40", "90"))
+    (eve, edited) = (examiner(), plain_trip)
     id = eve.send(Server.drafts.create(school_trip))
     were_saved = simulate(only: [], () => tasks.map_index(2, at => {
       reply = if at == 0 {
@@ -99,7 +99,7 @@ test "of an opening and an edit that race, just one is saved" (_: sim.Seed) with
 test "another examiner can't see, open or close an exam" with scenarios {
   play(() => {
     (eve, fay) = (examiner(), examiner("fay"))
-    (draft, opened) = (eve.send(Server.drafts.create(school_trip)), open_trip(eve))
+    (draft, opened) = (eve.send(Server.drafts.create(school_trip)), new_open_exam(eve))
     expect fay.send(Server.exams.open(draft, Seen.of(school_trip))) fails e and e.kind is :not_found
     expect fay.send(Server.exams.get(opened)) fails e and e.kind is :not_found
     expect fay.send(Server.closing.close_now(opened)) fails e and e.kind is :not_found
@@ -143,7 +143,7 @@ test "an examiner is told how many students there's room for, and then how many 
     tab.click("Open it")
     expect tab.is_visible("30 sets of numbers left")
 
-    _ = seated("ann", open_trip(eve))
+    _ = seated("ann", new_open_exam(eve))
     for at in 0..29 { _ = seated("s{at}", id) }
     expect becomes_true(15s, () => tab.is_visible("1 set of numbers left"))
     _ = seated("last", id)
@@ -164,7 +164,7 @@ test "only the sets that work and that the search finds are counted" {
 test "an examiner copies an open exam, and deletes the copy" with scenarios, test_tabs {
   play(() => {
     eve = examiner()
-    tab = eve.open_tab("/exams/{open_trip(eve)}")
+    tab = eve.open_tab("/exams/{new_open_exam(eve)}")
     tab.click("More")
     tab.click("Make a copy")
     tab.type("Title", "The resit")

@@ -3,8 +3,8 @@ import server/scenarios { becomes_true }
 import ./classes
 import ./closing
 import ./main { play }
-import ./helpers/examiners { adding, class_of, draft_for, open_for, open_trip, opening, removing }
-import ./helpers/samples { trip_for }
+import ./helpers/examiners { adding, new_class, new_draft, new_open_exam, opening, removing }
+import ./helpers/samples { plain_trip }
 import ./helpers/students { sit }
 import ./helpers/users { examiner, joined, joined_at, signed_in }
 
@@ -12,8 +12,8 @@ test "the mark book has each current member's scores in the class's closed exams
     with scenarios, test_tabs {
   play(() => {
     (eve, ann, bo, _, di) = (examiner(), joined("ann"), joined("bo"), joined("cy"), joined("di"))
-    class = class_of(eve, "ann bo cy")
-    trip = open_for(eve, class)
+    class = new_class(eve, "ann bo cy")
+    trip = new_open_exam(eve, class)
     sit(ann, trip, "right right right right")
     sit(bo, trip, "right right")
     eve.send(removing(class, "bo"))
@@ -21,15 +21,15 @@ test "the mark book has each current member's scores in the class's closed exams
     eve.send(removing(class, "cy"))
     eve.send(adding(class, "di"))
 
-    var short = trip_for("40", "90")
+    var short = copy plain_trip
     short.title = "A short trip"
     short.parts.truncate(3)
     (short.parts[0].marks, short.parts[1].marks, short.parts[2].marks) = (2, 2, 1)
-    second = open_for(eve, class, question: short)
+    second = new_open_exam(eve, class, question: short)
     sit(di, second, "right right slip")
     eve.send(Server.closing.close_now(second))
     eve.send(adding(class, "cy"))
-    third = open_for(eve, class)
+    third = new_open_exam(eve, class)
     sit(ann, third, "right right right right")
 
     tab = eve.open_tab("/classes/{class}")
@@ -59,10 +59,13 @@ test "the mark book has each current member's scores in the class's closed exams
 test "columns go by when exams were created, and a 0 counts as sat" with scenarios {
   play(() => {
     (eve, ann) = (examiner(), joined("ann"))
-    class = class_of(eve, "ann bo")
-    (first, second) = (draft_for(eve, class), open_for(eve, class))
+    class = new_class(eve, "ann bo")
+    (first, second) = (new_draft(eve, class), new_open_exam(eve, class))
     eve.send(opening(eve, first))
-    elsewhere: List<Text> = [open_trip(eve), open_for(eve, class_of(eve, "ann", name: "9B"))]
+    elsewhere: List<Text> = [
+      new_open_exam(eve),
+      new_open_exam(eve, new_class(eve, "ann", name: "9B")),
+    ]
     sit(ann, first, "")
     for id in elsewhere + [copy second] { sit(ann, id, "right right") }
 
@@ -81,9 +84,9 @@ test "columns go by when exams were created, and a 0 counts as sat" with scenari
 test "a member who is pasted again in another spelling is still Absent" with scenarios {
   play(() => {
     (eve, _) = (examiner(), joined_at("zoe@école.fr"))
-    class = class_of(eve, "")
+    class = new_class(eve, "")
     eve.send(Server.classes.add_members(class, "zoe@école.fr"))
-    eve.send(Server.closing.close_now(open_for(eve, class)))
+    eve.send(Server.closing.close_now(new_open_exam(eve, class)))
     eve.send(Server.classes.remove_member(class, "zoe@école.fr"))
     eve.send(Server.classes.add_members(class, "zoe@xn--cole-9oa.fr"))
     expect eve.send(Server.mark_book.get(class)).rows.map(row => copy row.cells) == [[:absent]]
@@ -93,7 +96,7 @@ test "a member who is pasted again in another spelling is still Absent" with sce
 test "a new class's mark book is empty, and only its examiner sees it" with scenarios, test_tabs {
   play(() => {
     eve = examiner()
-    class = class_of(eve, "")
+    class = new_class(eve, "")
     expect eve.open_tab("/classes/{class}?section=mark_book").is_disabled("Download CSV")
     expect signed_in("admin").send(Server.mark_book.get(class)) fails e and e.kind is :not_found
     expect joined("ann").send(Server.mark_book.get(class)) fails e and e.kind is :forbidden

@@ -4,14 +4,14 @@ import ../share/question { Question }
 import ./closing
 import ./drafts
 import ./main { play }
-import ./helpers/examiners { open_trip }
-import ./helpers/samples { trip_for }
+import ./helpers/examiners { new_open_exam }
+import ./helpers/samples { plain_trip, trip_for }
 import ./helpers/students { give_up, lock_in, number_advice, pupils_shown, seated, sit }
 import ./helpers/users { examiner, joined }
 
 test "a student answers one part, reveals the next, and carries on" with scenarios, test_tabs {
   play(() => {
-    tab = joined("ann").open_tab("/papers/{open_trip(examiner())}")
+    tab = joined("ann").open_tab("/papers/{new_open_exam(examiner())}")
     expect tab.is_visible("Set by eve · 4 parts · 10 marks")
     tab.click("Start the exam")
     pupils = pupils_shown(tab)
@@ -38,7 +38,7 @@ test "a student answers one part, reveals the next, and carries on" with scenari
 
 test "before she starts, she's told where a slip can cost twice" with scenarios, test_tabs {
   play(() => {
-    tab = joined("ann").open_tab("/papers/{open_trip(examiner())}")
+    tab = joined("ann").open_tab("/papers/{new_open_exam(examiner())}")
     expect tab.has_text(
       css(".instructions"),
       "if your own answers leave a part impossible to work out or write, only its true value earns the marks.",
@@ -49,7 +49,7 @@ test "before she starts, she's told where a slip can cost twice" with scenarios,
 
 test "an answer that's unreadable or unrounded is handed back" with scenarios, test_tabs {
   play(() => {
-    id = open_trip(examiner())
+    id = new_open_exam(examiner())
     tab = seated("ann", id).open_tab("/papers/{id}")
     lock_in(tab, "a", "1,250")
     expect tab.screen().contains("with no commas") and tab.is_visible("0 of 4 done")
@@ -66,7 +66,7 @@ test "an answer that's unreadable or unrounded is handed back" with scenarios, t
 test "an unreadable answer is refused in one sentence, and the part is still hers"
     with scenarios, test_tabs {
   play(() => {
-    id = open_trip(examiner())
+    id = new_open_exam(examiner())
     tab = seated("ann", id).open_tab("/papers/{id}")
     for answer in ["1,234", "1 1/2", "€5"] {
       lock_in(tab, "a", answer)
@@ -81,7 +81,7 @@ test "an unreadable answer is refused in one sentence, and the part is still her
 test "the formulas are only sent if the examiner shows them" with scenarios, test_tabs {
   play(() => {
     shows_formulas = each(true, false)
-    id = open_trip(examiner(), Question { ..trip_for("40", "90"), shows_formulas })
+    id = new_open_exam(examiner(), question: Question { ..plain_trip, shows_formulas })
     tab = seated("ann", id).open_tab("/papers/{id}")
     expect tab.is_visible("(a) + Coach hire") == shows_formulas
     expect tab.received_text().contains("(a) + Coach hire") == shows_formulas
@@ -90,7 +90,7 @@ test "the formulas are only sent if the examiner shows them" with scenarios, tes
 
 test "each student in a class has different numbers" with scenarios, test_tabs {
   play(() => {
-    id = open_trip(examiner(), trip_for("40", "69"))
+    id = new_open_exam(examiner(), question: trip_for("40", "69"))
     pupils = List.filled_by(8, at => pupils_shown(seated("s{at}", id).open_tab("/papers/{id}")))
     expect Set.of(pupils).size == 8 and pupils.all(count => 40 <= count <= 69)
   })
@@ -99,7 +99,7 @@ test "each student in a class has different numbers" with scenarios, test_tabs {
 test "an examiner and a latecomer are told why they can't start" with scenarios, test_tabs {
   play(() => {
     eve = examiner()
-    id = open_trip(eve)
+    id = new_open_exam(eve)
     expect eve.open_tab("/papers/{id}").screen().contains("You can't sit it yourself.")
     eve.send(Server.closing.close_now(id))
     expect joined("ann")
@@ -115,10 +115,10 @@ test "a student's list has what she can sit, and her own scores" with scenarios,
     expect tab.is_visible("There's nothing for you to sit right now.")
 
     [done, begun, fresh, missed] = ["Done", "Begun", "Fresh", "Missed"].map(title => {
-      open_trip(eve, Question { ..trip_for("40", "90"), title })
+      new_open_exam(eve, question: Question { ..plain_trip, title })
     }) else never
 
-    _ = eve.send(Server.drafts.create(trip_for("40", "90")))
+    _ = eve.send(Server.drafts.create(plain_trip))
     eve.send(Server.closing.close_now(missed))
     sit(joined("bo"), fresh, "right right right right")
     sit(ann, done, "slip follow follow reveal")

@@ -5,8 +5,8 @@ import ./closing
 import ./example { school_trip }
 import ./main { play }
 import ./results
-import ./helpers/examiners { close_while_watching, open_trip }
-import ./helpers/samples { paper_with, trip_for }
+import ./helpers/examiners { close_while_watching, new_open_exam }
+import ./helpers/samples { paper_with, plain_trip, trip_for }
 import ./helpers/students { give_up, lock_in, pupils_shown, seated, sheet_of }
 import ./helpers/users { examiner }
 
@@ -50,7 +50,7 @@ test "a finished student sees her marks at once, and the working when the exam c
     with scenarios, test_tabs {
   play(() => {
     eve = examiner()
-    id = open_trip(eve, trip_for("31", "60"))
+    id = new_open_exam(eve, question: trip_for("31", "60"))
     tab = seated_with_50_pupils(id).open_tab("/papers/{id}")
     _ = eve.send(Server.closing.set_time(id, Edit.of(none, Clock.now() + 5m)))
     lock_in(tab, "a", "410")
@@ -87,7 +87,7 @@ test "a finished student sees her marks at once, and the working when the exam c
 test "a blank paper shows no true value, and no formula that was hidden" with scenarios, test_tabs {
   play(() => {
     shows_formulas = each(true, false)
-    id = open_trip(examiner(), Question { ..trip_for("31", "60"), shows_formulas })
+    id = new_open_exam(examiner(), question: Question { ..trip_for("31", "60"), shows_formulas })
     tab = seated_with_50_pupils(id).open_tab("/papers/{id}")
     tab.click("Hand in early")
     tab.click("Hand in")
@@ -107,7 +107,7 @@ test "a finished paper shows what was right, what followed and what was wrong"
     with scenarios, test_tabs {
   play(() => {
     eve = examiner()
-    id = open_trip(eve)
+    id = new_open_exam(eve)
     tab = seated("ann", id).open_tab("/papers/{id}")
     pupils = pupils_shown(tab)
     (tickets, slip) = (pupils * 8, pupils * 5 + 150)
@@ -139,7 +139,7 @@ test "a paper is marked as it stands when it's handed in early or its exam close
     with scenarios, test_tabs {
   play(() => {
     eve = examiner()
-    id = open_trip(eve)
+    id = new_open_exam(eve)
     tab = seated("ann", id).open_tab("/papers/{id}")
     give_up(tab)
     lock_in(tab, "b", "{pupils_shown(tab) * 8 + 300}")
@@ -159,10 +159,10 @@ test "a paper is marked as it stands when it's handed in early or its exam close
 test "the drawing links each answer to the parts that use it, in its color"
     with scenarios, test_tabs {
   play(() => {
-    var trip = trip_for("40", "90")
+    var trip = copy plain_trip
     trip.parts[3].right = 11  // (c) ÷ (a)
     eve = examiner()
-    id = open_trip(eve, trip)
+    id = new_open_exam(eve, question: trip)
     tab = seated("ann", id).open_tab("/papers/{id}")
     lock_in(tab, "a", "100")
     lock_in(tab, "b", "400")

@@ -7,14 +7,14 @@ import ./my_papers
 import ./people
 import ./sitting
 import ./helpers/examiners {
-  adding, class_of, close_while_watching, deleting, open_for, open_trip, removing,
+  adding, close_while_watching, deleting, new_class, new_open_exam, removing,
 }
 import ./helpers/students { answering, is_hidden_from, sheet_of, sit }
 import ./helpers/users { examiner, invited, joined, signed_in }
 
 // Ann scores 10, Bo 8 and Cy 5. Di has done two parts, and is still working.
 fn sat_by_a_class(setter: TestClient) -> Text {
-  id = open_trip(setter)
+  id = new_open_exam(setter)
   sit(joined("cy"), id, "slip follow reveal right")
   sit(joined("di"), id, "right right")
   sit(joined("ann"), id, "right right right right")
@@ -27,7 +27,7 @@ test "the examiner sees each finished paper's marks, and how far the rest have g
   play(() => {
     eve = examiner()
     id = sat_by_a_class(eve)
-    sit(joined("ed"), open_trip(eve), "right")
+    sit(joined("ed"), new_open_exam(eve), "right")
     tab = eve.open_tab("/exams/{id}")
     expect tab.texts(css("tbody td:first-child")) == ["ann", "bo", "cy", "di"]
     expect tab.texts(css("tbody b")) == ["10 / 10", "8 / 10", "5 / 10"]
@@ -58,7 +58,7 @@ test "the examiner sees at once the marked paper that its student will" with sce
 test "a paper is only shown to its own examiner, and only once it's finished" with scenarios {
   play(() => {
     ((eve, eve_id), (ann, ann_id)) = (invited("eve", :examiner), invited("ann"))
-    id = open_trip(eve)
+    id = new_open_exam(eve)
     asking = Server.results.marked_paper(id, ann_id)
     expect eve.send(asking) fails e and e.kind is :not_found
     sit(ann, id, "right")
@@ -105,7 +105,7 @@ test "the class's figures count only finished papers" with scenarios, test_tabs 
 test "an average of exactly 6.35 is shown as 6.4" with scenarios, test_tabs {
   play(() => {
     eve = examiner()
-    id = open_trip(eve)
+    id = new_open_exam(eve)
     for at in 0..20 {
       moves = if at < 7 { "right right reveal right" } else { "right right right reveal" }
       sit(joined("s{at}"), id, moves)
@@ -118,7 +118,7 @@ test "an average of exactly 6.35 is shown as 6.4" with scenarios, test_tabs {
 test "an exam that nobody has started has no average" with scenarios, test_tabs {
   play(() => {
     eve = examiner()
-    tab = eve.open_tab("/exams/{open_trip(eve)}")
+    tab = eve.open_tab("/exams/{new_open_exam(eve)}")
     expect tab.texts(css(".stats dd")) == ["0", "0", "–", "0"]
     expect tab.is_visible("Nobody has started this exam.")
     tab.click("Part by part")
@@ -154,8 +154,8 @@ test "a member with no paper is Not started and then Absent, whatever becomes of
     with scenarios, test_tabs {
   play(() => {
     (eve, ann, bo, cy, di) = (examiner(), joined("ann"), joined("bo"), joined("cy"), joined("di"))
-    class = class_of(eve, "ann bo cy")
-    id = open_for(eve, class)
+    class = new_class(eve, "ann bo cy")
+    id = new_open_exam(eve, class)
     _ = eve.send(Server.closing.set_time(id, Edit.of(none, Clock.now() + 5m)))
     sit(ann, id, "right right right right")
     sit(bo, id, "right")
@@ -202,8 +202,8 @@ test "an exam that an admin closes keeps its list too" with scenarios {
   play(() => {
     ((eve, eve_id), admin) = (invited("eve", :examiner), signed_in("admin"))
     _ = (joined("ann"), joined("cy"))
-    class = class_of(eve, "ann cy di")
-    id = open_for(eve, class)
+    class = new_class(eve, "ann cy di")
+    id = new_open_exam(eve, class)
     admin.send(Server.people.set_disabled(eve_id, true))
     expect admin.send(Server.people.list()).sum(person => person.exams_to_close) == 1
     admin.send(Server.closing.close_all_of(eve_id))
@@ -222,7 +222,7 @@ test "an exam that an admin closes keeps its list too" with scenarios {
 test "a member who joined with capitals has one row, before and after she starts" with scenarios {
   play(() => {
     (eve, ann) = (examiner(), joined("Ann"))
-    id = open_for(eve, class_of(eve, "aNN"))
+    id = new_open_exam(eve, new_class(eve, "aNN"))
     expect attendance_at(eve, id) == [("Ann", :not_started)]
     sit(ann, id, "")
     expect attendance_at(eve, id) == [("Ann", :started)]

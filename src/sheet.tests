@@ -4,7 +4,7 @@ import ../share/question { Part, Question }
 import ./closing
 import ./main { play }
 import ./sitting
-import ./helpers/examiners { open_trip }
+import ./helpers/examiners { new_open_exam }
 import ./helpers/samples { ranging }
 import ./helpers/users { examiner, invited }
 
@@ -31,7 +31,7 @@ fn expect_one_line_each(tab: BrowserTab) {
 test "a starting number with a long name is on one line" with scenarios, test_tabs {
   play(() => {
     (eve, (ann, ann_id)) = (examiner(), invited("ann"))
-    id = open_trip(eve, census)
+    id = new_open_exam(eve, question: census)
     ann.send(Server.sitting.start(id))
     expect_one_line_each(ann.open_tab("/papers/{id}"))
 

@@ -15,14 +15,14 @@ import ./people
 import ./results
 import ./sheet { Progress }
 import ./state { database }
-import ./helpers/examiners { open_trip }
+import ./helpers/examiners { new_open_exam }
 import ./helpers/samples { number, squares, trip_for, two_widths }
 import ./helpers/students { answering, give_up, lock_in, seated, sheet_of }
 import ./helpers/users { examiner, invited, joined, refusal, signed_in }
 
 test "parts are done in order, and each only once" with scenarios {
   play(() => {
-    id = open_trip(examiner())
+    id = new_open_exam(examiner())
     ann = seated("ann", id)
     expect refusal(ann, answering(id, 1, "5")) == "Do part (a) first."
     expect refusal(ann, Server.sitting.reveal_part(id, 3)) == "Do part (a) first."
@@ -40,7 +40,7 @@ test "parts are done in order, and each only once" with scenarios {
 test "nothing is added once a paper is handed in, or its exam is closed" with scenarios {
   play(() => {
     eve = examiner()
-    id = open_trip(eve)
+    id = new_open_exam(eve)
     (ann, bo) = (seated("ann", id), seated("bo", id))
     call = each(answering(id, 0, "5"), Server.sitting.reveal_part(id, 0))
     ann.send(Server.sitting.hand_in(id))
@@ -57,7 +57,7 @@ test "only a student starts a paper, and not for a draft or an exam that they wr
     with scenarios {
   play(() => {
     ((eve, eve_id), ann) = (invited("eve", :examiner), joined("ann"))
-    (id, draft) = (open_trip(eve), eve.send(Server.drafts.create(school_trip)))
+    (id, draft) = (new_open_exam(eve), eve.send(Server.drafts.create(school_trip)))
     expect ann.send(Server.sitting.start(draft)) fails e and e.kind is :not_found
     expect refusal(ann, answering(id, 0, "5")) == "You haven't started this exam."
     expect anonymous().send(Server.sitting.start(id)) fails e and e.kind is :signed_out
@@ -72,7 +72,7 @@ const none_left = "This exam has no sets of numbers left. Please ask your examin
 
 test "the 31st student to start an exam with 30 sets is refused" with scenarios, test_tabs {
   play(() => {
-    id = open_trip(examiner(), squares)
+    id = new_open_exam(examiner(), question: squares)
     for at in 0..30 { _ = seated("s{at}", id) }
     late = joined("late")
     expect refusal(late, Server.sitting.start(id)) == none_left
@@ -137,7 +137,7 @@ fn progress_of(student: TestClient, id: Str) -> List<Progress> {
 
 test "a value that's revealed on one screen earns nothing from another" with scenarios, test_tabs {
   play(() => {
-    id = open_trip(examiner())
+    id = new_open_exam(examiner())
     ann = seated("ann", id)
     (laptop, phone) = (ann.open_tab("/papers/{id}"), ann.open_tab("/papers/{id}", browser: "phone"))
     phone.set_network(:offline)
@@ -157,7 +157,7 @@ test "a value that's revealed on one screen earns nothing from another" with sce
 
 test "a reveal that's confirmed too late doesn't fall on the next part" with scenarios, test_tabs {
   play(() => {
-    id = open_trip(examiner())
+    id = new_open_exam(examiner())
     ann = seated("ann", id)
     phone = ann.open_tab("/papers/{id}")
     phone.click("I'm stuck")
@@ -180,7 +180,7 @@ test "a reveal that's confirmed too late doesn't fall on the next part" with sce
 test "of answers and reveals that race for one part, just one is saved" (_: sim.Seed)
     with scenarios {
   play(() => {
-    id = open_trip(examiner())
+    id = new_open_exam(examiner())
     ann = seated("ann", id)
     racing = [answering(id, 0, "0"), answering(id, 0, "1"), Server.sitting.reveal_part(id, 0)]
     replies = simulate(only: [], () => tasks.map_index(3, at => ann.post_call(racing[at]).status()))
@@ -193,7 +193,7 @@ test "of answers and reveals that race for one part, just one is saved" (_: sim.
 
 test "students who start at the same moment get different numbers" (_: sim.Seed) with scenarios {
   play(() => {
-    id = open_trip(examiner(), trip_for("40", "69"))
+    id = new_open_exam(examiner(), question: trip_for("40", "69"))
     class = ["ann", "bo", "cy", "di", "ed"].map(name => joined(name))
     _ = simulate(
       only: [],
@@ -206,7 +206,7 @@ test "students who start at the same moment get different numbers" (_: sim.Seed)
 test "of two students who race for the last set, just one gets it" (_: sim.Seed) with scenarios {
   set_time_limit(5m)
   play(() => {
-    id = open_trip(examiner(), squares)
+    id = new_open_exam(examiner(), question: squares)
     var class = List.filled_by(29, at => seated("s{at}", id))
     first_sheet = sheet_of(class[0], id)
     racing = [joined("ann"), joined("bo")]
@@ -229,7 +229,7 @@ test "of two students who race for the last set, just one gets it" (_: sim.Seed)
 
 test "a second start that races an answer doesn't wipe it" (_: sim.Seed) with scenarios {
   play(() => {
-    id = open_trip(examiner())
+    id = new_open_exam(examiner())
     ann = joined("ann")
     statuses = simulate(only: [], () => tasks.map_index(2, at => {
       expect ann.post_call(Server.sitting.start(id)).status() == 200
@@ -248,7 +248,7 @@ test "an answer that races the end of her paper counts just if she's told so" (_
     with scenarios {
   play(() => {
     eve = examiner()
-    id = open_trip(eve)
+    id = new_open_exam(eve)
     ann = seated("ann", id)
     tickets = sheet_of(ann, id).numbers[0].value.numerator * 8
     racing = [
@@ -266,7 +266,7 @@ test "an answer that races the end of her paper counts just if she's told so" (_
 
 test "an answer is saved once, whatever the network does" with scenarios, test_tabs {
   play(() => {
-    id = open_trip(examiner())
+    id = new_open_exam(examiner())
     ann = seated("ann", id)
     tab = ann.open_tab("/papers/{id}")
     tab.set_network(each(:lost_request(1), :lost_reply(1), :repeat(5s)))
@@ -279,7 +279,7 @@ test "an answer is saved once, whatever the network does" with scenarios, test_t
 
 test "a paper and its reveals last through a crash" with scenarios {
   play(() => {
-    id = open_trip(examiner())
+    id = new_open_exam(examiner())
     ann = seated("ann", id)
     ann.send(answering(id, 0, "-22/7"))
     same_call = ann.with_header("idempotency-key", "reveal-b")

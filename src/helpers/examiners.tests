@@ -7,12 +7,12 @@ import ../classes
 import ../closing
 import ../drafts
 import ../exams
-import ./samples { trip_for }
+import ./samples { plain_trip }
 
 // ## Classes
 
 // Creates 9A with these members, such as "ann bo", and returns its id.
-pub fn class_of(owner: TestClient, names: Str, name: Str = "9A") -> Text {
+pub fn new_class(owner: TestClient, names: Str, name: Str = "9A") -> Text {
   id = owner.send(Server.classes.create(name))
   owner.send(adding(id, names))
   id
@@ -35,38 +35,29 @@ pub fn deleting(owner: TestClient, id: Str) -> ExportCall<()> {
 
 // ## Exams
 
-// Opens a school trip in which only the number of pupils varies, and returns its id. With n pupils,
-// the true values are 8n, 8n + 300, 8n + 150 and 8 + 150/n, for 2, 1, 3 and 4 marks.
-pub fn open_trip(owner: TestClient, trip: Question = trip_for("40", "90")) -> Text {
-  id = owner.send(Server.drafts.create(trip))
-  owner.send(Server.exams.open(id, Seen.of(trip)))
+// Returns its id. With no class, it's for Everyone.
+pub fn new_draft(owner: TestClient, class: Str? = none, question: Question = plain_trip) -> Text {
+  id = owner.send(Server.drafts.create(question))
+  if class is some(chosen) {
+    _ = owner.send(Server.drafts.set_class(id, Edit.of(none, some(Text(chosen)))))
+  }
+
   id
 }
 
-// As with `open_trip`, the trip's parts are worth 2, 1, 3 and 4 marks, and `sit` can do them.
-pub fn draft_for(
+pub fn new_open_exam(
   owner: TestClient,
-  class_id: Str,
-  question: Question = trip_for("40", "90"),
+  class: Str? = none,
+  question: Question = plain_trip,
 ) -> Text {
-  id = owner.send(Server.drafts.create(question))
-  _ = owner.send(Server.drafts.set_class(id, Edit.of(none, some(Text(class_id)))))
+  id = new_draft(owner, class, question)
+  owner.send(opening(owner, id))
   id
 }
 
 pub fn opening(owner: TestClient, id: Str) -> ExportCall<()> {
   exam = owner.send(Server.exams.get(id))
   Server.exams.open(id, Seen.of(exam.question), class_id: exam.class_id)
-}
-
-pub fn open_for(
-  owner: TestClient,
-  class_id: Str,
-  question: Question = trip_for("40", "90"),
-) -> Text {
-  id = draft_for(owner, class_id, question: question)
-  owner.send(opening(owner, id))
-  id
 }
 
 pub fn close_while_watching(owner: TestClient, id: Str, tab: BrowserTab) {

@@ -27,6 +27,10 @@ pub fn trip_for(fewest: Str, most: Str, step: Str = "1") -> Question {
   trip
 }
 
+// Only the number of pupils varies. With n pupils, the true values are 8n, 8n + 300, 8n + 150 and
+// 8 + 150/n, for 2, 1, 3 and 4 marks.
+pub const plain_trip = trip_for("40", "90")
+
 // This has just 30 sets of numbers.
 pub const squares = Question {
   title: "Squares",

@@ -27,7 +27,7 @@ pub fn sheet_of(student: TestClient, id: Str) -> Sheet {
   shown
 }
 
-// Starts an `open_trip`, and does a part for each word in `moves`. "right" gives the true value,
+// Starts a `plain_trip`, and does a part for each word in `moves`. "right" gives the true value,
 // "follow" goes on from her last answer, "slip" adds `slip` to that, and "reveal" gives up.
 pub fn sit(student: TestClient, id: Str, moves: Str, slip: Int = 10) {
   student.send(Server.sitting.start(id))

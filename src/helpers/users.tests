@@ -21,7 +21,7 @@ pub fn joined(name: Str) -> TestClient {
 
 // Her name is what comes before the @.
 pub fn joined_at(email: Str) -> TestClient {
-  as_user(email).with_login(anonymous().post_call(begin_joining(email)))
+  as_user(email.cut('@').0).with_login(anonymous().post_call(begin_joining(email)))
 }
 
 // Asks for a code, and returns the call that brings it.
