@@ -16,7 +16,7 @@ import ./sitting
 import ./helpers/examiners {
   adding, deleting, new_class, new_draft, new_open_exam, numbered, opening, removing,
 }
-import ./helpers/samples { plain_trip, squares, trip_for }
+import ./helpers/samples { anns_class, plain_trip, squares, state_with_due_exam, trip_for }
 import ./helpers/students { is_hidden_from, seated, sheet_of, sit }
 import ./helpers/users { examiner, invited, joined, joined_at, refusal, signed_in }
 
@@ -292,15 +292,8 @@ test "an exam's class has its new name until the exam closes, and then keeps it"
   })
 }
 
-// There's no job here, as if it were running late.
 test "a class that's changed after an exam's closing time leaves that exam's list as it was" {
-  var before = State {}
-  class = Class { examiner_id: "eve", name: "9A", members: ["ann@example.com"] }
-  before.classes.insert("9A", class)
-  exam = Exam { examiner_id: "eve", question: plain_trip, stage: :open, class_id: "9A" }
-  before.exams.insert("due", Exam { ..exam, closes_at: Moment.epoch() })
-  before.exams.insert("later", Exam { ..exam, closes_at: Moment.epoch() + 1ms })
-
+  before = state_with_due_exam()
   var db = copy before, tx = saved_state.fake_tx("eve", Moment.epoch(), Role.examiner.rank())
   match each("add", "remove", "rename") {
     "add" => classes.add_members(edit db, edit tx, "9A", "bo@example.com")
@@ -310,6 +303,6 @@ test "a class that's changed after an exam's closing time leaves that exam's lis
 
   saved_state.run_rules(before, db, edit tx)
   expect tx.broken_rule is none and db.exams_for("9A", :closed) == ["due"]
-  expect db.class_of("due", db.exams.get("due") else never) == class
-  expect db.class_of("later", db.exams.get("later") else never) != class
+  expect db.class_of("due", db.exams.get("due") else never) == anns_class
+  expect db.class_of("later", db.exams.get("later") else never) != anns_class
 }

@@ -5,7 +5,6 @@ import test_tabs { BrowserTab, css }
 import server/saved_state
 import server/scenarios { TestClient, becomes_true, kill, start }
 import ./drafts
-import ./example { school_trip }
 import ./exams
 import ./main { play }
 import ./my_papers
@@ -13,8 +12,8 @@ import ./people
 import ./results
 import ./roles { Role }
 import ./sitting
-import ./state { Class }
-import ./helpers/examiners { new_class, new_open_exam, opening, removing }
+import ./helpers/examiners { download_csv, new_class, new_open_exam, opening, removing }
+import ./helpers/samples { anns_class, state_with_due_exam }
 import ./helpers/students { sit }
 import ./helpers/users { examiner, invited, joined, refusal, signed_in }
 
@@ -166,21 +165,14 @@ test "a credit reaches a paper that was left blank, but not a part that was reve
   })
 }
 
-// There's no job here, as if it were running late.
 test "a part can be credited from the closing time on, and the exam then closes with its list" {
-  var before = State {}
-  class = Class { examiner_id: "eve", name: "9A", members: ["ann@example.com"] }
-  before.classes.insert("9A", class)
-  exam = Exam { examiner_id: "eve", question: school_trip, stage: :open, class_id: "9A" }
-  before.exams.insert("due", Exam { ..exam, closes_at: Moment.epoch() })
-  before.exams.insert("later", Exam { ..exam, closes_at: Moment.epoch() + 1ms })
-
+  before = state_with_due_exam()
   var db = copy before, tx = saved_state.fake_tx("eve", Moment.epoch(), Role.examiner.rank())
   expect credit_part(edit db, edit tx, "later", 2) fails calls.CallError(e)
     and e.message == not_closed
   credit_part(edit db, edit tx, "due", 2)
   saved_state.run_rules(before, db, edit tx)
-  expect tx.broken_rule is none and db.closed_lists.get("due") == class
+  expect tx.broken_rule is none and db.closed_lists.get("due") == anns_class
   expect db.exams.get("due") is some(saved) and saved.stage is :closed and saved.credited == [2]
 }
 
@@ -203,11 +195,6 @@ fn noted(tab: BrowserTab) -> Text {
 
 fn comes_to_show(tab: BrowserTab, text: Str) -> Bool {
   becomes_true(15s, () => tab.is_visible(text))
-}
-
-fn download(tab: BrowserTab) -> List<Text> {
-  tab.click("Download CSV")
-  (tab.downloads().last() else never).text().lines().map(line => Text(line))
 }
 
 test "a part is only offered for credit once the exam has closed, and the examiner is asked first"
@@ -262,7 +249,7 @@ test "a credit reaches every open screen and both CSVs" with scenarios, test_tab
     expect comes_to_show(results_tab, "5 / 10")
     expect results_tab.texts(css("tbody b, tbody .badge"))
       == ["10 / 10", "10 / 10", "5 / 10", "Absent"]
-    expect download(results_tab) == [
+    expect download_csv(results_tab) == [
       "Student,Email,Score,Out of,Part a,Part b,Part c (credited),Part d",
       `"ann","ann@example.com","10","10","Right","Right","Right","Right"`,
       `"bo","bo@example.com","10","10","Right","Right","Wrong","Followed from a slip"`,
@@ -273,7 +260,7 @@ test "a credit reaches every open screen and both CSVs" with scenarios, test_tab
     expect comes_to_show(book, "5 out of 10")
     expect book.texts(css("tbody td")).chunks(4).map(cells => cells[2..].join("|"))
       == ["10|10 out of 10", "10|10 out of 10", "5|5 out of 10", "Absent|"]
-    expect download(book)[1..] == [
+    expect download_csv(book)[1..] == [
       `"ann","ann@example.com","10","10","10"`,
       `"bo","bo@example.com","10","10","10"`,
       `"cy","cy@example.com","5","5","10"`,
@@ -289,7 +276,8 @@ test "undoing every credit puts the reports, the results and their CSV back"
     watching = [ann, bo, cy].map(student => student.open_tab("/papers/{id}"))
     results_tab = eve.open_tab("/exams/{id}")
     reports_before = watching.map(report => report.screen())
-    (results_before, csv_before) = (results_tab.texts(css(".stats, tbody")), download(results_tab))
+    (results_before, csv_before) =
+      (results_tab.texts(css(".stats, tbody")), download_csv(results_tab))
 
     tab = eve.open_tab("/exams/{id}?section=parts")
     press_credit(tab, 'c')
@@ -305,7 +293,7 @@ test "undoing every credit puts the reports, the results and their CSV back"
     expect noted(tab) == "" and comes_to_show(results_tab, "6.3 / 10")
     expect becomes_true(15s, () => watching.map(report => report.screen()) == reports_before)
     expect results_tab.texts(css(".stats, tbody")) == results_before
-    expect download(results_tab) == csv_before
+    expect download_csv(results_tab) == csv_before
   })
 }
 

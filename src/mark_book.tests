@@ -3,7 +3,9 @@ import server/scenarios { becomes_true }
 import ./classes
 import ./closing
 import ./main { play }
-import ./helpers/examiners { adding, new_class, new_draft, new_open_exam, opening, removing }
+import ./helpers/examiners {
+  adding, download_csv, new_class, new_draft, new_open_exam, opening, removing,
+}
 import ./helpers/samples { plain_trip }
 import ./helpers/students { sit }
 import ./helpers/users { examiner, joined, joined_at, signed_in }
@@ -42,8 +44,7 @@ test "the mark book has each current member's scores in the class's closed exams
       "di|di@example.com||4|4 out of 5",
     ]
 
-    tab.click("Download CSV")
-    expect tab.downloads()[0].text().lines() == [
+    expect download_csv(tab) == [
       "Student,Email,The school trip (out of 10),A short trip (out of 5),Total,Out of",
       `"ann","ann@example.com","10","Absent","10","10"`,
       `"cy","cy@example.com","Absent","","",""`,

@@ -7,7 +7,7 @@ import ./my_papers
 import ./people
 import ./sitting
 import ./helpers/examiners {
-  adding, close_while_watching, deleting, new_class, new_open_exam, removing,
+  adding, close_while_watching, deleting, download_csv, new_class, new_open_exam, removing,
 }
 import ./helpers/students { answering, is_hidden_from, sheet_of, sit }
 import ./helpers/users { examiner, invited, joined, signed_in }
@@ -130,15 +130,14 @@ test "the results can be downloaded" with scenarios, test_tabs {
   play(() => {
     eve = examiner()
     tab = eve.open_tab("/exams/{sat_by_a_class(eve)}")
-    tab.click("Download CSV")
-    expect tab.downloads()[0].body.starts_with("\u{feff}")
-    expect tab.downloads()[0].text().lines() == [
+    expect download_csv(tab) == [
       "Student,Email,Score,Out of,Part a,Part b,Part c,Part d",
       `"ann","ann@example.com","10","10","Right","Right","Right","Right"`,
       `"bo","bo@example.com","8","10","Wrong","Followed from a slip","Followed from a slip","Followed from a slip"`,
       `"cy","cy@example.com","5","10","Wrong","Followed from a slip","Revealed","Right"`,
       `"di","di@example.com","","10","","","",""`,
     ]
+    expect tab.downloads()[0].body.starts_with("\u{feff}")
   })
 }
 
@@ -164,9 +163,7 @@ test "a member with no paper is Not started and then Absent, whatever becomes of
     expect tab.texts(css("tbody .badge")) == ["Not started"]
     expect tab.texts(css(".stats div:first-child dt")) == ["Not started"]
     expect tab.texts(css(".stats dd")) == ["1", "1", "1", "10.0 / 10", "0"]
-    tab.click("Download CSV")
-    expect tab.downloads()[0].text().lines()[3]
-      == `"cy","cy@example.com","Not started","10","","","",""`
+    expect download_csv(tab)[3] == `"cy","cy@example.com","Not started","10","","","",""`
 
     bo.send(answering(id, 1, "{sheet_of(bo, id).numbers[0].value.numerator * 8 + 300}"))
     wait(5m)
@@ -184,8 +181,7 @@ test "a member with no paper is Not started and then Absent, whatever becomes of
     expect tab.texts(css("tbody b, tbody .badge")) == ["10 / 10", "3 / 10", "Absent"]
     expect tab.texts(css(".stats div:first-child dt")) == ["Absent"]
     expect tab.texts(css(".stats dd")) == ["1", "0", "2", "6.5 / 10", "0"]
-    tab.click("Download CSV")
-    expect tab.downloads()[1].text().lines()[1..] == [
+    expect download_csv(tab)[1..] == [
       `"ann","ann@example.com","10","10","Right","Right","Right","Right"`,
       `"bo","bo@example.com","3","10","Right","Right","Not answered","Not answered"`,
       `"cy","cy@example.com","Absent","10","","","",""`,

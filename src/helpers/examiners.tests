@@ -64,3 +64,9 @@ pub fn close_while_watching(owner: TestClient, id: Str, tab: BrowserTab) {
   owner.send(Server.closing.close_now(id))
   expect becomes_true(15s, () => tab.count(css(".chain")) == 1)
 }
+
+// The lines of the CSV that the screen offers.
+pub fn download_csv(tab: BrowserTab) -> List<Text> {
+  tab.click("Download CSV")
+  (tab.downloads().last() else never).text().lines().map(line => Text(line))
+}

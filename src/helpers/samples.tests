@@ -1,8 +1,9 @@
-// Numbers, questions and papers as plain values, which need no server.
+// Numbers, questions, papers and saved rows as plain values, which need no server.
 import ../../share/fraction { Fraction }
 import ../../share/question { Given, Part, Question }
 import ../example { school_trip }
 import ../paper { Entry, Paper }
+import ../state { Class, Exam, State }
 
 pub fn number(text: Str) -> Fraction { Fraction.read(text) else panic("{text} isn't a number") }
 
@@ -67,4 +68,17 @@ pub fn paper_with(answers: Str, trip: Question = school_trip) -> Paper {
     entries,
     started_at: Moment.epoch(),
   }
+}
+
+pub const anns_class = Class { examiner_id: "eve", name: "9A", members: ["ann@example.com"] }
+
+// Eve has two open exams for 9A, which is `anns_class`. "due" closes at the epoch, and "later" just
+// after. No job has closed the first, as if it were running late.
+pub fn state_with_due_exam() -> State {
+  var db = State {}
+  db.classes.insert("9A", anns_class)
+  exam = Exam { examiner_id: "eve", question: school_trip, stage: :open, class_id: "9A" }
+  db.exams.insert("due", Exam { ..exam, closes_at: Moment.epoch() })
+  db.exams.insert("later", Exam { ..exam, closes_at: Moment.epoch() + 1ms })
+  db
 }
