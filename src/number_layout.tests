@@ -1,3 +1,4 @@
+// How the page lays out a number. test/whole_numbers.py measures many more on the built server.
 import test_tabs { BrowserTab, css }
 import server/scenarios
 import ../share/question { Part, Question }
