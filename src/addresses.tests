@@ -4,6 +4,7 @@ import server/saved_state
 import ./account as joining
 import ./classes
 import ./roles { Role }
+import ./sitting
 import ./state { Class, database, Exam, State }
 import ./helpers/samples { paper_with, squares }
 
@@ -165,4 +166,31 @@ test "a closed exam that listed both spellings keeps the one that was Absent" {
   classes.add_members(edit db, edit tx, "9A", each(joined_as, unused))
   expect members_of_9a(db) == [joined_as]
   expect db.without_paper("closed", [joined_as, unused]) == [unused]
+}
+
+test "if each spelling has an account, each signs in, and the first to be pasted is the member" {
+  spellings: List<Text> = [uwe_accented, uwe_in_ascii]
+  var db = earlier_state([]), tx = saved_state.fake_tx("eve", Moment.epoch(), Role.examiner.rank())
+  var ids = List<Text>()
+  for spelling in spellings {
+    added = members.add_account(edit tx, spelling, members.no_password(), database)
+    ids.push(added.to_member().id)
+    db.accounts.insert(spelling, added.to_member().id)
+  }
+
+  for spelling in spellings {
+    expect joining.known_as(db, tx.members, spelling) == spelling
+  }
+
+  (first, second) = each((0, 1), (1, 0))
+  for at in [first, second] { classes.add_members(edit db, edit tx, "9A", spellings[at]) }
+  expect members_of_9a(db) == [spellings[first]]
+
+  db.exams.insert("next", exam_for_9a)
+  var member = saved_state.fake_tx(ids[first], tx.now)
+  var other = saved_state.fake_tx(ids[second], tx.now)
+  (member.members, other.members) = (copy tx.members, copy tx.members)
+  expect sitting.start(edit db, edit member, "next") succeeds
+  expect sitting.start(edit db, edit other, "next") fails calls.CallError(e)
+    and e.message == "There's no such exam, or it hasn't been opened yet."
 }

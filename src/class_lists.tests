@@ -1,7 +1,7 @@
 import calls { Edit, Seen }
 import sim
 import tasks
-import test_tabs { css }
+import test_tabs { css, role }
 import server/scenarios { becomes_true }
 import ./classes
 import ./closing
@@ -100,6 +100,26 @@ test "an examiner chooses a draft's class, and opening names it" with scenarios,
     expect tab.is_visible("For 9B") and not tab.is_visible("Choose class")
     tab.click("Exams")
     expect tab.texts(css("tbody td")) == ["The school trip", "9B", "Open", "4", "10", "0"]
+  })
+}
+
+test "Cancel closes a draft's dialogs, and saves no class or time" with scenarios, test_tabs {
+  play(() => {
+    eve = examiner()
+    (class, _) = (new_class(eve, "ann"), new_class(eve, "bo", name: "9B"))
+    id = new_draft(eve, class)
+    tab = eve.open_tab("/exams/{id}")
+    tab.click("Choose class")
+    tab.type("Set for", "9B")
+    tab.click("Cancel")
+    expect tab.count(role(:dialog)) == 0 and tab.is_visible("For 9A")
+
+    tab.click("Closing time")
+    tab.type("Closes at", "2027-03-02T09:00")
+    tab.click("Cancel")
+    expect tab.count(role(:dialog)) == 0 and tab.count(css(".closing-note")) == 0
+    draft = eve.send(Server.exams.get(id))
+    expect draft.class_id == class and draft.closes_at is none
   })
 }
 

@@ -1,4 +1,4 @@
-import test_tabs { css }
+import test_tabs { css, role }
 import server/scenarios { TestClient, anonymous, checkpoint, kill, start }
 import ./main { play }
 import ./people
@@ -79,6 +79,17 @@ test "a paste is refused for each address that has anything but ASCII before its
   })
 }
 
+test "a paste with three kinds of fault adds nobody, and names each" with scenarios {
+  play(() => {
+    eve = examiner()
+    id = new_class(eve, "")
+    pasted = "nobody, éva@example.com, uwe@straße.de, bo@example.com"
+    expect refusal(eve, Server.classes.add_members(id, pasted))
+      == "Nobody was added, since “nobody” isn't an email address, and “éva@example.com” can't have an accent, a curly quote or the like before the @, and “uwe@straße.de” can't be matched to an account for certain, because of a character after the @."
+    expect eve.send(Server.classes.members(id)).is_empty()
+  })
+}
+
 test "a class isn't deleted if it has grown since it was seen" with scenarios {
   play(() => {
     eve = examiner()
@@ -135,6 +146,23 @@ test "an examiner creates, renames and deletes a class" with scenarios, test_tab
     tab.click("Delete it")
     expect tab.address() == "/classes" and tab.is_visible("You have no classes yet.")
     expect not joined("ann").open_tab("/").is_visible("Classes")
+  })
+}
+
+test "a refused name stays in its dialog, and Cancel keeps the old one" with scenarios, test_tabs {
+  play(() => {
+    eve = examiner()
+    (id, _) = (new_class(eve, ""), new_class(eve, "", name: "9B"))
+    tab = eve.open_tab("/classes/{id}")
+    tab.click("Rename")
+    tab.type("Its name", "9b")
+    tab.click("Save")
+    expect tab.has_text(role(:dialog), "You already have a class called 9B.")
+    expect tab.value("Its name") == "9b"
+
+    tab.click("Cancel")
+    expect tab.count(role(:dialog)) == 0 and tab.texts(css("h1")) == ["9A"]
+    expect eve.send(Server.classes.get(id)).name == "9A"
   })
 }
 

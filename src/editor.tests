@@ -6,6 +6,7 @@ import ./drafts
 import ./example { school_trip }
 import ./exams
 import ./main { play }
+import ./helpers/examiners { new_draft }
 import ./helpers/samples { numbers_in, plain_trip, ranging, squares }
 import ./helpers/students { number_advice, pupils_shown }
 import ./helpers/users { examiner, joined }
@@ -109,6 +110,15 @@ test "the example is only offered while the title is empty" with scenarios, test
   })
 }
 
+test "the example isn't offered in a draft's editor, even an empty one" with scenarios, test_tabs {
+  play(() => {
+    eve = examiner()
+    tab = eve.open_tab("/exams/{new_draft(eve, question: Question { title: "Ratios" })}/edit")
+    tab.type("Title", "")
+    expect not tab.is_visible("Start from an example")
+  })
+}
+
 test "the example never replaces anything that the examiner has entered" with scenarios, test_tabs {
   play(() => {
     tab = examiner().open_tab("/new")
@@ -127,6 +137,23 @@ test "the example never replaces anything that the examiner has entered" with sc
     was_on = tab.is_checked(switch)
     tab.click("Start from an example")
     expect tab.is_checked(switch) == was_on and tab.value("Title") == "The school trip"
+  })
+}
+
+test "nothing more can be added at 12 starting numbers and 26 parts" with scenarios, test_tabs {
+  set_time_limit(2m)
+  play(() => {
+    tab = examiner().open_tab("/new")
+    tab.click("Start from an example")
+    for _ in 0..8 { tab.click("Add a starting number") }
+    for _ in 0..22 { tab.click("Add a part") }
+    expect tab.is_disabled("Add a starting number") and tab.is_disabled("Add a part")
+
+    tab.click("Remove number 12")
+    tab.click("Remove part (z)")
+    tab.click("Add a starting number")
+    tab.click("Add a part")
+    expect tab.count(css(".given")) == 12 and tab.count(css(".part")) == 26
   })
 }
 
@@ -171,6 +198,36 @@ test "a draft tells of a correction that wasn't saved, and opens as it was saved
     expect tab.is_visible("Open") and not tab.screen().contains(unsaved)
     expect eve.send(Server.exams.get(id)).question.parts[2].operation
       == if last_step == "Save draft" { :add } else { :subtract }
+  })
+}
+
+test "a new exam and a draft each keep their own unsaved work, and Cancel leads back from each"
+    with scenarios, test_tabs {
+  play(() => {
+    eve = examiner()
+    id = new_draft(eve, question: school_trip)
+    tab = eve.open_tab("/new")
+    tab.type("Title", "Ratios")
+    tab.click("Exams")
+    tab.click("The school trip")
+    expect tells_of_unsaved(tab) == (false, false)
+
+    tab.click("Edit")
+    expect tab.value("Title") == "The school trip" and not tab.is_visible("Start from an example")
+    tab.type("Title", "Zoo")
+    tab.back()
+    expect tells_of_unsaved(tab) == (true, true)
+    expect tells_of_unsaved(eve.open_tab("/exams/{id}", browser: "phone")) == (false, false)
+
+    tab.click("Edit")
+    tab.click("Cancel")
+    expect tab.address() == "/exams/{id}"
+
+    tab.click("Exams")
+    tab.click("New exam")
+    expect tab.value("Title") == "Ratios"
+    tab.click("Cancel")
+    expect tab.address() == "/" and tab.is_visible("Your exams")
   })
 }
 

@@ -4,10 +4,11 @@ import ../share/question { Question }
 import ./closing
 import ./drafts
 import ./main { play }
+import ./people
 import ./helpers/examiners { new_open_exam }
 import ./helpers/samples { plain_trip, trip_for }
 import ./helpers/students { give_up, lock_in, number_advice, pupils_shown, seated, sit }
-import ./helpers/users { examiner, joined }
+import ./helpers/users { examiner, invited, joined, signed_in }
 
 test "a student answers one part, reveals the next, and carries on" with scenarios, test_tabs {
   play(() => {
@@ -128,5 +129,21 @@ test "a student's list has what she can sit, and her own scores" with scenarios,
     expect tab.texts(css(`[aria-label="To sit"] h3`)) == ["Fresh", "Begun"]
     expect tab.texts(css(`[aria-label="Marked"] h3`)) == ["Done"]
     expect tab.texts(css(".standing")) == ["Not started", "1 of 4 done", "4 out of 10"]
+  })
+}
+
+test "a student who is made an examiner keeps her paper, though it's no longer listed"
+    with scenarios, test_tabs {
+  play(() => {
+    (eve, (ann, ann_id)) = (examiner(), invited("ann"))
+    id = new_open_exam(eve)
+    sit(ann, id, "slip follow follow follow")
+    signed_in("admin").send(Server.people.set_role(ann_id, :examiner))
+
+    tab = ann.open_tab("/")
+    expect tab.is_visible("New exam") and not tab.screen().contains("The school trip")
+    tab.visit("/papers/{id}")
+    expect tab.is_visible("8 out of 10")
+    expect eve.open_tab("/exams/{id}").texts(css("tbody b")) == ["8 / 10"]
   })
 }

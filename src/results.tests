@@ -141,6 +141,34 @@ test "the results can be downloaded" with scenarios, test_tabs {
   })
 }
 
+test "a search narrows each CSV, and not the figures" with scenarios, test_tabs {
+  play(() => {
+    eve = examiner()
+    class = new_class(eve, "ann bo cy")
+    id = new_open_exam(eve, class)
+    sit(joined("ann"), id, "right right right right")
+    sit(joined("bo"), id, "slip follow follow follow")
+    eve.send(Server.closing.close_now(id))
+
+    tab = eve.open_tab("/exams/{id}")
+    tab.type(css("input[type=search]"), "bo@")
+    expect download_csv(tab) == [
+      "Student,Email,Score,Out of,Part a,Part b,Part c,Part d",
+      `"bo","bo@example.com","8","10","Wrong","Followed from a slip","Followed from a slip","Followed from a slip"`,
+    ]
+    expect tab.texts(css(".stats dt"))
+      == ["Absent", "Still working", "Finished", "Average score", "Follow-through marks"]
+    expect tab.texts(css(".stats dd")) == ["1", "0", "2", "9.0 / 10", "8"]
+
+    tab.visit("/classes/{class}?section=mark_book")
+    tab.type(css("input[type=search]"), "cy@")
+    expect download_csv(tab) == [
+      "Student,Email,The school trip (out of 10),Total,Out of",
+      `"","cy@example.com","Absent","",""`,
+    ]
+  })
+}
+
 // ## Who is missing
 
 fn attendance_at(owner: TestClient, id: Str) -> List<(Text, Attendance)> {
