@@ -1,8 +1,13 @@
 // Email addresses, which are how a class knows its members.
 import calls
+import error
 import smtp
 import unicode
 import server/account
+import server/members { Members }
+import server/rules
+import ./earlier_addresses
+import ./state { database, State }
 
 // Folding would turn these into ASCII, so that a stranger's address could pass for a member's.
 const lookalikes = ["\u{17f}", "\u{37e}", "\u{1fef}", "\u{212a}"]
@@ -27,6 +32,60 @@ pub fn mailbox_of(key: Str) -> Text {
   sent_to = address.with_ascii_domain()
   if sent_to.as_str().bytes.is_ascii() { sent_to.as_str().lower_ascii() } else { key }
 }
+
+// ## Accounts
+
+// The spelling by which a key's account is found, or will be once someone joins with it.
+fn spelling_for(db: State, key: Str) -> Text {
+  claim mailbox_of(result) == mailbox_of(key)
+  claim every spelling: Text {
+    if db.accounts.row(spelling) is not none and mailbox_of(spelling) == mailbox_of(key) {
+      db.accounts.row(result) is not none
+    }
+  }
+
+  if db.accounts.has(key) { return key }
+  mailbox = mailbox_of(key)
+  db.accounts.all_with_key(it => it.mailbox, mailbox).keys().first() else mailbox
+}
+
+// Call this once someone can sign in. They're then a member of each class that has their address,
+// however it's spelled there. A member is one account, so this refuses a second for one mailbox.
+pub fn record_account(edit db: State, user_id: Str, typed: Str) {
+  key = key_of(typed)
+  if db.accounts.get(spelling_for(db, key)) is some(holder) {
+    if holder == user_id { return }
+    fail error.bad_request("This address already has an account, so sign in with it instead.")
+  }
+
+  mailbox = mailbox_of(key)
+  for spelling in [key, mailbox] + earlier_addresses.listed_spellings(db, mailbox) {
+    if not db.accounts.has(spelling) { db.accounts.insert(spelling, user_id) }
+  }
+}
+
+// Each start records the accounts that `record_account` never saw: an admin who came from
+// ADMIN_EMAIL, and any from a release that had no classes. They only get their key, since a closed
+// exam may have another spelling as Absent beside their paper. An invitation can still be
+// withdrawn, so it waits until it's accepted.
+pub fn record_missing_accounts() {
+  database.change(rules.no_caller(), (db, tx) => {
+    for person in tx.members.list().items {
+      key = key_of(person.name)
+      if not person.invited and not db.accounts.has(key) { db.accounts.insert(key, person.id) }
+    }
+  })
+}
+
+// Stet's sign-in takes two spellings of a mailbox for two names. This gives the one that has an
+// account, or else what was typed.
+pub fn sign_in_name(db: State, people: Members, typed: Str) -> Text {
+  if people.by_name(typed) is not none { return typed }
+  holder = db.accounts.get(spelling_for(db, key_of(typed))) else return typed
+  people.get(holder)?.name else panic("an address is recorded for an account")
+}
+
+// ## Pastes
 
 // Chromium's form turns these into ss and σ, and so has someone join at another domain.
 const rewritten = ["ß", "ẞ", "ς"]
@@ -68,4 +127,30 @@ pub fn read_pasted(pasted: Str) -> List<Text> {
   if refused.is_empty() { return keys }
   reasons = refused.map((fault, named) => "{named.keys().join(", ")} {fault.words(named.size > 1)}")
   fail calls.invalid("Nobody was added, since {reasons.join(", and ")}.")
+}
+
+// A class's members, with one more for each key whose mailbox is new to it.
+pub fn with_pasted(db: State, members: [Text], keys: [Text]) -> List<Text> {
+  claim every mailbox: Text {
+    has_mailbox(result, mailbox) == (has_mailbox(members, mailbox) or has_mailbox(keys, mailbox))
+  }
+
+  claim every spelling in members { result.has(spelling) or db.accounts.row(spelling) is none }
+
+  kept = earlier_addresses.without_unmatched(db, members, keys)
+  var everyone = kept, known = Set.of(kept.map(spelling => mailbox_of(spelling)))
+  for done, key in keys {
+    invariant every mailbox: Text { known.has(mailbox) == has_mailbox(everyone, mailbox) }
+    invariant every mailbox: Text {
+      known.has(mailbox) == (has_mailbox(kept, mailbox) or has_mailbox(keys[..done], mailbox))
+    }
+
+    if known.add(mailbox_of(key)) { everyone.push(spelling_for(db, key)) }
+  }
+
+  everyone
+}
+
+pub spec fn has_mailbox(listed: [Text], mailbox: Str) -> Bool {
+  any spelling in listed { mailbox_of(spelling) == mailbox }
 }

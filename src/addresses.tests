@@ -1,7 +1,6 @@
 import server/members
 import server/private_rows { Private }
 import server/saved_state
-import ./account as joining
 import ./classes
 import ./roles { Role }
 import ./sitting
@@ -101,7 +100,7 @@ test "whoever joins with a pasted address is that member, and nobody with anothe
   (pasted, typed, joins_first) = (each(spellings), each(spellings), each(false, true))
   var db = State {}, tx = saved_state.fake_tx("eve", Moment.epoch(), Role.examiner.rank())
   db.classes.insert("9A", Class { examiner_id: "eve", name: "9A" })
-  if joins_first { joining.record_address(edit db, "uwe", "uwe@{typed}") }
+  if joins_first { record_account(edit db, "uwe", "uwe@{typed}") }
   if uncertain.has(pasted) {
     expect classes.add_members(edit db, edit tx, "9A", "uwe@{pasted}") fails calls.CallError(e)
       and e.message.contains("“uwe@{pasted}”")
@@ -109,7 +108,7 @@ test "whoever joins with a pasted address is that member, and nobody with anothe
   }
 
   classes.add_members(edit db, edit tx, "9A", "uwe@{pasted}")
-  if not joins_first { joining.record_address(edit db, "uwe", "uwe@{typed}") }
+  if not joins_first { record_account(edit db, "uwe", "uwe@{typed}") }
   is_same = domains.any(row => row.has(pasted) and row.has(typed))
   expect db.admits("exam", exam_for_9a, "uwe") == is_same
 
@@ -153,7 +152,7 @@ test "saved members stay and can be removed, and one who was kept out is let in 
 
 test "a saved member who joins later is let in, whichever spellings they have" {
   var db = earlier_state([each(uwe_accented, uwe_in_ascii)])
-  joining.record_address(edit db, "uwe", each(uwe_accented, uwe_in_ascii))
+  record_account(edit db, "uwe", each(uwe_accented, uwe_in_ascii))
   expect db.admits("next", exam_for_9a, "uwe")
 }
 
@@ -162,7 +161,7 @@ test "a closed exam that listed both spellings keeps the one that was Absent" {
   var db = earlier_state([joined_as, unused], joined_as: joined_as)
   var tx = saved_state.fake_tx("eve", Moment.epoch(), Role.examiner.rank())
   db.papers.insert(("closed", "uwe"), Private("uwe", paper_with("")))
-  joining.record_address(edit db, "uwe", joined_as)  // as when he resets his password
+  record_account(edit db, "uwe", joined_as)  // as when he resets his password
   classes.add_members(edit db, edit tx, "9A", each(joined_as, unused))
   expect members_of_9a(db) == [joined_as]
   expect db.without_paper("closed", [joined_as, unused]) == [unused]
@@ -178,9 +177,7 @@ test "if each spelling has an account, each signs in, and the first to be pasted
     db.accounts.insert(spelling, added.to_member().id)
   }
 
-  for spelling in spellings {
-    expect joining.known_as(db, tx.members, spelling) == spelling
-  }
+  for spelling in spellings { expect sign_in_name(db, tx.members, spelling) == spelling }
 
   (first, second) = each((0, 1), (1, 0))
   for at in [first, second] { classes.add_members(edit db, edit tx, "9A", spellings[at]) }

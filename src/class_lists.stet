@@ -52,29 +52,6 @@ fn State.has_paper_at(self, id: Str, address: Str) -> Bool {
   @accounts.get(address) is some(account_id) and @papers.has((id, account_id))
 }
 
-// ## Spellings of one address
-
-// The spelling by which a key's account is known, or will be once someone joins with it.
-pub fn State.address_for(self, key: Str) -> Text {
-  claim addresses.mailbox_of(result) == addresses.mailbox_of(key)
-  claim every address: Text {
-    if @accounts.row(address) is not none
-        and addresses.mailbox_of(address) == addresses.mailbox_of(key) {
-      @accounts.row(result) is not none
-    }
-  }
-
-  if @accounts.has(key) { return key }
-  mailbox = addresses.mailbox_of(key)
-  @accounts.all_with_key(it => it.mailbox, mailbox).keys().first() else mailbox
-}
-
-// An earlier release listed members as they were pasted, whether or not they had accounts.
-pub fn State.accented_spellings(self, mailbox: Str) -> List<Text> {
-  listed = @classes.all_with_key(it => it.accented, mailbox).values().flat_map(it => it.members)
-  listed.filter(address => addresses.mailbox_of(address) == mailbox)
-}
-
 // ## For the claims
 
 pub spec fn State.list_of(self, id: Str, exam: Exam) -> [Text] {

@@ -6,7 +6,7 @@ import server/backend { Tx, User }
 import ../share/dealing
 import ./access { reader, writer }
 import ./account
-import ./addresses { mailbox_of }
+import ./addresses { has_mailbox }
 import ./closing
 import ./state { Class, max_members, State }
 
@@ -116,7 +116,7 @@ export mutation add_members(edit db: State, edit tx: Tx, id: Text, pasted: Text)
   }
 
   class = class_to_change(edit db, edit tx, id)
-  everyone = with_pasted(db, class.members, addresses.read_pasted(pasted)).sorted()
+  everyone = addresses.with_pasted(db, class.members, addresses.read_pasted(pasted)).sorted()
   if everyone.size > max_members {
     fail calls.invalid(
       "Nobody was added, since that would make {everyone.size} members. A class has up to {max_members}."
@@ -132,30 +132,6 @@ export mutation add_members(edit db: State, edit tx: Tx, id: Text, pasted: Text)
   }
 
   db.classes.put(id, Class { ..class, members: everyone })
-}
-
-// Adds a member for each new mailbox. One that shows no account is replaced if it's pasted again,
-// since an earlier release may have saved it in a spelling that its account doesn't have.
-fn with_pasted(db: State, members: [Text], keys: [Text]) -> List<Text> {
-  claim every mailbox: Text {
-    has_mailbox(result, mailbox) == (has_mailbox(members, mailbox) or has_mailbox(keys, mailbox))
-  }
-
-  claim every address in members { result.has(address) or db.accounts.row(address) is none }
-
-  pasted = Set.of(keys.map(key => mailbox_of(key)))
-  kept = members.filter(it => db.accounts.has(it) or not pasted.has(mailbox_of(it)))
-  var everyone = kept, known = Set.of(kept.map(address => mailbox_of(address)))
-  for done, key in keys {
-    invariant every mailbox: Text { known.has(mailbox) == has_mailbox(everyone, mailbox) }
-    invariant every mailbox: Text {
-      known.has(mailbox) == (has_mailbox(kept, mailbox) or has_mailbox(keys[..done], mailbox))
-    }
-
-    if known.add(mailbox_of(key)) { everyone.push(db.address_for(key)) }
-  }
-
-  everyone
 }
 
 // A set that has been dealt never comes back, even if its student has left the class.
@@ -192,8 +168,4 @@ spec fn has_member(db: State, id: Str, address: Str) -> Bool {
 spec fn members_of(db: State, id: Str) -> [Text] {
   class = db.classes.row(id) else return []
   class.members
-}
-
-spec fn has_mailbox(listed: [Text], mailbox: Str) -> Bool {
-  any address in listed { mailbox_of(address) == mailbox }
 }

@@ -12,6 +12,7 @@ import ./access { reader }
 import ./account
 import ./account { UserName }
 import ./account_mail
+import ./addresses
 import ./roles
 import ./roles { Role }
 import ./state { database, State }
@@ -68,7 +69,7 @@ data Invitation { name: UserName, email: Text, role: Role }
 Invitation is backend.Change {
   fn save(self, staff: Staff, edit db: State, edit tx: Tx) {
     if @role is not :student { roles.check_at_least(staff.role, :admin) }
-    email = account.known_as(db, tx.members, @email)
+    email = addresses.sign_in_name(db, tx.members, @email)
     member = password_reset.invite(edit tx, email, members.as_staff(staff), database)
     members.set_role(edit tx, member.id, @role.rank(), members.as_staff(staff), database)
     db.names.put(member.id, @name)

@@ -1,14 +1,14 @@
 // Choosing a password by a mailed link, for someone who has forgotten theirs or has been invited.
 import server/backend { Password, Session }
 import server/backend_password_reset
-import ./account
 import ./account_mail
+import ./addresses
 import ./state { database }
 
 // This succeeds whether or not the address has an account, so it can't be used to look for members.
 export mutation send_link(edit session: Session, email: Text) by anyone {
   account_mail.check_can_send()
-  name = account.known_as(database.state(), database.members(), email)
+  name = addresses.sign_in_name(database.state(), database.members(), email)
   backend_password_reset.request(session, name, database)
 }
 
@@ -16,6 +16,6 @@ export mutation send_link(edit session: Session, email: Text) by anyone {
 export mutation set_password(edit session: Session, code: Text, password: Password) by anyone {
   backend_password_reset.finish(session, code, password, database, (draft, user) => {
     // in case this accepts an invitation
-    account.record_address(edit draft.state, user.id, user.name)
+    addresses.record_account(edit draft.state, user.id, user.name)
   })
 }

@@ -27,7 +27,7 @@ pub const max_members = 500
 pub data Class {
   examiner_id: Text,
   name: ClassName,
-  members: List<Text> = [],  // each one's address, as `State.address_for` gave it
+  members: List<Text> = [],  // each one's address, as `addresses.spelling_for` gave it
 }
   where members.size <= max_members
     and every at in 1..members.size { members[at - 1] < members[at] }
