@@ -12,8 +12,8 @@ pub type UserName = state.UserName
 
 pub fn name_of(db: State, user_id: Str) -> Text { db.names.get(user_id) else "" }
 
-// Returns none if the address has no account yet.
-pub fn name_at(db: State, address: Str) -> Text? { name_of(db, try db.accounts.get(address)) }
+// Returns none if the member who is listed by this spelling has no account yet.
+pub fn name_at(db: State, spelling: Str) -> Text? { name_of(db, try db.accounts.get(spelling)) }
 
 pub data Profile { name: Text, role: Role, is_examiner: Bool }
 

@@ -1,4 +1,25 @@
-// Email addresses, which are how a class knows its members.
+// Email addresses, which are how a class knows its members. Browsers send an accented domain either
+// as it was typed or in its xn-- form, and both have to be one member with one account.
+//
+// An address has four shapes:
+//
+//     typed     Zoe@École.fr         What came from a form or a paste.
+//     key       zoe@école.fr         That with its case folded, as signing in does.
+//     mailbox   zoe@xn--cole-9oa.fr  Where mail to the key goes. One mailbox is one person.
+//     spelling  either of those two  What a class lists, which is one that her account is found by.
+//
+// This is what's saved:
+//
+//     Stet's sign-in       Typed. It takes two spellings for two names, hence `sign_in_name`.
+//     Paper.student_email  Typed, as she joined. It's only shown, and never compared.
+//     State.accounts       A row for each spelling of an account: its key and its mailbox. So a
+//                          member's account takes one lookup, which is all that the claims need.
+//     Class.members        One spelling for each mailbox, from `spelling_for`. For someone with no
+//                          account that's the mailbox, which hers will have however she types it.
+//     State.closed_lists   The same spellings, as they stood. They're never rewritten.
+//
+// So she's a member just if a spelling in `Class.members` leads to her in `State.accounts`. A call
+// or a reply says `email` for any of the shapes. earlier_addresses.stet has what older data needs.
 import calls
 import error
 import smtp
@@ -9,20 +30,35 @@ import server/rules
 import ./earlier_addresses
 import ./state { database, State }
 
-// Folding would turn these into ASCII, so that a stranger's address could pass for a member's.
-const lookalikes = ["\u{17f}", "\u{37e}", "\u{1fef}", "\u{212a}"]
+// The saved types, their indexes and `mailbox_of` don't use these names, since Stet takes any edit
+// to those for a new saved format.
+pub type Key = Text
+pub type Mailbox = Text
+pub type Spelling = Text
 
-// Two addresses have the same key if signing in takes them for the same.
-pub fn key_of(address: Str) -> Text {
-  typed = unicode.trim(address)
-  if lookalikes.any(sign => typed.contains(sign)) { return typed.lower_ascii() }
+// ## Keys and mailboxes
 
-  // Folding would turn this into σ, which makes it someone else's domain.
-  if domain_of(typed).contains("ς") { return typed.lower_ascii() }
-  unicode.nfc(unicode.fold_simple(unicode.nfc(typed)))
+// Two addresses have the same key if signing in takes them for the same, except that only ASCII is
+// folded in one that would otherwise become someone else's.
+pub fn key_of(typed: Str) -> Key {
+  trimmed = unicode.trim(typed)
+  if folds_into_another(trimmed) { return trimmed.lower_ascii() }
+  unicode.nfc(unicode.fold_simple(unicode.nfc(trimmed)))
 }
 
-fn domain_of(address: Str) -> Str { address.cut('@').1 else "" }
+fn folds_into_another(typed: Str) -> Bool {
+  domain = typed.cut('@').1 else ""
+  ascii_lookalikes.any(sign => typed.contains(sign)) or domain.contains(final_sigma)
+}
+
+// Folding would turn these into ASCII, so that a stranger's address could pass for a member's.
+const ascii_lookalikes = ["\u{17f}", "\u{37e}", "\u{1fef}", "\u{212a}"]
+
+// A domain with ς isn't the one with σ, though both folding and Chromium's form turn it into that.
+const final_sigma = "ς"
+
+// Someone who types one of these in Chromium joins at another domain, with ss or σ in its place.
+const rewritten_by_chromium = ["ß", "ẞ", final_sigma]
 
 // Where mail to a key is sent, which is the same for a@école.fr and a@xn--cole-9oa.fr. It's the key
 // itself if that can't be written in ASCII.
@@ -33,12 +69,18 @@ pub fn mailbox_of(key: Str) -> Text {
   if sent_to.as_str().bytes.is_ascii() { sent_to.as_str().lower_ascii() } else { key }
 }
 
+// Whether whoever types this to join is sure to get the mailbox that we work out for it.
+fn has_certain_mailbox(typed: Str) -> Bool {
+  mailbox_of(key_of(typed)).bytes.is_ascii()
+    and not rewritten_by_chromium.any(letter => typed.contains(letter))
+}
+
 // ## Accounts
 
 // The spelling by which a key's account is found, or will be once someone joins with it.
-fn spelling_for(db: State, key: Str) -> Text {
+fn spelling_for(db: State, key: Str) -> Spelling {
   claim mailbox_of(result) == mailbox_of(key)
-  claim every spelling: Text {
+  claim every spelling: Spelling {
     if db.accounts.row(spelling) is not none and mailbox_of(spelling) == mailbox_of(key) {
       db.accounts.row(result) is not none
     }
@@ -87,9 +129,6 @@ pub fn sign_in_name(db: State, people: Members, typed: Str) -> Text {
 
 // ## Pastes
 
-// Chromium's form turns these into ss and σ, and so has someone join at another domain.
-const rewritten = ["ß", "ẞ", "ς"]
-
 type Fault = malformed | non_ascii_name | uncertain_domain
 
 table Fault.words(self, is_plural: Bool) -> Str {
@@ -105,15 +144,13 @@ fn fault_of(typed: Str) -> Fault? {
   // The form for joining wouldn't take it.
   if not typed.cut('@').0.bytes.is_ascii() { return :non_ascii_name }
 
-  mailbox = mailbox_of(key_of(typed))
-  is_certain = mailbox.bytes.is_ascii() and not rewritten.any(letter => typed.contains(letter))
-  if not is_certain { return :uncertain_domain }
+  if not has_certain_mailbox(typed) { return :uncertain_domain }
   none
 }
 
 // Returns the key of each address in a paste, or else refuses all of it.
-pub fn read_pasted(pasted: Str) -> List<Text> {
-  var keys = List<Text>(), refused = Map<Fault, Set<Text>>()
+pub fn read_pasted(pasted: Str) -> List<Key> {
+  var keys = List<Key>(), refused = Map<Fault, Set<Text>>()
   for piece in pasted.replace("\r", ",").replace("\n", ",").replace(";", ",").split(',') {
     typed = unicode.trim(piece)
     if typed.is_blank() { continue }
@@ -130,8 +167,8 @@ pub fn read_pasted(pasted: Str) -> List<Text> {
 }
 
 // A class's members, with one more for each key whose mailbox is new to it.
-pub fn with_pasted(db: State, members: [Text], keys: [Text]) -> List<Text> {
-  claim every mailbox: Text {
+pub fn with_pasted(db: State, members: [Spelling], keys: [Key]) -> List<Spelling> {
+  claim every mailbox: Mailbox {
     has_mailbox(result, mailbox) == (has_mailbox(members, mailbox) or has_mailbox(keys, mailbox))
   }
 
@@ -140,8 +177,8 @@ pub fn with_pasted(db: State, members: [Text], keys: [Text]) -> List<Text> {
   kept = earlier_addresses.without_unmatched(db, members, keys)
   var everyone = kept, known = Set.of(kept.map(spelling => mailbox_of(spelling)))
   for done, key in keys {
-    invariant every mailbox: Text { known.has(mailbox) == has_mailbox(everyone, mailbox) }
-    invariant every mailbox: Text {
+    invariant every mailbox: Mailbox { known.has(mailbox) == has_mailbox(everyone, mailbox) }
+    invariant every mailbox: Mailbox {
       known.has(mailbox) == (has_mailbox(kept, mailbox) or has_mailbox(keys[..done], mailbox))
     }
 
@@ -151,6 +188,6 @@ pub fn with_pasted(db: State, members: [Text], keys: [Text]) -> List<Text> {
   everyone
 }
 
-pub spec fn has_mailbox(listed: [Text], mailbox: Str) -> Bool {
+pub spec fn has_mailbox(listed: [Spelling], mailbox: Str) -> Bool {
   any spelling in listed { mailbox_of(spelling) == mailbox }
 }

@@ -29,7 +29,7 @@ pub fn State.admits(self, id: Str, exam: Exam, account_id: Str) -> Bool {
 
   if exam.class_id is none { return true }
   own = @accounts.all_with_key(it => it.account, account_id).keys()
-  @read_class_of(id, exam, class => own.any(address => class.members.has(address))) == true
+  @read_class_of(id, exam, class => own.any(spelling => class.members.has(spelling))) == true
 }
 
 // This saves copying up to 500 addresses.
@@ -38,23 +38,24 @@ fn State.read_class_of<T: Owned>(self, id: Str, exam: Exam, look: fn(Class) -> T
   if exam.stage is :closed { @closed_lists.read(id, look) } else { @classes.read(class_id, look) }
 }
 
-// The addresses in `members` that have no paper for an exam.
-pub fn State.without_paper(self, id: Str, members: [Text]) -> List<Text> {
+// Those of `members` who have no paper for an exam.
+pub fn State.without_paper(self, id: Str, members: [Spelling]) -> List<Spelling> {
   claim result.size == waiting_count(@accounts, @papers, id, members)
-  claim every address: Text {
-    result.has(address) == (members.has(address) and lacks_paper(@accounts, @papers, id, address))
+  claim every spelling: Spelling {
+    result.has(spelling)
+      == (members.has(spelling) and lacks_paper(@accounts, @papers, id, spelling))
   }
 
-  members.filter(address => not @has_paper_at(id, address))
+  members.filter(spelling => not @has_paper_at(id, spelling))
 }
 
-fn State.has_paper_at(self, id: Str, address: Str) -> Bool {
-  @accounts.get(address) is some(account_id) and @papers.has((id, account_id))
+fn State.has_paper_at(self, id: Str, spelling: Str) -> Bool {
+  @accounts.get(spelling) is some(account_id) and @papers.has((id, account_id))
 }
 
 // ## For the claims
 
-pub spec fn State.list_of(self, id: Str, exam: Exam) -> [Text] {
+pub spec fn State.list_of(self, id: Str, exam: Exam) -> [Spelling] {
   class_id = exam.class_id else return []
   row = if exam.stage is :closed { @closed_lists.row(id) } else { @classes.row(class_id) }
   class = row else return []
@@ -62,19 +63,19 @@ pub spec fn State.list_of(self, id: Str, exam: Exam) -> [Text] {
 }
 
 pub spec fn State.is_on_list(self, id: Str, exam: Exam, account_id: Str) -> Bool {
-  any address in @list_of(id, exam) { @accounts.row(address) == account_id }
+  any spelling in @list_of(id, exam) { @accounts.row(spelling) == account_id }
 }
 
-spec fn lacks_paper(accounts: Accounts, papers: Papers, id: Str, address: Str) -> Bool {
-  not (accounts.row(address) is some(account_id) and papers.row((id, account_id)) is not none)
+spec fn lacks_paper(accounts: Accounts, papers: Papers, id: Str, spelling: Str) -> Bool {
+  not (accounts.row(spelling) is some(account_id) and papers.row((id, account_id)) is not none)
 }
 
-// Whether this address is on the list of an exam that has been opened, and has no paper for it.
-pub spec fn State.is_missing(self, id: Str, address: Str) -> Bool {
+// Whether this spelling is on the list of an exam that has been opened, and has no paper for it.
+pub spec fn State.is_missing(self, id: Str, spelling: Str) -> Bool {
   @exams.row(id) is some(exam)
     and exam.stage is not :draft
-    and @list_of(id, exam).has(address)
-    and lacks_paper(@accounts, @papers, id, address)
+    and @list_of(id, exam).has(spelling)
+    and lacks_paper(@accounts, @papers, id, spelling)
 }
 
 pub spec fn State.missing_count(self, id: Str) -> Int {
@@ -83,8 +84,8 @@ pub spec fn State.missing_count(self, id: Str) -> Int {
 }
 
 // This isn't given the whole State, so that it's plain that a change elsewhere leaves it alone.
-pub spec fn waiting_count(accounts: Accounts, papers: Papers, id: Str, members: [Text]) -> Int {
-  members.count(address => lacks_paper(accounts, papers, id, address))
+pub spec fn waiting_count(accounts: Accounts, papers: Papers, id: Str, members: [Spelling]) -> Int {
+  members.count(spelling => lacks_paper(accounts, papers, id, spelling))
 }
 
 // Whether each open exam for a class has a set for every paper, and for every member who has none.

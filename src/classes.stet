@@ -6,7 +6,7 @@ import server/backend { Tx, User }
 import ../share/dealing
 import ./access { reader, writer }
 import ./account
-import ./addresses { has_mailbox }
+import ./addresses { has_mailbox, Mailbox, Spelling }
 import ./closing
 import ./state { Class, max_members, State }
 
@@ -96,22 +96,22 @@ export query members(user: User, db: State, id: Text) -> List<Member> {
 
   reader(user)
     .own_class(db, id).members
-    .map(email => Member { email, name: account.name_at(db, email) })
+    .map(spelling => Member { email: spelling, name: account.name_at(db, spelling) })
 }
 
 export mutation add_members(edit db: State, edit tx: Tx, id: Text, pasted: Text) {
   // A paste that's taken is taken whole, and removes nobody, though it may respell an address that
   // has no account.
   claim if succeeds {
-    addresses.read_pasted(pasted) returns added and every mailbox: Text {
+    addresses.read_pasted(pasted) returns added and every mailbox: Mailbox {
       has_mailbox(members_of(db, id), mailbox)
         == (has_mailbox(members_of(old db, id), mailbox) or has_mailbox(added, mailbox))
     }
   }
 
   claim if succeeds {
-    every address in members_of(old db, id) {
-      has_member(db, id, address) or db.accounts.row(address) is none
+    every spelling in members_of(old db, id) {
+      has_member(db, id, spelling) or db.accounts.row(spelling) is none
     }
   }
 
@@ -135,7 +135,7 @@ export mutation add_members(edit db: State, edit tx: Tx, id: Text, pasted: Text)
 }
 
 // A set that has been dealt never comes back, even if its student has left the class.
-fn has_sets_for(db: State, exam_id: Str, everyone: [Text]) -> Bool {
+fn has_sets_for(db: State, exam_id: Str, everyone: [Spelling]) -> Bool {
   claim db.exams.row(exam_id) is some(open)
     and result
       == (db.papers.count_in(:under(exam_id))
@@ -150,9 +150,9 @@ fn has_sets_for(db: State, exam_id: Str, everyone: [Text]) -> Bool {
 export mutation remove_member(edit db: State, edit tx: Tx, id: Text, email: Text) {
   claim succeeds == writer(old tx).keeps_class(old db, id)
   claim if succeeds {
-    every address: Text {
-      has_member(db, id, address)
-        == (has_member(old db, id, address) and address != addresses.key_of(email))
+    every spelling: Spelling {
+      has_member(db, id, spelling)
+        == (has_member(old db, id, spelling) and spelling != addresses.key_of(email))
     }
   }
 
@@ -161,11 +161,11 @@ export mutation remove_member(edit db: State, edit tx: Tx, id: Text, email: Text
   db.classes.put(id, Class { ..class, members: class.members.filter(it => it != leaver) })
 }
 
-spec fn has_member(db: State, id: Str, address: Str) -> Bool {
-  db.classes.row(id) is some(class) and class.members.has(address)
+spec fn has_member(db: State, id: Str, spelling: Str) -> Bool {
+  db.classes.row(id) is some(class) and class.members.has(spelling)
 }
 
-spec fn members_of(db: State, id: Str) -> [Text] {
+spec fn members_of(db: State, id: Str) -> [Spelling] {
   class = db.classes.row(id) else return []
   class.members
 }

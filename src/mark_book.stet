@@ -3,7 +3,7 @@ import fields
 import server/backend { User }
 import ./access { Caller, reader }
 import ./account
-import ./addresses { mailbox_of }
+import ./addresses { mailbox_of, Spelling }
 import ./marking
 import ./state { Exam, State }
 
@@ -48,7 +48,7 @@ fn heading(id: Str, exam: Exam) -> BookExam {
   BookExam { id, title: exam.question.title, marks: exam.question.total_marks() }
 }
 
-fn column(db: State, examiner: Caller, id: Str, members: [Text]) -> List<Cell> {
+fn column(db: State, examiner: Caller, id: Str, members: [Spelling]) -> List<Cell> {
   proved require db.exams.row(id)?.stage == :closed
   claim if succeeds {
     result.size == members.size
@@ -59,12 +59,12 @@ fn column(db: State, examiner: Caller, id: Str, members: [Text]) -> List<Cell> {
 
   // She may have been removed since, and pasted in another spelling.
   missing = db.without_paper(id, db.class_of(id, exam)?.members else [])
-  absent = Set.of(missing.map(address => mailbox_of(address)))
-  members.map(address => {
-    if db.accounts.get(address) is some(student_id) and db.papers.has((id, student_id)) {
+  absent = Set.of(missing.map(spelling => mailbox_of(spelling)))
+  members.map(spelling => {
+    if db.accounts.get(spelling) is some(student_id) and db.papers.has((id, student_id)) {
       written = examiner.paper_to_mark(db, id, student_id)
       Cell.scored(marking.score(exam.question, written, exam.credited))
-    } else if absent.has(mailbox_of(address)) {
+    } else if absent.has(mailbox_of(spelling)) {
       :absent
     } else {
       :blank
@@ -72,9 +72,9 @@ fn column(db: State, examiner: Caller, id: Str, members: [Text]) -> List<Cell> {
   })
 }
 
-fn row_for(db: State, email: Str, exams: [BookExam], cells: List<Cell>) -> BookRow {
+fn row_for(db: State, spelling: Str, exams: [BookExam], cells: List<Cell>) -> BookRow {
   require cells.size == exams.size
-  claim result.email == email and result.cells == cells and result.adds_up(exams)
+  claim result.email == spelling and result.cells == cells and result.adds_up(exams)
 
   var total: Int? = none, out_of: Int? = none
   for at, cell in cells {
@@ -84,20 +84,21 @@ fn row_for(db: State, email: Str, exams: [BookExam], cells: List<Cell>) -> BookR
     }
   }
 
-  BookRow { student: account.name_at(db, email) else "", email, cells, total, out_of }
+  student = account.name_at(db, spelling) else ""
+  BookRow { student, email: spelling, cells, total, out_of }
 }
 
 // ## For the claims above
 
-spec fn Cell.is_true_of(self, db: State, exam_id: Str, address: Str) -> Bool {
+spec fn Cell.is_true_of(self, db: State, exam_id: Str, spelling: Str) -> Bool {
   exam = db.exams.row(exam_id) else return false
-  if db.accounts.row(address) is some(student_id)
+  if db.accounts.row(spelling) is some(student_id)
       and db.paper_of(exam_id, student_id) is some(written) {
     return self == :scored(marking.score(exam.question, written, exam.credited))
   }
 
-  is_absent = any listed: Text {
-    db.is_missing(exam_id, listed) and mailbox_of(listed) == mailbox_of(address)
+  is_absent = any listed: Spelling {
+    db.is_missing(exam_id, listed) and mailbox_of(listed) == mailbox_of(spelling)
   }
 
   self == if is_absent { :absent } else { :blank }

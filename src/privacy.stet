@@ -343,7 +343,7 @@ fn put_members(edit db: State, own_id: Str, change: ListChange) -> Bool {
 }
 
 fn has_her(db: State, own_id: Str, class: Class) -> Bool {
-  class.members.any(address => db.accounts.get(address) == own_id)
+  class.members.any(spelling => db.accounts.get(spelling) == own_id)
 }
 
 pub fn screen_hides_classmates(

@@ -4,6 +4,7 @@ import fields
 import server/backend { User }
 import ./access { reader }
 import ./account
+import ./addresses { Spelling }
 import ./marking { Verdict }
 import ./report { Report }
 import ./roles { Role }
@@ -63,9 +64,9 @@ export query list(user: User, db: State, id: Text) -> List<PaperResult> {
   }
 
   claim if succeeds {
-    every address: Text {
-      if db.is_missing(id, address) {
-        result.any(row => row.student_id is none and row.email == address)
+    every spelling: Spelling {
+      if db.is_missing(id, spelling) {
+        result.any(row => row.student_id is none and row.email == spelling)
       }
     }
   }
@@ -99,15 +100,18 @@ fn missing_members(db: State, id: Str, exam: Exam) -> List<PaperResult> {
   proved require db.exams.row(id) == exam
   claim result.size == db.missing_count(id)
   claim every row in result { row.student_id is none and row.is_true_of(db, id) }
-  claim every address: Text {
-    if db.is_missing(id, address) { result.any(row => row.email == address) }
+  claim every spelling: Spelling {
+    if db.is_missing(id, spelling) { result.any(row => row.email == spelling) }
   }
 
   if exam.stage is :draft { return [] }
   class = db.class_of(id, exam) else return []
   attendance: Attendance = if exam.stage is :closed { :absent } else { :not_started }
-  db.without_paper(id, class.members)
-    .map(email => PaperResult { attendance, student: account.name_at(db, email) else "", email })
+  db.without_paper(id, class.members).map(spelling => PaperResult {
+    attendance,
+    student: account.name_at(db, spelling) else "",
+    email: spelling,
+  })
 }
 
 pub data StudentReport { student: Text, title: Text, report: Report }

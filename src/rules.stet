@@ -119,7 +119,7 @@ fn is_for_member(db: State, exam_id: Str, student_id: Str) -> Bool {
   exam = db.exams.get(exam_id) else return false
   class_id = exam.class_id else return true
   class = db.classes.get(class_id) else return false
-  class.members.any(address => db.accounts.get(address) == student_id)
+  class.members.any(spelling => db.accounts.get(spelling) == student_id)
 }
 
 fn is_closing(before: State, after: State, id: Str) -> Bool {
@@ -135,10 +135,10 @@ fn keeps_list_if_closing(before: State, after: State, id: Str) -> Bool {
 
 fn is_in_time(exam: Exam?, now: Moment) -> Bool { exam is some(open) and open.is_open_at(now) }
 
-fn is_address_of(address: Str, account_id: Text?, people: members.Members) -> Bool {
+fn is_address_of(spelling: Str, account_id: Text?, people: members.Members) -> Bool {
   account_id is some(id)
     and people.get(id) is some(person)
-    and addresses.mailbox_of(addresses.key_of(person.name)) == addresses.mailbox_of(address)
+    and addresses.mailbox_of(addresses.key_of(person.name)) == addresses.mailbox_of(spelling)
 }
 
 // ## Personal numbers

@@ -11,7 +11,7 @@ import server/store
 import ../share/dealing
 import ../share/question { Question }
 import ../share/readiness
-import ./addresses
+import ./addresses { Spelling }
 import ./paper { Paper }
 import ./roles { Role }
 
@@ -27,7 +27,7 @@ pub const max_members = 500
 pub data Class {
   examiner_id: Text,
   name: ClassName,
-  members: List<Text> = [],  // each one's address, as `addresses.spelling_for` gave it
+  members: List<Text> = [],  // a spelling of each one's address, as addresses.stet explains
 }
   where members.size <= max_members
     and every at in 1..members.size { members[at - 1] < members[at] }
@@ -35,7 +35,7 @@ pub data Class {
 pub data ClassIndexes {
   examiner: store.Index<Text>,
   name: store.Index<(Text, Text)>,
-  accented: store.Index<Text>,  // the mailbox of each member whose address isn't ASCII
+  accented: store.Index<Text>,  // for earlier_addresses.stet: the mailboxes of accented spellings
 }
 
 pub ClassIndexes is store.Indexes<Text, Class> {
@@ -126,8 +126,8 @@ pub type State {
   // By exam id: each closed exam's class, as it stood then.
   pub closed_lists: store.Table<Text, Class> = store.Table(),
 
-  // Each account's id, by its address, which may be here in several spellings. Stet's sign-in has
-  // one of them too, but a query that follows the store can't read that.
+  // Each account's id, by each spelling of its address, as addresses.stet explains. Stet's sign-in
+  // has the address too, but a query that follows the store can't read that.
   pub accounts: Accounts = store.Table(),
 }
 
@@ -290,8 +290,8 @@ pub State is saved_state.Stored {
       tx.keeps_rule("a change to a class doesn't reach an exam whose time is up", not_late)
     proved require kept_not_late
 
-    true_addresses = accounts.all_changes(before.accounts, (address, was, account_id) => {
-      was is none and is_address_of(address, account_id, tx.members)
+    true_addresses = accounts.all_changes(before.accounts, (spelling, was, account_id) => {
+      was is none and is_address_of(spelling, account_id, tx.members)
     })
 
     tx.guard_rule("an address is only given to its own account, and for good", true_addresses)
