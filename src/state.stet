@@ -158,144 +158,21 @@ pub State is saved_state.Stored {
   staff_role = Role.examiner.rank()  // The lowest rank for an export that takes `Staff`.
 
   // This runs after every change, whichever mutation, job or sign-up made it. If a rule is broken,
-  // nothing is saved.
+  // nothing is saved. The rules are in rules.stet, which also says why there are three kinds.
   fn rules(before: State, after: State, edit tx: saved_state.Tx) {
-    State { names, exams, papers, classes, closed_lists, accounts } = after
+    // A new table won't compile until it's listed here, as a reminder to give it rules.
+    State { names: _, exams: _, papers: _, classes: _, closed_lists: _, accounts: _ } = after
 
-    only_own_name = names.all_changes(before.names, (member_id, _, _) => member_id == tx.user_id)
-    tx.guard_rule(
-      "only an examiner can set someone else's name",
-      only_own_name or tx.role >= Role.examiner.rank(),
-    )
+    // Checked, and not proved.
+    account_rules(before, after, edit tx)
 
-    own_exams = exams.all_changes(before.exams, (_, was, exam) => {
-      is_by_its_examiner(was, exam, tx.user_id, tx.role)
-        or is_closing_on_time(was, exam, tx.now)
-        or is_closing_for_leaver(was, exam, tx.role, tx.members)
-    })
+    // Checked and proved.
+    exam_rules(before, after, edit tx)
+    paper_rules(before, after, edit tx)
+    class_rules(before, after, edit tx)
 
-    kept_own_exams = tx.keeps_rule("only its examiner changes an exam", own_exams)
-    proved require kept_own_exams
-
-    ready = exams.all_changes(before.exams, (_, was, exam) => is_ready_if_opening(was, exam))
-    kept_ready = tx.keeps_rule("an exam is only opened once it's ready", ready)
-    proved require kept_ready
-
-    fixed = exams.all_changes(before.exams, (_, was, exam) => keeps_its_question(was, exam))
-    kept_fixed = tx.keeps_rule("an opened exam's question stays as it is", fixed)
-    proved require kept_fixed
-
-    forward = exams.all_changes(before.exams, (_, was, exam) => moves_forward(was, exam))
-    kept_forward = tx.keeps_rule("an exam never goes back a stage", forward)
-    proved require kept_forward
-
-    closed_first =
-      exams.all_changes(before.exams, (_, was, exam) => is_closed_if_crediting(was, exam, tx.now))
-    kept_closed_first = tx.keeps_rule("credits only change once an exam has closed", closed_first)
-    proved require kept_closed_first
-
-    own_papers = papers.all_changes(before.papers, (key, _, row) => {
-      key.1 == tx.user_id and row?.owner == tx.user_id
-    })
-
-    kept_own_papers = tx.keeps_rule("only its student writes on a paper", own_papers)
-    proved require kept_own_papers
-
-    in_time = papers.all_changes(before.papers, (key, _, _) => {
-      exams.get(key.0) is some(exam) and exam.is_open_at(tx.now)
-    })
-
-    kept_in_time = tx.keeps_rule("a paper only changes while its exam is open", in_time)
-    proved require kept_in_time
-
-    fair = papers.all_changes(before.papers, (key, was, row) => {
-      was is not none or is_fairly_dealt(contents(row), exams.get(key.0), tx.user_id, tx.role)
-    })
-
-    kept_fair = tx.keeps_rule("a new paper is a student's, and has its true values", fair)
-    proved require kept_fair
-
-    blank = papers.all_changes(
-      before.papers,
-      (_, was, row) => was is not none or starts_blank(contents(row)),
-    )
-    kept_blank = tx.keeps_rule("a new paper is blank", blank)
-    proved require kept_blank
-
-    in_range = papers.all_changes(before.papers, (key, was, row) => {
-      was is not none or has_numbers_in_range(contents(row), exams.get(key.0))
-    })
-
-    kept_in_range = tx.keeps_rule("a new paper's numbers are within their ranges", in_range)
-    proved require kept_in_range
-
-    final =
-      papers.all_changes(before.papers, (_, was, row) => only_grows(contents(was), contents(row)))
-    kept_final = tx.keeps_rule("nothing on a paper is changed or taken back", final)
-    proved require kept_final
-
-    honest = papers.all_changes(
-      before.papers,
-      (_, was, row) => reveals_true_values(contents(was), contents(row)),
-    )
-    kept_honest = tx.keeps_rule("a reveal holds its part's true value", honest)
-    proved require kept_honest
-
-    own_classes = classes.all_changes(before.classes, (_, was, class) => {
-      is_by_its_keeper(was, class, tx.user_id, tx.role)
-    })
-
-    kept_own_classes = tx.keeps_rule("only its examiner changes a class", own_classes)
-    proved require kept_own_classes
-
-    for_own_class =
-      exams.all_changes(before.exams, (_, was, exam) => { is_set_for_own_class(was, exam, after) })
-
-    kept_for_own_class =
-      tx.keeps_rule("only a draft is set for a class, which is its examiner's", for_own_class)
-    proved require kept_for_own_class
-
-    in_use = classes.all_changes(before.classes, (id, _, class) => {
-      class is not none
-        or (after.exams_for(id, :draft).is_empty() and after.exams_for(id, :open).is_empty())
-    })
-
-    kept_in_use = tx.keeps_rule("a class stays while a draft or an open exam is set for it", in_use)
-    proved require kept_in_use
-
-    has_members =
-      exams.all_changes(before.exams, (_, was, exam) => has_members_if_opening(was, exam, after))
-    kept_has_members = tx.keeps_rule("an exam doesn't open for an empty class", has_members)
-    proved require kept_has_members
-
-    for_member = papers.all_changes(before.papers, (key, was, _) => {
-      was is not none or is_for_member(before, key.0, key.1)
-    })
-
-    kept_for_member = tx.keeps_rule("only a member is dealt a paper for a class's exam", for_member)
-    proved require kept_for_member
-
-    listed = exams.all_changes(before.exams, (id, _, _) => keeps_list_if_closing(before, after, id))
-      and closed_lists.all_changes(before.closed_lists, (id, _, _) => is_closing(before, after, id))
-
-    kept_listed = tx.keeps_rule("a closed exam keeps its class's list as it stood", listed)
-    proved require kept_listed
-
-    not_late = classes.all_changes(before.classes, (id, was, _) => {
-      was is none
-        or after.exams_for(id, :open).all(exam_id => is_in_time(exams.get(exam_id), tx.now))
-    })
-
-    kept_not_late =
-      tx.keeps_rule("a change to a class doesn't reach an exam whose time is up", not_late)
-    proved require kept_not_late
-
-    true_addresses = accounts.all_changes(before.accounts, (spelling, was, account_id) => {
-      was is none and is_address_of(spelling, account_id, tx.members)
-    })
-
-    tx.guard_rule("an address is only given to its own account, and for good", true_addresses)
-
+    // Proved, and not checked. Only a test that breaks a rule on purpose skips the proof, since
+    // package.stet lets no other code do so.
     if not tx.skips_proof {
       proved require if before.is_dealt_in_order() { after.is_dealt_in_order() }
       proved require if before.is_dealt_in_order() { deals_personal_numbers(before, after) }
