@@ -112,7 +112,7 @@ The tests in src/access.tests find every export by themselves, and look for a le
 ## Reading the code
 
 - share/ has what both sides use: fractions, questions and dealing numbers.
-- src/ is the server. Start with marking.stet, sitting.stet, state.stet and access.stet, and go on to classes.stet and class_lists.stet for classes, and credits.stet for credits.
+- src/ is the server. Start with marking.stet, sitting.stet, state.stet and access.stet, and go on to classes.stet and membership.stet for classes, and credits.stet for credits.
 - site/ is the page, which starts in site/src/app.stet.
 
 The page uses Stet's look, data_table, sortable, icons, dialog, toasts, tabs and menus. It leaves out combobox, since a part or a draft chooses from a short list that a plain select handles, and a class's addresses are pasted and not picked; tree_view, since a part can build on two others, which a tree can't show; and tooltips, since a key to the icons is always in view, which also works on a phone.

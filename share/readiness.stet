@@ -4,7 +4,7 @@ import ./dealing
 import ./fraction { Fraction }
 import ./question { Given, letter, Question }
 
-// This is enough for a class to have different numbers.
+// This is enough for a roomful of students to have different numbers.
 const fewest_deals = 30
 
 pub fn problems(question: Question, seed: Int) -> List<Text> {

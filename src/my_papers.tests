@@ -89,7 +89,7 @@ test "the formulas are only sent if the examiner shows them" with scenarios, tes
   })
 }
 
-test "each student in a class has different numbers" with scenarios, test_tabs {
+test "each student who sits an exam has different numbers" with scenarios, test_tabs {
   play(() => {
     id = new_open_exam(examiner(), question: trip_for("40", "69"))
     pupils = List.filled_by(8, at => pupils_shown(seated("s{at}", id).open_tab("/papers/{id}")))

@@ -13,7 +13,7 @@ import ./helpers/students { answering, is_hidden_from, sheet_of, sit }
 import ./helpers/users { examiner, invited, joined, signed_in }
 
 // Ann scores 10, Bo 8 and Cy 5. Di has done two parts, and is still working.
-fn sat_by_a_class(setter: TestClient) -> Text {
+fn sat_by_four(setter: TestClient) -> Text {
   id = new_open_exam(setter)
   sit(joined("cy"), id, "slip follow reveal right")
   sit(joined("di"), id, "right right")
@@ -26,7 +26,7 @@ test "the examiner sees each finished paper's marks, and how far the rest have g
     with scenarios, test_tabs {
   play(() => {
     eve = examiner()
-    id = sat_by_a_class(eve)
+    id = sat_by_four(eve)
     sit(joined("ed"), new_open_exam(eve), "right")
     tab = eve.open_tab("/exams/{id}")
     expect tab.texts(css("tbody td:first-child")) == ["ann", "bo", "cy", "di"]
@@ -44,7 +44,7 @@ test "the examiner sees each finished paper's marks, and how far the rest have g
 test "the examiner sees at once the marked paper that its student will" with scenarios, test_tabs {
   play(() => {
     eve = examiner()
-    id = sat_by_a_class(eve)
+    id = sat_by_four(eve)
     (marker, student) = (eve.open_tab("/exams/{id}"), signed_in("cy").open_tab("/papers/{id}"))
     marker.click("cy")
     expect marker.is_visible("cy's paper") and marker.is_visible("5 out of 10")
@@ -80,10 +80,10 @@ test "a paper is only shown to its own examiner, and only once it's finished" wi
   })
 }
 
-test "the class's figures count only finished papers" with scenarios, test_tabs {
+test "an exam's figures count only finished papers" with scenarios, test_tabs {
   play(() => {
     eve = examiner()
-    tab = eve.open_tab("/exams/{sat_by_a_class(eve)}")
+    tab = eve.open_tab("/exams/{sat_by_four(eve)}")
     expect tab.texts(css(".stats dd")) == ["1", "3", "7.7 / 10", "9"]
 
     tab.click("Part by part")
@@ -129,7 +129,7 @@ test "an exam that nobody has started has no average" with scenarios, test_tabs 
 test "the results can be downloaded" with scenarios, test_tabs {
   play(() => {
     eve = examiner()
-    tab = eve.open_tab("/exams/{sat_by_a_class(eve)}")
+    tab = eve.open_tab("/exams/{sat_by_four(eve)}")
     expect download_csv(tab) == [
       "Student,Email,Score,Out of,Part a,Part b,Part c,Part d",
       `"ann","ann@example.com","10","10","Right","Right","Right","Right"`,

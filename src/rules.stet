@@ -297,16 +297,16 @@ fn class_rules(before: State, after: State, edit tx: saved_state.Tx) {
 fn is_in_time(exam: Exam?, now: Moment) -> Bool { exam is some(open) and open.is_open_at(now) }
 
 // ## Sets of numbers
-// `has_set_for_each_member` is in class_lists.stet, since the claims on sitting use it too.
+// `has_set_for_each_member` is in membership.stet, since the claims on sitting use it too.
 
-// Whether a class of n students has been dealt nothing but its exam's first n sets.
+// Whether each exam with n papers has dealt nothing but its first n sets.
 spec fn State.is_dealt_in_order(self) -> Bool {
   every exam_id: Text {
     every student_id: Text {
       if @paper_of(exam_id, student_id) is some(dealt) {
         @exams.row(exam_id) is some(exam)
           and exam.stage is not :draft
-          and dealing.is_among_first(exam.question, exam.seed, @class_size(exam_id), dealt.numbers)
+          and dealing.is_among_first(exam.question, exam.seed, @paper_count(exam_id), dealt.numbers)
       }
     }
   }
@@ -314,9 +314,9 @@ spec fn State.is_dealt_in_order(self) -> Bool {
 
 pub proof fn new_state_is_dealt_in_order() { claim State {}.is_dealt_in_order() }
 
-spec fn State.class_size(self, exam_id: Str) -> Int { @papers.count_in(:under(exam_id)) }
+spec fn State.paper_count(self, exam_id: Str) -> Int { @papers.count_in(:under(exam_id)) }
 
-// Whether each new paper's numbers differ from every classmate's.
+// Whether each new paper's numbers differ from those of its exam's other papers.
 spec fn deals_personal_numbers(before: State, after: State) -> Bool {
   every exam_id: Text {
     every newcomer_id: Text {

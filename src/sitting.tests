@@ -94,7 +94,7 @@ fn tx_of_new_student(name: Str) -> Tx {
 }
 
 // Earlier releases began again at the first set.
-test "a class that already shares a set carries on, and nobody else starts" {
+test "students who already share a set carry on, and nobody else starts" {
   var db = State {}
   db.exams.insert("old", Exam { examiner_id: "eve", question: squares, stage: :open, seed: 7 })
   sets = dealing.deals(squares, 7, 30)
@@ -194,12 +194,12 @@ test "of answers and reveals that race for one part, just one is saved" (_: sim.
 test "students who start at the same moment get different numbers" (_: sim.Seed) with scenarios {
   play(() => {
     id = new_open_exam(examiner(), question: trip_for("40", "69"))
-    class = ["ann", "bo", "cy", "di", "ed"].map(name => joined(name))
+    students = ["ann", "bo", "cy", "di", "ed"].map(name => joined(name))
     _ = simulate(
       only: [],
-      () => tasks.map_index(5, at => class[at].post_call(Server.sitting.start(id))),
+      () => tasks.map_index(5, at => students[at].post_call(Server.sitting.start(id))),
     )
-    expect Set.of(class.map(student => sheet_of(student, id).numbers[0].value)).size == 5
+    expect Set.of(students.map(student => sheet_of(student, id).numbers[0].value)).size == 5
   })
 }
 
@@ -207,8 +207,8 @@ test "of two students who race for the last set, just one gets it" (_: sim.Seed)
   set_time_limit(5m)
   play(() => {
     id = new_open_exam(examiner(), question: squares)
-    var class = List.filled_by(29, at => seated("s{at}", id))
-    first_sheet = sheet_of(class[0], id)
+    var students = List.filled_by(29, at => seated("s{at}", id))
+    first_sheet = sheet_of(students[0], id)
     racing = [joined("ann"), joined("bo")]
     told = simulate(
       only: [],
@@ -218,8 +218,8 @@ test "of two students who race for the last set, just one gets it" (_: sim.Seed)
 
     (winner, loser) = if told[0] == "" { (0, 1) } else { (1, 0) }
     expect racing[loser].send(Server.my_papers.get(id)).inside is :ready
-    class.push(racing[winner])
-    expect Set.of(class.map(student => sheet_of(student, id).numbers[0].value)).size == 30
+    students.push(racing[winner])
+    expect Set.of(students.map(student => sheet_of(student, id).numbers[0].value)).size == 30
 
     second_screen = signed_in("s0")
     second_screen.send(Server.sitting.start(id))

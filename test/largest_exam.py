@@ -1,5 +1,5 @@
 #!/usr/bin/env python3
-"""Has a class of 30 join and sit the largest exam at once, on the built server.
+"""Has 30 students join and sit the largest exam at once, on the built server.
 
 Each student slips or reveals at random, and Python's own fractions say what her marks should be.
 They sit it twice: for Everyone, and then in the largest class, filled up with the longest addresses.
@@ -12,9 +12,9 @@ from fractions import Fraction
 
 from built_server import join, serving, sign_in
 
-CLASS_SIZE, GIVENS, PARTS, MAX_SETS, MAX_MEMBERS = 30, 12, 26, 2000, 500
+STUDENTS, GIVENS, PARTS, MAX_SETS, MAX_MEMBERS = 30, 12, 26, 2000, 500
 DOMAIN = ".".join(["d" * 63, "d" * 63, "d" * 61])
-ABSENT = [f"{at:064}@{DOMAIN}" for at in range(MAX_MEMBERS - CLASS_SIZE)]
+ABSENT = [f"{at:064}@{DOMAIN}" for at in range(MAX_MEMBERS - STUDENTS)]
 OPERATIONS = {
     "add": operator.add,
     "multiply": operator.mul,
@@ -70,16 +70,16 @@ def run_exam(examiner, students, class_id):
     examiner.call("drafts/set_class", id=exam_id, change={"was": None, "now": class_id})
     examiner.call("exams/open", id=exam_id, seen=QUESTION, class_id=class_id)
 
-    with ThreadPoolExecutor(CLASS_SIZE) as pool:
+    with ThreadPoolExecutor(STUDENTS) as pool:
         sat = list(pool.map(lambda name: sit(students[name], exam_id, random.Random(name)), students))
 
-    assert len({numbers for numbers, _, _ in sat}) == CLASS_SIZE
+    assert len({numbers for numbers, _, _ in sat}) == STUDENTS
     expected = {name: score for name, (_, score, _) in zip(students, sat)}
     rows = examiner.call("results/list", id=exam_id)
-    assert len(rows) == (MAX_MEMBERS if class_id else CLASS_SIZE)
+    assert len(rows) == (MAX_MEMBERS if class_id else STUDENTS)
     given = {row["student"]: row["score"] for row in rows if row["attendance"] == "started"}
     assert given == expected, (given, expected)
-    assert examiner.call("exams/get", id=exam_id)["sets_left"] == MAX_SETS - CLASS_SIZE
+    assert examiner.call("exams/get", id=exam_id)["sets_left"] == MAX_SETS - STUDENTS
 
     def scores_shown(stage):
         papers = {name: student.call("my_papers/get", id=exam_id) for name, student in students.items()}
@@ -108,7 +108,7 @@ def check_mark_book(examiner, class_id, scores):
 
 def run_exams():
     examiner = sign_in("admin")
-    students = {name: join(name) for name in (f"pupil{at}" for at in range(CLASS_SIZE))}
+    students = {name: join(name) for name in (f"pupil{at}" for at in range(STUDENTS))}
     run_exam(examiner, students, None)
 
     class_id = examiner.call("classes/create", name="🎓" * 100)

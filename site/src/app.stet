@@ -4,7 +4,7 @@ import calls { CallError }
 import site
 import ./layout { Layout }
 import ./account_screen
-import ./class_list
+import ./all_classes_screen
 import ./class_screen
 import ./editor_screens
 import ./exam_screen

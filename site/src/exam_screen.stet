@@ -2,10 +2,10 @@
 import widgets/tabs
 import ../../src/exams { OwnExam }
 import ../../src/results
-import ./class_summary { ClassFigures, PartBreakdown }
 import ./closing_time { ClosingNote }
 import ./exam_actions { ExamActions, has_unsaved_changes, unsaved_warning }
 import ./exam_list { StageBadge }
+import ./exam_summary { ExamFigures, PartBreakdown }
 import ./layout { Shell }
 import ./mark_scheme { MarkScheme }
 import ./results_table { ResultsTable }
@@ -40,7 +40,7 @@ view ExamScreen(id: Text, edit section: Section = :papers) at "/exams/{id}" in S
     if @exam.class_warning is some(warning) { <p class="alert warning">{warning}</p> }
     <MarkScheme question={@exam.question} is_draft={true}/>
   } else {
-    <ClassFigures exam={@exam} results={@papers}/>
+    <ExamFigures exam={@exam} results={@papers}/>
     <tabs.Tabs
       id="sections"
       aria-label="Sections"

@@ -9,7 +9,7 @@ const columns = [
   data_table.column("size", "Members"),
 ]
 
-view ClassListScreen() at "/classes" in Shell {
+view AllClassesScreen() at "/classes" in Shell {
   live listed = await Server.classes.mine()
   live table = data_table.table(@listed, class => class.id, columns, default_sort: "name")
 

@@ -1,4 +1,4 @@
-// How the class did as a whole. Only finished papers count toward these figures.
+// How an exam went as a whole. Only finished papers count toward these figures.
 import ../../share/question { letter, Question }
 import ../../src/exams { OwnExam }
 import ../../src/marking { Verdict }
@@ -7,7 +7,7 @@ import ./numbers { marks_text }
 import ./part_credit { PartCredit }
 import ./verdicts { attendance_label, label_of, VerdictIcon, VerdictKey }
 
-pub view ClassFigures(exam: OwnExam, results: List<PaperResult>) {
+pub view ExamFigures(exam: OwnExam, results: List<PaperResult>) {
   live scores = results.filter_map(row => row.score)
   live started = results.count(row => row.attendance is :started)
 
