@@ -5,9 +5,9 @@ import ./marking { Verdict }
 import ./paper { Paper }
 import ./sheet { Sheet }
 
-pub data MarkedSheet { sheet: Sheet, marks: List<PartMarks>, score: Int, out_of: Int }
+pub data MarkedSheet { sheet: Sheet, marks: List<SheetPartMarks>, score: Int, out_of: Int }
 
-pub data PartMarks { verdict: Verdict, earned: Int }
+pub data SheetPartMarks { verdict: Verdict, earned: Int }
 
 pub spec fn MarkedSheet.is_marking_of(self, question: Question, paper: Paper) -> Bool {
   @sheet.shows(question, paper.numbers, paper.entries)
@@ -24,7 +24,7 @@ pub spec fn MarkedSheet.is_marking_of(self, question: Question, paper: Paper) ->
 pub fn MarkedSheet.new(take sheet: Sheet, verdicts: [Verdict]) -> MarkedSheet {
   require verdicts.size == sheet.parts.size
 
-  marks = List.filled_by(verdicts.size, at => PartMarks {
+  marks = List.filled_by(verdicts.size, at => SheetPartMarks {
     verdict: verdicts[at],
     earned: verdicts[at].share_of(sheet.parts[at].marks),
   })

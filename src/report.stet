@@ -11,12 +11,12 @@ import ./sheet { Sheet }
 pub data Report {
   setting: Text,
   numbers: List<StartingNumber>,
-  parts: List<MarkedPart>,
+  parts: List<ReportPart>,
   score: Int,
   out_of: Int,
 }
 
-pub data MarkedPart {
+pub data ReportPart {
   prompt: Text,
   unit: Text,
   formula: Text,
@@ -38,7 +38,7 @@ pub spec fn Report.is_marking_of(self, question: Question, paper: Paper, credite
     and every at, part in @parts { part.is_marking_of(question, paper, credited, at) }
 }
 
-spec fn MarkedPart.is_marking_of(
+spec fn ReportPart.is_marking_of(
   self,
   question: Question,
   paper: Paper,
@@ -69,7 +69,7 @@ pub fn Report.new(question: Question, paper: Paper, credited: [Int]) -> Report {
   Report {
     setting: question.setting,
     numbers: working.starting_numbers(question, paper.numbers),
-    parts: List.filled_by(question.parts.size, at => marked_part(question, paper, credited, at)),
+    parts: List.filled_by(question.parts.size, at => report_part(question, paper, credited, at)),
     score: marking.score(question, paper, credited),
     out_of: question.total_marks(),
   }
@@ -88,13 +88,13 @@ pub fn can_always_report(question: Question, paper: Paper, credited: [Int]) -> B
     and marked.marks.size == question.parts.size
 }
 
-fn marked_part(question: Question, paper: Paper, credited: [Int], at: Size) -> MarkedPart {
+fn report_part(question: Question, paper: Paper, credited: [Int], at: Size) -> ReportPart {
   require at < question.parts.size
   claim result.is_marking_of(question, paper, credited, at)
 
   part = question.parts[at]
   verdict = marking.verdict(question, paper, at)
-  var marked = MarkedPart {
+  var marked = ReportPart {
     prompt: part.prompt,
     unit: part.unit,
     formula: working.formula(question, part),

@@ -1,14 +1,14 @@
 // Draws a paper's parts in a row, with a link from each answer to the parts that use it. A link has
 // the color of the answer that it carries, so it shows how far a slip went.
 import ../../share/question { letter }
-import ../../src/report { MarkedPart }
+import ../../src/report { ReportPart }
 import ./verdicts { label_of }
 
 const spacing = 48
 const radius = 14
 const max_rise = 40
 
-pub view Chain(parts: List<MarkedPart>) {
+pub view Chain(parts: List<ReportPart>) {
   live width = parts.size * spacing
   live top = radius + 2 + highest_rise(parts)
   live summary =
@@ -48,7 +48,7 @@ fn rise(from: Int, to: Int) -> Int {
   if to == from + 1 { 0 } else { min((to - from) * 8, max_rise) }
 }
 
-fn highest_rise(parts: [MarkedPart]) -> Int {
+fn highest_rise(parts: [ReportPart]) -> Int {
   var highest = 0
   for to, part in parts {
     for from in part.builds_on { highest = max(highest, rise(from, to)) }

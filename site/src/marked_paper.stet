@@ -1,13 +1,13 @@
 // A finished paper, with or without the reason for each mark.
 import ../../share/question { letter }
-import ../../src/marked_sheet { MarkedSheet, PartMarks }
-import ../../src/report { MarkedPart, Report }
+import ../../src/marked_sheet { MarkedSheet, SheetPartMarks }
+import ../../src/report { Report, ReportPart }
 import ../../src/sheet { SheetPart }
 import ./chain { Chain }
 import ./numbers { Amount, Figures, marks_text, StartingNumbers }
 import ./verdicts { CreditNote, VerdictLabel }
 
-pub view MarkedPaper(report: Report) {
+pub view ReportView(report: Report) {
   live saved = report.parts.filter(part => part.verdict is :followed).sum(part => part.earned)
 
   <p class="setting">{report.setting}</p>
@@ -21,12 +21,12 @@ pub view MarkedPaper(report: Report) {
       <StartingNumbers numbers={report.numbers}/>
     </aside>
     <ol class="parts">
-      for at, part in report.parts key at { <MarkedRow position={at} part={part}/> }
+      for at, part in report.parts key at { <ReportRow position={at} part={part}/> }
     </ol>
   </div>
 }
 
-view MarkedRow(position: Int, part: MarkedPart) {
+view ReportRow(position: Int, part: ReportPart) {
   <li class="marked is-{part.verdict.name}">
     <span class="letter">{letter(position)}</span>
     <h3>{part.prompt}</h3>
@@ -50,7 +50,7 @@ view MarkedRow(position: Int, part: MarkedPart) {
 }
 
 // What a student sees of her finished paper while the exam is still open.
-pub view MarkedAnswers(marked: MarkedSheet) {
+pub view MarkedSheetView(marked: MarkedSheet) {
   <p class="setting">{marked.sheet.setting}</p>
   <div class="with-aside">
     <aside class="card stack tinted" aria-label="Result">
@@ -60,13 +60,13 @@ pub view MarkedAnswers(marked: MarkedSheet) {
     </aside>
     <ol class="parts">
       for at, part in marked.sheet.parts key at {
-        <AnswerRow position={at} part={part} marks={marked.marks[at]}/>
+        <MarkedSheetRow position={at} part={part} marks={marked.marks[at]}/>
       }
     </ol>
   </div>
 }
 
-view AnswerRow(position: Int, part: SheetPart, marks: PartMarks) {
+view MarkedSheetRow(position: Int, part: SheetPart, marks: SheetPartMarks) {
   <li class="marked is-{marks.verdict.name}">
     <span class="letter">{letter(position)}</span>
     <h3>{part.prompt}</h3>

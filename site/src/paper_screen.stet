@@ -5,7 +5,7 @@ import ../../src/sitting
 import ./answer_sheet { AnswerSheet }
 import ./closing_time { ClosingNote }
 import ./layout { Shell }
-import ./marked_paper { MarkedAnswers, MarkedPaper }
+import ./marked_paper { MarkedSheetView, ReportView }
 import ./numbers { marks_text }
 
 view PaperScreen(id: Text) at "/papers/{id}" in Shell {
@@ -26,8 +26,8 @@ view PaperScreen(id: Text) at "/papers/{id}" in Shell {
       "This is where students sit the exam. You can't sit it yourself."
     </p>
     :unfinished(sheet) => <AnswerSheet id={id} sheet={sheet}/>
-    :finished(marked) => <MarkedAnswers marked={marked}/>
-    :closed(report) => <MarkedPaper report={report}/>
+    :finished(marked) => <MarkedSheetView marked={marked}/>
+    :closed(report) => <ReportView report={report}/>
   }
 }
 

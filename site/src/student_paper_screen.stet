@@ -1,7 +1,7 @@
 // One student's marked paper, as her examiner sees it.
 import ../../src/results
 import ./layout { Shell }
-import ./marked_paper { MarkedPaper }
+import ./marked_paper { ReportView }
 
 view StudentPaperScreen(id: Text, student_id: Text) at "/exams/{id}/papers/{student_id}" in Shell {
   live paper = await Server.results.marked_paper(id, student_id)
@@ -14,5 +14,5 @@ view StudentPaperScreen(id: Text, student_id: Text) at "/exams/{id}/papers/{stud
     </hgroup>
     <a class="button" href="/exams/{id}">"All papers"</a>
   </header>
-  <MarkedPaper report={@paper.report}/>
+  <ReportView report={@paper.report}/>
 }
