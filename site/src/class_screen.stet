@@ -6,6 +6,7 @@ import router
 import widgets/dialog
 import widgets/tabs
 import ../../src/classes { ListedClass }
+import ./form_dialog { FormDialog }
 import ./layout { Shell }
 import ./mark_book_table { MarkBookPanel }
 import ./member_list { MemberList }
@@ -77,21 +78,17 @@ view ClassActions(shown: ListedClass) {
 view RenameDialog(shown: ListedClass, on.close) {
   var draft = Draft.of(shown.name)
 
-  <dialog.Dialog aria-label="Rename the class" on.close={on.close()}>
-    <form
-      edits={edit @draft}
-      key={shown.id}
-      on.submit={
-        await Server.classes.rename(shown.id, form)
-        on.close()
-      }
-    >
-      <h2>"Rename the class"</h2>
-      <label>"Its name" <input value={edit @draft} required autocomplete="off"/></label>
-      <footer>
-        <button type="button" on.click={on.close()}>"Cancel"</button>
-        <button class="primary">"Save"</button>
-      </footer>
-    </form>
-  </dialog.Dialog>
+  <FormDialog
+    label="Rename the class"
+    heading="Rename the class"
+    edits={edit @draft}
+    key={shown.id}
+    on.submit={
+      await Server.classes.rename(shown.id, form)
+      on.close()
+    }
+    on.close={on.close()}
+  >
+    <label>"Its name" <input value={edit @draft} required autocomplete="off"/></label>
+  </FormDialog>
 }
