@@ -27,27 +27,18 @@ view NewExamScreen() at "/new" in Shell {
       <button on.click={start_from_example()}>"Start from an example"</button>
     }
   </header>
-  <form
-    class="with-aside"
+  <QuestionForm
+    question={edit @draft}
     edits={edit @draft}
     key={1}
     on.submit={
       id = await Server.drafts.create(form)
       router.push("/exams/{id}")
     }
+    on.cancel={router.push("/")}
   >
-    <div class="stack">
-      <QuestionFields question={edit @draft}/>
-      <device_drafts.Autosave name="question"/>
-      <SaveOrCancel
-        on.click={
-          form.reset()
-          router.push("/")
-        }
-      />
-    </div>
-    <WorkedExample question={@draft.value()}/>
-  </form>
+    <device_drafts.Autosave name="question"/>
+  </QuestionForm>
 }
 
 view EditExamScreen(id: Text) at "/exams/{id}/edit" in Shell {
@@ -56,34 +47,42 @@ view EditExamScreen(id: Text) at "/exams/{id}/edit" in Shell {
 
   <title>"Edit {@saved.title}"</title>
   <h1>"Edit exam"</h1>
-  <form
-    class="with-aside"
+  <QuestionForm
+    question={edit @draft}
     edits={edit @draft}
     key={id}
     on.submit={
       await Server.drafts.update(id, form)
       router.push("/exams/{id}")
     }
+    on.cancel={router.push("/exams/{id}")}
   >
-    <div class="stack">
-      <QuestionFields question={edit @draft}/>
-      <device_drafts.Autosave name="question"/>
-      <SaveOrCancel
-        on.click={
-          form.reset()
-          router.push("/exams/{id}")
-        }
-      />
-    </div>
-    <WorkedExample question={@draft.value()}/>
-  </form>
+    <device_drafts.Autosave name="question"/>
+  </QuestionForm>
 }
 
-// Its handler goes to Cancel, since Save submits the form.
-view SaveOrCancel(...button) {
-  <hr/>
-  <div class="row">
-    <button class="primary">"Save draft"</button>
-    <button type="button" class="ghost" ...>"Cancel"</button>
-  </div>
+// Each screen keeps its own draft, and gives the form's `edits`, `key` and `on.submit`. It passes
+// Autosave as the child, since Stet wants that in the view that has the draft.
+view QuestionForm(edit question: Draft<Question>, children: view(), on.cancel, ...form) {
+  <form class="with-aside" ...>
+    <div class="stack">
+      <QuestionFields question={edit @question}/>
+      children()
+      <hr/>
+      <div class="row">
+        <button class="primary">"Save draft"</button>
+        <button
+          type="button"
+          class="ghost"
+          on.click={
+            form.reset()
+            on.cancel()
+          }
+        >
+          "Cancel"
+        </button>
+      </div>
+    </div>
+    <WorkedExample question={@question.value()}/>
+  </form>
 }
