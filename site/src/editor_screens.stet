@@ -41,6 +41,10 @@ view NewExamScreen() at "/new" in Shell {
   </QuestionForm>
 }
 
+// This has to match the `at` below. The links to the editor use it as well as the warning, so they
+// would break if it didn't.
+pub fn editor_address(id: Str) -> Href { "/exams/{id}/edit" }
+
 view EditExamScreen(id: Text) at "/exams/{id}/edit" in Shell {
   live saved = await Server.drafts.get(id)
   var draft = Draft.of(@saved)
@@ -85,4 +89,13 @@ view QuestionForm(edit question: Draft<Question>, children: view(), on.cancel, .
     </div>
     <WorkedExample question={@question.value()}/>
   </form>
+}
+
+// ## Unsaved changes
+
+pub const unsaved_warning = "This draft has unsaved changes, which students won't get."
+
+// Whether this browser is keeping changes from a draft's editor.
+pub fn has_unsaved_changes(id: Str) -> Bool {
+  device_drafts.on_other_screens().any(kept => kept.path == editor_address(id))
 }

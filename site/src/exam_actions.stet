@@ -1,6 +1,5 @@
 // The buttons with which an examiner runs an exam.
 import calls
-import drafts as device_drafts
 import icons { Icon }
 import router
 import widgets/dialog
@@ -11,13 +10,7 @@ import ../../src/drafts
 import ../../src/exams { OwnExam }
 import ./class_choice { ClassChoiceDialog }
 import ./closing_time { ClosingTimeDialog }
-
-pub const unsaved_warning = "This draft has unsaved changes, which students won't get."
-
-// Whether this browser is keeping changes from a draft's editor.
-pub fn has_unsaved_changes(exam_id: Str) -> Bool {
-  device_drafts.on_other_screens().any(kept => kept.path == "/exams/{exam_id}/edit")
-}
+import ./editor_screens { editor_address, has_unsaved_changes, unsaved_warning }
 
 pub view ExamActions(exam: OwnExam) {
   live decision = calls.deciding_on(exam.question)
@@ -45,7 +38,7 @@ pub view ExamActions(exam: OwnExam) {
   fn make_copy() {
     id = await Server.drafts.make_copy(exam.id)
     toasts.show("You're now editing a copy.")
-    router.push("/exams/{id}/edit")
+    router.push(editor_address(id))
   }
 
   fn delete() {
@@ -66,7 +59,7 @@ pub view ExamActions(exam: OwnExam) {
         <button class="ghost" on.click={@is_choosing_class = true}>
           <Icon name={icons.graduation_cap}/>"Choose class"
         </button>
-        <a class="button" href="/exams/{exam.id}/edit"><Icon name={icons.pencil}/>"Edit"</a>
+        <a class="button" href={editor_address(exam.id)}><Icon name={icons.pencil}/>"Edit"</a>
         <button class="primary" on.click={await open()}>"Open to students"</button>
       }
       :open => <button on.click={await close()}><Icon name={icons.lock}/>"Close exam"</button>

@@ -3,7 +3,8 @@ import widgets/tabs
 import ../../src/exams { OwnExam }
 import ../../src/results
 import ./closing_time { ClosingNote }
-import ./exam_actions { ExamActions, has_unsaved_changes, unsaved_warning }
+import ./editor_screens { has_unsaved_changes, unsaved_warning }
+import ./exam_actions { ExamActions }
 import ./exam_list { StageBadge }
 import ./exam_summary { ExamFigures, PartBreakdown }
 import ./layout { Shell }
