@@ -5,6 +5,7 @@ import ../../share/question { letter }
 import ../../src/sheet { Sheet, SheetPart }
 import ../../src/sitting
 import ./numbers { Amount, marks_text, StartingNumbers }
+import ./part_heading { PartHeading }
 
 pub view AnswerSheet(id: Str, sheet: Sheet) {
   live done = sheet.parts.count(part => part.progress is :answered(_) | :revealed(_))
@@ -40,9 +41,7 @@ pub view AnswerSheet(id: Str, sheet: Sheet) {
 
 view PartRow(id: Str, position: Int, part: SheetPart) {
   <li aria-current={if part.progress is :next { "step" }} class.later={part.progress is :later}>
-    <span class="letter">{letter(position)}</span>
-    <h3>{part.prompt}</h3>
-    <span class="marks">{marks_text(part.marks)}</span>
+    <PartHeading position={position} prompt={part.prompt} marks={part.marks}/>
     if part.formula is some(formula) { <p class="muted formula">{formula}</p> }
     match part.progress {
       :answered(value) => <p class="entry">"You wrote " <Amount value={value} unit={part.unit}/></p>

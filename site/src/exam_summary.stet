@@ -1,10 +1,10 @@
 // How an exam went as a whole. Only finished papers count toward these figures.
-import ../../share/question { letter, Question }
+import ../../share/question { Question }
 import ../../src/exams { OwnExam }
 import ../../src/marking { Verdict }
 import ../../src/results { PaperResult }
-import ./numbers { marks_text }
 import ./part_credit { PartCredit }
+import ./part_heading { PartHeading }
 import ./verdicts { attendance_label, label_of, VerdictIcon, VerdictKey }
 
 pub view ExamFigures(exam: OwnExam, results: List<PaperResult>) {
@@ -59,9 +59,7 @@ pub view PartBreakdown(exam: OwnExam, results: List<PaperResult>) {
     <ol class="parts">
       for at, part in exam.question.parts key at {
         <li>
-          <span class="letter">{letter(at)}</span>
-          <h3>{part.prompt}</h3>
-          <span class="marks">{marks_text(part.marks)}</span>
+          <PartHeading position={at} prompt={part.prompt} marks={part.marks}/>
           if @has_scores {
             <VerdictBar verdicts={results.filter_map(row => row.verdicts.get(at))}/>
           }

@@ -1,7 +1,8 @@
 // A question with its ranges and formulas, for its examiner to read over.
-import ../../share/question { Given, letter, Question }
+import ../../share/question { Given, Question }
 import ../../share/working
-import ./numbers { Figures, marks_text }
+import ./numbers { Figures }
+import ./part_heading { PartHeading }
 import ./worked_example { WorkedExample }
 
 pub view MarkScheme(question: Question, is_draft: Bool) {
@@ -21,9 +22,7 @@ pub view MarkScheme(question: Question, is_draft: Bool) {
       <ol class="parts">
         for at, part in question.parts key at {
           <li>
-            <span class="letter">{letter(at)}</span>
-            <h3>{part.prompt}</h3>
-            <span class="marks">{marks_text(part.marks)}</span>
+            <PartHeading position={at} prompt={part.prompt} marks={part.marks}/>
             <p class="muted">
               {working.formula(question, part)}
               if part.rounding is not :exact { ", to {part.rounding.words}" }

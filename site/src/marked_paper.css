@@ -5,7 +5,7 @@
 .saved { color: var(--tone); font-weight: 600; text-align: center }
 
 .parts > .marked { border-inline-start: 4px solid var(--tone); break-inside: avoid }
-.marked .marks { color: var(--tone); font-size: 1.05rem; font-weight: 600 }
+.marked :global(.marks) { color: var(--tone); font-size: 1.05rem; font-weight: 600 }
 
 .workings { display: grid; grid-template-columns: 6rem minmax(0, 1fr); gap: 0.2rem 0.75rem }
 .workings > * { margin: 0; font-size: 1em }

@@ -1,10 +1,10 @@
 // A finished paper, with or without the reason for each mark.
-import ../../share/question { letter }
 import ../../src/marked_sheet { MarkedSheet, SheetPartMarks }
 import ../../src/report { Report, ReportPart }
 import ../../src/sheet { SheetPart }
 import ./chain { Chain }
 import ./numbers { Amount, Figures, marks_text, StartingNumbers }
+import ./part_heading { PartHeading }
 import ./verdicts { CreditNote, VerdictLabel }
 
 pub view ReportView(report: Report) {
@@ -28,9 +28,7 @@ pub view ReportView(report: Report) {
 
 view ReportRow(position: Int, part: ReportPart) {
   <li class="marked is-{part.verdict.name}">
-    <span class="letter">{letter(position)}</span>
-    <h3>{part.prompt}</h3>
-    <span class="marks">"{part.earned} / {part.marks}"</span>
+    <PartHeading position={position} prompt={part.prompt} marks={part.marks} earned={part.earned}/>
     <p class="row">
       if part.answer is some(answer) { <Amount value={answer} unit={part.unit}/> }
       <VerdictLabel verdict={part.verdict}/>
@@ -68,9 +66,7 @@ pub view MarkedSheetView(marked: MarkedSheet) {
 
 view MarkedSheetRow(position: Int, part: SheetPart, marks: SheetPartMarks) {
   <li class="marked is-{marks.verdict.name}">
-    <span class="letter">{letter(position)}</span>
-    <h3>{part.prompt}</h3>
-    <span class="marks">"{marks.earned} / {part.marks}"</span>
+    <PartHeading position={position} prompt={part.prompt} marks={part.marks} earned={marks.earned}/>
     if part.formula is some(formula) { <p class="muted">{formula}</p> }
     <p class="row">
       if part.progress is :answered(value) | :revealed(value) {
