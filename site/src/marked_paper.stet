@@ -1,5 +1,9 @@
-// A finished paper, with or without the reason for each mark.
+// A finished paper. A Report has the reason for each mark, and a MarkedSheet doesn't. The views
+// that they share take plain values, so a student's open exam needs nothing from a Report.
+import ../../share/fraction { Fraction }
+import ../../share/working { StartingNumber }
 import ../../src/marked_sheet { MarkedSheet, SheetPartMarks }
+import ../../src/marking { Verdict }
 import ../../src/report { Report, ReportPart }
 import ../../src/sheet { SheetPart }
 import ./chain { Chain }
@@ -7,33 +11,28 @@ import ./numbers { Amount, Figures, marks_text, StartingNumbers }
 import ./part_heading { PartHeading }
 import ./verdicts { CreditNote, VerdictLabel }
 
+// ## With the working
+
 pub view ReportView(report: Report) {
   live saved = report.parts.filter(part => part.verdict is :followed).sum(part => part.earned)
 
-  <p class="setting">{report.setting}</p>
-  <div class="with-aside">
-    <aside class="card stack tinted" aria-label="Result">
-      <Score score={report.score} out_of={report.out_of}/>
+  <MarkedFrame setting={report.setting} numbers={report.numbers} score={report.score} out_of={report.out_of}>
+    view below_score() {
       <Chain parts={report.parts}/>
       if @saved > 0 {
         <p class="saved is-followed">"Following through saved {marks_text(@saved)}."</p>
       }
-      <StartingNumbers numbers={report.numbers}/>
-    </aside>
-    <ol class="parts">
+    }
+    view rows() {
       for at, part in report.parts key at { <ReportRow position={at} part={part}/> }
-    </ol>
-  </div>
+    }
+  </MarkedFrame>
 }
 
 view ReportRow(position: Int, part: ReportPart) {
   <li class="marked is-{part.verdict.name}">
     <PartHeading position={position} prompt={part.prompt} marks={part.marks} earned={part.earned}/>
-    <p class="row">
-      if part.answer is some(answer) { <Amount value={answer} unit={part.unit}/> }
-      <VerdictLabel verdict={part.verdict}/>
-      if part.is_raised { <CreditNote/> }
-    </p>
+    <AnswerAndVerdict answer={part.answer} unit={part.unit} verdict={part.verdict} is_raised={part.is_raised}/>
     <dl class="workings">
       <dt>"Method"</dt>
       <dd>{part.formula}</dd>
@@ -47,37 +46,51 @@ view ReportRow(position: Int, part: ReportPart) {
   </li>
 }
 
+// ## Without it
+
 // What a student sees of her finished paper while the exam is still open.
 pub view MarkedSheetView(marked: MarkedSheet) {
-  <p class="setting">{marked.sheet.setting}</p>
-  <div class="with-aside">
-    <aside class="card stack tinted" aria-label="Result">
-      <Score score={marked.score} out_of={marked.out_of}/>
+  <MarkedFrame setting={marked.sheet.setting} numbers={marked.sheet.numbers} score={marked.score} out_of={marked.out_of}>
+    view below_score() {
       <p class="muted note">"The working will appear here when the exam closes."</p>
-      <StartingNumbers numbers={marked.sheet.numbers}/>
-    </aside>
-    <ol class="parts">
+    }
+    view rows() {
       for at, part in marked.sheet.parts key at {
         <MarkedSheetRow position={at} part={part} marks={marked.marks[at]}/>
       }
-    </ol>
-  </div>
+    }
+  </MarkedFrame>
 }
 
 view MarkedSheetRow(position: Int, part: SheetPart, marks: SheetPartMarks) {
+  live entered: Fraction? = if part.progress is :answered(value) | :revealed(value) { value } else { none }
+
   <li class="marked is-{marks.verdict.name}">
     <PartHeading position={position} prompt={part.prompt} marks={part.marks} earned={marks.earned}/>
     if part.formula is some(formula) { <p class="muted">{formula}</p> }
-    <p class="row">
-      if part.progress is :answered(value) | :revealed(value) {
-        <Amount value={value} unit={part.unit}/>
-      }
-      <VerdictLabel verdict={marks.verdict}/>
-    </p>
+    <AnswerAndVerdict answer={@entered} unit={part.unit} verdict={marks.verdict}/>
   </li>
 }
 
-// The focus brings the score into view when she has just answered the last part.
-view Score(score: Int, out_of: Int) {
-  <p class="score" tabindex="-1" autofocus><b>"{score}"</b>" out of {out_of}"</p>
+// ## What they share
+
+view MarkedFrame(setting: Str, numbers: List<StartingNumber>, score: Int, out_of: Int, below_score: view(), rows: view()) {
+  <p class="setting">{setting}</p>
+  <div class="with-aside">
+    <aside class="card stack tinted" aria-label="Result">
+      // The focus brings the score into view when she has just answered the last part.
+      <p class="score" tabindex="-1" autofocus><b>"{score}"</b>" out of {out_of}"</p>
+      below_score()
+      <StartingNumbers numbers={numbers}/>
+    </aside>
+    <ol class="parts">rows()</ol>
+  </div>
+}
+
+view AnswerAndVerdict(answer: Fraction?, unit: Str, verdict: Verdict, is_raised: Bool = false) {
+  <p class="row">
+    if answer is some(value) { <Amount value={value} unit={unit}/> }
+    <VerdictLabel verdict={verdict}/>
+    if is_raised { <CreditNote/> }
+  </p>
 }
