@@ -104,7 +104,7 @@ Only tested: reading a paste, accepting one that fits, and listing each mailbox 
 - Different numbers can give the same answers. And a student may work a formula out from her own reveals and verdicts, and tell another who is still working.
 - The proofs don't look at what an earlier release saved, and its papers may share a set of numbers. That a new paper's numbers are her own assumes that earlier releases dealt the sets in today's order, which is only tested.
 - They take Stet's store and its sign-in on trust, and say nothing of how accounts and roles change, how long a reply takes, or a call that panics, except where that's said above.
-- Two rules aren't proved, but are checked on every change: only an examiner sets someone else's name, and an address is only recorded for its own account.
+- The rule that an address is only recorded for its own account isn't proved, but it's checked on every change.
 - The other rules in `State.rules` are proved for every change, including one that's added later. They're checked on every change too, except that numbers are personal and that each member has a set. The proofs about secrets only cover the calls that src/privacy.stet names.
 
 The tests in src/access.tests find every export by themselves, and look for a leak or a panic. With `--thorough`, each race is run some 200 times, with its order varied. Page tests press the buttons and read back the page's figures, notes and CSVs, and test/largest_exam.py has 30 students sit 26 parts at once on the built server, and checks their scores with Python's fractions. They sit it for Everyone, and again in a class of 500, and each time every part is credited and that is undone. test/whole_numbers.py measures every number on an exam's screens in Chromium, at seven widths.

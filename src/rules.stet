@@ -6,8 +6,8 @@
 // - `keeps_rule` checks a rule as each change is saved, and the `proved require` after it has the
 //   prover show that no call or job can break it. Use this kind. Each rule spells out both lines,
 //   since with a helper `stet prove` and `stet review` would see one rule in place of them all.
-// - `guard_rule` only checks. That's for the rules about accounts, which rest on what Stet's
-//   sign-in does, and the proofs don't follow that.
+// - `guard_rule` only checks. That's for the rule about addresses, since a proof doesn't know that
+//   the user whom Stet's sign-in hands us is one of its accounts.
 // - A `proved require` by itself only proves. That's for the rules about sets of numbers, since
 //   checking them would mean dealing again and reading all of an exam's papers.
 part of state
@@ -18,10 +18,11 @@ fn account_rules(before: State, after: State, edit tx: saved_state.Tx) {
   State { names, accounts, .. } = after
 
   only_own_name = names.all_changes(before.names, (member_id, _, _) => member_id == tx.user_id)
-  tx.guard_rule(
+  kept_own_name = tx.keeps_rule(
     "only an examiner can set someone else's name",
     only_own_name or tx.role >= Role.examiner.rank(),
   )
+  proved require kept_own_name
 
   true_addresses = accounts.all_changes(before.accounts, (spelling, was, account_id) => {
     was is none and is_address_of(spelling, account_id, tx.members)

@@ -163,16 +163,14 @@ pub State is saved_state.Stored {
     // A new table won't compile until it's listed here, as a reminder to give it rules.
     State { names: _, exams: _, papers: _, classes: _, closed_lists: _, accounts: _ } = after
 
-    // Checked, and not proved.
+    // These are checked, and all but the one about addresses are proved too.
     account_rules(before, after, edit tx)
-
-    // Checked and proved.
     exam_rules(before, after, edit tx)
     paper_rules(before, after, edit tx)
     class_rules(before, after, edit tx)
 
-    // Proved, and not checked. Only a test that breaks a rule on purpose skips the proof, since
-    // package.stet lets no other code do so.
+    // These are proved, and not checked. Only a test that breaks a rule on purpose skips the proof,
+    // since package.stet lets no other code do so.
     if not tx.skips_proof {
       proved require if before.is_dealt_in_order() { after.is_dealt_in_order() }
       proved require if before.is_dealt_in_order() { deals_personal_numbers(before, after) }
