@@ -4,7 +4,7 @@
 Who may see and do what:
 - A **visitor** can only join, sign in or reset a password.
 - A **student** sees her own papers, and the open exams that are for Everyone or for a class that she's in. She may sit each of those once.
-- An **examiner** writes, opens and closes their own exams, sees those exams' papers, and keeps their own classes. They can invite and disable students, and can't start a paper, even as a class's member.
+- An **examiner** writes, opens and closes their own exams, sees those exams' papers, and keeps their own classes. They can invite and disable students, and can't start a paper, though they count as a member of any class that has their address.
 - An **admin** is an examiner who also gives out roles. That doesn't show them anyone else's exams, papers or classes.
 
 Marks:

@@ -1,38 +1,49 @@
 # Follow-Through
 
-An exam app that marks each step of a long calculation from the student's own earlier answers, so one slip costs marks only once.
+Follow-Through is a web app for setting and sitting exams that are one long calculation. It marks each step from the student's own earlier answers, so one slip costs marks only once.
 
-An examiner writes a question in linked parts, opens it, and watches the results come in. Each student is dealt her own numbers and answers the parts in order, and can give up a part's marks to see its value. When she has finished, they both see which answers were right, which followed from a slip and which were wrong. The examiner sees the working at once, and she sees it when the exam closes. NOTES.md has the rules.
+An examiner writes a question in linked parts and opens it. Each student is dealt her own numbers and answers the parts in order. If she's stuck, she can give up a part's marks to see its value. When she has finished, they both see which answers were right, which followed from a slip and which were wrong.
 
-An exam is set for Everyone, or for one of its examiner's classes. Only a class's members see its exams, a set of numbers is kept for each of them, and the results show who is missing. Each class has a mark book of its closed exams.
-
-If a part turns out to be faulty, its examiner can credit it under Part by part once the exam has closed. Everyone who sat the exam then gets that part's marks, unless she revealed it. Verdicts stay as they are, and a credit can be undone.
-
-An exam never deals the same set of numbers twice, though its copy may deal them again. So it has room for only as many students as it has sets. The search for them makes 2,000 random draws, so that's 2,000 students at most, and it misses some sets of a wide range: of 1,000 it finds about 860. A draft's screen says about how many students there's room for, and an open exam's says exactly how many sets are left. Once there are none, a student is told to ask her examiner. Extra accounts can use up an exam for Everyone, and the only help then is a wider copy.
-
-## Limits
-- A paste is refused if an address has anything but ASCII before its @, since the form for joining wouldn't take it.
-- An accented domain and its xn-- spelling are one member, who may be listed by either. But a paste is refused if its domain has ß or ς, which Chromium turns into another domain, or a character with no plain xn-- spelling, such as an emoji or a full-width letter. For such a domain, paste the xn-- spelling and have its students join with that.
-- Closing an exam shows its working even while a copy of it is open, so close the two together.
-- Nobody can credit the exam of an examiner who has left.
-- Searching the results doesn't find Absent.
-- A resit has its own column in the mark book, under the same heading as the original, and adds to the total.
-- A name can't be corrected once its account is in use.
-- An unsaved question stays in the browser after signing out, with its hidden formulas. So examiners shouldn't write on a computer that students use.
-
-## Starting it
+## Your first exam
+You need the `stet` command and Node 22.15 or later. Start the server in this folder, and wait until it says "Open http://127.0.0.1:8081". It saves what you do in data/, and Ctrl-C stops it.
 
     ADMIN_EMAIL=you@example.com ADMIN_PASSWORD=a-long-password stet run --watch
 
-Open http://127.0.0.1:8081, sign in, and choose New exam and then Start from an example. To sit it, create a student's account in another browser. The code that would be mailed is printed. To set it for a class, create one under Classes and paste in its addresses, and then press Choose class on the draft. Admins give out roles under People, and can demote or disable each other. There they can also close the open exams of someone who has been disabled or made a student.
+1. **Set the exam.** Open http://127.0.0.1:8081, and sign in as you@example.com with the password a-long-password. Press New exam, Start from an example, Save draft, Open to students and Open it.
+2. **Join as a student.** Open the same address in a private window or another browser, and press Create an account. Enter ann@example.com, the name Ann and the password a-long-password, and press Join. No mail is sent, so the code is printed in the server's terminal, on the line after "Your code to join". Enter it, and press Join again.
+3. **Start the paper.** As Ann, choose The school trip and press Start the exam. Her Pupils and Coach hire are under Your numbers.
+4. **Make one slip, and carry on from it.** Type each answer below, and press Lock in answer. The first is wrong whichever numbers she has, since the tickets never cost over 750 euros.
 
-`stet prove --thorough` and `stet test --thorough --scripts` check it. They need Node 22.15 or later, Chromium and Python 3.
+| Part | What to answer | With 47 pupils and a coach at 340 | Verdict | Marks |
+|-|-|-|-|-|
+| (a) | 1000 | 1000 | Wrong | 0 / 2 |
+| (b) | 1000 + her Coach hire | 1340 | Followed from a slip | 1 / 1 |
+| (c) | her answer to (b) − 150 | 1190 | Followed from a slip | 3 / 3 |
+| (d) | her answer to (c) ÷ her Pupils, to 2 decimal places, with a half going up | 25.32 | Followed from a slip | 4 / 4 |
+
+Work each sum out yourself, and type just the number. Her paper then shows those verdicts, and **8 out of 10**. None of her answers is the true value, but only the slip lost marks.
+
+Back in the examiner's window, her score is already in the results, and her name leads to her paper with its working. Press Close exam and then Close it. Ann now sees the working too, with "Following through saved 8 marks."
+
+## What else it does
+**Classes.** An exam is set for Everyone, or for one of its examiner's classes. Create one under Classes, paste in its members' addresses, and press Choose class on a draft. Only the members see that exam, a set of numbers is kept for each of them, and the results show who is missing. Each class has a mark book of its closed exams.
+
+**Credits.** If a part turns out to be faulty, its examiner can credit it under Part by part once the exam has closed. That gives its marks to those who sat the exam and didn't reveal it, and it can be undone.
+
+**People.** Anyone can join as a student. Admins give out roles under People, and can demote or disable each other.
+
+NOTES.md has the rules in full.
 
 ## What's proved and what's tested
-The proofs are about what the server saves and sends. Nothing about the page is proved, including the average, the CSVs and screens that update without a reload.
+Stet's prover shows that the server marks a paper as described above, that a revealed part never earns marks, and that a student's screens and refusals tell her nothing of what's on another's paper. The sections below say exactly what's proved, and end with the exceptions. The proofs are about what the server saves and sends. The page is only tested, including the average, the CSVs and screens that update without a reload.
+
+To run the proofs and then the tests, use these commands. They also need Chromium and Python 3, and take about 20 minutes in all.
+
+    stet prove --thorough
+    stet test --thorough --scripts
 
 ### Marks
-Proved:
+These things are proved:
 - A part's value is worked out exactly, and then rounded as the part asks, with a half going away from zero. It only lacks a value if it uses a number that isn't there, divides by zero, or comes to over 18 digits after any rounding.
 - A part earns its marks if the student's answer is the true value or follows from her earlier answers, or if it's credited and she didn't reveal it. Otherwise it earns none. Her score is the sum.
 - Each part gets the one verdict that fits her answer, whether or not it's credited.
@@ -41,10 +52,10 @@ Proved:
 - Once she has finished, her list of exams has that score, and the results have the score and the verdicts. Neither leaves a paper out.
 - No answers can make marking or a report panic.
 
-Only tested: that each number is drawn in one piece from 360 pixels wide, though one that's being typed scrolls within its field; reading and writing numbers as text, which is also how they're sent and saved; the written-out formulas and working; the names and titles beside scores, here and in the mark book; and that marking stays within the stack.
+It's only tested that each number is drawn in one piece from 360 pixels wide, though one that's being typed scrolls within its field, and that marking stays within the stack. The same goes for reading and writing numbers as text, which is also how they're sent and saved, the written-out formulas and working, and the names and titles beside scores, here and in the mark book.
 
 ### Sitting an exam
-Proved:
+These things are proved:
 - Only its student writes on a paper, and only while the exam is open and she hasn't handed in.
 - An answer is saved as she gave it, and a reveal is saved with the true value, each on the part that she named. Neither is ever changed or removed.
 - A revealed part earns nothing, even if it's credited.
@@ -53,10 +64,10 @@ Proved:
 - Nobody else sitting that same exam has her numbers. Someone sitting a copy of it may.
 - She's only refused for want of numbers once every set that the search found has been dealt. An open exam's count of sets left is exactly those not yet dealt.
 
-Only tested: that the page names the part that she meant; that an answer is saved once, despite two screens, lost replies or a crash; that those four calls don't panic; how many sets the search finds; and a draft's estimate of its room.
+It's only tested that the page names the part that she meant, that those four calls don't panic, and that an answer is saved once, despite two screens, lost replies or a crash. The same goes for how many sets the search finds, and a draft's estimate of its room.
 
 ### What a student can't learn
-Proved, of what she's sent for her paper and her list of exams, and of her refusals while sitting:
+These things are proved of what she's sent for her paper and her list of exams, and of her refusals while sitting:
 - They tell her nothing about another student's paper, or about who else is or was in a class.
 - While the exam is open, they tell her nothing about a hidden formula or a true value, apart from the values that she reveals and, once she has finished, her verdicts.
 - A class's exam looks as if it didn't exist to anyone who isn't on its list, has no paper for it and didn't set it.
@@ -64,28 +75,28 @@ Proved, of what she's sent for her paper and her list of exams, and of her refus
 
 It's also proved that the server only opens a paper for its student or its exam's examiner. A student who asks for results or a mark book learns nothing about any paper or member, and one who asks for a class learns nothing about its members.
 
-Only tested: that every other call keeps those secrets, that drafts stay hidden, that one examiner can't read another's questions, and that the example isn't in the page's scripts.
+It's only tested that every other call keeps those secrets, that drafts stay hidden, that one examiner can't read another's questions, and that the example isn't in the page's scripts.
 
 ### Exams
-Proved:
+These things are proved:
 - Only its examiner changes an exam, except that it may close on time or be closed by an admin.
 - An admin can close someone else's exams exactly when that person is disabled or has been made a student. That closes all their open exams, and changes no other exam and no student's paper.
 - An exam only opens if it has 30 workable sets of numbers, a part uses each starting number that can vary, and no two of its numbers or parts share an id.
 - An opened exam keeps its question, and a closed one stays closed.
 
-Only tested: that a ready exam does open, and does close on time; the warnings about long true values and unsaved changes; what a faulty range is told; and the count of open exams under People, and that only an admin is told it.
+It's only tested that a ready exam does open, and does close on time. The same goes for the warnings about long true values and unsaved changes, the message for a faulty range, and the count of open exams under People, which only an admin is told.
 
 ### Credits
-Proved:
+These things are proved:
 - Only its examiner credits a part or undoes that, and only once the exam has closed. They can then do so for any part that exists.
 - That changes no other credit and no paper, and repeating it changes nothing. A new exam or a copy has no credits.
 - A credit never lowers a score, and no part earns more than it's worth. Undoing credits gives back the score that she had without them.
 - A report flags just the parts that a credit raised.
 
-Only tested: that the figure for follow-through marks stays the same, that credits outlast a restart, and that two screens can credit at once.
+It's only tested that the figure for follow-through marks stays the same, that credits outlast a restart, and that two screens can credit at once.
 
 ### Classes
-Proved:
+These things are proved:
 - Only its examiner changes a class, or can ask for its members or its mark book.
 - After an accepted paste, a class has just the mailboxes that it had and those that were read from the paste. Every member who has an account stays as she was. Removing a member takes out nobody else.
 - Who an exam is for can only be changed on a draft, and only to Everyone or one of its examiner's classes. A class can't be deleted while a draft or an open exam is set for it.
@@ -95,7 +106,7 @@ Proved:
 - The results have one row for each member with no paper, as Not started or Absent.
 - A mark book has a row for each current member, and a column for each of the class's closed exams. A cell has her score or Absent, as that exam's results do, or is blank if she isn't in them. Her total adds up just the exams that she sat.
 
-Only tested: reading a paste, accepting one that fits, and listing each mailbox once; that class names are unique; that a copy keeps its class; that an exam opens for the class that its confirmation named; a draft's warning and what refusals say; that an examiner who asks for their mark book gets it; and that its columns are in the order of creation.
+Reading a paste, accepting one that fits and listing each mailbox once are only tested, and so are a draft's warning and what refusals say. It's also only tested that class names are unique, that a copy keeps its class, that an exam opens for the class that its confirmation named, that an examiner who asks for their mark book gets it, and that its columns are in the order of creation.
 
 **Matching an account to a pasted address is only tested,** and the rules about members rely on it. That covers which spellings are one mailbox, and that a mailbox has one account.
 
@@ -107,13 +118,24 @@ Only tested: reading a paste, accepting one that fits, and listing each mailbox 
 - The rule that an address is only recorded for its own account isn't proved, but it's checked on every change.
 - The other rules in `State.rules` are proved for every change, including one that's added later. They're checked on every change too, except that numbers are personal and that each member has a set. The proofs about secrets only cover the calls that src/privacy.stet names.
 
-The tests in src/access.tests find every export by themselves, and look for a leak or a panic. With `--thorough`, each race is run some 200 times, with its order varied. Page tests press the buttons and read back the page's figures, notes and CSVs, and test/largest_exam.py has 30 students sit 26 parts at once on the built server, and checks their scores with Python's fractions. They sit it for Everyone, and again in a class of 500, and each time every part is credited and that is undone. test/whole_numbers.py measures every number on an exam's screens in Chromium, at seven widths.
+The tests in src/access.tests find every export by themselves, and look for a leak or a panic. With `--thorough`, each race is run some 200 times, with its order varied. Page tests press the buttons and read back the page's figures, notes and CSVs, and test/largest_exam.py has 30 students sit 26 parts at once on the built server, and checks their scores with Python's fractions. They sit it for Everyone, and again in a class of 500, and each time every part is credited and that is undone. test/whole_numbers.py measures every number on an exam's screens in Chromium, at seven widths. src/readme.tests follows the steps of your first exam, and marks its answers for every set of numbers that the ranges allow.
+
+## Limits
+- An exam never deals the same set of numbers twice, though its copy may deal them again. So it has room for only as many students as it has sets. The search for them makes 2,000 random draws, so that's 2,000 students at most, and it misses some sets of a wide range: of 1,000 it finds about 860. A draft's screen says about how many students there's room for, and an open exam's says exactly how many sets are left. Once there are none, a student is told to ask her examiner. Extra accounts can use up an exam for Everyone, and the only help then is a wider copy.
+- A paste is refused if an address has anything but ASCII before its @, since the form for joining wouldn't take it.
+- A paste is also refused if a domain can't be matched to an account for certain. That's one with ß or ς, which Chromium turns into another domain, or a character with no plain xn-- spelling, such as an emoji or a full-width letter. For such a domain, paste the xn-- spelling and have its students join with that.
+- Closing an exam shows its working even while a copy of it is open, so close the two together.
+- Nobody can credit the exam of an examiner who has left.
+- Searching the results doesn't find Absent.
+- A resit has its own column in the mark book, under the same heading as the original, and adds to the total.
+- A name can't be corrected once its account is in use.
+- An unsaved question stays in the browser after signing out, with its hidden formulas. So examiners shouldn't write on a computer that students use.
 
 ## Reading the code
-
-- share/ has what both sides use: fractions, questions and dealing numbers.
-- src/ is the server. Start with marking.stet, sitting.stet, state.stet and access.stet, and go on to classes.stet and membership.stet for classes, and credits.stet for credits.
+- share/ has what both sides use, which is fractions, questions and dealing numbers.
+- src/ is the server. Start with marking.stet, sitting.stet, state.stet, rules.stet and access.stet. Go on to classes.stet and membership.stet for classes, addresses.stet for how an account is matched to a member, and credits.stet for credits.
 - site/ is the page, which starts in site/src/app.stet.
+- A module's tests are beside it in a .tests file, and the helpers that they share are in src/helpers/. The scripts in test/ run the built server.
 
 The page uses Stet's look, data_table, sortable, icons, dialog, toasts, tabs and menus. It leaves out combobox, since a part or a draft chooses from a short list that a plain select handles, and a class's addresses are pasted and not picked; tree_view, since a part can build on two others, which a tree can't show; and tooltips, since a key to the icons is always in view, which also works on a phone.
 
