@@ -4,9 +4,9 @@
 // An address has four shapes:
 //
 //     typed     Zoe@École.fr         What came from a form or a paste.
-//     key       zoe@école.fr         That with its case folded, as signing in does.
+//     key       zoe@école.fr         The same with its case folded, as signing in does.
 //     mailbox   zoe@xn--cole-9oa.fr  Where mail to the key goes. One mailbox is one person.
-//     spelling  either of those two  What a class lists, which is one that her account is found by.
+//     spelling  a key or a mailbox   What a class lists, and what her account is found by.
 //
 // This is what's saved:
 //
