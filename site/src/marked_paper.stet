@@ -16,7 +16,12 @@ import ./verdicts { CreditNote, VerdictLabel }
 pub view ReportView(report: Report) {
   live saved = report.parts.filter(part => part.verdict is :followed).sum(part => part.earned)
 
-  <MarkedFrame setting={report.setting} numbers={report.numbers} score={report.score} out_of={report.out_of}>
+  <MarkedFrame
+    setting={report.setting}
+    numbers={report.numbers}
+    score={report.score}
+    out_of={report.out_of}
+  >
     view below_score() {
       <Chain parts={report.parts}/>
       if @saved > 0 {
@@ -32,7 +37,12 @@ pub view ReportView(report: Report) {
 view ReportRow(position: Int, part: ReportPart) {
   <li class="marked is-{part.verdict.name}">
     <PartHeading position={position} prompt={part.prompt} marks={part.marks} earned={part.earned}/>
-    <AnswerAndVerdict answer={part.answer} unit={part.unit} verdict={part.verdict} is_raised={part.is_raised}/>
+    <AnswerAndVerdict
+      answer={part.answer}
+      unit={part.unit}
+      verdict={part.verdict}
+      is_raised={part.is_raised}
+    />
     <dl class="workings">
       <dt>"Method"</dt>
       <dd>{part.formula}</dd>
@@ -50,7 +60,12 @@ view ReportRow(position: Int, part: ReportPart) {
 
 // What a student sees of her finished paper while the exam is still open.
 pub view MarkedSheetView(marked: MarkedSheet) {
-  <MarkedFrame setting={marked.sheet.setting} numbers={marked.sheet.numbers} score={marked.score} out_of={marked.out_of}>
+  <MarkedFrame
+    setting={marked.sheet.setting}
+    numbers={marked.sheet.numbers}
+    score={marked.score}
+    out_of={marked.out_of}
+  >
     view below_score() {
       <p class="muted note">"The working will appear here when the exam closes."</p>
     }
@@ -63,7 +78,11 @@ pub view MarkedSheetView(marked: MarkedSheet) {
 }
 
 view MarkedSheetRow(position: Int, part: SheetPart, marks: SheetPartMarks) {
-  live entered: Fraction? = if part.progress is :answered(value) | :revealed(value) { value } else { none }
+  live entered: Fraction? = if part.progress is :answered(value) | :revealed(value) {
+    value
+  } else {
+    none
+  }
 
   <li class="marked is-{marks.verdict.name}">
     <PartHeading position={position} prompt={part.prompt} marks={part.marks} earned={marks.earned}/>
@@ -74,7 +93,14 @@ view MarkedSheetRow(position: Int, part: SheetPart, marks: SheetPartMarks) {
 
 // ## What they share
 
-view MarkedFrame(setting: Str, numbers: List<StartingNumber>, score: Int, out_of: Int, below_score: view(), rows: view()) {
+view MarkedFrame(
+  setting: Str,
+  numbers: List<StartingNumber>,
+  score: Int,
+  out_of: Int,
+  below_score: view(),
+  rows: view(),
+) {
   <p class="setting">{setting}</p>
   <div class="with-aside">
     <aside class="card stack tinted" aria-label="Result">
